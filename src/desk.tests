@@ -1,0 +1,41 @@
+// Helpers that run the view with no terminal and no disk.
+import extra/term_ui as ui
+import ./app { App }
+import ./job { Job }
+import ./store { Store }
+import ./view
+
+pub const up = "\x1b[A"
+pub const down = "\x1b[B"
+
+pub shared type FakeStore { pub saved: Job? = none, pub is_full: Bool = false }
+
+pub FakeStore is Store {
+  fn save(edit self, job: Job) -> Store.save {
+    if @is_full { return :failed("the disk is full") }
+    @saved = job
+    :saved
+  }
+}
+
+// A typist's app and her terminal.
+pub data Desk { app: App, session: ui.Session }
+
+pub fn Desk.new(take job: Job) -> Desk {
+  Desk { app: App.new(job), session: ui.Session.new((80, 24)) }
+}
+
+// Types the keys, and returns what's then on the screen.
+pub fn Desk.press(edit self, keys: Str) -> Text {
+  @session.send_keys(keys)
+  frame = @session.render((edit provider) => with ui.View = edit provider {
+    view.show(edit @app, "trip")
+  })
+
+  frame.text()
+}
+
+pub fn Desk.wait(edit self, time: Duration) -> Text {
+  @session.advance(time)
+  @press("")
+}
