@@ -1,0 +1,106 @@
+// Decides whether two readings of the same words agree.
+import json { Json }
+import unicode
+
+pub table Spacing | description: Str {
+  exact           | "every space counts"
+  extra           | "extra spaces ignored"
+  loose           | "spaces and line breaks ignored"
+}
+
+// The differences that the second typist has chosen to ignore.
+pub data Tolerance is Json { ignores_case: Bool = false, spacing: Spacing = :extra }
+
+// Returns true if the readings differ only in ways that are tolerated.
+pub fn agree(first: Str, second: Str, tolerance: Tolerance) -> Bool {
+  claim if first == second { result }
+
+  // Whatever is tolerated, they have the same digits, signs and points, grouped in the same way.
+  claim if result { numbers(first.char_list()) == numbers(second.char_list()) }
+
+  // Unless case is ignored, they differ in nothing but white space.
+  claim if result and not tolerance.ignores_case {
+    ink(first.char_list()) == ink(second.char_list())
+  }
+
+  normal_form(first.char_list(), tolerance) == normal_form(second.char_list(), tolerance)
+}
+
+// Returns the text with each tolerated difference taken out.
+fn normal_form(chars: [Char], tolerance: Tolerance) -> List<Char> {
+  claim numbers(result) == numbers(chars)
+  claim if not tolerance.ignores_case { ink(result) == ink(chars) }
+
+  var form = List<Char>()
+  for at, char in chars {
+    invariant numbers(form) == numbers(chars[..at])
+    invariant ends_in_number(form) == ends_in_number(chars[..at])
+    invariant if not tolerance.ignores_case { ink(form) == ink(chars[..at]) }
+
+    if char is ' ' | '\n' {
+      add_gap(edit form, char, tolerance.spacing)
+      continue
+    }
+
+    // A gap between figures always stays, since "1 2" isn't "12" and "- 5" may not be "-5".
+    if tolerance.spacing is :loose and form.last() == ' ' {
+      if not (is_figure(char) and form.size >= 2 and is_figure(form[form.size - 2])) {
+        _ = form.pop()
+      }
+    }
+
+    form.push(if tolerance.ignores_case { without_case(char) } else { char })
+  }
+
+  form
+}
+
+// Adds a space or a line feed. Blank lines are never compared.
+fn add_gap(edit form: List<Char>, gap: Char, spacing: Spacing) {
+  require gap is ' ' | '\n'
+
+  match (spacing, form.last(), gap) {
+    (_, none | some('\n'), '\n') => {}
+    (:exact, _, _) => form.push(gap)
+    (_, none | some('\n'), _) => {}
+    (:extra, some(' '), '\n') => {
+      _ = form.pop()
+      form.push('\n')
+    }
+    (_, some(' '), _) => {}
+    (:extra, _, _) => form.push(gap)
+    (:loose, _, _) => form.push(' ')
+  }
+}
+
+// The test keeps the claims about numbers from resting on Unicode's case tables.
+fn without_case(char: Char) -> Char {
+  folded = unicode.fold_char(char)
+  if is_figure(char) or is_figure(folded) or folded is ' ' | '\n' { char } else { folded }
+}
+
+// Returns true for anything that can be part of a number, a time, a fraction or a position.
+pub fn is_figure(char: Char) -> Bool {
+  match char {
+    '0'..='9' | '.' | ',' | '·' | '\u{66b}' | '/' | ':' | '\'' => true
+    '+' | '-' | '−' | '±' | '‐'..='―' | '<' | '>' | '~' => true
+    else => unicode.category(char) is :decimal_number | :letter_number | :other_number
+  }
+}
+
+// The spec's "digits, signs or decimal points". A comma is the decimal point in much of the world.
+spec fn is_in_number(char: Char) -> Bool { char is '0'..='9' | '+' | '-' | '−' | '±' | '.' | ',' }
+
+spec fn ends_in_number(chars: [Char]) -> Bool {
+  chars.size > 0 and is_in_number(chars[chars.size - 1])
+}
+
+// Each unbroken run of digits, signs and points in the text, with a space before it.
+pub spec fn numbers(chars: [Char]) -> [Char] {
+  last = chars.last() else return []
+  before = chars[..chars.size - 1]
+  if not is_in_number(last) { return numbers(before) }
+  numbers(before) + if ends_in_number(before) { [last] } else { [' ', last] }
+}
+
+spec fn ink(chars: [Char]) -> [Char] { chars.filter(char => char is not ' ' | '\n') }
