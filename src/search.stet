@@ -1,0 +1,231 @@
+// Finds the cheapest way to explain the second typist's words by the start of what's left of the
+// first typing. It's an edit distance over words, in which whole lines come cheap, and the end of
+// the first typing is free.
+//
+// Nothing here decides what's verified. A poor path costs the typist extra stops, and may uncover
+// more of the first typing than it should.
+import ./words { Opening, Word, opening_at }
+
+// How many words the search looks ahead and behind, which is about three handwritten pages.
+const reach = 1000
+
+// A word that's different, missing or extra.
+const word_cost = 4
+
+// Two words typed as one.
+const join_cost = 1
+
+// These are above `word_cost`, so that a slip in one word never looks like a slip of a line.
+const repeated_line_cost = 5
+const first_skipped_line_cost = 6
+const further_skipped_line_cost = 2
+
+// However long a skip is, one good line after it is enough to find the place again.
+const max_skipped_lines_cost = 18
+const max_skipped_words_cost = 20
+
+// A line is unmatched once about half of its words would have to be different.
+fn unmatched_line_cost(word_count: Size) -> Int { 5 + word_count * 3 / 2 }
+
+// The cost of pairing words that open different things. Running on into the first typist's next
+// paragraph is dear, since that would uncover it.
+table opening_cost(first: Opening, second: Opening) -> Int {
+  :paragraph | :paragraph => 0
+  :paragraph | _          => 6
+  :nothing   | :nothing   => 0
+  :nothing   | _          => 1
+  :line      | :nothing   => 1
+  :line      | _          => 0
+}
+
+// The cost of ending a committed paragraph just before this opening in the first typing.
+table ending_cost(next: Opening) -> Int {
+  :paragraph => 0
+  :line      => 4
+  :nothing   => 9
+}
+
+// The cost of a committed paragraph that lines up with nothing.
+const no_match_cost = 2
+
+pub type Move =
+  | pair         // a word of each typing
+  | join_first   // two words of the first, and one of the second
+  | join_second  // one word of the first, and two of the second
+  | add          // a word of the second
+  | add_line     // a line of the second
+  | skip(u16)    // this many words of the first
+
+// A move, and the words of each typing that it covers.
+pub data Stride {
+  move: Move,
+  first_start: Size,
+  first_end: Size,
+  second_start: Size,
+  second_end: Size,
+}
+
+// The cheapest ways to reach some positions in the first typing, with a certain number of the
+// second typist's words used.
+data Row { start: Size = 0, costs: List<Int> = [] }
+
+const unreachable = 1 << 50
+
+fn Row.cost_at(self, at: Int) -> Int { @costs.get(at - @start) else unreachable }
+
+fn Row.cheapest(self) -> Size {
+  @start + (@costs.find_min_by(cost => cost) else panic("a row is never empty"))
+}
+
+// The rows that a move can come from.
+data Sources { previous: Row, before_previous: Row, line_start: Row }
+
+data Choice { cost: Int, move: Move }
+
+fn Choice.consider(edit self, cost: Int, move: Move) {
+  if cost < @cost { self = Choice { cost, move } }
+}
+
+// A position in the row from which a skip could start, and the skip's cost from there.
+data Takeoff { cost: Int = unreachable, at: Size = 0 }
+
+// `is_repeat` says whether the line that starts at a position of `second` has come up before.
+// `is_committed` is false while the typist may still add to her paragraph.
+pub fn cheapest_path(
+  first: [Word],
+  second: [Word],
+  is_committed: Bool,
+  is_repeat: fn(Size) -> Bool,
+) -> List<Stride> {
+  var sources = Sources { previous: Row {}, before_previous: Row {}, line_start: Row {} }
+  var moves = List<(Size, List<Move>)>(), center = 0
+  for used in 0..=second.size {
+    ends_line = opening_at(second, used) is not :nothing
+    line_cost = if used == 0 or not ends_line {
+      unreachable
+    } else {
+      start = words.line_start(second, used - 1)
+      if is_repeat(start) { repeated_line_cost } else { unmatched_line_cost(used - start) }
+    }
+
+    (row, row_moves) = fill_row(first, second, used, center, sources, line_cost)
+    moves.push((row.start, row_moves))
+    center = row.cheapest()
+    if ends_line { sources.line_start = row }
+    sources.before_previous = replace(edit sources.previous, row)
+  }
+
+  var last = sources.previous
+  if is_committed {
+    for offset, edit cost in last.costs {
+      at = last.start + offset
+      cost += if at == 0 { no_match_cost } else { ending_cost(opening_at(first, at)) }
+    }
+  }
+
+  trace_back(moves, second, last.cheapest())
+}
+
+fn fill_row(
+  first: [Word],
+  second: [Word],
+  used: Size,
+  center: Size,
+  sources: Sources,
+  line_cost: Int,
+) -> (Row, List<Move>) {
+  var row = Row { start: max(center - reach, 0) }, moves = List<Move>()
+  var near_line = Takeoff {}, far_line = Takeoff {}, far_word = Takeoff {}
+  for at in row.start..=min(center + reach, first.size) {
+    // Of equal costs, the one that's considered first wins.
+    var best = Choice { cost: if used == 0 and at == 0 { 0 } else { unreachable }, move: :pair }
+    if at > 0 and used > 0 {
+      consider_pairs(edit best, first[..at], second[..used], sources)
+    }
+
+    best.consider(sources.line_start.cost_at(at) + line_cost, :add_line)
+
+    starts_line = opening_at(first, at) is not :nothing
+    if starts_line {
+      for takeoff in [near_line, far_line] { best.consider_skip(takeoff, at) }
+    }
+
+    best.consider_skip(far_word, at)
+    if used > 0 and not is_whole_line(second, used - 1) {
+      best.consider(sources.previous.cost_at(at) + word_cost, :add)
+    }
+
+    if at > 0 and not is_whole_line(first, at - 1) {
+      best.consider(row.cost_at(at - 1) + word_cost, :skip(1))
+    }
+
+    row.costs.push(best.cost)
+    moves.push(best.move)
+
+    far_word.keep_cheaper(best.cost + max_skipped_words_cost, at)
+    if starts_line {
+      near_line.cost += further_skipped_line_cost
+      near_line.keep_cheaper(best.cost + first_skipped_line_cost, at)
+      far_line.keep_cheaper(best.cost + max_skipped_lines_cost, at)
+    }
+  }
+
+  (row, moves)
+}
+
+fn Takeoff.keep_cheaper(edit self, cost: Int, at: Size) {
+  if cost < @cost { self = Takeoff { cost, at } }
+}
+
+fn Choice.consider_skip(edit self, takeoff: Takeoff, landing: Size) {
+  if takeoff.cost < @cost {
+    self = Choice { cost: takeoff.cost, move: :skip(u16(landing - takeoff.at)) }
+  }
+}
+
+// Considers the moves that end with the last word of each list.
+fn consider_pairs(edit best: Choice, first: [Word], second: [Word], sources: Sources) {
+  (his, hers) = (first.size - 1, second.size - 1)
+  spelling_cost = if first[his].key == second[hers].key { 0 } else { word_cost }
+  best.consider(
+    sources.previous.cost_at(his)
+      + spelling_cost
+      + opening_cost(first[his].opens, second[hers].opens),
+    :pair,
+  )
+
+  if first[his].joined_key == second[hers].key {
+    layout_cost = opening_cost(first[his - 1].opens, second[hers].opens)
+    best.consider(sources.previous.cost_at(his - 1) + join_cost + layout_cost, :join_first)
+  }
+
+  if second[hers].joined_key == first[his].key {
+    layout_cost = opening_cost(first[his].opens, second[hers - 1].opens)
+    best.consider(sources.before_previous.cost_at(his) + join_cost + layout_cost, :join_second)
+  }
+}
+
+fn is_whole_line(text: [Word], at: Size) -> Bool {
+  text[at].opens is not :nothing and opening_at(text, at + 1) is not :nothing
+}
+
+fn trace_back(moves: [(Size, List<Move>)], second: [Word], end: Size) -> List<Stride> {
+  var path = List<Stride>(), first_end = end, second_end = second.size
+  while first_end > 0 or second_end > 0 {
+    (row_start, row) = moves[second_end]
+    move = row[first_end - row_start]
+    (first_start, second_start) = match move {
+      :pair => (first_end - 1, second_end - 1)
+      :join_first => (first_end - 2, second_end - 1)
+      :join_second => (first_end - 1, second_end - 2)
+      :add => (first_end, second_end - 1)
+      :add_line => (first_end, words.line_start(second, second_end - 1))
+      :skip(count) => (first_end - count, second_end)
+    }
+
+    path.push(Stride { move, first_start, first_end, second_start, second_end })
+    (first_end, second_end) = (first_start, second_start)
+  }
+
+  path.reversed()
+}

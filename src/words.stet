@@ -1,0 +1,106 @@
+// Splits a typing into words, in the form in which two typings are lined up.
+import unicode
+
+// What a word is the first word of.
+pub type Opening = nothing | line | paragraph
+
+pub data Word {
+  // Its bytes in the text. They include the white space after it, and any indentation before it, so
+  // the words of a text cover all of it, and a line is a run of whole words.
+  start: Size,
+  end: Size,
+  opens: Opening,
+  // Words have the same key if they have the same letters and digits, in any case. Keys only find
+  // which words belong together. They never decide that two words agree.
+  key: Int,
+  // The key of this word and the one before it run together, if they're on one line.
+  joined_key: Int?,
+}
+
+// Gives each spelling a number, so that words are quick to compare.
+pub type Keys { numbers: Map<Text, Int> = Map() }
+
+pub fn Keys.new() -> Keys { Keys {} }
+
+fn Keys.number(edit self, spelling: Str) -> Int {
+  next = @numbers.size
+  @numbers.get_or_insert(spelling, next)
+}
+
+const gaps = ascii_set(" \n")
+
+pub fn split(text: Str, edit keys: Keys) -> List<Word> {
+  var words = List<Word>(), opens = Opening.paragraph, previous = ""
+  var start = 0, ink_start = text.skip(0, gaps)
+  while ink_start < text.size {
+    ink_end = ink_start + (text[ink_start..].find_in(gaps) else text.size - ink_start)
+    next_ink = text.skip(ink_end, gaps)
+    gap = text[ink_end..next_ink]
+    end = if gap.find_last('\n') is some(at) { ink_end + at + 1 } else { next_ink }
+
+    spelling = bare_spelling(text[ink_start..ink_end])
+    joined_key: Int? = if opens is :nothing { keys.number(previous + spelling) } else { none }
+    words.push(Word { start, end, opens, key: keys.number(spelling), joined_key })
+
+    opens = match gap.count("\n") {
+      0 => :nothing
+      1 => :line
+      else => :paragraph
+    }
+
+    (start, ink_start, previous) = (end, next_ink, spelling)
+  }
+
+  words
+}
+
+fn bare_spelling(word: Str) -> Text {
+  var spelling = ""
+  for char in word.chars {
+    if unicode.is_letter(char) or unicode.is_digit(char) {
+      spelling.push_char(unicode.fold_char(char))
+    }
+  }
+
+  spelling
+}
+
+// What begins at this position, which may be the end of the text.
+pub fn opening_at(words: [Word], at: Size) -> Opening {
+  if at == words.size { :paragraph } else { words[at].opens }
+}
+
+// Returns the position after the last word of the line that has the word at `at`.
+pub fn line_end(words: [Word], at: Size) -> Size {
+  var end = at + 1
+  while opening_at(words, end) is :nothing { end += 1 }
+  end
+}
+
+// Returns the position of the first word of the line that has the word at `at`.
+pub fn line_start(words: [Word], at: Size) -> Size {
+  var start = at
+  while words[start].opens is :nothing { start -= 1 }
+  start
+}
+
+// The keys of the whole line that has the word at `at`.
+pub fn line_keys(words: [Word], at: Size) -> List<Int> {
+  words[line_start(words, at)..line_end(words, at)].map(word => word.key)
+}
+
+test "words cover the text, and know what they open" {
+  text = "  Cod  12.5\n  hake \n\nling\n"
+  var keys = Keys.new()
+  words = split(text, edit keys)
+  expect words.map(word => copy text[word.start..word.end])
+    == ["  Cod  ", "12.5\n", "  hake \n\n", "ling\n"]
+  expect words.map(word => word.opens) == [:paragraph, :nothing, :line, :paragraph]
+  expect line_keys(words, 1) == [words[0].key, words[1].key]
+}
+
+test "a key leaves out case, punctuation and a gap" {
+  var keys = Keys.new()
+  words = split("12.5 KG 125kg, 126kg", edit keys)
+  expect words[1].joined_key == words[2].key and words[2].key != words[3].key
+}
