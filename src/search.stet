@@ -20,12 +20,24 @@ const repeated_line_cost = 5
 const first_skipped_line_cost = 6
 const further_skipped_line_cost = 2
 
-// However long a skip is, one good line after it is enough to find the place again.
+// However long a skip is, a line or two after it are enough to find the place again.
 const max_skipped_lines_cost = 18
 const max_skipped_words_cost = 20
 
-// A line is unmatched once about half of its words would have to be different.
-fn unmatched_line_cost(word_count: Size) -> Int { 5 + word_count * 3 / 2 }
+// The cost of a line that only the second typing has. It's `at_paragraph_end` where the first
+// typist's paragraph has ended.
+data LineCost { usual: Int, at_paragraph_end: Int }
+
+// A line is unmatched once about half of its words would have to be different. To be paired with
+// the next paragraph's first line while her own paragraph goes on, it has to be nearly the same.
+fn added_line_cost(line: [Word], is_repeat: Bool) -> LineCost {
+  usual = if is_repeat { repeated_line_cost } else { 5 + line.size * 3 / 2 }
+  is_running_on = line[0].opens is :line
+  LineCost {
+    usual,
+    at_paragraph_end: if is_running_on { min(usual, 9 + line.size / 2) } else { usual },
+  }
+}
 
 // The cost of pairing words that open different things. Running on into the first typist's next
 // paragraph is dear, since that would uncover it.
@@ -101,11 +113,11 @@ pub fn cheapest_path(
   var moves = List<(Size, List<Move>)>(), center = 0
   for used in 0..=second.size {
     ends_line = opening_at(second, used) is not :nothing
-    line_cost = if used == 0 or not ends_line {
-      unreachable
-    } else {
+    line_cost = if used > 0 and ends_line {
       start = words.line_start(second, used - 1)
-      if is_repeat(start) { repeated_line_cost } else { unmatched_line_cost(used - start) }
+      added_line_cost(second[start..used], is_repeat(start))
+    } else {
+      LineCost { usual: unreachable, at_paragraph_end: unreachable }
     }
 
     (row, row_moves) = fill_row(first, second, used, center, sources, line_cost)
@@ -132,7 +144,7 @@ fn fill_row(
   used: Size,
   center: Size,
   sources: Sources,
-  line_cost: Int,
+  line_cost: LineCost,
 ) -> (Row, List<Move>) {
   var row = Row { start: max(center - reach, 0) }, moves = List<Move>()
   var near_line = Takeoff {}, far_line = Takeoff {}, far_word = Takeoff {}
@@ -143,9 +155,11 @@ fn fill_row(
       consider_pairs(edit best, first[..at], second[..used], sources)
     }
 
-    best.consider(sources.line_start.cost_at(at) + line_cost, :add_line)
+    next = opening_at(first, at)
+    added_cost = if next is :paragraph { line_cost.at_paragraph_end } else { line_cost.usual }
+    best.consider(sources.line_start.cost_at(at) + added_cost, :add_line)
 
-    starts_line = opening_at(first, at) is not :nothing
+    starts_line = next is not :nothing
     if starts_line {
       for takeoff in [near_line, far_line] { best.consider_skip(takeoff, at) }
     }

@@ -1,0 +1,122 @@
+// Lines up the second typist's paragraph with the first typing, and says what each part is.
+import json { Json }
+import ./search
+import ./words { Keys, Word, line_end, line_keys, opening_at }
+
+pub type Kind =
+  | words          // words within a line, which may or may not agree
+  | skipped_line   // a line that only the first typing has
+  | first_repeat   // the same, where it's a copy of the line next to it
+  | extra_line     // a line that only the second typing has
+  | second_repeat  // the same, where she has typed it before
+
+pub Kind is Json
+
+// A step covers the bytes of each typing from where the last one ended.
+pub data Step { kind: Kind, first_end: Size, second_end: Size }
+
+// The paragraph before this one, as each typist had it.
+pub data Earlier { first: Str = "", second: Str = "" }
+
+// Returns steps that cover all of `second`, and as much of the start of `first` as goes with it.
+pub fn steps(first: Str, second: Str, earlier: Earlier, is_committed: Bool) -> List<Step> {
+  var keys = Keys.new()
+  first_words = words.split(first, edit keys)
+  second_words = words.split(second, edit keys)
+  repeats = repeated_lines(second_words, words.split(earlier.second, edit keys))
+
+  // If the last paragraph was paired with a look-alike that came after it, she's now typing lines
+  // that it has used up. Passing over those cheaply gets the typings back in step.
+  used_up = repeated_lines(second_words, words.split(earlier.first, edit keys))
+  path = search.cheapest_path(
+    first_words,
+    second_words,
+    is_committed,
+    at => used_up.has(at) or repeats.has(at),
+  )
+
+  var found = List<Step>()
+  for stride in path {
+    first_end = end_of(first_words, stride.first_end)
+    second_end = end_of(second_words, stride.second_end)
+    match stride.move {
+      :skip(_) =>
+        found.append(skipped_steps(first_words, stride.first_start, stride.first_end, second_end))
+      :add_line => {
+        kind: Kind = if repeats.has(stride.second_start) { :second_repeat } else { :extra_line }
+        found.push(Step { kind, first_end, second_end })
+      }
+      :pair | :join_first | :join_second | :add =>
+        found.push(Step { kind: :words, first_end, second_end })
+    }
+  }
+
+  if is_committed and path.last() is some(last) {
+    end = end_of_repeats(first_words, last.first_end)
+    found.append(skipped_steps(first_words, last.first_end, end, second.size))
+  }
+
+  found
+}
+
+// Returns steps for a first typing that the second typist has nothing for.
+pub fn all_skipped(first: Str) -> List<Step> {
+  var keys = Keys.new()
+  first_words = words.split(first, edit keys)
+  skipped_steps(first_words, 0, first_words.size, 0)
+}
+
+// Returns where the first `count` words end, in bytes.
+fn end_of(text: [Word], count: Size) -> Size {
+  if count == 0 { 0 } else { text[count - 1].end }
+}
+
+// Returns the start of each line that's a copy of one before it, there or in `earlier`.
+fn repeated_lines(text: [Word], earlier: [Word]) -> Set<Size> {
+  var seen = Set<List<Int>>(), repeats = Set<Size>()
+  for at, word in earlier {
+    if word.opens is not :nothing { seen.add(line_keys(earlier, at)) }
+  }
+
+  for at, word in text {
+    if word.opens is :nothing { continue }
+    line = line_keys(text, at)
+    if seen.has(line) { repeats.add(at) } else { seen.add(line) }
+  }
+
+  repeats
+}
+
+// Returns a step for each line, or part of one, among these words of the first typing.
+fn skipped_steps(first: [Word], from: Size, to: Size, second_end: Size) -> List<Step> {
+  var found = List<Step>(), start = from
+  while start < to {
+    end = min(line_end(first, start), to)
+    kind: Kind = if first[start].opens is :nothing or opening_at(first, end) is :nothing {
+      :words
+    } else if repeats_line_above(first, start) or repeats_line_above(first, end) {
+      :first_repeat
+    } else {
+      :skipped_line
+    }
+
+    found.push(Step { kind, first_end: end_of(first, end), second_end })
+    start = end
+  }
+
+  found
+}
+
+fn repeats_line_above(text: [Word], start: Size) -> Bool {
+  0 < start < text.size and line_keys(text, start) == line_keys(text, start - 1)
+}
+
+// If the first typist repeated a paragraph's last line, the copies are settled with that paragraph.
+fn end_of_repeats(first: [Word], from: Size) -> Size {
+  var end = from
+  while opening_at(first, end) is :line and repeats_line_above(first, end) {
+    end = line_end(first, end)
+  }
+
+  end
+}
