@@ -13,7 +13,8 @@ pub data Word {
   // Words have the same key if they have the same letters and digits, in any case. Keys only find
   // which words belong together. They never decide that two words agree.
   key: Int,
-  // The key of this word and the one before it run together, if they're on one line.
+  // The key of this word and the one before it run together, if they're on one line. A lone sign or
+  // other punctuation only joins the word after it.
   joined_key: Int?,
 }
 
@@ -39,7 +40,8 @@ pub fn split(text: Str, edit keys: Keys) -> List<Word> {
     end = if gap.find_last('\n') is some(at) { ink_end + at + 1 } else { next_ink }
 
     spelling = bare_spelling(text[ink_start..ink_end])
-    joined_key: Int? = if opens is :nothing { keys.number(previous + spelling) } else { none }
+    can_join = opens is :nothing and not spelling.is_empty()
+    joined_key: Int? = if can_join { keys.number(previous + spelling) } else { none }
     words.push(Word { start, end, opens, key: keys.number(spelling), joined_key })
 
     opens = match gap.count("\n") {

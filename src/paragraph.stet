@@ -1,0 +1,148 @@
+// A committed paragraph: both typings of it, cut into pieces that agree and pieces to settle.
+import json { Json }
+import ./align { Kind, Step }
+import ./compare { Tolerance, numbers }
+
+// A typist puts "[?]" in a word that she can't read. That also keeps typed text from passing for
+// one of the report's numbered marks.
+const doubt_mark = "[?"
+
+// What someone decided after looking at the paper.
+pub type Ruling = first | second | written(Text) | uncertain(note: Text)
+
+pub type Status = agreed | open | ruled(Ruling)
+
+// Each reading includes the white space after it, and is empty if that typist has nothing here.
+pub data Piece { kind: Kind, first: Text, second: Text, status: Status }
+
+pub type Paragraph { pub readonly tolerance: Tolerance, pub readonly pieces: List<Piece> }
+  // This is also tested when a job is read, so editing its file can't make two readings agree.
+  claim every piece in @pieces {
+    if piece.status is :agreed { is_agreed(piece.first, piece.second, @tolerance) }
+  }
+
+pub Paragraph is Json
+
+pub fn has_doubt(reading: Str) -> Bool { reading.contains(doubt_mark) }
+
+fn is_agreed(first: Str, second: Str, tolerance: Tolerance) -> Bool {
+  compare.agree(first, second, tolerance) and not has_doubt(first) and not has_doubt(second)
+}
+
+pub spec fn first_typing(pieces: [Piece]) -> [u8] { pieces.flat_map(piece => piece.first.bytes) }
+
+pub spec fn second_typing(pieces: [Piece]) -> [u8] { pieces.flat_map(piece => piece.second.bytes) }
+
+// The steps only say where to cut. The claims hold whatever they are.
+pub fn Paragraph.new(first: Str, second: Str, steps: [Step], tolerance: Tolerance) -> Paragraph {
+  claim first_typing(result.pieces) == first.bytes and second_typing(result.pieces) == second.bytes
+  claim result.tolerance == tolerance
+
+  // Only a real disagreement or a marked doubt is left to settle, and nothing starts out settled.
+  claim every piece in result.pieces {
+    piece.status == if is_agreed(piece.first, piece.second, tolerance) { :agreed } else { :open }
+  }
+
+  var pieces = List<Piece>(), first_at = 0, second_at = 0
+  stretches = merge(first, second, steps, tolerance)
+  for at, stretch in stretches {
+    invariant first_typing(pieces) == first.bytes[..first_at]
+    invariant second_typing(pieces) == second.bytes[..second_at]
+
+    if at == stretches.size - 1 { break }
+    (his, hers) = (first[first_at..stretch.first_end], second[second_at..stretch.second_end])
+    pieces.push(Piece.new(stretch.kind, his, hers, tolerance))
+    (first_at, second_at) = (stretch.first_end, stretch.second_end)
+  }
+
+  last_kind = stretches.last()?.kind else :words
+  pieces.push(Piece.new(last_kind, first[first_at..], second[second_at..], tolerance))
+  Paragraph { tolerance, pieces }
+}
+
+fn Piece.new(kind: Kind, first: Str, second: Str, tolerance: Tolerance) -> Piece {
+  Piece {
+    kind,
+    first,
+    second,
+    status: if is_agreed(first, second, tolerance) { :agreed } else { :open },
+  }
+}
+
+// Joins neighboring words that match, and neighboring words on a line that don't.
+fn merge(first: Str, second: Str, steps: [Step], tolerance: Tolerance) -> List<Step> {
+  var merged = List<Step>(), first_at = 0, second_at = 0, was_match = false
+  for step in steps {
+    (his, hers) = (first[first_at..step.first_end], second[second_at..step.second_end])
+
+    // A word that ends only one typist's line stays with any difference after it, so that either
+    // reading of the two puts the line break in the right place.
+    is_match = is_agreed(his, hers, tolerance) and his.ends_with("\n") == hers.ends_with("\n")
+    starts_line = first[..first_at].ends_with("\n") and second[..second_at].ends_with("\n")
+    continues = step.kind is :words
+      and merged.last()?.kind == :words
+      and is_match == was_match
+      and (is_match or not starts_line)
+    if continues { _ = merged.pop() }
+    merged.push(step)
+    (first_at, second_at, was_match) = (step.first_end, step.second_end, is_match)
+  }
+
+  merged
+}
+
+pub fn Paragraph.first_text(self) -> Text { @pieces.map(piece => piece.first).join("") }
+
+pub fn Paragraph.second_text(self) -> Text { @pieces.map(piece => piece.second).join("") }
+
+// Records a ruling on one disagreement, in place of any earlier one.
+pub fn Paragraph.settle(edit self, at: Size, take ruling: Ruling) {
+  require at < @pieces.size and @pieces[at].status is not :agreed
+  claim @pieces.size == old @pieces.size
+  claim @pieces[at] == Piece { ..(old @pieces)[at], status: :ruled(old ruling) }
+  claim every other in 0..@pieces.size {
+    if other != at { @pieces[other] == (old @pieces)[other] }
+  }
+
+  @pieces[at].status = :ruled(ruling)
+}
+
+// Returns the verified text of a piece, or none if it has none. Where the typists agree, it's
+// spelled and spaced as the second one had it.
+pub fn Paragraph.verified(self, at: Size) -> Text? {
+  require at < @pieces.size
+  claim (result is none) == (@pieces[at].status is :open | :ruled(:uncertain(_)))
+  claim if @pieces[at].status is :ruled(:first) { result == @pieces[at].first }
+  claim if @pieces[at].status is :ruled(:second) { result == @pieces[at].second }
+
+  // No number is verified unless both typists typed it or someone ruled on it.
+  claim if result is some(text) and @pieces[at].status is not :ruled(_) {
+    numbers(text.char_list()) == numbers(@pieces[at].first.char_list())
+      and numbers(text.char_list()) == numbers(@pieces[at].second.char_list())
+  }
+
+  piece = @pieces[at]
+  match piece.status {
+    :agreed | :ruled(:second) => piece.second
+    :ruled(:first) => piece.first
+    :ruled(:written(text)) => @in_place(at, text)
+    :open | :ruled(:uncertain(_)) => none
+  }
+}
+
+// Returns `text` with the white space that it needs to stand in for a piece.
+pub fn Paragraph.in_place(self, at: Size, text: Str) -> Text {
+  reading = @pieces[at].layout()
+  indent = reading[..reading.size - reading.trim_start().size]
+  gap = reading[reading.trim_end().size..]
+  if not text.is_empty() { return "{indent}{text}{gap}" }
+
+  // Taking out the end of a line leaves its line break.
+  starts_line = at == 0 or @pieces[at - 1].layout().ends_with("\n")
+  if gap.contains("\n") and not starts_line { gap } else { "" }
+}
+
+// The reading that stands for a piece until it's settled.
+pub fn Piece.layout(self) -> Str {
+  if @second.is_empty() { @first } else { @second }
+}

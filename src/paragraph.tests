@@ -1,0 +1,65 @@
+fn compared(first: Str, second: Str, tolerance: Tolerance = Tolerance {}) -> Paragraph {
+  Paragraph.new(first, second, align.steps(first, second, align.Earlier {}, true), tolerance)
+}
+
+fn stops(first: Str, second: Str, tolerance: Tolerance = Tolerance {}) -> List<(Text, Text)> {
+  compared(first, second, tolerance).pieces
+    .filter(piece => piece.status is :open)
+    .map(piece => (piece.first, piece.second))
+}
+
+// Returns the paragraph's text, with every disagreement given the same ruling.
+fn ruled(first: Str, second: Str, ruling: Ruling, tolerance: Tolerance = Tolerance {}) -> Text {
+  var paragraph = compared(first, second, tolerance), text = ""
+  for at in 0..paragraph.pieces.size {
+    if paragraph.pieces[at].status is :open { paragraph.settle(at, ruling) }
+    text.add(paragraph.verified(at) else "?")
+  }
+
+  text
+}
+
+const lenient = Tolerance { ignores_case: true, spacing: :loose }
+
+test "only the words that differ are stops" {
+  expect stops("cod 12.5 kg at -2 C\n", "cod 125 kg at 2 C\n") == [("12.5 ", "125 "), ("-2 ", "2 ")]
+  expect stops("one big cod\n", "one cod\n") == [("big ", "")]
+  expect stops("a cod 1\n2 hake b\n", "a cod 7\n8 hake b\n") == [("1\n", "7\n"), ("2 ", "8 ")]
+}
+
+test "a tolerated difference isn't a stop" {
+  (first, second) = ("Bycatch: 12 kg\nof  ling\n", "by catch : 12kg of ling\n")
+  expect stops(first, second, lenient) == []
+  expect stops(first, second) == [("Bycatch: 12 kg\n", "by catch : 12kg ")]
+  expect stops("of  ling\n", "of ling\n") == []
+  expect stops("of  ling\n", "of ling\n", Tolerance { spacing: :exact }) == [("of  ", "of ")]
+}
+
+test "a number that's split in two is a stop, whatever is tolerated" {
+  expect stops("cod 12 5 kg\n", "cod 125 kg\n", lenient) == [("12 5 ", "125 ")]
+  expect stops("at - 2 C\n", "at -2 C\n", lenient) == [("- 2 ", "-2 ")]
+}
+
+test "a word that both typists doubt is a stop" {
+  expect stops("one skate[?] aboard\n", "one skate[?] aboard\n") == [("skate[?] ", "skate[?] ")]
+}
+
+test "each ruling gives its own text" {
+  (first, second) = ("cod 12 kg\nhake\n", "cod 17 kg\nhake\n")
+  expect ruled(first, second, :first) == first and ruled(first, second, :second) == second
+  expect ruled(first, second, :written("11")) == "cod 11 kg\nhake\n"
+  expect ruled(first, second, :uncertain("")) == "cod ?kg\nhake\n"
+}
+
+test "a ruling leaves line breaks where they belong" {
+  expect ruled("cod 12 kg\nhake 7\n", "cod 12\nhake 7\n", :first, lenient) == "cod 12 kg\nhake 7\n"
+  expect ruled("cod 12\nhake 7\n", "cod 17\nhake 7\n", :written("")) == "cod \nhake 7\n"
+  expect ruled("a b\nc d\ne f\n", "a b\ne f\n", :written("")) == "a b\ne f\n"
+  expect ruled("a b\n  c d\ne f\n", "a b\ne f\n", :written("c x")) == "a b\n  c x\ne f\n"
+}
+
+test "a file in which different numbers are called agreed is refused" {
+  saved = json.encode(compared("cod 12\n", "cod 12\n"))
+  expect json.try_decode<Paragraph>(saved) is not none
+  expect json.try_decode<Paragraph>(saved.replace(`"first":"cod 12`, `"first":"cod 17`)) is none
+}
