@@ -39,3 +39,16 @@ pub fn Desk.wait(edit self, time: Duration) -> Text {
   @session.advance(time)
   @press("")
 }
+
+// Returns a job that's ready for the second typist.
+pub fn handed_over(first: Str) -> Job {
+  var job = Job.new()
+  job.set_draft(first)
+  job.hand_over()
+  job
+}
+
+pub fn commit(edit job: Job, second: Str) {
+  job.set_draft(second)
+  job.commit()
+}

@@ -1,13 +1,137 @@
 // One set of notes on its way from paper to verified text. This is all that's saved.
+//
+// No other module can read the first typing once it's handed over. It leaves here only inside a
+// committed paragraph.
 import json { Json }
+import ./align { Earlier, Step }
+import ./compare { Tolerance }
+import ./paragraph { Paragraph, Ruling, first_typing, second_typing }
+import ./typing
+
+pub type Stage = first_typing | second_typing | typed_twice
+
+// Text kept as bytes, which are saved as base64, so that a glance at the file gives nothing away.
+type Veiled = List<u8> where it.utf8() is not none
 
 pub type Job {
-  // What the current typist has typed and not yet committed.
+  pub readonly stage: Stage = :first_typing,
+  // What the current typist has typed and not yet handed over or committed.
   pub readonly draft: Text = "",
+  pub readonly tolerance: Tolerance = Tolerance {},
+  // The part of the first typing that no commit has uncovered.
+  hidden: Veiled = [],
+  pub readonly paragraphs: List<Paragraph> = [],
 }
 
 pub Job is Json { is_saved = true }
 
+// Where a piece is in the job.
+pub data Place { paragraph: Size, piece: Size }
+
 pub fn Job.new() -> Job { Job {} }
 
-pub fn Job.set_draft(edit self, text: Str) { @draft = text }
+pub fn Job.set_draft(edit self, text: Str) {
+  claim self == Job { ..old self, draft: @draft }
+
+  @draft = text
+}
+
+// This applies to the paragraphs that are committed from now on.
+pub fn Job.set_tolerance(edit self, tolerance: Tolerance) {
+  claim self == Job { ..old self, tolerance }
+
+  @tolerance = tolerance
+}
+
+// Ends the first typing, and hides it.
+pub fn Job.hand_over(edit self) {
+  require @stage is :first_typing
+  claim @stage is :second_typing and @draft.is_empty() and @paragraphs == old @paragraphs
+  claim @hidden == typing.tidy(old @draft).bytes
+
+  @hidden = typing.tidy(@draft).into_bytes()
+  @draft = ""
+  @stage = :second_typing
+}
+
+// Commits the draft as the next paragraph, and uncovers the part of the first typing that goes with
+// it.
+pub fn Job.commit(edit self) {
+  require @stage is :second_typing and not typing.is_blank(@draft)
+  claim @paragraphs.size == old @paragraphs.size + 1 and @draft.is_empty()
+  claim @paragraphs[..old @paragraphs.size] == old @paragraphs
+
+  // The new paragraph has all that she typed, and all that's no longer hidden.
+  claim second_typing(@paragraphs[old @paragraphs.size].pieces) == typing.tidy(old @draft).bytes
+  claim first_typing(@paragraphs[old @paragraphs.size].pieces) + @hidden == old @hidden
+
+  second = typing.tidy(@draft)
+  @uncover(second, @steps(second, is_committed: true))
+  @draft = ""
+}
+
+// Records that the paper has no more. What's left of the first typing has to be settled.
+pub fn Job.finish(edit self) {
+  require @stage is :second_typing and typing.is_blank(@draft)
+  claim @stage is :typed_twice and @hidden.is_empty()
+  claim @paragraphs[..old @paragraphs.size] == old @paragraphs
+  claim if not (old @hidden).is_empty() {
+    first_typing(@paragraphs[old @paragraphs.size].pieces) == old @hidden
+  }
+
+  if not @hidden.is_empty() {
+    rest = @hidden_text()
+    @paragraphs.push(Paragraph.new(rest, "", align.all_skipped(rest), @tolerance))
+  }
+
+  @hidden = []
+  @draft = ""
+  @stage = :typed_twice
+}
+
+fn Job.uncover(edit self, second: Str, steps: [Step]) {
+  first = copy @hidden_text()[..steps.last()?.first_end else 0]
+  @paragraphs.push(Paragraph.new(first, second, steps, @tolerance))
+  @hidden = copy @hidden[first.size..]
+}
+
+fn Job.hidden_text(self) -> Str { @hidden.utf8() else panic("a Veiled is text") }
+
+fn Job.steps(self, second: Str, is_committed: Bool) -> List<Step> {
+  last =
+    @paragraphs.last() else return align.steps(@hidden_text(), second, Earlier {}, is_committed)
+  (his, hers) = (last.first_text(), last.second_text())
+  align.steps(@hidden_text(), second, Earlier { first: his, second: hers }, is_committed)
+}
+
+pub fn Job.settle(edit self, place: Place, ruling: Ruling) {
+  claim @hidden == old @hidden and @paragraphs.size == old @paragraphs.size
+  claim every other in 0..@paragraphs.size {
+    if other != place.paragraph { @paragraphs[other] == (old @paragraphs)[other] }
+  }
+
+  @paragraphs[place.paragraph].settle(place.piece, ruling)
+}
+
+// Every piece that the typists didn't agree on, settled or not, in order.
+pub fn Job.disagreements(self) -> List<Place> {
+  var places = List<Place>()
+  for number, committed in @paragraphs {
+    for at, piece in committed.pieces {
+      if piece.status is not :agreed { places.push(Place { paragraph: number, piece: at }) }
+    }
+  }
+
+  places
+}
+
+pub fn Job.piece(self, place: Place) -> read paragraph.Piece {
+  @paragraphs[place.paragraph].pieces[place.piece]
+}
+
+pub fn Job.first_open(self) -> Place? {
+  @disagreements().first_where(place => @piece(place).status is :open)
+}
+
+// Returns true once both typings are done, and everything that they differ on has been ruled on.
+pub fn Job.is_complete(self) -> Bool { @stage is :typed_twice and @first_open() is none }

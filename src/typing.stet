@@ -1,4 +1,5 @@
 // What counts as typed text. Its only white space is the space and the line feed.
+import unicode
 
 // Makes pasted text like typed text: any line break becomes a line feed, any other white space
 // becomes a space, and control characters are left out.
@@ -17,3 +18,19 @@ pub fn clean(pasted: Str) -> Text {
 }
 
 expect clean("cod\t12\u{a0}kg\r\nhake\rling\x1b[2J") == "cod 12 kg\nhake\nling[2J"
+
+pub fn is_blank(typed: Str) -> Bool { clean(typed).is_blank() }
+
+// Puts a typing in the form in which it's compared: each paragraph ends with one blank line, and an
+// accented letter is spelled one way, however the keyboard sent it.
+pub fn tidy(typed: Str) -> Text {
+  var text = ""
+  for lines in unicode.nfc(clean(typed)).lines().split_where(line => line.is_blank()) {
+    if not lines.is_empty() { text.add("{lines.join("\n").trim_end()}\n\n") }
+  }
+
+  text
+}
+
+expect tidy("\n  cod \nhake \n \n\nle\u{301}ng") == "  cod \nhake\n\nléng\n\n"
+expect tidy(" \n") == ""

@@ -1,0 +1,69 @@
+import ./desk { commit, handed_over }
+
+const two_paragraphs = "Left port at 0415\nCod 12.5 kg\n\nTwo porpoises off the bow"
+
+test "a commit uncovers one paragraph, and its disagreements are open until they're settled" {
+  var job = handed_over(two_paragraphs)
+  expect job.draft == "" and job.paragraphs.is_empty()
+
+  commit(edit job, "Left port at 0415\nCod 125 kg")
+  expect job.paragraphs[0].first_text() == "Left port at 0415\nCod 12.5 kg\n\n"
+  expect job.first_open() == Place { paragraph: 0, piece: 1 }
+
+  job.settle(Place { paragraph: 0, piece: 1 }, :first)
+  commit(edit job, "Two porpoises off the bow")
+  expect job.first_open() is none and not job.is_complete()
+
+  job.finish()
+  expect job.is_complete() and job.paragraphs.size == 2
+}
+
+test "the first typing's next paragraph stays hidden, even if he didn't mark where it starts" {
+  gap = each("\n", " ")
+  var job = handed_over(two_paragraphs.replace("\n\n", gap))
+  commit(edit job, "Left port at 0415\nCod 12.5 kg")
+  expect job.hidden == "Two porpoises off the bow\n\n"
+}
+
+test "a paragraph that the first typist missed uncovers nothing" {
+  var job = handed_over(two_paragraphs)
+  commit(edit job, "Vessel Marigold, out of Newlyn")
+  expect job.paragraphs[0].first_text() == ""
+}
+
+test "what's left of the first typing at the end has to be settled" {
+  var job = handed_over(two_paragraphs)
+  commit(edit job, "Left port at 0415\nCod 12.5 kg")
+  job.finish()
+  expect not job.is_complete()
+  expect job.disagreements().map(place => job.piece(place).first)
+    == ["Two porpoises off the bow\n\n"]
+}
+
+test "a tolerance applies from when it's chosen" {
+  var job = handed_over("COD 1\n\nHAKE 2")
+  commit(edit job, "cod 1")
+  job.set_tolerance(Tolerance { ignores_case: true })
+  commit(edit job, "hake 2")
+  expect job.disagreements() == [Place { paragraph: 0, piece: 0 }]
+}
+
+test "the saved job reads back, and doesn't show the hidden text" {
+  var job = handed_over(two_paragraphs)
+  commit(edit job, "Left port at 0415\nCod 125 kg")
+  saved = json.encode(job)
+  expect json.decode_saved<Job>(saved) == job and not saved.contains("porpoises")
+}
+
+test "any two typings are compared in full" (first: Text, drafts: List<Text>) {
+  var job = handed_over(first), typed = ""
+  for draft in drafts {
+    if typing.is_blank(draft) { continue }
+    commit(edit job, draft)
+    typed.add(typing.tidy(draft))
+  }
+
+  job.finish()
+  expect job.paragraphs.map(done => done.first_text()).join("") == typing.tidy(first)
+  expect job.paragraphs.map(done => done.second_text()).join("") == typed
+}
