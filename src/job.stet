@@ -5,6 +5,7 @@
 import json { Json }
 import ./align { Earlier, Step }
 import ./compare { Tolerance }
+import ./hints { Caution, Hint }
 import ./paragraph { Paragraph, Ruling, first_typing, second_typing }
 import ./typing
 
@@ -54,6 +55,18 @@ pub fn Job.hand_over(edit self) {
   @stage = :second_typing
 }
 
+// Says which of these lines, the start of a draft, are out of step with the first typing.
+pub fn Job.hints(self, lines: Str) -> List<Hint> {
+  typed = typing.clean(lines)
+  hints.for_lines(typed, @steps(typed, is_committed: false))
+}
+
+// Returns a reason not to commit this draft yet.
+pub fn Job.caution(self, draft: Str) -> Caution? {
+  steps = @steps(typing.tidy(draft), is_committed: true)
+  hints.caution(@covered_by(steps), steps)
+}
+
 // Commits the draft as the next paragraph, and uncovers the part of the first typing that goes with
 // it.
 pub fn Job.commit(edit self) {
@@ -90,10 +103,12 @@ pub fn Job.finish(edit self) {
 }
 
 fn Job.uncover(edit self, second: Str, steps: [Step]) {
-  first = copy @hidden_text()[..steps.last()?.first_end else 0]
+  first = copy @covered_by(steps)
   @paragraphs.push(Paragraph.new(first, second, steps, @tolerance))
   @hidden = copy @hidden[first.size..]
 }
+
+fn Job.covered_by(self, steps: [Step]) -> Str { @hidden_text()[..steps.last()?.first_end else 0] }
 
 fn Job.hidden_text(self) -> Str { @hidden.utf8() else panic("a Veiled is text") }
 

@@ -1,0 +1,47 @@
+import ./desk { commit, handed_over }
+
+const notes = """
+  Left port at 0415 in fog
+  Haul 1 cod 120 kg
+  Haul 2 cod 95 kg
+  Gear fouled on a wreck
+
+  Two porpoises off the bow
+  """
+
+fn hints_for(lines: Str) -> List<Hint> { handed_over(notes).hints(lines) }
+
+test "a slip is pointed out at the line that shows it" {
+  expect hints_for("") == [] and hints_for("\n\n") == []
+  expect hints_for("Left port at 0415 in fog\nHaul 2 cod 95 kg\n")
+    == [Hint { line: 1, slip: :skipped(1) }]
+  expect hints_for("\nGear fouled on a wreck\n") == [Hint { line: 1, slip: :skipped(3) }]
+  expect hints_for("Left port at 0415 in fog\n".repeat(2)) == [Hint { line: 1, slip: :repeated }]
+  expect hints_for("Vessel Marigold out of Newlyn\n") == [Hint { line: 0, slip: :unmatched }]
+}
+
+test "a guess at a number gets no hint, whether it's right or wrong" (
+  guess: u16,
+  is_negative: Bool,
+) {
+  sign = if is_negative { "-" } else { "" }
+  draft = "Left port at 0415 in fog\nHaul 1 cod {sign}{guess} kg\n"
+  expect hints_for(draft) == [] and handed_over(notes).caution(draft) == :goes_on
+}
+
+test "a paragraph that's typed again is a repeat" {
+  var job = handed_over(notes)
+  commit(edit job, notes.cut_text("\n\n").0)
+  expect job.hints("Left port at 0415 in fog\n") == [Hint { line: 0, slip: :repeated }]
+}
+
+test "a commit is questioned only if it looks early or misplaced" {
+  job = handed_over(notes)
+  whole = notes.cut_text("\n\n").0
+  expect job.caution(whole) is none
+  expect job.caution(whole.replace("120", "127")) is none
+  expect job.caution(whole.replace("Haul 1 cod 120 kg\n", "")) is none
+  expect job.caution(whole.replace("\nGear fouled on a wreck", "")) == :goes_on
+  expect job.caution("Gear fouled on a wreck") == :skipped(3)
+  expect job.caution("Vessel Marigold out of Newlyn") == :no_match
+}
