@@ -7,6 +7,10 @@ import ./view
 
 pub const up = "\x1b[A"
 pub const down = "\x1b[B"
+pub const enter = "\r"
+pub const ctrl_d = "\x04"
+pub const f2 = "\x1bOQ"
+pub const f3 = "\x1b[13~"
 
 pub shared type FakeStore { pub saved: Job? = none, pub is_full: Bool = false }
 

@@ -16,7 +16,8 @@ import ./view
 data Options { command: Command }
 
 type Command =
-  | first(job: cli.File)  // start or resume the first typing
+  | first(job: cli.File)   // start or resume the first typing
+  | second(job: cli.File)  // type it again, and settle the disagreements
 
 Options is cli.Cli { command as "COMMAND" }
 
@@ -45,11 +46,27 @@ fn lock(folder: JobFolder) -> io.Lock {
 fn type_first(folder: JobFolder) -> u8 {
   io.make_folders(folder.path) catch e { fail Failure { message: "can't start the job: {e}" } }
   _lock = lock(folder)
-  run_editor(folder, load(folder) else Job.new())
+  job = load(folder) else Job.new()
+  if job.stage is not :first_typing {
+    fail Failure { message: "the first typing has been handed over, and is hidden now" }
+  }
+
+  run_editor(folder, job)
+}
+
+fn type_second(folder: JobFolder) -> u8 {
+  _lock = lock(folder)
+  job = load(folder) else fail Failure { message: "there's no job in that folder" }
+  if job.stage is :first_typing {
+    fail Failure { message: "the first typing hasn't been handed over yet" }
+  }
+
+  run_editor(folder, job)
 }
 
 // Takes over the terminal until the typist leaves, and then saves the draft, however she left.
 fn run_editor(folder: JobFolder, take job: Job) -> u8 {
+  is_first_typist = job.stage is :first_typing
   var app = App.new(job)
   name = "{folder.path.display()}"
   (ending, received) = terminal.full_screen(time_to_stop, screen => with ScreenIo = screen.io() {
@@ -69,6 +86,10 @@ fn run_editor(folder: JobFolder, take job: Job) -> u8 {
     fail Failure { message: "can't save your typing, so it's printed above" }
   }
 
+  if is_first_typist and app.job.stage is not :first_typing {
+    Console.print("Handed over. The second typist runs: twice second {name}")
+  }
+
   match ending {
     :quit => 0
     :interrupted => 130  // as a shell reports Ctrl-C
@@ -78,6 +99,7 @@ fn run_editor(folder: JobFolder, take job: Job) -> u8 {
 fn run(command: Command) -> u8 {
   match command {
     :first(job) => type_first(JobFolder { path: job.path() })
+    :second(job) => type_second(JobFolder { path: job.path() })
   }
 }
 

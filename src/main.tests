@@ -4,6 +4,7 @@ import server/scenarios {
   CommandResult, HostProcess, becomes_true, read_file, run_command, set_disk_fault, start_command,
   wait, write_file,
 }
+import ./desk { ctrl_d, down, enter }
 
 const ctrl_q = "\x11"
 
@@ -30,6 +31,12 @@ fn open(arguments: Str, expected: Str) -> HostProcess {
 fn quit(process: HostProcess) {
   process.type_text(ctrl_q)
   expect process.wait_for_exit(5s) == 0
+}
+
+fn hand_over(notes: Str) {
+  typist = open("first trip", "first typing")
+  typist.type_text(notes + ctrl_d + down + enter)
+  expect typist.wait_for_exit(5s) == 0 and screen(typist).contains("twice second trip")
 }
 
 fn refusal(message: Str) -> CommandResult {
@@ -97,5 +104,22 @@ test "it says so if there's no terminal" with scenarios {
   on_machine(() => {
     outcome = run_command("first trip")
     expect outcome.exit_code == 1 and outcome.stderr.contains("can't use the terminal")
+  })
+}
+
+test "neither command shows the first typing to the second typist" with scenarios {
+  on_machine(() => {
+    typist = open("first trip", "first typing")
+    press(typist, "porpoises", "porpoises")
+    quit(typist)
+    expect run_command("second trip") == refusal("the first typing hasn't been handed over yet")
+
+    hand_over(" off the bow")
+    expect run_command("first trip")
+      == refusal("the first typing has been handed over, and is hidden now")
+    second = open("second trip", "Type paragraph 1")
+    quit(second)
+    expect not second.terminal_output().contains("porpoises")
+    expect read_file("trip/job.json") is some(saved) and not saved.contains("porpoises")
   })
 }

@@ -1,46 +1,81 @@
 // What the screen shows, and what each key does.
 import extra/term_ui as ui
-import extra/tui { Run, Style }
-import ./app { App }
+import extra/tui { Style }
+import ./app { App, Question }
 import ./sheet
+import ./widgets { key_bar, menu, title_bar }
 
 const autosave_interval = 1s
 
 // This runs again after every key or timer, so the state changes only inside a handler.
 pub fn show(edit app: App, job_name: Str) {
-  title_bar(job_name, "first typing")
-  draft_panel(edit app, "Type the notes line for line, with a blank line between paragraphs")
+  ui.intercept_keys(event => {
+    if event is :key(:char('q'), :ctrl) { ui.quit() }
+    event is :key(:char('q'), :ctrl)
+  })
+
+  title_bar(job_name, if app.job.stage is :first_typing { "first typing" } else { "second typing" })
   if app.save_failure is some(reason) {
     ui.text(" Not saved: {reason}", style: Style { color: :red, bold: true })
   }
 
-  key_bar([("Ctrl-Q", "save and quit")])
-  if ui.is_pressed(:char('q'), mods: :ctrl) { ui.quit() }
+  if app.job.stage is :first_typing { first_typing(edit app) } else { second_typing(edit app) }
+  if app.screen is :asking(question) { ask(edit app, question) }
   if ui.every("autosave", autosave_interval) { _ = app.save_draft() }
 }
 
-fn title_bar(job_name: Str, stage: Str) {
-  bar = Style { reverse: true }
-  ui.row(gap: 2, padding: (1, 0), style: bar, () => {
-    ui.label("Type It Twice", style: Style { ..bar, bold: true })
-    ui.label(job_name, style: bar, width: :fill)
-    ui.label(stage, style: bar)
-  })
+fn first_typing(edit app: App) {
+  draft_panel(edit app, "Type the notes line for line, with a blank line between paragraphs")
+  ui.label(" Put [?] in a word that you can't make out.", style: Style { dim: true })
+  key_bar([("Ctrl-D", "hand over to the second typist"), ("Ctrl-Q", "save and quit")])
+}
+
+fn second_typing(edit app: App) {
+  draft_panel(edit app, "Type paragraph {app.job.paragraphs.size + 1}, line for line")
+  tolerance = app.job.tolerance
+  key_bar([
+    ("F2", if tolerance.ignores_case { "case ignored" } else { "case counts" }),
+    ("F3", tolerance.spacing.description),
+  ])
+  key_bar([("Ctrl-Q", "save and quit")])
+  if ui.is_pressed(:function(2)) { app.toggle_case() }
+  if ui.is_pressed(:function(3)) { app.cycle_spacing() }
 }
 
 fn draft_panel(edit app: App, title: Str) {
+  if ui.is_pressed(:char('d'), mods: :ctrl) { app.end_draft() }
   ui.panel(title, height: :fill, () => ui.with_size((columns, _) => {
     ui.on_event(event => app.edit_draft(event, sheet.text_columns(columns)))
-    ui.canvas((edit frame) => sheet.draw(edit frame, app.editor))
+    ui.canvas((edit frame) => sheet.draw(edit frame, app.editor, app.hints))
   }))
 }
 
-fn key_bar(keys: [(Str, Str)]) {
-  var runs = List<Run>()
-  for (key, action) in keys {
-    runs.push(Run { text: " {key} ", style: Style { color: :cyan, bold: true } })
-    runs.push(Run { text: "{action} " })
-  }
+data Wording { title: Text, explanation: Text, go_on: Text }
 
-  ui.styled_text(runs)
+fn wording(question: Question) -> Wording {
+  match question {
+    :hand_over => Wording {
+      title: "Hand over?",
+      explanation: "Your typing will be hidden, and you won't be able to change it.",
+      go_on: "Hand it over",
+    }
+  }
+}
+
+fn ask(edit app: App, question: Question) {
+  words = wording(question)
+  ui.dialog("question", words.title, width: :fixed(64), () => {
+    ui.text(words.explanation)
+    ui.label("")
+    if menu(["Keep typing", words.go_on], edit app.choice) is some(row) {
+      if row == 0 { app.keep_typing() } else { app.confirm(question) }
+
+      // The first typist's part is over.
+      if question is :hand_over and app.job.stage is :second_typing { ui.quit() }
+    }
+
+    ui.label("")
+    key_bar([("↑↓", "choose"), ("Enter", "confirm"), ("Esc", "keep typing")])
+    if ui.is_pressed(:escape) { app.keep_typing() }
+  })
 }

@@ -1,4 +1,4 @@
-import ./desk { Desk, FakeStore, up }
+import ./desk { Desk, FakeStore, ctrl_d, down, enter, f2, f3, handed_over, up }
 import ./job { Job }
 import ./store { Store }
 
@@ -31,4 +31,46 @@ test "the draft is saved each second, and a failure shows until a save succeeds"
   Store.is_full = false
   expect not desk.wait(1s).contains("Not saved")
   expect Store.saved?.draft == "cod"
+}
+
+test "handing over asks first, and then ends the first typist's session" {
+  var desk = Desk.new(Job.new())
+  expect not desk.press(ctrl_d).contains("Hand over?")
+  expect desk.press("cod 12{ctrl_d}").contains("Hand over?")
+  expect desk.press("xyz{enter}5").contains("1  cod 125")
+
+  expect not desk.press(ctrl_d + down + enter).contains("cod")
+  expect desk.session.has_quit() and Store.saved?.stage == :second_typing
+}
+
+test "a hand-over that can't be saved doesn't happen" {
+  var desk = Desk.new(Job.new())
+  Store.is_full = true
+  screen = desk.press("cod 12" + ctrl_d + down + enter)
+  expect screen.contains("Not saved") and screen.contains("cod 12") and not desk.session.has_quit()
+}
+
+const notes = "Left port at 0415\nGear fouled on a wreck\nCod 12.5 kg\n\nTwo porpoises off the bow"
+
+test "a skipped line is pointed out without being shown, and the hint goes once it's typed" {
+  var desk = Desk.new(handed_over(notes))
+  expect not desk.press("Left port at 0415\rCod 12.5 kg").contains("Skipped?")
+  screen = desk.press(enter)
+  expect screen.contains("Skipped? The first typing has 1 more line here.")
+    and not screen.contains("Gear")
+
+  expect not desk.press("{up}{enter}{up}Gear fouled on a wreck{down}").contains("Skipped?")
+}
+
+test "a repeated line is pointed out" {
+  var desk = Desk.new(handed_over(notes))
+  expect desk.press("Left port at 0415\r".repeat(2)).contains("Repeated?")
+}
+
+test "F2 and F3 choose what's ignored" {
+  var desk = Desk.new(handed_over(notes))
+  expect desk.press("").contains("F2 case counts  F3 extra spaces ignored")
+  expect desk.press(f2 + f3).contains("F2 case ignored  F3 spaces and line breaks ignored")
+  expect desk.press(f3).contains("F3 every space counts")
+  expect Store.saved?.tolerance.spacing == :exact
 }
