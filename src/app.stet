@@ -1,15 +1,16 @@
 // The state of the interface, and what a typist can do to it.
 import extra/tui { Editor, Event }
 import ./compare { Spacing, Tolerance }
-import ./hints { Hint }
-import ./job { Job }
+import ./hints { Caution, Hint }
+import ./job { Job, Place }
+import ./paragraph { Ruling }
 import ./store { Store }
 import ./typing
 
 // What's asked before a step that can't be taken back.
-pub type Question = hand_over
+pub type Question = hand_over | commit(Caution)
 
-pub type Screen = typing | asking(Question)
+pub type Screen = typing | asking(Question) | settling(Place)
 
 pub type App {
   // This is always the job as it was last saved. Only the editor is ever ahead of the disk.
@@ -26,7 +27,13 @@ pub type App {
 pub fn App.new(take job: Job) -> App {
   var app = App { editor: Editor.with_text(job.draft, []), job }
   app.refresh_hints()
+  app.resume()
   app
+}
+
+// Goes to the next thing to be done. There's no typing while a disagreement is open.
+pub fn App.resume(edit self) {
+  @go_to(if @job.first_open() is some(place) { :settling(place) } else { :typing })
 }
 
 fn App.go_to(edit self, screen: Screen) {
@@ -37,12 +44,25 @@ fn App.go_to(edit self, screen: Screen) {
 // Applies a key or a paste to the draft, which is shown `columns` wide. Returns false for an event
 // that means nothing to an editor.
 pub fn App.edit_draft(edit self, event: Event, columns: Size) -> Bool {
+  if event is :key(:enter, :plain) and @is_after_paragraph() {
+    @end_draft()
+    return true
+  }
+
   lines_before = lines_around_cursor(@editor)
   is_handled = edit_text(edit @editor, event, columns)
 
   // A line that's half typed would look like a slip, so hints wait until she leaves it.
   if lines_around_cursor(@editor) != lines_before { @refresh_hints() }
   is_handled
+}
+
+// Returns true if the second typist is on an empty line at the end of what she has typed.
+fn App.is_after_paragraph(self) -> Bool {
+  @job.stage is :second_typing
+    and @editor.before_cursor.ends_with("\n")
+    and @editor.after_cursor.is_blank()
+    and not typing.is_blank(@editor.before_cursor)
 }
 
 fn lines_around_cursor(editor: Editor) -> (Size, Size) {
@@ -83,16 +103,16 @@ fn App.set_tolerance(edit self, tolerance: Tolerance) {
 
 // The typist says that she has come to the end of what she's typing.
 pub fn App.end_draft(edit self) {
-  if @job.stage is :first_typing and not typing.is_blank(@editor.text()) {
-    @go_to(:asking(:hand_over))
-  }
+  draft = @editor.text()
+  if typing.is_blank(draft) { return }
+  if @job.stage is :first_typing { return @go_to(:asking(:hand_over)) }
+  if @job.caution(draft) is some(caution) { @go_to(:asking(:commit(caution))) } else { @commit() }
 }
-
-pub fn App.keep_typing(edit self) { @go_to(:typing) }
 
 pub fn App.confirm(edit self, question: Question) {
   match question {
     :hand_over => @hand_over()
+    :commit(_) => @commit()
   }
 }
 
@@ -100,7 +120,21 @@ fn App.hand_over(edit self) {
   var next = @job_with_draft()
   next.hand_over()
   if @adopt(next) { @clear_editor() }
-  @go_to(:typing)
+  @resume()
+}
+
+// The commit is saved before anything is shown. Otherwise she could look, crash, and type it again.
+fn App.commit(edit self) {
+  var next = @job_with_draft()
+  next.commit()
+  if @adopt(next) { @clear_editor() }
+  @resume()
+}
+
+pub fn App.settle(edit self, place: Place, ruling: Ruling) {
+  var next = @job_with_draft()
+  next.settle(place, ruling)
+  if @adopt(next) { @resume() }
 }
 
 // This makes a new editor, so that its undo can't bring the old text back.
@@ -122,6 +156,9 @@ fn App.job_with_draft(self) -> Job {
 
 // Makes `next` the job, but only once it's on the disk.
 fn App.adopt(edit self, take next: Job) -> Bool {
+  claim if result { @job == old next } else { @job == old @job }
+  claim if result { Store.save(job: old next) returned :saved }
+
   @save_failure = match Store.save(next) {
     :saved => none
     :failed(reason) => reason

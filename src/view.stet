@@ -2,6 +2,9 @@
 import extra/term_ui as ui
 import extra/tui { Style }
 import ./app { App, Question }
+import ./paragraph { Paragraph }
+import ./readings
+import ./settling
 import ./sheet
 import ./widgets { key_bar, menu, title_bar }
 
@@ -19,7 +22,12 @@ pub fn show(edit app: App, job_name: Str) {
     ui.text(" Not saved: {reason}", style: Style { color: :red, bold: true })
   }
 
-  if app.job.stage is :first_typing { first_typing(edit app) } else { second_typing(edit app) }
+  match copy app.screen {
+    :typing | :asking(_) if app.job.stage is :first_typing => first_typing(edit app)
+    :typing | :asking(_) => second_typing(edit app)
+    :settling(place) => settling.show(edit app, place)
+  }
+
   if app.screen is :asking(question) { ask(edit app, question) }
   if ui.every("autosave", autosave_interval) { _ = app.save_draft() }
 }
@@ -31,15 +39,31 @@ fn first_typing(edit app: App) {
 }
 
 fn second_typing(edit app: App) {
+  if app.job.paragraphs.last() is some(last) {
+    ui.panel("Paragraph {app.job.paragraphs.size}: {outcome(last)}", () => {
+      ui.canvas(height: :fixed(2), (edit frame) => readings.draw_end(edit frame, last))
+    })
+  }
+
   draft_panel(edit app, "Type paragraph {app.job.paragraphs.size + 1}, line for line")
   tolerance = app.job.tolerance
   key_bar([
     ("F2", if tolerance.ignores_case { "case ignored" } else { "case counts" }),
     ("F3", tolerance.spacing.description),
   ])
-  key_bar([("Ctrl-Q", "save and quit")])
+  key_bar([("Ctrl-D", "or a blank line: commit"), ("Ctrl-Q", "quit")])
   if ui.is_pressed(:function(2)) { app.toggle_case() }
   if ui.is_pressed(:function(3)) { app.cycle_spacing() }
+}
+
+fn outcome(done: Paragraph) -> Text {
+  stops = done.pieces.count(piece => piece.status is not :agreed)
+  uncertain = done.pieces.count(piece => piece.status is :ruled(:uncertain(_)))
+  if stops == 0 {
+    "both typings agree"
+  } else {
+    "{stops - uncertain} settled, {uncertain} uncertain"
+  }
 }
 
 fn draft_panel(edit app: App, title: Str) {
@@ -59,6 +83,16 @@ fn wording(question: Question) -> Wording {
       explanation: "Your typing will be hidden, and you won't be able to change it.",
       go_on: "Hand it over",
     }
+    :commit(caution) => Wording {
+      title: "Look at the paper before you commit",
+      explanation: match caution {
+        :no_match =>
+          "Nothing in the first typing lines up with this paragraph. Are you in the right place?"
+        :skipped(count) => "The first typing has {count} lines that you don't. If they're on the paper, type them now, before you see them."
+        :goes_on => "The first typing's paragraph goes on after yours ends. If the paper's does too, type the rest. If not, it stays hidden until your next paragraph."
+      },
+      go_on: "Commit it as it is",
+    }
   }
 }
 
@@ -68,7 +102,7 @@ fn ask(edit app: App, question: Question) {
     ui.text(words.explanation)
     ui.label("")
     if menu(["Keep typing", words.go_on], edit app.choice) is some(row) {
-      if row == 0 { app.keep_typing() } else { app.confirm(question) }
+      if row == 0 { app.resume() } else { app.confirm(question) }
 
       // The first typist's part is over.
       if question is :hand_over and app.job.stage is :second_typing { ui.quit() }
@@ -76,6 +110,6 @@ fn ask(edit app: App, question: Question) {
 
     ui.label("")
     key_bar([("↑↓", "choose"), ("Enter", "confirm"), ("Esc", "keep typing")])
-    if ui.is_pressed(:escape) { app.keep_typing() }
+    if ui.is_pressed(:escape) { app.resume() }
   })
 }

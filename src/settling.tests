@@ -1,0 +1,72 @@
+import ./desk { Desk, FakeStore, ctrl_d, down, enter, f2, handed_over, up }
+import ./store { Store }
+
+with Store = FakeStore {}
+
+const notes = "Left port at 0415\nGear fouled on a wreck\nCod 12.5 kg\n\nTwo porpoises off the bow"
+const with_wrong_weight = "Left port at 0415\rGear fouled on a wreck\rCod 125 kg"
+
+test "a paragraph that agrees doesn't stop her" {
+  ending = each(ctrl_d, "\r\r")
+  var desk = Desk.new(handed_over(notes))
+  screen = desk.press("{f2}left  port at 0415\rGear fouled on a wreck\rCOD 12.5 kg{ending}")
+  expect screen.contains("Paragraph 1: both typings agree") and screen.contains("Type paragraph 2")
+  expect not screen.contains("porpoises")
+}
+
+test "a wrong number is shown only after the commit, and is settled by a choice" {
+  var desk = Desk.new(handed_over(notes))
+  expect not desk.press(with_wrong_weight + enter).contains("12.5")
+  screen = desk.press(ctrl_d)
+  expect screen.contains("Disagreement 1 of 1: the numbers differ")
+    and screen.contains("Cod »125« kg")
+  expect screen.contains("First typing   12.5") and screen.contains("Second typing  125")
+
+  settled = desk.press(down + enter)
+  expect settled.contains("1 settled, 0 uncertain") and settled.contains("Cod 12.5 kg")
+}
+
+test "a skipped or repeated line is one stop" {
+  var desk = Desk.new(handed_over(notes))
+  screen = desk.press("Left port at 0415\rCod 12.5 kg\rCod 12.5 kg{ctrl_d}")
+  expect screen.contains("1 of 2: did the second typist skip this line?")
+  expect desk.press(down + enter).contains("2 of 2: did the second typist repeat this line?")
+  expect desk.press(down + enter).contains("2 settled")
+}
+
+test "typing on without looking settles nothing" (typed: List<u8>) {
+  var desk = Desk.new(handed_over(notes))
+  _ = desk.press(with_wrong_weight + ctrl_d)
+  for byte in typed {
+    _ = desk.press(if 32 <= byte < 127 { "{Char(byte)}" } else { enter })
+  }
+
+  expect desk.app.job.first_open() is not none
+}
+
+test "an early commit is questioned, and the rest stays hidden either way" {
+  var desk = Desk.new(handed_over(notes))
+  question = desk.press("Left port at 0415{ctrl_d}")
+  expect question.contains("paragraph goes on after yours") and not question.contains("Gear")
+  expect desk.press(enter).contains("Type paragraph 1")
+
+  screen = desk.press(ctrl_d + down + enter)
+  expect screen.contains("Type paragraph 2") and not screen.contains("Gear")
+}
+
+test "a commit that can't be saved shows nothing" {
+  var desk = Desk.new(handed_over(notes))
+  Store.is_full = true
+  screen = desk.press(with_wrong_weight + ctrl_d)
+  expect screen.contains("Not saved")
+    and screen.contains("Cod 125 kg")
+    and not screen.contains("12.5")
+}
+
+test "a ruling that can't be saved is asked for again" {
+  var desk = Desk.new(handed_over(notes))
+  _ = desk.press(with_wrong_weight + ctrl_d)
+  Store.is_full = true
+  screen = desk.press(up + enter)
+  expect screen.contains("Not saved") and screen.contains("Disagreement 1 of 1")
+}
