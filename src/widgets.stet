@@ -3,11 +3,10 @@ import extra/term_ui as ui
 import extra/tui { Run, Style }
 
 pub fn title_bar(job_name: Str, stage: Str) {
-  bar = Style { reverse: true }
-  ui.row(gap: 2, padding: (1, 0), style: bar, () => {
-    ui.label("Type It Twice", style: Style { ..bar, bold: true })
-    ui.label(job_name, style: bar, width: :fill)
-    ui.label(stage, style: bar)
+  ui.row(gap: 2, padding: (1, 0), style: Style { reverse: true }, () => {
+    ui.label("Type It Twice", style: Style { bold: true })
+    ui.label(job_name, width: :fill)
+    ui.label(stage)
   })
 }
 
