@@ -10,7 +10,10 @@ import ./typing
 // What's asked before a step that can't be taken back.
 pub type Question = hand_over | commit(Caution)
 
-pub type Screen = typing | asking(Question) | settling(Place)
+// What's being typed about a disagreement.
+pub type Reply = correction | note
+
+pub type Screen = typing | asking(Question) | settling(Place) | replying(Place, Reply)
 
 pub type App {
   // This is always the job as it was last saved. Only the editor is ever ahead of the disk.
@@ -19,6 +22,7 @@ pub type App {
   pub readonly screen: Screen = :typing,
   // The highlighted row of the screen's menu.
   pub choice: Size? = none,
+  pub reply: Text = "",
   pub readonly hints: List<Hint> = [],
   // Why the last save failed, until one succeeds.
   pub readonly save_failure: Text? = none,
@@ -36,7 +40,7 @@ pub fn App.resume(edit self) {
   @go_to(if @job.first_open() is some(place) { :settling(place) } else { :typing })
 }
 
-fn App.go_to(edit self, screen: Screen) {
+pub fn App.go_to(edit self, screen: Screen) {
   @screen = screen
   @choice = if screen is :asking(_) { 0 } else { none }
 }
@@ -131,7 +135,49 @@ fn App.commit(edit self) {
   @resume()
 }
 
-pub fn App.settle(edit self, place: Place, ruling: Ruling) {
+// Takes one typist's reading. If it's marked as a guess, it has to be confirmed without the mark.
+pub fn App.choose(edit self, place: Place, ruling: Ruling, reading: Str) {
+  if paragraph.has_doubt(reading) {
+    @begin_correction(place, reading)
+  } else {
+    @settle(place, ruling)
+  }
+}
+
+pub fn App.begin_correction(edit self, place: Place, reading: Str) {
+  @reply = match @job.piece(place).status {
+    :ruled(:written(earlier)) => earlier
+    else => reading.replace("[?]", "").trim()
+  }
+
+  @go_to(:replying(place, :correction))
+}
+
+pub fn App.begin_note(edit self, place: Place) {
+  @reply = if @job.piece(place).status is :ruled(:uncertain(earlier)) { earlier } else { "" }
+  @go_to(:replying(place, :note))
+}
+
+// A correction that still has a doubt in it is only a note on an uncertain reading.
+pub fn App.send_reply(edit self, place: Place, reply: Reply) {
+  text = typing.tidy(@reply).trim()
+  is_certain = reply is :correction and not paragraph.has_doubt(text)
+  @settle(place, if is_certain { :written(text) } else { :uncertain(text.replace("\n", " ")) })
+}
+
+// Goes back to the latest disagreement, so that a ruling can be changed.
+pub fn App.review(edit self) {
+  if @job.disagreements().last() is some(place) { @go_to(:settling(place)) }
+}
+
+// Moves to the disagreement that's `offset` after this one, if there is one.
+pub fn App.step(edit self, place: Place, offset: Int) {
+  places = @job.disagreements()
+  at = places.find(place) else panic("only a disagreement is ever shown")
+  if places.get(at + offset) is some(next) { @go_to(:settling(next)) }
+}
+
+fn App.settle(edit self, place: Place, ruling: Ruling) {
   var next = @job_with_draft()
   next.settle(place, ruling)
   if @adopt(next) { @resume() }

@@ -7,6 +7,11 @@ import ./view
 
 pub const up = "\x1b[A"
 pub const down = "\x1b[B"
+pub const left = "\x1b[D"
+pub const right = "\x1b[C"
+pub const escape = "\x1b"
+pub const ctrl_r = "\x12"
+pub const ctrl_u = "\x15"
 pub const enter = "\r"
 pub const ctrl_d = "\x04"
 pub const f2 = "\x1bOQ"

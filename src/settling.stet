@@ -1,14 +1,14 @@
 // The screen on which one disagreement is settled against the paper.
 import extra/term_ui as ui
 import extra/tui { Run, Style }
-import ./app { App }
+import ./app { App, Reply }
 import ./compare
 import ./job { Job, Place }
 import ./paragraph { Piece }
 import ./readings
 import ./widgets { key_bar, menu }
 
-pub fn show(edit app: App, place: Place) {
+pub fn show(edit app: App, place: Place, reply: Reply?) {
   piece = copy app.job.piece(place)
   ui.panel("Paragraph {place.paragraph + 1}", height: :fill, () => {
     ui.canvas(
@@ -23,10 +23,31 @@ pub fn show(edit app: App, place: Place) {
   ui.panel("{position(app.job, place)}: {description(piece)}", () => {
     both_readings(place, piece)
     ui.separator()
-    rulings(edit app, place, piece)
+    if reply is some(kind) {
+      reply_input(edit app, place, kind)
+    } else {
+      rulings(edit app, place, piece)
+    }
   })
 
-  key_bar([("↑↓", "choose"), ("Enter", "settle"), ("Ctrl-Q", "quit")])
+  if reply is none {
+    navigation(edit app, place)
+  } else {
+    key_bar([("Enter", "settle"), ("Esc", "back")])
+  }
+}
+
+fn navigation(edit app: App, place: Place) {
+  var keys: List<(Str, Str)> = [
+    ("↑↓", "choose"),
+    ("Enter", "settle"),
+    ("←→", "other disagreements"),
+  ]
+  if app.job.first_open() is none { keys.push(("Esc", "back")) }
+  key_bar(keys + [("Ctrl-Q", "quit")])
+  if ui.is_pressed(:left) { app.step(place, -1) }
+  if ui.is_pressed(:right) { app.step(place, 1) }
+  if ui.is_pressed(:escape) { app.resume() }
 }
 
 fn position(job: Job, place: Place) -> Text {
@@ -74,14 +95,34 @@ fn reading(title: Str, take runs: List<Run>) {
   })
 }
 
+type Choice = first | second | neither | cannot_tell
+
 fn rulings(edit app: App, place: Place, piece: Piece) {
-  first = "The first typing is right{effect(piece.first, piece.second)}"
-  second = "The second typing is right{effect(piece.second, piece.first)}"
-  match menu([first, second], edit app.choice) {
-    none => {}
-    some(0) => app.settle(place, :first)
-    some(_) => app.settle(place, :second)
+  rows = Choice.all.map(choice => label(choice, piece))
+  row = menu(rows, edit app.choice) else return
+  match Choice.all[row] {
+    :first => app.choose(place, :first, piece.first)
+    :second => app.choose(place, :second, piece.second)
+    :neither => app.begin_correction(place, piece.layout())
+    :cannot_tell => app.begin_note(place)
   }
+}
+
+// A row of the menu. The ruling that stands has a tick.
+fn label(choice: Choice, piece: Piece) -> Text {
+  match (choice, piece.status) {
+    (:first, status) =>
+      "The first typing is right{effect(piece.first, piece.second)}{tick(status is :ruled(:first))}"
+    (:second, status) => "The second typing is right{effect(piece.second, piece.first)}{tick(status is :ruled(:second))}"
+    (:neither, :ruled(:written(text))) => "Neither ✓ {text.replace("\n", "↵")}"
+    (:neither, _) => "Neither: type what the paper says"
+    (:cannot_tell, :ruled(:uncertain(note))) => "Can't tell ✓ {note}"
+    (:cannot_tell, _) => "Can't tell: list it as uncertain"
+  }
+}
+
+fn tick(stands: Bool) -> Str {
+  if stands { " ✓" } else { "" }
 }
 
 fn effect(chosen: Str, other: Str) -> Str {
@@ -92,4 +133,17 @@ fn effect(chosen: Str, other: Str) -> Str {
   } else {
     ""
   }
+}
+
+fn reply_input(edit app: App, place: Place, reply: Reply) {
+  ui.label(match reply {
+    :correction => " What does the paper say? Ctrl-J starts a new line."
+    :note => " A note for the list of uncertain readings, if you have one:"
+  })
+
+  ui.row(padding: (1, 0), () => {
+    if ui.text_input("reply", edit app.reply, max_rows: 3) { app.send_reply(place, reply) }
+  })
+
+  if ui.is_pressed(:escape) { app.go_to(:settling(place)) }
 }

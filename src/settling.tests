@@ -1,4 +1,6 @@
-import ./desk { Desk, FakeStore, ctrl_d, down, enter, f2, handed_over, up }
+import ./desk {
+  Desk, FakeStore, ctrl_d, ctrl_r, ctrl_u, down, enter, escape, f2, handed_over, left, right, up,
+}
 import ./store { Store }
 
 with Store = FakeStore {}
@@ -67,6 +69,52 @@ test "a ruling that can't be saved is asked for again" {
   var desk = Desk.new(handed_over(notes))
   _ = desk.press(with_wrong_weight + ctrl_d)
   Store.is_full = true
-  screen = desk.press(up + enter)
+  screen = desk.press(down + enter)
   expect screen.contains("Not saved") and screen.contains("Disagreement 1 of 1")
+}
+
+fn statuses(desk: Desk) -> List<paragraph.Status> {
+  desk.app.job.disagreements().map(place => desk.app.job.piece(place).status)
+}
+
+test "she can type what the paper says, starting from her own reading" {
+  var desk = Desk.new(handed_over(notes))
+  _ = desk.press(with_wrong_weight + ctrl_d)
+  expect desk.press(up + up + enter).contains("What does the paper say?")
+  expect desk.press(".7{enter}").contains("Cod 125.7 kg")
+}
+
+test "she can leave a reading uncertain, with a note" {
+  var desk = Desk.new(handed_over(notes))
+  _ = desk.press(with_wrong_weight + ctrl_d + up + enter + "oops")
+  expect desk.press(escape).contains("Can't tell") and statuses(desk) == [:open]
+
+  screen = desk.press("{up}{enter}water stain{enter}")
+  expect screen.contains("0 settled, 1 uncertain") and screen.contains("Cod [?] kg")
+  expect statuses(desk) == [:ruled(:uncertain("water stain"))]
+}
+
+test "a guess is verified only once its mark is off" {
+  var desk = Desk.new(handed_over("one skate[?] and 1[?]5 cod"))
+  expect desk.press("one skate[?] and 1[?]5 cod{ctrl_d}").contains("marked as hard to read")
+  expect desk.press(down + enter).contains("What does the paper say?")
+  _ = desk.press("{enter}{down}{enter}{ctrl_u}1[?]5{enter}")
+  expect statuses(desk) == [:ruled(:written("skate")), :ruled(:uncertain("1[?]5"))]
+}
+
+test "there's no way back to typing past an open disagreement" {
+  var desk = Desk.new(handed_over(notes))
+  _ = desk.press(with_wrong_weight + ctrl_d)
+  expect desk.press(escape).contains("Disagreement 1 of 1")
+}
+
+test "an earlier ruling can be changed, and the draft is kept meanwhile" {
+  var desk = Desk.new(handed_over("cod 12 kg\n\nhake 7 kg\n\nling"))
+  _ = desk.press("cod 13 kg{ctrl_d}{down}{enter}hake 8 kg{ctrl_d}{down}{enter}lin")
+  expect desk.press(ctrl_r + right).contains("hake »8« kg")
+  screen = desk.press(left + left)
+  expect screen.contains("cod »13« kg") and screen.contains("The first typing is right ✓")
+
+  expect desk.press(down + down + enter + "g").contains("1  ling")
+  expect statuses(desk) == [:ruled(:second), :ruled(:first)]
 }

@@ -25,7 +25,8 @@ pub fn show(edit app: App, job_name: Str) {
   match copy app.screen {
     :typing | :asking(_) if app.job.stage is :first_typing => first_typing(edit app)
     :typing | :asking(_) => second_typing(edit app)
-    :settling(place) => settling.show(edit app, place)
+    :settling(place) => settling.show(edit app, place, none)
+    :replying(place, reply) => settling.show(edit app, place, reply)
   }
 
   if app.screen is :asking(question) { ask(edit app, question) }
@@ -51,7 +52,8 @@ fn second_typing(edit app: App) {
     ("F2", if tolerance.ignores_case { "case ignored" } else { "case counts" }),
     ("F3", tolerance.spacing.description),
   ])
-  key_bar([("Ctrl-D", "or a blank line: commit"), ("Ctrl-Q", "quit")])
+  key_bar([("Ctrl-D", "or a blank line: commit"), ("Ctrl-R", "review rulings"), ("Ctrl-Q", "quit")])
+  if ui.is_pressed(:char('r'), mods: :ctrl) { app.review() }
   if ui.is_pressed(:function(2)) { app.toggle_case() }
   if ui.is_pressed(:function(3)) { app.cycle_spacing() }
 }

@@ -23,7 +23,7 @@ pub fn key_bar(keys: [(Str, Str)]) {
 // Returns the row that's chosen, at Enter. Only the arrows move the highlight, and no letter or
 // digit is a shortcut, since a typist who is looking at the paper types on for a while after a menu
 // opens.
-pub fn menu(rows: [Str], edit choice: Size?) -> Size? {
+pub fn menu(rows: [Text], edit choice: Size?) -> Size? {
   for at, row in rows {
     is_chosen = choice == at
     ui.label(if is_chosen { " ▸ {row} " } else { "   {row}" }, style: Style { reverse: is_chosen })
