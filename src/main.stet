@@ -9,6 +9,7 @@ import terminal
 import extra/term_ui as ui
 import ./app { App }
 import ./job { Job }
+import ./report { Report }
 import ./store { JobFolder, Store }
 import ./view
 
@@ -16,8 +17,10 @@ import ./view
 data Options { command: Command }
 
 type Command =
-  | first(job: cli.File)   // start or resume the first typing
-  | second(job: cli.File)  // type it again, and settle the disagreements
+  | first(job: cli.File)      // start or resume the first typing
+  | second(job: cli.File)     // type it again, and settle the disagreements
+  | text(job: cli.File)       // print the verified text
+  | uncertain(job: cli.File)  // print the readings that remain uncertain
 
 Options is cli.Cli { command as "COMMAND" }
 
@@ -33,6 +36,10 @@ fn load(folder: JobFolder) -> Job? {
       json.Error(problem) => Failure { message: "the job's file is damaged: {problem}" }
     }
   }
+}
+
+fn load_existing(folder: JobFolder) -> Job {
+  load(folder) else fail Failure { message: "there's no job in that folder" }
 }
 
 // Keeps a second editor out of the job, since each would save over the other's work.
@@ -56,7 +63,7 @@ fn type_first(folder: JobFolder) -> u8 {
 
 fn type_second(folder: JobFolder) -> u8 {
   _lock = lock(folder)
-  job = load(folder) else fail Failure { message: "there's no job in that folder" }
+  job = load_existing(folder)
   if job.stage is :first_typing {
     fail Failure { message: "the first typing hasn't been handed over yet" }
   }
@@ -96,10 +103,27 @@ fn run_editor(folder: JobFolder, take job: Job) -> u8 {
   }
 }
 
+// Prints part of the report. A job that's still under way has one too, of what's been committed.
+fn print_report(folder: JobFolder, part: fn(Report) -> Text) -> u8 {
+  job = load_existing(folder)
+  io.write_stdout(part(Report.new(job.paragraphs))) catch e {
+    fail Failure { message: "the output was lost: {e}" }
+  }
+
+  if job.is_complete() {
+    0
+  } else {
+    io.report(3, "twice: this job isn't finished, so that's only part of it")
+  }
+}
+
 fn run(command: Command) -> u8 {
   match command {
     :first(job) => type_first(JobFolder { path: job.path() })
     :second(job) => type_second(JobFolder { path: job.path() })
+    :text(job) => print_report(JobFolder { path: job.path() }, report => report.text)
+    :uncertain(job) =>
+      print_report(JobFolder { path: job.path() }, report => report.uncertain_list())
   }
 }
 

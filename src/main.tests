@@ -123,3 +123,20 @@ test "neither command shows the first typing to the second typist" with scenario
     expect read_file("trip/job.json") is some(saved) and not saved.contains("porpoises")
   })
 }
+
+const unfinished = "twice: this job isn't finished, so that's only part of it\n"
+
+test "the report of a job under way has only what's committed" with scenarios {
+  on_machine(() => {
+    expect run_command("text trip") == refusal("there's no job in that folder")
+    hand_over("Cod 12.5 kg\r\rTwo porpoises")
+    expect run_command("text trip") == CommandResult { exit_code: 3, stderr: unfinished }
+
+    second = open("second trip", "Type paragraph 1")
+    press(second, "Cod 125 kg{ctrl_d}", "the numbers differ")
+    expect run_command("text trip")
+      == CommandResult { exit_code: 3, stdout: "Cod [?1] kg\n", stderr: unfinished }
+    expect run_command("uncertain trip").stdout.starts_with("[?1] line 1, not looked at yet\n")
+    quit(second)
+  })
+}

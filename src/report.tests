@@ -1,0 +1,97 @@
+import random
+import ./compare { Tolerance }
+import ./desk { commit, handed_over }
+import ./job { Job }
+import ./paragraph { Ruling }
+
+fn settle_next(edit job: Job, ruling: Ruling) {
+  job.settle(job.first_open() else panic("nothing is open"), ruling)
+}
+
+test "an uncertain or open reading is a mark in the text, and an entry in the list" {
+  var job = handed_over(
+    "Left at 0415\nCod 12.5 kg\n\nWind SW 4\nGear fouled on a wreck\nHome by 1900 hours"
+  )
+  commit(edit job, "Left at 0475\nCod 125 kg")
+  settle_next(edit job, :written("0445"))
+  settle_next(edit job, :uncertain("water stain"))
+  commit(edit job, "Wind SW 4\nHome by 1900 hours")
+
+  report = Report.new(job.paragraphs)
+  expect report.text == "Left at 0445\nCod [?1] kg\n\nWind SW 4\n[?2]\nHome by 1900 hours\n"
+  expect report.uncertain_list() == """
+    [?1] line 2
+      first typing:  12.5
+      second typing: 125
+      note:          water stain
+    [?2] line 5, not looked at yet
+      first typing:  Gear fouled on a wreck
+      second typing: (nothing)
+
+    """
+}
+
+test "a paragraph that's ruled out leaves no gap" {
+  var job = handed_over("Cod 12 kg\n\nTwo porpoises seen")
+  for draft in ["Cod 12 kg", "Cod 12 kg", "Two dolphins seen"] { commit(edit job, draft) }
+  settle_next(edit job, :first)
+  report = Report.new(job.paragraphs)
+  expect report.text == "Cod 12 kg\n\nTwo [?1] seen\n" and report.uncertain[0].line == 3
+}
+
+const vocabulary = [
+  "cod", "Hake", "kg", "12.5", "-2", "120", "haul", "at", "fm", "0415", "net", "7",
+]
+
+fn random_line(edit rng: random.Rng) -> Text {
+  List.filled_by(1 + rng.below(8), _ => copy vocabulary[rng.below(vocabulary.size)]).join(" ")
+}
+
+// Copies a paragraph's lines, with slips of every kind.
+fn careless_copy(lines: [Text], edit rng: random.Rng) -> Text {
+  var copied = List<Text>()
+  for line in lines {
+    match rng.below(12) {
+      0 => {}
+      1 => copied.extend([copy line, copy line])
+      2 => copied.push(random_line(edit rng))
+      3 => copied.push(line.replace(".", "").replace("-", ""))
+      4 => copied.push(line.replace(" kg", "kg").replace(" 7", "7"))
+      5 => copied.push(line.replace(" at ", "\n").upper_ascii())
+      else => copied.push(line)
+    }
+  }
+
+  copied.join("\n")
+}
+
+// The words of the text that have digits, with only their digits, signs and points.
+fn numbers_in(text: Str) -> List<Text> {
+  text.split_in(ascii_set_where(byte => byte is not '0'..='9' | '.' | '-'))
+    .filter(run => run != "")
+    .map(run => copy run)
+}
+
+test "siding with one typist throughout gives that typist's numbers" (
+  seed: u32,
+  tolerance: Tolerance,
+  sides_with_first: Bool,
+) {
+  var rng = random.new(seed)
+  paper = List.filled_by(4, _ => List.filled_by(1 + rng.below(5), _ => random_line(edit rng)))
+  first = paper.map(lines => careless_copy(lines, edit rng)).join("\n\n")
+  drafts = paper.map(lines => careless_copy(lines, edit rng)).filter(draft => draft != "")
+
+  var job = handed_over(first)
+  job.set_tolerance(tolerance)
+  for draft in drafts { commit(edit job, draft) }
+  job.finish()
+  while job.first_open() is not none {
+    settle_next(edit job, if sides_with_first { :first } else { :second })
+  }
+
+  report = Report.new(job.paragraphs)
+  expected = if sides_with_first { first } else { drafts.join("\n\n") }
+  expect numbers_in(report.text) == numbers_in(expected) and report.uncertain.is_empty()
+  if not sides_with_first { expect report.text.trim() == expected.trim() }
+}
