@@ -4,16 +4,22 @@ import ./compare { Spacing, Tolerance }
 import ./hints { Caution, Hint }
 import ./job { Job, Place }
 import ./paragraph { Ruling }
+import ./report { Report }
 import ./store { Store }
 import ./typing
 
 // What's asked before a step that can't be taken back.
-pub type Question = hand_over | commit(Caution)
+pub type Question = hand_over | commit(Caution) | finish(has_more: Bool)
 
 // What's being typed about a disagreement.
 pub type Reply = correction | note
 
-pub type Screen = typing | asking(Question) | settling(Place) | replying(Place, Reply)
+pub type Screen =
+  | typing
+  | asking(Question)
+  | settling(Place)
+  | replying(Place, Reply)
+  | summary(Frozen<Report>)
 
 pub type App {
   // This is always the job as it was last saved. Only the editor is ever ahead of the disk.
@@ -37,7 +43,14 @@ pub fn App.new(take job: Job) -> App {
 
 // Goes to the next thing to be done. There's no typing while a disagreement is open.
 pub fn App.resume(edit self) {
-  @go_to(if @job.first_open() is some(place) { :settling(place) } else { :typing })
+  if @job.first_open() is some(place) { return @go_to(:settling(place)) }
+  @go_to(
+    if @job.stage is :typed_twice {
+      :summary(Frozen.of(Report.new(@job.paragraphs)))
+    } else {
+      :typing
+    }
+  )
 }
 
 pub fn App.go_to(edit self, screen: Screen) {
@@ -108,30 +121,37 @@ fn App.set_tolerance(edit self, tolerance: Tolerance) {
 // The typist says that she has come to the end of what she's typing.
 pub fn App.end_draft(edit self) {
   draft = @editor.text()
-  if typing.is_blank(draft) { return }
-  if @job.stage is :first_typing { return @go_to(:asking(:hand_over)) }
-  if @job.caution(draft) is some(caution) { @go_to(:asking(:commit(caution))) } else { @commit() }
+  if @job.stage is :first_typing {
+    if not typing.is_blank(draft) { @go_to(:asking(:hand_over)) }
+  } else if typing.is_blank(draft) {
+    @go_to(:asking(:finish(@job.has_hidden_text())))
+  } else if @job.caution(draft) is some(caution) {
+    @hints = @job.hints(draft)  // Her last line counts as finished now.
+    @go_to(:asking(:commit(caution)))
+  } else {
+    @advance(next => next.commit())
+  }
 }
 
 pub fn App.confirm(edit self, question: Question) {
   match question {
-    :hand_over => @hand_over()
-    :commit(_) => @commit()
+    :hand_over => @advance(next => next.hand_over())
+    :commit(_) => @advance(next => next.commit())
+    :finish(_) => @advance(next => next.finish())
   }
 }
 
-fn App.hand_over(edit self) {
+// Takes a step that uses up the draft. It's saved before anything that it uncovers is shown, or
+// else she could look, crash, and type the paragraph again.
+fn App.advance(edit self, step: fn(edit Job)) {
   var next = @job_with_draft()
-  next.hand_over()
-  if @adopt(next) { @clear_editor() }
-  @resume()
-}
+  step(edit next)
+  if @adopt(next) {
+    // This is a new editor, so that its undo can't bring the old text back.
+    @editor = Editor.new([])
+    @hints = []
+  }
 
-// The commit is saved before anything is shown. Otherwise she could look, crash, and type it again.
-fn App.commit(edit self) {
-  var next = @job_with_draft()
-  next.commit()
-  if @adopt(next) { @clear_editor() }
   @resume()
 }
 
@@ -165,9 +185,13 @@ pub fn App.send_reply(edit self, place: Place, reply: Reply) {
   @settle(place, if is_certain { :written(text) } else { :uncertain(text.replace("\n", " ")) })
 }
 
-// Goes back to the latest disagreement, so that a ruling can be changed.
+// Goes back to a disagreement, so that its ruling can be changed. That's the latest one while she's
+// typing, and afterward the first that's uncertain.
 pub fn App.review(edit self) {
-  if @job.disagreements().last() is some(place) { @go_to(:settling(place)) }
+  places = @job.disagreements()
+  uncertain = places.first_where(place => @job.piece(place).status is :ruled(:uncertain(_)))
+  chosen = if @job.stage is :typed_twice { uncertain else places.first() } else { places.last() }
+  if chosen is some(place) { @go_to(:settling(place)) }
 }
 
 // Moves to the disagreement that's `offset` after this one, if there is one.
@@ -181,12 +205,6 @@ fn App.settle(edit self, place: Place, ruling: Ruling) {
   var next = @job_with_draft()
   next.settle(place, ruling)
   if @adopt(next) { @resume() }
-}
-
-// This makes a new editor, so that its undo can't bring the old text back.
-fn App.clear_editor(edit self) {
-  @editor = Editor.new([])
-  @hints = []
 }
 
 // Returns false if there's typing that couldn't be saved.

@@ -83,6 +83,8 @@ pub fn Job.commit(edit self) {
   @draft = ""
 }
 
+pub fn Job.has_hidden_text(self) -> Bool { not @hidden.is_empty() }
+
 // Records that the paper has no more. What's left of the first typing has to be settled.
 pub fn Job.finish(edit self) {
   require @stage is :second_typing and typing.is_blank(@draft)

@@ -97,6 +97,10 @@ fn run_editor(folder: JobFolder, take job: Job) -> u8 {
     Console.print("Handed over. The second typist runs: twice second {name}")
   }
 
+  if app.job.is_complete() {
+    Console.print("Finished. For the results, run:\n  twice text {name}\n  twice uncertain {name}")
+  }
+
   match ending {
     :quit => 0
     :interrupted => 130  // as a shell reports Ctrl-C

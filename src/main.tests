@@ -1,10 +1,10 @@
 // These tests run the real main on a simulated machine.
 import extra/tui
 import server/scenarios {
-  CommandResult, HostProcess, becomes_true, read_file, run_command, set_disk_fault, start_command,
-  wait, write_file,
+  CommandResult, HostProcess, becomes_true, power_loss, read_file, run_command, set_disk_fault,
+  start_command, wait, write_file,
 }
-import ./desk { ctrl_d, down, enter }
+import ./desk { ctrl_d, down, enter, up }
 
 const ctrl_q = "\x11"
 
@@ -138,5 +138,34 @@ test "the report of a job under way has only what's committed" with scenarios {
       == CommandResult { exit_code: 3, stdout: "Cod [?1] kg\n", stderr: unfinished }
     expect run_command("uncertain trip").stdout.starts_with("[?1] line 1, not looked at yet\n")
     quit(second)
+  })
+}
+
+test "two typings become a verified text and a list" with scenarios {
+  on_machine(() => {
+    hand_over("Cod 12.5 kg at -2 C\r\rTwo porpoises")
+    second = open("second trip", "Type paragraph 1")
+    press(second, "Cod 125 kg at 2 C{ctrl_d}", "Disagreement 1 of 2")
+    press(second, "{down}{enter}{up}{enter}smudged{enter}", "Type paragraph 2")
+    press(second, "Two porpoises{ctrl_d}{ctrl_d}{down}{enter}", "1 uncertain reading")
+    quit(second)
+    expect screen(second).contains("twice text trip")
+
+    expect run_command("text trip")
+      == CommandResult { stdout: "Cod 12.5 kg at [?1] C\n\nTwo porpoises\n" }
+    expect run_command("uncertain trip") == CommandResult {
+      stdout: "[?1] line 1\n  first typing:  -2\n  second typing: 2\n  note:          smudged\n",
+    }
+  })
+}
+
+test "a power cut takes back neither a commit that she has seen, nor a ruling" with scenarios {
+  on_machine(() => {
+    hand_over("Cod 12.5 kg at -2 C")
+    press(open("second trip", "Type paragraph 1"), "Cod 125 kg at 2 C{ctrl_d}", "12.5")
+    power_loss()
+    press(open("second trip", "Disagreement 1 of 2"), down + enter, "Disagreement 2 of 2")
+    power_loss()
+    quit(open("second trip", "Disagreement 2 of 2"))
   })
 }

@@ -2,10 +2,13 @@
 import extra/term_ui as ui
 import extra/tui { Style }
 import ./app { App, Question }
+import ./job { Stage }
 import ./paragraph { Paragraph }
 import ./readings
 import ./settling
 import ./sheet
+import ./summary
+import ./typing
 import ./widgets { key_bar, menu, title_bar }
 
 const autosave_interval = 1s
@@ -17,7 +20,7 @@ pub fn show(edit app: App, job_name: Str) {
     event is :key(:char('q'), :ctrl)
   })
 
-  title_bar(job_name, if app.job.stage is :first_typing { "first typing" } else { "second typing" })
+  title_bar(job_name, stage_name(app.job.stage))
   if app.save_failure is some(reason) {
     ui.text(" Not saved: {reason}", style: Style { color: :red, bold: true })
   }
@@ -27,10 +30,17 @@ pub fn show(edit app: App, job_name: Str) {
     :typing | :asking(_) => second_typing(edit app)
     :settling(place) => settling.show(edit app, place, none)
     :replying(place, reply) => settling.show(edit app, place, reply)
+    :summary(report) => summary.show(edit app, report.value)
   }
 
   if app.screen is :asking(question) { ask(edit app, question) }
   if ui.every("autosave", autosave_interval) { _ = app.save_draft() }
+}
+
+table stage_name(stage: Stage) -> Str {
+  :first_typing  => "first typing"
+  :second_typing => "second typing"
+  :typed_twice   => "typed twice"
 }
 
 fn first_typing(edit app: App) {
@@ -52,7 +62,13 @@ fn second_typing(edit app: App) {
     ("F2", if tolerance.ignores_case { "case ignored" } else { "case counts" }),
     ("F3", tolerance.spacing.description),
   ])
-  key_bar([("Ctrl-D", "or a blank line: commit"), ("Ctrl-R", "review rulings"), ("Ctrl-Q", "quit")])
+  ending = if typing.is_blank(app.editor.text()) {
+    "the paper has no more"
+  } else {
+    "or a blank line: commit"
+  }
+
+  key_bar([("Ctrl-D", ending), ("Ctrl-R", "review rulings"), ("Ctrl-Q", "quit")])
   if ui.is_pressed(:char('r'), mods: :ctrl) { app.review() }
   if ui.is_pressed(:function(2)) { app.toggle_case() }
   if ui.is_pressed(:function(3)) { app.cycle_spacing() }
@@ -94,6 +110,15 @@ fn wording(question: Question) -> Wording {
         :goes_on => "The first typing's paragraph goes on after yours ends. If the paper's does too, type the rest. If not, it stays hidden until your next paragraph."
       },
       go_on: "Commit it as it is",
+    }
+    :finish(has_more) => Wording {
+      title: "Is that the end of the paper?",
+      explanation: if has_more {
+        "The first typing goes on. If the paper does too, type the rest. If you finish now, you'll settle what's left line by line."
+      } else {
+        "The first typing ends here too. Once you finish, you can change rulings, but not type any more."
+      },
+      go_on: "Finish",
     }
   }
 }

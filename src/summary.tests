@@ -1,0 +1,62 @@
+import ./desk {
+  Desk, FakeStore, ctrl_d, ctrl_r, down, enter, escape, handed_over, left, right, up, f2, f3,
+}
+import ./store { Store }
+
+with Store = FakeStore {}
+
+const finish = ctrl_d + down + enter
+
+test "the job ends only when she says that the paper does" {
+  var desk = Desk.new(handed_over("Cod 12 kg"))
+  expect desk.press("Cod 12 kg{ctrl_d}").contains("Type paragraph 2")
+  expect desk.press(ctrl_d).contains("The first typing ends here too")
+  screen = desk.press(down + enter)
+  expect screen.contains("Verified text") and screen.contains("Cod 12 kg")
+  expect screen.contains("No reading is uncertain")
+}
+
+test "finishing early is questioned, and leaves the rest to settle" {
+  var desk = Desk.new(handed_over("Cod 12 kg\n\nTwo porpoises"))
+  question = desk.press("Cod 12 kg{ctrl_d}{ctrl_d}")
+  expect question.contains("The first typing goes on") and not question.contains("porpoises")
+  expect desk.press(down + enter).contains("did the second typist skip this line?")
+  expect desk.press(down + enter).contains("Verified text")
+}
+
+test "an uncertain reading can be settled after the job is finished" {
+  var desk = Desk.new(handed_over("Cod 12 kg at 40 fm"))
+  screen = desk.press("Cod 13 kg at 48 fm{ctrl_d}{down}{enter}{up}{enter}{enter}{finish}")
+  expect screen.contains("Cod 12 kg at [?1] fm") and screen.contains("1 uncertain reading")
+  expect desk.press(ctrl_r).contains("»48«")
+  expect desk.press(down + enter).contains("Cod 12 kg at 40 fm")
+}
+
+table Stroke | keys: Text {
+  right_line | "Cod 12 kg at dawn\r"
+  wrong_line | "Cod 13 kg at dawn\r"
+  new_line   | "\r"
+  commit     | ctrl_d
+  accept     | down + enter
+  give_up    | up + enter
+  review     | ctrl_r
+  back       | escape
+  earlier    | left
+  later      | right
+  case       | f2
+  spacing    | f3
+  erase      | "\x7f"
+}
+
+test "whatever she presses, on a screen of any size, a paragraph that she never types stays hidden" (
+  strokes: List<Stroke>,
+  columns: u8,
+  rows: u8,
+) {
+  var desk = Desk.new(handed_over("Cod 12 kg at dawn\nCod 12 kg at dawn\n\nZZ ZZZ Z ZZ"))
+  desk.session.resize((Int(columns), rows % 64))
+  for stroke in strokes {
+    screen = desk.press(stroke.keys)
+    expect desk.app.job.stage is :typed_twice or not screen.contains("Z")
+  }
+}
