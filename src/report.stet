@@ -16,33 +16,49 @@ pub fn Report.new(paragraphs: [Paragraph]) -> Report {
   claim result.uncertain.map(entry => entry.piece)
     == paragraphs.flat_map(done => unverified(done.pieces))
 
-  var text = "", uncertain = List<Uncertain>(), line = 1
-  for done in paragraphs {
-    body = paragraph_text(done, line, edit uncertain)
-    if body.is_empty() { continue }
-    text.add(if text.is_empty() { "{body}\n" } else { "\n{body}\n" })
-    line += body.count("\n") + 2
+  var text = "", uncertain = List<Uncertain>()
+  for at, done in paragraphs {
+    carried = if at == 0 { 0 } else { carried_over(paragraphs[at - 1], done) }
+    if carried > 0 { end_with(edit text, "\n") }
+    add_pieces(done, carried, edit text, edit uncertain)
   }
 
+  end_with(edit text, "\n")
   Report { text, uncertain }
 }
 
-fn paragraph_text(done: Paragraph, first_line: Int, edit uncertain: List<Uncertain>) -> Text {
+// If she missed the end of one paragraph, that's settled at the start of the next. Returns how many
+// pieces that takes, since they belong before the blank line.
+fn carried_over(previous: Paragraph, next: Paragraph) -> Size {
+  uncovered = previous.first_text()
+  if uncovered.is_empty() or uncovered.ends_with("\n\n") { return 0 }
+  for at, piece in next.pieces {
+    if not piece.second.is_empty() { break }
+    if piece.first.ends_with("\n\n") { return at + 1 }
+  }
+
+  0
+}
+
+// The paragraph begins at the piece `start`.
+fn add_pieces(done: Paragraph, start: Size, edit text: Text, edit uncertain: List<Uncertain>) {
   claim uncertain.map(entry => entry.piece)
     == (old uncertain).map(entry => entry.piece) + unverified(done.pieces)
 
-  var text = "", line = first_line
   for at, piece in done.pieces {
+    if at == start { end_with(edit text, "\n\n") }
     part = done.verified(at) else {
-      uncertain.push(Uncertain { line, piece })
+      uncertain.push(Uncertain { line: text.count("\n") + 1, piece })
       done.in_place(at, mark(uncertain.size))
     }
 
     text.add(part)
-    line += part.count("\n")
   }
+}
 
-  text.trim_end()
+fn end_with(edit text: Text, gap: Str) {
+  text.truncate(text.trim_end().size)
+  if not text.is_empty() { text.add(gap) }
 }
 
 fn mark(number: Int) -> Text { "[?{number}]" }

@@ -39,6 +39,17 @@ test "a paragraph that's ruled out leaves no gap" {
   expect report.text == "Cod 12 kg\n\nTwo [?1] seen\n" and report.uncertain[0].line == 3
 }
 
+test "a last line that she skipped goes back at the end of its own paragraph" {
+  notes = "Left port at 0415\nCod 12 kg\n\nWind rose to a gale\nHome by dusk\n"
+  var job = handed_over(notes)
+  commit(edit job, "Left port at 0415")
+  commit(edit job, "Wind rose to a gale")
+  job.finish()
+  settle_next(edit job, :first)
+  settle_next(edit job, :first)
+  expect Report.new(job.paragraphs).text == notes
+}
+
 const vocabulary = [
   "cod", "Hake", "kg", "12.5", "-2", "120", "haul", "at", "fm", "0415", "net", "7",
 ]
