@@ -1,0 +1,83 @@
+#!/usr/bin/env python3
+"""Takes a long trip's notes through the built program, $PROGRAM, on a pseudo-terminal."""
+import fcntl
+import os
+import pty
+import select
+import struct
+import subprocess
+import sys
+import termios
+
+PROGRAM = os.environ["PROGRAM"]
+HAULS = int(sys.argv[1]) if len(sys.argv) > 1 else 2000
+CTRL_D, CTRL_Q, UP, DOWN, ENTER = "\x04", "\x11", "\x1b[A", "\x1b[B", "\r"
+
+
+class Typist:
+    def __init__(self, command, job):
+        self.keyboard, terminal = pty.openpty()
+        fcntl.ioctl(terminal, termios.TIOCSWINSZ, struct.pack("4H", 24, 80, 0, 0))
+        self.process = subprocess.Popen([PROGRAM, command, job], stdin=terminal, stdout=terminal)
+        os.close(terminal)
+        os.set_blocking(self.keyboard, False)
+        self.output = b""
+        while b"Twice" not in self.output:
+            self.exchange(b"")
+
+    def exchange(self, keys):
+        """Sends some of the keys or reads some output. Returns the rest, or None once it has ended."""
+        readable, writable, _ = select.select([self.keyboard], [self.keyboard] if keys else [], [], 120)
+        assert readable or writable, "the program has stopped responding"
+        if writable:
+            return keys[os.write(self.keyboard, keys):]
+        try:
+            chunk = os.read(self.keyboard, 1 << 16)
+        except OSError:  # On Linux, this is how a read says that the terminal was closed.
+            return None
+        self.output += chunk
+        return keys if chunk else None
+
+    def type_to_end(self, text):
+        keys = text.encode()
+        while keys is not None:
+            keys = self.exchange(keys)
+        assert self.process.wait() == 0, self.output[-2000:]
+        assert b"panic" not in self.output, self.output[-2000:]
+
+
+def paste(lines):
+    return "\x1b[200~" + "\r".join(lines) + "\x1b[201~"
+
+
+def report(command, job):
+    return subprocess.run([PROGRAM, command, job], check=True, capture_output=True, text=True).stdout
+
+
+def copy_notes(job, lines_per_paragraph):
+    hauls = [f"Haul {n} cod {n * 37 % 500}.5 kg at {40 + n % 23} fm" for n in range(HAULS)]
+    paper = [hauls[at:at + lines_per_paragraph] for at in range(0, HAULS, lines_per_paragraph)]
+    text = "\n\n".join("\n".join(lines) for lines in paper) + "\n"
+    Typist("first", job).type_to_end(paste(text.split("\n")) + CTRL_D + DOWN + ENTER)
+
+    # In each paragraph she skips a line, repeats one and drops a decimal point. The first typing is
+    # right each time, except that she can't make out the very last number.
+    keys = ""
+    for lines in paper:
+        typed = lines[:2] + lines[3:6] + lines[5:-1] + [lines[-1].replace(".", "")]
+        last_ruling = UP + ENTER + "smudged" + ENTER if lines is paper[-1] else DOWN + ENTER
+        keys += paste(typed) + CTRL_D + (DOWN + ENTER) * 2 + last_ruling
+    Typist("second", job).type_to_end(keys + CTRL_D + DOWN + ENTER + CTRL_Q)
+
+    weight = hauls[-1].split()[3]
+    assert report("text", job) == text.replace(hauls[-1], hauls[-1].replace(weight, "[?1]"))
+    assert report("uncertain", job) == (
+        f"[?1] line {len(text.splitlines())}\n"
+        f"  first typing:  {weight}\n"
+        f"  second typing: {weight.replace('.', '')}\n"
+        "  note:          smudged\n"
+    )
+
+
+copy_notes("in-paragraphs", 20)
+copy_notes("one-table", HAULS)
