@@ -129,6 +129,7 @@ pub fn App.end_draft(edit self) {
     @hints = @job.hints(draft)  // Her last line counts as finished now.
     @go_to(:asking(:commit(caution)))
   } else {
+    // allow(slow-guard): it's one pass over the draft.
     @advance(next => next.commit())
   }
 }
@@ -136,7 +137,9 @@ pub fn App.end_draft(edit self) {
 pub fn App.confirm(edit self, question: Question) {
   match question {
     :hand_over => @advance(next => next.hand_over())
+    // allow(slow-guard): it's one pass over the draft.
     :commit(_) => @advance(next => next.commit())
+    // allow(slow-guard): it's one pass over the draft.
     :finish(_) => @advance(next => next.finish())
   }
 }
