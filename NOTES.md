@@ -20,3 +20,23 @@
 5. I'm not stopped for a difference that I chose to ignore, and a skipped or repeated line costs me
    one stop, not the rest of the page.
 6. What I've committed or settled is still there after a crash.
+
+## Other rules
+- Where the typists agree apart from an ignored difference, the verified text has the second's form.
+- Blank lines are never compared. Paragraphs end where the second typist ended them.
+- A choice of what to ignore applies to the paragraphs committed after it.
+- A gap between two figures always counts, and figures include `/ : ' < > ~` and dashes. So
+  "No. 5" and "No.5" are a stop.
+- A word with `[?` in it is a stop even if both typed it, and can't be verified with the mark in it.
+  A correction that has the mark becomes a note on an uncertain reading.
+- No letter or digit settles anything, and no ruling is highlighted at first, so that typing on
+  without looking can't settle a disagreement.
+- She can't type the next paragraph until each disagreement is settled or left uncertain.
+- Each skipped, repeated or extra line is a stop of its own.
+- A commit is questioned first if nothing lines up with it, if it skips two or more lines, or if the
+  first typist's paragraph goes on.
+- A skip of more than 1,000 words isn't recognized. Her paragraph then lines up with nothing.
+- A hand-over, a commit or a ruling that can't be saved doesn't happen. A draft is saved every
+  second, and is printed on leaving if it can't be.
+- Tabs and other kinds of space become plain spaces, and control characters are dropped.
+- Only one editor can have a job open. The reports can be printed at any time.
