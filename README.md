@@ -42,8 +42,9 @@ what's been committed so far, and exit with 3.
 - Two readings agree only if they have the same digits (0 to 9), signs (`+ - − ±`), points and
   commas, in the same unbroken runs, whatever is being ignored. Unless case is ignored, they differ
   only in white space. Identical readings agree.
-- A piece of a paragraph has verified text exactly when its readings agree or someone has settled
-  it, and a ruling changes no other piece. The list of uncertain readings has exactly the others.
+- A piece of a paragraph has verified text exactly when its readings agree and have no `[?]`, or
+  someone has settled it. The list of uncertain readings has exactly the other pieces. A ruling on
+  one piece changes no other.
 - A committed paragraph holds all of the second typing and all that it uncovers of the first, once
   blank lines and control characters have been tidied. Finishing uncovers all the rest.
 

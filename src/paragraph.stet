@@ -113,7 +113,7 @@ pub fn Paragraph.verified(self, at: Size) -> Text? {
   require at < @pieces.size
   claim (result is none) == (@pieces[at].status is :open | :ruled(:uncertain(_)))
   claim if @pieces[at].status is :ruled(:first) { result == @pieces[at].first }
-  claim if @pieces[at].status is :ruled(:second) { result == @pieces[at].second }
+  claim if @pieces[at].status is :agreed | :ruled(:second) { result == @pieces[at].second }
 
   // No number is verified unless both typists typed it or someone ruled on it.
   claim if result is some(text) and @pieces[at].status is not :ruled(_) {
