@@ -1,14 +1,7 @@
 # Notes
 
 ## Open questions
-- **How much may the second typist learn as she types?** The spec has the editor align the typings
-  as she goes, and also keeps the first one hidden. A live "this word differs" would let her guess
-  until she matched, so she's told only about whole lines: skipped, repeated or unmatched.
-- **What if the typists end a paragraph in different places?** Showing all of the first typist's
-  paragraph could show text that she has yet to type. So a commit uncovers the first typing only as
-  far as she got, and the rest waits for her next paragraph.
-- **Must the first typing be safe from someone who sets out to read it?** Taken as no. The program
-  never shows it, and the saved file doesn't hold it as readable text, but it isn't encrypted.
+None.
 
 ## Rules that must always hold
 1. I don't see the first typing until I've committed my own paragraph, and I can't take a commit
@@ -22,6 +15,11 @@
 6. What I've committed or settled is still there after a crash.
 
 ## Other rules
+- Hints are about whole lines only: skipped, repeated or unmatched. A live "this word differs" would
+  let her guess until she matched.
+- A commit uncovers the first typing only as far as she got. The rest of his paragraph waits for her
+  next one.
+- The saved file doesn't hold the hidden typing as readable text, but needn't be encrypted.
 - Where the typists agree apart from an ignored difference, the verified text has the second's form.
 - Blank lines are never compared. Paragraphs end where the second typist ended them.
 - A choice of what to ignore applies to the paragraphs committed after it.
