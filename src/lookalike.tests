@@ -1,0 +1,99 @@
+import ./desk { Desk, FakeStore, commit, ctrl_d, down, enter, handed_over }
+import ./report { Report }
+import ./store { Store }
+
+with Store = FakeStore {}
+
+const trip: List<Text> = [
+  "Haul 1 depth 54 fm\ncod 120 kg kept\nhake 35 kg kept",
+  "Haul 2 depth 61 fm\ncod 98 kg kept\nhake 12 kg kept",
+  "Haul 3 depth 47 fm\ncod 210 kg kept\nhake 66 kg kept",
+  "Haul 4 depth 58 fm\ncod 75 kg kept\nhake 29 kg kept",
+  "Haul 5 depth 63 fm\ncod 143 kg kept\nhake 81 kg kept",
+]
+
+const nothing_lines_up = "Nothing in the first typing lines up"
+const commit_anyway = down + enter
+const take_his = down + enter
+const take_hers = down + down + enter
+
+// Types a paragraph and asks to commit it. Returns what's then on the screen.
+fn type_in(edit desk: Desk, paragraph: Str) -> Text {
+  desk.press(paragraph.replace("\n", enter) + ctrl_d)
+}
+
+fn expect_agreement(edit desk: Desk, paragraphs: [Text]) {
+  for paragraph in paragraphs {
+    screen = type_in(edit desk, paragraph)
+    expect desk.app.screen is :typing and screen.contains("both typings agree")
+  }
+}
+
+fn verified_text(desk: Desk) -> Text { Report.new(desk.app.job.paragraphs).text }
+
+test "a haul that he missed uncovers nothing, and the rest agree" {
+  var desk = Desk.new(handed_over((trip[..1] + trip[2..]).join("\n\n")))
+  expect_agreement(edit desk, trip[..1])
+  var shown = type_in(edit desk, trip[1])
+  expect shown.contains(nothing_lines_up)
+
+  shown.add(desk.press(commit_anyway))
+  expect shown.contains("Disagreement 1 of 3")
+  shown.add(verified_text(desk) + Report.new(desk.app.job.paragraphs).uncertain_list())
+  for _ in 0..3 { shown.add(desk.press(take_hers)) }
+  expect not ["Haul 3", "47", "210", "66"].any(his => shown.contains(his))
+
+  expect_agreement(edit desk, trip[2..])
+  expect verified_text(desk) == trip.join("\n\n") + "\n"
+}
+
+test "a haul that she types twice uncovers nothing, and the rest agree" {
+  var desk = Desk.new(handed_over(trip.join("\n\n")))
+  expect_agreement(edit desk, trip[..1])
+  expect type_in(edit desk, trip[0]).contains(nothing_lines_up)
+  expect desk.press(commit_anyway).contains("1 of 3: did the second typist repeat this line?")
+  expect desk.app.job.paragraphs[1].first_text() == ""
+
+  _ = desk.press(take_his.repeat(3))
+  expect_agreement(edit desk, trip[1..])
+  expect verified_text(desk) == trip.join("\n\n") + "\n"
+}
+
+test "a haul lines up until more than half of its numbers differ" {
+  two_wrong = trip[0].replace("120", "126").replace("35", "85")
+  var desk = Desk.new(handed_over(trip.join("\n\n")))
+  expect type_in(edit desk, two_wrong).contains("Disagreement 1 of 2")
+
+  desk = Desk.new(handed_over(trip.join("\n\n")))
+  expect type_in(edit desk, two_wrong.replace("54", "59")).contains(nothing_lines_up)
+}
+
+test "commas for points are stops, and still line up" {
+  weights = "cod 12.5 kg\nhake 3.5 kg\nling 7.25 kg"
+  var desk = Desk.new(handed_over(weights))
+  expect type_in(edit desk, weights.replace(".", ",")).contains("Disagreement 1 of 3")
+}
+
+fn gear_haul(number: Int, weight: Int) -> Text {
+  "Haul {number} mesh 6 in\ndoors 80 m\nwarp 200 m\ncod {weight} kg"
+}
+
+test "a missed haul that shares most of its numbers uncovers the next one, and no more" {
+  paper = [gear_haul(1, 120), gear_haul(2, 98), gear_haul(3, 210), gear_haul(4, 75)]
+  var desk = Desk.new(handed_over((paper[..1] + paper[2..]).join("\n\n")))
+  expect_agreement(edit desk, paper[..1])
+  expect type_in(edit desk, paper[1]).contains("Disagreement 1 of 2")
+  expect desk.app.job.paragraphs[1].first_text().trim() == paper[2]
+
+  _ = desk.press(take_hers.repeat(2))
+  expect type_in(edit desk, paper[2]).contains(nothing_lines_up)
+  _ = desk.press(commit_anyway + take_hers.repeat(4))
+  expect desk.app.job.paragraphs[2].first_text() == ""
+  expect_agreement(edit desk, paper[3..])
+}
+
+test "a paragraph that's on the paper twice agrees twice" {
+  paper: List<Text> = ["No catch, net empty", "No catch, net empty", "Wind rose"]
+  var desk = Desk.new(handed_over(paper.join("\n\n")))
+  expect_agreement(edit desk, paper)
+}
