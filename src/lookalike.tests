@@ -1,3 +1,5 @@
+import random
+import ./compare { Tolerance }
 import ./desk { Desk, FakeStore, commit, ctrl_d, down, enter, handed_over }
 import ./report { Report }
 import ./store { Store }
@@ -96,4 +98,67 @@ test "a paragraph that's on the paper twice agrees twice" {
   paper: List<Text> = ["No catch, net empty", "No catch, net empty", "Wind rose"]
   var desk = Desk.new(handed_over(paper.join("\n\n")))
   expect_agreement(edit desk, paper)
+}
+
+// The pattern that a trip's hauls are written to. The haul's own number always changes.
+data Pattern { weights: Lines, fixed_numbers: Lines, remarks: Lines }
+type Lines = Int where 0 <= it <= 4
+
+// Returns eight hauls, no two of which share a weight.
+fn drawn_trip(pattern: Pattern, edit rng: random.Rng) -> List<Text> {
+  List.filled_by(8, haul => {
+    var lines: List<Text> = ["Haul {haul + 1} shot and hauled"]
+    for at in 0..pattern.fixed_numbers { lines.push("warp marked at {200 + at} m") }
+    for species in ["cod", "hake", "ling", "skate"][..pattern.weights] {
+      lines.push("{species} sorted and weighed {10 + rng.below(90)}{haul} kg")
+    }
+
+    for remark in ["no birds", "sea calm", "net sound", "deck hosed"][..pattern.remarks] {
+      lines.push(remark)
+    }
+
+    lines.join("\n")
+  })
+}
+
+type Slip = he_misses | she_repeats
+
+test "one slip of a paragraph doesn't put the rest of any trip out of step" (
+  seed: u32,
+  pattern: Pattern,
+  slip: Slip,
+  is_in_capitals: Bool,
+) {
+  var rng = random.new(seed)
+  paper = drawn_trip(pattern, edit rng)
+  slipped = rng.below(4)
+  var his = paper.map(haul => if is_in_capitals { haul.upper_ascii() } else { copy haul })
+  var hers = copy paper
+  match slip {
+    :he_misses => _ = his.remove(slipped)
+    :she_repeats => hers.insert(slipped, paper[slipped])
+  }
+
+  var job = handed_over(his.join("\n\n")), seen = "", seen_early = 0
+  job.set_tolerance(Tolerance { ignores_case: true })
+  for at, draft in hers {
+    if seen.contains(draft.lower_ascii()) and not hers[..at].has(draft) { seen_early += 1 }
+    caution = job.caution(draft)
+    commit(edit job, draft)
+    done = job.paragraphs[at]
+    seen.add(done.first_text().lower_ascii())
+
+    if caution == :no_match {
+      expect done.first_text() == "" and done.pieces.size == draft.lines().size
+    }
+
+    if at < slipped or at > slipped + 1 {
+      expect caution is none and done.pieces.all(piece => piece.status is :agreed)
+    }
+  }
+
+  changing = 1 + pattern.weights
+  is_distinct = changing > pattern.fixed_numbers and changing + pattern.fixed_numbers >= 3
+  expect seen_early <= if slip is :he_misses and not is_distinct { 1 } else { 0 }
+  expect not job.has_hidden_text()
 }
