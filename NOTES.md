@@ -13,6 +13,8 @@ None.
 5. I'm not stopped for a difference that I chose to ignore, and a skipped or repeated line costs me
    one stop, not the rest of the page.
 6. What I've committed or settled is still there after a crash.
+7. One missed or repeated paragraph doesn't put the rest of the trip out of step.
+8. A paragraph that lines up with nothing shows me none of the first typing.
 
 ## Other rules
 - Hints are about whole lines only: skipped, repeated or unmatched. A live "this word differs" would
@@ -33,6 +35,9 @@ None.
 - Each skipped, repeated or extra line is a stop of its own.
 - A commit is questioned first if nothing lines up with it, if it skips two or more lines, or if the
   first typist's paragraph goes on.
+- "Word for word" ignores case, spaces and line breaks, whatever she has chosen to ignore, but not
+  punctuation or any difference in a number. The same text is "next" even if his paragraph goes on.
+- The two rules for look-alike paragraphs apply to commits, and not to hints.
 - A skip of more than 1,000 words isn't recognized. Her paragraph then lines up with nothing.
 - A hand-over, a commit or a ruling that can't be saved doesn't happen. A draft is saved every
   second, and is printed on leaving if it can't be.

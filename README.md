@@ -38,6 +38,22 @@ The verified text has a mark such as `[?1]` in place of each uncertain reading, 
 its line, both typings and your note. For a job that isn't finished, `text` and `uncertain` print
 what's been committed so far, and exit with 3.
 
+## A missed or repeated paragraph
+Hauls are written to a pattern, so the closest match for one that the first typist missed is the
+next. Two rules keep that one hidden. A number here is a word with a digit in it.
+
+- If a commit would set three or more of her numbers against numbers of his, and more than half of
+  those pairs have different digits, her paragraph lines up with nothing. For this count alone, only
+  the digits are compared, so `12,5` against `12.5` isn't different. It's still a stop.
+- If her paragraph is word for word the one that she last committed, or the text that her last
+  commit uncovered, it lines up with nothing, unless the hidden typing has that same text next.
+
+She's asked before she commits a paragraph that lines up with nothing. If she does, nothing is
+uncovered, and each of her lines is one stop.
+
+The rules have a limit: a missed paragraph that shares most of its numbers with the next, or has
+fewer than three, can still uncover that one early.
+
 ## What's proved
 - Two readings agree only if they have the same digits (0 to 9), signs (`+ - − ±`), points and
   commas, in the same unbroken runs, whatever is being ignored. Unless case is ignored, they differ
@@ -51,9 +67,9 @@ what's been committed so far, and exit with 3.
 The compiler keeps the hidden typing private to src/job.stet, whose hints can't hold text.
 
 ## What's only tested
-Lining the typings up is only tested, and so is how much a commit uncovers. It's a best guess: if
-the first typist missed a paragraph that looks much like the next one, that one is uncovered in its
-place. A wrong guess makes extra stops, and can't verify anything.
+Lining the typings up is only tested, and so are the two rules above and how much a commit uncovers.
+It's a best guess. A wrong guess makes extra stops and may uncover text early, but can't verify
+anything.
 
 Also only tested are that each chosen difference really is ignored, other kinds of figure such as
 `½`, the tidying, the screens and keys, how the two reports are laid out, and that a commit is on

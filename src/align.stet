@@ -16,7 +16,7 @@ pub Kind is Json
 pub data Step { kind: Kind, first_end: Size, second_end: Size }
 
 // The paragraph before this one, as each typist had it.
-pub data Earlier { first: Str = "", second: Str = "" }
+pub data Earlier { first: Text = "", second: Text = "" }
 
 // Returns steps that cover all of `second`, and as much of the start of `first` as goes with it.
 pub fn steps(first: Str, second: Str, earlier: Earlier, is_committed: Bool) -> List<Step> {

@@ -6,6 +6,7 @@ import json { Json }
 import ./align { Earlier, Step }
 import ./compare { Tolerance }
 import ./hints { Caution, Hint }
+import ./lookalike
 import ./paragraph { Paragraph, Ruling, first_typing, second_typing }
 import ./typing
 
@@ -58,12 +59,12 @@ pub fn Job.hand_over(edit self) {
 // Says which of these lines, the start of a draft, are out of step with the first typing.
 pub fn Job.hints(self, lines: Str) -> List<Hint> {
   typed = typing.clean(lines)
-  hints.for_lines(typed, @steps(typed, is_committed: false))
+  hints.for_lines(typed, align.steps(@hidden_text(), typed, @earlier(), is_committed: false))
 }
 
 // Returns a reason not to commit this draft yet.
 pub fn Job.caution(self, draft: Str) -> Caution? {
-  steps = @steps(typing.tidy(draft), is_committed: true)
+  steps = @commit_steps(typing.tidy(draft))
   hints.caution(@covered_by(steps), steps)
 }
 
@@ -79,7 +80,7 @@ pub fn Job.commit(edit self) {
   claim first_typing(@paragraphs[old @paragraphs.size].pieces) + @hidden == old @hidden
 
   second = typing.tidy(@draft)
-  @uncover(second, @steps(second, is_committed: true))
+  @uncover(second, @commit_steps(second))
   @draft = ""
 }
 
@@ -114,11 +115,13 @@ fn Job.covered_by(self, steps: [Step]) -> Str { @hidden_text()[..steps.last()?.f
 
 fn Job.hidden_text(self) -> Str { @hidden.utf8() else panic("a Veiled is text") }
 
-fn Job.steps(self, second: Str, is_committed: Bool) -> List<Step> {
-  last =
-    @paragraphs.last() else return align.steps(@hidden_text(), second, Earlier {}, is_committed)
-  (his, hers) = (last.first_text(), last.second_text())
-  align.steps(@hidden_text(), second, Earlier { first: his, second: hers }, is_committed)
+fn Job.commit_steps(self, second: Str) -> List<Step> {
+  lookalike.commit_steps(@hidden_text(), second, @earlier())
+}
+
+fn Job.earlier(self) -> Earlier {
+  last = @paragraphs.last() else return Earlier {}
+  Earlier { first: last.first_text(), second: last.second_text() }
 }
 
 pub fn Job.settle(edit self, place: Place, ruling: Ruling) {

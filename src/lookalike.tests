@@ -1,6 +1,7 @@
 import random
 import ./compare { Tolerance }
 import ./desk { Desk, FakeStore, commit, ctrl_d, down, enter, handed_over }
+import ./hints
 import ./report { Report }
 import ./store { Store }
 
@@ -161,4 +162,50 @@ test "one slip of a paragraph doesn't put the rest of any trip out of step" (
   is_distinct = changing > pattern.fixed_numbers and changing + pattern.fixed_numbers >= 3
   expect seen_early <= if slip is :he_misses and not is_distinct { 1 } else { 0 }
   expect not job.has_hidden_text()
+}
+
+fn caution_for(first: Str, draft: Str) -> hints.Caution? { handed_over(first).caution(draft) }
+
+test "only numbers that are set against numbers count, and it takes three" {
+  expect caution_for("cod 12 kg and hake 13 kg", "cod 22 kg and hake 23 kg") is none
+  expect caution_for("cod 12 kg\nhake 13 kg\nling 4 kg", "cod 22 kg\nhake 23 kg\nling 4 kg")
+    == :no_match
+  expect caution_for("cod 12 kg\nhake 13 kg\nling l4 kg", "cod 22 kg\nhake 23 kg\nling IA kg")
+    is none
+  expect caution_for(
+    "cod 12 kg\nhake 13 kg\nno birds",
+    "cod 22 kg\nhake 23 kg\nling 4 kg\nno birds",
+  ) is none
+}
+
+test "a missed haul is told apart however the units are spaced" {
+  joined = trip.map(haul => haul.replace(" kg", "kg").replace(" fm", "fm"))
+  expect caution_for(joined[2], trip[1]) == :no_match
+    and caution_for(trip[2], joined[1]) == :no_match
+  expect caution_for(joined[1], trip[1]) is none and caution_for(trip[1], joined[1]) is none
+}
+
+test "a paragraph that she types again lines up only with the same text" {
+  (next, expected): (Str, hints.Caution?) = each(
+    ("Nets out, air -2 C", none),
+    ("NETS OUT,\nair -2C", none),
+    ("Nets out, air -2 C\nWind rose", :goes_on),
+    ("Nets out, air 2 C", :no_match),
+    ("Nets out, air -2 Celsius", :no_match),
+    ("Wind rose\n\nNets out, air -2 C", :no_match),
+  )
+  var job = handed_over("Nets out, air -2 C\n\n{next}")
+  commit(edit job, "Nets out, air -2 C")
+  expect job.caution("Nets out, air -2 C") == expected
+}
+
+test "a paragraph that differs from her last by a sign or a point isn't a repeat" {
+  draft = each("air 2.5 C at dawn", "air -25 C at dawn")
+  var job = handed_over("air -2.5 C at dawn\n\nair 3 C at dawn")
+  commit(edit job, "air -2.5 C at dawn")
+  expect job.caution(draft) is none
+}
+
+test "wrong numbers get no hint, however many there are" {
+  expect handed_over(trip[2]).hints(trip[1] + "\n") == []
 }
