@@ -209,3 +209,16 @@ test "a paragraph that differs from her last by a sign or a point isn't a repeat
 test "wrong numbers get no hint, however many there are" {
   expect handed_over(trip[2]).hints(trip[1] + "\n") == []
 }
+
+test "after she misses a haul that's much like the next, the trip gets back in step" {
+  paper = List.filled_by(5, at => gear_haul(at + 1, 100 + at))
+  var desk = Desk.new(handed_over(paper.join("\n\n")))
+  expect_agreement(edit desk, paper[..1])
+  expect type_in(edit desk, paper[2]).contains("Disagreement 1 of 2")
+  _ = desk.press(take_his.repeat(2))
+
+  expect type_in(edit desk, paper[3]).contains("The first typing has 4 lines that you don't")
+  _ = desk.press(commit_anyway + take_his.repeat(4))
+  expect_agreement(edit desk, paper[4..])
+  expect verified_text(desk) == paper.join("\n\n") + "\n"
+}
