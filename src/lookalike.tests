@@ -122,7 +122,7 @@ fn drawn_trip(pattern: Pattern, edit rng: random.Rng) -> List<Text> {
   })
 }
 
-type Slip = he_misses | she_repeats
+type Slip = he_misses | she_repeats | she_misses | he_repeats
 
 test "one slip of a paragraph doesn't put the rest of any trip out of step" (
   seed: u32,
@@ -138,7 +138,12 @@ test "one slip of a paragraph doesn't put the rest of any trip out of step" (
   match slip {
     :he_misses => _ = his.remove(slipped)
     :she_repeats => hers.insert(slipped, paper[slipped])
+    :she_misses => _ = hers.remove(slipped)
+    :he_repeats => his.insert(slipped, his[slipped])
   }
+
+  // She comes to his second copy only after she has typed the first.
+  met_at = if slip is :he_repeats { slipped + 1 } else { slipped }
 
   var job = handed_over(his.join("\n\n")), seen = "", seen_early = 0
   job.set_tolerance(Tolerance { ignores_case: true })
@@ -153,7 +158,7 @@ test "one slip of a paragraph doesn't put the rest of any trip out of step" (
       expect done.first_text() == "" and done.pieces.size == draft.lines().size
     }
 
-    if at < slipped or at > slipped + 1 {
+    if at < met_at or at > met_at + 1 {
       expect caution is none and done.pieces.all(piece => piece.status is :agreed)
     }
   }
