@@ -38,6 +38,9 @@ None.
 - "Word for word" ignores case, spaces and line breaks, whatever she has chosen to ignore, but not
   punctuation or any difference in a number. The same text is "next" even if his paragraph goes on.
 - The two rules for look-alike paragraphs apply to commits, and not to hints.
+- If she misses a paragraph that's much like the next, or he repeats one, her next is set against it
+  or lines up with nothing. Once the hidden typing has both her last paragraph and her new one, word
+  for word and in a row, a commit takes what's before the new one as skipped.
 - A skip of more than 1,000 words isn't recognized. Her paragraph then lines up with nothing.
 - A hand-over, a commit or a ruling that can't be saved doesn't happen. A draft is saved every
   second, and is printed on leaving if it can't be.

@@ -5,6 +5,7 @@
 import unicode
 import ./align { Earlier, Step }
 import ./compare { Tolerance }
+import ./search
 
 // Fewer pairs of numbers than this can't tell another paragraph from a mistyped one.
 const min_number_pairs = 3
@@ -12,13 +13,37 @@ const min_number_pairs = 3
 // Returns the steps of a commit. If her paragraph lines up with nothing, they cover none of
 // `first`.
 pub fn commit_steps(first: Str, second: Str, earlier: Earlier) -> List<Step> {
+  is_next = starts_with_words(first, second)
   is_repeat = same_words(second, earlier.second) or same_words(second, earlier.first)
-  if not is_repeat or starts_with_words(first, second) {
-    steps = align.steps(first, second, earlier, is_committed: true)
+  if is_next or not is_repeat {
+    start = if is_next { 0 } else { passed_over(first, second, earlier) }
+    steps = align.all_skipped(first[..start])
+      + align.steps(first[start..], second, earlier, is_committed: true)
+        .map(step => Step { ..step, first_end: start + step.first_end })
     if not mostly_differ(number_pairs(first, second, steps)) { return steps }
   }
 
   align.steps("", second, earlier, is_committed: true)
+}
+
+// If she missed a paragraph, or he repeated one, she's ahead of him, and each of hers would be set
+// against his one before. Returns how many bytes of `first` she has passed. It takes two of her
+// paragraphs in a row to show that, since one alone may just be on the paper twice.
+fn passed_over(first: Str, second: Str, earlier: Earlier) -> Size {
+  if same_words(earlier.first, earlier.second) { return 0 }
+
+  var rest = first, word_count = 0
+  while rest.cut_text("\n\n") is (paragraph, some(after)) {
+    word_count += paragraph.words().count()
+    if word_count > search.reach { break }
+    if same_words(paragraph, earlier.second) and starts_with_words(after, second) {
+      return first.size - after.size
+    }
+
+    rest = after
+  }
+
+  0
 }
 
 // This ignores all that a typist can choose to, and so never a digit, a sign or a point.

@@ -227,3 +227,11 @@ test "after she misses a haul that's much like the next, the trip gets back in s
   expect_agreement(edit desk, paper[4..])
   expect verified_text(desk) == paper.join("\n\n") + "\n"
 }
+
+test "a slip that happens to match a later haul doesn't skip to it" {
+  paper: List<Text> = ["No catch", gear_haul(2, 98), "No catch", gear_haul(4, 98)]
+  var job = handed_over(paper.join("\n\n"))
+  commit(edit job, paper[0])
+  commit(edit job, paper[3])
+  expect job.paragraphs[1].first_text().trim() == paper[1]
+}

@@ -7,7 +7,7 @@
 import ./words { Opening, Word, opening_at }
 
 // How many words the search looks ahead and behind, which is about three handwritten pages.
-const reach = 1000
+pub const reach = 1000
 
 // A word that's different, missing or extra.
 const word_cost = 4
