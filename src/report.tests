@@ -50,6 +50,36 @@ test "a last line that she skipped goes back at the end of its own paragraph" {
   expect Report.new(job.paragraphs).text == notes
 }
 
+// Commits each draft, finishes, and gives the stops these rulings in order.
+fn report_of(first: Str, drafts: [Str], rulings: [Ruling]) -> Report {
+  var job = handed_over(first)
+  for draft in drafts { commit(edit job, draft) }
+  job.finish()
+  for ruling in rulings { settle_next(edit job, ruling) }
+  expect job.is_complete()
+  Report.new(job.paragraphs)
+}
+
+test "the word that ends his paragraph doesn't end hers" {
+  report = report_of(
+    "Haul 1 depth 54 fm\ncod 12 kg kept\n\nWind rose by dusk",
+    ["Haul 1 depth 54 fm\ncod 12 kg kpet\nhake 40 kg disc.", "Wind rose by dusk"],
+    [:first, :second],
+  )
+  expect report.text
+    == "Haul 1 depth 54 fm\ncod 12 kg kept\nhake 40 kg disc.\n\nWind rose by dusk\n"
+}
+
+test "a last line that only he typed twice stays with its list" {
+  first = "Cod lengths, cm\n41\n42\n42\n\nNo birds seen\n"
+  drafts = ["Cod lengths, cm\n41\n42", "No birds seen"]
+  expect report_of(first, drafts, [:first]).text == first
+
+  report = report_of(first, drafts, [:uncertain("")])
+  expect report.text == "Cod lengths, cm\n41\n42\n[?1]\n\nNo birds seen\n"
+  expect report.uncertain_list().starts_with("[?1] line 4\n")
+}
+
 const vocabulary = [
   "cod", "Hake", "kg", "12.5", "-2", "120", "haul", "at", "fm", "0415", "net", "7",
 ]

@@ -118,3 +118,10 @@ test "an earlier ruling can be changed, and the draft is kept meanwhile" {
   expect desk.press(down + down + enter + "g").contains("1  ling")
   expect statuses(desk) == [:ruled(:second), :ruled(:first)]
 }
+
+test "a line that she takes is shown with the rest of its paragraph" {
+  var desk = Desk.new(handed_over("Cod lengths, cm\n41\n42\n42\n\nNo birds seen"))
+  rows = desk.press("Cod lengths, cm\r41\r42{ctrl_d}").lines().map(row => copy row)
+  expect rows[4].contains("42") and rows[5].contains("»42«")
+  expect desk.press(down + enter).count("42") == 2
+}
