@@ -1,5 +1,5 @@
 import random
-import ./compare { Tolerance }
+import ./compare { Spacing, Tolerance }
 import ./desk { commit, handed_over }
 import ./job { Job }
 import ./paragraph { Ruling }
@@ -135,4 +135,103 @@ test "siding with one typist throughout gives that typist's numbers" (
   expected = if sides_with_first { first } else { drafts.join("\n\n") }
   expect numbers_in(report.text) == numbers_in(expected) and report.uncertain.is_empty()
   if not sides_with_first { expect report.text.trim() == expected.trim() }
+}
+
+// Returns a line of words that are in no other line.
+fn unique_line(number: Int, word_count: Size) -> Text {
+  List.filled_by(word_count, at => "w{number}x{at}").join(" ")
+}
+
+// Copies lines with slips of every kind, and ends paragraphs wherever it likes.
+fn paragraphs_at_random(lines: [Text], edit rng: random.Rng) -> List<Text> {
+  var text = ""
+  for line in lines {
+    copied = match rng.below(9) {
+      0 => continue
+      1 => "{line}\n{line}"
+      2 => "{line}q"
+      3 => line.cut_last(' ').0
+      else => line
+    }
+
+    text.add(copied + [" ", "\n", "\n", "\n", "\n\n", "\n\n"][rng.below(6)])
+  }
+
+  text.split_text("\n\n").filter(part => not part.is_blank()).map(part => copy part)
+}
+
+test "whatever the rulings, each of her paragraphs is whole, and each mark is on its line" (
+  seed: u32,
+) {
+  var rng = random.new(seed)
+  lines = List.filled_by(16, number => unique_line(number, 1 + rng.below(5)))
+
+  // Only she types in capitals, which shows whose each verified word is.
+  var job = handed_over(paragraphs_at_random(lines, edit rng).join("\n\n"))
+  drafts = paragraphs_at_random(lines, edit rng).map(draft => draft.upper_ascii())
+  job.set_tolerance(Tolerance { ignores_case: true, spacing: Spacing.all[rng.below(3)] })
+  for draft in drafts { commit(edit job, draft) }
+  job.finish()
+  rulings: List<Ruling> = [:first, :first, :second, :written(""), :written("x"), :uncertain("")]
+  while job.first_open() is not none { settle_next(edit job, rulings[rng.below(rulings.size)]) }
+
+  report = Report.new(job.paragraphs)
+  verified = report.text.split_text("\n\n")
+  for draft in drafts { expect verified.count(part => shares_word(part, draft)) <= 1 }
+  for part in verified {
+    expect drafts.count(draft => shares_word(part, draft)) <= 1
+    expect not part.lines().any(line => line.is_blank())
+  }
+
+  for at, entry in report.uncertain {
+    expect report.text.lines()[entry.line - 1].contains("[?{at + 1}]")
+  }
+}
+
+fn shares_word(text: Str, other: Str) -> Bool { text.words().any(word => other.words().has(word)) }
+
+type Typist = both | he | she
+
+// Leaves out the order, which can't be known where each typist missed what the other has.
+fn lines_by_paragraph(text: Str) -> List<List<Text>> {
+  text.split_text("\n\n").map(part => part.lines().map(line => copy line).sorted()).sorted()
+}
+
+test "every line that's on the paper ends up in the paragraph that it has there" (seed: u32) {
+  var rng = random.new(seed)
+  var paper = List<Text>(), his = List<Text>(), drafts = List<Text>()
+  for number in 0..6 {
+    whole = [Typist.both, :both, :he, :she][rng.below(4)]
+    var on_paper = "", first = "", second = ""
+    size = 1 + rng.below(4)
+    sure = rng.below(size)  // Whoever types the paragraph has at least this line.
+    for at in 0..size {
+      line = unique_line(10 * number + at, 20) + "\n"
+      typist = if whole is :both and at != sure { Typist.all[rng.below(3)] } else { whole }
+
+      // She'll rule out a line that he made up.
+      if typist is :he and at != sure and rng.below(3) == 0 {
+        first.add("stray {line}")
+        continue
+      }
+
+      on_paper.add(line)
+      if typist is not :she { first.add(line) }
+      if typist is not :he { second.add(line) }
+    }
+
+    paper.push(on_paper)
+    his.push(first)
+    if second != "" { drafts.push(second) }
+  }
+
+  var job = handed_over(his.join("\n"))
+  for draft in drafts { commit(edit job, draft) }
+  job.finish()
+  while job.first_open() is some(place) {
+    reading = job.piece(place).first
+    job.settle(place, if reading == "" or reading.starts_with("stray") { :second } else { :first })
+  }
+
+  expect lines_by_paragraph(Report.new(job.paragraphs).text) == lines_by_paragraph(paper.join("\n"))
 }
