@@ -1,7 +1,9 @@
 # Notes
 
 ## Open questions
-None.
+- **What if she skips a whole paragraph of his in the middle of one of her own?** It can't stay a
+  paragraph of its own there without splitting hers. Taken as: hers is never split, so its lines go
+  where he had them, with no blank line on either side.
 
 ## Rules that must always hold
 1. I don't see the first typing until I've committed my own paragraph, and I can't take a commit
@@ -15,6 +17,7 @@ None.
 6. What I've committed or settled is still there after a crash.
 7. One missed or repeated paragraph doesn't put the rest of the trip out of step.
 8. A paragraph that lines up with nothing shows me none of the first typing.
+9. Taking a reading never splits my paragraph.
 
 ## Other rules
 - Hints are about whole lines only: skipped, repeated or unmatched. A live "this word differs" would
@@ -24,6 +27,10 @@ None.
 - The saved file doesn't hold the hidden typing as readable text, but needn't be encrypted.
 - Where the typists agree apart from an ignored difference, the verified text has the second's form.
 - Blank lines are never compared. Paragraphs end where the second typist ended them.
+- A line that only he typed goes in the paragraph where he had it, and a whole paragraph that she
+  skipped stays one of its own. A blank line that she types in a correction stays.
+- Marks are numbered in the order in which the stops came up. A line that goes back to an earlier
+  paragraph can have a higher number than a mark below it.
 - A choice of what to ignore applies to the paragraphs committed after it.
 - A gap between two figures always counts, and figures include `/ : ' < > ~` and dashes. So
   "No. 5" and "No.5" are a stop.

@@ -72,5 +72,6 @@ It's a best guess. A wrong guess makes extra stops and may uncover text early, b
 anything.
 
 Also only tested are that each chosen difference really is ignored, other kinds of figure such as
-`½`, the tidying, the screens and keys, how the two reports are laid out, and that a commit is on
-the disk before anything is shown. A saved job's agreed readings are checked again when it's read.
+`½`, the tidying, the screens and keys, how the two reports are laid out (paragraphs and line
+numbers too), and that a commit is on the disk before anything is shown. A saved job's agreed
+readings are checked again when it's read.

@@ -170,7 +170,7 @@ pub fn App.choose(edit self, place: Place, ruling: Ruling, reading: Str) {
 pub fn App.begin_correction(edit self, place: Place, reading: Str) {
   @reply = match @job.piece(place).status {
     :ruled(:written(earlier)) => earlier
-    else => reading.replace("[?]", "").trim()
+    else => @job.piece(place).unbroken(reading).replace("[?]", "").trim()
   }
 
   @go_to(:replying(place, :correction))

@@ -146,3 +146,24 @@ pub fn Paragraph.in_place(self, at: Size, text: Str) -> Text {
 pub fn Piece.layout(self) -> Str {
   if @second.is_empty() { @first } else { @second }
 }
+
+// Returns the piece at which her own paragraph starts. What only he typed before that is the end of
+// an earlier paragraph of his, or whole ones that she skipped.
+pub fn Paragraph.own_start(self) -> Size {
+  var start = 0
+  for at, piece in @pieces {
+    if not piece.first.is_empty() and not piece.second.is_empty() { break }
+    if piece.ends_his_paragraph() { start = at + 1 }
+  }
+
+  start
+}
+
+pub fn Piece.ends_his_paragraph(self) -> Bool { @first.ends_with("\n\n") }
+
+// Returns the text that stands for this piece, as it goes inside a paragraph. A reading has a blank
+// line wherever its typist ended one. Only a blank line that she typed in a correction stays.
+pub fn Piece.unbroken(self, text: Str) -> Text {
+  if @status is not :ruled(:written(_)) { return text.replace("\n\n", "\n") }
+  if text.ends_with("\n\n") { text[..text.size - 1] } else { text }
+}

@@ -74,15 +74,25 @@ fn piece_run(paragraph: Paragraph, at: Size) -> Run {
   Run { text: paragraph.in_place(at, "[?]"), style: Style { color: :magenta } }
 }
 
+// A run for each piece. The only blank lines are those above her own paragraph.
+fn piece_runs(paragraph: Paragraph) -> List<Run> {
+  var runs = List.filled_by(paragraph.pieces.size, at => piece_run(paragraph, at))
+  for at in paragraph.own_start()..runs.size {
+    runs[at].text = paragraph.pieces[at].unbroken(runs[at].text)
+  }
+
+  runs
+}
+
 // Draws the paragraph, scrolled to one piece, which is marked even on a terminal with no styles.
 pub fn draw_around(edit frame: Frame, paragraph: Paragraph, current: Size) {
-  var runs = List.filled_by(current, at => piece_run(paragraph, at))
-  reading = paragraph.pieces[current].layout().trim()
-  marked = paragraph.in_place(current, "»{reading}«")
+  piece = paragraph.pieces[current]
+  var marked = paragraph.in_place(current, "»{piece.layout().trim()}«")
+  if current >= paragraph.own_start() { marked = piece.unbroken(marked) }
   gap_start = marked.trim_end().size
-  runs.push(Run { text: marked[..gap_start], style: differing })
-  runs.push(Run { text: marked[gap_start..] })
-  for at in current + 1..paragraph.pieces.size { runs.push(piece_run(paragraph, at)) }
+  var runs = piece_runs(paragraph)
+  runs[current] = Run { text: marked[..gap_start], style: differing }
+  runs.insert(current + 1, Run { text: marked[gap_start..] })
 
   rows = wrapped(runs, frame.columns)
   focus = rows.find_where(row => row.any(run => run.style == differing)) else 0
@@ -91,8 +101,7 @@ pub fn draw_around(edit frame: Frame, paragraph: Paragraph, current: Size) {
 
 // Draws the end of the paragraph, so that the typist can find her place on the paper.
 pub fn draw_end(edit frame: Frame, paragraph: Paragraph) {
-  rows =
-    wrapped(List.filled_by(paragraph.pieces.size, at => piece_run(paragraph, at)), frame.columns)
+  rows = wrapped(piece_runs(paragraph), frame.columns)
   _ = sheet.draw_around(edit frame, rows, rows.size)
 }
 

@@ -16,49 +16,63 @@ pub fn Report.new(paragraphs: [Paragraph]) -> Report {
   claim result.uncertain.map(entry => entry.piece)
     == paragraphs.flat_map(done => unverified(done.pieces))
 
-  var text = "", uncertain = List<Uncertain>()
-  for at, done in paragraphs {
-    carried = if at == 0 { 0 } else { carried_over(paragraphs[at - 1], done) }
-    if carried > 0 { end_with(edit text, "\n") }
-    add_pieces(done, carried, edit text, edit uncertain)
+  var layout = Layout {}, uncertain = List<Uncertain>()
+  for done in paragraphs { layout.add(done, edit uncertain) }
+
+  var text = "", lines_above = List<Int>(), line_count = 0
+  for block in layout.blocks {
+    lines_above.push(line_count)
+    if block.is_blank() { continue }
+    lines = "{block.trim_end()}\n\n"
+    text.add(lines)
+    line_count += lines.count("\n")
   }
 
-  end_with(edit text, "\n")
+  for at, edit entry in uncertain { entry.line += lines_above[layout.marked_blocks[at]] }
+  _ = text.pop()
   Report { text, uncertain }
 }
 
-// If she missed the end of one paragraph, that's settled at the start of the next. Returns how many
-// pieces that takes, since they belong before the blank line.
-fn carried_over(previous: Paragraph, next: Paragraph) -> Size {
-  uncovered = previous.first_text()
-  if uncovered.is_empty() or uncovered.ends_with("\n\n") { return 0 }
-  for at, piece in next.pieces {
-    if not piece.second.is_empty() { break }
-    if piece.first.ends_with("\n\n") { return at + 1 }
-  }
-
-  0
+// The verified text as it's put together. Each block is a paragraph of it, or is empty. Which block
+// a piece goes in doesn't depend on any ruling, so a ruling can't split or join paragraphs.
+data Layout {
+  blocks: List<Text> = [],
+  // The block that has the start of his paragraph, if its end is still to come.
+  unfinished: Size? = none,
+  // The block that each mark is in.
+  marked_blocks: List<Size> = [],
 }
 
-// The paragraph begins at the piece `start`.
-fn add_pieces(done: Paragraph, start: Size, edit text: Text, edit uncertain: List<Uncertain>) {
+// Each entry's line is counted from the start of its block.
+fn Layout.add(edit self, done: Paragraph, edit uncertain: List<Uncertain>) {
   claim uncertain.map(entry => entry.piece)
     == (old uncertain).map(entry => entry.piece) + unverified(done.pieces)
 
+  // Any of the pieces before her paragraph may begin one that she skipped.
+  (first_new, start) = (@blocks.size, done.own_start())
+  own = first_new + start
+  @blocks.grow_to(own + 1, "")
+
   for at, piece in done.pieces {
-    if at == start { end_with(edit text, "\n\n") }
+    home = if at >= start or piece.first.is_empty() { own } else { @unfinished else first_new + at }
+    if not piece.first.is_empty() {
+      @unfinished = if piece.ends_his_paragraph() { none } else { home }
+    }
+
     part = done.verified(at) else {
-      uncertain.push(Uncertain { line: text.count("\n") + 1, piece })
+      uncertain.push(Uncertain { line: @blocks[home].count("\n") + 1, piece })
+      @marked_blocks.push(home)
       done.in_place(at, mark(uncertain.size))
     }
 
-    text.add(part)
+    // Of a reading that's taken out, only a line break can be left, and it may have no line to end.
+    edit block = @blocks[home]
+    if part.is_blank() and (block.is_empty() or block.ends_with("\n")) { continue }
+    block.add(piece.unbroken(part))
   }
-}
 
-fn end_with(edit text: Text, gap: Str) {
-  text.truncate(text.trim_end().size)
-  if not text.is_empty() { text.add(gap) }
+  // A last line that she skipped may yet be added below.
+  if not @blocks[own].is_empty() { @blocks[own] = "{@blocks[own].trim_end()}\n" }
 }
 
 fn mark(number: Int) -> Text { "[?{number}]" }

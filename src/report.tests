@@ -80,6 +80,35 @@ test "a last line that only he typed twice stays with its list" {
   expect report.uncertain_list().starts_with("[?1] line 4\n")
 }
 
+test "a skipped paragraph stays one of its own, even if its last line is ruled out" {
+  first = "Gear fouled on a wreck\nNet torn\n\nWind rose to a gale by dusk and then fell\n"
+  drafts = ["Wind rose to a gale by dusk and then fell"]
+  expect report_of(first, drafts, [:first, :first]).text == first
+  expect report_of(first, drafts, [:first, :second]).text == first.replace("Net torn\n", "")
+}
+
+test "a skipped last line goes back past a paragraph that only she typed" {
+  report = report_of(
+    "Left port at 0415\nCod 12 kg\n\nWind rose to a gale",
+    ["Left port at 0415", "Two porpoises", "Wind rose to a gale"],
+    [:uncertain(""), :uncertain("")],
+  )
+  expect report.text == "Left port at 0415\n[?2]\n\n[?1]\n\nWind rose to a gale\n"
+  expect report.uncertain.map(entry => entry.line) == [4, 2]
+}
+
+test "a paragraph that she skipped in the middle of her own doesn't split it" {
+  (before, after) =
+    ("Left port at 0415 in fog", "Wind rose to a gale by dusk and then fell away again")
+  report = report_of("{before}\n\nNet torn\n\n{after}", ["{before}\n{after}"], [:first])
+  expect report.text == "{before}\nNet torn\n{after}\n"
+}
+
+test "a blank line that she types in a correction stays" {
+  report = report_of("cod 12 kg", ["cod 12 k"], [:written("kg\n\nhake")])
+  expect report.text == "cod 12 kg\n\nhake\n"
+}
+
 const vocabulary = [
   "cod", "Hake", "kg", "12.5", "-2", "120", "haul", "at", "fm", "0415", "net", "7",
 ]
@@ -204,9 +233,12 @@ test "every line that's on the paper ends up in the paragraph that it has there"
     whole = [Typist.both, :both, :he, :she][rng.below(4)]
     var on_paper = "", first = "", second = ""
     size = 1 + rng.below(4)
-    sure = rng.below(size)  // Whoever types the paragraph has at least this line.
+
+    // Whoever types the paragraph has this line. It's long, so that the two copies are lined up
+    // however much else is missing, since nothing else says that they're one paragraph.
+    sure = rng.below(size)
     for at in 0..size {
-      line = unique_line(10 * number + at, 20) + "\n"
+      line = unique_line(10 * number + at, if at == sure { 80 } else { 20 }) + "\n"
       typist = if whole is :both and at != sure { Typist.all[rng.below(3)] } else { whole }
 
       // She'll rule out a line that he made up.
@@ -228,9 +260,15 @@ test "every line that's on the paper ends up in the paragraph that it has there"
   var job = handed_over(his.join("\n"))
   for draft in drafts { commit(edit job, draft) }
   job.finish()
+
+  // Next to a long skip, a line that both typed may come up as two stops. She takes it once.
+  var taken = Set<Text>()
   while job.first_open() is some(place) {
-    reading = job.piece(place).first
-    job.settle(place, if reading == "" or reading.starts_with("stray") { :second } else { :first })
+    piece = copy job.piece(place)
+    line = piece.layout().trim()
+    is_wanted = not line.starts_with("stray") and not taken.has(line)
+    taken.add(line)
+    job.settle(place, if is_wanted == piece.second.is_empty() { :first } else { :second })
   }
 
   expect lines_by_paragraph(Report.new(job.paragraphs).text) == lines_by_paragraph(paper.join("\n"))

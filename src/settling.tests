@@ -125,3 +125,9 @@ test "a line that she takes is shown with the rest of its paragraph" {
   expect rows[4].contains("42") and rows[5].contains("»42«")
   expect desk.press(down + enter).count("42") == 2
 }
+
+test "his guess, once it's confirmed, doesn't bring his blank line with it" {
+  var desk = Desk.new(handed_over("one big cod and a skate[?]\n\nray[?] on deck at dawn today"))
+  _ = desk.press("one big cod and a skate ray on deck at dawn today{ctrl_d}{down}{enter}{enter}")
+  expect statuses(desk) == [:ruled(:written("skate\nray"))]
+}
