@@ -51,8 +51,9 @@ next. Two rules keep that one hidden. A number here is a word with a digit in it
 She's asked before she commits a paragraph that lines up with nothing. If she does, nothing is
 uncovered, and each of her lines is one stop.
 
-The rules have a limit: a missed paragraph that shares most of its numbers with the next, or has
-fewer than three, can still uncover that one early.
+The rules have a limit: a missed paragraph that shares most of its numbers with the next can still
+uncover that one early. So can one that has fewer than three pairs to count. A line that's so unlike
+his that it's a stop of its own has no pairs.
 
 ## What's proved
 - Two readings agree only if they have the same digits (0 to 9), signs (`+ - − ±`), points and
@@ -63,6 +64,8 @@ fewer than three, can still uncover that one early.
   one piece changes no other.
 - A committed paragraph holds all of the second typing and all that it uncovers of the first, once
   blank lines and control characters have been tidied. Finishing uncovers all the rest.
+- If she's told that nothing lines up with a paragraph, committing it uncovers nothing. Deciding
+  what lines up is only tested.
 
 The compiler keeps the hidden typing private to src/job.stet, whose hints can't hold text.
 

@@ -79,6 +79,9 @@ pub fn Job.commit(edit self) {
   claim second_typing(@paragraphs[old @paragraphs.size].pieces) == typing.tidy(old @draft).bytes
   claim first_typing(@paragraphs[old @paragraphs.size].pieces) + @hidden == old @hidden
 
+  // If she was told that nothing lines up, nothing is uncovered.
+  claim if (old self).caution(old @draft) == :no_match { @hidden == old @hidden }
+
   second = typing.tidy(@draft)
   @uncover(second, @commit_steps(second))
   @draft = ""
