@@ -7,7 +7,7 @@ import ./align { Earlier, Step }
 import ./compare { Tolerance }
 import ./hints { Caution, Hint }
 import ./lookalike
-import ./paragraph { Paragraph, Ruling, first_typing, second_typing }
+import ./paragraph { Paragraph, Piece, Ruling, first_typing, second_typing }
 import ./typing
 
 pub type Stage = first_typing | second_typing | typed_twice
@@ -33,7 +33,7 @@ pub data Place { paragraph: Size, piece: Size }
 pub fn Job.new() -> Job { Job {} }
 
 pub fn Job.set_draft(edit self, text: Str) {
-  claim self == Job { ..old self, draft: @draft }
+  claim self == Job { ..old self, draft: @draft } and @draft == text
 
   @draft = text
 }
@@ -74,6 +74,10 @@ pub fn Job.commit(edit self) {
   require @stage is :second_typing and not typing.is_blank(@draft)
   claim @paragraphs.size == old @paragraphs.size + 1 and @draft.is_empty()
   claim @paragraphs[..old @paragraphs.size] == old @paragraphs
+  claim @stage is :second_typing and @tolerance == old @tolerance
+
+  // It's judged by the tolerance that she has chosen, and none of it starts out settled.
+  claim paragraph.is_fresh(@paragraphs[old @paragraphs.size], @tolerance)
 
   // The new paragraph has all that she typed, and all that's no longer hidden.
   claim second_typing(@paragraphs[old @paragraphs.size].pieces) == typing.tidy(old @draft).bytes
@@ -94,8 +98,11 @@ pub fn Job.finish(edit self) {
   require @stage is :second_typing and typing.is_blank(@draft)
   claim @stage is :typed_twice and @hidden.is_empty()
   claim @paragraphs[..old @paragraphs.size] == old @paragraphs
-  claim if not (old @hidden).is_empty() {
-    first_typing(@paragraphs[old @paragraphs.size].pieces) == old @hidden
+  claim @paragraphs.size == old @paragraphs.size + if (old @hidden).is_empty() { 0 } else { 1 }
+  claim every rest in @paragraphs[old @paragraphs.size..] {
+    first_typing(rest.pieces) == old @hidden
+      and second_typing(rest.pieces).is_empty()
+      and paragraph.is_fresh(rest, old @tolerance)
   }
 
   if not @hidden.is_empty() {
@@ -127,8 +134,19 @@ fn Job.earlier(self) -> Earlier {
   Earlier { first: last.first_text(), second: last.second_text() }
 }
 
+// Records a ruling on one disagreement, in place of any earlier one.
 pub fn Job.settle(edit self, place: Place, ruling: Ruling) {
-  claim @hidden == old @hidden and @paragraphs.size == old @paragraphs.size
+  require place.paragraph < @paragraphs.size
+  spec was = (old @paragraphs)[place.paragraph]
+  claim @paragraphs[place.paragraph].pieces == was.pieces.with_item_at(place.piece, Piece {
+    ..was.pieces[place.piece],
+    status: :ruled(ruling),
+  })
+
+  // Nothing else changes.
+  claim self == Job { ..old self, paragraphs: @paragraphs }
+  claim @paragraphs.size == old @paragraphs.size
+  claim @paragraphs[place.paragraph].tolerance == was.tolerance
   claim every other in 0..@paragraphs.size {
     if other != place.paragraph { @paragraphs[other] == (old @paragraphs)[other] }
   }
@@ -148,7 +166,7 @@ pub fn Job.disagreements(self) -> List<Place> {
   places
 }
 
-pub fn Job.piece(self, place: Place) -> read paragraph.Piece {
+pub fn Job.piece(self, place: Place) -> read Piece {
   @paragraphs[place.paragraph].pieces[place.piece]
 }
 

@@ -33,15 +33,17 @@ pub spec fn first_typing(pieces: [Piece]) -> [u8] { pieces.flat_map(piece => pie
 
 pub spec fn second_typing(pieces: [Piece]) -> [u8] { pieces.flat_map(piece => piece.second.bytes) }
 
+// Only a real disagreement or a marked doubt is left to settle, and nothing is settled yet.
+pub spec fn is_fresh(paragraph: Paragraph, tolerance: Tolerance) -> Bool {
+  paragraph.tolerance == tolerance and every piece in paragraph.pieces {
+    piece.status == if is_agreed(piece.first, piece.second, tolerance) { :agreed } else { :open }
+  }
+}
+
 // The steps only say where to cut. The claims hold whatever they are.
 pub fn Paragraph.new(first: Str, second: Str, steps: [Step], tolerance: Tolerance) -> Paragraph {
   claim first_typing(result.pieces) == first.bytes and second_typing(result.pieces) == second.bytes
-  claim result.tolerance == tolerance
-
-  // Only a real disagreement or a marked doubt is left to settle, and nothing starts out settled.
-  claim every piece in result.pieces {
-    piece.status == if is_agreed(piece.first, piece.second, tolerance) { :agreed } else { :open }
-  }
+  claim is_fresh(result, tolerance)
 
   var pieces = List<Piece>(), first_at = 0, second_at = 0
   stretches = merge(first, second, steps, tolerance)
@@ -98,7 +100,7 @@ pub fn Paragraph.second_text(self) -> Text { @pieces.map(piece => piece.second).
 // Records a ruling on one disagreement, in place of any earlier one.
 pub fn Paragraph.settle(edit self, at: Size, take ruling: Ruling) {
   require at < @pieces.size and @pieces[at].status is not :agreed
-  claim @pieces.size == old @pieces.size
+  claim @pieces.size == old @pieces.size and @tolerance == old @tolerance
   claim @pieces[at] == Piece { ..(old @pieces)[at], status: :ruled(old ruling) }
   claim every other in 0..@pieces.size {
     if other != at { @pieces[other] == (old @pieces)[other] }
