@@ -7,7 +7,7 @@ import ./align { Earlier, Step }
 import ./compare { Tolerance }
 import ./hints { Caution, Hint }
 import ./lookalike
-import ./paragraph { Paragraph, Piece, Ruling, first_typing, second_typing }
+import ./paragraph { Paragraph, Piece, Ruling, Status, first_typing, second_typing }
 import ./typing
 
 pub type Stage = first_typing | second_typing | typed_twice
@@ -156,9 +156,28 @@ pub fn Job.settle(edit self, place: Place, ruling: Ruling) {
 
 // Every piece that the typists didn't agree on, settled or not, in order.
 pub fn Job.disagreements(self) -> List<Place> {
+  claim every place in result { @is_disagreement(place) }
+  claim every place: Place {
+    if @is_disagreement(place) { result.has(place) }
+  }
+
+  claim every later in 0..result.size {
+    every earlier in 0..later { is_before(result[earlier], result[later]) }
+  }
+
   var places = List<Place>()
   for number, committed in @paragraphs {
+    invariant every place: Place {
+      if @is_disagreement(place) and place.paragraph < number { places.has(place) }
+    }
+
     for at, piece in committed.pieces {
+      invariant every place: Place {
+        if @is_disagreement(place) and is_before(place, Place { paragraph: number, piece: at }) {
+          places.has(place)
+        }
+      }
+
       if piece.status is not :agreed { places.push(Place { paragraph: number, piece: at }) }
     }
   }
@@ -170,9 +189,54 @@ pub fn Job.piece(self, place: Place) -> read Piece {
   @paragraphs[place.paragraph].pieces[place.piece]
 }
 
+// Returns the first piece that nobody has ruled on. She's stopped for as long as there is one.
 pub fn Job.first_open(self) -> Place? {
-  @disagreements().first_where(place => @piece(place).status is :open)
+  claim (result is none) == @is_all_ruled()
+  claim if result is some(found) { @has_place(found) and @status(found) is :open }
+  claim if result is some(found) {
+    every place: Place {
+      if @has_place(place) and is_before(place, found) { @status(place) is not :open }
+    }
+  }
+
+  places = @disagreements()
+  prove every number, committed in @paragraphs {
+    every at, piece in committed.pieces {
+      if piece.status is :open { places.has(Place { paragraph: number, piece: at }) }
+    }
+  }
+
+  places.first_where(place => @piece(place).status is :open)
 }
 
 // Returns true once both typings are done, and everything that they differ on has been ruled on.
-pub fn Job.is_complete(self) -> Bool { @stage is :typed_twice and @first_open() is none }
+pub fn Job.is_complete(self) -> Bool {
+  claim result == (@stage is :typed_twice and @is_all_ruled())
+
+  @stage is :typed_twice and @first_open() is none
+}
+
+pub spec fn Job.is_all_ruled(self) -> Bool {
+  every committed in @paragraphs {
+    every piece in committed.pieces { piece.status is not :open }
+  }
+}
+
+pub spec fn Job.has_place(self, place: Place) -> Bool {
+  place.paragraph < @paragraphs.size and place.piece < @paragraphs[place.paragraph].pieces.size
+}
+
+pub spec fn Job.status(self, place: Place) -> Status {
+  require @has_place(place)
+
+  @paragraphs[place.paragraph].pieces[place.piece].status
+}
+
+pub spec fn Job.is_disagreement(self, place: Place) -> Bool {
+  @has_place(place) and @status(place) is not :agreed
+}
+
+spec fn is_before(place: Place, other: Place) -> Bool {
+  place.paragraph < other.paragraph
+    or (place.paragraph == other.paragraph and place.piece < other.piece)
+}
