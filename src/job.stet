@@ -24,11 +24,36 @@ pub type Job {
   hidden: Veiled = [],
   pub readonly paragraphs: List<Paragraph> = [],
 }
+  // These two are also tested when a job is read.
+  claim if @stage is :first_typing { @hidden.is_empty() and @paragraphs.is_empty() }
+  claim if @stage is :typed_twice { @hidden.is_empty() }
+
+  // Nothing takes a commit back, or changes what either typist had in it.
+  claim every pub method { is_continued_by(old @paragraphs, @paragraphs) }
+
+  // Once it's handed over, the first typing is always there in full, uncovered or hidden.
+  claim every pub method {
+    if (old @stage) is not :first_typing {
+      @stage is not :first_typing
+        and uncovered(@paragraphs) + @hidden == uncovered(old @paragraphs) + old @hidden
+    }
+  }
 
 pub Job is Json { is_saved = true }
 
 // Where a piece is in the job.
 pub data Place { paragraph: Size, piece: Size }
+
+spec fn is_continued_by(earlier: [Paragraph], later: [Paragraph]) -> Bool {
+  earlier.size <= later.size and every at, committed in earlier {
+    first_typing(later[at].pieces) == first_typing(committed.pieces)
+      and second_typing(later[at].pieces) == second_typing(committed.pieces)
+  }
+}
+
+spec fn uncovered(paragraphs: [Paragraph]) -> [u8] {
+  paragraphs.flat_map(committed => first_typing(committed.pieces))
+}
 
 pub fn Job.new() -> Job { Job {} }
 
@@ -116,6 +141,8 @@ pub fn Job.finish(edit self) {
 }
 
 fn Job.uncover(edit self, second: Str, steps: [Step]) {
+  proved require @stage is :second_typing
+
   first = copy @covered_by(steps)
   @paragraphs.push(Paragraph.new(first, second, steps, @tolerance))
   @hidden = copy @hidden[first.size..]
@@ -212,6 +239,9 @@ pub fn Job.first_open(self) -> Place? {
 // Returns true once both typings are done, and everything that they differ on has been ruled on.
 pub fn Job.is_complete(self) -> Bool {
   claim result == (@stage is :typed_twice and @is_all_ruled())
+
+  // A job never counts as finished while some of the first typing hasn't been compared.
+  claim if result { @hidden.is_empty() }
 
   @stage is :typed_twice and @first_open() is none
 }

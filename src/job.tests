@@ -1,4 +1,5 @@
 import ./desk { commit, handed_over }
+import ./report { Report }
 
 const two_paragraphs = "Left port at 0415\nCod 12.5 kg\n\nTwo porpoises off the bow"
 
@@ -66,4 +67,33 @@ test "any two typings are compared in full" (first: Text, drafts: List<Text>) {
   job.finish()
   expect job.paragraphs.map(done => done.first_text()).join("") == typing.tidy(first)
   expect job.paragraphs.map(done => done.second_text()).join("") == typed
+}
+
+// This is a file that an earlier build wrote. Its hidden typing is "ling".
+const saved_job = `
+  {"stage":"second_typing","draft":"li","tolerance":{"ignores_case":true,"spacing":"extra"},
+  "hidden":"bGluZwoK","paragraphs":[{"tolerance":{"ignores_case":true,"spacing":"extra"},"pieces":[
+  {"kind":"words","first":"cod ","second":"cod ","status":"agreed"},
+  {"kind":"words","first":"12 ","second":"13 ","status":{"ruled":"first"}},
+  {"kind":"words","first":"kg, ","second":"kg, ","status":"agreed"},
+  {"kind":"words","first":"skate[?] ","second":"skate[?] ","status":{"ruled":{"written":"skate"}}},
+  {"kind":"words","first":"and ","second":"and ","status":"agreed"},
+  {"kind":"words","first":"ray\n\n","second":"rat\n\n","status":{"ruled":{"uncertain":"wet"}}}]}]}
+  `
+
+test "a job that an earlier build saved carries on" {
+  var job = json.decode_saved<Job>(saved_job)
+  expect json.encode(job) == saved_job.replace("\n", "")
+  commit(edit job, job.draft + "ng")
+  job.finish()
+  expect job.is_complete()
+  expect Report.new(job.paragraphs).text == "cod 12 kg, skate and [?1]\n\nling\n"
+}
+
+test "a job whose file has been edited to break a rule is refused" {
+  (was, now) = each(
+    ("second_typing", "typed_twice"),  // It would count as finished without "ling".
+    ("second_typing", "first_typing"),
+  )
+  expect json.decode_saved<Job>(saved_job.replace(was, now)) fails json.Error { .. }
 }
