@@ -1,6 +1,7 @@
 // Lines up the second typist's paragraph with the first typing, and says what each part is.
 import json { Json }
 import ./search
+import ./white_space { is_between_words }
 import ./words { Keys, Word, line_end, line_keys, opening_at }
 
 pub type Kind =
@@ -18,8 +19,17 @@ pub data Step { kind: Kind, first_end: Size, second_end: Size }
 // The paragraph before this one, as each typist had it.
 pub data Earlier { first: Text = "", second: Text = "" }
 
+pub spec fn splits_no_word(steps: [Step], first: [u8], second: [u8]) -> Bool {
+  every step in steps {
+    is_between_words(first, step.first_end) and is_between_words(second, step.second_end)
+  }
+}
+
 // Returns steps that cover all of `second`, and as much of the start of `first` as goes with it.
 pub fn steps(first: Str, second: Str, earlier: Earlier, is_committed: Bool) -> List<Step> {
+  claim splits_no_word(result, first.bytes, second.bytes)
+  claim every step in result { step.first_end <= first.size }
+
   var keys = Keys.new()
   first_words = words.split(first, edit keys)
   second_words = words.split(second, edit keys)
@@ -61,6 +71,9 @@ pub fn steps(first: Str, second: Str, earlier: Earlier, is_committed: Bool) -> L
 
 // Returns steps for a first typing that the second typist has nothing for.
 pub fn all_skipped(first: Str) -> List<Step> {
+  claim splits_no_word(result, first.bytes, [])
+  claim every step in result { step.first_end <= first.size and step.second_end == 0 }
+
   var keys = Keys.new()
   first_words = words.split(first, edit keys)
   skipped_steps(first_words, 0, first_words.size, 0)
@@ -89,6 +102,10 @@ fn repeated_lines(text: [Word], earlier: [Word]) -> Set<Size> {
 
 // Returns a step for each line, or part of one, among these words of the first typing.
 fn skipped_steps(first: [Word], from: Size, to: Size, second_end: Size) -> List<Step> {
+  claim every step in result {
+    step.second_end == second_end and any word in first { step.first_end == word.end }
+  }
+
   var found = List<Step>(), start = from
   while start < to {
     end = min(line_end(first, start), to)

@@ -9,6 +9,7 @@ import ./hints { Caution, Hint }
 import ./lookalike
 import ./paragraph { Paragraph, Piece, Ruling, Status, first_typing, second_typing }
 import ./typing
+import ./white_space { ends_in_gap }
 
 pub type Stage = first_typing | second_typing | typed_twice
 
@@ -24,7 +25,8 @@ pub type Job {
   hidden: Veiled = [],
   pub readonly paragraphs: List<Paragraph> = [],
 }
-  // These two are also tested when a job is read.
+  // These three are also tested when a job is read.
+  claim ends_in_gap(@hidden)
   claim if @stage is :first_typing { @hidden.is_empty() and @paragraphs.is_empty() }
   claim if @stage is :typed_twice { @hidden.is_empty() }
 
@@ -141,7 +143,8 @@ pub fn Job.finish(edit self) {
 }
 
 fn Job.uncover(edit self, second: Str, steps: [Step]) {
-  proved require @stage is :second_typing
+  proved require @stage is :second_typing and ends_in_gap(second.bytes)
+  proved require align.splits_no_word(steps, @hidden, second.bytes)
 
   first = copy @covered_by(steps)
   @paragraphs.push(Paragraph.new(first, second, steps, @tolerance))

@@ -6,6 +6,7 @@ import unicode
 import ./align { Earlier, Step }
 import ./compare { Tolerance }
 import ./search
+import ./white_space { is_between_words }
 
 // Fewer pairs of numbers than this can't tell another paragraph from a mistyped one.
 const min_number_pairs = 3
@@ -13,6 +14,8 @@ const min_number_pairs = 3
 // Returns the steps of a commit. If her paragraph lines up with nothing, they cover none of
 // `first`.
 pub fn commit_steps(first: Str, second: Str, earlier: Earlier) -> List<Step> {
+  claim align.splits_no_word(result, first.bytes, second.bytes)
+
   is_next = starts_with_words(first, second)
   is_repeat = same_words(second, earlier.second) or same_words(second, earlier.first)
   if is_next or not is_repeat {
@@ -30,10 +33,15 @@ pub fn commit_steps(first: Str, second: Str, earlier: Earlier) -> List<Step> {
 // against his one before. Returns how many bytes of `first` she has passed. It takes two of her
 // paragraphs in a row to show that, since one alone may just be on the paper twice.
 fn passed_over(first: Str, second: Str, earlier: Earlier) -> Size {
+  claim is_between_words(first.bytes, result)
+
   if same_words(earlier.first, earlier.second) { return 0 }
 
   var rest = first, word_count = 0
   while rest.cut_text("\n\n") is (paragraph, some(after)) {
+    invariant rest.size <= first.size and rest.bytes == first.bytes[first.size - rest.size..]
+
+    prove rest.bytes[paragraph.size + 1] == '\n'
     word_count += paragraph.words().count()
     if word_count > search.reach { break }
     if same_words(paragraph, earlier.second) and starts_with_words(after, second) {

@@ -2,6 +2,7 @@
 import json { Json }
 import ./align { Kind, Step }
 import ./compare { Tolerance, numbers }
+import ./white_space { ends_in_gap }
 
 // A typist puts "[?]" in a word that she can't read. That also keeps typed text from passing for
 // one of the report's numbered marks.
@@ -19,6 +20,11 @@ pub type Paragraph { pub readonly tolerance: Tolerance, pub readonly pieces: Lis
   // This is also tested when a job is read, so editing its file can't make two readings agree.
   claim every piece in @pieces {
     if piece.status is :agreed { is_agreed(piece.first, piece.second, @tolerance) }
+  }
+
+  // No word or number is split between two pieces, where each half might agree by itself.
+  claim every piece in @pieces {
+    ends_in_gap(piece.first.bytes) and ends_in_gap(piece.second.bytes)
   }
 
 pub Paragraph is Json
@@ -40,8 +46,10 @@ pub spec fn is_fresh(paragraph: Paragraph, tolerance: Tolerance) -> Bool {
   }
 }
 
-// The steps only say where to cut. The claims hold whatever they are.
+// The steps only say where to cut. The claims hold wherever that is, so long as it's between words.
 pub fn Paragraph.new(first: Str, second: Str, steps: [Step], tolerance: Tolerance) -> Paragraph {
+  proved require ends_in_gap(first.bytes) and ends_in_gap(second.bytes)
+  proved require align.splits_no_word(steps, first.bytes, second.bytes)
   claim first_typing(result.pieces) == first.bytes and second_typing(result.pieces) == second.bytes
   claim is_fresh(result, tolerance)
 
@@ -73,6 +81,8 @@ fn Piece.new(kind: Kind, first: Str, second: Str, tolerance: Tolerance) -> Piece
 
 // Joins neighboring words that match, and neighboring words on a line that don't.
 fn merge(first: Str, second: Str, steps: [Step], tolerance: Tolerance) -> List<Step> {
+  claim every step in result { steps.has(step) }
+
   var merged = List<Step>(), first_at = 0, second_at = 0, was_match = false
   for step in steps {
     (his, hers) = (first[first_at..step.first_end], second[second_at..step.second_end])

@@ -1,5 +1,6 @@
 // What counts as typed text. Its only white space is the space and the line feed.
 import unicode
+import ./white_space { ends_in_gap }
 
 // Makes pasted text like typed text: any line break becomes a line feed, any other white space
 // becomes a space, and control characters are left out.
@@ -24,6 +25,8 @@ pub fn is_blank(typed: Str) -> Bool { clean(typed).is_blank() }
 // Puts a typing in the form in which it's compared: each paragraph ends with one blank line, and an
 // accented letter is spelled one way, however the keyboard sent it.
 pub fn tidy(typed: Str) -> Text {
+  claim ends_in_gap(result.bytes)
+
   var text = ""
   for lines in unicode.nfc(clean(typed)).lines().split_where(line => line.is_blank()) {
     if not lines.is_empty() { text.add("{lines.join("\n").trim_end()}\n\n") }

@@ -1,5 +1,6 @@
 // Splits a typing into words, in the form in which two typings are lined up.
 import unicode
+import ./white_space { is_between_words }
 
 // What a word is the first word of.
 pub type Opening = nothing | line | paragraph
@@ -31,6 +32,10 @@ fn Keys.number(edit self, spelling: Str) -> Int {
 const gaps = ascii_set(" \n")
 
 pub fn split(text: Str, edit keys: Keys) -> List<Word> {
+  claim every word in result {
+    word.end <= text.size and is_between_words(text.bytes, word.end)
+  }
+
   var words = List<Word>(), opens = Opening.paragraph, previous = ""
   var start = 0, ink_start = text.skip(0, gaps)
   while ink_start < text.size {
