@@ -2,7 +2,7 @@
 import json { Json }
 import ./align { Kind, Step }
 import ./compare { Tolerance, numbers }
-import ./white_space { ends_in_gap }
+import ./white_space { ends_in_gap, is_padded }
 
 // A typist puts "[?]" in a word that she can't read. That also keeps typed text from passing for
 // one of the report's numbered marks.
@@ -26,6 +26,9 @@ pub type Paragraph { pub readonly tolerance: Tolerance, pub readonly pieces: Lis
   claim every piece in @pieces {
     ends_in_gap(piece.first.bytes) and ends_in_gap(piece.second.bytes)
   }
+
+  // She's never stopped over nothing.
+  claim every piece in @pieces { piece.status is :agreed or not piece.layout().is_empty() }
 
 pub Paragraph is Json
 
@@ -127,6 +130,13 @@ pub fn Paragraph.verified(self, at: Size) -> Text? {
   claim if @pieces[at].status is :ruled(:first) { result == @pieces[at].first }
   claim if @pieces[at].status is :agreed | :ruled(:second) { result == @pieces[at].second }
 
+  // A correction comes out exactly as it was typed, with nothing but white space around it.
+  claim if @pieces[at].status is :ruled(:written(typed)) {
+    result is some(text) and is_padded(text.bytes, typed.bytes)
+  }
+
+  claim if result is some(text) { ends_in_gap(text.bytes) }
+
   // No number is verified unless both typists typed it or someone ruled on it.
   claim if result is some(text) and @pieces[at].status is not :ruled(_) {
     numbers(text.char_list()) == numbers(@pieces[at].first.char_list())
@@ -144,9 +154,13 @@ pub fn Paragraph.verified(self, at: Size) -> Text? {
 
 // Returns `text` with the white space that it needs to stand in for a piece.
 pub fn Paragraph.in_place(self, at: Size, text: Str) -> Text {
+  claim is_padded(result.bytes, text.bytes)
+  claim if @pieces[at].status is not :agreed { ends_in_gap(result.bytes) }
+
   reading = @pieces[at].layout()
   indent = reading[..reading.size - reading.trim_start().size]
   gap = reading[reading.trim_end().size..]
+  proof white_space.padding(indent.bytes, text.bytes, gap.bytes)
   if not text.is_empty() { return "{indent}{text}{gap}" }
 
   // Taking out the end of a line leaves its line break.
