@@ -22,7 +22,7 @@ pub fn Report.new(paragraphs: [Paragraph]) -> Report {
   var text = "", lines_above = List<Int>(), line_count = 0
   for block in layout.blocks {
     lines_above.push(line_count)
-    if block.is_blank() { continue }
+    if block.trim().is_empty() { continue }
     lines = "{block.trim_end()}\n\n"
     text.add(lines)
     line_count += lines.count("\n")
@@ -67,7 +67,7 @@ fn Layout.add(edit self, done: Paragraph, edit uncertain: List<Uncertain>) {
 
     // Of a reading that's taken out, only a line break can be left, and it may have no line to end.
     edit block = @blocks[home]
-    if part.is_blank() and (block.is_empty() or block.ends_with("\n")) { continue }
+    if part.trim().is_empty() and (block.is_empty() or block.ends_with("\n")) { continue }
     block.add(piece.unbroken(part))
   }
 

@@ -109,6 +109,10 @@ test "a blank line that she types in a correction stays" {
   expect report.text == "cod 12 kg\n\nhake\n"
 }
 
+test "a reading that she takes is kept, even if it can't be seen" {
+  expect report_of("\u{200b} cod 12 kg", ["* cod 12 kg"], [:first]).text == "\u{200b} cod 12 kg\n"
+}
+
 const vocabulary = [
   "cod", "Hake", "kg", "12.5", "-2", "120", "haul", "at", "fm", "0415", "net", "7",
 ]
