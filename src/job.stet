@@ -197,10 +197,6 @@ pub fn Job.disagreements(self) -> List<Place> {
 
   var places = List<Place>()
   for number, committed in @paragraphs {
-    invariant every place: Place {
-      if @is_disagreement(place) and place.paragraph < number { places.has(place) }
-    }
-
     for at, piece in committed.pieces {
       invariant every place: Place {
         if @is_disagreement(place) and is_before(place, Place { paragraph: number, piece: at }) {

@@ -41,7 +41,6 @@ fn passed_over(first: Str, second: Str, earlier: Earlier) -> Size {
   while rest.cut_text("\n\n") is (paragraph, some(after)) {
     invariant rest.size <= first.size and rest.bytes == first.bytes[first.size - rest.size..]
 
-    prove rest.bytes[paragraph.size + 1] == '\n'
     word_count += paragraph.words().count()
     if word_count > search.reach { break }
     if same_words(paragraph, earlier.second) and starts_with_words(after, second) {

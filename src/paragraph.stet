@@ -176,6 +176,9 @@ pub fn Piece.layout(self) -> Str {
 // Returns the piece at which her own paragraph starts. What only he typed before that is the end of
 // an earlier paragraph of his, or whole ones that she skipped.
 pub fn Paragraph.own_start(self) -> Size {
+  claim result <= @pieces.size
+  claim every piece in @pieces[..result] { piece.first.is_empty() or piece.second.is_empty() }
+
   var start = 0
   for at, piece in @pieces {
     if not piece.first.is_empty() and not piece.second.is_empty() { break }
@@ -190,6 +193,10 @@ pub fn Piece.ends_his_paragraph(self) -> Bool { @first.ends_with("\n\n") }
 // Returns the text that stands for this piece, as it goes inside a paragraph. A reading has a blank
 // line wherever its typist ended one. Only a blank line that she typed in a correction stays.
 pub fn Piece.unbroken(self, text: Str) -> Text {
+  claim result.bytes.word_list() == text.bytes.word_list()
+  claim if ends_in_gap(text.bytes) { ends_in_gap(result.bytes) }
+
+  proof white_space.words_without_blank_lines(text.bytes)
   if @status is not :ruled(:written(_)) { return text.replace("\n\n", "\n") }
   if text.ends_with("\n\n") { text[..text.size - 1] } else { text }
 }

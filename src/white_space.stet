@@ -28,5 +28,40 @@ pub proof fn padding(before: [u8], text: [u8], after: [u8]) {
 
   padded = before + text + after
   prove padded[..before.size] == before and padded[before.size + text.size..] == after
-  prove padded[before.size..before.size + text.size] == text
+}
+
+// Two texts keep their words when they're joined, if there's a gap between them.
+proof fn words_of_join(start: [u8], end: [u8]) {
+  require ends_in_gap(start) or end.size == 0 or end[0].is_space()
+  decreases start.size
+  claim (start + end).word_list() == start.word_list() + end.word_list()
+
+  from = start.word_start(0)
+  if from < start.size { words_of_join(start[start.word_end(from + 1)..], end) }
+}
+
+pub proof fn words_before_space(text: [u8], at: Int) {
+  require 0 <= at <= text.size and is_all_space(text[at..])
+  claim text[..at].word_list() == text.word_list()
+
+  words_of_join(text[..at], text[at..])
+}
+
+pub proof fn words_without_blank_lines(text: [u8]) {
+  decreases text.size
+
+  spec closed_up = text.replace("\n\n", "\n")
+  claim closed_up.word_list() == text.word_list()
+  claim if ends_in_gap(text) { ends_in_gap(closed_up) }
+
+  if text.find_bytes("\n\n") is some(at) {
+    words_without_blank_lines(text[at + 2..])
+    words_of_join(text[..at + 2], text[at + 2..])
+    words_before_space(text[..at + 2], at)
+  }
+}
+
+pub proof fn words_of_padded(padded: [u8], text: [u8]) {
+  require is_padded(padded, text)
+  claim padded.word_list() == text.word_list()
 }
