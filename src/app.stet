@@ -120,6 +120,14 @@ fn App.set_tolerance(edit self, tolerance: Tolerance) {
 
 // The typist says that she has come to the end of what she's typing.
 pub fn App.end_draft(edit self) {
+  // If there's a reason not to commit, she's given it, and nothing is committed yet.
+  spec typed = (old @editor).text()
+  claim if (old @job).stage is :second_typing
+      and not typing.is_blank(typed)
+      and (old @job).caution(typed) is some(caution) {
+    @screen is :asking(:commit(given)) and given == caution and @job == old @job
+  }
+
   draft = @editor.text()
   if @job.stage is :first_typing {
     if not typing.is_blank(draft) { @go_to(:asking(:hand_over)) }

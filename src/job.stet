@@ -6,7 +6,7 @@ import json { Json }
 import ./align { Earlier, Step }
 import ./compare { Tolerance }
 import ./hints { Caution, Hint }
-import ./lookalike
+import ./lookalike { closest_steps, comes_next, has_other_numbers, is_repeat }
 import ./paragraph { Paragraph, Piece, Ruling, Status, first_typing, second_typing }
 import ./typing
 import ./white_space { ends_in_gap }
@@ -91,6 +91,15 @@ pub fn Job.hints(self, lines: Str) -> List<Hint> {
 
 // Returns a reason not to commit this draft yet.
 pub fn Job.caution(self, draft: Str) -> Caution? {
+  // Either of the rules for look-alike paragraphs leads to her being told that nothing lines up.
+  spec first = @hidden_text()
+  spec second = typing.tidy(draft)
+  claim if has_other_numbers(first, second, closest_steps(first, second, @earlier())) {
+    result == :no_match
+  }
+
+  claim if is_repeat(second, @earlier()) and not comes_next(first, second) { result == :no_match }
+
   steps = @commit_steps(typing.tidy(draft))
   hints.caution(@covered_by(steps), steps)
 }
@@ -160,6 +169,13 @@ fn Job.commit_steps(self, second: Str) -> List<Step> {
 }
 
 fn Job.earlier(self) -> Earlier {
+  claim if @paragraphs.last() is some(last) {
+    result.first.bytes == first_typing(last.pieces)
+      and result.second.bytes == second_typing(last.pieces)
+  } else {
+    result.first.is_empty() and result.second.is_empty()
+  }
+
   last = @paragraphs.last() else return Earlier {}
   Earlier { first: last.first_text(), second: last.second_text() }
 }

@@ -4,7 +4,7 @@
 // Hints don't come through here, since they mustn't depend on whether her numbers are right.
 import unicode
 import ./align { Earlier, Step }
-import ./compare { Tolerance }
+import ./compare { Tolerance, numbers }
 import ./search
 import ./white_space { is_between_words }
 
@@ -15,18 +15,60 @@ const min_number_pairs = 3
 // `first`.
 pub fn commit_steps(first: Str, second: Str, earlier: Earlier) -> List<Step> {
   claim align.splits_no_word(result, first.bytes, second.bytes)
+  claim if has_other_numbers(first, second, closest_steps(first, second, earlier)) {
+    covers_nothing(result)
+  }
 
-  is_next = starts_with_words(first, second)
-  is_repeat = same_words(second, earlier.second) or same_words(second, earlier.first)
-  if is_next or not is_repeat {
-    start = if is_next { 0 } else { passed_over(first, second, earlier) }
-    steps = align.all_skipped(first[..start])
-      + align.steps(first[start..], second, earlier, is_committed: true)
-        .map(step => Step { ..step, first_end: start + step.first_end })
+  claim if is_repeat(second, earlier) and not comes_next(first, second) { covers_nothing(result) }
+
+  // Whatever she commits, she's never shown text in which most of the numbers aren't hers.
+  claim covers_nothing(result) or not has_other_numbers(first, second, result)
+
+  // Nothing else turns a paragraph away.
+  claim result == closest_steps(first, second, earlier)
+    or has_other_numbers(first, second, closest_steps(first, second, earlier))
+    or is_repeat(second, earlier) and not starts_with_words(first, second)
+
+  is_typed_again = same_words(second, earlier.second) or same_words(second, earlier.first)
+  if not is_typed_again or starts_with_words(first, second) {
+    steps = closest_steps(first, second, earlier)
     if not mostly_differ(number_pairs(first, second, steps)) { return steps }
   }
 
   align.steps("", second, earlier, is_committed: true)
+}
+
+pub spec fn covers_nothing(steps: [Step]) -> Bool {
+  every step in steps { step.first_end == 0 }
+}
+
+// The steps set three or more numbers against each other, and more than half of them differ.
+pub spec fn has_other_numbers(first: Str, second: Str, steps: [Step]) -> Bool {
+  pairs = number_pairs(first, second, steps)
+  pairs.size >= 3
+    and pairs.count(pair => pair.first != pair.second)
+      > pairs.count(pair => pair.first == pair.second)
+}
+
+pub spec fn is_repeat(second: Str, earlier: Earlier) -> Bool {
+  same_words(second, earlier.second) or same_words(second, earlier.first)
+}
+
+// The first typing goes on with these very words, and not just with the start of the last one.
+pub spec fn comes_next(first: Str, second: Str) -> Bool {
+  any end in 0..=first.size {
+    (end == first.size or first[end] is ' ' | '\n') and same_words(first[..end], second)
+  }
+}
+
+// Returns the steps that a commit would have, if it weren't for the two rules.
+pub fn closest_steps(first: Str, second: Str, earlier: Earlier) -> List<Step> {
+  claim align.splits_no_word(result, first.bytes, second.bytes)
+
+  start = if starts_with_words(first, second) { 0 } else { passed_over(first, second, earlier) }
+  align.all_skipped(first[..start])
+    + align.steps(first[start..], second, earlier, is_committed: true)
+      .map(step => Step { ..step, first_end: start + step.first_end })
 }
 
 // If she missed a paragraph, or he repeated one, she's ahead of him, and each of hers would be set
@@ -55,13 +97,22 @@ fn passed_over(first: Str, second: Str, earlier: Earlier) -> Size {
 
 // This ignores all that a typist can choose to, and so never a digit, a sign or a point.
 fn same_words(first: Str, second: Str) -> Bool {
+  claim if first.trim() == second.trim() { result }
+  claim if result {
+    numbers(first.trim().char_list()) == numbers(second.trim().char_list())
+  }
+
   compare.agree(first.trim(), second.trim(), Tolerance { ignores_case: true, spacing: :loose })
 }
 
 // Returns true if some whole words at the start of `text` are the same as `start`.
 fn starts_with_words(text: Str, start: Str) -> Bool {
+  claim if result { comes_next(text, start) }
+
   var left = start.char_list().count(char => char is not ' ' | '\n'), end = 0
   for char in text.chars {
+    invariant 0 <= end <= text.size and _rest.bytes == text.bytes[end..]
+
     if char is not ' ' | '\n' { left -= 1 } else if left <= 0 { break }
     end += char.utf8_size()
   }

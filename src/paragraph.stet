@@ -106,9 +106,26 @@ fn merge(first: Str, second: Str, steps: [Step], tolerance: Tolerance) -> List<S
   merged
 }
 
-pub fn Paragraph.first_text(self) -> Text { @pieces.map(piece => piece.first).join("") }
+pub fn Paragraph.first_text(self) -> Text {
+  claim result.bytes == first_typing(@pieces)
 
-pub fn Paragraph.second_text(self) -> Text { @pieces.map(piece => piece.second).join("") }
+  proof joining(@pieces)
+  @pieces.map(piece => piece.first).join("")
+}
+
+pub fn Paragraph.second_text(self) -> Text {
+  claim result.bytes == second_typing(@pieces)
+
+  proof joining(@pieces)
+  @pieces.map(piece => piece.second).join("")
+}
+
+proof fn joining(pieces: [Piece]) {
+  claim pieces.map(piece => piece.first.bytes).join("") == first_typing(pieces)
+  claim pieces.map(piece => piece.second.bytes).join("") == second_typing(pieces)
+
+  if pieces.size > 0 { joining(pieces[..pieces.size - 1]) }
+}
 
 // Records a ruling on one disagreement, in place of any earlier one.
 pub fn Paragraph.settle(edit self, at: Size, take ruling: Ruling) {
