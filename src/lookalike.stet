@@ -121,7 +121,7 @@ fn starts_with_words(text: Str, start: Str) -> Bool {
 }
 
 // The digits of one of his numbers, and of one of hers.
-data Pair { first: Text = "", second: Text = "" }
+data Pair { first: List<Char> = [], second: List<Char> = [] }
 
 fn mostly_differ(pairs: [Pair]) -> Bool {
   pairs.size >= min_number_pairs and 2 * pairs.count(pair => pair.first != pair.second) > pairs.size
@@ -130,16 +130,27 @@ fn mostly_differ(pairs: [Pair]) -> Bool {
 // Returns the numbers that the steps set against each other. Within one disagreement they needn't
 // be in the same step, since "98kg" against "210 kg" takes two.
 fn number_pairs(first: Str, second: Str, steps: [Step]) -> List<Pair> {
+  // Where every number faces a number, those are exactly the pairs.
+  spec facing = digits_by_step(first, second, steps)
+  claim if is_even(facing) { result == numbered(facing) }
+
   var pairs = List<Pair>(), pair = Pair {}, first_at = 0, second_at = 0
-  for step in steps {
+  for at, step in steps {
+    spec done = digits_by_step(first, second, steps[..at])
+
+    invariant first_at == (steps[..at].last()?.first_end else 0)
+      and second_at == (steps[..at].last()?.second_end else 0)
+    invariant if is_even(done) { pair == Pair {} and pairs == numbered(done) }
+
     (his, hers) = (first[first_at..step.first_end], second[second_at..step.second_end])
     (first_at, second_at) = (step.first_end, step.second_end)
     if step.kind is :words {
-      if digits(his) is some(number) { pair.first = number }
-      if digits(hers) is some(number) { pair.second = number }
+      (his_digits, her_digits) = (digits(his), digits(hers))
+      if not his_digits.is_empty() { pair.first = his_digits }
+      if not her_digits.is_empty() { pair.second = her_digits }
     }
 
-    if pair.first != "" and pair.second != "" {
+    if not pair.first.is_empty() and not pair.second.is_empty() {
       pairs.push(replace(edit pair, Pair {}))
     } else if step.kind is not :words or hers.ends_with("\n") or same_words(his, hers) {
       pair = Pair {}
@@ -149,8 +160,25 @@ fn number_pairs(first: Str, second: Str, steps: [Step]) -> List<Pair> {
   pairs
 }
 
-// Returns none for a word that isn't a number.
-fn digits(word: Str) -> Text? {
-  found = word.chars.filter(unicode.is_digit)
-  if found.is_empty() { none } else { found.map(digit => "{digit}").join("") }
+// Returns nothing for a word that isn't a number.
+fn digits(word: Str) -> List<Char> { word.char_list().filter(unicode.is_digit) }
+
+// The digits that each typist has in each step that's within a line.
+spec fn digits_by_step(first: Str, second: Str, steps: [Step]) -> [Pair] {
+  step = steps.last() else return []
+  before = steps[..steps.size - 1]
+  his = first.slice(before.last()?.first_end else 0, step.first_end) else ""
+  hers = second.slice(before.last()?.second_end else 0, step.second_end) else ""
+  pair = Pair {
+    first: his.char_list().filter(unicode.is_digit),
+    second: hers.char_list().filter(unicode.is_digit),
+  }
+
+  digits_by_step(first, second, before) + if step.kind is :words { [pair] } else { [] }
 }
+
+spec fn is_even(pairs: [Pair]) -> Bool {
+  every pair in pairs { pair.first.is_empty() == pair.second.is_empty() }
+}
+
+spec fn numbered(pairs: [Pair]) -> [Pair] { pairs.filter(pair => not pair.first.is_empty()) }
