@@ -9,12 +9,10 @@ import ./hints { Caution, Hint }
 import ./lookalike { closest_steps, comes_next, has_other_numbers, is_repeat }
 import ./paragraph { Paragraph, Piece, Ruling, Status, first_typing, second_typing }
 import ./typing
+import ./veiled { Veiled }
 import ./white_space { ends_in_gap }
 
 pub type Stage = first_typing | second_typing | typed_twice
-
-// Text kept as bytes, which are saved as base64, so that a glance at the file gives nothing away.
-type Veiled = List<u8> where it.utf8() is not none
 
 pub type Job {
   pub readonly stage: Stage = :first_typing,
@@ -22,13 +20,13 @@ pub type Job {
   pub readonly draft: Text = "",
   pub readonly tolerance: Tolerance = Tolerance {},
   // The part of the first typing that no commit has uncovered.
-  hidden: Veiled = [],
+  hidden: Veiled = Veiled(""),
   pub readonly paragraphs: List<Paragraph> = [],
 }
   // These three are also tested when a job is read.
-  claim ends_in_gap(@hidden)
-  claim if @stage is :first_typing { @hidden.is_empty() and @paragraphs.is_empty() }
-  claim if @stage is :typed_twice { @hidden.is_empty() }
+  claim ends_in_gap(@hidden.contents())
+  claim if @stage is :first_typing { @hidden.contents().is_empty() and @paragraphs.is_empty() }
+  claim if @stage is :typed_twice { @hidden.contents().is_empty() }
 
   // Nothing takes a commit back, or changes what either typist had in it.
   claim every pub method { is_continued_by(old @paragraphs, @paragraphs) }
@@ -37,7 +35,8 @@ pub type Job {
   claim every pub method {
     if (old @stage) is not :first_typing {
       @stage is not :first_typing
-        and uncovered(@paragraphs) + @hidden == uncovered(old @paragraphs) + old @hidden
+        and uncovered(@paragraphs) + @hidden.contents()
+          == uncovered(old @paragraphs) + (old @hidden).contents()
     }
   }
 
@@ -76,9 +75,9 @@ pub fn Job.set_tolerance(edit self, tolerance: Tolerance) {
 pub fn Job.hand_over(edit self) {
   require @stage is :first_typing
   claim @stage is :second_typing and @draft.is_empty() and @paragraphs == old @paragraphs
-  claim @hidden == typing.tidy(old @draft).bytes
+  claim @hidden.contents() == typing.tidy(old @draft).bytes
 
-  @hidden = typing.tidy(@draft).into_bytes()
+  @hidden = Veiled(typing.tidy(@draft))
   @draft = ""
   @stage = :second_typing
 }
@@ -86,13 +85,13 @@ pub fn Job.hand_over(edit self) {
 // Says which of these lines, the start of a draft, are out of step with the first typing.
 pub fn Job.hints(self, lines: Str) -> List<Hint> {
   typed = typing.clean(lines)
-  hints.for_lines(typed, align.steps(@hidden_text(), typed, @earlier(), is_committed: false))
+  hints.for_lines(typed, align.steps(@hidden.text(), typed, @earlier(), is_committed: false))
 }
 
 // Returns a reason not to commit this draft yet.
 pub fn Job.caution(self, draft: Str) -> Caution? {
   // Either of the rules for look-alike paragraphs leads to her being told that nothing lines up.
-  spec first = @hidden_text()
+  spec first = @hidden.text()
   spec second = typing.tidy(draft)
   claim if has_other_numbers(first, second, closest_steps(first, second, @earlier())) {
     result == :no_match
@@ -117,55 +116,57 @@ pub fn Job.commit(edit self) {
 
   // The new paragraph has all that she typed, and all that's no longer hidden.
   claim second_typing(@paragraphs[old @paragraphs.size].pieces) == typing.tidy(old @draft).bytes
-  claim first_typing(@paragraphs[old @paragraphs.size].pieces) + @hidden == old @hidden
+  claim first_typing(@paragraphs[old @paragraphs.size].pieces) + @hidden.contents()
+    == (old @hidden).contents()
 
   // If she was told that nothing lines up, nothing is uncovered.
-  claim if (old self).caution(old @draft) == :no_match { @hidden == old @hidden }
+  claim if (old self).caution(old @draft) == :no_match {
+    @hidden.contents() == (old @hidden).contents()
+  }
 
   second = typing.tidy(@draft)
   @uncover(second, @commit_steps(second))
   @draft = ""
 }
 
-pub fn Job.has_hidden_text(self) -> Bool { not @hidden.is_empty() }
+pub fn Job.has_hidden_text(self) -> Bool { not @hidden.text().is_empty() }
 
 // Records that the paper has no more. What's left of the first typing has to be settled.
 pub fn Job.finish(edit self) {
   require @stage is :second_typing and typing.is_blank(@draft)
-  claim @stage is :typed_twice and @hidden.is_empty()
+  claim @stage is :typed_twice and @hidden.contents().is_empty()
   claim @paragraphs[..old @paragraphs.size] == old @paragraphs
-  claim @paragraphs.size == old @paragraphs.size + if (old @hidden).is_empty() { 0 } else { 1 }
+  claim @paragraphs.size
+    == old @paragraphs.size + if (old @hidden).contents().is_empty() { 0 } else { 1 }
   claim every rest in @paragraphs[old @paragraphs.size..] {
-    first_typing(rest.pieces) == old @hidden
+    first_typing(rest.pieces) == (old @hidden).contents()
       and second_typing(rest.pieces).is_empty()
       and paragraph.is_fresh(rest, old @tolerance)
   }
 
-  if not @hidden.is_empty() {
-    rest = @hidden_text()
+  if @has_hidden_text() {
+    rest = @hidden.text()
     @paragraphs.push(Paragraph.new(rest, "", align.all_skipped(rest), @tolerance))
   }
 
-  @hidden = []
+  @hidden = Veiled("")
   @draft = ""
   @stage = :typed_twice
 }
 
 fn Job.uncover(edit self, second: Str, steps: [Step]) {
   proved require @stage is :second_typing and ends_in_gap(second.bytes)
-  proved require align.splits_no_word(steps, @hidden, second.bytes)
+  proved require align.splits_no_word(steps, @hidden.contents(), second.bytes)
 
   first = copy @covered_by(steps)
   @paragraphs.push(Paragraph.new(first, second, steps, @tolerance))
-  @hidden = copy @hidden[first.size..]
+  @hidden = Veiled(@hidden.text()[first.size..])
 }
 
-fn Job.covered_by(self, steps: [Step]) -> Str { @hidden_text()[..steps.last()?.first_end else 0] }
-
-fn Job.hidden_text(self) -> Str { @hidden.utf8() else panic("a Veiled is text") }
+fn Job.covered_by(self, steps: [Step]) -> Str { @hidden.text()[..steps.last()?.first_end else 0] }
 
 fn Job.commit_steps(self, second: Str) -> List<Step> {
-  lookalike.commit_steps(@hidden_text(), second, @earlier())
+  lookalike.commit_steps(@hidden.text(), second, @earlier())
 }
 
 fn Job.earlier(self) -> Earlier {
@@ -256,7 +257,7 @@ pub fn Job.is_complete(self) -> Bool {
   claim result == (@stage is :typed_twice and @is_all_ruled())
 
   // A job never counts as finished while some of the first typing hasn't been compared.
-  claim if result { @hidden.is_empty() }
+  claim if result { @hidden.contents().is_empty() }
 
   @stage is :typed_twice and @first_open() is none
 }

@@ -23,7 +23,7 @@ test "the first typing's next paragraph stays hidden, even if he didn't mark whe
   gap = each("\n", " ")
   var job = handed_over(two_paragraphs.replace("\n\n", gap))
   commit(edit job, "Left port at 0415\nCod 12.5 kg")
-  expect job.hidden == "Two porpoises off the bow\n\n"
+  expect job.hidden.text() == "Two porpoises off the bow\n\n"
 }
 
 test "a paragraph that the first typist missed uncovers nothing" {

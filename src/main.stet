@@ -11,7 +11,27 @@ import ./app { App }
 import ./job { Job }
 import ./report { Report }
 import ./store { JobFolder, Store }
+import ./veiled { Veiled }
 import ./view
+
+// Nothing reads the hidden typing, except to save or load it, or to do one of these five things.
+claim never uses Veiled.text except [
+  Job.hints,
+  Job.caution,
+  Job.has_hidden_text,
+  Job.commit,
+  Job.finish,
+  JobFolder.save,
+  JobFolder.load,
+]
+
+// The screens can't ask for any of those themselves, so they can't try a guess or a commit on a
+// copy. These methods of App have claims on what they do with the answers.
+claim never uses Job.hints except [App.refresh_hints, App.end_draft]
+claim never uses Job.caution except [App.end_draft]
+claim never uses Job.has_hidden_text except [App.end_draft, Job.finish]
+claim never uses Job.commit except [App.end_draft, App.confirm]
+claim never uses Job.finish except [App.confirm]
 
 // Copies handwritten notes by having two people type them, and comparing the two.
 data Options { command: Command }
