@@ -33,8 +33,25 @@ pub type App {
   // Why the last save failed, until one succeeds.
   pub readonly save_failure: Text? = none,
 }
+  // The screens draw this job, so nothing that's uncovered or settled is shown until it's saved.
+  claim every pub method { @job == old @job or Store.save(job: @job) returned :saved }
+
+  claim every pub method {
+    if suits(old @screen, old @job) { suits(@screen, @job) }
+  }
+
+// While a disagreement is open, she can do nothing but settle. The summary is of a finished job.
+spec fn suits(screen: Screen, job: Job) -> Bool {
+  match screen {
+    :settling(_) | :replying(_, _) => true
+    :typing | :asking(_) => job.is_all_ruled()
+    :summary(_) => job.is_all_ruled() and job.stage is :typed_twice
+  }
+}
 
 pub fn App.new(take job: Job) -> App {
+  claim result.job == old job and suits(result.screen, result.job)
+
   var app = App { editor: Editor.with_text(job.draft, []), job }
   app.refresh_hints()
   app.resume()
@@ -43,6 +60,18 @@ pub fn App.new(take job: Job) -> App {
 
 // Goes to the next thing to be done. There's no typing while a disagreement is open.
 pub fn App.resume(edit self) {
+  claim match @job.first_open() {
+    some(place) => @screen is :settling(shown) and shown == place
+    none if @job.stage is :typed_twice =>
+      @screen is :summary(report) and report.value == Report.new(@job.paragraphs)
+    none => @screen is :typing
+  }
+
+  claim suits(@screen, @job) and @job == old @job
+
+  // No ruling is highlighted, so Enter alone settles nothing.
+  claim @choice is none
+
   if @job.first_open() is some(place) { return @go_to(:settling(place)) }
   @go_to(
     if @job.stage is :typed_twice {
@@ -53,7 +82,9 @@ pub fn App.resume(edit self) {
   )
 }
 
-pub fn App.go_to(edit self, screen: Screen) {
+pub fn App.cancel_reply(edit self, place: Place) { @go_to(:settling(place)) }
+
+fn App.go_to(edit self, screen: Screen) {
   @screen = screen
   @choice = if screen is :asking(_) { 0 } else { none }
 }
@@ -120,6 +151,8 @@ fn App.set_tolerance(edit self, tolerance: Tolerance) {
 
 // The typist says that she has come to the end of what she's typing.
 pub fn App.end_draft(edit self) {
+  require @screen is :typing | :asking(_)
+
   // If there's a reason not to commit, she's given it, and nothing is committed yet.
   spec typed = (old @editor).text()
   claim if (old @job).stage is :second_typing

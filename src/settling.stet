@@ -145,5 +145,5 @@ fn reply_input(edit app: App, place: Place, reply: Reply) {
     if ui.text_input("reply", edit app.reply, max_rows: 3) { app.send_reply(place, reply) }
   })
 
-  if ui.is_pressed(:escape) { app.go_to(:settling(place)) }
+  if ui.is_pressed(:escape) { app.cancel_reply(place) }
 }
