@@ -3,7 +3,7 @@ import extra/tui { Editor, Event }
 import ./compare { Spacing, Tolerance }
 import ./hints { Caution, Hint }
 import ./job { Job, Place }
-import ./paragraph { Ruling }
+import ./paragraph { Ruling, first_typing, second_typing }
 import ./report { Report }
 import ./store { Store }
 import ./typing
@@ -118,6 +118,8 @@ fn lines_around_cursor(editor: Editor) -> (Size, Size) {
 }
 
 fn App.refresh_hints(edit self) {
+  claim identical(self, App { ..old self, hints: @hints })
+
   draft = @editor.text()
   finished_lines = if draft.find_last('\n') is some(at) { draft[..at + 1] } else { "" }
   @hints = if @job.stage is :second_typing { @job.hints(finished_lines) } else { [] }
@@ -153,6 +155,12 @@ fn App.set_tolerance(edit self, tolerance: Tolerance) {
 pub fn App.end_draft(edit self) {
   require @screen is :typing | :asking(_)
 
+  claim if Store.save returned :saved {
+    is_committed(old self, self)
+  } else {
+    is_only_asked(old self, self)
+  }
+
   // If there's a reason not to commit, she's given it, and nothing is committed yet.
   spec typed = (old @editor).text()
   claim if (old @job).stage is :second_typing
@@ -176,6 +184,9 @@ pub fn App.end_draft(edit self) {
 }
 
 pub fn App.confirm(edit self, question: Question) {
+  claim if Store.save never returned :saved { is_only_asked(old self, self) }
+  claim if question is :commit(_) and Store.save returned :saved { is_committed(old self, self) }
+
   match question {
     :hand_over => @advance(next => next.hand_over())
     // allow(slow-guard): it's one pass over the draft.
@@ -183,6 +194,31 @@ pub fn App.confirm(edit self, question: Question) {
     // allow(slow-guard): it's one pass over the draft.
     :finish(_) => @advance(next => next.finish())
   }
+}
+
+// All that she can have learned is in the hints and the question.
+spec fn is_only_asked(before: App, after: App) -> Bool {
+  identical(after, App {
+    ..before,
+    hints: after.hints,
+    screen: after.screen,
+    choice: after.choice,
+    save_failure: after.save_failure,
+  })
+    and (after.choice is none | some(0) or after.choice == before.choice)
+    and if before.job.is_all_ruled() and before.job.stage is not :typed_twice {
+      after.screen is :typing | :asking(_)
+    }
+}
+
+// What she had typed is now the last paragraph, and is gone from her editor.
+spec fn is_committed(before: App, after: App) -> Bool {
+  typed = before.editor.text()
+  pieces = after.job.paragraphs.last()?.pieces else []
+  after.job.paragraphs.size == before.job.paragraphs.size + 1
+    and second_typing(pieces) == typing.tidy(typed).bytes
+    and after.editor.text().is_empty()
+    and if before.job.caution(typed) == :no_match { first_typing(pieces).is_empty() }
 }
 
 // Takes a step that uses up the draft. It's saved before anything that it uncovers is shown, or
