@@ -1,5 +1,6 @@
 // Helpers that run the view with no terminal and no disk.
 import extra/term_ui as ui
+import extra/tui { Frame, Run }
 import ./app { App }
 import ./job { Job }
 import ./store { Store }
@@ -35,13 +36,17 @@ pub fn Desk.new(take job: Job) -> Desk {
 }
 
 // Types the keys, and returns what's then on the screen.
-pub fn Desk.press(edit self, keys: Str) -> Text {
-  @session.send_keys(keys)
-  frame = @session.render((edit provider) => with ui.View = edit provider {
-    view.show(edit @app, "trip")
-  })
+pub fn Desk.press(edit self, keys: Str) -> Text { @frame_after(keys).text() }
 
-  frame.text()
+// The same, with the styles and the cursor.
+pub fn Desk.look_after(edit self, keys: Str) -> (List<List<Run>>, (Int, Int)?) {
+  frame = @frame_after(keys)
+  (frame.runs(), frame.cursor)
+}
+
+fn Desk.frame_after(edit self, keys: Str) -> Frame {
+  @session.send_keys(keys)
+  @session.render((edit provider) => with ui.View = edit provider { view.show(edit @app, "trip") })
 }
 
 pub fn Desk.wait(edit self, time: Duration) -> Text {

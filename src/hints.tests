@@ -29,6 +29,17 @@ test "a guess at a number gets no hint, whether it's right or wrong" (
   expect hints_for(draft) == [] and handed_over(notes).caution(draft) == :goes_on
 }
 
+// This is a limit, which README.md gives. Numbers have to count here, since they may be all that
+// tells a skipped haul from the next.
+test "hints favor the right number if she types a line twice, or garbles it" {
+  for his in [12, 13] {
+    job = handed_over("Net torn\nCod {his} kg at dawn")
+    expect job.hints("Net torn\nCod 12 kg at dawn\nCod 13 kg at dawn\n")
+      == [Hint { line: if his == 12 { 2 } else { 1 }, slip: :unmatched }]
+    expect job.hints("Net torn\nCod 12 kg at dawnCod 12 kg at dawn\n").is_empty() == (his == 12)
+  }
+}
+
 test "a paragraph that's typed again is a repeat" {
   var job = handed_over(notes)
   commit(edit job, notes.cut_text("\n\n").0)

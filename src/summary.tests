@@ -60,3 +60,22 @@ test "whatever she presses, on a screen of any size, a paragraph that she never 
     expect desk.app.job.stage is :typed_twice or not screen.contains("Z")
   }
 }
+
+type Strokes = List<Stroke> where it.size <= 12
+
+// The claims stop at what the screens may read. This compares what they draw.
+test "her screen is the same whatever is hidden, apart from the hints and the question" (
+  strokes: Strokes,
+  other_rest: Text,
+) {
+  (other_weight, is_full) = each((12, false), (47, false), (47, true))
+  var one = Desk.new(handed_over("Cod 12 kg at dawn\n\nHake 7 kg\nNet torn\n\nWind rose"))
+  var other = Desk.new(handed_over("Cod {other_weight} kg at dawn\n\nLing {other_rest}"))
+  Store.is_full = is_full
+  for stroke in [Stroke.right_line] + strokes + [Stroke.commit] {
+    (seen, other_seen) = (one.look_after(stroke.keys), other.look_after(stroke.keys))
+    if one.app.job.paragraphs != other.app.job.paragraphs { break }
+    if one.app.screen != other.app.screen { break }
+    if one.app.hints == other.app.hints { expect seen == other_seen }
+  }
+}
