@@ -142,6 +142,21 @@ fn print_report(folder: JobFolder, part: fn(Report) -> Text) -> u8 {
 }
 
 fn run(command: Command) -> u8 {
+  // What's handed in is the verified text of the saved job, and exit code 0 means that it's all of
+  // it.
+  claim if succeeds and command is :text(_) {
+    any load_existing(_) returned job {
+      io.printed() == Report.new(job.paragraphs).text.bytes and (result == 0) == job.is_complete()
+    }
+  }
+
+  claim if succeeds and command is :uncertain(_) {
+    any load_existing(_) returned job {
+      io.printed() == Report.new(job.paragraphs).uncertain_list().bytes
+        and (result == 0) == job.is_complete()
+    }
+  }
+
   match command {
     :first(job) => type_first(JobFolder { path: job.path() })
     :second(job) => type_second(JobFolder { path: job.path() })

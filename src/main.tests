@@ -169,3 +169,29 @@ test "a power cut takes back neither a commit that she has seen, nor a ruling" w
     quit(open("second trip", "Disagreement 2 of 2"))
   })
 }
+
+test "whatever fails, a commit or a ruling that she has seen is there afterward" with scenarios {
+  on_machine(() => {
+    hand_over("Cod 12.5 kg at -2 C")
+    second = open("second trip", "Type paragraph 1")
+    simulate(() => {
+      for keys in ["Cod 125 kg at 2 C{ctrl_d}", down + enter] {
+        second.type_text(keys)
+        wait(500ms)
+      }
+    })
+
+    shown = screen(second)
+    power_loss()
+    report = run_command("text trip")
+    expect report.exit_code == 3 and report.stderr == unfinished
+    if shown.contains("Disagreement 2 of 2") {
+      expect report.stdout == "Cod 12.5 kg at [?1] C\n"
+    } else if shown.contains("Disagreement 1 of 2") {
+      expect report.stdout is "Cod [?1] kg at [?2] C\n" | "Cod 12.5 kg at [?1] C\n"
+    } else {
+      expect not second.terminal_output().contains("12.5")
+      expect report.stdout is "" | "Cod [?1] kg at [?2] C\n"
+    }
+  })
+}

@@ -17,6 +17,10 @@ pub fn JobFolder.load(self) -> Job? {
 
 pub JobFolder is Store {
   fn save(self, job: Job) -> Store.save {
+    claim if result is :saved {
+      any io.save(_, contents, _) returned _ { contents == json.encode(job).bytes }
+    }
+
     io.save("{@path}/job.json", json.encode(job)) catch e { return :failed("{e.unquoted()}") }
     :saved
   }
