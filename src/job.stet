@@ -93,7 +93,7 @@ pub fn Job.caution(self, draft: Str) -> Caution? {
   // Either of the rules for look-alike paragraphs leads to her being told that nothing lines up.
   spec first = @hidden.text()
   spec second = typing.tidy(draft)
-  claim if has_other_numbers(first, second, closest_steps(first, second, @earlier())) {
+  claim if has_other_numbers(first, second, closest_steps(first, second, @earlier(), @tolerance)) {
     result == :no_match
   }
 
@@ -119,6 +119,11 @@ pub fn Job.commit(edit self) {
   claim first_typing(@paragraphs[old @paragraphs.size].pieces) + @hidden.contents()
     == (old @hidden).contents()
 
+  // If she has typed his next paragraph, apart from what she chose to ignore, there's no stop.
+  claim if (old self).is_matched_by(typing.tidy(old @draft)) {
+    every piece in @paragraphs[old @paragraphs.size].pieces { piece.status is :agreed }
+  }
+
   // If she was told that nothing lines up, nothing is uncovered.
   claim if (old self).caution(old @draft) == :no_match {
     @hidden.contents() == (old @hidden).contents()
@@ -127,6 +132,12 @@ pub fn Job.commit(edit self) {
   second = typing.tidy(@draft)
   @uncover(second, @commit_steps(second))
   @draft = ""
+}
+
+// A repeat is left out, since that's for the second of the look-alike rules to decide.
+spec fn Job.is_matched_by(self, second: Str) -> Bool {
+  paragraph.is_agreed(lookalike.next_paragraph(@hidden.text()), second, @tolerance)
+    and not is_repeat(second, @earlier())
 }
 
 pub fn Job.has_hidden_text(self) -> Bool { not @hidden.text().is_empty() }
@@ -166,7 +177,7 @@ fn Job.uncover(edit self, second: Str, steps: [Step]) {
 fn Job.covered_by(self, steps: [Step]) -> Str { @hidden.text()[..steps.last()?.first_end else 0] }
 
 fn Job.commit_steps(self, second: Str) -> List<Step> {
-  lookalike.commit_steps(@hidden.text(), second, @earlier())
+  lookalike.commit_steps(@hidden.text(), second, @earlier(), @tolerance)
 }
 
 fn Job.earlier(self) -> Earlier {

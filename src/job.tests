@@ -98,3 +98,58 @@ test "a job whose file has been edited to break a rule is refused" {
   )
   expect json.decode_saved<Job>(saved_job.replace(was, now)) fails json.Error { .. }
 }
+
+test "a line break that she chose to ignore isn't taken for a repeated line" {
+  var job = handed_over("Haul\nHake\n  Hake")
+  job.set_tolerance(Tolerance { spacing: :loose })
+  commit(edit job, "Haul\nHakeHake")
+  expect job.disagreements() == []
+}
+
+// How one typist's copy may differ from the paper at a word, and still be the same reading.
+type Quirk = none_at_all | capitals | two_spaces | indent | line_break | run_together
+type Quirks = List<(Token, Quirk, Quirk, Bool)> where 1 <= it.size <= 40
+
+table Token | text: Str {
+  cod       | "cod"
+  hake      | "Hake"
+  unit      | "kg"
+  count     | "12"
+  depth     | "4.5"
+  cold      | "-2"
+  dash      | "-"
+  aside     | "(kept)"
+}
+
+// `gap` is what the paper has before the word.
+fn add_word(edit typed: Text, gap: Str, word: Str, quirk: Quirk, tolerance: Tolerance) {
+  joins_figures = typed.bytes.last() is some('0'..='9' | '-') and word[0] is '0'..='9' | '-'
+  typed.add(match (quirk, tolerance.spacing) {
+    (:two_spaces, :extra | :loose) => " {gap}"
+    (:indent, :extra | :loose) => "{gap}  "
+    (:line_break, :loose) => if gap == " " { "\n" } else { " " }
+    (:run_together, :loose) if not joins_figures => ""
+    else => gap
+  })
+
+  typed.add(if quirk is :capitals and tolerance.ignores_case { word.upper_ascii() } else { word })
+}
+
+test "she's never stopped for differences that she chose to ignore" (
+  quirks: Quirks,
+  tolerance: Tolerance,
+) {
+  var first = "Haul", second = "Haul"
+  for (token, his, hers, starts_line) in quirks {
+    gap = if starts_line { "\n" } else { " " }
+    add_word(edit first, gap, token.text, his, tolerance)
+    add_word(edit second, gap, token.text, hers, tolerance)
+  }
+
+  var job = handed_over("{first}\n\nWind rose by dusk")
+  job.set_tolerance(tolerance)
+  expect compare.agree(typing.tidy(first), typing.tidy(second), tolerance)
+  expect job.caution(second) is none
+  commit(edit job, second)
+  expect job.disagreements().map(place => copy job.piece(place)) == []
+}

@@ -1,10 +1,11 @@
 // Keeps a commit from being paired with a paragraph that only looks like hers. Hauls are written to
 // a pattern, so the closest match for one that he missed is the next, which she has yet to type.
 //
-// Hints don't come through here, since they mustn't depend on whether her numbers are right.
+// Hints don't come through here, since they would then tell her when her numbers are wrong.
 import unicode
 import ./align { Earlier, Step }
 import ./compare { Tolerance, numbers }
+import ./paragraph { is_agreed }
 import ./search
 import ./white_space { is_between_words }
 
@@ -13,9 +14,9 @@ const min_number_pairs = 3
 
 // Returns the steps of a commit. If her paragraph lines up with nothing, they cover none of
 // `first`.
-pub fn commit_steps(first: Str, second: Str, earlier: Earlier) -> List<Step> {
+pub fn commit_steps(first: Str, second: Str, earlier: Earlier, tolerance: Tolerance) -> List<Step> {
   claim align.splits_no_word(result, first.bytes, second.bytes)
-  claim if has_other_numbers(first, second, closest_steps(first, second, earlier)) {
+  claim if has_other_numbers(first, second, closest_steps(first, second, earlier, tolerance)) {
     covers_nothing(result)
   }
 
@@ -24,14 +25,19 @@ pub fn commit_steps(first: Str, second: Str, earlier: Earlier) -> List<Step> {
   // Whatever she commits, she's never shown text in which most of the numbers aren't hers.
   claim covers_nothing(result) or not has_other_numbers(first, second, result)
 
+  // His next paragraph is taken whole if it agrees with hers.
+  claim if is_agreed(next_paragraph(first), second, tolerance) and not is_repeat(second, earlier) {
+    result.size == 1 and result[0].first_end == next_paragraph(first).size
+  }
+
   // Nothing else turns a paragraph away.
-  claim result == closest_steps(first, second, earlier)
-    or has_other_numbers(first, second, closest_steps(first, second, earlier))
+  claim result == closest_steps(first, second, earlier, tolerance)
+    or has_other_numbers(first, second, closest_steps(first, second, earlier, tolerance))
     or is_repeat(second, earlier) and not starts_with_words(first, second)
 
   is_typed_again = same_words(second, earlier.second) or same_words(second, earlier.first)
   if not is_typed_again or starts_with_words(first, second) {
-    steps = closest_steps(first, second, earlier)
+    steps = closest_steps(first, second, earlier, tolerance)
     if not mostly_differ(number_pairs(first, second, steps)) { return steps }
   }
 
@@ -62,13 +68,30 @@ pub spec fn comes_next(first: Str, second: Str) -> Bool {
 }
 
 // Returns the steps that a commit would have, if it weren't for the two rules.
-pub fn closest_steps(first: Str, second: Str, earlier: Earlier) -> List<Step> {
+pub fn closest_steps(
+  first: Str,
+  second: Str,
+  earlier: Earlier,
+  tolerance: Tolerance,
+) -> List<Step> {
   claim align.splits_no_word(result, first.bytes, second.bytes)
+
+  // The search goes by words and lines, so it can miss that the two differ only in their spacing.
+  next = next_paragraph(first)
+  if is_agreed(next, second, tolerance) {
+    return [Step { kind: :words, first_end: next.size, second_end: second.size }]
+  }
 
   start = if starts_with_words(first, second) { 0 } else { passed_over(first, second, earlier) }
   align.all_skipped(first[..start])
     + align.steps(first[start..], second, earlier, is_committed: true)
       .map(step => Step { ..step, first_end: start + step.first_end })
+}
+
+// The blank line that ends it is included.
+pub fn next_paragraph(text: Str) -> Str {
+  (_, rest) = text.cut_text("\n\n")
+  text[..text.size - (rest else "").size]
 }
 
 // If she missed a paragraph, or he repeated one, she's ahead of him, and each of hers would be set
@@ -80,12 +103,12 @@ fn passed_over(first: Str, second: Str, earlier: Earlier) -> Size {
   if same_words(earlier.first, earlier.second) { return 0 }
 
   var rest = first, word_count = 0
-  while rest.cut_text("\n\n") is (paragraph, some(after)) {
+  while rest.cut_text("\n\n") is (passed, some(after)) {
     invariant rest.size <= first.size and rest.bytes == first.bytes[first.size - rest.size..]
 
-    word_count += paragraph.words().count()
+    word_count += passed.words().count()
     if word_count > search.reach { break }
-    if same_words(paragraph, earlier.second) and starts_with_words(after, second) {
+    if same_words(passed, earlier.second) and starts_with_words(after, second) {
       return first.size - after.size
     }
 
@@ -130,6 +153,8 @@ fn mostly_differ(pairs: [Pair]) -> Bool {
 // Returns the numbers that the steps set against each other. Within one disagreement they needn't
 // be in the same step, since "98kg" against "210 kg" takes two.
 fn number_pairs(first: Str, second: Str, steps: [Step]) -> List<Pair> {
+  claim result.size <= steps.size
+
   // Where every number faces a number, those are exactly the pairs.
   spec facing = digits_by_step(first, second, steps)
   claim if is_even(facing) { result == numbered(facing) }

@@ -34,7 +34,7 @@ pub Paragraph is Json
 
 pub fn has_doubt(reading: Str) -> Bool { reading.contains(doubt_mark) }
 
-fn is_agreed(first: Str, second: Str, tolerance: Tolerance) -> Bool {
+pub fn is_agreed(first: Str, second: Str, tolerance: Tolerance) -> Bool {
   compare.agree(first, second, tolerance) and not has_doubt(first) and not has_doubt(second)
 }
 
@@ -55,12 +55,16 @@ pub fn Paragraph.new(first: Str, second: Str, steps: [Step], tolerance: Toleranc
   proved require align.splits_no_word(steps, first.bytes, second.bytes)
   claim first_typing(result.pieces) == first.bytes and second_typing(result.pieces) == second.bytes
   claim is_fresh(result, tolerance)
+  claim if steps.size == 1 and is_agreed(first, second, tolerance) {
+    every piece in result.pieces { piece.status is :agreed }
+  }
 
   var pieces = List<Piece>(), first_at = 0, second_at = 0
   stretches = merge(first, second, steps, tolerance)
   for at, stretch in stretches {
     invariant first_typing(pieces) == first.bytes[..first_at]
     invariant second_typing(pieces) == second.bytes[..second_at]
+    invariant if stretches.size <= 1 { pieces.is_empty() and first_at == 0 and second_at == 0 }
 
     if at == stretches.size - 1 { break }
     (his, hers) = (first[first_at..stretch.first_end], second[second_at..stretch.second_end])
@@ -84,7 +88,7 @@ fn Piece.new(kind: Kind, first: Str, second: Str, tolerance: Tolerance) -> Piece
 
 // Joins neighboring words that match, and neighboring words on a line that don't.
 fn merge(first: Str, second: Str, steps: [Step], tolerance: Tolerance) -> List<Step> {
-  claim every step in result { steps.has(step) }
+  claim result.size <= steps.size and every step in result { steps.has(step) }
 
   var merged = List<Step>(), first_at = 0, second_at = 0, was_match = false
   for step in steps {
