@@ -44,6 +44,7 @@
   first typist's paragraph goes on.
 - "Word for word" ignores case, spaces and line breaks, whatever she has chosen to ignore, but not
   punctuation or any difference in a number. The same text is "next" even if his paragraph goes on.
+- A paragraph of three or more words lines up with nothing if none of them matches a word of his.
 - The two rules for look-alike paragraphs apply to commits, and not to hints.
 - If she misses a paragraph that's much like the next, or he repeats one, her next is set against it
   or lines up with nothing. Once the hidden typing has both her last paragraph and her new one, word

@@ -1,6 +1,6 @@
 // Lines up the second typist's paragraph with the first typing, and says what each part is.
 import json { Json }
-import ./search
+import ./search { Stride }
 import ./white_space { is_between_words }
 import ./words { Keys, Word, line_end, line_keys, opening_at }
 
@@ -38,12 +38,13 @@ pub fn steps(first: Str, second: Str, earlier: Earlier, is_committed: Bool) -> L
   // If the last paragraph was paired with a look-alike that came after it, she's now typing lines
   // that it has used up. Passing over those cheaply gets the typings back in step.
   used_up = repeated_lines(second_words, words.split(earlier.first, edit keys))
-  path = search.cheapest_path(
-    first_words,
-    second_words,
-    is_committed,
-    at => used_up.has(at) or repeats.has(at),
-  )
+  repeated = repeats.union(used_up)
+  var path = search.cheapest_path(first_words, second_words, is_committed, at => repeated.has(at))
+
+  // Short lines are cheaper to pair with anything than to leave unmatched.
+  if is_committed and has_nothing_in_common(first_words, second_words, path) {
+    path = search.cheapest_path([], second_words, is_committed, at => repeated.has(at))
+  }
 
   var found = List<Step>()
   for stride in path {
@@ -67,6 +68,17 @@ pub fn steps(first: Str, second: Str, earlier: Earlier, is_committed: Bool) -> L
   }
 
   found
+}
+
+// A paragraph of fewer words than this may be mistyped throughout, and still be the same one.
+const min_words_to_tell = 3
+
+fn has_nothing_in_common(first: [Word], second: [Word], path: [Stride]) -> Bool {
+  second.size >= min_words_to_tell and path.all(stride => match stride.move {
+    :pair => first[stride.first_start].key != second[stride.second_start].key
+    :join_first | :join_second => false
+    :add | :add_line | :skip(_) => true
+  })
 }
 
 // Returns steps for a first typing that the second typist has nothing for.

@@ -32,6 +32,20 @@ test "a paragraph that the first typist missed uncovers nothing" {
   expect job.paragraphs[0].first_text() == ""
 }
 
+test "short lines that have no word in common with his paragraph don't uncover it" {
+  (first, draft) =
+    each(("Wind rose again", "Crew\nAnn\nBo"), ("ZZ ZZZ Z ZZ", "Cod 13 kg at d\na\nw\nn"))
+  var job = handed_over(first)
+  expect job.caution(draft) == :no_match
+  commit(edit job, draft)
+  expect job.paragraphs[0].first_text() == ""
+}
+
+test "one word in common is enough for short lines, and two words need none" {
+  expect handed_over("Crew\nAnne\nBob").caution("crew\nAnn\nBo") is none
+  expect handed_over("Anne\nBob").caution("Ann\nBo") is none
+}
+
 test "what's left of the first typing at the end has to be settled" {
   var job = handed_over(two_paragraphs)
   commit(edit job, "Left port at 0415\nCod 12.5 kg")
