@@ -99,8 +99,10 @@ pub fn Job.caution(self, draft: Str) -> Caution? {
 
   claim if is_repeat(second, @earlier()) and not comes_next(first, second) { result == :no_match }
 
-  steps = @commit_steps(typing.tidy(draft))
-  hints.caution(@covered_by(steps), steps)
+  typed = typing.tidy(draft)
+  steps = @commit_steps(typed)
+  covered = @covered_by(steps)
+  hints.caution(covered, paragraph.grouped(covered, typed, steps, @tolerance))
 }
 
 // Commits the draft as the next paragraph, and uncovers the part of the first typing that goes with

@@ -120,6 +120,16 @@ test "a line break that she chose to ignore isn't taken for a repeated line" {
   expect job.disagreements() == []
 }
 
+test "ignored line breaks cost no stop and no question, even next to a real difference" {
+  (first, second): (Text, Text) = each(
+    ("Haul-2", "Haul\n-2"),
+    ("Haul  kg\nkg  -2", "Haulkgkg-2"),
+    ("Haul" + "(kept)".repeat(8), "Haul" + " \n(kept)".repeat(8)),
+  )
+  loose = Tolerance { spacing: :loose }
+  expect stops("{first}\nair at -7 C", "{second}\nair at 7 C", loose) == [("-7 ", "7 ")]
+}
+
 // How one typist's copy may differ from the paper at a word, and still be the same reading.
 type Quirk = none_at_all | capitals | two_spaces | indent | line_break | run_together
 type Quirks = List<(Token, Quirk, Quirk, Bool)> where 1 <= it.size <= 40
@@ -149,10 +159,8 @@ fn add_word(edit typed: Text, gap: Str, word: Str, quirk: Quirk, tolerance: Tole
   typed.add(if quirk is :capitals and tolerance.ignores_case { word.upper_ascii() } else { word })
 }
 
-test "she's never stopped for differences that she chose to ignore" (
-  quirks: Quirks,
-  tolerance: Tolerance,
-) {
+// Returns his copy and hers.
+fn quirky_copies(quirks: Quirks, tolerance: Tolerance) -> (Text, Text) {
   var first = "Haul", second = "Haul"
   for (token, his, hers, starts_line) in quirks {
     gap = if starts_line { "\n" } else { " " }
@@ -160,10 +168,42 @@ test "she's never stopped for differences that she chose to ignore" (
     add_word(edit second, gap, token.text, hers, tolerance)
   }
 
+  (first, second)
+}
+
+// Commits her paragraph, which has to line up with his, and returns both readings of each stop.
+fn stops(first: Str, second: Str, tolerance: Tolerance) -> List<(Text, Text)> {
   var job = handed_over("{first}\n\nWind rose by dusk")
   job.set_tolerance(tolerance)
-  expect compare.agree(typing.tidy(first), typing.tidy(second), tolerance)
   expect job.caution(second) is none
   commit(edit job, second)
-  expect job.disagreements().map(place => copy job.piece(place)) == []
+  job.disagreements().map(place => (copy job.piece(place).first, copy job.piece(place).second))
+}
+
+test "she's never stopped for differences that she chose to ignore" (
+  quirks: Quirks,
+  tolerance: Tolerance,
+) {
+  (first, second) = quirky_copies(quirks, tolerance)
+  expect stops(first, second, tolerance) == []
+}
+
+test "a wrong number among ignored differences is the only stop" (
+  quirks: Quirks,
+  tolerance: Tolerance,
+) {
+  (first, second) = quirky_copies(quirks, tolerance)
+
+  // This line has as many numbers as can be run together above it, so the paragraphs always line
+  // up.
+  last = List.filled_by(42, length => "{100 + length}").join(" ")
+  expect stops("{first}\n{last} -7 C", "{second}\n{last} 7 C", tolerance) == [("-7 ", "7 ")]
+}
+
+// This is a limit, which README.md gives. The search goes by words.
+test "a paragraph that's mostly run together lines up only if it agrees" {
+  var job = handed_over("Haul\nkg\nHake(kept)\nHake cod\nHake\nair at -7 C")
+  job.set_tolerance(Tolerance { spacing: :loose })
+  expect job.caution("HaulkgHake (kept)Hake codHake\nair at -7 C") is none
+  expect job.caution("HaulkgHake (kept)Hake codHake\nair at 7 C") == :no_match
 }

@@ -60,7 +60,7 @@ pub fn Paragraph.new(first: Str, second: Str, steps: [Step], tolerance: Toleranc
   }
 
   var pieces = List<Piece>(), first_at = 0, second_at = 0
-  stretches = merge(first, second, steps, tolerance)
+  stretches = grouped(first, second, steps, tolerance)
   for at, stretch in stretches {
     invariant first_typing(pieces) == first.bytes[..first_at]
     invariant second_typing(pieces) == second.bytes[..second_at]
@@ -86,6 +86,12 @@ fn Piece.new(kind: Kind, first: Str, second: Str, tolerance: Tolerance) -> Piece
   }
 }
 
+// Returns a step for each piece.
+pub fn grouped(first: Str, second: Str, steps: [Step], tolerance: Tolerance) -> List<Step> {
+  merged = merge(first, second, steps, tolerance)
+  if tolerance.spacing is :loose { rejoin(first, second, merged, tolerance) } else { merged }
+}
+
 // Joins neighboring words that match, and neighboring words on a line that don't.
 fn merge(first: Str, second: Str, steps: [Step], tolerance: Tolerance) -> List<Step> {
   claim result.size <= steps.size and every step in result { steps.has(step) }
@@ -108,6 +114,45 @@ fn merge(first: Str, second: Str, steps: [Step], tolerance: Tolerance) -> List<S
   }
 
   merged
+}
+
+// Where line breaks are ignored, "12kg" against "12" and "kg" on two lines looks like a wrong word
+// and an extra line. This joins such stops, if they agree when they're taken together.
+fn rejoin(first: Str, second: Str, stretches: [Step], tolerance: Tolerance) -> List<Step> {
+  claim result.size <= stretches.size
+  claim if align.splits_no_word(stretches, first.bytes, second.bytes) {
+    align.splits_no_word(result, first.bytes, second.bytes)
+  }
+
+  // Stretches can only agree if his lead in characters is the same before and after them.
+  var kept = List<Step>(), lead = 0, kept_at_lead = Map.of_pairs([(0, 0)])
+  for stretch in stretches {
+    (his, hers) = readings_of(stretch, kept.last(), first, second)
+    lead += ink_count(his) - ink_count(hers)
+    var joined = stretch
+    if kept_at_lead.get(lead) is some(count) and count < kept.size {
+      (all_his, all_hers) = readings_of(stretch, kept[..count].last(), first, second)
+      if is_agreed(all_his, all_hers, tolerance) {
+        kept.truncate(count)
+        joined.kind = :words
+      }
+    }
+
+    kept.push(joined)
+    kept_at_lead[lead] = kept.size
+  }
+
+  kept
+}
+
+// Returns both readings, from the end of an earlier step to the end of this one.
+fn readings_of(step: Step, earlier: Step?, first: Str, second: Str) -> (Str, Str) {
+  (first_start, second_start) = (earlier?.first_end else 0, earlier?.second_end else 0)
+  (first[first_start..step.first_end], second[second_start..step.second_end])
+}
+
+fn ink_count(reading: Str) -> Int {
+  reading.char_count() - reading.count(" ") - reading.count("\n")
 }
 
 pub fn Paragraph.first_text(self) -> Text {
