@@ -52,5 +52,6 @@
 - A skip of more than 1,000 words isn't recognized. Her paragraph then lines up with nothing.
 - A hand-over, a commit or a ruling that can't be saved doesn't happen. A draft is saved every
   second, and is printed on leaving if it can't be.
-- Tabs and other kinds of space become plain spaces, and control characters are dropped.
+- Tabs and other kinds of space become plain spaces, and every kind of line break a plain one. Other
+  control characters are dropped.
 - Only one editor can have a job open. The reports can be printed at any time.

@@ -8,8 +8,9 @@ pub fn clean(pasted: Str) -> Text {
   var text = ""
   for char in pasted.replace("\r\n", "\n").chars {
     match char {
-      '\n' | '\r' | '\u{85}' | '\u{2028}' | '\u{2029}' => text.push('\n')
-      '\t' | '\u{a0}' | '\u{2000}'..='\u{200a}' | '\u{202f}' | '\u{3000}' => text.push(' ')
+      '\n'..='\r' | '\u{85}' | '\u{2028}' | '\u{2029}' => text.push('\n')
+      '\t' | '\u{a0}' | '\u{1680}' | '\u{2000}'..='\u{200a}' | '\u{202f}' | '\u{205f}'
+        | '\u{3000}' => text.push(' ')
       '\u{0}'..='\u{1f}' | '\u{7f}'..='\u{9f}' | '\u{feff}' => {}
       else => text.push_char(char)
     }
@@ -18,6 +19,7 @@ pub fn clean(pasted: Str) -> Text {
   text
 }
 
+expect clean("12\x0b5\x0c7\u{205f}8\u{1680}9") == "12\n5\n7 8 9"
 expect clean("cod\t12\u{a0}kg\r\nhake\rling\x1b[2J") == "cod 12 kg\nhake\nling[2J"
 
 pub fn is_blank(typed: Str) -> Bool { clean(typed).is_blank() }
