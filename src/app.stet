@@ -236,7 +236,11 @@ fn App.advance(edit self, step: fn(edit Job)) {
 }
 
 // Takes one typist's reading. If it's marked as a guess, it has to be confirmed without the mark.
-pub fn App.choose(edit self, place: Place, ruling: Ruling, reading: Str) {
+pub fn App.choose(edit self, place: Place, ruling: Ruling) {
+  require ruling is :first | :second
+
+  piece = @job.piece(place)
+  reading = if ruling is :first { copy piece.first } else { copy piece.second }
   if paragraph.has_doubt(reading) {
     @begin_correction(place, reading)
   } else {
@@ -282,6 +286,9 @@ pub fn App.step(edit self, place: Place, offset: Int) {
 }
 
 fn App.settle(edit self, place: Place, ruling: Ruling) {
+  proved require @job.allows(place, ruling)
+  claim if Store.save returned :saved { @job.status(place) == :ruled(ruling) }
+
   var next = @job_with_draft()
   next.settle(place, ruling)
   if @adopt(next) { @resume() }

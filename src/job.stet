@@ -197,6 +197,7 @@ fn Job.earlier(self) -> Earlier {
 // Records a ruling on one disagreement, in place of any earlier one.
 pub fn Job.settle(edit self, place: Place, ruling: Ruling) {
   require place.paragraph < @paragraphs.size
+  proved require @allows(place, ruling)
   spec was = (old @paragraphs)[place.paragraph]
   claim @paragraphs[place.paragraph].pieces == was.pieces.with_item_at(place.piece, Piece {
     ..was.pieces[place.piece],
@@ -283,6 +284,12 @@ pub spec fn Job.is_all_ruled(self) -> Bool {
 
 pub spec fn Job.has_place(self, place: Place) -> Bool {
   place.paragraph < @paragraphs.size and place.piece < @paragraphs[place.paragraph].pieces.size
+}
+
+pub spec fn Job.allows(self, place: Place, ruling: Ruling) -> Bool {
+  if @has_place(place) {
+    not @paragraphs[place.paragraph].pieces[place.piece].keeps_doubt(ruling)
+  }
 }
 
 pub spec fn Job.status(self, place: Place) -> Status {

@@ -108,7 +108,8 @@ test "a job whose file has been edited to break a rule is refused" {
   (was, now) = each(
     ("second_typing", "typed_twice"),  // It would count as finished without "ling".
     ("second_typing", "first_typing"),
-    (`"12 "`, `"12"`),  // It would run into the next word.
+    (`"12 "`, `"12"`),                   // It would run into the next word.
+    (`{"written":"skate"}`, `"first"`),  // It would verify a guess.
   )
   expect json.decode_saved<Job>(saved_job.replace(was, now)) fails json.Error { .. }
 }

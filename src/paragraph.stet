@@ -30,9 +30,23 @@ pub type Paragraph { pub readonly tolerance: Tolerance, pub readonly pieces: Lis
   // She's never stopped over nothing.
   claim every piece in @pieces { piece.status is :agreed or not piece.layout().is_empty() }
 
+  // A guess is never verified with its mark still in it.
+  claim every piece in @pieces {
+    if piece.status is :ruled(ruling) { not piece.keeps_doubt(ruling) }
+  }
+
 pub Paragraph is Json
 
 pub fn has_doubt(reading: Str) -> Bool { reading.contains(doubt_mark) }
+
+pub spec fn Piece.keeps_doubt(self, ruling: Ruling) -> Bool {
+  match ruling {
+    :first => @first.contains("[?")
+    :second => @second.contains("[?")
+    :written(text) => text.contains("[?")
+    :uncertain(_) => false
+  }
+}
 
 pub fn is_agreed(first: Str, second: Str, tolerance: Tolerance) -> Bool {
   compare.agree(first, second, tolerance) and not has_doubt(first) and not has_doubt(second)
@@ -179,6 +193,7 @@ proof fn joining(pieces: [Piece]) {
 // Records a ruling on one disagreement, in place of any earlier one.
 pub fn Paragraph.settle(edit self, at: Size, take ruling: Ruling) {
   require at < @pieces.size and @pieces[at].status is not :agreed
+  proved require if at < @pieces.size { not @pieces[at].keeps_doubt(ruling) }
   claim @pieces.size == old @pieces.size and @tolerance == old @tolerance
   claim @pieces[at] == Piece { ..(old @pieces)[at], status: :ruled(old ruling) }
   claim every other in 0..@pieces.size {

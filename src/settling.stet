@@ -101,8 +101,8 @@ fn rulings(edit app: App, place: Place, piece: Piece) {
   rows = Choice.all.map(choice => label(choice, piece))
   row = menu(rows, edit app.choice) else return
   match Choice.all[row] {
-    :first => app.choose(place, :first, piece.first)
-    :second => app.choose(place, :second, piece.second)
+    :first => app.choose(place, :first)
+    :second => app.choose(place, :second)
     :neither => app.begin_correction(place, piece.layout())
     :cannot_tell => app.begin_note(place)
   }
