@@ -38,6 +38,11 @@ test "a difference in a number is never ignored" {
   expect spacings(first, second, ignores_case: true) == []
 }
 
+test "a gap next to a digit counts for every figure in the notes, and for nothing else" {
+  for figure in "/:'<>~–—‐·±½".chars { expect spacings("1 {figure}", "1{figure}") == [] }
+  for other in "a(%°".chars { expect spacings("1 {other}", "1{other}") == [:loose] }
+}
+
 table Symbol | text: Str {
   small      | "a"
   capital    | "A"

@@ -235,3 +235,12 @@ test "a slip that happens to match a later haul doesn't skip to it" {
   commit(edit job, paper[3])
   expect job.paragraphs[1].first_text().trim() == paper[1]
 }
+
+test "catching up passes over no more than a thousand words" {
+  (word_count, expected): (Size, hints.Caution) = each((900, :skipped(2)), (1100, :no_match))
+  long = List.filled_by(word_count, at => "w{at}").join(" ")
+  var job = handed_over("Net torn\n\n{long}\n\nNet worn\n\nWind rose")
+  commit(edit job, "Net worn")
+  expect job.paragraphs[0].first_text() == "Net torn\n\n"
+  expect job.caution("Wind rose") == expected
+}

@@ -131,3 +131,19 @@ test "his guess, once it's confirmed, doesn't bring his blank line with it" {
   _ = desk.press("one big cod and a skate ray on deck at dawn today{ctrl_d}{down}{enter}{enter}")
   expect statuses(desk) == [:ruled(:written("skate\nray"))]
 }
+
+test "a commit whose save may not have finished shows nothing, and can be made again" {
+  var desk = Desk.new(handed_over(notes))
+  Store.save.answer_next(each(:timed_out, :canceled, :malformed))
+  screen = desk.press(with_wrong_weight + ctrl_d)
+  expect screen.contains("Not saved: the save was interrupted") and not screen.contains("12.5")
+  expect desk.press(ctrl_d).contains("Disagreement 1 of 1")
+}
+
+test "a correction is shown when she comes back to it, and she can mend it" {
+  var desk = Desk.new(handed_over(notes))
+  _ = desk.press(with_wrong_weight + ctrl_d + up + up + enter + ".7" + enter)
+  expect desk.press(ctrl_r).contains("Neither ✓ 125.7")
+  _ = desk.press(up + up + enter + "5" + enter)
+  expect statuses(desk) == [:ruled(:written("125.75"))]
+}

@@ -23,6 +23,12 @@ test "a paste is cleaned" {
   expect desk.app.editor.text() == "cod 12\nhake"
 }
 
+test "Tab types a space, so that two numbers don't run together" {
+  var desk = Desk.new(Job.new())
+  _ = desk.press("12\t5")
+  expect desk.app.editor.text() == "12 5"
+}
+
 test "the draft is saved each second, and a failure shows until a save succeeds" {
   var desk = Desk.new(Job.new())
   Store.is_full = true
