@@ -4,6 +4,12 @@
 - **What if she skips a whole paragraph of his in the middle of one of her own?** It can't stay a
   paragraph of its own there without splitting hers. Taken as: hers is never split, so its lines go
   where he had them, with no blank line on either side.
+- **Should a hint ever depend on whether a number is right?** Numbers may be all that tells a skipped
+  haul from the next, so they count in matching lines. That lets her test a guess on purpose, by
+  typing a line twice. Taken as: finding skipped lines matters more.
+- **Is rule 5 to hold however many words are run together?** That would take a search by letters.
+  Taken as: such a paragraph may line up with nothing if it also has a real difference. She's asked
+  first.
 
 ## Rules that must always hold
 1. I don't see the first typing until I've committed my own paragraph, and I can't take a commit
@@ -44,7 +50,7 @@
   first typist's paragraph goes on.
 - "Word for word" ignores case, spaces and line breaks, whatever she has chosen to ignore, but not
   punctuation or any difference in a number. The same text is "next" even if his paragraph goes on.
-- A paragraph of three or more words lines up with nothing if none of them matches a word of his.
+- A paragraph of three or more words lines up with nothing if the closest match has none of them.
 - The two rules for look-alike paragraphs apply to commits, and not to hints.
 - If she misses a paragraph that's much like the next, or he repeats one, her next is set against it
   or lines up with nothing. Once the hidden typing has both her last paragraph and her new one, word

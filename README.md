@@ -55,26 +55,67 @@ The rules have a limit: a missed paragraph that shares most of its numbers with 
 uncover that one early. So can one that has fewer than three pairs to count. A line that's so unlike
 his that it's a stop of its own has no pairs.
 
+## Other limits
+- Hints go by whole lines, but numbers count in matching the lines. So a typist who types a line
+  twice, with two guesses at a number, is told which line is the odd one out.
+- The search goes by words. With all spaces ignored, a paragraph in which one typist has run most
+  words together may line up with nothing, unless it agrees from end to end.
+
 ## What's proved
+The proofs are about calls that return, so they don't rule out a crash.
+
+**Comparing**
 - Two readings agree only if they have the same digits (0 to 9), signs (`+ - − ±`), points and
   commas, in the same unbroken runs, whatever is being ignored. Unless case is ignored, they differ
-  only in white space. Identical readings agree.
-- A piece of a paragraph has verified text exactly when its readings agree and have no `[?]`, or
-  someone has settled it. The list of uncertain readings has exactly the other pieces. A ruling on
-  one piece changes no other.
+  only in white space. Identical readings agree. A paragraph is cut into readings only between words.
 - A committed paragraph holds all of the second typing and all that it uncovers of the first, once
-  blank lines and control characters have been tidied. Finishing uncovers all the rest.
-- If she's told that nothing lines up with a paragraph, committing it uncovers nothing. Deciding
-  what lines up is only tested.
+  blank lines and control characters have been tidied. Finishing uncovers all the rest. No operation
+  on a job takes a commit back.
+- A commit is judged by what she has chosen to ignore, and none of it starts out settled. If it
+  agrees with his next paragraph, has no `[?]` and doesn't repeat the last one, it has no stop.
 
-The compiler keeps the hidden typing private to src/job.stet, whose hints can't hold text.
+**Settling**
+- A piece of a paragraph has verified text exactly when its readings agree and have no `[?]`, or
+  someone has settled it. A ruling is recorded on its piece, and changes nothing else. A correction
+  comes out as it was recorded, and no ruling verifies a reading that has `[?` in it.
+- The stops are exactly the pieces that aren't agreed, in order. While one is open, she can't get
+  back to typing or on to the summary. A job is finished exactly when both typings are done and none
+  is open, and then nothing is still hidden.
+- The editor takes up a changed job only once a save of it has succeeded.
+
+**The reports**
+- The verified text has the words of each verified piece, and the numbered mark of each other piece,
+  once each, with nothing else but white space. No word is split or runs into the next. What each
+  typist typed stays in that typist's order.
+- The uncertain readings are exactly those other pieces, in the order of their marks' numbers.
+- `text` and `uncertain` print those reports of the job that they loaded. Unless they fail, they exit
+  with 0 exactly when it's finished.
+
+**What stays hidden**
+- The compiler checks that the hidden typing is read only to give the hints, to ask the question
+  before a commit or before finishing, to commit or finish, and to save or load. No screen can ask the
+  job for any of those except through the editor's state. Hints and questions can't hold text.
+- Until a commit or a finish is saved, asking for it changes nothing that's drawn but the hints, the
+  question and the reason why the save failed. This says nothing of timing, of how much a hint gives
+  away, or of a screen that made a second editor's state to try a guess in. That two hidden typings
+  really give the same screens is only tested.
+- Either of the two rules above leads to her being told that nothing lines up, and if she commits
+  anyway, nothing is uncovered. The first rule is about the closest match that was found. Where
+  every number in it faces a number, those are exactly the pairs that are counted.
 
 ## What's only tested
-Lining the typings up is only tested, and so are the two rules above and how much a commit uncovers.
-It's a best guess. A wrong guess makes extra stops and may uncover text early, but can't verify
-anything.
+Lining the typings up is only tested, and so is how much a commit uncovers. It's a best guess. A
+wrong guess makes extra stops and may uncover text early, but can't verify anything. In the two
+rules, it's only tested how numbers pair up when some face none, that "word for word" ignores case
+and spacing, and that a repeat is let through when the hidden typing has it next.
 
 Also only tested are that each chosen difference really is ignored, other kinds of figure such as
-`½`, the tidying, the screens and keys, how the two reports are laid out (paragraphs and line
-numbers too), and that a commit is on the disk before anything is shown. A saved job's agreed
-readings are checked again when it's read.
+`½`, the tidying, what the screens draw and which key does what, how the two reports are laid out
+(line breaks, paragraphs, line numbers and the wording of the list), and that what's saved reads
+back, even after a crash or a power cut.
+
+## What's checked as it runs
+A saved job is refused when it's read if its agreed readings don't agree, a word is split between two
+pieces, a guess is verified, or it counts as typed twice with text still hidden. That a commit has
+some text and comes from the typing screen, and that a ruling is on a disagreement, are checked on
+every call.

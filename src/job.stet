@@ -1,7 +1,7 @@
 // One set of notes on its way from paper to verified text. This is all that's saved.
 //
 // No other module can read the first typing once it's handed over. It leaves here only inside a
-// committed paragraph.
+// committed paragraph, and main.stet lists the functions that may look at it.
 import json { Json }
 import ./align { Earlier, Step }
 import ./compare { Tolerance }

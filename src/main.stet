@@ -25,8 +25,8 @@ claim never uses Veiled.text except [
   JobFolder.load,
 ]
 
-// The screens can't ask for any of those themselves, so they can't try a guess or a commit on a
-// copy. These methods of App have claims on what they do with the answers.
+// The screens can't ask a job for any of those themselves. These methods of App have claims on what
+// they do with the answers.
 claim never uses Job.hints except [App.refresh_hints, App.end_draft]
 claim never uses Job.caution except [App.end_draft]
 claim never uses Job.has_hidden_text except [App.end_draft, Job.finish]

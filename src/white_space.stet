@@ -1,5 +1,5 @@
-// What the claims say about the white space between words. None of this runs, except when a saved
-// job is read.
+// What the claims say about the white space between words. None of this runs, except to test a
+// saved job as it's read.
 
 // Nothing that's put after such a text can run into its last word.
 pub spec fn ends_in_gap(text: [u8]) -> Bool { text.size == 0 or text[text.size - 1].is_space() }
