@@ -244,3 +244,15 @@ test "catching up passes over no more than a thousand words" {
   expect job.paragraphs[0].first_text() == "Net torn\n\n"
   expect job.caution("Wind rose") == expected
 }
+
+test "a missed remark that recurs uncovers one haul early, and not every one" {
+  remark = "No birds or mammals seen during the haul"
+  paper = trip.flat_map(haul => [copy haul, remark])
+  var job = handed_over((paper[..1] + paper[2..]).join("\n\n"))
+  for draft in paper { commit(edit job, draft) }
+
+  // At first, nothing tells this from her having missed the second haul.
+  expect job.paragraphs[1].first_text().trim() == "{trip[1]}\n\n{remark}"
+  expect job.paragraphs[2].first_text() == "" and job.paragraphs[3].first_text() == ""
+  expect job.disagreements().all(place => place.paragraph <= 3)
+}
