@@ -256,3 +256,43 @@ test "a missed remark that recurs uncovers one haul early, and not every one" {
   expect job.paragraphs[2].first_text() == "" and job.paragraphs[3].first_text() == ""
   expect job.disagreements().all(place => place.paragraph <= 3)
 }
+
+type Remark = same_each_time | numbered | alternating
+
+fn remark_after(haul: Int, remark: Remark) -> Text {
+  match remark {
+    :same_each_time => "No birds or mammals seen during the haul"
+    :numbered => "No birds or mammals seen during haul {haul + 1}\nWind steady from the west"
+    :alternating if haul % 2 == 0 => "No birds or mammals seen during the haul"
+    :alternating => "Gulls and gannets followed until the net was aboard"
+  }
+}
+
+test "one slip of a paragraph doesn't put the rest out of step, even if remarks recur" (
+  seed: u32,
+  pattern: Pattern,
+  slip: Slip,
+  remark: Remark,
+) {
+  var rng = random.new(seed), paper = List<Text>()
+  for at, haul in drawn_trip(pattern, edit rng) {
+    paper.extend([copy haul, remark_after(at, remark)])
+  }
+
+  slipped = rng.below(4)
+  var his = copy paper, hers = copy paper
+  match slip {
+    :he_misses => _ = his.remove(slipped)
+    :she_repeats => hers.insert(slipped, paper[slipped])
+    :she_misses => _ = hers.remove(slipped)
+    :he_repeats => his.insert(slipped, paper[slipped])
+  }
+
+  var job = handed_over(his.join("\n\n"))
+  for draft in hers { commit(edit job, draft) }
+
+  // A remark comes up again within four paragraphs. She has to type those that it passed over, and
+  // one more haul with its remark if that haul is a look-alike.
+  expect job.disagreements().all(place => place.paragraph <= slipped + 6)
+  expect not job.has_hidden_text()
+}
