@@ -55,6 +55,10 @@
 - If she misses a paragraph that's much like the next, or he repeats one, her next is set against it
   or lines up with nothing. Once the hidden typing has both her last paragraph and her new one, word
   for word and in a row, a commit takes what's before the new one as skipped.
+- If he misses a paragraph that's much like a later one, hers may be set against that one, and
+  uncover what's between. Once the uncovered text has both her last paragraph and her new one, word
+  for word and in a row, the new one lines up with nothing. It still lines up if the hidden typing
+  has it next, or if she has typed the same two in a row before.
 - A skip of more than 1,000 words isn't recognized. Her paragraph then lines up with nothing.
 - A hand-over, a commit or a ruling that can't be saved doesn't happen. A draft is saved every
   second, and is printed on leaving if it can't be.

@@ -16,8 +16,13 @@ pub Kind is Json
 // A step covers the bytes of each typing from where the last one ended.
 pub data Step { kind: Kind, first_end: Size, second_end: Size }
 
-// The paragraph before this one, as each typist had it.
-pub data Earlier { first: Text = "", second: Text = "" }
+// What's been committed, as each typist had it. `first` and `second` are the last paragraph alone.
+pub data Earlier {
+  first: Text = "",
+  second: Text = "",
+  all_first: Text = "",
+  all_second: Text = "",
+}
 
 pub spec fn splits_no_word(steps: [Step], first: [u8], second: [u8]) -> Bool {
   every step in steps {

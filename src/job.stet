@@ -191,7 +191,12 @@ fn Job.earlier(self) -> Earlier {
   }
 
   last = @paragraphs.last() else return Earlier {}
-  Earlier { first: last.first_text(), second: last.second_text() }
+  Earlier {
+    first: last.first_text(),
+    second: last.second_text(),
+    all_first: @paragraphs.map(done => done.first_text()).join(""),
+    all_second: @paragraphs.map(done => done.second_text()).join(""),
+  }
 }
 
 // Records a ruling on one disagreement, in place of any earlier one.

@@ -82,7 +82,12 @@ pub fn closest_steps(
     return [Step { kind: :words, first_end: next.size, second_end: second.size }]
   }
 
-  start = if starts_with_words(first, second) { 0 } else { passed_over(first, second, earlier) }
+  is_next = starts_with_words(first, second)
+  if not is_next and is_behind(second, earlier) {
+    return align.steps("", second, earlier, is_committed: true)
+  }
+
+  start = if is_next { 0 } else { passed_over(first, second, earlier) }
   align.all_skipped(first[..start])
     + align.steps(first[start..], second, earlier, is_committed: true)
       .map(step => Step { ..step, first_end: start + step.first_end })
@@ -116,6 +121,22 @@ fn passed_over(first: Str, second: Str, earlier: Earlier) -> Size {
   }
 
   0
+}
+
+// If he missed a paragraph and hers was paired with a later one like it, she's behind him, and is
+// now typing what that commit uncovered. This too takes two of her paragraphs in a row to show.
+fn is_behind(second: Str, earlier: Earlier) -> Bool {
+  has_in_a_row(earlier.all_first, earlier.second, second)
+    and not has_in_a_row(earlier.all_second, earlier.second, second)
+}
+
+fn has_in_a_row(text: Str, one: Str, next: Str) -> Bool {
+  paragraphs = text.split_text("\n\n").list()
+  for at in 1..paragraphs.size {
+    if same_words(paragraphs[at], next) and same_words(paragraphs[at - 1], one) { return true }
+  }
+
+  false
 }
 
 // This ignores all that a typist can choose to, and so never a digit, a sign or a point.
