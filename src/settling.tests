@@ -1,6 +1,7 @@
 import ./desk {
   Desk, FakeStore, ctrl_d, ctrl_r, ctrl_u, down, enter, escape, f2, handed_over, left, right, up,
 }
+import ./report { Report }
 import ./store { Store }
 
 with Store = FakeStore {}
@@ -146,4 +147,11 @@ test "a correction is shown when she comes back to it, and she can mend it" {
   expect desk.press(ctrl_r).contains("Neither ✓ 125.7")
   _ = desk.press(up + up + enter + "5" + enter)
   expect statuses(desk) == [:ruled(:written("125.75"))]
+}
+
+test "a draft of two paragraphs comes out as two" {
+  keys = each("\x1b[200~Cod 12 kg\r\rWind rose\x1b[201~", "Cod 12 kg\r \rWind rose")
+  var desk = Desk.new(handed_over("Cod 12 kg\n\nWind rose"))
+  _ = desk.press(keys + ctrl_d + ctrl_d)
+  expect Report.new(desk.app.job.paragraphs).text == "Cod 12 kg\n\nWind rose\n"
 }
