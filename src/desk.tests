@@ -62,7 +62,8 @@ pub fn handed_over(first: Str) -> Job {
   job
 }
 
+// Commits every paragraph of the text.
 pub fn commit(edit job: Job, second: Str) {
   job.set_draft(second)
-  job.commit()
+  while job.draft != "" { job.commit() }
 }

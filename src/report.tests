@@ -221,6 +221,21 @@ test "whatever the rulings, each of her paragraphs is whole, and each mark is on
   }
 }
 
+test "the report is the same however many paragraphs she types before she commits" (seed: u32) {
+  var rng = random.new(seed)
+  lines = List.filled_by(16, number => unique_line(number, 1 + rng.below(5)))
+  var singly = handed_over(paragraphs_at_random(lines, edit rng).join("\n\n"))
+  var together = copy singly, draft = ""
+  for paragraph in paragraphs_at_random(lines, edit rng) {
+    commit(edit singly, paragraph)
+    draft.add(paragraph + ["\n\n", "\n \n", "\n\n\n"][rng.below(3)])
+    if rng.below(3) == 0 { commit(edit together, replace(edit draft, "")) }
+  }
+
+  commit(edit together, draft)
+  expect Report.new(together.paragraphs) == Report.new(singly.paragraphs)
+}
+
 fn shares_word(text: Str, other: Str) -> Bool { text.words().any(word => other.words().has(word)) }
 
 type Typist = both | he | she
