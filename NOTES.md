@@ -33,6 +33,7 @@
 - The saved file doesn't hold the hidden typing as readable text, but needn't be encrypted.
 - Where the typists agree apart from an ignored difference, the verified text has the second's form.
 - Blank lines are never compared. Paragraphs end where the second typist ended them.
+- A commit takes one paragraph. If her draft has more, the rest waits in the editor.
 - A line that only he typed goes in the paragraph where he had it, and a whole paragraph that she
   skipped stays one of its own. A blank line that she types in a correction stays.
 - Marks are numbered in the order in which the stops came up. A line that goes back to an earlier

@@ -105,10 +105,10 @@ pub fn App.edit_draft(edit self, event: Event, columns: Size) -> Bool {
   is_handled
 }
 
-// Returns true if the second typist is on an empty line at the end of what she has typed.
+// Returns true if the second typist is on a blank line at the end of what she has typed.
 fn App.is_after_paragraph(self) -> Bool {
   @job.stage is :second_typing
-    and @editor.before_cursor.ends_with("\n")
+    and @editor.before_cursor.trim_end_chars(" ").ends_with("\n")
     and @editor.after_cursor.is_blank()
     and not typing.is_blank(@editor.before_cursor)
 }
@@ -211,25 +211,25 @@ spec fn is_only_asked(before: App, after: App) -> Bool {
     }
 }
 
-// What she had typed is now the last paragraph, and is gone from her editor.
+// The first paragraph that she had typed is now the job's last, and her editor has the rest.
 spec fn is_committed(before: App, after: App) -> Bool {
   typed = before.editor.text()
   pieces = after.job.paragraphs.last()?.pieces else []
   after.job.paragraphs.size == before.job.paragraphs.size + 1
-    and second_typing(pieces) == typing.tidy(typed).bytes
-    and after.editor.text().is_empty()
+    and second_typing(pieces) == typing.first_paragraph(typed).bytes
+    and second_typing(pieces) + after.editor.text().bytes == typing.tidy(typed).bytes
     and if before.job.caution(typed) == :no_match { first_typing(pieces).is_empty() }
 }
 
-// Takes a step that uses up the draft. It's saved before anything that it uncovers is shown, or
+// Takes a step that uses the draft. It's saved before anything that it uncovers is shown, or
 // else she could look, crash, and type the paragraph again.
 fn App.advance(edit self, step: fn(edit Job)) {
   var next = @job_with_draft()
   step(edit next)
   if @adopt(next) {
     // This is a new editor, so that its undo can't bring the old text back.
-    @editor = Editor.new([])
-    @hints = []
+    @editor = Editor.with_text(@job.draft, [])
+    @refresh_hints()
   }
 
   @resume()

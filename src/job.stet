@@ -88,41 +88,42 @@ pub fn Job.hints(self, lines: Str) -> List<Hint> {
   hints.for_lines(typed, align.steps(@hidden.text(), typed, @earlier(), is_committed: false))
 }
 
-// Returns a reason not to commit this draft yet.
+// Returns a reason not to commit this draft's first paragraph yet.
 pub fn Job.caution(self, draft: Str) -> Caution? {
   // Either of the rules for look-alike paragraphs leads to her being told that nothing lines up.
   spec first = @hidden.text()
-  spec second = typing.tidy(draft)
+  spec second = typing.first_paragraph(draft)
   claim if has_other_numbers(first, second, closest_steps(first, second, @earlier(), @tolerance)) {
     result == :no_match
   }
 
   claim if is_repeat(second, @earlier()) and not comes_next(first, second) { result == :no_match }
 
-  typed = typing.tidy(draft)
+  typed = typing.first_paragraph(draft)
   steps = @commit_steps(typed)
   covered = @covered_by(steps)
   hints.caution(covered, paragraph.grouped(covered, typed, steps, @tolerance))
 }
 
-// Commits the draft as the next paragraph, and uncovers the part of the first typing that goes with
-// it.
+// Commits the draft's first paragraph, and uncovers the part of the first typing that goes with it.
 pub fn Job.commit(edit self) {
   require @stage is :second_typing and not typing.is_blank(@draft)
-  claim @paragraphs.size == old @paragraphs.size + 1 and @draft.is_empty()
+  claim @paragraphs.size == old @paragraphs.size + 1
   claim @paragraphs[..old @paragraphs.size] == old @paragraphs
   claim @stage is :second_typing and @tolerance == old @tolerance
 
   // It's judged by the tolerance that she has chosen, and none of it starts out settled.
   claim paragraph.is_fresh(@paragraphs[old @paragraphs.size], @tolerance)
 
-  // The new paragraph has all that she typed, and all that's no longer hidden.
-  claim second_typing(@paragraphs[old @paragraphs.size].pieces) == typing.tidy(old @draft).bytes
+  // The new paragraph has all that's no longer in her draft, and all that's no longer hidden.
+  spec typed = typing.first_paragraph(old @draft)
+  claim second_typing(@paragraphs[old @paragraphs.size].pieces) == typed.bytes
+  claim typed.bytes + @draft.bytes == typing.tidy(old @draft).bytes
   claim first_typing(@paragraphs[old @paragraphs.size].pieces) + @hidden.contents()
     == (old @hidden).contents()
 
   // If she has typed his next paragraph, apart from what she chose to ignore, there's no stop.
-  claim if (old self).is_matched_by(typing.tidy(old @draft)) {
+  claim if (old self).is_matched_by(typed) {
     every piece in @paragraphs[old @paragraphs.size].pieces { piece.status is :agreed }
   }
 
@@ -131,14 +132,14 @@ pub fn Job.commit(edit self) {
     @hidden.contents() == (old @hidden).contents()
   }
 
-  second = typing.tidy(@draft)
+  second = typing.first_paragraph(@draft)
   @uncover(second, @commit_steps(second))
-  @draft = ""
+  @draft = typing.tidy(@draft)[second.size..]
 }
 
 // A repeat is left out, since that's for the second of the look-alike rules to decide.
 spec fn Job.is_matched_by(self, second: Str) -> Bool {
-  paragraph.is_agreed(lookalike.next_paragraph(@hidden.text()), second, @tolerance)
+  paragraph.is_agreed(typing.next_paragraph(@hidden.text()), second, @tolerance)
     and not is_repeat(second, @earlier())
 }
 

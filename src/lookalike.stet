@@ -7,6 +7,7 @@ import ./align { Earlier, Step }
 import ./compare { Tolerance, numbers }
 import ./paragraph { is_agreed }
 import ./search
+import ./typing { next_paragraph }
 import ./white_space { is_between_words }
 
 // Fewer pairs of numbers than this can't tell another paragraph from a mistyped one.
@@ -91,12 +92,6 @@ pub fn closest_steps(
   align.all_skipped(first[..start])
     + align.steps(first[start..], second, earlier, is_committed: true)
       .map(step => Step { ..step, first_end: start + step.first_end })
-}
-
-// The blank line that ends it is included.
-pub fn next_paragraph(text: Str) -> Str {
-  (_, rest) = text.cut_text("\n\n")
-  text[..text.size - (rest else "").size]
 }
 
 // If she missed a paragraph, or he repeated one, she's ahead of him, and each of hers would be set

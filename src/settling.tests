@@ -10,7 +10,7 @@ const notes = "Left port at 0415\nGear fouled on a wreck\nCod 12.5 kg\n\nTwo por
 const with_wrong_weight = "Left port at 0415\rGear fouled on a wreck\rCod 125 kg"
 
 test "a paragraph that agrees doesn't stop her" {
-  ending = each(ctrl_d, "\r\r")
+  ending = each(ctrl_d, "\r\r", "\r \r")
   var desk = Desk.new(handed_over(notes))
   screen = desk.press("{f2}left  port at 0415\rGear fouled on a wreck\rCOD 12.5 kg{ending}")
   expect screen.contains("Paragraph 1: both typings agree") and screen.contains("Type paragraph 2")
@@ -154,4 +154,13 @@ test "a draft of two paragraphs comes out as two" {
   var desk = Desk.new(handed_over("Cod 12 kg\n\nWind rose"))
   _ = desk.press(keys + ctrl_d + ctrl_d)
   expect Report.new(desk.app.job.paragraphs).text == "Cod 12 kg\n\nWind rose\n"
+}
+
+test "a draft is committed a paragraph at a time, and the rest stays hidden meanwhile" {
+  var desk = Desk.new(handed_over("Cod 12 kg\n\nTwo porpoises"))
+  _ = desk.press("\x1b[200~Cod 13 kg\r\rTwo dolphins\x1b[201~{ctrl_d}")
+  expect Store.saved?.draft == "Two dolphins\n\n"
+  screen = desk.press(down + enter)
+  expect screen.contains("1  Two dolphins") and not screen.contains("porpoises")
+  expect desk.press(enter).contains("porpoises")
 }

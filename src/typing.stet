@@ -39,3 +39,16 @@ pub fn tidy(typed: Str) -> Text {
 
 expect tidy("\n  cod \nhake \n \n\nle\u{301}ng") == "  cod \nhake\n\nléng\n\n"
 expect tidy(" \n") == ""
+
+// The blank line that ends it is included.
+pub fn next_paragraph(text: Str) -> Str {
+  (_, rest) = text.cut_text("\n\n")
+  text[..text.size - (rest else "").size]
+}
+
+// Returns the first paragraph of a draft, tidied.
+pub fn first_paragraph(draft: Str) -> Text {
+  claim ends_in_gap(result.bytes) and tidy(draft).starts_with(result)
+
+  next_paragraph(tidy(draft))
+}
