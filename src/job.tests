@@ -208,3 +208,11 @@ test "a paragraph that's mostly run together lines up only if it agrees" {
   expect job.caution("HaulkgHake (kept)Hake codHake\nair at -7 C") is none
   expect job.caution("HaulkgHake (kept)Hake codHake\nair at 7 C") == :no_match
 }
+
+test "a line that differs from its neighbor by a sign isn't a repeat, and is one stop" {
+  (above, below) = ("Dawn watch\nair 2.5 C\n", "air -2.5 C\nWind rose\n")
+  expect handed_over("{above}Wind rose").hints(above + below)
+    == [Hint { line: 2, slip: :unmatched }]
+  expect stops(above + below, "Dawn watch\nair 2.5 C\nWind rose", Tolerance {})
+    == [("air -2.5 C\n", "")]
+}
