@@ -65,6 +65,24 @@ test "after a paragraph was paired with a look-alike, the next gets back in step
 
 type Slip = skips | repeats | first_skips | first_repeats
 
+// Returns what `outline` should say of the slip.
+fn make_slip(slip: Slip, at: Size, edit first: List<Text>, edit second: List<Text>) -> Text {
+  (his, hers) = (copy first[at], copy second[at])
+  match slip {
+    :skips => _ = second.remove(at)
+    :repeats => second.insert(at, hers)
+    :first_skips => _ = first.remove(at)
+    :first_repeats => first.insert(at, his)
+  }
+
+  match slip {
+    :skips => "skipped_line: {his.trim()}"
+    :repeats => "second_repeat: {hers.trim()}"
+    :first_skips => "extra_line: {hers.trim()}"
+    :first_repeats => "first_repeat: {his.trim()}"
+  }
+}
+
 test "one slip of a line is found among typos, in a table of look-alike lines" (
   seed: u32,
   slip: Slip,
@@ -77,23 +95,25 @@ test "one slip of a line is found among typos, in a table of look-alike lines" (
     if row != at and rng.below(4) == 0 { second[row] = lines[row].replace("cod", "cdo") }
   }
 
-  match slip {
-    :skips => _ = second.remove(at)
-    :repeats => second.insert(at, lines[at])
-    :first_skips => _ = first.remove(at)
-    :first_repeats => first.insert(at, lines[at])
-  }
-
-  kind = match slip {
-    :skips => "skipped_line"
-    :repeats => "second_repeat"
-    :first_skips => "extra_line"
-    :first_repeats => "first_repeat"
-  }
-
+  expected = make_slip(slip, at, edit first, edit second)
   next = "Haul 12 cod 112 kg at 62 fm"
-  expect outline("{first.join("")}\n{next}\n", second.join(""))
-    == ["{kind}: {lines[at].trim()}", "left: {next}"]
+  expect outline("{first.join("")}\n{next}\n", second.join("")) == [expected, "left: {next}"]
+}
+
+const same_digits = ["125", "12.5", "1.25", "-125", "-12.5", "+12.5", "12,5", "12:5", "1/25"]
+
+test "one slip of a line is found among lines that differ only in signs and points" (
+  seed: u32,
+  slip: Slip,
+  joins_units: Bool,
+) {
+  var rng = random.new(seed), lines = same_digits.map(number => "air at {number} C\n")
+  rng.shuffle(edit lines)
+  at = 1 + rng.below(lines.size - 2)
+  var first = copy lines
+  var second = lines.map(line => if joins_units { line.replace(" C", "C") } else { copy line })
+  expected = make_slip(slip, at, edit first, edit second)
+  expect outline(first.join(""), second.join("")) == [expected]
 }
 
 table Piece | text: Str {
