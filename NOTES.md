@@ -46,7 +46,8 @@
 - No letter or digit settles anything, and no ruling is highlighted at first, so that typing on
   without looking can't settle a disagreement.
 - She can't type the next paragraph until each disagreement is settled or left uncertain.
-- Each skipped, repeated or extra line is a stop of its own.
+- Each skipped, repeated or extra line is a stop of its own. A line isn't called a repeat if a digit,
+  a sign or a point is different.
 - A commit is questioned first if nothing lines up with it, if it skips two or more lines, or if the
   first typist's paragraph goes on.
 - "Word for word" ignores case, spaces and line breaks, whatever she has chosen to ignore, but not

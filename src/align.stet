@@ -2,7 +2,7 @@
 import json { Json }
 import ./search { Stride }
 import ./white_space { is_between_words }
-import ./words { Keys, Word, line_end, line_keys, opening_at }
+import ./words { Keys, LineKeys, Word, line_end, line_keys, opening_at }
 
 pub type Kind =
   | words          // words within a line, which may or may not agree
@@ -103,7 +103,7 @@ fn end_of(text: [Word], count: Size) -> Size {
 
 // Returns the start of each line that's a copy of one before it, there or in `earlier`.
 fn repeated_lines(text: [Word], earlier: [Word]) -> Set<Size> {
-  var seen = Set<List<Int>>(), repeats = Set<Size>()
+  var seen = Set<LineKeys>(), repeats = Set<Size>()
   for at, word in earlier {
     if word.opens is not :nothing { seen.add(line_keys(earlier, at)) }
   }

@@ -12,6 +12,10 @@ pub const reach = 1000
 // A word that's different, missing or extra.
 const word_cost = 4
 
+// A line that has the same digits, but other signs or points. It's charged once for the line, so
+// that a row of figures still lines up if one typist has commas for all the points.
+const signs_cost = 3
+
 // Two words typed as one.
 const join_cost = 1
 
@@ -48,6 +52,15 @@ table opening_cost(first: Opening, second: Opening) -> Int {
   :nothing   | _          => 1
   :line      | :nothing   => 1
   :line      | _          => 0
+}
+
+// What it costs to start a pairing at these words, apart from their spelling.
+fn placing_cost(his: Word, hers: Word) -> Int {
+  has_other_signs = his.line_numbers is some(first)
+    and hers.line_numbers is some(second)
+    and first.digits == second.digits
+    and first.figures != second.figures
+  opening_cost(his.opens, hers.opens) + if has_other_signs { signs_cost } else { 0 }
 }
 
 // The cost of ending a committed paragraph just before this opening in the first typing.
@@ -202,19 +215,17 @@ fn consider_pairs(edit best: Choice, first: [Word], second: [Word], sources: Sou
   (his, hers) = (first.size - 1, second.size - 1)
   spelling_cost = if first[his].key == second[hers].key { 0 } else { word_cost }
   best.consider(
-    sources.previous.cost_at(his)
-      + spelling_cost
-      + opening_cost(first[his].opens, second[hers].opens),
+    sources.previous.cost_at(his) + spelling_cost + placing_cost(first[his], second[hers]),
     :pair,
   )
 
   if first[his].joined_key == second[hers].key {
-    layout_cost = opening_cost(first[his - 1].opens, second[hers].opens)
+    layout_cost = placing_cost(first[his - 1], second[hers])
     best.consider(sources.previous.cost_at(his - 1) + join_cost + layout_cost, :join_first)
   }
 
   if second[hers].joined_key == first[his].key {
-    layout_cost = opening_cost(first[his].opens, second[hers - 1].opens)
+    layout_cost = placing_cost(first[his], second[hers - 1])
     best.consider(sources.before_previous.cost_at(his) + join_cost + layout_cost, :join_second)
   }
 }

@@ -1,9 +1,13 @@
 // Splits a typing into words, in the form in which two typings are lined up.
 import unicode
+import ./compare { is_figure }
 import ./white_space { is_between_words }
 
 // What a word is the first word of.
 pub type Opening = nothing | line | paragraph
+
+// Keys for a line's digits, and for its digits with their signs and points.
+pub data LineNumbers { digits: Int, figures: Int }
 
 pub data Word {
   // Its bytes in the text. They include the white space after it, and any indentation before it, so
@@ -17,6 +21,8 @@ pub data Word {
   // The key of this word and the one before it run together, if they're on one line. A lone sign or
   // other punctuation only joins the word after it.
   joined_key: Int?,
+  // Only the first word of a line has these, and only if the line has a digit.
+  line_numbers: LineNumbers?,
 }
 
 // Gives each spelling a number, so that words are quick to compare.
@@ -47,7 +53,13 @@ pub fn split(text: Str, edit keys: Keys) -> List<Word> {
     spelling = bare_spelling(text[ink_start..ink_end])
     can_join = opens is :nothing and not spelling.is_empty()
     joined_key: Int? = if can_join { keys.number(previous + spelling) } else { none }
-    words.push(Word { start, end, opens, key: keys.number(spelling), joined_key })
+    line_numbers = if opens is :nothing {
+      none
+    } else {
+      numbers_of(text[ink_start..].cut('\n').0, edit keys)
+    }
+
+    words.push(Word { start, end, opens, key: keys.number(spelling), joined_key, line_numbers })
 
     opens = match gap.count("\n") {
       0 => :nothing
@@ -72,6 +84,17 @@ fn bare_spelling(word: Str) -> Text {
   spelling
 }
 
+fn numbers_of(line: Str, edit keys: Keys) -> LineNumbers? {
+  var digits = "", figures = ""
+  for char in line.chars {
+    if unicode.is_digit(char) { digits.push_char(char) }
+    if is_figure(char) { figures.push_char(char) }
+  }
+
+  if digits.is_empty() { return none }
+  LineNumbers { digits: keys.number(digits), figures: keys.number(figures) }
+}
+
 // What begins at this position, which may be the end of the text.
 pub fn opening_at(words: [Word], at: Size) -> Opening {
   if at == words.size { :paragraph } else { words[at].opens }
@@ -91,9 +114,13 @@ pub fn line_start(words: [Word], at: Size) -> Size {
   start
 }
 
+// A line is a repeat of another only if these are the same.
+pub data LineKeys { words: List<Int>, numbers: LineNumbers? }
+
 // The keys of the whole line that has the word at `at`.
-pub fn line_keys(words: [Word], at: Size) -> List<Int> {
-  words[line_start(words, at)..line_end(words, at)].map(word => word.key)
+pub fn line_keys(words: [Word], at: Size) -> LineKeys {
+  line = words[line_start(words, at)..line_end(words, at)]
+  LineKeys { words: line.map(word => word.key), numbers: line[0].line_numbers }
 }
 
 test "words cover the text, and know what they open" {
@@ -103,7 +130,7 @@ test "words cover the text, and know what they open" {
   expect words.map(word => copy text[word.start..word.end])
     == ["  Cod  ", "12.5\n", "  hake \n\n", "ling\n"]
   expect words.map(word => word.opens) == [:paragraph, :nothing, :line, :paragraph]
-  expect line_keys(words, 1) == [words[0].key, words[1].key]
+  expect line_keys(words, 1).words == [words[0].key, words[1].key]
 }
 
 test "a key leaves out case, punctuation and a gap" {
