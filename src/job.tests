@@ -216,3 +216,7 @@ test "a line that differs from its neighbor by a sign isn't a repeat, and is one
   expect stops(above + below, "Dawn watch\nair 2.5 C\nWind rose", Tolerance {})
     == [("air -2.5 C\n", "")]
 }
+
+test "the first line of a list is one stop if he missed it" {
+  expect stops("42\n43\n44", "41\n42\n43\n44", Tolerance {}) == [("", "41\n")]
+}
