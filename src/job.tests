@@ -1,3 +1,4 @@
+import random
 import ./desk { commit, handed_over }
 import ./report { Report }
 
@@ -219,4 +220,46 @@ test "a line that differs from its neighbor by a sign isn't a repeat, and is one
 
 test "the first line of a list is one stop if he missed it" {
   expect stops("42\n43\n44", "41\n42\n43\n44", Tolerance {}) == [("", "41\n")]
+}
+
+test "a long line that he missed doesn't uncover his next paragraph" {
+  rows = List.filled_by(6, at => "cod of length 2{at} cm kept on ice in the hold\n")
+  var job = handed_over("{rows[0]}{rows[1]}{rows[3]}\n{rows[4]}{rows[5]}")
+  commit(edit job, rows[..4].join(""))
+  expect job.hidden.text() == "{rows[4]}{rows[5]}\n" and job.disagreements().size == 1
+}
+
+type LineSlip = he_skips | she_skips | he_repeats | she_repeats
+
+table Row | before: Str      | after: Str {
+  bare    | ""               | ""
+  short   | "cod "           | " kg"
+  long    | "cod of length " | " cm kept on ice in the hold"
+}
+
+test "a skipped or repeated line is one stop, wherever it is in its paragraph" (
+  seed: u32,
+  row: Row,
+  slip: LineSlip,
+) {
+  var rng = random.new(seed)
+  paper = List.filled_by(3, list => {
+    List.filled_by(2 + rng.below(4), at => "{row.before}{list + 1}{at}{row.after}")
+  })
+
+  var his = copy paper, hers = copy paper
+  list = rng.below(3)
+  at = rng.below(paper[list].size)
+  match slip {
+    :he_skips => _ = his[list].remove(at)
+    :she_skips => _ = hers[list].remove(at)
+    :he_repeats => his[list].insert(at, paper[list][at])
+    :she_repeats => hers[list].insert(at, paper[list][at])
+  }
+
+  var job = handed_over(his.map(lines => lines.join("\n")).join("\n\n"))
+  for lines in hers { commit(edit job, lines.join("\n")) }
+  job.finish()
+  readings = job.disagreements().map(place => job.piece(place).first + job.piece(place).second)
+  expect readings.map(reading => copy reading.trim()) == [paper[list][at]]
 }
