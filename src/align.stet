@@ -2,7 +2,7 @@
 import json { Json }
 import ./search { Stride }
 import ./white_space { is_between_words }
-import ./words { Keys, LineKeys, Word, line_end, line_keys, opening_at }
+import ./words { Keys, Word, line_end, opening_at }
 
 pub type Kind =
   | words          // words within a line, which may or may not agree
@@ -103,15 +103,11 @@ fn end_of(text: [Word], count: Size) -> Size {
 
 // Returns the start of each line that's a copy of one before it, there or in `earlier`.
 fn repeated_lines(text: [Word], earlier: [Word]) -> Set<Size> {
-  var seen = Set<LineKeys>(), repeats = Set<Size>()
-  for at, word in earlier {
-    if word.opens is not :nothing { seen.add(line_keys(earlier, at)) }
-  }
-
+  var seen = Set<Int>(), repeats = Set<Size>()
+  for word in earlier { seen.add(word.line.key) }
   for at, word in text {
     if word.opens is :nothing { continue }
-    line = line_keys(text, at)
-    if seen.has(line) { repeats.add(at) } else { seen.add(line) }
+    if seen.has(word.line.key) { repeats.add(at) } else { seen.add(word.line.key) }
   }
 
   repeats
@@ -142,7 +138,7 @@ fn skipped_steps(first: [Word], from: Size, to: Size, second_end: Size) -> List<
 }
 
 fn repeats_line_above(text: [Word], start: Size) -> Bool {
-  0 < start < text.size and line_keys(text, start) == line_keys(text, start - 1)
+  0 < start < text.size and text[start].line.key == text[start - 1].line.key
 }
 
 // If the first typist repeated a paragraph's last line, the copies are settled with that paragraph.

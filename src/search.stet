@@ -28,19 +28,38 @@ const further_skipped_line_cost = 2
 const max_skipped_lines_cost = 18
 const max_skipped_words_cost = 20
 
-// The cost of a line that only the second typing has. It's `at_paragraph_end` where the first
-// typist's paragraph has ended.
-data LineCost { usual: Int, at_paragraph_end: Int }
+// A line of the second typing, which may be one that the first doesn't have.
+data AddedLine {
+  words: [Word],
+  is_repeat: Bool,
+  // The keys of the lines next to it, if it has any.
+  above: Int?,
+  below: Int?,
+  // It ends a committed paragraph, and isn't further on in the first typing either.
+  is_new_ending: Bool,
+}
 
-// A line is unmatched once about half of its words would have to be different. To be paired with
-// the next paragraph's first line while her own paragraph goes on, it has to be nearly the same.
-fn added_line_cost(line: [Word], is_repeat: Bool) -> LineCost {
-  usual = if is_repeat { repeated_line_cost } else { 5 + line.size * 3 / 2 }
-  is_running_on = line[0].opens is :line
-  LineCost {
-    usual,
-    at_paragraph_end: if is_running_on { min(usual, 9 + line.size / 2) } else { usual },
-  }
+// The cost of the line, if it's added just before this position in the first typing.
+fn AddedLine.cost_at(self, first: [Word], at: Size) -> Int {
+  if @is_repeat { return repeated_line_cost }
+
+  // A line is unmatched once about half of its words would have to be different.
+  usual = 5 + @words.size * 3 / 2
+  if @fills_gap(first, at) { return min(usual, first_skipped_line_cost) }
+
+  // To be paired with the next paragraph's first line while her own paragraph goes on, it has to be
+  // nearly the same.
+  is_running_on = @words[0].opens is :line and opening_at(first, at) is :paragraph
+  if is_running_on { min(usual, 9 + @words.size / 2) } else { usual }
+}
+
+// Returns true if he has just what she has on each side of the line, and nothing between. He has
+// skipped it then, however long it is, and however like the next.
+fn AddedLine.fills_gap(self, first: [Word], at: Size) -> Bool {
+  next = opening_at(first, at)
+  if next is :nothing or first.get(at - 1)?.line.key != @above { return false }
+  if @below is not none { return first.get(at)?.line.key == @below }
+  @above is not none and @is_new_ending and next is :paragraph
 }
 
 // The cost of pairing words that open different things. Running on into the first typist's next
@@ -56,11 +75,15 @@ table opening_cost(first: Opening, second: Opening) -> Int {
 
 // What it costs to start a pairing at these words, apart from their spelling.
 fn placing_cost(his: Word, hers: Word) -> Int {
-  has_other_signs = his.line_numbers is some(first)
-    and hers.line_numbers is some(second)
-    and first.digits == second.digits
-    and first.figures != second.figures
-  opening_cost(his.opens, hers.opens) + if has_other_signs { signs_cost } else { 0 }
+  has_other_signs = his.opens is not :nothing
+    and hers.opens is not :nothing
+    and his.line.digits == hers.line.digits
+    and his.line.figures != hers.line.figures
+
+  // If his first line is a later one of hers, he has missed a start, and she isn't running on.
+  starts_late = his.start == 0 and hers.opens is :line and his.line.key == hers.line.key
+  opens: Opening = if starts_late { :line } else { his.opens }
+  opening_cost(opens, hers.opens) + if has_other_signs { signs_cost } else { 0 }
 }
 
 // The cost of ending a committed paragraph just before this opening in the first typing.
@@ -126,14 +149,22 @@ pub fn cheapest_path(
   var moves = List<(Size, List<Move>)>(), center = 0
   for used in 0..=second.size {
     ends_line = opening_at(second, used) is not :nothing
-    line_cost = if used > 0 and ends_line {
+    added: AddedLine? = if used > 0 and ends_line {
       start = words.line_start(second, used - 1)
-      added_line_cost(second[start..used], is_repeat(start))
+      AddedLine {
+        words: second[start..used],
+        is_repeat: is_repeat(start),
+        above: second.get(start - 1)?.line.key,
+        below: second.get(used)?.line.key,
+        is_new_ending: is_committed
+          and used == second.size
+          and not first.any(word => word.line.key == second[start].line.key),
+      }
     } else {
-      LineCost { usual: unreachable, at_paragraph_end: unreachable }
+      none
     }
 
-    (row, row_moves) = fill_row(first, second, used, center, sources, line_cost)
+    (row, row_moves) = fill_row(first, second, used, center, sources, added)
     moves.push((row.start, row_moves))
     center = row.cheapest()
     if ends_line { sources.line_start = row }
@@ -157,7 +188,7 @@ fn fill_row(
   used: Size,
   center: Size,
   sources: Sources,
-  line_cost: LineCost,
+  added: AddedLine?,
 ) -> (Row, List<Move>) {
   var row = Row { start: max(center - reach, 0) }, moves = List<Move>()
   var near_line = Takeoff {}, far_line = Takeoff {}, far_word = Takeoff {}
@@ -168,11 +199,11 @@ fn fill_row(
       consider_pairs(edit best, first[..at], second[..used], sources)
     }
 
-    next = opening_at(first, at)
-    added_cost = if next is :paragraph { line_cost.at_paragraph_end } else { line_cost.usual }
-    best.consider(sources.line_start.cost_at(at) + added_cost, :add_line)
+    if added is some(line) {
+      best.consider(sources.line_start.cost_at(at) + line.cost_at(first, at), :add_line)
+    }
 
-    starts_line = next is not :nothing
+    starts_line = opening_at(first, at) is not :nothing
     if starts_line {
       for takeoff in [near_line, far_line] { best.consider_skip(takeoff, at) }
     }

@@ -6,8 +6,14 @@ import ./white_space { is_between_words }
 // What a word is the first word of.
 pub type Opening = nothing | line | paragraph
 
-// Keys for a line's digits, and for its digits with their signs and points.
-pub data LineNumbers { digits: Int, figures: Int }
+// Keys for a whole line. None of them depends on its case, or on a space next to a letter.
+pub data Line {
+  // For its letters, digits, signs and points. A line is a copy of another if this is the same.
+  key: Int,
+  // For its digits alone, if it has any, and for those with their signs and points.
+  digits: Int?,
+  figures: Int,
+}
 
 pub data Word {
   // Its bytes in the text. They include the white space after it, and any indentation before it, so
@@ -21,8 +27,7 @@ pub data Word {
   // The key of this word and the one before it run together, if they're on one line. A lone sign or
   // other punctuation only joins the word after it.
   joined_key: Int?,
-  // Only the first word of a line has these, and only if the line has a digit.
-  line_numbers: LineNumbers?,
+  line: Line,
 }
 
 // Gives each spelling a number, so that words are quick to compare.
@@ -43,7 +48,7 @@ pub fn split(text: Str, edit keys: Keys) -> List<Word> {
   }
 
   var words = List<Word>(), opens = Opening.paragraph, previous = ""
-  var start = 0, ink_start = text.skip(0, gaps)
+  var start = 0, ink_start = text.skip(0, gaps), line = Line.new("", edit keys)
   while ink_start < text.size {
     ink_end = ink_start + (text[ink_start..].find_in(gaps) else text.size - ink_start)
     next_ink = text.skip(ink_end, gaps)
@@ -53,13 +58,8 @@ pub fn split(text: Str, edit keys: Keys) -> List<Word> {
     spelling = bare_spelling(text[ink_start..ink_end])
     can_join = opens is :nothing and not spelling.is_empty()
     joined_key: Int? = if can_join { keys.number(previous + spelling) } else { none }
-    line_numbers = if opens is :nothing {
-      none
-    } else {
-      numbers_of(text[ink_start..].cut('\n').0, edit keys)
-    }
-
-    words.push(Word { start, end, opens, key: keys.number(spelling), joined_key, line_numbers })
+    if opens is not :nothing { line = Line.new(text[ink_start..].cut('\n').0, edit keys) }
+    words.push(Word { start, end, opens, key: keys.number(spelling), joined_key, line })
 
     opens = match gap.count("\n") {
       0 => :nothing
@@ -84,15 +84,23 @@ fn bare_spelling(word: Str) -> Text {
   spelling
 }
 
-fn numbers_of(line: Str, edit keys: Keys) -> LineNumbers? {
+fn Line.new(text: Str, edit keys: Keys) -> Line {
   var digits = "", figures = ""
-  for char in line.chars {
+  for char in text.chars {
     if unicode.is_digit(char) { digits.push_char(char) }
-    if is_figure(char) { figures.push_char(char) }
+    if is_figure(char) {
+      figures.push_char(char)
+    } else if not figures.is_empty() and not figures.ends_with(" ") {
+      figures.push(' ')
+    }
   }
 
-  if digits.is_empty() { return none }
-  LineNumbers { digits: keys.number(digits), figures: keys.number(figures) }
+  numbers = if digits.is_empty() { "" } else { figures.trim_end() }
+  Line {
+    key: keys.number("{bare_spelling(text)} {numbers}"),
+    digits: if digits.is_empty() { none } else { keys.number(digits) },
+    figures: keys.number(numbers),
+  }
 }
 
 // What begins at this position, which may be the end of the text.
@@ -114,15 +122,6 @@ pub fn line_start(words: [Word], at: Size) -> Size {
   start
 }
 
-// A line is a repeat of another only if these are the same.
-pub data LineKeys { words: List<Int>, numbers: LineNumbers? }
-
-// The keys of the whole line that has the word at `at`.
-pub fn line_keys(words: [Word], at: Size) -> LineKeys {
-  line = words[line_start(words, at)..line_end(words, at)]
-  LineKeys { words: line.map(word => word.key), numbers: line[0].line_numbers }
-}
-
 test "words cover the text, and know what they open" {
   text = "  Cod  12.5\n  hake \n\nling\n"
   var keys = Keys.new()
@@ -130,7 +129,7 @@ test "words cover the text, and know what they open" {
   expect words.map(word => copy text[word.start..word.end])
     == ["  Cod  ", "12.5\n", "  hake \n\n", "ling\n"]
   expect words.map(word => word.opens) == [:paragraph, :nothing, :line, :paragraph]
-  expect line_keys(words, 1).words == [words[0].key, words[1].key]
+  expect words[0].line == words[1].line and words[1].line.key != words[2].line.key
 }
 
 test "a key leaves out case, punctuation and a gap" {
