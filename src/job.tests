@@ -263,3 +263,9 @@ test "a skipped or repeated line is one stop, wherever it is in its paragraph" (
   readings = job.disagreements().map(place => job.piece(place).first + job.piece(place).second)
   expect readings.map(reading => copy reading.trim()) == [paper[list][at]]
 }
+
+test "positions that she types without spaces cost no stop, next to a real difference" {
+  first = "shot 54° 31' N 2° 11' W\ncod 120 kg\nhauled 54° 32' N 2° 12' W"
+  second = "shot 54°31'N 2°11'W\ncod 126 kg\nhauled 54°32'N 2°12'W"
+  expect stops(first, second, Tolerance { spacing: :loose }) == [("120 ", "126 ")]
+}
