@@ -269,3 +269,27 @@ test "positions that she types without spaces cost no stop, next to a real diffe
   second = "shot 54°31'N 2°11'W\ncod 126 kg\nhauled 54°32'N 2°12'W"
   expect stops(first, second, Tolerance { spacing: :loose }) == [("120 ", "126 ")]
 }
+
+type Parts = Int where 2 <= it <= 12
+type Groups = List<(Parts, Bool, Bool)> where 1 <= it.size <= 8
+
+test "words that either typist runs together line up, however little else there is" (
+  groups: Groups,
+  is_weight_first: Bool,
+) {
+  var first = "", second = ""
+  for at, (count, he_joins, ends_line) in groups {
+    parts = List.filled_by(count, part => if part % 3 == 2 { "N" } else { "{at}{part}°" })
+    gap = if ends_line { "\n" } else { " " }
+    first.add(parts.join(if he_joins { "" } else { " " }) + gap)
+    second.add(parts.join(if he_joins { " " } else { "" }) + gap)
+  }
+
+  (first, second) = if is_weight_first {
+    ("cod 120 kg\n{first}", "cod 126 kg\n{second}")
+  } else {
+    ("{first}cod 120 kg", "{second}cod 126 kg")
+  }
+
+  expect stops(first, second, Tolerance { spacing: :loose }) == [("120 ", "126 ")]
+}
