@@ -7,9 +7,9 @@
 - **Should a hint ever depend on whether a number is right?** Numbers may be all that tells a skipped
   haul from the next, so they count in matching lines. That lets her test a guess on purpose, by
   typing a line twice. Taken as: finding skipped lines matters more.
-- **Is rule 5 to hold however many words are run together?** That would take a search by letters.
-  Taken as: such a paragraph may line up with nothing if it also has a real difference. She's asked
-  first.
+- **Is rule 5 to hold however words are run together?** That would take a search by letters. Taken
+  as: it holds for up to 20 words of one line. A paragraph that's mostly joined in other ways may
+  line up with nothing if it also has a real difference. She's asked first.
 
 ## Rules that must always hold
 1. I don't see the first typing until I've committed my own paragraph, and I can't take a commit

@@ -58,8 +58,9 @@ his that it's a stop of its own has no pairs.
 ## Other limits
 - Hints go by whole lines, but numbers count in matching the lines. So a typist who types a line
   twice, with two guesses at a number, is told which line is the odd one out.
-- The search goes by words. With all spaces ignored, a paragraph in which one typist has run most
-  words together may line up with nothing, unless it agrees from end to end.
+- The search goes by words, and finds up to 20 on a line that are typed as one. With all spaces
+  ignored, a paragraph whose words are mostly run together across lines, or split in different
+  places, may line up with nothing, unless it agrees from end to end.
 
 ## What's proved
 The proofs are about calls that return, so they don't rule out a crash.

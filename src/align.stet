@@ -62,7 +62,7 @@ pub fn steps(first: Str, second: Str, earlier: Earlier, is_committed: Bool) -> L
         kind: Kind = if repeats.has(stride.second_start) { :second_repeat } else { :extra_line }
         found.push(Step { kind, first_end, second_end })
       }
-      :pair | :join_first | :join_second | :add =>
+      :pair | :join_first(_) | :join_second(_) | :add =>
         found.push(Step { kind: :words, first_end, second_end })
     }
   }
@@ -81,7 +81,7 @@ const min_words_to_tell = 3
 fn has_nothing_in_common(first: [Word], second: [Word], path: [Stride]) -> Bool {
   second.size >= min_words_to_tell and path.all(stride => match stride.move {
     :pair => first[stride.first_start].key != second[stride.second_start].key
-    :join_first | :join_second => false
+    :join_first(_) | :join_second(_) => false
     :add | :add_line | :skip(_) => true
   })
 }

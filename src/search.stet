@@ -16,8 +16,9 @@ const word_cost = 4
 // that a row of figures still lines up if one typist has commas for all the points.
 const signs_cost = 3
 
-// Two words typed as one.
+// Several words of a line typed as one, up to more than a handwritten line holds.
 const join_cost = 1
+const max_joined_words = 20
 
 // These are above `word_cost`, so that a slip in one word never looks like a slip of a line.
 const repeated_line_cost = 5
@@ -75,10 +76,9 @@ table opening_cost(first: Opening, second: Opening) -> Int {
 
 // What it costs to start a pairing at these words, apart from their spelling.
 fn placing_cost(his: Word, hers: Word) -> Int {
-  has_other_signs = his.opens is not :nothing
-    and hers.opens is not :nothing
-    and his.line.digits == hers.line.digits
-    and his.line.figures != hers.line.figures
+  if his.opens is :nothing or hers.opens is :nothing { return opening_cost(his.opens, hers.opens) }
+
+  has_other_signs = his.line.digits == hers.line.digits and his.line.figures != hers.line.figures
 
   // If his first line is a later one of hers, he has missed a start, and she isn't running on.
   starts_late = his.start == 0 and hers.opens is :line and his.line.key == hers.line.key
@@ -97,12 +97,12 @@ table ending_cost(next: Opening) -> Int {
 const no_match_cost = 2
 
 pub type Move =
-  | pair         // a word of each typing
-  | join_first   // two words of the first, and one of the second
-  | join_second  // one word of the first, and two of the second
-  | add          // a word of the second
-  | add_line     // a line of the second
-  | skip(u16)    // this many words of the first
+  | pair              // a word of each typing
+  | join_first(u16)   // this many words of the first, and one of the second
+  | join_second(u16)  // one word of the first, and this many of the second
+  | add               // a word of the second
+  | add_line          // a line of the second
+  | skip(u16)         // this many words of the first
 
 // A move, and the words of each typing that it covers.
 pub data Stride {
@@ -126,7 +126,10 @@ fn Row.cheapest(self) -> Size {
 }
 
 // The rows that a move can come from.
-data Sources { previous: Row, before_previous: Row, line_start: Row }
+data Sources { recent: List<Row> = [], line_start: Row = Row {} }
+
+// The row in which this many fewer of the second typist's words were used.
+fn Sources.back(self, count: Size) -> read Row { @recent[@recent.size - count] }
 
 data Choice { cost: Int, move: Move }
 
@@ -145,7 +148,7 @@ pub fn cheapest_path(
   is_committed: Bool,
   is_repeat: fn(Size) -> Bool,
 ) -> List<Stride> {
-  var sources = Sources { previous: Row {}, before_previous: Row {}, line_start: Row {} }
+  var sources = Sources {}
   var moves = List<(Size, List<Move>)>(), center = 0
   for used in 0..=second.size {
     ends_line = opening_at(second, used) is not :nothing
@@ -168,10 +171,11 @@ pub fn cheapest_path(
     moves.push((row.start, row_moves))
     center = row.cheapest()
     if ends_line { sources.line_start = row }
-    sources.before_previous = replace(edit sources.previous, row)
+    if sources.recent.size == max_joined_words { _ = sources.recent.remove(0) }
+    sources.recent.push(row)
   }
 
-  var last = sources.previous
+  var last = copy sources.back(1)
   if is_committed {
     for offset, edit cost in last.costs {
       at = last.start + offset
@@ -210,7 +214,7 @@ fn fill_row(
 
     best.consider_skip(far_word, at)
     if used > 0 and not is_whole_line(second, used - 1) {
-      best.consider(sources.previous.cost_at(at) + word_cost, :add)
+      best.consider(sources.back(1).cost_at(at) + word_cost, :add)
     }
 
     if at > 0 and not is_whole_line(first, at - 1) {
@@ -246,18 +250,40 @@ fn consider_pairs(edit best: Choice, first: [Word], second: [Word], sources: Sou
   (his, hers) = (first.size - 1, second.size - 1)
   spelling_cost = if first[his].key == second[hers].key { 0 } else { word_cost }
   best.consider(
-    sources.previous.cost_at(his) + spelling_cost + placing_cost(first[his], second[hers]),
+    sources.back(1).cost_at(his) + spelling_cost + placing_cost(first[his], second[hers]),
     :pair,
   )
 
-  if first[his].joined_key == second[hers].key {
-    layout_cost = placing_cost(first[his - 1], second[hers])
-    best.consider(sources.previous.cost_at(his - 1) + join_cost + layout_cost, :join_first)
+  // A lone sign or other punctuation only joins the word after it.
+  if first[his].ending == second[hers].ending and first[his].ending is not none {
+    consider_joins(edit best, first, second, sources)
   }
+}
 
-  if second[hers].joined_key == first[his].key {
-    layout_cost = placing_cost(first[his], second[hers - 1])
-    best.consider(sources.before_previous.cost_at(his) + join_cost + layout_cost, :join_second)
+fn consider_joins(edit best: Choice, first: [Word], second: [Word], sources: Sources) {
+  (his, hers) = (first.size - 1, second.size - 1)
+  each_join(second[hers], first, count => {
+    from = first.size - count
+    cost = sources.back(1).cost_at(from) + join_cost + placing_cost(first[from], second[hers])
+    best.consider(cost, :join_first(u16(count)))
+  })
+
+  each_join(first[his], second, count => {
+    layout_cost = placing_cost(first[his], second[second.size - count])
+    cost = sources.back(count).cost_at(his) + join_cost + layout_cost
+    best.consider(cost, :join_second(u16(count)))
+  })
+}
+
+// Passes on each number of words, at the end of `text` and on one line, that spell `word` if
+// they're run together.
+fn each_join(word: Word, text: [Word], found: fn(Size)) {
+  var rest = word.spelling[..]
+  for count in 1..=min(text.size, max_joined_words) {
+    part = text[text.size - count]
+    rest = rest.strip_suffix(part.spelling) else return
+    if rest.is_empty() and count > 1 { found(count) }
+    if part.opens is not :nothing { return }
   }
 }
 
@@ -272,8 +298,8 @@ fn trace_back(moves: [(Size, List<Move>)], second: [Word], end: Size) -> List<St
     move = row[first_end - row_start]
     (first_start, second_start) = match move {
       :pair => (first_end - 1, second_end - 1)
-      :join_first => (first_end - 2, second_end - 1)
-      :join_second => (first_end - 1, second_end - 2)
+      :join_first(count) => (first_end - count, second_end - 1)
+      :join_second(count) => (first_end - 1, second_end - count)
       :add => (first_end, second_end - 1)
       :add_line => (first_end, words.line_start(second, second_end - 1))
       :skip(count) => (first_end - count, second_end)

@@ -7,7 +7,7 @@ fn moves(first: Str, second: Str, is_committed: Bool = true) -> List<Move> {
 
 test "words are paired, joined, added and skipped" {
   expect moves("cod 12 kg", "cod 13 kg") == [:pair, :pair, :pair]
-  expect moves("cod 12 kg bycatch", "cod 12kg by catch") == [:pair, :join_first, :join_second]
+  expect moves("cod 12 kg bycatch", "cod 12kg by catch") == [:pair, :join_first(2), :join_second(2)]
   expect moves("big cod 12 kg", "cod 12 whole kg") == [:skip(1), :pair, :pair, :add, :pair]
 }
 

@@ -24,9 +24,9 @@ pub data Word {
   // Words have the same key if they have the same letters and digits, in any case. Keys only find
   // which words belong together. They never decide that two words agree.
   key: Int,
-  // The key of this word and the one before it run together, if they're on one line. A lone sign or
-  // other punctuation only joins the word after it.
-  joined_key: Int?,
+  // Those letters and digits, and their last byte, which rules out most joins quickly.
+  spelling: Text,
+  ending: u8?,
   line: Line,
 }
 
@@ -47,7 +47,7 @@ pub fn split(text: Str, edit keys: Keys) -> List<Word> {
     word.end <= text.size and is_between_words(text.bytes, word.end)
   }
 
-  var words = List<Word>(), opens = Opening.paragraph, previous = ""
+  var words = List<Word>(), opens = Opening.paragraph
   var start = 0, ink_start = text.skip(0, gaps), line = Line.new("", edit keys)
   while ink_start < text.size {
     ink_end = ink_start + (text[ink_start..].find_in(gaps) else text.size - ink_start)
@@ -56,10 +56,9 @@ pub fn split(text: Str, edit keys: Keys) -> List<Word> {
     end = if gap.find_last('\n') is some(at) { ink_end + at + 1 } else { next_ink }
 
     spelling = bare_spelling(text[ink_start..ink_end])
-    can_join = opens is :nothing and not spelling.is_empty()
-    joined_key: Int? = if can_join { keys.number(previous + spelling) } else { none }
     if opens is not :nothing { line = Line.new(text[ink_start..].cut('\n').0, edit keys) }
-    words.push(Word { start, end, opens, key: keys.number(spelling), joined_key, line })
+    (key, ending) = (keys.number(spelling), spelling.bytes.last())
+    words.push(Word { start, end, opens, key, spelling, ending, line })
 
     opens = match gap.count("\n") {
       0 => :nothing
@@ -67,7 +66,7 @@ pub fn split(text: Str, edit keys: Keys) -> List<Word> {
       else => :paragraph
     }
 
-    (start, ink_start, previous) = (end, next_ink, spelling)
+    (start, ink_start) = (end, next_ink)
   }
 
   words
@@ -135,5 +134,6 @@ test "words cover the text, and know what they open" {
 test "a key leaves out case, punctuation and a gap" {
   var keys = Keys.new()
   words = split("12.5 KG 125kg, 126kg", edit keys)
-  expect words[1].joined_key == words[2].key and words[2].key != words[3].key
+  expect words[0].spelling + words[1].spelling == words[2].spelling
+  expect words[2].key != words[3].key
 }
