@@ -56,3 +56,8 @@ test "a commit is questioned only if it looks early or misplaced" {
   expect job.caution("Gear fouled on a wreck") == :skipped(3)
   expect job.caution("Vessel Marigold out of Newlyn") == :no_match
 }
+
+test "two skipped lines are questioned, even if they're the same" {
+  job = handed_over("Haul 1 cod 12 kg\nnet came up empty\nnet came up empty\nWind rose to a gale")
+  expect job.caution("Haul 1 cod 12 kg\nWind rose to a gale") == :skipped(2)
+}
