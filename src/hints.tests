@@ -61,3 +61,13 @@ test "two skipped lines are questioned, even if they're the same" {
   job = handed_over("Haul 1 cod 12 kg\nnet came up empty\nnet came up empty\nWind rose to a gale")
   expect job.caution("Haul 1 cod 12 kg\nWind rose to a gale") == :skipped(2)
 }
+
+type Skipped = List<Bool> where 2 <= it.size <= 6
+
+test "she's asked about as many skipped lines as the hint gives" (are_empty: Skipped) {
+  skipped = are_empty.map(is_empty => if is_empty { "net came up empty\n" } else { "net torn\n" })
+  (above, below) = ("Left port at 0415 in fog\n", "Wind rose to a gale by dusk and fell again\n")
+  job = handed_over(above + skipped.join("") + below)
+  expect job.hints(above + below) == [Hint { line: 1, slip: :skipped(skipped.size) }]
+  expect job.caution(above + below) == :skipped(skipped.size)
+}
