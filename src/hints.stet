@@ -46,7 +46,7 @@ fn add_skipped_line(edit hints: List<Hint>, line: Size) {
 
 // `uncovered` is the part of the first typing that the steps cover.
 pub fn caution(uncovered: Str, steps: [Step]) -> Caution? {
-  skipped = steps.count(step => step.kind is :skipped_line)
+  skipped = steps.count(step => step.kind is :skipped_line | :first_repeat)
   if uncovered.is_empty() { return :no_match }
   if skipped > 1 { return :skipped(skipped) }
   if uncovered.ends_with("\n\n") { none } else { :goes_on }
