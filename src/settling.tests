@@ -164,3 +164,9 @@ test "a draft is committed a paragraph at a time, and the rest stays hidden mean
   expect screen.contains("1  Two dolphins") and not screen.contains("porpoises")
   expect desk.press(enter).contains("porpoises")
 }
+
+test "Tab in a correction types a space, so that two numbers don't run together" {
+  var desk = Desk.new(handed_over(notes))
+  _ = desk.press(with_wrong_weight + ctrl_d + up + up + enter + ctrl_u + "12\t5" + enter)
+  expect statuses(desk) == [:ruled(:written("12 5"))]
+}
