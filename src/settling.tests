@@ -1,8 +1,10 @@
 import ./desk {
   Desk, FakeStore, ctrl_d, ctrl_r, ctrl_u, down, enter, escape, f2, handed_over, left, right, up,
 }
+import ./job { Job }
 import ./report { Report }
 import ./store { Store }
+import ./typing
 
 with Store = FakeStore {}
 
@@ -169,4 +171,23 @@ test "Tab in a correction types a space, so that two numbers don't run together"
   var desk = Desk.new(handed_over(notes))
   _ = desk.press(with_wrong_weight + ctrl_d + up + up + enter + ctrl_u + "12\t5" + enter)
   expect statuses(desk) == [:ruled(:written("12 5"))]
+}
+
+table Keystroke | keys: Str {
+  digit         | "1"
+  space         | " "
+  tab           | "\t"
+  new_line      | "\n"
+  erase         | "\x7f"
+  back          | left
+  above         | up
+  paste         | "\x1b[200~2\t3\x0b4\x1b[201~"
+}
+
+test "keys type the same in a correction as in a draft" (strokes: List<Keystroke>) {
+  keys = strokes.map(stroke => stroke.keys).join("")
+  var drafting = Desk.new(Job.new()), desk = Desk.new(handed_over(notes))
+  _ = drafting.press(keys)
+  _ = desk.press(with_wrong_weight + ctrl_d + up + up + enter + ctrl_u + keys + enter)
+  expect statuses(desk) == [:ruled(:written(typing.tidy(drafting.app.editor.text()).trim()))]
 }
