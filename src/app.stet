@@ -28,7 +28,8 @@ pub type App {
   pub readonly screen: Screen = :typing,
   // The highlighted row of the screen's menu.
   pub choice: Size? = none,
-  pub reply: Text = "",
+  // The correction or note that's being typed.
+  pub readonly reply: Editor = Editor.new([]),
   pub readonly hints: List<Hint> = [],
   // Why the last save failed, until one succeeds.
   pub readonly save_failure: Text? = none,
@@ -123,6 +124,10 @@ fn App.refresh_hints(edit self) {
   draft = @editor.text()
   finished_lines = if draft.find_last('\n') is some(at) { draft[..at + 1] } else { "" }
   @hints = if @job.stage is :second_typing { @job.hints(finished_lines) } else { [] }
+}
+
+pub fn App.edit_reply(edit self, event: Event, columns: Size) -> Bool {
+  edit_text(edit @reply, event, columns)
 }
 
 fn edit_text(edit editor: Editor, event: Event, columns: Size) -> Bool {
@@ -249,22 +254,27 @@ pub fn App.choose(edit self, place: Place, ruling: Ruling) {
 }
 
 pub fn App.begin_correction(edit self, place: Place, reading: Str) {
-  @reply = match @job.piece(place).status {
+  text: Text = match @job.piece(place).status {
     :ruled(:written(earlier)) => earlier
     else => @job.piece(place).unbroken(reading).replace("[?]", "").trim()
   }
 
-  @go_to(:replying(place, :correction))
+  @begin_reply(place, :correction, text)
 }
 
 pub fn App.begin_note(edit self, place: Place) {
-  @reply = if @job.piece(place).status is :ruled(:uncertain(earlier)) { earlier } else { "" }
-  @go_to(:replying(place, :note))
+  text: Text = if @job.piece(place).status is :ruled(:uncertain(earlier)) { earlier } else { "" }
+  @begin_reply(place, :note, text)
+}
+
+fn App.begin_reply(edit self, place: Place, reply: Reply, text: Str) {
+  @reply = Editor.with_text(text, [])
+  @go_to(:replying(place, reply))
 }
 
 // A correction that still has a doubt in it is only a note on an uncertain reading.
 pub fn App.send_reply(edit self, place: Place, reply: Reply) {
-  text = typing.tidy(@reply).trim()
+  text = typing.tidy(@reply.text()).trim()
   is_certain = reply is :correction and not paragraph.has_doubt(text)
   @settle(place, if is_certain { :written(text) } else { :uncertain(text.replace("\n", " ")) })
 }

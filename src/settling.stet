@@ -6,6 +6,7 @@ import ./compare
 import ./job { Job, Place }
 import ./paragraph { Piece }
 import ./readings
+import ./sheet
 import ./widgets { key_bar, menu }
 
 pub fn show(edit app: App, place: Place, reply: Reply?) {
@@ -141,9 +142,10 @@ fn reply_input(edit app: App, place: Place, reply: Reply) {
     :note => " A note for the list of uncertain readings, if you have one:"
   })
 
-  ui.row(padding: (1, 0), () => {
-    if ui.text_input("reply", edit app.reply, max_rows: 3) { app.send_reply(place, reply) }
-  })
-
+  if ui.is_pressed(:enter) { app.send_reply(place, reply) }
   if ui.is_pressed(:escape) { app.cancel_reply(place) }
+  ui.column(height: :fixed(3), () => ui.with_size((columns, _) => {
+    ui.on_event(event => app.edit_reply(event, sheet.text_columns(columns)))
+    ui.canvas((edit frame) => sheet.draw(edit frame, app.reply))
+  }))
 }
