@@ -191,3 +191,9 @@ test "keys type the same in a correction as in a draft" (strokes: List<Keystroke
   _ = desk.press(with_wrong_weight + ctrl_d + up + up + enter + ctrl_u + keys + enter)
   expect statuses(desk) == [:ruled(:written(typing.tidy(drafting.app.editor.text()).trim()))]
 }
+
+test "a word that neither could read stays uncertain if she only confirms it" {
+  var desk = Desk.new(handed_over("cod [?] kg"))
+  _ = desk.press("cod [?] kg{ctrl_d}{down}{enter}{enter}")
+  expect Report.new(desk.app.job.paragraphs).text == "cod [?1] kg\n"
+}
