@@ -197,3 +197,17 @@ test "a word that neither could read stays uncertain if she only confirms it" {
   _ = desk.press("cod [?] kg{ctrl_d}{down}{enter}{enter}")
   expect Report.new(desk.app.job.paragraphs).text == "cod [?1] kg\n"
 }
+
+test "a mark that stands for something unread is never dropped by confirming alone" {
+  before = each("", "1", "1.", "-", "(")
+  after = each("", "5", ".5", "kg", ",")
+  choice = each(down, down + down, up + up)
+  reading = "cod {before}[?]{after} at dawn"
+  var desk = Desk.new(handed_over(reading))
+  _ = desk.press(reading + ctrl_d + choice + enter + enter)
+
+  // Only a mark that comes after a whole word says that the word is a guess.
+  is_guess = before == "1" and after is "" | ","
+  verified = if is_guess { "1{after}" } else { "[?1]" }
+  expect Report.new(desk.app.job.paragraphs).text == "cod {verified} at dawn\n"
+}
