@@ -42,7 +42,8 @@
 - A gap between two figures always counts, and figures include `/ : ' < > ~` and dashes. So
   "No. 5" and "No.5" are a stop.
 - A word with `[?` in it is a stop even if both typed it, and can't be verified with the mark in it.
-  A correction that has the mark becomes a note on an uncertain reading.
+  A correction that has the mark becomes a note on an uncertain reading. She's offered a guess such
+  as `skate[?]` without its mark, but a mark that's alone or inside a word stays for her to replace.
 - No letter or digit settles anything, and no ruling is highlighted at first, so that typing on
   without looking can't settle a disagreement.
 - She can't type the next paragraph until each disagreement is settled or left uncertain.

@@ -256,7 +256,7 @@ pub fn App.choose(edit self, place: Place, ruling: Ruling) {
 pub fn App.begin_correction(edit self, place: Place, reading: Str) {
   text: Text = match @job.piece(place).status {
     :ruled(:written(earlier)) => earlier
-    else => @job.piece(place).unbroken(reading).replace("[?]", "").trim()
+    else => paragraph.as_guessed(@job.piece(place).unbroken(reading).trim())
   }
 
   @begin_reply(place, :correction, text)

@@ -1,5 +1,6 @@
 // A committed paragraph: both typings of it, cut into pieces that agree and pieces to settle.
 import json { Json }
+import unicode
 import ./align { Kind, Step }
 import ./compare { Tolerance, numbers }
 import ./white_space { ends_in_gap, is_padded }
@@ -38,6 +39,24 @@ pub type Paragraph { pub readonly tolerance: Tolerance, pub readonly pieces: Lis
 pub Paragraph is Json
 
 pub fn has_doubt(reading: Str) -> Bool { reading.contains(doubt_mark) }
+
+// Takes the mark off each word that ends with it, as in "skate[?]". Anywhere else it stands for
+// something that wasn't read, as in "1[?]5", so it stays until she types over it.
+pub fn as_guessed(reading: Str) -> Text {
+  parts = reading.split_text("[?]")
+  var text: Text = parts[0]
+  for at in 1..parts.size {
+    rest_of_word = parts[at].cut(' ').0.cut('\n').0
+    ends_word = parts[at - 1].char_list().last() is some(last)
+      and is_spelling(last)
+      and not rest_of_word.chars.any(is_spelling)
+    text.add(if ends_word { parts[at] } else { "[?]{parts[at]}" })
+  }
+
+  text
+}
+
+fn is_spelling(char: Char) -> Bool { unicode.is_letter(char) or unicode.is_digit(char) }
 
 pub spec fn Piece.keeps_doubt(self, ruling: Ruling) -> Bool {
   match ruling {
