@@ -211,3 +211,10 @@ test "a mark that stands for something unread is never dropped by confirming alo
   verified = if is_guess { "1{after}" } else { "[?1]" }
   expect Report.new(desk.app.job.paragraphs).text == "cod {verified} at dawn\n"
 }
+
+test "if she goes back and takes a guess, she's offered that guess" {
+  var desk = Desk.new(handed_over("one skate[?] aboard"))
+  _ = desk.press("one shark aboard{ctrl_d}{up}{up}{enter}{ctrl_u}ray{enter}")
+  _ = desk.press(ctrl_r + down + enter + enter)
+  expect statuses(desk) == [:ruled(:written("skate"))]
+}
