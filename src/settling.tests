@@ -212,6 +212,22 @@ test "a mark that stands for something unread is never dropped by confirming alo
   expect Report.new(desk.app.job.paragraphs).text == "cod {verified} at dawn\n"
 }
 
+table Verdict | keys: Text {
+  his         | down + enter + enter
+  hers        | down + down + enter + enter
+  corrected   | up + up + enter + ctrl_u + "ray" + enter
+  unsure      | up + enter + ctrl_u + "wet" + enter
+}
+
+test "a ruling comes out the same, whichever one it replaces" {
+  (earlier, later) = (each(Verdict.all), each(Verdict.all))
+  var changed = Desk.new(handed_over("one skate[?] aboard"))
+  var direct = Desk.new(handed_over("one skate[?] aboard"))
+  _ = changed.press("one shark[?] aboard" + ctrl_d + earlier.keys + ctrl_r + later.keys)
+  _ = direct.press("one shark[?] aboard" + ctrl_d + later.keys)
+  expect statuses(changed) == statuses(direct) and statuses(direct) != [:open]
+}
+
 test "if she goes back and takes a guess, she's offered that guess" {
   var desk = Desk.new(handed_over("one skate[?] aboard"))
   _ = desk.press("one shark aboard{ctrl_d}{up}{up}{enter}{ctrl_u}ray{enter}")
