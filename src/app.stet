@@ -247,16 +247,18 @@ pub fn App.choose(edit self, place: Place, ruling: Ruling) {
   piece = @job.piece(place)
   reading = if ruling is :first { copy piece.first } else { copy piece.second }
   if paragraph.has_doubt(reading) {
-    @begin_correction(place, reading)
+    @begin_reply(place, :correction, paragraph.as_guessed(reading))
   } else {
     @settle(place, ruling)
   }
 }
 
-pub fn App.begin_correction(edit self, place: Place, reading: Str) {
-  text: Text = match @job.piece(place).status {
+// It starts from her earlier correction, if she has made one.
+pub fn App.begin_correction(edit self, place: Place) {
+  piece = @job.piece(place)
+  text: Text = match piece.status {
     :ruled(:written(earlier)) => earlier
-    else => paragraph.as_guessed(@job.piece(place).unbroken(reading).trim())
+    else => paragraph.as_guessed(piece.layout())
   }
 
   @begin_reply(place, :correction, text)

@@ -40,10 +40,10 @@ pub Paragraph is Json
 
 pub fn has_doubt(reading: Str) -> Bool { reading.contains(doubt_mark) }
 
-// Takes the mark off each word that ends with it, as in "skate[?]". Anywhere else it stands for
-// something that wasn't read, as in "1[?]5", so it stays until she types over it.
+// Returns a reading for her to confirm or correct. The mark comes off each word that ends with it,
+// as in "skate[?]". Anywhere else it stands for something unread, as in "1[?]5", and so it stays.
 pub fn as_guessed(reading: Str) -> Text {
-  parts = reading.split_text("[?]")
+  parts = reading.trim().replace("\n\n", "\n").split_text("[?]")
   var text: Text = parts[0]
   for at in 1..parts.size {
     rest_of_word = parts[at].cut(' ').0.cut('\n').0

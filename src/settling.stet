@@ -104,7 +104,7 @@ fn rulings(edit app: App, place: Place, piece: Piece) {
   match Choice.all[row] {
     :first => app.choose(place, :first)
     :second => app.choose(place, :second)
-    :neither => app.begin_correction(place, piece.layout())
+    :neither => app.begin_correction(place)
     :cannot_tell => app.begin_note(place)
   }
 }
