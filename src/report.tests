@@ -292,3 +292,8 @@ test "every line that's on the paper ends up in the paragraph that it has there"
 
   expect lines_by_paragraph(Report.new(job.paragraphs).text) == lines_by_paragraph(paper.join("\n"))
 }
+
+test "the end of a line that she missed goes back on that line" {
+  first = "Cod 12 kg kept on ice below\n\nWind rose by dusk\n"
+  expect report_of(first, ["Cod 12 kg kept", "Wind rose by dusk"], [:first, :first]).text == first
+}
