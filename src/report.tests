@@ -297,3 +297,21 @@ test "the end of a line that she missed goes back on that line" {
   first = "Cod 12 kg kept on ice below\n\nWind rose by dusk\n"
   expect report_of(first, ["Cod 12 kg kept", "Wind rose by dusk"], [:first, :first]).text == first
 }
+
+fn filled_lines(text: Str) -> List<Text> {
+  text.lines().filter(line => not line.is_blank()).map(line => copy line.trim())
+}
+
+// She has only one paragraph, since each of hers ends a line whatever the rulings are.
+test "siding with him throughout gives his lines, wherever she stops" (seed: u32) {
+  var rng = random.new(seed)
+  lines = List.filled_by(4, number => unique_line(number, 1 + rng.below(8)))
+  first = paragraphs_at_random(lines, edit rng).join("\n\n")
+  typed = paragraphs_at_random(lines, edit rng).join("\n")
+
+  var job = handed_over(first)
+  commit(edit job, typed.first_bytes(rng.below(typed.size + 1)))
+  job.finish()
+  while job.first_open() is not none { settle_next(edit job, :first) }
+  expect filled_lines(Report.new(job.paragraphs).text) == filled_lines(first)
+}
