@@ -139,8 +139,10 @@ fn Layout.add(edit self, done: Paragraph, edit uncertain: List<Uncertain>) {
     @put(home, piece, part)
   }
 
-  // A last line that she skipped may yet be added below.
-  if not @blocks[own].is_empty() { @blocks[own] = ending_its_line(@blocks[own]) }
+  // A last line that she skipped may yet be added below, or the rest of this one beside it.
+  if not @blocks[own].is_empty() and not done.first_text().ends_with(" ") {
+    @blocks[own] = ending_its_line(@blocks[own])
+  }
 }
 
 fn Layout.open_blocks(edit self, count: Size) {
