@@ -315,3 +315,8 @@ test "siding with him throughout gives his lines, wherever she stops" (seed: u32
   while job.first_open() is not none { settle_next(edit job, :first) }
   expect filled_lines(Report.new(job.paragraphs).text) == filled_lines(first)
 }
+
+test "the list shows an uncertain line break" {
+  expect report_of("cod 12 kg\nhake 7", ["cod 12 kg hake 7"], [:uncertain("")]).uncertain_list()
+    == "[?1] line 1\n  first typing:  kg↵\n  second typing: kg␣\n"
+}
