@@ -320,3 +320,17 @@ test "the list shows an uncertain line break" {
   expect report_of("cod 12 kg\nhake 7", ["cod 12 kg hake 7"], [:uncertain("")]).uncertain_list()
     == "[?1] line 1\n  first typing:  kg↵\n  second typing: kg␣\n"
 }
+
+test "two readings that differ never look the same in the list" {
+  gaps = [" ", "  ", "\n", " \n", "\n ", "\u{200b} "]
+  (his, hers) = (each(gaps), each(gaps))
+  var job = handed_over("cod 12 kg{his}hake 7")
+  job.set_tolerance(Tolerance { spacing: :exact })
+  commit(edit job, "cod 12 kg{hers}hake 7")
+
+  list = Report.new(job.paragraphs).uncertain_list().replace("\u{200b}", "")
+  readings =
+    list.lines().filter_map(line => line.cut_text("typing:").1.map(rest => copy rest.trim()))
+  expect readings.is_empty() == (his == hers)
+  for pair in readings.chunks(2) { expect pair[0] != pair[1] }
+}
