@@ -38,6 +38,8 @@
   skipped stays one of its own. A blank line that she types in a correction stays.
 - Marks are numbered in the order in which the stops came up. A line that goes back to an earlier
   paragraph can have a higher number than a mark below it.
+- The list of uncertain readings spells out an invisible character, and a space or a line break if
+  that's the only difference.
 - A choice of what to ignore applies to the paragraphs committed after it.
 - A gap between two figures always counts, and figures include `/ : ' < > ~` and dashes. So
   "No. 5" and "No.5" are a stop.

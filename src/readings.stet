@@ -1,9 +1,9 @@
 // Turns committed text into styled runs.
 import diff
-import unicode
 import extra/tui { Frame, Run, Style }
 import ./paragraph { Paragraph }
 import ./sheet
+import ./typing { visible }
 
 const differing = Style { color: :yellow, bold: true, reverse: true }
 
@@ -40,16 +40,6 @@ fn alone(reading: Str) -> List<Run> {
         .join(""),
     },
   ]
-}
-
-// A middle dot won't do for a space here, since it could be taken for a decimal point.
-fn visible(char: Char) -> Text {
-  match char {
-    ' ' => "␣"
-    '\n' => "↵"
-    _ if unicode.is_default_ignorable(char) => "<U+{Int(char).hex(4)}>"
-    else => "{char}"
-  }
 }
 
 fn without_final_gap(take runs: List<Run>) -> List<Run> {

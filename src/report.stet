@@ -1,5 +1,6 @@
 // What a job produces: the verified text, and the list of readings that remain uncertain.
 import ./paragraph { Paragraph, Piece }
+import ./typing { visible }
 import ./white_space { ends_in_gap }
 import ./wording { Part, in_turn, is_arrangement, unverified, words_of }
 
@@ -203,8 +204,8 @@ pub fn Report.uncertain_list(self) -> Text {
     list.add(
       "{mark(at + 1)} line {entry.line}{if piece.status is :open { ", not looked at yet" } else { "" }}\n"
     )
-    list.add("  first typing:  {on_one_line(piece.first)}\n")
-    list.add("  second typing: {on_one_line(piece.second)}\n")
+    list.add("  first typing:  {on_one_line(piece.first, piece.second)}\n")
+    list.add("  second typing: {on_one_line(piece.second, piece.first)}\n")
     if piece.status is :ruled(:uncertain(note)) and not note.is_empty() {
       list.add("  note:          {note}\n")
     }
@@ -213,6 +214,11 @@ pub fn Report.uncertain_list(self) -> Text {
   list
 }
 
-fn on_one_line(reading: Str) -> Text {
-  if reading.is_empty() { "(nothing)" } else { reading.trim().replace("\n", "↵") }
+// Its spaces are spelled out too, if they're all that it differs in from the other reading.
+fn on_one_line(reading: Str, other: Str) -> Text {
+  if reading.is_empty() { return "(nothing)" }
+
+  (own, others) = (reading.replace("\n\n", "\n"), other.replace("\n\n", "\n"))
+  if own != others and own.trim() == others.trim() { return own.chars.map(visible).join("") }
+  own.trim().chars.map(char => if char is ' ' { " " } else { visible(char) }).join("")
 }

@@ -52,3 +52,14 @@ pub fn first_paragraph(draft: Str) -> Text {
 
   next_paragraph(tidy(draft))
 }
+
+// Shows a character that can't be seen. A middle dot won't do for a space, since it could be taken
+// for a decimal point.
+pub fn visible(char: Char) -> Text {
+  match char {
+    ' ' => "␣"
+    '\n' => "↵"
+    _ if unicode.is_default_ignorable(char) => "<U+{Int(char).hex(4)}>"
+    else => "{char}"
+  }
+}
