@@ -71,3 +71,8 @@ test "she's asked about as many skipped lines as the hint gives" (are_empty: Ski
   expect job.hints(above + below) == [Hint { line: 1, slip: :skipped(skipped.size) }]
   expect job.caution(above + below) == :skipped(skipped.size)
 }
+
+test "a line gets no hint for how the keyboard sent its accents" {
+  line = "Mare\u{301}e e\u{301}tale, pe\u{302}che\u{301} e\u{301}perlan\n"
+  expect handed_over(line + "Wind rose").hints(line) == []
+}
