@@ -3,6 +3,7 @@
 // No other module can read the first typing once it's handed over. It leaves here only inside a
 // committed paragraph, and main.stet lists the functions that may look at it.
 import json { Json }
+import unicode
 import ./align { Earlier, Step }
 import ./compare { Tolerance }
 import ./hints { Caution, Hint }
@@ -84,7 +85,7 @@ pub fn Job.hand_over(edit self) {
 
 // Says which of these lines, the start of a draft, are out of step with the first typing.
 pub fn Job.hints(self, lines: Str) -> List<Hint> {
-  typed = typing.clean(lines)
+  typed = unicode.nfc(typing.clean(lines))
   hints.for_lines(typed, align.steps(@hidden.text(), typed, @earlier(), is_committed: false))
 }
 
