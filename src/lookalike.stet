@@ -31,7 +31,7 @@ pub fn commit_steps(first: Str, second: Str, earlier: Earlier, tolerance: Tolera
     result.size == 1 and result[0].first_end == next_paragraph(first).size
   }
 
-  // Nothing else turns a paragraph away.
+  // Nothing but those two rules sets the closest steps aside.
   claim result == closest_steps(first, second, earlier, tolerance)
     or has_other_numbers(first, second, closest_steps(first, second, earlier, tolerance))
     or is_repeat(second, earlier) and not starts_with_words(first, second)
@@ -126,7 +126,7 @@ fn is_behind(second: Str, earlier: Earlier) -> Bool {
 }
 
 fn has_in_a_row(text: Str, one: Str, next: Str) -> Bool {
-  paragraphs = text.split_text("\n\n").list()
+  paragraphs = text.split_text("\n\n")
   for at in 1..paragraphs.size {
     if same_words(paragraphs[at], next) and same_words(paragraphs[at - 1], one) { return true }
   }

@@ -42,6 +42,9 @@ expect tidy(" \n") == ""
 
 // The blank line that ends it is included.
 pub fn next_paragraph(text: Str) -> Str {
+  claim text.starts_with(result) and (result == text or result.ends_with("\n\n"))
+  claim every at in 0..result.size - 2 { not (result[at] == '\n' and result[at + 1] == '\n') }
+
   (_, rest) = text.cut_text("\n\n")
   text[..text.size - (rest else "").size]
 }
