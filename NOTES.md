@@ -1,12 +1,23 @@
 # Notes
 
 ## Open questions
+- **Should she be able to say that skipped lines aren't on the paper?** If he misses a remark that
+  comes up again, hers is paired with the later one, and the hauls between are uncovered before she
+  types them. It looks just as if she had missed them. Taken as: she's asked first, and can only keep
+  typing or commit. A third choice, to keep them hidden, would close this.
+- **How far is rule 7 to reach?** A trip stays out of step if she misses more than 1,000 words, or if
+  the hauls are look-alikes and the typists spell something differently in every one. The second
+  brings no question, only false stops. Taken as: finding the place takes two paragraphs word for
+  word. Going by their numbers alone would find it more often, and more often wrongly.
+- **Is rule 5 to hold in lists of equal lines?** A slip can cost more than one stop if the lines next
+  to it, or in the next paragraph, are the same as others. Taken as: that's a fair guess to get wrong.
 - **What if she skips a whole paragraph of his in the middle of one of her own?** It can't stay a
   paragraph of its own there without splitting hers. Taken as: hers is never split, so its lines go
   where he had them, with no blank line on either side.
 - **Should a hint ever depend on whether a number is right?** Numbers may be all that tells a skipped
   haul from the next, so they count in matching lines. That lets her test a guess on purpose, by
-  typing a line twice. Taken as: finding skipped lines matters more.
+  typing a line twice. The question before a commit lets her too, if she gets another number wrong
+  and stops short. Taken as: finding skipped lines and hauls matters more.
 - **Is rule 5 to hold however words are run together?** That would take a search by letters. Taken
   as: it holds for up to 20 words of one line. A paragraph that's mostly joined in other ways may
   line up with nothing if it also has a real difference. She's asked first.

@@ -53,11 +53,15 @@ uncovered, and each of her lines is one stop.
 
 The rules have a limit: a missed paragraph that shares most of its numbers with the next can still
 uncover that one early. So can one that has fewer than three pairs to count. A line that's so unlike
-his that it's a stop of its own has no pairs.
+his that it's a stop of its own has no pairs. And if he missed a remark that comes up again, hers can
+be paired with the later one, which uncovers what's between.
 
 ## Other limits
 - Hints go by whole lines, but numbers count in matching the lines. So a typist who types a line
-  twice, with two guesses at a number, is told which line is the odd one out.
+  twice, with two guesses at a number, is told which line is the odd one out. The question before a
+  commit can be used to test a guess too.
+- After a missed paragraph, it can take two in a row that both typed word for word to find the place
+  again, within 1,000 words.
 - The search goes by words, and finds up to 20 on a line that are typed as one. With all spaces
   ignored, a paragraph whose words are mostly run together across lines, or split in different
   places, may line up with nothing, unless it agrees from end to end.
@@ -69,9 +73,9 @@ The proofs are about calls that return, so they don't rule out a crash.
 - Two readings agree only if they have the same digits (0 to 9), signs (`+ - − ±`), points and
   commas, in the same unbroken runs, whatever is being ignored. Unless case is ignored, they differ
   only in white space. Identical readings agree. A paragraph is cut into readings only between words.
-- A committed paragraph holds all of the second typing and all that it uncovers of the first, once
-  blank lines and control characters have been tidied. Finishing uncovers all the rest. No operation
-  on a job takes a commit back.
+- A commit takes her draft up to its first blank line, and leaves her the rest. The paragraph holds
+  all of that and all that it uncovers of the first typing, once blank lines and control characters
+  have been tidied. Finishing uncovers all the rest. No operation on a job takes a commit back.
 - A commit is judged by what she has chosen to ignore, and none of it starts out settled. If it
   agrees with his next paragraph, has no `[?]` and doesn't repeat the last one, it has no stop.
 
@@ -111,9 +115,9 @@ rules, it's only tested how numbers pair up when some face none, that "word for 
 and spacing, and that a repeat is let through when the hidden typing has it next.
 
 Also only tested are that each chosen difference really is ignored, other kinds of figure such as
-`½`, the tidying, what the screens draw and which key does what, how the two reports are laid out
-(line breaks, paragraphs, line numbers and the wording of the list), and that what's saved reads
-back, even after a crash or a power cut.
+`½`, the tidying, what the screens draw and which key does what, the text that a correction starts
+from, how the two reports are laid out (line breaks, paragraphs, line numbers and the wording of the
+list), and that what's saved reads back, even after a crash or a power cut.
 
 ## What's checked as it runs
 A saved job is refused when it's read if its agreed readings don't agree, a word is split between two
