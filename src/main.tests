@@ -10,9 +10,16 @@ const ctrl_q = "\x11"
 
 fn on_machine(scene: fn()) { scenarios.run(main, autostart: false, scene) }
 
-fn screen(process: HostProcess) -> Text {
+fn screen(process: HostProcess) -> Text { drawn_by(process.terminal_output()) }
+
+// What the editor last showed, even if it has since given the terminal back.
+fn last_editor_screen(process: HostProcess) -> Text {
+  drawn_by(process.terminal_output().cut_text("\x1b[?1049l").0)
+}
+
+fn drawn_by(output: Str) -> Text {
   var pane = tui.Pane.new(80, 24, 0)
-  _ = pane.push(process.terminal_output().bytes)
+  _ = pane.push(output.bytes)
   pane.frame(0).text()
 }
 
@@ -181,7 +188,7 @@ test "whatever fails, a commit or a ruling that she has seen is there afterward"
       }
     })
 
-    shown = screen(second)
+    shown = last_editor_screen(second)
     power_loss()
     report = run_command("text trip")
     expect report.exit_code == 3 and report.stderr == unfinished
