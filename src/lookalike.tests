@@ -296,3 +296,29 @@ test "one slip of a paragraph doesn't put the rest out of step, even if remarks 
   expect job.disagreements().all(place => place.paragraph <= slipped + 6)
   expect not job.has_hidden_text()
 }
+
+const no_birds = "No birds seen"
+const commit_alone = down + down + enter
+
+// Says that each line that she's stopped at is on the paper as she typed it.
+fn keep_hers(edit desk: Desk) -> Text {
+  var shown = ""
+  while desk.app.screen is :settling(_) { shown.add(desk.press(take_hers)) }
+  shown
+}
+
+test "a remark that he missed can be committed alone, and the next haul stays hidden" {
+  paper = trip[..3].flat_map(haul => [copy haul, no_birds])
+  var desk = Desk.new(handed_over((paper[..1] + paper[2..]).join("\n\n")))
+  expect_agreement(edit desk, paper[..1])
+  var shown = type_in(edit desk, no_birds)
+  expect shown.contains("The first typing has 3 lines that you don't")
+
+  shown.add(desk.press(commit_alone))
+  expect shown.contains("Disagreement 1 of 1")
+  shown.add(keep_hers(edit desk))
+  expect not ["Haul 2", "61", "98", "hake 12"].any(his => shown.contains(his))
+
+  expect_agreement(edit desk, paper[2..])
+  expect verified_text(desk) == paper.join("\n\n") + "\n"
+}
