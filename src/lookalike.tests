@@ -322,3 +322,26 @@ test "a remark that he missed can be committed alone, and the next haul stays hi
   expect_agreement(edit desk, paper[2..])
   expect verified_text(desk) == paper.join("\n\n") + "\n"
 }
+
+test "whichever remark he misses, she can keep all that follows it hidden" (
+  seed: u32,
+  pattern: Pattern,
+  is_alternating: Bool,
+) {
+  var rng = random.new(seed), paper = List<Text>()
+  remark: Remark = if is_alternating { :alternating } else { :same_each_time }
+  for at, haul in drawn_trip(pattern, edit rng)[..4] {
+    paper.extend(["{haul}\nnet stowed", remark_after(at, remark)])
+  }
+
+  missed = 1 + 2 * rng.below(4)
+  var desk = Desk.new(handed_over((paper[..missed] + paper[missed + 1..]).join("\n\n")))
+  expect_agreement(edit desk, paper[..missed])
+  question = type_in(edit desk, paper[missed])
+  _ = desk.press(if question.contains(nothing_lines_up) { commit_anyway } else { commit_alone })
+  expect desk.app.job.paragraphs.get(missed)?.first_text() == ""
+
+  _ = keep_hers(edit desk)
+  expect_agreement(edit desk, paper[missed + 1..])
+  expect verified_text(desk) == paper.join("\n\n") + "\n" and not desk.app.job.has_hidden_text()
+}
