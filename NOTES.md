@@ -1,10 +1,6 @@
 # Notes
 
 ## Open questions
-- **Should she be able to say that skipped lines aren't on the paper?** If he misses a remark that
-  comes up again, hers is paired with the later one, and the hauls between are uncovered before she
-  types them. It looks just as if she had missed them. Taken as: she's asked first, and can only keep
-  typing or commit. A third choice, to keep them hidden, would close this.
 - **How far is rule 7 to reach?** A trip stays out of step if she misses more than 1,000 words, or if
   the hauls are look-alikes and the typists spell something differently in every one. The second
   brings no question, only false stops. Taken as: finding the place takes two paragraphs word for
@@ -35,6 +31,7 @@
 7. One missed or repeated paragraph doesn't put the rest of the trip out of step.
 8. A paragraph that lines up with nothing shows me none of the first typing.
 9. Taking a reading never splits my paragraph.
+10. A paragraph that I commit alone shows me none of the first typing, and loses none of it.
 
 ## Other rules
 - Hints are about whole lines only: skipped, repeated or unmatched. A live "this word differs" would
@@ -64,6 +61,8 @@
   a sign or a point is different.
 - A commit is questioned first if nothing lines up with it, if it skips two or more lines, or if the
   first typist's paragraph goes on.
+- A question before a commit has "Keep typing" first and highlighted, and committing alone last. The
+  one that says that nothing lines up doesn't offer that, since it would be no different.
 - "Word for word" ignores case, spaces and line breaks, whatever she has chosen to ignore, but not
   punctuation or any difference in a number. The same text is "next" even if his paragraph goes on.
 - A paragraph of three or more words lines up with nothing if the closest match has none of them.

@@ -201,6 +201,18 @@ pub fn App.confirm(edit self, question: Question) {
   }
 }
 
+// She has the paper, and says that nothing of the first typing goes with her paragraph.
+pub fn App.commit_alone(edit self) {
+  claim if Store.save returned :saved {
+    is_committed(old self, self) and uncovers_nothing(@job)
+  } else {
+    is_only_asked(old self, self)
+  }
+
+  // allow(slow-guard): it's one pass over the draft.
+  @advance(next => next.commit_alone())
+}
+
 // All that she can have learned is in the hints and the question.
 spec fn is_only_asked(before: App, after: App) -> Bool {
   identical(after, App {
@@ -223,7 +235,12 @@ spec fn is_committed(before: App, after: App) -> Bool {
   after.job.paragraphs.size == before.job.paragraphs.size + 1
     and second_typing(pieces) == typing.first_paragraph(typed).bytes
     and second_typing(pieces) + after.editor.text().bytes == typing.tidy(typed).bytes
-    and if before.job.caution(typed) == :no_match { first_typing(pieces).is_empty() }
+    and if before.job.caution(typed) == :no_match { uncovers_nothing(after.job) }
+}
+
+// The job's last paragraph has none of the first typing.
+spec fn uncovers_nothing(job: Job) -> Bool {
+  first_typing(job.paragraphs.last()?.pieces else []).is_empty()
 }
 
 // Takes a step that uses the draft. It's saved before anything that it uncovers is shown, or

@@ -138,6 +138,30 @@ pub fn Job.commit(edit self) {
   @draft = typing.tidy(@draft)[second.size..]
 }
 
+// Commits the draft's first paragraph as one that lines up with nothing. This isn't among the
+// functions that main.stet lets read the hidden typing, so its stops can't depend on that.
+pub fn Job.commit_alone(edit self) {
+  require @stage is :second_typing and not typing.is_blank(@draft)
+  claim @paragraphs.size == old @paragraphs.size + 1
+  claim @paragraphs[..old @paragraphs.size] == old @paragraphs
+  claim @stage is :second_typing and @tolerance == old @tolerance
+  claim paragraph.is_fresh(@paragraphs[old @paragraphs.size], @tolerance)
+
+  // The new paragraph has all that's no longer in her draft.
+  spec typed = typing.first_paragraph(old @draft)
+  claim second_typing(@paragraphs[old @paragraphs.size].pieces) == typed.bytes
+  claim typed.bytes + @draft.bytes == typing.tidy(old @draft).bytes
+
+  // It shows her none of the first typing, and loses none of it.
+  claim first_typing(@paragraphs[old @paragraphs.size].pieces).is_empty()
+  claim @hidden.contents() == (old @hidden).contents()
+
+  second = typing.first_paragraph(@draft)
+  steps = align.steps("", second, @earlier(), is_committed: true)
+  @paragraphs.push(Paragraph.new("", second, steps, @tolerance))
+  @draft = typing.tidy(@draft)[second.size..]
+}
+
 // A repeat is left out, since that's for the second of the look-alike rules to decide.
 spec fn Job.is_matched_by(self, second: Str) -> Bool {
   paragraph.is_agreed(typing.next_paragraph(@hidden.text()), second, @tolerance)

@@ -84,6 +84,21 @@ test "any two typings are compared in full" (first: Text, drafts: List<Text>) {
   expect job.paragraphs.map(done => done.second_text()).join("") == typed
 }
 
+test "a paragraph that's committed alone is a stop for each line, and leaves his typing as it was" (
+  first: Text,
+  draft: Text,
+  tolerance: Tolerance,
+) {
+  var job = handed_over("{draft}\n\n{first}")
+  hidden = copy job.hidden
+  job.set_tolerance(tolerance)
+  job.set_draft("{draft}\ncod 12 kg")
+  lines = typing.first_paragraph(job.draft).trim_end().lines().map(line => copy line.trim())
+  job.commit_alone()
+  expect job.hidden == hidden and job.paragraphs[0].first_text() == ""
+  expect job.disagreements().map(place => copy job.piece(place).second.trim()) == lines
+}
+
 // This is a file that an earlier build wrote. Its hidden typing is "ling".
 const saved_job = `
   {"stage":"second_typing","draft":"li","tolerance":{"ignores_case":true,"spacing":"extra"},

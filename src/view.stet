@@ -92,7 +92,8 @@ fn draft_panel(edit app: App, title: Str) {
   }))
 }
 
-data Wording { title: Text, explanation: Text, go_on: Text }
+// `alone` is the answer that commits her paragraph alone, if that's offered as well.
+data Wording { title: Text, explanation: Text, go_on: Text, alone: Text? = none }
 
 fn wording(question: Question) -> Wording {
   match question {
@@ -110,6 +111,11 @@ fn wording(question: Question) -> Wording {
         :goes_on => "The first typing's paragraph goes on after yours ends. If the paper's does too, type the rest. If not, it stays hidden until your next paragraph."
       },
       go_on: "Commit it as it is",
+      alone: match caution {
+        :no_match => none
+        :skipped(_) => "Commit it alone, if you haven't skipped anything"
+        :goes_on => "Commit it alone, if the first typist missed it"
+      },
     }
     :finish(has_more) => Wording {
       title: "Is that the end of the paper?",
@@ -125,11 +131,18 @@ fn wording(question: Question) -> Wording {
 
 fn ask(edit app: App, question: Question) {
   words = wording(question)
+  var answers: List<Text> = ["Keep typing", words.go_on]
+  if words.alone is some(answer) { answers.push(answer) }
+
   ui.dialog("question", words.title, width: :fixed(64), () => {
     ui.text(words.explanation)
     ui.label("")
-    if menu(["Keep typing", words.go_on], edit app.choice) is some(row) {
-      if row == 0 { app.resume() } else { app.confirm(question) }
+    if menu(answers, edit app.choice) is some(row) {
+      match row {
+        0 => app.resume()
+        1 => app.confirm(question)
+        else => app.commit_alone()
+      }
 
       // The first typist's part is over.
       if question is :hand_over and app.job.stage is :second_typing { ui.quit() }

@@ -80,3 +80,30 @@ test "F2 and F3 choose what's ignored" {
   expect desk.press(f3).contains("F3 every space counts")
   expect Store.saved?.tolerance.spacing == :exact
 }
+
+// The rows of the menu in a question, down to the blank line below them.
+fn answers(screen: Str) -> List<Text> {
+  rows = screen.lines().map(line => line.split_text("│").get(2)?.trim() else "")
+  first = rows.find_where(row => row.contains("Keep typing")) else return []
+  rows[first..].split_where(row => row.is_empty())[0].map(row => copy row)
+}
+
+test "a question offers to commit alone as its last answer, wherever that's any different" {
+  as_it_is = "Commit it as it is"
+  (draft, expected): (Text, List<Text>) = each(
+    ("Cod 12.5 kg", [as_it_is, "Commit it alone, if you haven't skipped anything"]),
+    ("Left port at 0415", [as_it_is, "Commit it alone, if the first typist missed it"]),
+    ("Vessel Marigold, Newlyn", [as_it_is]),
+    ("", ["Finish"]),
+  )
+  var desk = Desk.new(handed_over(notes))
+  expect answers(desk.press(draft + ctrl_d)) == ["▸ Keep typing"] + expected
+}
+
+test "a paragraph that can't be saved isn't committed alone" {
+  var desk = Desk.new(handed_over(notes))
+  Store.is_full = true
+  screen = desk.press("Left port at 0415" + ctrl_d + down + down + enter)
+  expect screen.contains("Not saved") and screen.contains("1  Left port at 0415")
+  expect desk.app.job == handed_over(notes)
+}
