@@ -345,3 +345,25 @@ test "whichever remark he misses, she can keep all that follows it hidden" (
   expect_agreement(edit desk, paper[missed + 1..])
   expect verified_text(desk) == paper.join("\n\n") + "\n" and not desk.app.job.has_hidden_text()
 }
+
+test "she's asked before a paragraph of one line is uncovered, and either answer is one stop" {
+  (answer, stop): (Text, (Text, Text)) =
+    each((commit_alone, ("", "No birds seen\n\n")), (commit_anyway, ("Haul 2 hake 98 kg\n\n", "")))
+  paper: List<Text> = ["Haul 1 cod 120 kg", no_birds, "Haul 2 hake 98 kg", no_birds]
+  var desk = Desk.new(handed_over((paper[..1] + paper[2..]).join("\n\n")))
+  expect_agreement(edit desk, paper[..1])
+  question = type_in(edit desk, no_birds)
+  expect desk.app.screen is :asking(_) and not question.contains("hake")
+
+  _ = desk.press(answer)
+  job = copy desk.app.job
+  expect job.disagreements()
+      .map(place => job.piece(place))
+      .map(piece => (piece.first, piece.second))
+    == [stop]
+  if answer == commit_alone {
+    _ = keep_hers(edit desk)
+    expect_agreement(edit desk, paper[2..])
+    expect verified_text(desk) == paper.join("\n\n") + "\n"
+  }
+}
