@@ -1,3 +1,4 @@
+import ./compare { Tolerance }
 import ./desk { commit, handed_over }
 
 const notes = """
@@ -70,6 +71,42 @@ test "she's asked about as many skipped lines as the hint gives" (are_empty: Ski
   job = handed_over(above + skipped.join("") + below)
   expect job.hints(above + below) == [Hint { line: 1, slip: :skipped(skipped.size) }]
   expect job.caution(above + below) == :skipped(skipped.size)
+}
+
+table Remark | text: Str {
+  word       | "Calm"
+  line       | "No birds seen"
+  long_line  | "Steamed north overnight to new grounds"
+  two_lines  | "Calm\nNo birds seen"
+}
+
+// Words of hers that he doesn't have, which the search may set against what she skipped.
+table Stray | text: Str {
+  no_words  | ""
+  word      | "Then "
+  line      | "Haul 2\n"
+  long_line | "Haul 2 on rough ground\n"
+}
+
+test "no paragraph that she skipped is uncovered without a question" (
+  remark: Remark,
+  stray: Stray,
+  is_inside_hers: Bool,
+  is_after_alone: Bool,
+  tolerance: Tolerance,
+) {
+  (above, below) = ("Haul 1 cod 120 kg\nling 7 kg", "hake 98 kg kept\nskate 12 kg returned alive")
+  var job = handed_over("{above}\n\n{remark.text}\n\n{below}"), draft = "{stray.text}{below}"
+  job.set_tolerance(tolerance)
+  if is_inside_hers { draft = "{above}\n{draft}" } else { commit(edit job, above) }
+  if is_after_alone {
+    job.set_draft("Wind rose")
+    job.commit_alone()
+  }
+
+  caution = job.caution(draft)
+  commit(edit job, draft)
+  expect job.paragraphs.any(done => done.first_text().contains(remark.text)) and caution is not none
 }
 
 test "a line gets no hint for how the keyboard sent its accents" {

@@ -133,6 +133,15 @@ pub fn Job.commit(edit self) {
     @hidden.contents() == (old @hidden).contents()
   }
 
+  // She's given a reason not to commit before any whole paragraph that she skipped is uncovered.
+  spec seen = uncovered(old @paragraphs)
+  claim if paragraph.skips_paragraph(
+    @paragraphs[old @paragraphs.size].pieces,
+    seen.is_empty() or seen.ends_with("\n\n"),
+  ) {
+    (old self).caution(old @draft) is not none
+  }
+
   second = typing.first_paragraph(@draft)
   @uncover(second, @commit_steps(second))
   @draft = typing.tidy(@draft)[second.size..]

@@ -75,6 +75,17 @@ pub spec fn first_typing(pieces: [Piece]) -> [u8] { pieces.flat_map(piece => pie
 
 pub spec fn second_typing(pieces: [Piece]) -> [u8] { pieces.flat_map(piece => piece.second.bytes) }
 
+// The pieces have one of his paragraphs from start to end, with nothing of hers set against it.
+// `starts_paragraph` says whether they begin where one of his does.
+pub spec fn skips_paragraph(pieces: [Piece], starts_paragraph: Bool) -> Bool {
+  any last in 0..pieces.size {
+    pieces[last].first.ends_with("\n\n") and any start in 0..=last {
+      (if start == 0 { starts_paragraph } else { pieces[start - 1].first.ends_with("\n\n") })
+        and every at in start..=last { pieces[at].first.is_empty() or pieces[at].second.is_empty() }
+    }
+  }
+}
+
 // Only a real disagreement or a marked doubt is left to settle, and nothing is settled yet.
 pub spec fn is_fresh(paragraph: Paragraph, tolerance: Tolerance) -> Bool {
   paragraph.tolerance == tolerance and every piece in paragraph.pieces {
