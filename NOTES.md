@@ -32,6 +32,7 @@
 8. A paragraph that lines up with nothing shows me none of the first typing.
 9. Taking a reading never splits my paragraph.
 10. A paragraph that I commit alone shows me none of the first typing, and loses none of it.
+11. No whole paragraph of his that I skipped is uncovered without my being asked first.
 
 ## Other rules
 - Hints are about whole lines only: skipped, repeated or unmatched. A live "this word differs" would
@@ -59,8 +60,10 @@
 - She can't type the next paragraph until each disagreement is settled or left uncertain.
 - Each skipped, repeated or extra line is a stop of its own. A line isn't called a repeat if a digit,
   a sign or a point is different.
-- A commit is questioned first if nothing lines up with it, if it skips two or more lines, or if the
-  first typist's paragraph goes on.
+- A commit is questioned first if nothing lines up with it, if it skips two or more lines or a whole
+  paragraph, or if the first typist's paragraph goes on. She's told the first of those that applies.
+- A paragraph of his counts as skipped if nothing of hers is set against it, or only words that it
+  doesn't have. But if it's all that a commit uncovers, hers is taken for a mistyping of it.
 - A question before a commit has "Keep typing" first and highlighted, and committing alone last. The
   one that says that nothing lines up doesn't offer that, since it would be no different.
 - "Word for word" ignores case, spaces and line breaks, whatever she has chosen to ignore, but not

@@ -1,6 +1,9 @@
 // All that the second typist is told about the first typing before she commits. It's about whole
 // lines, and holds no text, since "this word differs" would let her guess until she matched.
 import ./align { Step }
+import ./paragraph { Piece, skips_paragraph }
+import ./typing { next_paragraph }
+import ./words
 
 pub type Slip =
   | skipped(count: Size)  // the first typing has this many lines above this one that she doesn't
@@ -14,6 +17,7 @@ pub data Hint { line: Size, slip: Slip }
 pub type Caution =
   | no_match              // nothing in the first typing lines up with the paragraph
   | skipped(count: Size)  // several lines would be uncovered that she hasn't typed
+  | skipped_paragraph     // so would a whole paragraph, however short
   | goes_on               // the first typist's paragraph doesn't end where hers does
 
 const gaps = ascii_set(" \n")
@@ -44,10 +48,54 @@ fn add_skipped_line(edit hints: List<Hint>, line: Size) {
   }
 }
 
-// `uncovered` is the part of the first typing that the steps cover.
-pub fn caution(uncovered: Str, steps: [Step]) -> Caution? {
-  skipped = steps.count(step => step.kind is :skipped_line | :first_repeat)
+// `uncovered` is the part of the first typing that's in the pieces of a commit, and
+// `starts_paragraph` says whether it begins where one of his paragraphs does.
+pub fn caution(uncovered: Str, pieces: [Piece], starts_paragraph: Bool) -> Caution? {
+  claim if skips_paragraph(pieces, starts_paragraph) { result is not none }
+
+  skipped = pieces.count(piece => piece.kind is :skipped_line | :first_repeat)
   if uncovered.is_empty() { return :no_match }
   if skipped > 1 { return :skipped(skipped) }
+
+  is_one_paragraph = next_paragraph(uncovered).size == uncovered.size
+  if has_untyped_paragraph(pieces, starts_paragraph, is_one_paragraph) { return :skipped_paragraph }
   if uncovered.ends_with("\n\n") { none } else { :goes_on }
+}
+
+// The search may set a stray word of hers against a paragraph that she skipped, so it takes a word
+// in common to have typed one. But if his is the only one, she may have mistyped it throughout.
+fn has_untyped_paragraph(pieces: [Piece], starts_paragraph: Bool, is_one_paragraph: Bool) -> Bool {
+  claim if skips_paragraph(pieces, starts_paragraph) { result }
+
+  var is_untyped = starts_paragraph
+  for at, piece in pieces {
+    invariant if paragraph.is_skipped_so_far(pieces, at, starts_paragraph) { is_untyped }
+    invariant every last in 0..at {
+      not paragraph.ends_skipped_paragraph(pieces, last, starts_paragraph)
+    }
+
+    spec was_untyped = is_untyped
+    var end = 0
+    while end < piece.first.size {
+      invariant 0 <= end <= piece.first.size
+      invariant if was_untyped and (end == 0 or piece.second.is_empty()) { is_untyped }
+      invariant if piece.first.bytes[..end].ends_with("\n\n") {
+        is_untyped and not (was_untyped and piece.second.is_empty())
+      }
+
+      part = next_paragraph(piece.first[end..])
+      end += part.size
+      is_typed = not piece.second.is_empty()
+        and (is_one_paragraph
+          or piece.status is :agreed
+          or words.have_one_in_common(part, piece.second))
+      if is_typed { is_untyped = false }
+      if piece.first[..end].ends_with("\n\n") {
+        if is_untyped { return true }
+        is_untyped = true
+      }
+    }
+  }
+
+  false
 }

@@ -109,6 +109,36 @@ test "no paragraph that she skipped is uncovered without a question" (
   expect job.paragraphs.any(done => done.first_text().contains(remark.text)) and caution is not none
 }
 
+test "one skipped line inside his paragraph brings no question, wherever her last commit ended" {
+  (above, below) = ("Haul 1 cod 120 kg\nling 7 kg", "hake 98 kg kept\nskate 12 kg returned alive")
+  gaps_around = each(("\n", "\n"), ("\n\n", "\n"), ("\n", "\n\n"))
+  var job = handed_over("{above}{gaps_around.0}No birds seen{gaps_around.1}{below}")
+  expect job.caution("{above}\n{below}") is none
+
+  commit(edit job, above)
+  expect job.caution(below) is none
+  job.set_draft("Wind rose")
+  job.commit_alone()
+  expect job.caution(below) is none
+}
+
+test "a short paragraph that she runs into her next isn't skipped, even if it's mistyped" {
+  typed = each("No birds seen\n", "No birds seen ", "NO BIRDS, SEEN\n", "Mo bird seen\n")
+  job = handed_over("No birds seen\n\nhake 98 kg kept\nskate 12 kg returned alive")
+  expect job.caution("{typed}hake 98 kg kept\nskate 12 kg returned alive") is none
+}
+
+test "a short paragraph that she joins to a word isn't skipped, if she ignores line breaks" {
+  var job = handed_over("Haul 1 cod 12\n\nkg\n\nNet torn on a wreck\n\nWind rose")
+  job.set_tolerance(Tolerance { spacing: :loose })
+  expect job.caution("Haul 1 cod 12kg Net torn on a wreck") is none
+}
+
+test "she's told of a skipped paragraph, and not just that his next goes on" {
+  job = handed_over("No birds seen\n\nhake 98 kg kept\nskate 12 kg returned alive")
+  expect job.caution("hake 98 kg kept") == :skipped_paragraph
+}
+
 test "a line gets no hint for how the keyboard sent its accents" {
   line = "Mare\u{301}e e\u{301}tale, pe\u{302}che\u{301} e\u{301}perlan\n"
   expect handed_over(line + "Wind rose").hints(line) == []

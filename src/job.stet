@@ -103,7 +103,22 @@ pub fn Job.caution(self, draft: Str) -> Caution? {
   typed = typing.first_paragraph(draft)
   steps = @commit_steps(typed)
   covered = @covered_by(steps)
-  hints.caution(covered, paragraph.grouped(covered, typed, steps, @tolerance))
+  pieces = Paragraph.new(covered, typed, steps, @tolerance).pieces
+  hints.caution(covered, pieces, @is_at_his_paragraph())
+}
+
+// Returns true if the hidden typing begins where one of his paragraphs does.
+fn Job.is_at_his_paragraph(self) -> Bool {
+  claim result == (uncovered(@paragraphs).is_empty() or uncovered(@paragraphs).ends_with("\n\n"))
+
+  var seen = ""
+  for at, done in @paragraphs {
+    invariant seen.bytes == uncovered(@paragraphs[..at])
+
+    seen.add(done.first_text())
+  }
+
+  seen.is_empty() or seen.ends_with("\n\n")
 }
 
 // Commits the draft's first paragraph, and uncovers the part of the first typing that goes with it.
@@ -135,11 +150,11 @@ pub fn Job.commit(edit self) {
 
   // She's given a reason not to commit before any whole paragraph that she skipped is uncovered.
   spec seen = uncovered(old @paragraphs)
-  claim if paragraph.skips_paragraph(
-    @paragraphs[old @paragraphs.size].pieces,
-    seen.is_empty() or seen.ends_with("\n\n"),
-  ) {
-    (old self).caution(old @draft) is not none
+  claim if (old self).caution(old @draft) returns none {
+    not paragraph.skips_paragraph(
+      @paragraphs[old @paragraphs.size].pieces,
+      seen.is_empty() or seen.ends_with("\n\n"),
+    )
   }
 
   second = typing.first_paragraph(@draft)

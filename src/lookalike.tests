@@ -331,7 +331,7 @@ test "whichever remark he misses, she can keep all that follows it hidden" (
   var rng = random.new(seed), paper = List<Text>()
   remark: Remark = if is_alternating { :alternating } else { :same_each_time }
   for at, haul in drawn_trip(pattern, edit rng)[..4] {
-    paper.extend(["{haul}\nnet stowed", remark_after(at, remark)])
+    paper.extend([copy haul, remark_after(at, remark)])
   }
 
   missed = 1 + 2 * rng.below(4)

@@ -78,11 +78,21 @@ pub spec fn second_typing(pieces: [Piece]) -> [u8] { pieces.flat_map(piece => pi
 // The pieces have one of his paragraphs from start to end, with nothing of hers set against it.
 // `starts_paragraph` says whether they begin where one of his does.
 pub spec fn skips_paragraph(pieces: [Piece], starts_paragraph: Bool) -> Bool {
-  any last in 0..pieces.size {
-    pieces[last].first.ends_with("\n\n") and any start in 0..=last {
-      (if start == 0 { starts_paragraph } else { pieces[start - 1].first.ends_with("\n\n") })
-        and every at in start..=last { pieces[at].first.is_empty() or pieces[at].second.is_empty() }
-    }
+  any last in 0..pieces.size { ends_skipped_paragraph(pieces, last, starts_paragraph) }
+}
+
+pub spec fn ends_skipped_paragraph(pieces: [Piece], at: Int, starts_paragraph: Bool) -> Bool {
+  0 <= at < pieces.size
+    and pieces[at].first.ends_with("\n\n")
+    and pieces[at].second.is_empty()
+    and is_skipped_so_far(pieces, at, starts_paragraph)
+}
+
+// One of his paragraphs starts by this position, and nothing of hers is set against it until then.
+pub spec fn is_skipped_so_far(pieces: [Piece], end: Int, starts_paragraph: Bool) -> Bool {
+  end <= pieces.size and any start in 0..=end {
+    (if start == 0 { starts_paragraph } else { pieces[start - 1].first.ends_with("\n\n") })
+      and every at in start..end { pieces[at].first.is_empty() or pieces[at].second.is_empty() }
   }
 }
 
@@ -131,7 +141,7 @@ fn Piece.new(kind: Kind, first: Str, second: Str, tolerance: Tolerance) -> Piece
 }
 
 // Returns a step for each piece.
-pub fn grouped(first: Str, second: Str, steps: [Step], tolerance: Tolerance) -> List<Step> {
+fn grouped(first: Str, second: Str, steps: [Step], tolerance: Tolerance) -> List<Step> {
   merged = merge(first, second, steps, tolerance)
   if tolerance.spacing is :loose { rejoin(first, second, merged, tolerance) } else { merged }
 }

@@ -108,12 +108,13 @@ fn wording(question: Question) -> Wording {
         :no_match =>
           "Nothing in the first typing lines up with this paragraph. Are you in the right place?"
         :skipped(count) => "The first typing has {count} lines that you don't. If they're on the paper, type them now, before you see them."
+        :skipped_paragraph => "The first typing has a whole paragraph that you don't. If it's on the paper, type it now, before you see it."
         :goes_on => "The first typing's paragraph goes on after yours ends. If the paper's does too, type the rest. If not, it stays hidden until your next paragraph."
       },
       go_on: "Commit it as it is",
       alone: match caution {
         :no_match => none
-        :skipped(_) => "Commit it alone, if you haven't skipped anything"
+        :skipped(_) | :skipped_paragraph => "Commit it alone, if you haven't skipped anything"
         :goes_on => "Commit it alone, if the first typist missed it"
       },
     }

@@ -100,6 +100,14 @@ test "a question offers to commit alone as its last answer, wherever that's any 
   expect answers(desk.press(draft + ctrl_d)) == ["▸ Keep typing"] + expected
 }
 
+test "the question about a skipped paragraph doesn't show it, and offers to commit alone" {
+  var desk = Desk.new(handed_over("No birds seen\n\nHaul 2 hake 98 kg"))
+  screen = desk.press("Haul 2 hake 98 kg" + ctrl_d)
+  expect screen.contains("has a whole paragraph that you don't") and not screen.contains("birds")
+  expect answers(screen)
+    == ["▸ Keep typing", "Commit it as it is", "Commit it alone, if you haven't skipped anything"]
+}
+
 test "a paragraph that can't be saved isn't committed alone" {
   var desk = Desk.new(handed_over(notes))
   Store.is_full = true

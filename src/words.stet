@@ -72,6 +72,12 @@ pub fn split(text: Str, edit keys: Keys) -> List<Word> {
   words
 }
 
+// Returns true if both texts have some word, whatever its case and punctuation.
+pub fn have_one_in_common(first: Str, second: Str) -> Bool {
+  spellings = Set.of(first.words().map(bare_spelling))
+  second.words().any(word => spellings.has(bare_spelling(word)))
+}
+
 fn bare_spelling(word: Str) -> Text {
   var spelling = ""
   for char in word.chars {
