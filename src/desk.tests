@@ -17,6 +17,7 @@ pub const enter = "\r"
 pub const ctrl_d = "\x04"
 pub const f2 = "\x1bOQ"
 pub const f3 = "\x1b[13~"
+pub const f4 = "\x1bOS"
 
 pub shared type FakeStore { pub saved: Job? = none, pub is_full: Bool = false }
 

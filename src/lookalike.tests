@@ -1,6 +1,6 @@
 import random
 import ./compare { Tolerance }
-import ./desk { Desk, FakeStore, commit, ctrl_d, down, enter, handed_over }
+import ./desk { Desk, FakeStore, commit, ctrl_d, down, enter, f4, handed_over }
 import ./hints
 import ./report { Report }
 import ./store { Store }
@@ -366,4 +366,18 @@ test "she's asked before a paragraph of one line is uncovered, and either answer
     expect_agreement(edit desk, paper[2..])
     expect verified_text(desk) == paper.join("\n\n") + "\n"
   }
+}
+
+test "she gets back in step among look-alike hauls by committing one alone" {
+  paper = List.filled_by(5, at => gear_haul(at + 1, [120, 98, 210, 75, 33][at]))
+  hers = paper.map(haul => haul.replace("doors", "door"))
+  var desk = Desk.new(handed_over((paper[..1] + paper[2..]).join("\n\n")))
+  for at, stops in [1, 3, 4, 1, 1] {
+    keys = hers[at].replace("\n", enter) + if at == 2 { f4 + down + enter } else { ctrl_d }
+    expect desk.press(keys).contains("Disagreement 1 of {stops}")
+    _ = keep_hers(edit desk)
+  }
+
+  expect desk.app.job.paragraphs.map(done => copy done.first_text().trim())
+    == [paper[0], paper[2], "", paper[3], paper[4]]
 }
