@@ -381,3 +381,28 @@ test "she gets back in step among look-alike hauls by committing one alone" {
   expect desk.app.job.paragraphs.map(done => copy done.first_text().trim())
     == [paper[0], paper[2], "", paper[3], paper[4]]
 }
+
+test "whichever haul he misses, she can get back in step, though every haul has a difference" (
+  seed: u32,
+  pattern: Pattern,
+) {
+  var rng = random.new(seed)
+  paper = drawn_trip(pattern, edit rng)[..5]
+  missed = rng.below(3)
+  var desk = Desk.new(handed_over((paper[..missed] + paper[missed + 1..]).join("\n\n")))
+  for at, haul in paper {
+    _ = desk.press(haul.replace("hauled", "hawled").replace("\n", enter))
+
+    // She commits a haul alone if she has been shown his typing of it already.
+    is_seen = desk.app.job.paragraphs.any(done => done.first_text().contains(haul))
+    if desk.press(if is_seen { f4 } else { ctrl_d }).contains("Keep typing") {
+      _ = desk.press(down + enter)
+    }
+
+    _ = keep_hers(edit desk)
+    faced = desk.app.job.paragraphs.get(at)?.first_text()
+    if is_seen { expect faced == "" } else if at != missed { expect faced == "{haul}\n\n" }
+  }
+
+  expect not desk.app.job.has_hidden_text()
+}
