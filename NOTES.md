@@ -1,10 +1,6 @@
 # Notes
 
 ## Open questions
-- **How far is rule 7 to reach?** A trip stays out of step if she misses more than 1,000 words, or if
-  the hauls are look-alikes and the typists spell something differently in every one. The second
-  brings no question, only false stops. Taken as: finding the place takes two paragraphs word for
-  word. Going by their numbers alone would find it more often, and more often wrongly.
 - **Is rule 5 to hold in lists of equal lines?** A slip can cost more than one stop if the lines next
   to it, or in the next paragraph, are the same as others. Taken as: that's a fair guess to get wrong.
 - **What if she skips a whole paragraph of his in the middle of one of her own?** It can't stay a
@@ -28,7 +24,8 @@
 5. I'm not stopped for a difference that I chose to ignore, and a skipped or repeated line costs me
    one stop, not the rest of the page.
 6. What I've committed or settled is still there after a crash.
-7. One missed or repeated paragraph doesn't put the rest of the trip out of step.
+7. One missed or repeated paragraph doesn't put the rest of the trip out of step. Where the typings
+   can't show that I'm behind him, F4 gets me back. README.md gives the limits that remain.
 8. A paragraph that lines up with nothing shows me none of the first typing.
 9. Taking a reading never splits my paragraph.
 10. A paragraph that I commit alone shows me none of the first typing, and loses none of it.
@@ -66,6 +63,8 @@
   doesn't have. But if it's all that a commit uncovers, hers is taken for a mistyping of it.
 - A question before a commit has "Keep typing" first and highlighted, and committing alone last. The
   one that says that nothing lines up doesn't offer that, since it would be no different.
+- F4 asks first, with "Keep typing" highlighted. That question tells her nothing about the first
+  typing, so no hint is drawn behind it. With nothing typed, F4 does nothing.
 - "Word for word" ignores case, spaces and line breaks, whatever she has chosen to ignore, but not
   punctuation or any difference in a number. The same text is "next" even if his paragraph goes on.
 - A paragraph of three or more words lines up with nothing if the closest match has none of them.

@@ -7,9 +7,10 @@ import ./paragraph { Ruling, first_typing, second_typing }
 import ./report { Report }
 import ./store { Store }
 import ./typing
+import ./veiled { Veiled }
 
 // What's asked before a step that can't be taken back.
-pub type Question = hand_over | commit(Caution) | finish(has_more: Bool)
+pub type Question = hand_over | commit(Caution) | commit_alone | finish(has_more: Bool)
 
 // What's being typed about a disagreement.
 pub type Reply = correction | note
@@ -188,29 +189,37 @@ pub fn App.end_draft(edit self) {
   }
 }
 
+// Asks whether to commit her paragraph alone. The question is the same whatever is hidden.
+pub fn App.offer_alone(edit self) {
+  require @screen is :typing | :asking(_)
+  claim never uses Veiled.text
+  claim if @job.stage is :second_typing and not typing.is_blank(@editor.text()) {
+    identical(self, App { ..old self, screen: :asking(:commit_alone), choice: 0 })
+  } else {
+    identical(self, old self)
+  }
+
+  if @job.stage is :second_typing and not typing.is_blank(@editor.text()) {
+    @go_to(:asking(:commit_alone))
+  }
+}
+
 pub fn App.confirm(edit self, question: Question) {
   claim if Store.save never returned :saved { is_only_asked(old self, self) }
   claim if question is :commit(_) and Store.save returned :saved { is_committed(old self, self) }
+  claim if question is :commit_alone and Store.save returned :saved {
+    is_committed(old self, self) and uncovers_nothing(@job)
+  }
 
   match question {
     :hand_over => @advance(next => next.hand_over())
     // allow(slow-guard): it's one pass over the draft.
     :commit(_) => @advance(next => next.commit())
     // allow(slow-guard): it's one pass over the draft.
+    :commit_alone => @advance(next => next.commit_alone())
+    // allow(slow-guard): it's one pass over the draft.
     :finish(_) => @advance(next => next.finish())
   }
-}
-
-// She has the paper, and says that nothing of the first typing goes with her paragraph.
-pub fn App.commit_alone(edit self) {
-  claim if Store.save returned :saved {
-    is_committed(old self, self) and uncovers_nothing(@job)
-  } else {
-    is_only_asked(old self, self)
-  }
-
-  // allow(slow-guard): it's one pass over the draft.
-  @advance(next => next.commit_alone())
 }
 
 // All that she can have learned is in the hints and the question.

@@ -406,3 +406,18 @@ test "whichever haul he misses, she can get back in step, though every haul has 
 
   expect not desk.app.job.has_hidden_text()
 }
+
+test "a haul that she commits alone by mistake comes up with her next, and can be left out" {
+  var desk = Desk.new(handed_over(trip[..3].join("\n\n")))
+  expect_agreement(edit desk, trip[..1])
+  expect desk.press(trip[1].replace("\n", enter) + f4 + down + enter)
+    .contains("Disagreement 1 of 3")
+  _ = keep_hers(edit desk)
+
+  expect type_in(edit desk, trip[2]).contains("The first typing has 3 lines that you don't")
+  screen = desk.press(commit_anyway)
+  expect screen.contains("Disagreement 1 of 3")
+    and screen.contains("The second typing is right: leave it out")
+  _ = keep_hers(edit desk)
+  expect verified_text(desk) == trip[..3].join("\n\n") + "\n"
+}

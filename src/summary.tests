@@ -1,5 +1,5 @@
 import ./desk {
-  Desk, FakeStore, ctrl_d, ctrl_r, down, enter, escape, handed_over, left, right, up, f2, f3,
+  Desk, FakeStore, ctrl_d, ctrl_r, down, enter, escape, handed_over, left, right, up, f2, f3, f4,
 }
 import ./store { Store }
 
@@ -45,6 +45,7 @@ table Stroke | keys: Text {
   later      | right
   case       | f2
   spacing    | f3
+  alone      | f4
   erase      | "\x7f"
 }
 

@@ -61,6 +61,7 @@ fn second_typing(edit app: App) {
   key_bar([
     ("F2", if tolerance.ignores_case { "case ignored" } else { "case counts" }),
     ("F3", tolerance.spacing.description),
+    ("F4", "commit alone"),
   ])
   ending = if typing.is_blank(app.editor.text()) {
     "the paper has no more"
@@ -72,6 +73,7 @@ fn second_typing(edit app: App) {
   if ui.is_pressed(:char('r'), mods: :ctrl) { app.review() }
   if ui.is_pressed(:function(2)) { app.toggle_case() }
   if ui.is_pressed(:function(3)) { app.cycle_spacing() }
+  if ui.is_pressed(:function(4)) { app.offer_alone() }
 }
 
 fn outcome(done: Paragraph) -> Text {
@@ -88,7 +90,10 @@ fn draft_panel(edit app: App, title: Str) {
   if ui.is_pressed(:char('d'), mods: :ctrl) { app.end_draft() }
   ui.panel(title, height: :fill, () => ui.with_size((columns, _) => {
     ui.on_event(event => app.edit_draft(event, sheet.text_columns(columns)))
-    ui.canvas((edit frame) => sheet.draw(edit frame, app.editor, app.hints))
+
+    // The question about committing alone says nothing of the first typing, even behind it.
+    hints = if app.screen is :asking(:commit_alone) { [] } else { app.hints[..] }
+    ui.canvas((edit frame) => sheet.draw(edit frame, app.editor, hints))
   }))
 }
 
@@ -118,6 +123,11 @@ fn wording(question: Question) -> Wording {
         :goes_on => "Commit it alone, if the first typist missed it"
       },
     }
+    :commit_alone => Wording {
+      title: "Commit this paragraph alone?",
+      explanation: "Do this if the first typist missed it, or if you've already been shown their typing of it. Nothing is uncovered, and you'll settle each of your lines against the paper.",
+      go_on: "Commit it alone",
+    }
     :finish(has_more) => Wording {
       title: "Is that the end of the paper?",
       explanation: if has_more {
@@ -142,7 +152,7 @@ fn ask(edit app: App, question: Question) {
       match row {
         0 => app.resume()
         1 => app.confirm(question)
-        else => app.commit_alone()
+        else => app.confirm(:commit_alone)
       }
 
       // The first typist's part is over.

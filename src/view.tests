@@ -1,4 +1,4 @@
-import ./desk { Desk, FakeStore, ctrl_d, down, enter, f2, f3, handed_over, up }
+import ./desk { Desk, FakeStore, ctrl_d, down, enter, f2, f3, f4, handed_over, up }
 import ./job { Job }
 import ./store { Store }
 
@@ -114,4 +114,34 @@ test "a paragraph that can't be saved isn't committed alone" {
   screen = desk.press("Left port at 0415" + ctrl_d + down + down + enter)
   expect screen.contains("Not saved") and screen.contains("1  Left port at 0415")
   expect desk.app.job == handed_over(notes)
+}
+
+const haul_1 = "Haul 1 depth 54 fm\ncod 120 kg kept\nhake 35 kg kept"
+const haul_2 = "Haul 2 depth 61 fm\ncod 98 kg kept\nhake 12 kg kept"
+
+test "F4 asks first, in the same way whatever is hidden, and Enter goes back to the draft" {
+  var desk = Desk.new(handed_over("{haul_1}\n\n{haul_2}"))
+  var other = Desk.new(handed_over("No birds seen"))
+  typing_screen = desk.press(haul_1.replace("\n", enter))
+  expect typing_screen.contains("F4 commit alone")
+  expect desk.look_after(f4) == other.look_after(haul_1.replace("\n", enter) + f4)
+  expect answers(desk.press("")) == ["▸ Keep typing", "Commit it alone"]
+  expect desk.press(enter) == typing_screen and desk.app.job.paragraphs.is_empty()
+
+  screen = desk.press(up + "\x7f".repeat("\ncod 120 kg kept".size) + ctrl_d)
+  expect screen.contains("Disagreement 1 of 1: did the second typist skip this line?")
+}
+
+test "F4 does nothing if nothing is typed, or in the first typing" {
+  (job, keys) = each((handed_over(notes), ""), (handed_over(notes), " \r "), (Job.new(), "cod 12"))
+  var desk = Desk.new(job)
+  before = desk.press(keys)
+  expect desk.press(f4) == before and desk.app.screen is :typing
+}
+
+test "F4 commits one paragraph, even if it agrees with his, and leaves her the rest" {
+  var desk = Desk.new(handed_over("Cod 12 kg\n\nWind rose"))
+  screen = desk.press("\x1b[200~Cod 12 kg\r\rWind rose\x1b[201~" + f4 + down + enter)
+  expect screen.contains("Disagreement 1 of 1: did the first typist skip this line?")
+  expect Store.saved == desk.app.job and desk.app.editor.text() == "Wind rose\n\n"
 }
