@@ -421,3 +421,15 @@ test "a haul that she commits alone by mistake comes up with her next, and can b
   _ = keep_hers(edit desk)
   expect verified_text(desk) == trip[..3].join("\n\n") + "\n"
 }
+
+test "a paragraph still lines up if she has typed the same two in a row before" {
+  paper: List<Text> = ["Steamed north overnight", no_birds, trip[0], "Steamed north overnight"]
+  var desk = Desk.new(handed_over((paper + ["No bird seen"]).join("\n\n")))
+  expect_agreement(edit desk, paper)
+  expect type_in(edit desk, no_birds).contains("Disagreement 1 of 1")
+
+  job = copy desk.app.job
+  expect job.disagreements()
+      .map(place => (copy job.piece(place).first, copy job.piece(place).second))
+    == [("bird ", "birds ")]
+}
