@@ -234,3 +234,12 @@ test "if she goes back and takes a guess, she's offered that guess" {
   _ = desk.press(ctrl_r + down + enter + enter)
   expect statuses(desk) == [:ruled(:written("skate"))]
 }
+
+test "a note is still in the list after she confirms her ruling again" {
+  var desk = Desk.new(handed_over("cod 120 kg"))
+  _ = desk.press("cod 126 kg{ctrl_d}{up}{enter}ink smudged{enter}")
+  expect desk.press(ctrl_r + up + enter).contains("A note for the list")
+  expect desk.press(enter).contains("Type paragraph 2")
+  expect Report.new(desk.app.job.paragraphs).uncertain_list()
+    == "[?1] line 1\n  first typing:  120\n  second typing: 126\n  note:          ink smudged\n"
+}
