@@ -285,7 +285,15 @@ test "positions that she types without spaces cost no stop, next to a real diffe
   expect stops(first, second, Tolerance { spacing: :loose }) == [("120 ", "126 ")]
 }
 
-type Parts = Int where 2 <= it <= 12
+test "twenty words of a line can be typed as one, by either typist" {
+  apart = "a b c d e f g h i j k l m n o p q r s t"
+  joined = apart.replace(" ", "")
+  (first, second): (Text, Text) = each((apart, joined), (joined, apart))
+  expect stops("{first} 120 kg", "{second} 126 kg", Tolerance { spacing: :loose })
+    == [("120 ", "126 ")]
+}
+
+type Parts = Int where 2 <= it <= 20
 type Groups = List<(Parts, Bool, Bool)> where 1 <= it.size <= 8
 
 test "words that either typist runs together line up, however little else there is" (
