@@ -11,7 +11,7 @@ import termios
 
 PROGRAM = os.environ["PROGRAM"]
 HAULS = int(sys.argv[1]) if len(sys.argv) > 1 else 2000
-CTRL_D, CTRL_Q, UP, DOWN, ENTER = "\x04", "\x11", "\x1b[A", "\x1b[B", "\r"
+CTRL_D, CTRL_Q, UP, DOWN, ENTER, F4 = "\x04", "\x11", "\x1b[A", "\x1b[B", "\r", "\x1bOS"
 
 
 class Typist:
@@ -79,5 +79,19 @@ def copy_notes(job, lines_per_paragraph):
     )
 
 
+def commit_alone(job):
+    hauls = [f"Haul {n} cod {n * 37 % 500}.5 kg" for n in range(HAULS)]
+    Typist("first", job).type_to_end(paste(hauls) + CTRL_D + DOWN + ENTER)
+    Typist("second", job).type_to_end(paste(hauls) + F4 + DOWN + ENTER + CTRL_Q)
+
+    listed = subprocess.run([PROGRAM, "uncertain", job], capture_output=True, text=True)
+    assert listed.returncode == 3
+    assert listed.stdout == "".join(
+        f"[?{n}] line {n}, not looked at yet\n  first typing:  (nothing)\n  second typing: {haul}\n"
+        for n, haul in enumerate(hauls, 1)
+    )
+
+
 copy_notes("in-paragraphs", 20)
 copy_notes("one-table", HAULS)
+commit_alone("alone")
