@@ -1,18 +1,7 @@
 # Notes
 
 ## Open questions
-- **Is rule 5 to hold in lists of equal lines?** A slip can cost more than one stop if the lines next
-  to it, or in the next paragraph, are the same as others. Taken as: that's a fair guess to get wrong.
-- **What if she skips a whole paragraph of his in the middle of one of her own?** It can't stay a
-  paragraph of its own there without splitting hers. Taken as: hers is never split, so its lines go
-  where he had them, with no blank line on either side.
-- **Should a hint ever depend on whether a number is right?** Numbers may be all that tells a skipped
-  haul from the next, so they count in matching lines. That lets her test a guess on purpose, by
-  typing a line twice. The question before a commit lets her too, if she gets another number wrong
-  and stops short. Taken as: finding skipped lines and hauls matters more.
-- **Is rule 5 to hold however words are run together?** That would take a search by letters. Taken
-  as: it holds for up to 20 words of one line. A paragraph that's mostly joined in other ways may
-  line up with nothing if it also has a real difference. She's asked first.
+None.
 
 ## Rules that must always hold
 1. I don't see the first typing until I've committed my own paragraph, and I can't take a commit
@@ -29,11 +18,14 @@
 8. A paragraph that lines up with nothing shows me none of the first typing.
 9. Taking a reading never splits my paragraph.
 10. A paragraph that I commit alone shows me none of the first typing, and loses none of it.
-11. No whole paragraph of his that I skipped is uncovered without my being asked first.
+11. No whole paragraph of his that I skipped is uncovered without my being asked first. This
+    goes by the lining up, which may take mine for a mistyping of the one that I skipped.
 
 ## Other rules
 - Hints are about whole lines only: skipped, repeated or unmatched. A live "this word differs" would
   let her guess until she matched.
+- Numbers count in matching lines, even for hints, since they may be all that tells a skipped haul
+  from the next. That matters more than that she could test a guess on purpose.
 - A commit uncovers the first typing only as far as she got. The rest of his paragraph waits for her
   next one.
 - The saved file doesn't hold the hidden typing as readable text, but needn't be encrypted.
@@ -42,6 +34,8 @@
 - A commit takes one paragraph. If her draft has more, the rest waits in the editor.
 - A line that only he typed goes in the paragraph where he had it, and a whole paragraph that she
   skipped stays one of its own. A blank line that she types in a correction stays.
+- If she skips a whole paragraph of his in the middle of her own, hers isn't split. Its lines go
+  where he had them, with no blank line on either side.
 - Marks are numbered in the order in which the stops came up. A line that goes back to an earlier
   paragraph can have a higher number than a mark below it.
 - The list of uncertain readings spells out an invisible character, and a space or a line break if
@@ -57,6 +51,8 @@
 - She can't type the next paragraph until each disagreement is settled or left uncertain.
 - Each skipped, repeated or extra line is a stop of its own. A line isn't called a repeat if a digit,
   a sign or a point is different.
+- Rule 5 has two limits. A slip can cost more than one stop if the lines next to it, or in the next
+  paragraph, are the same as others. And it holds for up to 20 words of one line typed as one.
 - A commit is questioned first if nothing lines up with it, if it skips two or more lines or a whole
   paragraph, or if the first typist's paragraph goes on. She's told the first of those that applies.
 - A paragraph of his counts as skipped if nothing of hers is set against it, or only words that it

@@ -30,6 +30,7 @@ they can't make out. Ctrl-Q leaves at any point, and the same command carries on
 | Ctrl-R, then ← → | Goes back to earlier rulings, even after the job is finished |
 | F2 | Ignores case, or stops ignoring it |
 | F3 | Chooses whether to ignore extra spaces (the default), all spaces and line breaks, or no spaces |
+| F4 | Commits the paragraph alone, after asking, so that none of the first typing is uncovered |
 | Ctrl-D with nothing typed | Says that the paper has no more, and finishes the job |
 
 Whatever is ignored, `12.5` never agrees with `125`, `12,5` or `12. 5`, nor `-2` with `2` or `- 2`.
@@ -53,15 +54,38 @@ uncovered, and each of her lines is one stop.
 
 The rules have a limit: a missed paragraph that shares most of its numbers with the next can still
 uncover that one early. So can one that has fewer than three pairs to count. A line that's so unlike
-his that it's a stop of its own has no pairs. And if he missed a remark that comes up again, hers can
-be paired with the later one, which uncovers what's between.
+his that it's a stop of its own has no pairs.
+
+## When to commit alone
+The typings can't always show who missed what, but she has the paper. A paragraph that she commits
+alone is like one that lines up with nothing: nothing is uncovered, and each of her lines is one
+stop. Whatever he has there stays hidden for a later commit or the finish.
+
+- **She's told that he has lines or a paragraph that she doesn't, and she has skipped nothing.** He
+  may have missed a remark that comes up again, and what's between is still to come on the paper.
+  Committing alone is the last answer to that question, and to the one that says that his paragraph
+  goes on.
+- **She has already been shown his typing of the paragraph that she's on.** He missed one, and hers
+  are each being set against his next. Committing this one alone, by F4, gets her back in step.
+
+If he did have the paragraph, or had typed one twice, she's asked about those lines at her next
+commit. She then commits it as it is, and leaves each of them out.
+
+She's asked before a commit uncovers two or more lines that she skipped, or a whole paragraph of any
+length. One skipped line inside a paragraph brings no question.
 
 ## Other limits
 - Hints go by whole lines, but numbers count in matching the lines. So a typist who types a line
   twice, with two guesses at a number, is told which line is the odd one out. The question before a
   commit can be used to test a guess too.
+- If either of them misses a paragraph that's much like the next, hers can be set against the wrong
+  one, which is then uncovered with no question. So can a paragraph of one or two words. A paragraph
+  that she skipped also passes for typed if it's set against words of hers, and has one of them.
 - After a missed paragraph, it can take two in a row that both typed word for word to find the place
-  again, within 1,000 words.
+  again, within 1,000 words. F4 helps only if she's behind him. If she's ahead, because she missed a
+  paragraph or he repeated one, the trip stays out of step when that's over 1,000 words, or when the
+  hauls are look-alikes with a difference in every one. The second brings no question.
+- Among lines that are the same as each other, one slip can cost more than one stop.
 - The search goes by words, and finds up to 20 on a line that are typed as one. With all spaces
   ignored, a paragraph whose words are mostly run together across lines, or split in different
   places, may line up with nothing, unless it agrees from end to end.
@@ -77,7 +101,8 @@ The proofs are about calls that return, so they don't rule out a crash.
   all of that and all that it uncovers of the first typing, once blank lines and control characters
   have been tidied. Finishing uncovers all the rest. No operation on a job takes a commit back.
 - A commit is judged by what she has chosen to ignore, and none of it starts out settled. If it
-  agrees with his next paragraph, has no `[?]` and doesn't repeat the last one, it has no stop.
+  agrees with his next paragraph, has no `[?]`, doesn't repeat the last one and isn't committed
+  alone, it has no stop.
 
 **Settling**
 - A piece of a paragraph has verified text exactly when its readings agree and have no `[?]`, or
@@ -107,12 +132,20 @@ The proofs are about calls that return, so they don't rule out a crash.
 - Either of the two rules above leads to her being told that nothing lines up, and if she commits
   anyway, nothing is uncovered. The first rule is about the closest match that was found. Where
   every number in it faces a number, those are exactly the pairs that are counted.
+- A paragraph that she commits alone has none of the first typing, and all that was hidden still is.
+  Neither that commit nor F4's question reads the hidden typing, except to save it.
+- If a commit would uncover a whole paragraph of his with nothing of hers set against it, asking for
+  that commit brings a question, and commits nothing yet.
 
 ## What's only tested
 Lining the typings up is only tested, and so is how much a commit uncovers. It's a best guess. A
 wrong guess makes extra stops and may uncover text early, but can't verify anything. In the two
 rules, it's only tested how numbers pair up when some face none, that "word for word" ignores case
 and spacing, and that a repeat is let through when the hidden typing has it next.
+
+It's only tested that she's asked about a skipped paragraph that's set against stray words of hers,
+that one skipped line inside a paragraph brings no question, and that each line of a paragraph that's
+committed alone is one stop.
 
 Also only tested are that each chosen difference really is ignored, other kinds of figure such as
 `½`, the tidying, what the screens draw and which key does what, the text that a correction starts
