@@ -70,14 +70,10 @@ fn has_untyped_paragraph(pieces: [Piece], starts_paragraph: Bool, is_one_paragra
   var is_untyped = starts_paragraph
   for at, piece in pieces {
     invariant if paragraph.is_skipped_so_far(pieces, at, starts_paragraph) { is_untyped }
-    invariant every last in 0..at {
-      not paragraph.ends_skipped_paragraph(pieces, last, starts_paragraph)
-    }
 
     spec was_untyped = is_untyped
     var end = 0
     while end < piece.first.size {
-      invariant 0 <= end <= piece.first.size
       invariant if was_untyped and (end == 0 or piece.second.is_empty()) { is_untyped }
       invariant if piece.first.bytes[..end].ends_with("\n\n") {
         is_untyped and not (was_untyped and piece.second.is_empty())

@@ -81,7 +81,7 @@ pub spec fn skips_paragraph(pieces: [Piece], starts_paragraph: Bool) -> Bool {
   any last in 0..pieces.size { ends_skipped_paragraph(pieces, last, starts_paragraph) }
 }
 
-pub spec fn ends_skipped_paragraph(pieces: [Piece], at: Int, starts_paragraph: Bool) -> Bool {
+spec fn ends_skipped_paragraph(pieces: [Piece], at: Int, starts_paragraph: Bool) -> Bool {
   0 <= at < pieces.size
     and pieces[at].first.ends_with("\n\n")
     and pieces[at].second.is_empty()
