@@ -1,14 +1,15 @@
 # Notes
 
 ## Open questions
-None.
+- In `check`, "Tab goes to the next mark" is taken to mean a numbered mark such as `[?1]`, whether
+  the typists' or a query's. Should it stop at a corrected or struck-out line too? It doesn't.
 
 ## Rules that must always hold
 1. I don't see the first typing until I've committed my own paragraph, and I can't take a commit
    back once I've seen it.
 2. A difference in a digit, a sign or a decimal point always stops me, whatever I chose to ignore.
-3. Nothing is in the verified text unless we both typed it or someone settled it on purpose. Every
-   other reading is in the list of uncertain ones.
+3. Nothing is in the verified text unless we both typed it, or someone settled or amended it on
+   purpose. Every other reading is in the list of uncertain ones.
 4. Nothing that either of us typed is dropped from the comparison.
 5. I'm not stopped for a difference that I chose to ignore, and a skipped or repeated line costs me
    one stop, not the rest of the page.
@@ -20,6 +21,13 @@ None.
 10. A paragraph that I commit alone shows me none of the first typing, and loses none of it.
 11. No whole paragraph of his that I skipped is uncovered without my being asked first. This
     goes by the lining up, which may take mine for a mistyping of the one that I skipped.
+12. The text differs from what the typists left only by changes that are in the record, each with a
+    name and a reason.
+13. No entry of the record is ever lost or altered, even by a crash, and neither typing is changed.
+14. Every mark in the text is in the list of uncertain readings, with its right line.
+15. A change and its entry are saved together before either is shown, or neither happens.
+16. An amendment stays with its own line. A ruling that would alter, split, join or remove an amended
+    line is refused until that line is restored.
 
 ## Other rules
 - Hints are about whole lines only: skipped, repeated or unmatched. A live "this word differs" would
@@ -36,8 +44,8 @@ None.
   skipped stays one of its own. A blank line that she types in a correction stays.
 - If she skips a whole paragraph of his in the middle of her own, hers isn't split. Its lines go
   where he had them, with no blank line on either side.
-- Marks are numbered in the order in which the stops came up. A line that goes back to an earlier
-  paragraph can have a higher number than a mark below it.
+- The typists' marks are numbered in the order in which the stops came up. A line that goes back to
+  an earlier paragraph can have a higher number than a mark below it.
 - The list of uncertain readings spells out an invisible character, and a space or a line break if
   that's the only difference.
 - A choice of what to ignore applies to the paragraphs committed after it.
@@ -78,3 +86,13 @@ None.
 - Tabs and other kinds of space become plain spaces, and every kind of line break a plain one. Other
   control characters are dropped.
 - Only one editor can have a job open. The reports can be printed at any time.
+- A checker's menu always has its four rows. One that can't apply to the line is refused, and says why.
+- A change that's refused, or that would change nothing, says so before a reason is asked for.
+- A correction keeps its indentation, and loses any spaces at the ends of its lines.
+- A line that's corrected back to the typists' wording is still amended until it's restored.
+- A queried line's latest wording is the one that was queried. Querying it again replaces the note.
+- A struck-out line is shown in the typists' wording, which is what restoring it brings back.
+- A ruling changes nothing if the text and the list come out the same. Nor does it alter an amended
+  line by changing only the spaces at its end.
+- Enter on a line with several of the typists' marks opens the first. Tab wraps round to the top.
+- Tidying a name or a reason turns each run of white space into one space.
