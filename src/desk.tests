@@ -68,3 +68,28 @@ pub fn commit(edit job: Job, second: Str) {
   job.set_draft(second)
   while job.draft != "" { job.commit() }
 }
+
+// Returns a finished job in which she has left every disagreement uncertain.
+pub fn finished(first: Str, second: Str) -> Job {
+  var job = handed_over(first)
+  commit(edit job, second)
+  job.finish()
+  while job.first_open() is some(place) { job.settle(place, :uncertain("")) }
+  job
+}
+
+pub const two_hauls = """
+  Haul 1 depth 54 fm
+  cod 120 kg kept
+  hake 85 kg kept
+
+  No birds seen
+
+  Haul 2 depth 61 fm
+  cod 98 kg kept
+  hake 12 kg kept
+
+  """
+
+// Its line 8 is "cod [?1] kg kept".
+pub fn two_hauls_job() -> Job { finished(two_hauls, two_hauls.replace("98", "93")) }

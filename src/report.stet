@@ -1,15 +1,17 @@
 // What a job produces: the verified text, and the list of readings that remain uncertain.
+import ./amended { Amended, Amendment, Query, mark }
 import ./paragraph { Paragraph, Piece }
-import ./typing { visible }
+import ./typing { spelled_out, visible }
 import ./white_space { ends_in_gap }
 import ./wording { Part, in_turn, is_arrangement, unverified, words_of }
 
 // `line` is where its mark is in the verified text, counting from 1.
 pub data Uncertain { line: Int, piece: Piece }
 
-// `text` has a numbered mark, such as [?1], in place of each uncertain reading.
-pub data Report { text: Text = "", uncertain: List<Uncertain> = [] }
+// `text` has a numbered mark, such as [?1], in place of each uncertain reading and queried line.
+pub data Report { text: Text = "", uncertain: List<Uncertain> = [], queries: List<Query> = [] }
 
+// The report as the typists' rulings leave it, with no amendments.
 pub fn Report.new(paragraphs: [Paragraph]) -> Report {
   // The list has exactly the readings that are neither agreed nor settled, in order.
   claim result.uncertain.map(entry => entry.piece)
@@ -195,7 +197,20 @@ fn add_to_block(edit block: Text, text: Str) {
   block.add(text)
 }
 
-fn mark(number: Int) -> Text { "[?{number}]" }
+// Returns the typists' report with the amendments in place.
+pub fn Report.with_amendments(self, amendments: Map<Size, Amendment>) -> Report {
+  amended = @amended(amendments)
+  uncertain = @uncertain.map(entry => Uncertain {
+    ..entry,
+    line: amended.lines[amended.position_of(entry.line)].number,
+  })
+
+  Report { text: amended.text(), uncertain, queries: amended.queries }
+}
+
+pub fn Report.amended(self, amendments: Map<Size, Amendment>) -> Amended {
+  Amended.new(@text, @uncertain.size, amendments)
+}
 
 pub fn Report.uncertain_list(self) -> Text {
   var list = ""
@@ -211,6 +226,12 @@ pub fn Report.uncertain_list(self) -> Text {
     }
   }
 
+  for at, query in @queries {
+    list.add("{mark(@uncertain.size + at + 1)} line {query.line}\n")
+    list.add("  queried:       {spelled_out(query.wording.trim())}\n")
+    list.add("  note:          {query.note}\n")
+  }
+
   list
 }
 
@@ -220,5 +241,5 @@ fn on_one_line(reading: Str, other: Str) -> Text {
 
   (own, others) = (reading.replace("\n\n", "\n"), other.replace("\n\n", "\n"))
   if own != others and own.trim() == others.trim() { return own.chars.map(visible).join("") }
-  own.trim().chars.map(char => if char is ' ' { " " } else { visible(char) }).join("")
+  spelled_out(own.trim())
 }

@@ -219,6 +219,8 @@ test "whatever the rulings, each of her paragraphs is whole, and each mark is on
   for at, entry in report.uncertain {
     expect report.text.lines()[entry.line - 1].contains("[?{at + 1}]")
   }
+
+  expect report.with_amendments(Map()) == report
 }
 
 test "the report is the same however many paragraphs she types before she commits" (seed: u32) {

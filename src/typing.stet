@@ -66,3 +66,8 @@ pub fn visible(char: Char) -> Text {
     else => "{char}"
   }
 }
+
+// Puts the text on one line, and shows each character that can't be seen, apart from spaces.
+pub fn spelled_out(text: Str) -> Text {
+  text.chars.map(char => if char is ' ' { " " } else { visible(char) }).join("")
+}
