@@ -1,8 +1,10 @@
 // Helpers that run the view with no terminal and no disk.
+import time
 import extra/term_ui as ui
 import extra/tui { Frame, Run }
 import ./app { App }
-import ./job { Job }
+import ./job { Change, Job }
+import ./record
 import ./store { Store }
 import ./view
 
@@ -93,3 +95,18 @@ pub const two_hauls = """
 
 // Its line 8 is "cod [?1] kg kept".
 pub fn two_hauls_job() -> Job { finished(two_hauls, two_hauls.replace("98", "93")) }
+
+pub fn five_past_two() -> Moment { time.parse("2027-01-09T14:05:59Z") else panic("it's a time") }
+
+// Makes a change as the checker QC1.
+pub fn make(edit job: Job, change: Change, reason: Str = "see paper") {
+  job.make(change, "QC1", reason, five_past_two())
+}
+
+// Each entry of the record in a few words, as in "corrected line 3: hake 85 > hake 35".
+pub fn entries(job: Job) -> List<Text> {
+  record.listing(job.record()).lines().chunks(4).map(rows => {
+    heading = rows[0].cut_text("QC1 ").1 else panic("QC1 makes every change")
+    "{heading}: {rows[1][10..]} > {rows[2][10..]}"
+  })
+}

@@ -5,10 +5,14 @@
 import json { Json }
 import unicode
 import ./align { Earlier, Step }
+import ./amended { Amendment }
+import ./amending { Outcome, Refusal, Request }
 import ./compare { Tolerance }
 import ./hints { Caution, Hint }
 import ./lookalike { closest_steps, comes_next, has_other_numbers, is_repeat }
 import ./paragraph { Paragraph, Piece, Ruling, Status, first_typing, second_typing }
+import ./record { Effect, Entry, Phrase }
+import ./report { Report }
 import ./typing
 import ./veiled { Veiled }
 import ./white_space { ends_in_gap }
@@ -23,6 +27,8 @@ pub type Job {
   // The part of the first typing that no commit has uncovered.
   hidden: Veiled = Veiled(""),
   pub readonly paragraphs: List<Paragraph> = [],
+  // This is none until a checker changes something.
+  checks: Checks? = none,
 }
   // These three are also tested when a job is read.
   claim ends_in_gap(@hidden.contents())
@@ -42,6 +48,13 @@ pub type Job {
   }
 
 pub Job is Json { is_saved = true }
+
+// Each amendment is kept under its line's position among those of the typists' text that aren't
+// blank, and so it has to be moved when a ruling adds or removes a line above it.
+data Checks { amendments: Map<Size, Amendment>, record: List<Entry> } where not record.is_empty()
+
+// What a checker asks for.
+pub type Change = amend(line: Size, Request)
 
 // Where a piece is in the job.
 pub data Place { paragraph: Size, piece: Size }
@@ -268,6 +281,39 @@ pub fn Job.settle(edit self, place: Place, ruling: Ruling) {
   }
 
   @paragraphs[place.paragraph].settle(place.piece, ruling)
+}
+
+// Every change that a checker has made, oldest first.
+pub fn Job.record(self) -> [Entry] {
+  if @checks is some(checks) { checks.record[..] } else { [] }
+}
+
+fn Job.amendments(self) -> Map<Size, Amendment> {
+  if @checks is some(checks) { checks.amendments } else { Map() }
+}
+
+pub fn Job.report(self) -> Report {
+  typists = Report.new(@paragraphs)
+  if @checks is some(checks) { typists.with_amendments(checks.amendments) } else { typists }
+}
+
+// Returns what the change would put on the record, or fails with the reason why it's refused.
+pub fn Job.preview(self, change: Change) -> Effect { @outcome(change, "").effect }
+
+// Makes a checker's change and puts it on the record, or fails with the reason why it's refused.
+pub fn Job.make(edit self, change: Change, name: Phrase, typed_reason: Str, time: Moment) {
+  require @is_complete()
+
+  reason = record.phrase(typed_reason) else fail Refusal.blank_reason
+  Outcome { effect, amendments } = @outcome(change, reason)
+  @checks = Checks { amendments, record: @record() + [Entry { time, name, reason, effect }] }
+}
+
+fn Job.outcome(self, change: Change, reason: Str) -> Outcome {
+  match change {
+    :amend(line, request) =>
+      amending.outcome(Report.new(@paragraphs), @amendments(), line, request, reason)
+  }
 }
 
 // Every piece that the typists didn't agree on, settled or not, in order.

@@ -1,0 +1,60 @@
+// The record of what checkers have changed, and how it's printed.
+import json { Json }
+import time
+import ./typing { spelled_out, visible }
+
+// A name or a reason.
+pub type Phrase = Text where not it.is_blank() and not it.has('\n')
+
+pub table Action | description: Str {
+  corrected      | "corrected"
+  struck_out     | "struck out"
+  queried        | "queried"
+  restored       | "restored"
+  ruled_on       | "ruled on"
+}
+
+// What stands in the text for a line, or for a reading that's ruled on.
+pub type Standing = nothing | uncertain | text(Text)
+
+// `line` is where the text began at the time, or where it came in if it was absent.
+pub data Effect { action: Action, line: Size, was: Standing, now: Standing }
+
+pub data Entry { time: Moment, name: Phrase, reason: Phrase, effect: Effect }
+
+pub Entry is Json
+
+// Returns none if it's blank.
+pub fn phrase(typed: Str) -> Phrase? { Phrase.of(typing.tidy(typed).words().list().join(" ")) }
+
+pub fn listing(entries: [Entry]) -> Text {
+  var list = ""
+  for at, entry in entries {
+    effect = entry.effect
+    list.add("{at + 1}. {to_the_minute(entry.time)} UTC, ")
+    list.add("{entry.name} {effect.action.description} line {effect.line}\n")
+    list.add("{effect.was_and_now()}  reason: {entry.reason}\n")
+  }
+
+  list
+}
+
+fn to_the_minute(moment: Moment) -> Text {
+  clock = time.time_of_day(moment)
+  "{time.date(moment)} {clock.hour.zero_pad(2)}:{clock.minute.zero_pad(2)}"
+}
+
+pub fn Effect.was_and_now(self) -> Text {
+  "  was:    {on_one_line(@was, @now)}\n  now:    {on_one_line(@now, @was)}\n"
+}
+
+// Its spaces are spelled out too, if they're all that it differs in from the other.
+fn on_one_line(standing: Standing, other: Standing) -> Text {
+  match (standing, other) {
+    (:nothing, _) => "(nothing)"
+    (:uncertain, _) => "(uncertain)"
+    (:text(own), :text(others)) if own != others and own.trim() == others.trim() =>
+      own.chars.map(visible).join("")
+    (:text(own), _) => spelled_out(own.trim_end())
+  }
+}
