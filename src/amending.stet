@@ -14,6 +14,7 @@ pub type Refusal =
   | has_typists_mark
   | is_struck_out
   | is_not_amended
+  | disturbs_amended_line(number: Size)
   | blank_reason
 
 // What goes on the record, and all the amendments as they are afterward.

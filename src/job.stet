@@ -13,6 +13,7 @@ import ./lookalike { closest_steps, comes_next, has_other_numbers, is_repeat }
 import ./paragraph { Paragraph, Piece, Ruling, Status, first_typing, second_typing }
 import ./record { Effect, Entry, Phrase }
 import ./report { Report }
+import ./reruling
 import ./typing
 import ./veiled { Veiled }
 import ./white_space { ends_in_gap }
@@ -54,7 +55,7 @@ pub Job is Json { is_saved = true }
 data Checks { amendments: Map<Size, Amendment>, record: List<Entry> } where not record.is_empty()
 
 // What a checker asks for.
-pub type Change = amend(line: Size, Request)
+pub type Change = amend(line: Size, Request) | rule(Place, Ruling)
 
 // Where a piece is in the job.
 pub data Place { paragraph: Size, piece: Size }
@@ -262,9 +263,9 @@ fn Job.earlier(self) -> Earlier {
   }
 }
 
-// Records a ruling on one disagreement, in place of any earlier one.
+// Records a typist's ruling on one disagreement, in place of any earlier one.
 pub fn Job.settle(edit self, place: Place, ruling: Ruling) {
-  require place.paragraph < @paragraphs.size
+  require place.paragraph < @paragraphs.size and @record().is_empty()
   proved require @allows(place, ruling)
   spec was = (old @paragraphs)[place.paragraph]
   claim @paragraphs[place.paragraph].pieces == was.pieces.with_item_at(place.piece, Piece {
@@ -306,6 +307,7 @@ pub fn Job.make(edit self, change: Change, name: Phrase, typed_reason: Str, time
 
   reason = record.phrase(typed_reason) else fail Refusal.blank_reason
   Outcome { effect, amendments } = @outcome(change, reason)
+  if change is :rule(place, ruling) { @paragraphs[place.paragraph].settle(place.piece, ruling) }
   @checks = Checks { amendments, record: @record() + [Entry { time, name, reason, effect }] }
 }
 
@@ -313,6 +315,7 @@ fn Job.outcome(self, change: Change, reason: Str) -> Outcome {
   match change {
     :amend(line, request) =>
       amending.outcome(Report.new(@paragraphs), @amendments(), line, request, reason)
+    :rule(place, ruling) => reruling.outcome(@paragraphs, @amendments(), place, ruling)
   }
 }
 

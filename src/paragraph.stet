@@ -67,6 +67,17 @@ pub spec fn Piece.keeps_doubt(self, ruling: Ruling) -> Bool {
   }
 }
 
+pub fn Piece.allows(self, ruling: Ruling) -> Bool {
+  claim result == not @keeps_doubt(ruling)
+
+  match ruling {
+    :first => not has_doubt(@first)
+    :second => not has_doubt(@second)
+    :written(text) => not has_doubt(text)
+    :uncertain(_) => true
+  }
+}
+
 pub fn is_agreed(first: Str, second: Str, tolerance: Tolerance) -> Bool {
   compare.agree(first, second, tolerance) and not has_doubt(first) and not has_doubt(second)
 }
@@ -308,6 +319,9 @@ pub fn Paragraph.own_start(self) -> Size {
 
   start
 }
+
+// Returns true if it has a mark in the text.
+pub fn Piece.is_unverified(self) -> Bool { @status is :open | :ruled(:uncertain(_)) }
 
 pub fn Piece.ends_his_paragraph(self) -> Bool { @first.ends_with("\n\n") }
 
