@@ -294,6 +294,9 @@ fn Job.amendments(self) -> Map<Size, Amendment> {
 }
 
 pub fn Job.report(self) -> Report {
+  // Until a change is on the record, it's exactly as the typists left it.
+  claim if @record().is_empty() { result == Report.new(@paragraphs) }
+
   typists = Report.new(@paragraphs)
   if @checks is some(checks) { typists.with_amendments(checks.amendments) } else { typists }
 }

@@ -9,7 +9,7 @@ import terminal
 import extra/term_ui as ui
 import ./app { App }
 import ./job { Job }
-import ./report { Report }
+import ./record
 import ./store { JobFolder, Store }
 import ./veiled { Veiled }
 import ./view
@@ -41,6 +41,7 @@ type Command =
   | second(job: cli.File)     // type it again, and settle the disagreements
   | text(job: cli.File)       // print the verified text
   | uncertain(job: cli.File)  // print the readings that remain uncertain
+  | changes(job: cli.File)    // print the record of what checkers have changed
 
 Options is cli.Cli { command as "COMMAND" }
 
@@ -88,6 +89,12 @@ fn type_second(folder: JobFolder) -> u8 {
     fail Failure { message: "the first typing hasn't been handed over yet" }
   }
 
+  if not job.record().is_empty() {
+    fail Failure {
+      message: "a checker has changed this job, so open it with: twice check JOB NAME",
+    }
+  }
+
   run_editor(folder, job)
 }
 
@@ -127,12 +134,10 @@ fn run_editor(folder: JobFolder, take job: Job) -> u8 {
   }
 }
 
-// Prints part of the report. A job that's still under way has one too, of what's been committed.
-fn print_report(folder: JobFolder, part: fn(Report) -> Text) -> u8 {
+// Prints one of the reports. A job that's still under way has them too, of what's been committed.
+fn print_report(folder: JobFolder, report: fn(Job) -> Text) -> u8 {
   job = load_existing(folder)
-  io.write_stdout(part(Report.new(job.paragraphs))) catch e {
-    fail Failure { message: "the output was lost: {e}" }
-  }
+  io.write_stdout(report(job)) catch e { fail Failure { message: "the output was lost: {e}" } }
 
   if job.is_complete() {
     0
@@ -146,23 +151,30 @@ fn run(command: Command) -> u8 {
   // it.
   claim if succeeds and command is :text(_) {
     any load_existing(_) returned job {
-      io.printed() == Report.new(job.paragraphs).text.bytes and (result == 0) == job.is_complete()
+      io.printed() == job.report().text.bytes and (result == 0) == job.is_complete()
     }
   }
 
   claim if succeeds and command is :uncertain(_) {
     any load_existing(_) returned job {
-      io.printed() == Report.new(job.paragraphs).uncertain_list().bytes
-        and (result == 0) == job.is_complete()
+      io.printed() == job.report().uncertain_list().bytes and (result == 0) == job.is_complete()
+    }
+  }
+
+  claim if succeeds and command is :changes(_) {
+    any load_existing(_) returned job {
+      io.printed() == record.listing(job.record()).bytes and (result == 0) == job.is_complete()
     }
   }
 
   match command {
     :first(job) => type_first(JobFolder { path: job.path() })
     :second(job) => type_second(JobFolder { path: job.path() })
-    :text(job) => print_report(JobFolder { path: job.path() }, report => report.text)
+    :text(job) => print_report(JobFolder { path: job.path() }, saved => saved.report().text)
     :uncertain(job) =>
-      print_report(JobFolder { path: job.path() }, report => report.uncertain_list())
+      print_report(JobFolder { path: job.path() }, saved => saved.report().uncertain_list())
+    :changes(job) =>
+      print_report(JobFolder { path: job.path() }, saved => record.listing(saved.record()))
   }
 }
 

@@ -4,7 +4,7 @@ import server/scenarios {
   CommandResult, HostProcess, becomes_true, power_loss, read_file, run_command, set_disk_fault,
   start_command, wait, write_file,
 }
-import ./desk { ctrl_d, down, enter, up }
+import ./desk { ctrl_d, down, enter, make, two_hauls, two_hauls_job, up }
 
 const ctrl_q = "\x11"
 
@@ -200,5 +200,42 @@ test "whatever fails, a commit or a ruling that she has seen is there afterward"
       expect not second.terminal_output().contains("12.5")
       expect report.stdout is "" | "Cod [?1] kg at [?2] C\n"
     }
+  })
+}
+
+fn save_job(job: Job) { write_file("trip/job.json", json.encode(job)) }
+
+test "the reports give the amended text and the record, and the second typist is kept out"
+    with scenarios {
+  on_machine(() => {
+    var job = two_hauls_job()
+    save_job(job)
+    expect run_command("changes trip") == CommandResult {}
+    quit(open("second trip", "Verified text"))
+
+    make(edit job, :amend(1, :query), "scale suspect")
+    save_job(job)
+    expect run_command("text trip") == CommandResult {
+      stdout: two_hauls.replace("cod 120 kg kept", "[?2]").replace("98", "[?1]"),
+    }
+
+    expect run_command("uncertain trip").stdout == """
+      [?1] line 8
+        first typing:  98
+        second typing: 93
+      [?2] line 2
+        queried:       cod 120 kg kept
+        note:          scale suspect
+
+      """
+    expect run_command("changes trip").stdout == """
+      1. 2027-01-09 14:05 UTC, QC1 queried line 2
+        was:    cod 120 kg kept
+        now:    (uncertain)
+        reason: scale suspect
+
+      """
+    expect run_command("second trip")
+      == refusal("a checker has changed this job, so open it with: twice check JOB NAME")
   })
 }
