@@ -70,6 +70,8 @@ fn rows_for(typed: Str, amendment: Amendment?, mark_number: Int) -> List<Text> {
 
 pub fn mark(number: Int) -> Text { "[?{number}]" }
 
+pub fn Line.has_mark(self) -> Bool { @rows.any(row => row.contains("[?")) }
+
 pub fn Amended.text(self) -> Text { @rows.map(row => "{row}\n").join("") }
 
 // Returns the position of the line that has this number in the typists' text.

@@ -1,9 +1,13 @@
 // The state of the interface, and what a typist can do to it.
+part app_checker
+
 import extra/tui { Editor, Event }
+import ./amended { Amended, Line }
 import ./compare { Spacing, Tolerance }
 import ./hints { Caution, Hint }
 import ./job { Job, Place }
 import ./paragraph { Ruling, first_typing, second_typing }
+import ./record { Phrase }
 import ./report { Report }
 import ./store { Store }
 import ./typing
@@ -21,6 +25,7 @@ pub type Screen =
   | settling(Place)
   | replying(Place, Reply)
   | summary(Frozen<Report>)
+  | checking
 
 pub type App {
   // This is always the job as it was last saved. Only the editor is ever ahead of the disk.
@@ -34,6 +39,10 @@ pub type App {
   pub readonly hints: List<Hint> = [],
   // Why the last save failed, until one succeeds.
   pub readonly save_failure: Text? = none,
+  // This is none for a typist.
+  pub readonly checker: Checker? = none,
+  // The position of the line that a checker is on.
+  pub line: Size = 0,
 }
   // The screens draw this job, so nothing that's uncovered or settled is shown until it's saved.
   claim every pub method { @job == old @job or Store.save(job: @job) returned :saved }
@@ -47,7 +56,7 @@ spec fn suits(screen: Screen, job: Job) -> Bool {
   match screen {
     :settling(_) | :replying(_, _) => true
     :typing | :asking(_) => job.is_all_ruled()
-    :summary(_) => job.is_all_ruled() and job.stage is :typed_twice
+    :summary(_) | :checking => job.is_all_ruled() and job.stage is :typed_twice
   }
 }
 
@@ -64,6 +73,7 @@ pub fn App.new(take job: Job) -> App {
 pub fn App.resume(edit self) {
   claim match @job.first_open() {
     some(place) => @screen is :settling(shown) and shown == place
+    none if @job.stage is :typed_twice and @checker is not none => @screen is :checking
     none if @job.stage is :typed_twice =>
       @screen is :summary(report) and report.value == Report.new(@job.paragraphs)
     none => @screen is :typing
@@ -76,10 +86,12 @@ pub fn App.resume(edit self) {
 
   if @job.first_open() is some(place) { return @go_to(:settling(place)) }
   @go_to(
-    if @job.stage is :typed_twice {
+    if @job.stage is not :typed_twice {
+      :typing
+    } else if @checker is none {
       :summary(Frozen.of(Report.new(@job.paragraphs)))
     } else {
-      :typing
+      :checking
     }
   )
 }

@@ -12,6 +12,11 @@ pub const up = "\x1b[A"
 pub const down = "\x1b[B"
 pub const left = "\x1b[D"
 pub const right = "\x1b[C"
+pub const home = "\x1b[H"
+pub const end = "\x1b[F"
+pub const page_up = "\x1b[5~"
+pub const page_down = "\x1b[6~"
+pub const tab = "\t"
 pub const escape = "\x1b"
 pub const ctrl_r = "\x12"
 pub const ctrl_u = "\x15"
@@ -36,6 +41,10 @@ pub data Desk { app: App, session: ui.Session }
 
 pub fn Desk.new(take job: Job) -> Desk {
   Desk { app: App.new(job), session: ui.Session.new((80, 24)) }
+}
+
+pub fn Desk.checking(take job: Job) -> Desk {
+  Desk { app: App.for_checker(job, "QC1"), session: ui.Session.new((80, 24)) }
 }
 
 // Types the keys, and returns what's then on the screen.

@@ -5,7 +5,7 @@
 import json { Json }
 import unicode
 import ./align { Earlier, Step }
-import ./amended { Amendment }
+import ./amended { Amended, Amendment }
 import ./amending { Outcome, Refusal, Request }
 import ./compare { Tolerance }
 import ./hints { Caution, Hint }
@@ -300,6 +300,8 @@ pub fn Job.report(self) -> Report {
   typists = Report.new(@paragraphs)
   if @checks is some(checks) { typists.with_amendments(checks.amendments) } else { typists }
 }
+
+pub fn Job.amended(self) -> Amended { Report.new(@paragraphs).amended(@amendments()) }
 
 // Returns what the change would put on the record, or fails with the reason why it's refused.
 pub fn Job.preview(self, change: Change) -> Effect { @outcome(change, "").effect }

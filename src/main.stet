@@ -37,11 +37,12 @@ claim never uses Job.finish except [App.confirm]
 data Options { command: Command }
 
 type Command =
-  | first(job: cli.File)      // start or resume the first typing
-  | second(job: cli.File)     // type it again, and settle the disagreements
-  | text(job: cli.File)       // print the verified text
-  | uncertain(job: cli.File)  // print the readings that remain uncertain
-  | changes(job: cli.File)    // print the record of what checkers have changed
+  | first(job: cli.File)              // start or resume the first typing
+  | second(job: cli.File)             // type it again, and settle the disagreements
+  | check(job: cli.File, name: Text)  // amend the finished text, on the record
+  | text(job: cli.File)               // print the verified text
+  | uncertain(job: cli.File)          // print the readings that remain uncertain
+  | changes(job: cli.File)            // print the record of what checkers have changed
 
 Options is cli.Cli { command as "COMMAND" }
 
@@ -79,7 +80,7 @@ fn type_first(folder: JobFolder) -> u8 {
     fail Failure { message: "the first typing has been handed over, and is hidden now" }
   }
 
-  run_editor(folder, job)
+  run_editor(folder, App.new(job))
 }
 
 fn type_second(folder: JobFolder) -> u8 {
@@ -95,13 +96,24 @@ fn type_second(folder: JobFolder) -> u8 {
     }
   }
 
-  run_editor(folder, job)
+  run_editor(folder, App.new(job))
+}
+
+fn check_text(folder: JobFolder, typed_name: Str) -> u8 {
+  name = record.phrase(typed_name)
+    else fail Failure { message: "the checker's name can't be blank" }
+  _lock = lock(folder)
+  job = load_existing(folder)
+  if not job.is_complete() {
+    fail Failure { message: "this job isn't finished, so it can't be checked" }
+  }
+
+  run_editor(folder, App.for_checker(job, name))
 }
 
 // Takes over the terminal until the typist leaves, and then saves the draft, however she left.
-fn run_editor(folder: JobFolder, take job: Job) -> u8 {
-  is_first_typist = job.stage is :first_typing
-  var app = App.new(job)
+fn run_editor(folder: JobFolder, take app: App) -> u8 {
+  is_first_typist = app.job.stage is :first_typing
   name = "{folder.path.display()}"
   (ending, received) = terminal.full_screen(time_to_stop, screen => with ScreenIo = screen.io() {
     ui.run(edit app, ui.Options { uses_mouse: false }, (edit draft, edit provider) => {
@@ -126,6 +138,7 @@ fn run_editor(folder: JobFolder, take job: Job) -> u8 {
 
   if app.job.is_complete() {
     Console.print("Finished. For the results, run:\n  twice text {name}\n  twice uncertain {name}")
+    if app.checker is not none { Console.print("  twice changes {name}") }
   }
 
   match ending {
@@ -170,6 +183,7 @@ fn run(command: Command) -> u8 {
   match command {
     :first(job) => type_first(JobFolder { path: job.path() })
     :second(job) => type_second(JobFolder { path: job.path() })
+    :check(job, name) => check_text(JobFolder { path: job.path() }, name)
     :text(job) => print_report(JobFolder { path: job.path() }, saved => saved.report().text)
     :uncertain(job) =>
       print_report(JobFolder { path: job.path() }, saved => saved.report().uncertain_list())

@@ -4,7 +4,7 @@ import server/scenarios {
   CommandResult, HostProcess, becomes_true, power_loss, read_file, run_command, set_disk_fault,
   start_command, wait, write_file,
 }
-import ./desk { ctrl_d, down, enter, make, two_hauls, two_hauls_job, up }
+import ./desk { commit, ctrl_d, down, enter, handed_over, make, two_hauls, two_hauls_job, up }
 
 const ctrl_q = "\x11"
 
@@ -237,5 +237,42 @@ test "the reports give the amended text and the record, and the second typist is
       """
     expect run_command("second trip")
       == refusal("a checker has changed this job, so open it with: twice check JOB NAME")
+  })
+}
+
+test "a job that isn't finished can't be checked, and shows nothing of either typing"
+    with scenarios {
+  on_machine(() => {
+    var job = handed_over(two_hauls)
+    commit(edit job, two_hauls.cut_text("\n\n").0)
+    save_job(job)
+    outcome = run_command("check trip QC1", has_terminal: true)
+    expect outcome.exit_code == 1 and not (outcome.stdout + outcome.stderr).contains("kg")
+    expect run_command("check trip QC1")
+      == refusal("this job isn't finished, so it can't be checked")
+    expect run_command("changes trip") == CommandResult { exit_code: 3, stderr: unfinished }
+
+    // Nor can one that has been typed twice, while a disagreement is open.
+    job.finish()
+    save_job(job)
+    expect run_command("check trip QC1")
+      == refusal("this job isn't finished, so it can't be checked")
+  })
+}
+
+test "a checker needs a name, and the job to herself" with scenarios {
+  on_machine(() => {
+    save_job(two_hauls_job())
+    expect run_command("check trip ' '") == refusal("the checker's name can't be blank")
+
+    second = open("second trip", "Verified text")
+    expect run_command("check trip QC1") == refusal("someone else has this job open")
+    quit(second)
+
+    checker = open("check trip QC1", "checking")
+    expect run_command("check trip QC2") == refusal("someone else has this job open")
+    expect run_command("second trip") == refusal("someone else has this job open")
+    quit(checker)
+    expect screen(checker).contains("twice changes trip")
   })
 }

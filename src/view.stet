@@ -2,6 +2,7 @@
 import extra/term_ui as ui
 import extra/tui { Style }
 import ./app { App, Question }
+import ./checking
 import ./job { Stage }
 import ./paragraph { Paragraph }
 import ./readings
@@ -20,7 +21,7 @@ pub fn show(edit app: App, job_name: Str) {
     event is :key(:char('q'), :ctrl)
   })
 
-  title_bar(job_name, stage_name(app.job.stage))
+  title_bar(job_name, if app.checker is none { stage_name(app.job.stage) } else { "checking" })
   if app.save_failure is some(reason) {
     ui.text(" Not saved: {reason}", style: Style { color: :red, bold: true })
   }
@@ -31,6 +32,9 @@ pub fn show(edit app: App, job_name: Str) {
     :settling(place) => settling.show(edit app, place, none)
     :replying(place, reply) => settling.show(edit app, place, reply)
     :summary(report) => summary.show(edit app, report.value)
+    :checking => if copy app.checker is some(checker) {
+      checking.show(edit app, checker.text.lines)
+    }
   }
 
   if app.screen is :asking(question) { ask(edit app, question) }
