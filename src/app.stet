@@ -3,11 +3,12 @@ part app_checker
 
 import extra/tui { Editor, Event }
 import ./amended { Amended, Line }
+import ./amending { Refusal, Request }
 import ./compare { Spacing, Tolerance }
 import ./hints { Caution, Hint }
-import ./job { Job, Place }
+import ./job { Change, Job, Place }
 import ./paragraph { Ruling, first_typing, second_typing }
-import ./record { Phrase }
+import ./record { Effect, Phrase }
 import ./report { Report }
 import ./store { Store }
 import ./typing
@@ -25,7 +26,7 @@ pub type Screen =
   | settling(Place)
   | replying(Place, Reply)
   | summary(Frozen<Report>)
-  | checking
+  | checking(CheckStep)
 
 pub type App {
   // This is always the job as it was last saved. Only the editor is ever ahead of the disk.
@@ -34,7 +35,7 @@ pub type App {
   pub readonly screen: Screen = :typing,
   // The highlighted row of the screen's menu.
   pub choice: Size? = none,
-  // The correction or note that's being typed.
+  // The correction, note or reason that's being typed.
   pub readonly reply: Editor = Editor.new([]),
   pub readonly hints: List<Hint> = [],
   // Why the last save failed, until one succeeds.
@@ -43,6 +44,8 @@ pub type App {
   pub readonly checker: Checker? = none,
   // The position of the line that a checker is on.
   pub line: Size = 0,
+  // Why a checker's last key was refused.
+  pub refusal: Refusal? = none,
 }
   // The screens draw this job, so nothing that's uncovered or settled is shown until it's saved.
   claim every pub method { @job == old @job or Store.save(job: @job) returned :saved }
@@ -56,7 +59,7 @@ spec fn suits(screen: Screen, job: Job) -> Bool {
   match screen {
     :settling(_) | :replying(_, _) => true
     :typing | :asking(_) => job.is_all_ruled()
-    :summary(_) | :checking => job.is_all_ruled() and job.stage is :typed_twice
+    :summary(_) | :checking(_) => job.is_all_ruled() and job.stage is :typed_twice
   }
 }
 
@@ -73,7 +76,7 @@ pub fn App.new(take job: Job) -> App {
 pub fn App.resume(edit self) {
   claim match @job.first_open() {
     some(place) => @screen is :settling(shown) and shown == place
-    none if @job.stage is :typed_twice and @checker is not none => @screen is :checking
+    none if @job.stage is :typed_twice and @checker is not none => @screen is :checking(:reading)
     none if @job.stage is :typed_twice =>
       @screen is :summary(report) and report.value == Report.new(@job.paragraphs)
     none => @screen is :typing
@@ -91,7 +94,7 @@ pub fn App.resume(edit self) {
     } else if @checker is none {
       :summary(Frozen.of(Report.new(@job.paragraphs)))
     } else {
-      :checking
+      :checking(:reading)
     }
   )
 }

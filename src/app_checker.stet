@@ -4,6 +4,9 @@ part of app
 // `text` is the job's, as it was last saved.
 pub data Checker { name: Phrase, text: Frozen<Amended> }
 
+// How far she has got with a change. `explaining` is the reason, which comes last.
+pub type CheckStep = reading | choosing | correcting | explaining(Change, Effect)
+
 pub fn App.for_checker(take job: Job, name: Phrase) -> App {
   require job.is_complete()
 
@@ -17,4 +20,43 @@ pub fn App.for_checker(take job: Job, name: Phrase) -> App {
 pub fn App.next_mark(edit self, lines: [Line]) {
   below = lines[min(@line + 1, lines.size)..].find_where(Line.has_mark).map(at => @line + 1 + at)
   @line = below else lines.find_where(Line.has_mark) else @line
+}
+
+pub fn App.open_line(edit self) { @go_to(:checking(:choosing)) }
+
+// A correction starts from the line's latest wording.
+pub fn App.begin_correcting(edit self, line: Line) {
+  wording = amending.latest_wording(line)
+  @refusal = amending.refusal(line, :correct(wording))
+  if @refusal is not none { return }
+
+  @reply = Editor.with_text(wording, [])
+  @go_to(:checking(:correcting))
+}
+
+pub fn App.request(edit self, request: Request) { @ask_reason(:amend(@line, request)) }
+
+// If the change is refused, she stays where she is, with what she has typed.
+fn App.ask_reason(edit self, change: Change) {
+  effect = @job.preview(change) catch refusal {
+    @refusal = refusal
+    return
+  }
+
+  @reply = Editor.new([])
+  @go_to(:checking(:explaining(change, effect)))
+}
+
+// Makes the change, with the reason that she has typed.
+pub fn App.send_reason(edit self, change: Change) {
+  name = copy (@checker else panic("only a checker is asked for a reason")).name
+  var next = copy @job
+  next.make(change, name, @reply.text(), Clock.now()) catch refusal {
+    @refusal = refusal
+    return
+  }
+
+  if not @adopt(next) { return }
+  @checker = Checker { name, text: Frozen.of(@job.amended()) }
+  @resume()
 }

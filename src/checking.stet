@@ -2,10 +2,14 @@
 import extra/term_ui as ui
 import extra/tui { Style }
 import ./amended { Line }
-import ./app { App }
-import ./widgets { key_bar }
+import ./amending { Refusal }
+import ./app { App, CheckStep }
+import ./job { Change }
+import ./record { Effect }
+import ./settling
+import ./widgets { key_bar, menu }
 
-pub fn show(edit app: App, lines: [Line]) {
+pub fn show(edit app: App, lines: [Line], step: CheckStep) {
   ui.panel("Verified text", height: :fill, () => {
     app.line = ui.list("lines", lines.size, app.line, at => {
       if at > 0 and lines[at].typed_number > lines[at - 1].typed_number + 1 { ui.label("") }
@@ -14,8 +18,16 @@ pub fn show(edit app: App, lines: [Line]) {
     })
   })
 
-  key_bar([("↑↓", "move"), ("Tab", "next mark"), ("Ctrl-Q", "quit")])
-  if ui.is_pressed(:tab) { app.next_mark(lines) }
+  match step {
+    :reading => {
+      key_bar([("↑↓", "move"), ("Tab", "next mark"), ("Enter", "amend"), ("Ctrl-Q", "quit")])
+      if ui.is_pressed(:tab) { app.next_mark(lines) }
+      if not lines.is_empty() and ui.is_pressed(:enter) { app.open_line() }
+    }
+    :choosing => amendment_menu(edit app, lines[app.line])
+    :correcting => correction_input(edit app, lines[app.line])
+    :explaining(change, effect) => reason_input(edit app, change, effect)
+  }
 }
 
 // The current line and the amended ones stand out even on a terminal with no styles.
@@ -40,4 +52,68 @@ fn draw_row(is_current: Bool, number: Str, text: Str, tag: Str, style: Style) {
     ui.text(text, style: style, width: :fill)
     if not tag.is_empty() { ui.label(tag, style: Style { color: style.color }) }
   })
+}
+
+table Choice | label: Text {
+  correct    | "Correct"
+  strike_out | "Strike out"
+  query      | "Query"
+  restore    | "Restore"
+}
+
+fn amendment_menu(edit app: App, line: Line) {
+  keys: List<(Str, Str)> = [("↑↓", "choose"), ("Enter", "confirm")]
+  dialog(edit app, "Amend line {line.number}", keys, (edit inner) => {
+    // A long line scrolls, so that the menu below it is always on the screen.
+    ui.scroll("line", takes_focus: false, height: :at_most(8), () => draw_line(line, false))
+    ui.separator()
+    row = menu(Choice.all.map(choice => copy choice.label), edit inner.choice) else return
+    match Choice.all[row] {
+      :correct => inner.begin_correcting(line)
+      :strike_out => inner.request(:strike_out)
+      :query => inner.request(:query)
+      :restore => inner.request(:restore)
+    }
+  })
+}
+
+fn correction_input(edit app: App, line: Line) {
+  keys: List<(Str, Str)> = [("Enter", "go on"), ("Ctrl-J", "new line")]
+  dialog(edit app, "Correct line {line.number}", keys, (edit inner) => {
+    ui.label(" What does the paper say?")
+    if ui.is_pressed(:enter) { inner.request(:correct(inner.reply.text())) }
+    settling.reply_sheet(edit inner, 6)
+  })
+}
+
+// Nothing of the change is shown yet, since it isn't saved.
+fn reason_input(edit app: App, change: Change, effect: Effect) {
+  title = "Line {effect.line} will be {effect.action.description}"
+  dialog(edit app, title, [("Enter", "save it, on the record")], (edit inner) => {
+    ui.label(" What's the reason?")
+    if ui.is_pressed(:enter) { inner.send_reason(change) }
+    settling.reply_sheet(edit inner, 3)
+  })
+}
+
+fn dialog(edit app: App, title: Str, keys: [(Str, Str)], body: fn(edit App)) {
+  ui.dialog(title, title, width: :percent(95), () => {
+    if ui.is_pressed(:escape) { app.resume() }
+    body(edit app)
+    key_bar(keys + [("Esc", "abandon")])
+  })
+}
+
+pub fn explanation(refusal: Refusal) -> Text {
+  match refusal {
+    :changes_nothing => "That would change nothing."
+    :blank_correction => "A correction can't be blank. To take the line out, strike it out."
+    :doubt_in_correction => "A correction can't have [? in it. If you can't tell, query the line."
+    :has_typists_mark => "A line with a typists' mark can't be amended until that's ruled on."
+    :is_struck_out => "This line is struck out, so it can only be restored."
+    :is_not_amended => "This line isn't amended, so there's nothing to restore."
+    :disturbs_amended_line(number) =>
+      "That ruling would change line {number}, which is amended. Restore it first."
+    :blank_reason => "The reason can't be blank."
+  }
 }

@@ -1,5 +1,6 @@
 import ./desk {
-  Desk, FakeStore, down, end, finished, home, make, page_down, page_up, tab, two_hauls_job, up,
+  Desk, FakeStore, ctrl_u, down, end, enter, entries, escape, finished, home, make, page_down,
+  page_up, tab, two_hauls_job, up,
 }
 import ./store { Store }
 
@@ -55,4 +56,88 @@ test "paging through a long text passes over no line" {
     expect List.filled_by(60, at => at).all(at => seen.contains("haul{at}x"))
     expect current(desk.press("")).contains(if key == page_down { "haul59x" } else { "haul0x" })
   }
+}
+
+// The keys that open a line's menu and choose one of its rows.
+const correct = enter + down + enter
+const strike_out = enter + down + down + enter
+const query = enter + up + up + enter
+const restore = enter + up + enter
+
+test "a line is corrected from its wording, and changes only once there's a reason" {
+  var desk = Desk.checking(two_hauls_job())
+  expect desk.press(down + down + correct).contains("1  hake 85 kg kept")
+  asked = desk.press("{ctrl_u}hake 35 kg kept{enter}")
+  expect asked.contains("Line 3 will be corrected") and not asked.contains("hake 35")
+  expect Store.saved is none
+
+  expect current(desk.press("both\nmisread{enter}")) == "3 hake 35 kg kept corrected"
+  expect entries(desk.app.job) == ["corrected line 3: hake 85 kg kept > hake 35 kg kept"]
+  expect desk.app.job.record()[0].reason == "both misread" and Store.saved == desk.app.job
+  expect desk.press(correct).contains("1  hake 35 kg kept")
+}
+
+test "several lines are amended as one, and a struck-out line stays until it's restored" {
+  var desk = Desk.checking(two_hauls_job())
+  before = desk.app.job.report()
+  screen = desk.press("{down}{correct}\n\nling 7 kg kept{enter}missed{enter}")
+  expect current(screen) == "2 cod 120 kg kept corrected / 3 ling 7 kg kept corrected"
+  expect current(desk.press("{down}{down}{strike_out}stray{enter}")) == "No birds seen struck out"
+  for keys in [correct, strike_out, query] {
+    expect desk.press(keys).contains("it can only be restored")
+    _ = desk.press(escape)
+  }
+
+  _ = desk.press("{up}{up}{restore}no{enter}{down}{down}{restore}no{enter}")
+  expect desk.app.job.report() == before
+  expect entries(desk.app.job).map(entry => copy entry.cut(':').0)
+    == ["corrected line 2", "struck out line 6", "restored line 2", "restored line 5"]
+}
+
+test "a queried line becomes a mark, with the reason as its note" {
+  var desk = Desk.checking(two_hauls_job())
+  expect current(desk.press("{down}{query}scale suspect{enter}")) == "2 [?2] queried"
+  expect desk.app.job.report().uncertain_list().ends_with("  note:          scale suspect\n")
+  expect desk.press(correct).contains("1  cod 120 kg kept")
+}
+
+test "what's refused says why and keeps what was typed, and Esc abandons it" {
+  (keys, why, kept): (Text, Str, Str) = each(
+    ("{correct}{ctrl_u}hake 3[?] kg kept{enter}", "can't have [? in it", "hake 3[?] kg kept"),
+    ("{correct}{ctrl_u} {enter}", "A correction can't be blank", " "),
+    ("{correct}{enter}", "That would change nothing", "hake 85 kg kept"),
+    ("{strike_out}   {enter}", "The reason can't be blank", "   "),
+    (restore, "nothing to restore", ""),
+  )
+  var desk = Desk.checking(two_hauls_job())
+  before = desk.press(down + down)
+  expect desk.press(keys).contains(why) and desk.app.reply.text() == kept
+  expect desk.press(escape) == before and Store.saved is none
+}
+
+test "a correction outlasts a blank reason" {
+  var desk = Desk.checking(two_hauls_job())
+  expect desk.press("{correct}s{enter}{enter}").contains("The reason can't be blank")
+  expect current(desk.press("plural{enter}")) == "1 Haul 1 depth 54 fms corrected"
+}
+
+test "typing on without looking amends nothing" (typed: List<u8>) {
+  var desk = Desk.checking(two_hauls_job())
+  for byte in typed {
+    _ = desk.press(if 32 <= byte < 127 { "{Char(byte)}" } else { enter })
+  }
+
+  expect Store.saved is none and desk.app.screen is :checking(:reading | :choosing)
+}
+
+test "a change that can't be saved isn't made, and can be made again" {
+  var desk = Desk.checking(two_hauls_job())
+  Store.is_full = true
+  expect desk.press("{strike_out}stray{enter}").contains("Not saved: the disk is full")
+  expect desk.app.job == two_hauls_job() and desk.app.reply.text() == "stray"
+
+  Store.is_full = false
+  screen = desk.press(enter)
+  expect current(screen) == "Haul 1 depth 54 fm struck out" and not screen.contains("Not saved")
+  expect desk.app.job.record().size == 1
 }

@@ -144,7 +144,11 @@ fn reply_input(edit app: App, place: Place, reply: Reply) {
 
   if ui.is_pressed(:enter) { app.send_reply(place, reply) }
   if ui.is_pressed(:escape) { app.cancel_reply(place) }
-  ui.column(height: :fixed(3), () => ui.with_size((columns, _) => {
+  reply_sheet(edit app, 3)
+}
+
+pub fn reply_sheet(edit app: App, rows: Size) {
+  ui.column(height: :fixed(rows), () => ui.with_size((columns, _) => {
     ui.on_event(event => app.edit_reply(event, sheet.text_columns(columns)))
     ui.canvas((edit frame) => sheet.draw(edit frame, app.reply))
   }))

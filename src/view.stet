@@ -17,6 +17,7 @@ const autosave_interval = 1s
 // This runs again after every key or timer, so the state changes only inside a handler.
 pub fn show(edit app: App, job_name: Str) {
   ui.intercept_keys(event => {
+    app.refusal = none
     if event is :key(:char('q'), :ctrl) { ui.quit() }
     event is :key(:char('q'), :ctrl)
   })
@@ -26,14 +27,18 @@ pub fn show(edit app: App, job_name: Str) {
     ui.text(" Not saved: {reason}", style: Style { color: :red, bold: true })
   }
 
+  if app.refusal is some(refusal) {
+    ui.text(" {checking.explanation(refusal)}", style: Style { color: :red, bold: true })
+  }
+
   match copy app.screen {
     :typing | :asking(_) if app.job.stage is :first_typing => first_typing(edit app)
     :typing | :asking(_) => second_typing(edit app)
     :settling(place) => settling.show(edit app, place, none)
     :replying(place, reply) => settling.show(edit app, place, reply)
     :summary(report) => summary.show(edit app, report.value)
-    :checking => if copy app.checker is some(checker) {
-      checking.show(edit app, checker.text.lines)
+    :checking(step) => if copy app.checker is some(checker) {
+      checking.show(edit app, checker.text.lines, step)
     }
   }
 
