@@ -342,6 +342,8 @@ fn App.settle(edit self, place: Place, ruling: Ruling) {
   proved require @job.allows(place, ruling)
   claim if Store.save returned :saved { @job.status(place) == :ruled(ruling) }
 
+  if @checker is not none { return @ask_reason(:rule(place, ruling)) }
+
   var next = @job_with_draft()
   next.settle(place, ruling)
   if @adopt(next) { @resume() }

@@ -22,7 +22,12 @@ pub fn App.next_mark(edit self, lines: [Line]) {
   @line = below else lines.find_where(Line.has_mark) else @line
 }
 
-pub fn App.open_line(edit self) { @go_to(:checking(:choosing)) }
+// A line with a typists' mark can't be amended, so its disagreement is opened instead.
+pub fn App.open_line(edit self) {
+  @go_to(
+    if @job.first_mark_on(@line) is some(place) { :settling(place) } else { :checking(:choosing) }
+  )
+}
 
 // A correction starts from the line's latest wording.
 pub fn App.begin_correcting(edit self, line: Line) {
@@ -48,7 +53,7 @@ fn App.ask_reason(edit self, change: Change) {
 }
 
 // Makes the change, with the reason that she has typed.
-pub fn App.send_reason(edit self, change: Change) {
+pub fn App.send_reason(edit self, change: Change, effect: Effect) {
   name = copy (@checker else panic("only a checker is asked for a reason")).name
   var next = copy @job
   next.make(change, name, @reply.text(), Clock.now()) catch refusal {
@@ -57,6 +62,13 @@ pub fn App.send_reason(edit self, change: Change) {
   }
 
   if not @adopt(next) { return }
-  @checker = Checker { name, text: Frozen.of(@job.amended()) }
+  text = @job.amended()
+
+  // A ruling may be far from the line that she was on, and may add or remove lines above it.
+  if change is :rule(_, _) {
+    @line = text.lines.find_last_where(line => line.number <= effect.line) else 0
+  }
+
+  @checker = Checker { name, text: Frozen.of(text) }
   @resume()
 }

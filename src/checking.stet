@@ -20,7 +20,14 @@ pub fn show(edit app: App, lines: [Line], step: CheckStep) {
 
   match step {
     :reading => {
-      key_bar([("↑↓", "move"), ("Tab", "next mark"), ("Enter", "amend"), ("Ctrl-Q", "quit")])
+      key_bar([
+        ("↑↓", "move"),
+        ("Tab", "next mark"),
+        ("Enter", "amend"),
+        ("Ctrl-R", "review rulings"),
+        ("Ctrl-Q", "quit"),
+      ])
+      if ui.is_pressed(:char('r'), mods: :ctrl) { app.review() }
       if ui.is_pressed(:tab) { app.next_mark(lines) }
       if not lines.is_empty() and ui.is_pressed(:enter) { app.open_line() }
     }
@@ -91,7 +98,7 @@ fn reason_input(edit app: App, change: Change, effect: Effect) {
   title = "Line {effect.line} will be {effect.action.description}"
   dialog(edit app, title, [("Enter", "save it, on the record")], (edit inner) => {
     ui.label(" What's the reason?")
-    if ui.is_pressed(:enter) { inner.send_reason(change) }
+    if ui.is_pressed(:enter) { inner.send_reason(change, effect) }
     settling.reply_sheet(edit inner, 3)
   })
 }

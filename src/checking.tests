@@ -1,6 +1,6 @@
 import ./desk {
-  Desk, FakeStore, ctrl_u, down, end, enter, entries, escape, finished, home, make, page_down,
-  page_up, tab, two_hauls_job, up,
+  Desk, FakeStore, ctrl_r, ctrl_u, down, end, enter, entries, escape, finished, home, make,
+  page_down, page_up, right, tab, two_hauls_job, up,
 }
 import ./store { Store }
 
@@ -140,4 +140,106 @@ test "a change that can't be saved isn't made, and can be made again" {
   screen = desk.press(enter)
   expect current(screen) == "Haul 1 depth 54 fm struck out" and not screen.contains("Not saved")
   expect desk.app.job.record().size == 1
+}
+
+// The keys that choose a row of a disagreement's menu.
+const first_typing = down + enter
+const second_typing = down + down + enter
+const neither = up + up + enter
+const cannot_tell = up + enter
+
+test "a mark opens its disagreement, and a ruling needs a reason and an unamended line" {
+  var desk = Desk.checking(two_hauls_job())
+  expect desk.press("{down}{query}scale suspect{enter}{tab}{enter}").contains("cod »93« kg kept")
+  expect desk.press(first_typing + enter).contains("The reason can't be blank")
+  screen = desk.press("clear under a lamp{enter}")
+  expect current(screen) == "8 cod 98 kg kept" and rows(screen).has("2 [?1] queried")
+  expect entries(desk.app.job)[1] == "ruled on line 8: (uncertain) > 98"
+
+  _ = desk.press("{correct}{ctrl_u}cod 88 kg kept{enter}misread{enter}")
+  expect desk.press(ctrl_r + second_typing).contains("would change line 8, which is amended")
+  expect desk.app.job.record().size == 3
+
+  _ = desk.press("{escape}")
+  _ = desk.press("{restore}no{enter}{home}")
+  expect current(desk.press("{ctrl_r}{second_typing}it's a 3{enter}")) == "8 cod 93 kg kept"
+  expect entries(desk.app.job)[4] == "ruled on line 8: 98 > 93" and Store.saved == desk.app.job
+}
+
+test "a refused ruling keeps what was typed for it" {
+  var job = two_hauls_job()
+  make(edit job, :rule(job.disagreements()[0], :first))
+  make(edit job, :amend(5, :strike_out))
+  var desk = Desk.checking(job)
+  screen = desk.press("{ctrl_r}{each(neither, cannot_tell)}{ctrl_u}9 or 7{enter}")
+  expect screen.contains("Restore it first") and screen.contains("1  9 or 7")
+  expect Store.saved is none
+}
+
+test "a note needs a reason too, and a ruling that's confirmed or abandoned makes no entry" {
+  var desk = Desk.checking(two_hauls_job())
+  expect desk.press(ctrl_r + cannot_tell + enter).contains("That would change nothing")
+  expect desk.press("smudged{enter}").contains("What's the reason?")
+  expect current(desk.press(escape)) == "1 Haul 1 depth 54 fm" and Store.saved is none
+
+  _ = desk.press("{ctrl_r}{cannot_tell}smudged{enter}looked again{enter}")
+  expect desk.app.job.report().uncertain_list().ends_with("  note:          smudged\n")
+  expect entries(desk.app.job) == ["ruled on line 8: (uncertain) > (uncertain)"]
+}
+
+test "Enter opens the line's own first mark, whatever its number" {
+  var desk = Desk.checking(
+    finished(
+      "Left port at 0415\nCod 12 kg\n\nWind rose from 4 to 8 by dusk",
+      "Left port at 0415\n\nTwo porpoises\n\nWind rose from 5 to 9 by dusk",
+    )
+  )
+  for (line, opened) in [
+    ("2 [?2]", "»Cod 12 kg«"),
+    ("4 [?1]", "»Two porpoises«"),
+    ("6 Wind rose from [?3] to [?4] by dusk", "»5«"),
+  ] {
+    expect current(desk.press(tab)) == line and desk.press(enter).contains(opened)
+    _ = desk.press(escape)
+  }
+}
+
+test "a text whose only line is ruled out can have it ruled back in" {
+  var desk = Desk.checking(finished("Net torn", ""))
+  expect rows(desk.press("{enter}{second_typing}stray{enter}{enter}{tab}{end}")).is_empty()
+  expect current(desk.press("{ctrl_r}{first_typing}it's there{enter}")) == "1 Net torn"
+  expect entries(desk.app.job)[1] == "ruled on line 1: (nothing) > Net torn"
+}
+
+table Stroke | keys: Text {
+  next       | down
+  last       | end
+  mark       | tab
+  open       | enter
+  accept     | down + enter
+  second_row | down + down + enter
+  third_row  | up + up + enter
+  last_row   | up + enter
+  send       | "x" + enter
+  new_line   | "\ny"
+  review     | ctrl_r
+  later      | right
+  back       | escape
+}
+
+test "whatever a checker presses, on a screen of any size, each change adds one entry" (
+  strokes: List<Stroke>,
+  columns: u8,
+  rows_high: u8,
+) {
+  var desk = Desk.checking(finished("Cod 12 kg\nHake 7 kg\nNet torn", "Cod 13 kg\nHake 7 kg"))
+  desk.session.resize((Int(columns), rows_high % 64))
+  for stroke in strokes {
+    before = copy desk.app.job
+    _ = desk.press(stroke.keys)
+    record = desk.app.job.record()
+    if desk.app.job != before {
+      expect record[..record.size - 1] == before.record() and Store.saved == desk.app.job
+    }
+  }
 }

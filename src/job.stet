@@ -303,6 +303,14 @@ pub fn Job.report(self) -> Report {
 
 pub fn Job.amended(self) -> Amended { Report.new(@paragraphs).amended(@amendments()) }
 
+// Returns the disagreement behind the first of the typists' marks on the line at this position.
+pub fn Job.first_mark_on(self, line: Size) -> Place? {
+  typists = Report.new(@paragraphs)
+  number = typists.amended(Map()).lines[line].typed_number
+  at = try typists.uncertain.find_where(entry => entry.line == number)
+  @disagreements().filter(place => @piece(place).is_unverified())[at]
+}
+
 // Returns what the change would put on the record, or fails with the reason why it's refused.
 pub fn Job.preview(self, change: Change) -> Effect { @outcome(change, "").effect }
 
