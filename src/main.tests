@@ -1,10 +1,13 @@
 // These tests run the real main on a simulated machine.
 import extra/tui
 import server/scenarios {
-  CommandResult, HostProcess, becomes_true, power_loss, read_file, run_command, set_disk_fault,
-  start_command, wait, write_file,
+  CommandResult, DiskFault, HostProcess, becomes_true, move_clock, power_loss, read_file,
+  run_command, set_disk_fault, start_command, wait, write_file,
 }
-import ./desk { commit, ctrl_d, down, enter, handed_over, make, two_hauls, two_hauls_job, up }
+import ./desk {
+  commit, ctrl_d, ctrl_u, down, enter, five_past_two, handed_over, make, two_hauls, two_hauls_job,
+  up,
+}
 
 const ctrl_q = "\x11"
 
@@ -274,5 +277,95 @@ test "a checker needs a name, and the job to herself" with scenarios {
     expect run_command("second trip") == refusal("someone else has this job open")
     quit(checker)
     expect screen(checker).contains("twice changes trip")
+  })
+}
+
+const correct_hake = "{down}{down}{enter}{down}{enter}{ctrl_u}hake 35 kg kept{enter}both misread"
+const as_left = two_hauls.replace("98", "[?1]")
+const as_corrected = as_left.replace("85", "35")
+
+// Returns a checker who has only to press Enter to correct line 3.
+fn about_to_correct() -> HostProcess {
+  save_job(two_hauls_job())
+  checker = open("check trip QC1", "checking")
+  press(checker, correct_hake, "both misread")
+  checker
+}
+
+test "a correction that's been shown is in the text and the record, even after a crash"
+    with scenarios {
+  is_power_cut = each(false, true)
+  on_machine(() => {
+    checker = about_to_correct()
+    move_clock(five_past_two() - 30s - Clock.now())
+    press(checker, enter, "hake 35 kg kept")
+    if is_power_cut { power_loss() } else { checker.signal(:kill) }
+
+    expect run_command("text trip") == CommandResult { stdout: as_corrected }
+    expect run_command("uncertain trip").stdout
+      == "[?1] line 8\n  first typing:  98\n  second typing: 93\n"
+    expect run_command("changes trip") == CommandResult {
+      stdout: """
+        1. 2027-01-09 14:05 UTC, QC1 corrected line 3
+          was:    hake 85 kg kept
+          now:    hake 35 kg kept
+          reason: both misread
+
+        """,
+    }
+
+    expect run_command("second trip").stderr.contains("twice check")
+
+    // The next checker adds to the record.
+    press(
+      open("check trip 'Ann  Lee'", "corrected"),
+      "{down}{down}{enter}{up}{enter}no{enter}",
+      "hake 85",
+    )
+    record = run_command("changes trip").stdout.lines().map(line => copy line)
+    expect record[0].ends_with("QC1 corrected line 3")
+      and record[4].ends_with("Ann Lee restored line 3")
+  })
+}
+
+test "a correction whose save fails is in neither the text nor the record" with scenarios {
+  // The last of a save's four syncs comes after the new file is in place.
+  fault: DiskFault = each(:full, :error, :error_after(1), :error_after(2), :error_after(3))
+  on_machine(() => {
+    checker = about_to_correct()
+    set_disk_fault(fault)
+    press(checker, enter, "Not saved")
+    expect not screen(checker).contains("hake 35")
+    set_disk_fault(:ok)
+    expect run_command("text trip") == CommandResult { stdout: as_left }
+    expect run_command("changes trip") == CommandResult {}
+    quit(checker)
+  })
+}
+
+test "whatever fails, the text and the record agree, and have each change that she has seen"
+    with scenarios {
+  on_machine(() => {
+    checker = about_to_correct()
+    var seen_count = 0
+    simulate(() => {
+      // She corrects the line, and restores it once she has seen that.
+      for (keys, row) in [
+        ("{enter}", "3  hake 35"),
+        ("{enter}{up}{enter}no{enter}", "3  hake 85"),
+      ] {
+        checker.type_text(keys)
+        wait(500ms)
+        if not last_editor_screen(checker).contains(row) { break }
+        seen_count += 1
+      }
+    })
+
+    power_loss()
+    (text, changes) = (run_command("text trip"), run_command("changes trip"))
+    expect text.exit_code == 0 and changes.exit_code == 0
+    count = changes.stdout.count("reason:")
+    expect seen_count <= count <= min(seen_count + 1, 2)
+    expect text.stdout == if count == 1 { as_corrected } else { as_left }
   })
 }
