@@ -11,14 +11,15 @@ import termios
 
 PROGRAM = os.environ["PROGRAM"]
 HAULS = int(sys.argv[1]) if len(sys.argv) > 1 else 2000
+TAB, END = "\t", "\x1b[F"
 CTRL_D, CTRL_Q, UP, DOWN, ENTER, F4 = "\x04", "\x11", "\x1b[A", "\x1b[B", "\r", "\x1bOS"
 
 
 class Typist:
-    def __init__(self, command, job):
+    def __init__(self, *arguments):
         self.keyboard, terminal = pty.openpty()
         fcntl.ioctl(terminal, termios.TIOCSWINSZ, struct.pack("4H", 24, 80, 0, 0))
-        self.process = subprocess.Popen([PROGRAM, command, job], stdin=terminal, stdout=terminal)
+        self.process = subprocess.Popen([PROGRAM, *arguments], stdin=terminal, stdout=terminal)
         os.close(terminal)
         os.set_blocking(self.keyboard, False)
         self.output = b""
@@ -79,6 +80,31 @@ def copy_notes(job, lines_per_paragraph):
     )
 
 
+def check(job):
+    """Amends a job that copy_notes has finished, with a mark on its last line."""
+    lines = report("text", job).splitlines()
+    listed = report("uncertain", job)
+    weight = listed.splitlines()[1].split()[-1]
+
+    # She adds a line at the top, queries the last but one, and takes the first typing at the mark.
+    keys = ENTER + DOWN + ENTER + "\nling 7 kg" + ENTER + "missed" + ENTER
+    keys += END + UP + ENTER + UP + UP + ENTER + "torn" + ENTER
+    keys += TAB + ENTER + DOWN + ENTER + "clear now" + ENTER
+    Typist("check", job, "QC1").type_to_end(keys + CTRL_Q)
+
+    amended = [lines[0], "ling 7 kg"] + lines[1:-2] + ["[?1]", lines[-1].replace("[?1]", weight)]
+    assert report("text", job).splitlines() == amended
+    assert report("uncertain", job) == (
+        f"[?1] line {len(lines)}\n  queried:       {lines[-2]}\n  note:          torn\n"
+    )
+    assert [heading.split(" UTC, ")[1] for heading in report("changes", job).splitlines()[::4]] == [
+        "QC1 corrected line 1",
+        f"QC1 queried line {len(lines)}",
+        f"QC1 ruled on line {len(lines) + 1}",
+    ]
+    assert os.listdir(job) == ["job.json"]
+
+
 def commit_alone(job):
     hauls = [f"Haul {n} cod {n * 37 % 500}.5 kg" for n in range(HAULS)]
     Typist("first", job).type_to_end(paste(hauls) + CTRL_D + DOWN + ENTER)
@@ -94,4 +120,6 @@ def commit_alone(job):
 
 copy_notes("in-paragraphs", 20)
 copy_notes("one-table", HAULS)
+check("in-paragraphs")
+check("one-table")
 commit_alone("alone")
