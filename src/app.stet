@@ -50,6 +50,16 @@ pub type App {
   // The screens draw this job, so nothing that's uncovered or settled is shown until it's saved.
   claim every pub method { @job == old @job or Store.save(job: @job) returned :saved }
 
+  claim if @checker is not none { @job.stage is :typed_twice and @job.is_all_ruled() }
+
+  // A checker changes nothing in the text, not even a ruling, without an entry in her name.
+  claim every pub method {
+    if (old @checker) is some(checker) {
+      @checker?.name == checker.name
+        and (@job.is_as_in(old @job) or @job.has_one_more_entry(old @job, checker.name))
+    }
+  }
+
   claim every pub method {
     if suits(old @screen, old @job) { suits(@screen, @job) }
   }
@@ -362,6 +372,7 @@ fn App.job_with_draft(self) -> Job {
 
 // Makes `next` the job, but only once it's on the disk.
 fn App.adopt(edit self, take next: Job) -> Bool {
+  proved require if @checker is not none { next.stage is :typed_twice and next.is_all_ruled() }
   claim if result { @job == old next } else { @job == old @job }
   claim if result { Store.save(job: old next) returned :saved }
 

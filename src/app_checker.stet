@@ -24,6 +24,8 @@ pub fn App.next_mark(edit self, lines: [Line]) {
 
 // A line with a typists' mark can't be amended, so its disagreement is opened instead.
 pub fn App.open_line(edit self) {
+  require @checker is not none
+
   @go_to(
     if @job.first_mark_on(@line) is some(place) { :settling(place) } else { :checking(:choosing) }
   )
@@ -31,6 +33,8 @@ pub fn App.open_line(edit self) {
 
 // A correction starts from the line's latest wording.
 pub fn App.begin_correcting(edit self, line: Line) {
+  require @checker is not none
+
   wording = amending.latest_wording(line)
   @refusal = amending.refusal(line, :correct(wording))
   if @refusal is not none { return }
@@ -39,7 +43,11 @@ pub fn App.begin_correcting(edit self, line: Line) {
   @go_to(:checking(:correcting))
 }
 
-pub fn App.request(edit self, request: Request) { @ask_reason(:amend(@line, request)) }
+pub fn App.request(edit self, request: Request) {
+  require @checker is not none
+
+  @ask_reason(:amend(@line, request))
+}
 
 // If the change is refused, she stays where she is, with what she has typed.
 fn App.ask_reason(edit self, change: Change) {

@@ -31,10 +31,22 @@ pub type Job {
   // This is none until a checker changes something.
   checks: Checks? = none,
 }
-  // These three are also tested when a job is read.
+  // These four are also tested when a job is read.
   claim ends_in_gap(@hidden.contents())
   claim if @stage is :first_typing { @hidden.contents().is_empty() and @paragraphs.is_empty() }
   claim if @stage is :typed_twice { @hidden.contents().is_empty() }
+  claim if @checks is not none { @stage is :typed_twice }
+
+  // No entry is ever lost or altered.
+  claim every pub method {
+    (old self).record().size <= @record().size
+      and @record()[..(old self).record().size] == (old self).record()
+  }
+
+  // Once the record has begun, nothing changes a ruling or an amendment without adding an entry.
+  claim every pub method {
+    @record().is_empty() or @is_as_in(old self) or @record().size == (old self).record().size + 1
+  }
 
   // Nothing takes a commit back, or changes what either typist had in it.
   claim every pub method { is_continued_by(old @paragraphs, @paragraphs) }
@@ -69,6 +81,17 @@ spec fn is_continued_by(earlier: [Paragraph], later: [Paragraph]) -> Bool {
 
 spec fn uncovered(paragraphs: [Paragraph]) -> [u8] {
   paragraphs.flat_map(committed => first_typing(committed.pieces))
+}
+
+// The rulings, the amendments and the record are all the same.
+pub spec fn Job.is_as_in(self, earlier: Job) -> Bool {
+  @paragraphs == earlier.paragraphs and identical(@checks, earlier.checks)
+}
+
+pub spec fn Job.has_one_more_entry(self, earlier: Job, name: Str) -> Bool {
+  @record().size == earlier.record().size + 1
+    and @record()[..earlier.record().size] == earlier.record()
+    and @record()[earlier.record().size].name == name
 }
 
 pub fn Job.new() -> Job { Job {} }
@@ -281,6 +304,16 @@ pub fn Job.settle(edit self, place: Place, ruling: Ruling) {
     if other != place.paragraph { @paragraphs[other] == (old @paragraphs)[other] }
   }
 
+  @put_ruling(place, ruling)
+}
+
+fn Job.put_ruling(edit self, place: Place, ruling: Ruling) {
+  require place.paragraph < @paragraphs.size
+  proved require @allows(place, ruling)
+  claim is_continued_by(old @paragraphs, @paragraphs)
+  claim uncovered(@paragraphs) == uncovered(old @paragraphs)
+  claim if (old self).is_all_ruled() { @is_all_ruled() }
+
   @paragraphs[place.paragraph].settle(place.piece, ruling)
 }
 
@@ -317,10 +350,24 @@ pub fn Job.preview(self, change: Change) -> Effect { @outcome(change, "").effect
 // Makes a checker's change and puts it on the record, or fails with the reason why it's refused.
 pub fn Job.make(edit self, change: Change, name: Phrase, typed_reason: Str, time: Moment) {
   require @is_complete()
+  claim @stage is :typed_twice and @is_all_ruled()
+  claim if fails { identical(self, old self) } else { @has_one_more_entry(old self, name) }
+  claim if succeeds and @record().last() is some(entry) {
+    entry.time == time and entry.reason == record.phrase(typed_reason)
+  }
+
+  // Amending a line changes no ruling, and no other line's amendment.
+  claim if change is :amend(line, _) {
+    @paragraphs == old @paragraphs and every other: Size {
+      if other != line {
+        @amendments().get(other) == (old self).amendments().get(other)
+      }
+    }
+  }
 
   reason = record.phrase(typed_reason) else fail Refusal.blank_reason
   Outcome { effect, amendments } = @outcome(change, reason)
-  if change is :rule(place, ruling) { @paragraphs[place.paragraph].settle(place.piece, ruling) }
+  if change is :rule(place, ruling) { @put_ruling(place, ruling) }
   @checks = Checks { amendments, record: @record() + [Entry { time, name, reason, effect }] }
 }
 
