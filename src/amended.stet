@@ -32,8 +32,27 @@ pub fn Amended.new(
   mark_count: Size,
   amendments: Map<Size, Amendment>,
 ) -> Amended {
+  // Each of the typists' lines is there once, in order, with its own amendment or else as it was.
+  claim result.lines.map(line => line.typed.bytes) == filled(typists_text.lines())
+  claim every at, line in result.lines {
+    line.amendment == amendments.get(at) and follows_amendment(line)
+  }
+
+  // The text has what stands for those lines, each at its number, and nothing else but blank lines.
+  claim not_blank(result.rows) == not_blank(result.lines.flat_map(line => line.rows))
+  claim every line in result.lines { is_at_its_number(line, result.rows) }
+
+  // Each queried line is listed, with the line that its mark is on.
+  claim result.queries.size == result.lines.count(line => line.amendment is some(:queried(_, _)))
+  claim every at, query in result.queries {
+    result.rows.get(query.line - 1) == mark(mark_count + at + 1)
+  }
+
   var amended = Amended {}, needs_blank = false
-  for at, typed in typists_text.lines() {
+  typed_lines = typists_text.lines()
+  for at, typed in typed_lines {
+    invariant amended.lines.map(line => line.typed.bytes) == filled(typed_lines[..at])
+
     if typed.is_empty() {
       needs_blank = not amended.rows.is_empty()
       continue
@@ -57,6 +76,26 @@ pub fn Amended.new(
   }
 
   amended
+}
+
+spec fn filled(lines: [Str]) -> [[u8]] {
+  lines.filter(line => not line.is_empty()).map(line => line.bytes)
+}
+
+spec fn not_blank(rows: [Text]) -> [Text] { rows.filter(row => not row.is_empty()) }
+
+spec fn follows_amendment(line: Line) -> Bool {
+  match line.amendment {
+    none => line.rows.size == 1 and line.rows[0] == line.typed
+    some(:corrected(wording)) =>
+      line.rows.map(row => row.bytes) == wording.bytes.split('\n').remaining()
+    some(:struck_out) => line.rows.is_empty()
+    some(:queried(_, _)) => line.rows.size == 1 and line.rows[0].starts_with("[?")
+  }
+}
+
+spec fn is_at_its_number(line: Line, rows: [Text]) -> Bool {
+  every at, row in line.rows { rows.get(line.number - 1 + at) == row }
 }
 
 fn rows_for(typed: Str, amendment: Amendment?, mark_number: Int) -> List<Text> {

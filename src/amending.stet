@@ -28,6 +28,16 @@ pub fn outcome(
   request: Request,
   reason: Str,
 ) -> Outcome {
+  // The entry says what stood for that line and what does now, and a typists' mark is never
+  // amended.
+  claim if succeeds {
+    was = typists.amended(old amendments).lines[at]
+    not was.typed.contains("[?")
+      and result.effect.line == was.number
+      and describes(result.effect.was, was.typed, (old amendments).get(at))
+      and describes(result.effect.now, was.typed, result.amendments.get(at))
+  }
+
   line = copy typists.amended(amendments).lines[at]
   if refusal(line, request) is some(why) { fail why }
 
@@ -42,6 +52,18 @@ pub fn outcome(
   (was, now) = (standing(line.typed, line.amendment), standing(line.typed, amendment))
   if amendment is some(new) { amendments[at] = new } else { _ = amendments.swap_remove(at) }
   Outcome { effect: Effect { action, line: line.number, was, now }, amendments }
+}
+
+spec fn describes(standing: Standing, typed: Str, amendment: Amendment?) -> Bool {
+  match standing {
+    :nothing => amendment is some(:struck_out)
+    :uncertain => amendment is some(:queried(_, _))
+    :text(text) => if amendment is some(:corrected(wording)) {
+      text == wording
+    } else {
+      amendment is none and text == typed
+    }
+  }
 }
 
 // Returns a reason why the line can't be amended in this way, whatever is typed.

@@ -329,6 +329,9 @@ fn Job.amendments(self) -> Map<Size, Amendment> {
 pub fn Job.report(self) -> Report {
   // Until a change is on the record, it's exactly as the typists left it.
   claim if @record().is_empty() { result == Report.new(@paragraphs) }
+  claim if @checks is some(checks) {
+    result == Report.new(@paragraphs).with_amendments(checks.amendments)
+  }
 
   typists = Report.new(@paragraphs)
   if @checks is some(checks) { typists.with_amendments(checks.amendments) } else { typists }
@@ -354,6 +357,12 @@ pub fn Job.make(edit self, change: Change, name: Phrase, typed_reason: Str, time
   claim if fails { identical(self, old self) } else { @has_one_more_entry(old self, name) }
   claim if succeeds and @record().last() is some(entry) {
     entry.time == time and entry.reason == record.phrase(typed_reason)
+  }
+
+  // The entry and the amendments come from one and the same decision.
+  claim if succeeds and @record().last() is some(entry) {
+    outcome = (old self).outcome(change, entry.reason)
+    entry.effect == outcome.effect and identical(@amendments(), outcome.amendments)
   }
 
   // Amending a line changes no ruling, and no other line's amendment.

@@ -199,6 +199,10 @@ fn add_to_block(edit block: Text, text: Str) {
 
 // Returns the typists' report with the amendments in place.
 pub fn Report.with_amendments(self, amendments: Map<Size, Amendment>) -> Report {
+  claim result.text == @amended(amendments).text()
+    and result.queries == @amended(amendments).queries
+  claim result.uncertain.map(entry => entry.piece) == @uncertain.map(entry => entry.piece)
+
   amended = @amended(amendments)
   uncertain = @uncertain.map(entry => Uncertain {
     ..entry,
