@@ -33,7 +33,9 @@ pub fn listing(entries: [Entry]) -> Text {
     effect = entry.effect
     list.add("{at + 1}. {to_the_minute(entry.time)} UTC, ")
     list.add("{entry.name} {effect.action.description} line {effect.line}\n")
-    list.add("{effect.was_and_now()}  reason: {entry.reason}\n")
+    list.add("  was:    {on_one_line(effect.was, effect.now)}\n")
+    list.add("  now:    {on_one_line(effect.now, effect.was)}\n")
+    list.add("  reason: {entry.reason}\n")
   }
 
   list
@@ -42,10 +44,6 @@ pub fn listing(entries: [Entry]) -> Text {
 fn to_the_minute(moment: Moment) -> Text {
   clock = time.time_of_day(moment)
   "{time.date(moment)} {clock.hour.zero_pad(2)}:{clock.minute.zero_pad(2)}"
-}
-
-pub fn Effect.was_and_now(self) -> Text {
-  "  was:    {on_one_line(@was, @now)}\n  now:    {on_one_line(@now, @was)}\n"
 }
 
 // Its spaces are spelled out too, if they're all that it differs in from the other.
