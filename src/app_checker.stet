@@ -64,6 +64,8 @@ fn App.ask_reason(edit self, change: Change) {
 pub fn App.send_reason(edit self, change: Change, effect: Effect) {
   name = copy (@checker else panic("only a checker is asked for a reason")).name
   var next = copy @job
+
+  // allow(slow-guard): it's one pass over the job, which is about to be saved anyway.
   next.make(change, name, @reply.text(), Clock.now()) catch refusal {
     @refusal = refusal
     return
