@@ -96,3 +96,5 @@
   line by changing only the spaces at its end.
 - Enter on a line with several of the typists' marks opens the first. Tab wraps round to the top.
 - Tidying a name or a reason turns each run of white space into one space.
+- While a checker's change is being saved, the job's folder also has job.json.old. One that a failure
+  or a crash leaves behind is never read.

@@ -8,8 +8,10 @@ Build it with `stet build`, and put tmp/main on your PATH as `twice`. A job is a
 
     twice first trip14                        # type the notes, then Ctrl-D to hand over
     twice second trip14                       # type them again, and settle the disagreements
+    twice check trip14 QC1                    # amend the finished text, if it needs it
     twice text trip14 > verified.txt
     twice uncertain trip14 > uncertain.txt
+    twice changes trip14 > changes.txt
 
 Both typists copy line for line, with a blank line between paragraphs, and put `[?]` in a word that
 they can't make out. Ctrl-Q leaves at any point, and the same command carries on from there.
@@ -27,7 +29,7 @@ they can't make out. Ctrl-Q leaves at any point, and the same command carries on
 |-|-|
 | Ctrl-D, or Enter on a blank last line | Commits the paragraph. If the typings agree, you go straight on |
 | ↑ ↓, then Enter | Settles a disagreement: take either reading, type another, or leave it uncertain |
-| Ctrl-R, then ← → | Goes back to earlier rulings, even after the job is finished |
+| Ctrl-R, then ← → | Goes back to earlier rulings, even after the job is finished, until a checker changes it |
 | F2 | Ignores case, or stops ignoring it |
 | F3 | Chooses whether to ignore extra spaces (the default), all spaces and line breaks, or no spaces |
 | F4 | Commits the paragraph alone, after asking, so that none of the first typing is uncovered |
@@ -36,8 +38,55 @@ they can't make out. Ctrl-Q leaves at any point, and the same command carries on
 Whatever is ignored, `12.5` never agrees with `125`, `12,5` or `12. 5`, nor `-2` with `2` or `- 2`.
 
 The verified text has a mark such as `[?1]` in place of each uncertain reading, and the list gives
-its line, both typings and your note. For a job that isn't finished, `text` and `uncertain` print
-what's been committed so far, and exit with 3.
+its line, both typings and your note. For a job that isn't finished, the reports print what's been
+committed so far, and exit with 3.
+
+## Checking
+Both typists can misread a figure, or skip a line. `twice check JOB NAME` opens a finished job, so
+that a checker can amend its text. Every change asks for a reason, and goes on the record.
+
+    ╭ Verified text ──────────────────────────────────────────────╮
+    │     1  Haul 1 depth 54 fm                                   │
+    │     2  [?2]                                         queried │
+    │▸    3  hake 35 kg kept                            corrected │
+    │                                                             │
+    │        No birds seen                             struck out │
+    │                                                             │
+    │     5  cod [?1] kg kept                                     │
+
+| Key | What it does |
+|-|-|
+| ↑ ↓, Page Up, Page Down, Home, End | Moves among the lines that aren't blank |
+| Tab | Goes to the next mark, such as `[?1]` |
+| Enter | Opens the line's menu, or its disagreement if it has one of the typists' marks |
+| Ctrl-R, then ← → | Reviews the rulings |
+| Esc | Abandons the change |
+
+- **Correct** edits the line's latest wording. Ctrl-J starts another line, and they're amended as
+  one from then on. Blank lines are dropped. A correction can't be blank or have `[?` in it.
+- **Strike out** takes the line out of the text. It stays on this screen, and can only be restored.
+- **Query** replaces the line with a mark, and lists its latest wording as uncertain, with the reason
+  as its note. These marks are numbered after the typists', from the top down.
+- **Restore** removes the line's amendment. A line has one at most, and a later one replaces it.
+
+An amendment stays with its own line when a ruling adds or removes others. A ruling that would alter,
+split, join or remove an amended line is refused until that line is restored.
+
+`text` and `uncertain` give the amended text and its line numbers. `changes` prints the record:
+
+    1. 2027-01-09 14:05 UTC, QC1 corrected line 3
+      was:    hake 85 kg kept
+      now:    hake 35 kg kept
+      reason: both misread
+
+The line number is where that text began at the time, or where it came in if it was absent. For a
+ruling, `was` and `now` give the reading. What would change nothing makes no entry. Once there is an
+entry, `second` refuses the job, so that no ruling is changed off the record.
+
+A change whose save fails is taken back. If the disk fails so badly that even that can't be done, or
+the power goes before it's written, the job may have the change after all, and then has its entry too.
+Don't open a checked job with a build that has no `check`. It would print the text without its
+amendments, and drop them and the record if it saved the job.
 
 ## A missed or repeated paragraph
 Hauls are written to a pattern, so the closest match for one that the first typist missed is the
@@ -113,13 +162,27 @@ The proofs are about calls that return, so they don't rule out a crash.
   is open, and then nothing is still hidden.
 - The editor takes up a changed job only once a save of it has succeeded.
 
+**Checking**
+- No operation on a job removes or alters an entry of the record, or changes either typing.
+- In a checker's editor, no ruling or amendment changes without exactly one new entry in her name.
+  Once the record has an entry, no operation on a job changes one without adding an entry. The
+  change and its entry are in the one job that's saved. A change that's refused changes nothing.
+- An entry has the time and the reason that it was given. For an amendment, it has the line's number,
+  and what stood for the line before and after.
+- Amending a line changes no ruling and no other line's amendment, and is refused if the line has one
+  of the typists' marks.
+
 **The reports**
-- The verified text has the words of each verified piece, and the numbered mark of each other piece,
-  once each, with nothing else but white space. No word is split or runs into the next. What each
-  typist typed stays in that typist's order.
+- Before it's amended, the verified text has the words of each verified piece, and the numbered mark
+  of each other piece, once each, with nothing else but white space. No word is split or runs into
+  the next. What each typist typed stays in that typist's order.
 - The uncertain readings are exactly those other pieces, in the order of their marks' numbers.
-- `text` and `uncertain` print those reports of the job that they loaded. Unless they fail, they exit
-  with 0 exactly when it's finished.
+- The lines of the amended text are the typists' lines in order, each as it was or as its amendment
+  has it, with nothing else but blank lines. There are as many queries in the list as queried lines,
+  each with the line that its mark is on, and the typists' uncertain readings are all still there.
+  While the record is empty, both reports are the typists' own.
+- `text`, `uncertain` and `changes` print those reports, and the record, of the job that they loaded.
+  Unless they fail, they exit with 0 exactly when it's finished.
 
 **What stays hidden**
 - The compiler checks that the hidden typing is read only to give the hints, to ask the question
@@ -147,6 +210,12 @@ It's only tested that she's asked about a skipped paragraph that's set against s
 that one skipped line inside a paragraph brings no question, and that each line of a paragraph that's
 committed alone is one stop.
 
+In checking, it's only tested that an amendment stays with its line through a ruling, which rulings
+are refused, and what a ruling's entry says. So are that the amendment is the one that she asked for,
+what counts as no change, the blank lines of the amended text, the lines given for the typists'
+marks, the wording and note of a query in the list, how the record is printed, which jobs `check` and
+`second` refuse, and that a failed save is taken back.
+
 Also only tested are that each chosen difference really is ignored, other kinds of figure such as
 `½`, the tidying, what the screens draw and which key does what, the text that a correction starts
 from, how the two reports are laid out (line breaks, paragraphs, line numbers and the wording of the
@@ -157,3 +226,7 @@ A saved job is refused when it's read if its agreed readings don't agree, a word
 pieces, a guess is verified, or it counts as typed twice with text still hidden. That a commit has
 some text and comes from the typing screen, and that a ruling is on a disagreement, are checked on
 every call.
+
+A saved job is also refused if it has amendments but no record, a record before it's typed twice, an
+entry with a blank name or reason, or a correction that's empty or has `[?`. That a checker's change
+is to a finished job, and that no typist's ruling follows an entry, are checked on every call.
