@@ -1,8 +1,11 @@
 # Notes
 
 ## Open questions
-- In `check`, "Tab goes to the next mark" is taken to mean a numbered mark such as `[?1]`, whether
-  the typists' or a query's. Should it stop at a corrected or struck-out line too? It doesn't.
+- F5 ignores full stops, commas and hyphens, but rule 2 says that a sign or a decimal point always
+  counts, and it wins. So they still count wherever they could be one, even with a space after them:
+  `12. 5` against `12 5` is a stop, and so is `41, 42` against `41 42`. Is that too careful for a list?
+- F5 ignores an apostrophe or a quotation mark after a number, as the ticket says, unless more of the
+  number follows. So `6'`, `6"` and `6` agree. Should marks for feet, inches and minutes count?
 
 ## Rules that must always hold
 1. I don't see the first typing until I've committed my own paragraph, and I can't take a commit
@@ -28,6 +31,8 @@
 15. A change and its entry are saved together before either is shown, or neither happens.
 16. An amendment stays with its own line. A ruling that would alter, split, join or remove an amended
     line is refused until that line is restored.
+17. Until I press F5, punctuation counts. F5 never makes two readings agree if their letters differ,
+    and never takes punctuation out of what either of us typed.
 
 ## Other rules
 - Hints are about whole lines only: skipped, repeated or unmatched. A live "this word differs" would
@@ -51,6 +56,16 @@
 - A choice of what to ignore applies to the paragraphs committed after it.
 - A gap between two figures always counts, and figures include `/ : ' < > ~` and dashes. So
   "No. 5" and "No.5" are a stop.
+- While punctuation is ignored, it still counts where it could be part of a number:
+  - A full stop, a comma or a hyphen counts if the next letter or digit in its word is a digit, as in
+    `.5`, `-2` and `No.5`. Other marks count there if they follow a figure, as in `12:30` and `5'6`.
+  - With a space before that digit, on the same line, a hyphen still counts, as in `air- 2`. So does
+    a full stop or a comma that follows a digit. Such a stop shows the words on both sides.
+  - A hyphen that follows a digit counts unless a letter comes next, so in `2-` but not in `3-inch`.
+- Dashes, an ellipsis typed as one character, and angled quotation marks aren't punctuation for F5.
+- F5 never stops two readings from agreeing. So if all spaces are ignored, a word that's nothing but
+  punctuation still agrees with the same marks joined to a word, as `cod - end` does with `cod-end`.
+- Punctuation that's ignored doesn't count in matching lines either, for a commit or for the hints.
 - A word with `[?` in it is a stop even if both typed it, and can't be verified with the mark in it.
   A correction that has the mark becomes a note on an uncertain reading. She's offered a guess such
   as `skate[?]` without its mark, but a mark that's alone or inside a word stays for her to replace.
@@ -69,8 +84,9 @@
   one that says that nothing lines up doesn't offer that, since it would be no different.
 - F4 asks first, with "Keep typing" highlighted. That question tells her nothing about the first
   typing, so no hint is drawn behind it. With nothing typed, F4 does nothing.
-- "Word for word" ignores case, spaces and line breaks, whatever she has chosen to ignore, but not
-  punctuation or any difference in a number. The same text is "next" even if his paragraph goes on.
+- "Word for word" ignores case, spaces and line breaks, whatever she has chosen to ignore. It never
+  ignores punctuation, even after F5, or any difference in a number. The same text is "next" even if
+  his paragraph goes on.
 - A paragraph of three or more words lines up with nothing if the closest match has none of them.
 - The two rules for look-alike paragraphs apply to commits, and not to hints.
 - If she misses a paragraph that's much like the next, or he repeats one, her next is set against it
@@ -94,7 +110,8 @@
 - A struck-out line is shown in the typists' wording, which is what restoring it brings back.
 - A ruling changes nothing if the text and the list come out the same. Nor does it alter an amended
   line by changing only the spaces at its end.
-- Enter on a line with several of the typists' marks opens the first. Tab wraps round to the top.
+- Enter on a line with several of the typists' marks opens the first.
+- In `check`, Tab stops only at numbered marks, and wraps round to the top.
 - Tidying a name or a reason turns each run of white space into one space.
 - While a checker's change is being saved, the job's folder also has job.json.old. One that a failure
   or a crash leaves behind is never read.
