@@ -1,6 +1,7 @@
 // Decides whether two readings of the same words agree.
 import json { Json }
 import unicode
+import ./punctuation
 
 pub table Spacing | description: Str {
   exact           | "every space counts"
@@ -9,24 +10,45 @@ pub table Spacing | description: Str {
 }
 
 // The differences that the second typist has chosen to ignore.
-pub data Tolerance is Json { ignores_case: Bool = false, spacing: Spacing = :extra }
+pub data Tolerance is Json {
+  ignores_case: Bool = false,
+  spacing: Spacing = :extra,
+  ignores_punctuation: Bool = false,
+}
+
+pub fn Tolerance.counting_punctuation(self) -> Tolerance {
+  Tolerance { ..self, ignores_punctuation: false }
+}
 
 // Returns true if the readings differ only in ways that are tolerated.
 pub fn agree(first: Str, second: Str, tolerance: Tolerance) -> Bool {
   claim if first == second { result }
 
-  // Whatever is tolerated, they have the same digits, signs and points, grouped in the same way.
-  claim if result { numbers(first.char_list()) == numbers(second.char_list()) }
+  // While punctuation counts, they have the same digits, signs and points, grouped in the same way.
+  claim if result and not tolerance.ignores_punctuation {
+    numbers(first.char_list()) == numbers(second.char_list())
+  }
 
-  // Unless case is ignored, they differ in nothing but white space.
-  claim if result and not tolerance.ignores_case {
+  // Unless case or punctuation is ignored, they differ in nothing but white space.
+  claim if result and not tolerance.ignores_case and not tolerance.ignores_punctuation {
     ink(first.char_list()) == ink(second.char_list())
   }
 
-  normal_form(first.char_list(), tolerance) == normal_form(second.char_list(), tolerance)
+  (his, hers) = (first.char_list(), second.char_list())
+  if normal_form(his, tolerance) == normal_form(hers, tolerance) { return true }
+  tolerance.ignores_punctuation and agree_without_punctuation(his, hers, tolerance)
 }
 
-// Returns the text with each tolerated difference taken out.
+// A word that's nothing but punctuation counts. But if all spaces are ignored, the other typist may
+// have joined it to a word, so then those are compared by themselves.
+fn agree_without_punctuation(first: [Char], second: [Char], tolerance: Tolerance) -> Bool {
+  keeps_lone_marks = tolerance.spacing is not :loose
+  normal_form(punctuation.strip(first, keeps_lone_marks), tolerance)
+      == normal_form(punctuation.strip(second, keeps_lone_marks), tolerance)
+    and (keeps_lone_marks or punctuation.have_same_lone_marks(first, second))
+}
+
+// Returns the text with each tolerated difference of case or spacing taken out.
 fn normal_form(chars: [Char], tolerance: Tolerance) -> List<Char> {
   claim numbers(result) == numbers(chars)
   claim if not tolerance.ignores_case { ink(result) == ink(chars) }

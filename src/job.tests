@@ -113,7 +113,8 @@ const saved_job = `
 
 test "a job that an earlier build saved carries on" {
   var job = json.decode_saved<Job>(saved_job)
-  expect json.encode(job) == saved_job.replace("\n", "")
+  expect json.encode(job)
+    == saved_job.replace("\n", "").replace(`"extra"`, `"extra","ignores_punctuation":false`)
   commit(edit job, job.draft + "ng")
   job.finish()
   expect job.is_complete()

@@ -270,7 +270,9 @@ pub fn Paragraph.verified(self, at: Size) -> Text? {
   claim if result is some(text) { ends_in_gap(text.bytes) }
 
   // No number is verified unless both typists typed it or someone ruled on it.
-  claim if result is some(text) and @pieces[at].status is not :ruled(_) {
+  claim if result is some(text)
+      and @pieces[at].status is not :ruled(_)
+      and not @tolerance.ignores_punctuation {
     numbers(text.char_list()) == numbers(@pieces[at].first.char_list())
       and numbers(text.char_list()) == numbers(@pieces[at].second.char_list())
   }

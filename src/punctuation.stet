@@ -34,6 +34,35 @@ fn starts_with_lone_marks(chars: [Char]) -> Bool {
   chars.first_where(char => not is_mark(char)) is none | some(' ' | '\n')
 }
 
+// The marks between two of a text's other characters, and those of them that are words by
+// themselves.
+data Seam { marks: List<Char> = [], lone: List<Char> = [] }
+
+// Returns true if, wherever either text has a word that's nothing but marks, the other has it too,
+// or has the very same marks there with other spacing.
+pub fn have_same_lone_marks(first: [Char], second: [Char]) -> Bool {
+  (his, hers) = (seams(first), seams(second))
+  if his.size != hers.size { return false }
+  for at, seam in his {
+    if seam.lone != hers[at].lone and seam.marks != hers[at].marks { return false }
+  }
+
+  true
+}
+
+fn seams(chars: [Char]) -> List<Seam> {
+  var found = List<Seam>(), seam = Seam {}
+  for word in chars.split_where(char => char is ' ' | '\n') {
+    if word.all(is_mark) { seam.lone.extend(word) }
+    for char in word {
+      if is_mark(char) { seam.marks.push(char) } else { found.push(replace(edit seam, Seam {})) }
+    }
+  }
+
+  found.push(seam)
+  found
+}
+
 // What comes next on a line, if all but letters and digits are passed over. `letter` is only for
 // one that comes at once.
 type Ahead = digit | spaced_digit | letter | other
