@@ -63,3 +63,44 @@ test "a file in which different numbers are called agreed is refused" {
   expect json.try_decode<Paragraph>(saved) is not none
   expect json.try_decode<Paragraph>(saved.replace(`"first":"cod 12`, `"first":"cod 17`)) is none
 }
+
+fn unpunctuated(spacing: compare.Spacing = :extra) -> Tolerance {
+  Tolerance { spacing, ignores_punctuation: true }
+}
+
+test "ignored punctuation is no part of a stop next to it, and stays as she typed it" {
+  (first, second) = ("Net torn, deck. (wet), 12.\n", "Net torn; dock wet 12\n")
+  tolerance = unpunctuated(each(compare.Spacing.all))
+  expect stops(first, second, tolerance) == [("deck. ", "dock ")]
+  expect ruled(first, second, :first, tolerance) == "Net torn; deck. wet 12\n"
+}
+
+test "a sign or a point is a stop even if a space parts it from its digit" {
+  (his, hers): (Text, Text) = each(
+    ("12. 5 ", "12 5 "),
+    ("12 5 ", "12, 5 "),
+    ("12. 5 ", "12 6 "),
+    ("12. ? 5 ", "12 ? 5 "),
+    ("air- 2 ", "air 2 "),
+    ("air- 2 ", "air -2 "),
+  )
+  tolerance = unpunctuated(each(compare.Spacing.all))
+  expect stops("Dawn, {his}C.\n", "Dawn {hers}C\n", tolerance) == [(his, hers)]
+}
+
+test "a lone mark that the other typist joined to a word is settled with that word" {
+  (first, second) = ("Haul 2, bycatch: ling, ray\n", "Haul 2 bycatch : ling ray\n")
+  expect stops(first, second, unpunctuated()) == [("bycatch: ling, ", "bycatch : ling ")]
+  expect stops(first, second, unpunctuated(:loose)) == []
+}
+
+test "ignored punctuation and ignored line breaks cost no stop together" {
+  (first, second) = each(
+    ("Wind rose. Cod 12kg,\n", "Wind rose Cod 12\n(kg)\n"),
+    ("Wind, seal alive!\n", "Wind seal alive\n!\n"),
+    ("Seal near cod-\nend, alive\n", "Seal near cod end alive\n"),
+    ("iced,\n\" disc\n", "iced\n\"disc\n"),
+  )
+  expect stops("{first}air at -7 C\n", "{second}air at 7 C\n", unpunctuated(:loose))
+    == [("-7 ", "7 ")]
+}

@@ -34,6 +34,16 @@ fn starts_with_lone_marks(chars: [Char]) -> Bool {
   chars.first_where(char => not is_mark(char)) is none | some(' ' | '\n')
 }
 
+// Returns true if the marks at the end of a reading can't be judged without what follows it. They
+// may be part of a number there, or the other typist may have joined a lone mark there to a word.
+pub fn depends_on_rest(reading: Str, rest: Str) -> Bool {
+  if rest.words().first() is some(word) and word.chars.all(is_mark) { return true }
+
+  next = rest.chars.first_where(char => char is '\n' or is_numeral(char) or unicode.is_letter(char))
+  chars = reading.char_list()
+  next is some(char) and strip(chars + [char], true) != strip(chars, true) + [char]
+}
+
 // The marks between two of a text's other characters, and those of them that are words by
 // themselves.
 data Seam { marks: List<Char> = [], lone: List<Char> = [] }
