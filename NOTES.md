@@ -59,8 +59,8 @@
 - While punctuation is ignored, it still counts where it could be part of a number:
   - A full stop, a comma or a hyphen counts if the next letter or digit in its word is a digit, as in
     `.5`, `-2` and `No.5`. Other marks count there if they follow a figure, as in `12:30` and `5'6`.
-  - With a space before that digit, on the same line, a hyphen still counts, as in `air- 2`. So does
-    a full stop or a comma that follows a digit. Such a stop shows the words on both sides.
+  - With a space or a line break before that digit, a hyphen still counts, as in `air- 2`. So does a
+    full stop or a comma between two numbers on one line. Such a stop shows the words on both sides.
   - A hyphen that follows a digit counts unless a letter comes next, so in `2-` but not in `3-inch`.
 - Dashes, an ellipsis typed as one character, and angled quotation marks aren't punctuation for F5.
 - F5 never stops two readings from agreeing. So if all spaces are ignored, a word that's nothing but

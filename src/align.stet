@@ -1,5 +1,6 @@
 // Lines up the second typist's paragraph with the first typing, and says what each part is.
 import json { Json }
+import ./compare { Tolerance }
 import ./search { Stride }
 import ./white_space { is_between_words }
 import ./words { Keys, Word, line_end, opening_at }
@@ -31,11 +32,17 @@ pub spec fn splits_no_word(steps: [Step], first: [u8], second: [u8]) -> Bool {
 }
 
 // Returns steps that cover all of `second`, and as much of the start of `first` as goes with it.
-pub fn steps(first: Str, second: Str, earlier: Earlier, is_committed: Bool) -> List<Step> {
+pub fn steps(
+  first: Str,
+  second: Str,
+  earlier: Earlier,
+  is_committed: Bool,
+  tolerance: Tolerance = Tolerance {},
+) -> List<Step> {
   claim splits_no_word(result, first.bytes, second.bytes)
   claim every step in result { step.first_end <= first.size }
 
-  var keys = Keys.new()
+  var keys = Keys.new(tolerance.ignores_punctuation)
   first_words = words.split(first, edit keys)
   second_words = words.split(second, edit keys)
   repeats = repeated_lines(second_words, words.split(earlier.second, edit keys))
@@ -87,11 +94,11 @@ fn has_nothing_in_common(first: [Word], second: [Word], path: [Stride]) -> Bool 
 }
 
 // Returns steps for a first typing that the second typist has nothing for.
-pub fn all_skipped(first: Str) -> List<Step> {
+pub fn all_skipped(first: Str, tolerance: Tolerance) -> List<Step> {
   claim splits_no_word(result, first.bytes, [])
   claim every step in result { step.first_end <= first.size and step.second_end == 0 }
 
-  var keys = Keys.new()
+  var keys = Keys.new(tolerance.ignores_punctuation)
   first_words = words.split(first, edit keys)
   skipped_steps(first_words, 0, first_words.size, 0)
 }

@@ -31,6 +31,7 @@ test "punctuation is ignored only if that was chosen, and isn't a space" {
     ("torn,  mended", "torn mended", [:extra, :loose]),
     ("cod-end", "cod end", [:loose]),
     ("cod - end,", "cod-end", [:loose]),
+    ("(kept) -kg", "kept -\nkg", [:loose]),
     ("Gear,", "gear", []),
   )
   expect spacings(first, second) == []
@@ -136,6 +137,8 @@ fn model_without_marks(text: Str, keeps_lone_marks: Bool) -> Text {
       byte != '(' or kept.bytes.last() is some('1' | '.' | '-')
     } else if after.trim_start_chars(marks_and_space).starts_with("1") {
       byte == '-' or (byte == '.' and follows_digit)
+    } else if after.trim_start_chars(marks_and_gaps).starts_with("1") {
+      byte == '-'
     } else {
       byte == '-' and follows_digit and not after[0].is_letter()
     }
@@ -149,6 +152,7 @@ fn model_without_marks(text: Str, keeps_lone_marks: Bool) -> Text {
 const gaps = ascii_set(" \n")
 const marks = ascii_set(".-(")
 const marks_and_space = ascii_set(".-( ")
+const marks_and_gaps = ascii_set(".-( \n")
 
 fn model_agrees(first: Str, second: Str, tolerance: Tolerance) -> Bool {
   if model(first, tolerance) == model(second, tolerance) { return true }
@@ -164,7 +168,9 @@ fn model_agrees(first: Str, second: Str, tolerance: Tolerance) -> Bool {
   (his_stretches, her_stretches) = (between_letters("a {first}"), between_letters("a {second}"))
   for at, stretch in his_stretches {
     other = her_stretches[at]
-    is_same = stretch.words().list().join("") == other.words().list().join("")
+    kinds = lone_words(stretch) + lone_words(other)
+    is_same = stretch.bytes.filter(byte => kinds.bytes.has(byte))
+      == other.bytes.filter(byte => kinds.bytes.has(byte))
     if is_loose and not is_same and lone_words(stretch) != lone_words(other) { return false }
   }
 

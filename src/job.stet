@@ -123,7 +123,10 @@ pub fn Job.hand_over(edit self) {
 // Says which of these lines, the start of a draft, are out of step with the first typing.
 pub fn Job.hints(self, lines: Str) -> List<Hint> {
   typed = unicode.nfc(typing.clean(lines))
-  hints.for_lines(typed, align.steps(@hidden.text(), typed, @earlier(), is_committed: false))
+  hints.for_lines(
+    typed,
+    align.steps(@hidden.text(), typed, @earlier(), is_committed: false, @tolerance),
+  )
 }
 
 // Returns a reason not to commit this draft's first paragraph yet.
@@ -218,14 +221,14 @@ pub fn Job.commit_alone(edit self) {
   claim @hidden.contents() == (old @hidden).contents()
 
   second = typing.first_paragraph(@draft)
-  steps = align.steps("", second, @earlier(), is_committed: true)
+  steps = align.steps("", second, @earlier(), is_committed: true, @tolerance)
   @paragraphs.push(Paragraph.new("", second, steps, @tolerance))
   @draft = typing.tidy(@draft)[second.size..]
 }
 
 // A repeat is left out, since that's for the second of the look-alike rules to decide.
 spec fn Job.is_matched_by(self, second: Str) -> Bool {
-  paragraph.is_agreed(typing.next_paragraph(@hidden.text()), second, @tolerance)
+  lookalike.matches_next(@hidden.text(), second, @earlier(), @tolerance)
     and not is_repeat(second, @earlier())
 }
 
@@ -246,7 +249,7 @@ pub fn Job.finish(edit self) {
 
   if @has_hidden_text() {
     rest = @hidden.text()
-    @paragraphs.push(Paragraph.new(rest, "", align.all_skipped(rest), @tolerance))
+    @paragraphs.push(Paragraph.new(rest, "", align.all_skipped(rest, @tolerance), @tolerance))
   }
 
   @hidden = Veiled("")

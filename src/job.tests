@@ -149,7 +149,16 @@ test "ignored line breaks cost no stop and no question, even next to a real diff
 }
 
 // How one typist's copy may differ from the paper at a word, and still be the same reading.
-type Quirk = none_at_all | capitals | two_spaces | indent | line_break | run_together
+type Quirk =
+  | none_at_all
+  | capitals
+  | two_spaces
+  | indent
+  | line_break
+  | run_together
+  | brackets
+  | semicolon
+
 type Quirks = List<(Token, Quirk, Quirk, Bool)> where 1 <= it.size <= 40
 
 table Token | text: Str {
@@ -165,7 +174,8 @@ table Token | text: Str {
 
 // `gap` is what the paper has before the word.
 fn add_word(edit typed: Text, gap: Str, word: Str, quirk: Quirk, tolerance: Tolerance) {
-  joins_figures = typed.bytes.last() is some('0'..='9' | '-') and word[0] is '0'..='9' | '-'
+  joins_figures = typed.trim_end_chars(added_marks).bytes.last() is some('0'..='9' | '-')
+    and word[0] is '0'..='9' | '-'
   typed.add(match (quirk, tolerance.spacing) {
     (:two_spaces, :extra | :loose) => " {gap}"
     (:indent, :extra | :loose) => "{gap}  "
@@ -174,8 +184,16 @@ fn add_word(edit typed: Text, gap: Str, word: Str, quirk: Quirk, tolerance: Tole
     else => gap
   })
 
-  typed.add(if quirk is :capitals and tolerance.ignores_case { word.upper_ascii() } else { word })
+  is_punctuated = tolerance.ignores_punctuation and word != "-"
+  typed.add(match quirk {
+    :capitals if tolerance.ignores_case => word.upper_ascii()
+    :brackets if is_punctuated => "({word})"
+    :semicolon if is_punctuated => "{word};"
+    else => word
+  })
 }
+
+const added_marks = ascii_set(");")
 
 // Returns his copy and hers.
 fn quirky_copies(quirks: Quirks, tolerance: Tolerance) -> (Text, Text) {
@@ -257,6 +275,7 @@ test "a skipped or repeated line is one stop, wherever it is in its paragraph" (
   seed: u32,
   row: Row,
   slip: LineSlip,
+  ignores_punctuation: Bool,
 ) {
   var rng = random.new(seed)
   paper = List.filled_by(3, list => {
@@ -273,11 +292,32 @@ test "a skipped or repeated line is one stop, wherever it is in its paragraph" (
     :she_repeats => hers[list].insert(at, paper[list][at])
   }
 
+  // If she ignores punctuation, each of them ends each line however they like.
+  endings = ["", ".", ",", ":"][..if ignores_punctuation { 4 } else { 1 }]
+  for edit lines in his {
+    for edit line in lines { line.add(endings[rng.below(endings.size)]) }
+  }
+
+  for edit lines in hers {
+    for edit line in lines { line.add(endings[rng.below(endings.size)]) }
+  }
+
   var job = handed_over(his.map(lines => lines.join("\n")).join("\n\n"))
+  job.set_tolerance(Tolerance { ignores_punctuation })
   for lines in hers { commit(edit job, lines.join("\n")) }
   job.finish()
   readings = job.disagreements().map(place => job.piece(place).first + job.piece(place).second)
-  expect readings.map(reading => copy reading.trim()) == [paper[list][at]]
+  expect readings.map(reading => copy reading.trim().trim_end_chars(line_endings))
+    == [paper[list][at]]
+}
+
+const line_endings = ascii_set(".,:")
+
+test "a line that she types again with other punctuation is a repeat, if she ignores that" {
+  var job = handed_over("cod 12.\nhake 13.\nling 14.")
+  job.set_tolerance(Tolerance { ignores_punctuation: true })
+  expect job.hints("cod 12\ncod 12,\n") == [Hint { line: 1, slip: :repeated }]
+  expect job.hints("cod 12\ncod 1.2\n") != [Hint { line: 1, slip: :repeated }]
 }
 
 test "positions that she types without spaces cost no stop, next to a real difference" {

@@ -5,7 +5,7 @@
 import unicode
 import ./align { Earlier, Step }
 import ./compare { Tolerance, numbers }
-import ./paragraph { is_agreed }
+import ./paragraph { is_agreed, is_excused }
 import ./search
 import ./typing { next_paragraph }
 import ./white_space { is_between_words }
@@ -27,7 +27,7 @@ pub fn commit_steps(first: Str, second: Str, earlier: Earlier, tolerance: Tolera
   claim covers_nothing(result) or not has_other_numbers(first, second, result)
 
   // His next paragraph is taken whole if it agrees with hers.
-  claim if is_agreed(next_paragraph(first), second, tolerance) and not is_repeat(second, earlier) {
+  claim if matches_next(first, second, earlier, tolerance) and not is_repeat(second, earlier) {
     result.size == 1 and result[0].first_end == next_paragraph(first).size
   }
 
@@ -42,7 +42,16 @@ pub fn commit_steps(first: Str, second: Str, earlier: Earlier, tolerance: Tolera
     if not mostly_differ(number_pairs(first, second, steps)) { return steps }
   }
 
-  align.steps("", second, earlier, is_committed: true)
+  align.steps("", second, earlier, is_committed: true, tolerance)
+}
+
+// Her paragraph agrees with his next. If that takes ignoring punctuation, her last two paragraphs
+// also don't show that she's behind him or ahead of him.
+pub spec fn matches_next(first: Str, second: Str, earlier: Earlier, tolerance: Tolerance) -> Bool {
+  is_agreed(next_paragraph(first), second, tolerance.counting_punctuation())
+    or (is_agreed(next_paragraph(first), second, tolerance)
+      and not is_behind(second, earlier)
+      and passed_over(first, second, earlier) == 0)
 }
 
 pub spec fn covers_nothing(steps: [Step]) -> Bool {
@@ -79,18 +88,20 @@ pub fn closest_steps(
 
   // The search goes by words and lines, so it can miss that the two differ only in their spacing.
   next = next_paragraph(first)
-  if is_agreed(next, second, tolerance) {
-    return [Step { kind: :words, first_end: next.size, second_end: second.size }]
-  }
+  whole = Step { kind: :words, first_end: next.size, second_end: second.size }
+  if is_agreed(next, second, tolerance.counting_punctuation()) { return [whole] }
 
   is_next = starts_with_words(first, second)
   if not is_next and is_behind(second, earlier) {
-    return align.steps("", second, earlier, is_committed: true)
+    return align.steps("", second, earlier, is_committed: true, tolerance)
   }
 
   start = if is_next { 0 } else { passed_over(first, second, earlier) }
-  align.all_skipped(first[..start])
-    + align.steps(first[start..], second, earlier, is_committed: true)
+
+  // Ignored punctuation makes no difference until here, so it can't hide that she's out of step.
+  if start == 0 and is_excused(next, second, tolerance) { return [whole] }
+  align.all_skipped(first[..start], tolerance)
+    + align.steps(first[start..], second, earlier, is_committed: true, tolerance)
       .map(step => Step { ..step, first_end: start + step.first_end })
 }
 
@@ -134,7 +145,7 @@ fn has_in_a_row(text: Str, one: Str, next: Str) -> Bool {
   false
 }
 
-// This ignores all that a typist can choose to, and so never a digit, a sign or a point.
+// This ignores case and spacing, whatever she has chosen, and never punctuation or a number.
 fn same_words(first: Str, second: Str) -> Bool {
   claim if first.trim() == second.trim() { result }
   claim if result {

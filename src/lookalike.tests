@@ -4,6 +4,7 @@ import ./desk { Desk, FakeStore, commit, ctrl_d, down, enter, f4, handed_over }
 import ./hints
 import ./report { Report }
 import ./store { Store }
+import ./job
 
 with Store = FakeStore {}
 
@@ -432,4 +433,35 @@ test "a paragraph still lines up if she has typed the same two in a row before" 
   expect job.disagreements()
       .map(place => (copy job.piece(place).first, copy job.piece(place).second))
     == [("bird ", "birds ")]
+}
+
+fn ignoring_punctuation(first: Str) -> job.Job {
+  var begun = handed_over(first)
+  begun.set_tolerance(Tolerance { ignores_punctuation: true })
+  begun
+}
+
+test "word for word still means with the same punctuation, even if she ignores that" {
+  (draft, next, expected): (Str, Str, hints.Caution?) = each(
+    ("No birds seen.", "No birds seen.", none),
+    ("No birds seen.", "No birds seen", :no_match),
+    ("No birds seen", "No seals seen", none),
+  )
+  var typed = ignoring_punctuation("No birds seen.\n\n{next}")
+  commit(edit typed, "No birds seen.")
+  expect typed.caution(draft) == expected
+}
+
+test "ignored punctuation doesn't hide that she's behind him" {
+  remark = "No birds or mammals seen during the haul"
+  var typed = ignoring_punctuation([trip[0], trip[1], remark, "{trip[1]}."].join("\n\n"))
+  commit(edit typed, "{remark}\n\n{trip[0]}")
+  expect typed.paragraphs[0].first_text().contains(trip[1])
+  expect typed.caution(trip[1]) == :no_match
+}
+
+test "ignored punctuation doesn't hide that she's ahead of him" {
+  var typed = ignoring_punctuation("Net torn\n\nNet worn.\n\nNet worn\n\nWind rose")
+  commit(edit typed, "Net worn.")
+  expect typed.caution("Net worn") == :skipped_paragraph
 }

@@ -163,7 +163,7 @@ fn grouped(first: Str, second: Str, steps: [Step], tolerance: Tolerance) -> List
 }
 
 // Returns true if the readings agree, but wouldn't if their punctuation counted.
-fn is_excused(first: Str, second: Str, tolerance: Tolerance) -> Bool {
+pub fn is_excused(first: Str, second: Str, tolerance: Tolerance) -> Bool {
   tolerance.ignores_punctuation
     and not is_agreed(first, second, tolerance.counting_punctuation())
     and is_agreed(first, second, tolerance)
@@ -178,7 +178,6 @@ fn tie(first: Str, second: Str, steps: [Step], tolerance: Tolerance) -> List<Ste
     if tied.last() is some(last) and last.kind is :words and step.kind is :words {
       (his, hers) = readings_of(last, tied.get(tied.size - 2), first, second)
       is_tied = is_excused(his, hers, tolerance)
-        and not (his.ends_with("\n") and hers.ends_with("\n"))
         and (depends_on_rest(his, first[last.first_end..])
           or depends_on_rest(hers, second[last.second_end..]))
       if is_tied { _ = tied.pop() }
@@ -249,7 +248,11 @@ fn rejoin(first: Str, second: Str, stretches: [Step], tolerance: Tolerance) -> L
     }
 
     kept.push(joined)
-    kept_at_lead[lead] = kept.size
+
+    // Ignored marks add nothing to the lead, so it doesn't show that one typist is past a lone one.
+    is_level = not tolerance.ignores_punctuation
+      or punctuation.are_level(first, stretch.first_end, second, stretch.second_end)
+    if is_level { kept_at_lead[lead] = kept.size }
   }
 
   kept

@@ -83,6 +83,7 @@ test "a sign or a point is a stop even if a space parts it from its digit" {
     ("12. ? 5 ", "12 ? 5 "),
     ("air- 2 ", "air 2 "),
     ("air- 2 ", "air -2 "),
+    ("air-\n2 ", "air\n2 "),
   )
   tolerance = unpunctuated(each(compare.Spacing.all))
   expect stops("Dawn, {his}C.\n", "Dawn {hers}C\n", tolerance) == [(his, hers)]
@@ -99,6 +100,11 @@ test "ignored punctuation and ignored line breaks cost no stop together" {
     ("Wind rose. Cod 12kg,\n", "Wind rose Cod 12\n(kg)\n"),
     ("Wind, seal alive!\n", "Wind seal alive\n!\n"),
     ("Seal near cod-\nend, alive\n", "Seal near cod end alive\n"),
+    ("Haulkg -\n4.5\n", "Haul kg;- 4.5\n"),
+    ("Haul -\ncod;\n", "Haul -cod\n"),
+    ("Wind, seal (alive)!\n", "Wind seal alive\n!\n"),
+    ("Haul\n(-2)\n- cod\n", "Haul-2\n-\n  cod\n"),
+    ("Haul\n-  -\ncod;\n", "Haul   -  -cod\n"),
     ("iced,\n\" disc\n", "iced\n\"disc\n"),
   )
   expect stops("{first}air at -7 C\n", "{second}air at 7 C\n", unpunctuated(:loose))

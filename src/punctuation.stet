@@ -37,24 +37,53 @@ fn starts_with_lone_marks(chars: [Char]) -> Bool {
 // Returns true if the marks at the end of a reading can't be judged without what follows it. They
 // may be part of a number there, or the other typist may have joined a lone mark there to a word.
 pub fn depends_on_rest(reading: Str, rest: Str) -> Bool {
-  if rest.words().first() is some(word) and word.chars.all(is_mark) { return true }
+  if not reading.ends_with("\n") and is_lone(rest.words().first() else "") { return true }
 
-  next = rest.chars.first_where(char => char is '\n' or is_numeral(char) or unicode.is_letter(char))
+  next =
+    rest.chars.first_where(char => is_numeral(char) or unicode.is_letter(char)) else return false
   chars = reading.char_list()
-  next is some(char) and strip(chars + [char], true) != strip(chars, true) + [char]
+  strip(chars + [next], true) != strip(chars, true) + [next]
 }
+
+// Returns false if cutting each text at its position, which is between words, may part a lone mark
+// from the same mark in the other.
+pub fn are_level(first: Str, first_at: Size, second: Str, second_at: Size) -> Bool {
+  leading_marks(first[first_at..]) == leading_marks(second[second_at..])
+    or not (touches_lone_mark(first, first_at) or touches_lone_mark(second, second_at))
+}
+
+fn leading_marks(text: Str) -> Text {
+  var marks = ""
+  for char in text.chars {
+    if is_mark(char) { marks.push_char(char) } else if char is not ' ' | '\n' { break }
+  }
+
+  marks
+}
+
+fn touches_lone_mark(text: Str, at: Size) -> Bool {
+  before = text[..at].trim_end()
+  last_word = before[(before.bytes.find_last_where(byte => byte.is_space()) else 0)..].trim_start()
+  is_lone(text[at..].words().first() else "") or is_lone(last_word)
+}
+
+fn is_lone(word: Str) -> Bool { not word.is_empty() and word.chars.all(is_mark) }
 
 // The marks between two of a text's other characters, and those of them that are words by
 // themselves.
 data Seam { marks: List<Char> = [], lone: List<Char> = [] }
 
 // Returns true if, wherever either text has a word that's nothing but marks, the other has it too,
-// or has the very same marks there with other spacing.
+// or has those marks there with other spacing.
 pub fn have_same_lone_marks(first: [Char], second: [Char]) -> Bool {
   (his, hers) = (seams(first), seams(second))
   if his.size != hers.size { return false }
   for at, seam in his {
-    if seam.lone != hers[at].lone and seam.marks != hers[at].marks { return false }
+    // Marks of the same kind are counted too, so that a closing quote can't pass for a ditto mark.
+    (other, kinds) = (hers[at], seam.lone + hers[at].lone)
+    is_respaced =
+      seam.marks.filter(mark => kinds.has(mark)) == other.marks.filter(mark => kinds.has(mark))
+    if seam.lone != other.lone and not is_respaced { return false }
   }
 
   true
@@ -73,9 +102,13 @@ fn seams(chars: [Char]) -> List<Seam> {
   found
 }
 
-// What comes next on a line, if all but letters and digits are passed over. `letter` is only for
-// one that comes at once.
-type Ahead = digit | spaced_digit | letter | other
+// What comes next, if all but letters and digits are passed over.
+type Ahead =
+  | digit         // a digit in the same word
+  | spaced_digit  // one further along the line
+  | digit_below   // one on a later line
+  | letter        // a letter, with nothing passed over
+  | other
 
 // Returns what's ahead at each position, including the end.
 fn digits_ahead(chars: [Char]) -> List<Ahead> {
@@ -87,8 +120,12 @@ fn digits_ahead(chars: [Char]) -> List<Ahead> {
 fn ahead_from(char: Char, next: Ahead) -> Ahead {
   if is_numeral(char) { return :digit }
   if not is_figure(char) and unicode.is_letter(char) { return :letter }
-  if char is '\n' or next is :letter | :other { return :other }
-  if char is ' ' { :spaced_digit } else { next }
+  match (char, next) {
+    (_, :letter | :other) => :other
+    ('\n', _) => :digit_below
+    (' ', :digit) => :spaced_digit
+    else => next
+  }
 }
 
 // Returns true if the mark could be a sign or a decimal point, or keeps two figures apart.
@@ -97,6 +134,7 @@ fn is_in_number(before: Char?, mark: Char, ahead: Ahead) -> Bool {
   match ahead {
     :digit => is_sign_or_point(mark) or (before is some(char) and is_figure(char))
     :spaced_digit => is_hyphen(mark) or (is_sign_or_point(mark) and follows_digit)
+    :digit_below => is_hyphen(mark)
     :letter => false
     :other => is_hyphen(mark) and follows_digit
   }

@@ -22,7 +22,7 @@ test "a mark that could be part of a number stays" {
   joined =
     "12.5 12,5 1,200.5 .5 -2 -.5 \u{2010}2 -~2 +/-2 -½ ١.٢ No.5 air-2 10-12 12:30 5'6 12(5 2-"
   for text in joined.words() { expect stripped(text) == text }
-  for text in ["12. 5", "12, 5", "air- 2"] { expect stripped(text) == text }
+  for text in ["12. 5", "12, 5", "air- 2", "air-\n2"] { expect stripped(text) == text }
 }
 
 test "a mark that's only next to a number is taken out" {

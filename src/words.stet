@@ -1,12 +1,14 @@
 // Splits a typing into words, in the form in which two typings are lined up.
 import unicode
 import ./compare { is_figure }
+import ./punctuation
 import ./white_space { is_between_words }
 
 // What a word is the first word of.
 pub type Opening = nothing | line | paragraph
 
-// Keys for a whole line. None of them depends on its case, or on a space next to a letter.
+// Keys for a whole line. None of them depends on its case, on a space next to a letter, or on
+// punctuation that's being ignored.
 pub data Line {
   // For its letters, digits, signs and points. A line is a copy of another if this is the same.
   key: Int,
@@ -31,9 +33,9 @@ pub data Word {
 }
 
 // Gives each spelling a number, so that words are quick to compare.
-pub type Keys { numbers: Map<Text, Int> = Map() }
+pub type Keys { numbers: Map<Text, Int> = Map(), ignores_punctuation: Bool }
 
-pub fn Keys.new() -> Keys { Keys {} }
+pub fn Keys.new(ignores_punctuation: Bool = false) -> Keys { Keys { ignores_punctuation } }
 
 fn Keys.number(edit self, spelling: Str) -> Int {
   next = @numbers.size
@@ -90,8 +92,9 @@ fn bare_spelling(word: Str) -> Text {
 }
 
 fn Line.new(text: Str, edit keys: Keys) -> Line {
-  var digits = "", figures = ""
-  for char in text.chars {
+  var chars = text.char_list(), digits = "", figures = ""
+  if keys.ignores_punctuation { chars = punctuation.strip(chars, keeps_lone_marks: true) }
+  for char in chars {
     if unicode.is_digit(char) { digits.push_char(char) }
     if is_figure(char) {
       figures.push_char(char)
