@@ -176,6 +176,12 @@ pub fn App.cycle_spacing(edit self) {
   @set_tolerance(Tolerance { ..@job.tolerance, spacing })
 }
 
+pub fn App.toggle_punctuation(edit self) {
+  ignores_punctuation = not @job.tolerance.ignores_punctuation
+  @set_tolerance(Tolerance { ..@job.tolerance, ignores_punctuation })
+  @refresh_hints()
+}
+
 fn App.set_tolerance(edit self, tolerance: Tolerance) {
   var next = @job_with_draft()
   next.set_tolerance(tolerance)

@@ -25,6 +25,7 @@ pub const ctrl_d = "\x04"
 pub const f2 = "\x1bOQ"
 pub const f3 = "\x1b[13~"
 pub const f4 = "\x1bOS"
+pub const f5 = "\x1b[15~"
 
 pub shared type FakeStore { pub saved: Job? = none, pub is_full: Bool = false }
 

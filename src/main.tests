@@ -5,8 +5,8 @@ import server/scenarios {
   run_command, set_disk_fault, start_command, wait, write_file,
 }
 import ./desk {
-  commit, ctrl_d, ctrl_u, down, enter, five_past_two, handed_over, make, two_hauls, two_hauls_job,
-  up,
+  commit, ctrl_d, ctrl_r, ctrl_u, down, enter, f5, five_past_two, handed_over, make, two_hauls,
+  two_hauls_job, up,
 }
 
 const ctrl_q = "\x11"
@@ -166,6 +166,23 @@ test "two typings become a verified text and a list" with scenarios {
     expect run_command("uncertain trip") == CommandResult {
       stdout: "[?1] line 1\n  first typing:  -2\n  second typing: 2\n  note:          smudged\n",
     }
+  })
+}
+
+test "F5 is saved with the job, and applies to the paragraphs after it" with scenarios {
+  on_machine(() => {
+    hand_over("No birds seen.\r\rCatch not sampled.")
+    before = open("second trip", "punctuation counts")
+    press(before, "No birds seen{ctrl_d}", "Disagreement 1 of 1")
+    press(before, down + enter + f5, "punctuation ignored")
+    quit(before)
+
+    after = open("second trip", "punctuation ignored")
+    press(after, "Catch not sampled{ctrl_d}", "Paragraph 2: both typings agree")
+    press(after, ctrl_r, "The first typing is right ✓")
+    expect screen(after).contains("Disagreement 1 of 1") and screen(after).contains("»seen«")
+    quit(after)
+    expect run_command("text trip").stdout == "No birds seen.\n\nCatch not sampled\n"
   })
 }
 

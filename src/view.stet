@@ -70,7 +70,10 @@ fn second_typing(edit app: App) {
   key_bar([
     ("F2", if tolerance.ignores_case { "case ignored" } else { "case counts" }),
     ("F3", tolerance.spacing.description),
-    ("F4", "commit alone"),
+    (
+      "F5",
+      if tolerance.ignores_punctuation { "punctuation ignored" } else { "punctuation counts" },
+    ),
   ])
   ending = if typing.is_blank(app.editor.text()) {
     "the paper has no more"
@@ -78,11 +81,13 @@ fn second_typing(edit app: App) {
     "or a blank line: commit"
   }
 
-  key_bar([("Ctrl-D", ending), ("Ctrl-R", "review rulings"), ("Ctrl-Q", "quit")])
+  key_bar([("Ctrl-D", ending), ("F4", "commit alone")])
+  key_bar([("Ctrl-R", "review rulings"), ("Ctrl-Q", "quit")])
   if ui.is_pressed(:char('r'), mods: :ctrl) { app.review() }
   if ui.is_pressed(:function(2)) { app.toggle_case() }
   if ui.is_pressed(:function(3)) { app.cycle_spacing() }
   if ui.is_pressed(:function(4)) { app.offer_alone() }
+  if ui.is_pressed(:function(5)) { app.toggle_punctuation() }
 }
 
 fn outcome(done: Paragraph) -> Text {

@@ -1,4 +1,4 @@
-import ./desk { Desk, FakeStore, ctrl_d, down, enter, f2, f3, f4, handed_over, up }
+import ./desk { Desk, FakeStore, ctrl_d, down, enter, f2, f3, f4, f5, handed_over, up }
 import ./job { Job }
 import ./store { Store }
 
@@ -79,6 +79,103 @@ test "F2 and F3 choose what's ignored" {
   expect desk.press(f2 + f3).contains("F2 case ignored  F3 spaces and line breaks ignored")
   expect desk.press(f3).contains("F3 every space counts")
   expect Store.saved?.tolerance.spacing == :exact
+}
+
+test "F5 ignores punctuation or stops ignoring it, and every key fits on the screen" {
+  var desk = Desk.new(handed_over(notes))
+  expect desk.press("").contains("F5 punctuation counts")
+  expect desk.press("{f5}{f2}{f3}Left").lines().last_items(3).map(row => copy row.trim()) == [
+    "F2 case ignored  F3 spaces and line breaks ignored  F5 punctuation ignored",
+    "Ctrl-D or a blank line: commit  F4 commit alone",
+    "Ctrl-R review rulings  Ctrl-Q quit",
+  ]
+  expect Store.saved?.tolerance.ignores_punctuation == true
+  expect desk.press(f5).contains("ignored  F5 punctuation counts")
+}
+
+test "F5 does nothing in the first typing, behind a question, or if it can't be saved" {
+  (job, keys, is_full) = each(
+    (Job.new(), "cod", false),
+    (handed_over(notes), "cod{f4}", false),
+    (handed_over(notes), "cod", true),
+  )
+  var desk = Desk.new(job)
+  _ = desk.press(keys)
+  Store.is_full = is_full
+  expect not desk.press(f5).contains("punctuation ignored")
+  expect not desk.app.job.tolerance.ignores_punctuation
+}
+
+test "F5 brings the hints up to date" {
+  var desk = Desk.new(handed_over("cod 12.\nhake 13."))
+  expect not desk.press("cod 12.\rcod 12\r").contains("Repeated?")
+  expect desk.press(f5).contains("Repeated?")
+}
+
+// Presses the keys and commits her paragraph. In each typing, " / " separates lines.
+fn committed(first: Str, keys: Str, second: Str) -> Desk {
+  var desk = Desk.new(handed_over(first.replace(" / ", "\n")))
+  _ = desk.press(keys + second.replace(" / ", enter) + ctrl_d)
+  expect desk.app.job.paragraphs.size == 1
+  desk
+}
+
+fn stops(desk: Desk) -> List<Text> {
+  desk.app.job.disagreements().map(
+    place => "{desk.app.job.piece(place).first.trim()} | {desk.app.job.piece(place).second.trim()}"
+  )
+}
+
+test "punctuation is no stop after F5, and the text is hers" {
+  first = `Net torn, mended on deck. / Capt's log says (roughly) "no damage"`
+  second = "Net torn; mended on deck / Capts log says roughly no damage"
+  desk = committed(first, f5, second)
+  expect stops(desk) == [] and desk.app.job.report().text == second.replace(" / ", "\n") + "\n"
+  expect stops(committed(first, each("", f5 + f5), second)).size == 4
+}
+
+test "F5 works together with F2 and F3" {
+  seal = "Seal near cod-end, alive"
+  expect stops(committed(seal, f5, "Seal near codend alive")) == []
+  expect stops(committed(seal, f5, "Seal near cod end alive")) == ["cod-end, | cod end"]
+  expect stops(committed(seal, f5 + f3, "Seal near cod end alive")) == []
+
+  (first, second) = ("Wind rose. Gear stowed, all well", "Wind rose, gear stowed all well.")
+  expect stops(committed(first, f5, second)) == ["Gear | gear"]
+  expect stops(committed(first, f5 + f2, second)) == []
+}
+
+test "a stop, a ruling and the list keep the punctuation that was typed" {
+  first = "Net torn, mended on deck. / Seas rough, no sample."
+  second = "Net torn mended on dock / Seas rough no sample"
+  var desk = committed(first, f5, second)
+  expect stops(desk) == ["deck. | dock"] and desk.press("").contains("First typing   deck.")
+  _ = desk.press(down + enter)
+  expect desk.app.job.report().text == "Net torn mended on deck.\nSeas rough no sample\n"
+
+  desk = committed(first, f5, second)
+  _ = desk.press(up + enter + enter)
+  expect desk.app.job.report().uncertain_list()
+    == "[?1] line 1\n  first typing:  deck.\n  second typing: dock\n"
+}
+
+test "a ditto mark and a question mark are stops after F5" {
+  first = `cod kept, iced / " disc., small / skate? released`
+  desk = committed(first, each(f5, f5 + f3), "cod kept iced / disc small / skate released")
+  expect stops(desk) == [`" disc., | disc`, "skate? | skate"]
+}
+
+test "a skipped line is the only stop after F5" {
+  first = "Net torn, port wing. / Mended on deck. / Seas rough, no sample."
+  var desk = committed(first, f5, "Net torn port wing / Seas rough no sample")
+  expect stops(desk) == ["Mended on deck. | "]
+  expect desk.press("").contains("did the second typist skip this line?")
+}
+
+test "a sign and a decimal point are stops after F5, and other punctuation by a number isn't" {
+  first = "Haul 3, cod 12.5 kg. / Air -2 C (at 04:15). / Depth 54."
+  expect stops(committed(first, f5, "Haul 3 cod 125 kg / Air 2 C at 04:15 / Depth 54"))
+    == ["12.5 | 125", "-2 | 2"]
 }
 
 // The rows of the menu in a question, down to the blank line below them.
