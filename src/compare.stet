@@ -24,6 +24,19 @@ pub fn Tolerance.counting_punctuation(self) -> Tolerance {
 pub fn agree(first: Str, second: Str, tolerance: Tolerance) -> Bool {
   claim if first == second { result }
 
+  // Whatever is tolerated, each digit has the same signs, points and digits before it.
+  claim if result { amounts(first.char_list()) == amounts(second.char_list()) }
+
+  // They have the same letters, and all else that's neither punctuation nor white space.
+  claim if result and not tolerance.ignores_case {
+    substance(first.char_list()) == substance(second.char_list())
+  }
+
+  claim if result {
+    substance(first.char_list()).map(without_case)
+      == substance(second.char_list()).map(without_case)
+  }
+
   // While punctuation counts, they have the same digits, signs and points, grouped in the same way.
   claim if result and not tolerance.ignores_punctuation {
     numbers(first.char_list()) == numbers(second.char_list())
@@ -51,13 +64,24 @@ fn agree_without_punctuation(first: [Char], second: [Char], tolerance: Tolerance
 // Returns the text with each tolerated difference of case or spacing taken out.
 fn normal_form(chars: [Char], tolerance: Tolerance) -> List<Char> {
   claim numbers(result) == numbers(chars)
+  claim amounts(result) == amounts(chars)
   claim if not tolerance.ignores_case { ink(result) == ink(chars) }
+  claim substance(result)
+    == if tolerance.ignores_case { substance(chars).map(without_case) } else { substance(chars) }
 
   var form = List<Char>()
   for at, char in chars {
     invariant numbers(form) == numbers(chars[..at])
     invariant ends_in_number(form) == ends_in_number(chars[..at])
+    invariant amounts(form) == amounts(chars[..at])
+    invariant number_at_end(form) == number_at_end(chars[..at])
     invariant if not tolerance.ignores_case { ink(form) == ink(chars[..at]) }
+    invariant substance(form)
+      == if tolerance.ignores_case {
+        substance(chars[..at]).map(without_case)
+      } else {
+        substance(chars[..at])
+      }
 
     if char is ' ' | '\n' {
       add_gap(edit form, char, tolerance.spacing)
@@ -95,9 +119,10 @@ fn add_gap(edit form: List<Char>, gap: Char, spacing: Spacing) {
   }
 }
 
-// The test keeps the claims about numbers from resting on Unicode's case tables.
+// The tests keep the claims about numbers and punctuation from resting on Unicode's case tables.
 fn without_case(char: Char) -> Char {
   folded = unicode.fold_char(char)
+  if punctuation.is_mark(char) or punctuation.is_mark(folded) { return char }
   if is_figure(char) or is_figure(folded) or folded is ' ' | '\n' { char } else { folded }
 }
 
@@ -123,6 +148,30 @@ pub spec fn numbers(chars: [Char]) -> [Char] {
   before = chars[..chars.size - 1]
   if not is_in_number(last) { return numbers(before) }
   numbers(before) + if ends_in_number(before) { [last] } else { [' ', last] }
+}
+
+pub spec fn number_at_end(chars: [Char]) -> [Char] {
+  last = chars.last() else return []
+  if is_in_number(last) { number_at_end(chars[..chars.size - 1]) + [last] } else { [] }
+}
+
+// Each digit in the text, with the unbroken run of digits, signs and points before it. So "-1.5,"
+// gives " -1 -1.5", and only what comes after a number's last digit is left out.
+pub spec fn amounts(chars: [Char]) -> [Char] {
+  last = chars.last() else return []
+  amounts(chars[..chars.size - 1])
+    + if last is '0'..='9' { [' '] + number_at_end(chars) } else { [] }
+}
+
+// Full stops, commas, colons, semicolons, exclamation marks, hyphens, round brackets, apostrophes
+// and quotation marks.
+spec fn is_punctuation(char: Char) -> Bool {
+  char is '.' | ',' | ':' | ';' | '!' | '-' | '\u{2010}' | '\u{2011}' | '(' | ')' | '\'' | '"'
+    | '\u{2018}'..='\u{201f}'
+}
+
+pub spec fn substance(chars: [Char]) -> [Char] {
+  chars.filter(char => char is not ' ' | '\n' and not is_punctuation(char))
 }
 
 spec fn ink(chars: [Char]) -> [Char] { chars.filter(char => char is not ' ' | '\n') }

@@ -199,3 +199,13 @@ test "agreement matches a slow model" (
   second = "{start}{in_second.text}{end}\n"
   expect agree(first, second, tolerance) == model_agrees(first, second, tolerance)
 }
+
+test "no punctuation has another case, so the tests for it in without_case change nothing" {
+  for code in 0..=0x10ffff {
+    char = Char.of(u32(code)) else continue
+    folded = unicode.fold_char(char)
+    if folded != char {
+      expect not punctuation.is_mark(char) and not punctuation.is_mark(folded)
+    }
+  }
+}

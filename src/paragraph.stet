@@ -2,7 +2,7 @@
 import json { Json }
 import unicode
 import ./align { Kind, Step }
-import ./compare { Tolerance, numbers }
+import ./compare { Tolerance, amounts, numbers }
 import ./punctuation { depends_on_rest }
 import ./white_space { ends_in_gap, is_padded }
 
@@ -324,6 +324,11 @@ pub fn Paragraph.verified(self, at: Size) -> Text? {
   claim if result is some(text) { ends_in_gap(text.bytes) }
 
   // No number is verified unless both typists typed it or someone ruled on it.
+  claim if result is some(text) and @pieces[at].status is not :ruled(_) {
+    amounts(text.char_list()) == amounts(@pieces[at].first.char_list())
+      and amounts(text.char_list()) == amounts(@pieces[at].second.char_list())
+  }
+
   claim if result is some(text)
       and @pieces[at].status is not :ruled(_)
       and not @tolerance.ignores_punctuation {

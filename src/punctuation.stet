@@ -1,7 +1,7 @@
 // Says which punctuation the second typist can choose to ignore. A mark that could be part of a
 // number is never among it.
 import unicode
-import ./compare { is_figure }
+import ./compare { amounts, is_figure, number_at_end, substance }
 
 // A question mark isn't one of these, since observers write it when they're unsure.
 pub fn is_mark(char: Char) -> Bool {
@@ -15,9 +15,14 @@ fn is_hyphen(char: Char) -> Bool { char is '-' | '\u{2010}' | '\u{2011}' }
 // Returns the text without the marks that can be ignored. A word that's nothing but marks stays
 // whole if `keeps_lone_marks` is true.
 pub fn strip(chars: [Char], keeps_lone_marks: Bool) -> List<Char> {
+  claim amounts(result) == amounts(chars) and substance(result) == substance(chars)
+
   ahead = digits_ahead(chars)
   var kept = List<Char>(), is_whole = false
   for at, char in chars {
+    invariant amounts(kept) == amounts(chars[..at]) and substance(kept) == substance(chars[..at])
+    invariant if ahead[at] is :digit { number_at_end(kept) == number_at_end(chars[..at]) }
+
     if at == 0 or chars[at - 1] is ' ' | '\n' {
       is_whole = keeps_lone_marks and starts_with_lone_marks(chars[at..])
     }
@@ -112,6 +117,9 @@ type Ahead =
 
 // Returns what's ahead at each position, including the end.
 fn digits_ahead(chars: [Char]) -> List<Ahead> {
+  claim result.size == chars.size + 1
+  claim every at, char in chars { result[at] == ahead_from(char, result[at + 1]) }
+
   var ahead = List.filled(chars.size + 1, Ahead.other)
   for at in reverse 0..chars.size { ahead[at] = ahead_from(chars[at], ahead[at + 1]) }
   ahead
@@ -119,7 +127,7 @@ fn digits_ahead(chars: [Char]) -> List<Ahead> {
 
 fn ahead_from(char: Char, next: Ahead) -> Ahead {
   if is_numeral(char) { return :digit }
-  if not is_figure(char) and unicode.is_letter(char) { return :letter }
+  if not is_mark(char) and not is_figure(char) and unicode.is_letter(char) { return :letter }
   match (char, next) {
     (_, :letter | :other) => :other
     ('\n', _) => :digit_below
