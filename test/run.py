@@ -11,7 +11,7 @@ import termios
 
 PROGRAM = os.environ["PROGRAM"]
 HAULS = int(sys.argv[1]) if len(sys.argv) > 1 else 2000
-TAB, END = "\t", "\x1b[F"
+TAB, END, F3, F5 = "\t", "\x1b[F", "\x1b[13~", "\x1b[15~"
 CTRL_D, CTRL_Q, UP, DOWN, ENTER, F4 = "\x04", "\x11", "\x1b[A", "\x1b[B", "\r", "\x1bOS"
 
 
@@ -118,8 +118,22 @@ def commit_alone(job):
     )
 
 
+def ignore_punctuation(job, other_keys):
+    """She leaves out his punctuation, a line and one decimal point. Only those two are stops."""
+    his = [f"Haul {n}: cod, {n * 37 % 500}.5 kg (at {40 + n % 23} fm), bag {n % 7}." for n in range(HAULS)]
+    hers = [f"Haul {n} cod {n * 37 % 500}.5 kg at {40 + n % 23} fm bag {n % 7}" for n in range(HAULS)]
+    Typist("first", job).type_to_end(paste(his) + CTRL_D + DOWN + ENTER)
+
+    typed = hers[:2] + hers[3:-1] + [hers[-1].replace(".", "")]
+    keys = F5 + other_keys + paste(typed) + CTRL_D + (DOWN + ENTER) * 2
+    Typist("second", job).type_to_end(keys + CTRL_D + DOWN + ENTER + CTRL_Q)
+    assert report("text", job).splitlines() == hers[:2] + [his[2]] + hers[3:]
+
+
 copy_notes("in-paragraphs", 20)
 copy_notes("one-table", HAULS)
 check("in-paragraphs")
 check("one-table")
 commit_alone("alone")
+ignore_punctuation("punctuation", "")
+ignore_punctuation("punctuation-and-spaces", F3)
