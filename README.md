@@ -33,9 +33,19 @@ they can't make out. Ctrl-Q leaves at any point, and the same command carries on
 | F2 | Ignores case, or stops ignoring it |
 | F3 | Chooses whether to ignore extra spaces (the default), all spaces and line breaks, or no spaces |
 | F4 | Commits the paragraph alone, after asking, so that none of the first typing is uncovered |
+| F5 | Ignores punctuation, or stops ignoring it |
 | Ctrl-D with nothing typed | Says that the paper has no more, and finishes the job |
 
 Whatever is ignored, `12.5` never agrees with `125`, `12,5` or `12. 5`, nor `-2` with `2` or `- 2`.
+A choice is saved with the job, and applies to the paragraphs that are committed after it.
+
+Punctuation is `. , : ; ! - ( )`, apostrophes and quotation marks, straight or curly. It isn't a
+space, so `cod-end` agrees with `codend`, but with `cod end` only if all spaces are ignored too. A
+question mark always counts. So does a word that's nothing but punctuation, such as a ditto mark,
+and a mark that could be part of a number, as in `.5`, `10-12`, `12:30` or `12. 5`. Where the
+typists agree, the text has the second's punctuation. That includes a mark after a number, so leave
+punctuation counting where `6'` has to be told from `6"`. A build that has no F5 calls a job damaged
+if any of its readings agree only without their punctuation.
 
 The verified text has a mark such as `[?1]` in place of each uncertain reading, and the list gives
 its line, both typings and your note. For a job that isn't finished, the reports print what's been
@@ -97,6 +107,7 @@ next. Two rules keep that one hidden. A number here is a word with a digit in it
   the digits are compared, so `12,5` against `12.5` isn't different. It's still a stop.
 - If her paragraph is word for word the one that she last committed, or the text that her last
   commit uncovered, it lines up with nothing, unless the hidden typing has that same text next.
+  Punctuation counts here, even after F5.
 
 She's asked before she commits a paragraph that lines up with nothing. If she does, nothing is
 uncovered, and each of her lines is one stop.
@@ -143,15 +154,19 @@ length. One skipped line inside a paragraph brings no question.
 The proofs are about calls that return, so they don't rule out a crash.
 
 **Comparing**
-- Two readings agree only if they have the same digits (0 to 9), signs (`+ - − ±`), points and
-  commas, in the same unbroken runs, whatever is being ignored. Unless case is ignored, they differ
-  only in white space. Identical readings agree. A paragraph is cut into readings only between words.
+- Whatever is being ignored, two readings agree only if they have the same digits (0 to 9), each with
+  the same unbroken run of digits, signs (`+ - − ±`), points and commas before it. They also have the
+  same letters, and all else that isn't punctuation or white space, apart from case if that's ignored.
+- While punctuation counts, they have all the same signs, points and commas, in the same runs, and
+  unless case is ignored, they differ only in white space.
+- Identical readings agree. A paragraph is cut into readings only between words.
 - A commit takes her draft up to its first blank line, and leaves her the rest. The paragraph holds
   all of that and all that it uncovers of the first typing, once blank lines and control characters
   have been tidied. Finishing uncovers all the rest. No operation on a job takes a commit back.
 - A commit is judged by what she has chosen to ignore, and none of it starts out settled. If it
   agrees with his next paragraph, has no `[?]`, doesn't repeat the last one and isn't committed
-  alone, it has no stop.
+  alone, it has no stop. Where it agrees only without its punctuation, that holds unless her last two
+  paragraphs show that she's out of step with him.
 
 **Settling**
 - A piece of a paragraph has verified text exactly when its readings agree and have no `[?]`, or
@@ -216,10 +231,14 @@ what counts as no change, the blank lines of the amended text, the lines given f
 marks, the wording and note of a query in the list, how the record is printed, which jobs `check` and
 `second` refuse, and that a failed save is taken back.
 
-Also only tested are that each chosen difference really is ignored, other kinds of figure such as
-`½`, the tidying, what the screens draw and which key does what, the text that a correction starts
-from, how the two reports are laid out (line breaks, paragraphs, line numbers and the wording of the
-list), and that what's saved reads back, even after a crash or a power cut.
+While punctuation is ignored, it's only tested that a word that's nothing but punctuation counts, and
+that a mark counts in `12:30`, in `2-`, or with a gap before its digit, as in `12. 5` and `- 2`.
+
+Also only tested are that each chosen difference really is ignored, which letters differ only in
+case, other kinds of figure such as `½`, the tidying, what the screens draw and which key does what,
+the text that a correction starts from, how the two reports are laid out (line breaks, paragraphs,
+line numbers and the wording of the list), and that what's saved reads back, even after a crash or a
+power cut.
 
 ## What's checked as it runs
 A saved job is refused when it's read if its agreed readings don't agree, a word is split between two
