@@ -44,8 +44,8 @@ space, so `cod-end` agrees with `codend`, but with `cod end` only if all spaces 
 question mark always counts. So does a word that's nothing but punctuation, such as a ditto mark,
 and a mark that could be part of a number, as in `.5`, `10-12`, `12:30` or `12. 5`. Where the
 typists agree, the text has the second's punctuation. That includes a mark after a number, so leave
-punctuation counting where `6'` has to be told from `6"`. A build that has no F5 calls a job damaged
-if any of its readings agree only without their punctuation.
+punctuation counting where `6'` has to be told from `6"`. A build that has no F5 can't open a job
+that's ignoring punctuation, or has a paragraph that was committed that way.
 
 The verified text has a mark such as `[?1]` in place of each uncertain reading, and the list gives
 its line, both typings and your note. For a job that isn't finished, the reports print what's been

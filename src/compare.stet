@@ -10,11 +10,14 @@ pub table Spacing | description: Str {
 }
 
 // The differences that the second typist has chosen to ignore.
-pub data Tolerance is Json {
+pub data Tolerance {
   ignores_case: Bool = false,
   spacing: Spacing = :extra,
   ignores_punctuation: Bool = false,
 }
+
+// An earlier build refuses a field that it doesn't know, so a choice is saved only once it's made.
+pub Tolerance is Json { omits_defaults = true }
 
 pub fn Tolerance.counting_punctuation(self) -> Tolerance {
   Tolerance { ..self, ignores_punctuation: false }

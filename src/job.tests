@@ -113,8 +113,8 @@ const saved_job = `
 
 test "a job that an earlier build saved carries on" {
   var job = json.decode_saved<Job>(saved_job)
-  expect json.encode(job)
-    == saved_job.replace("\n", "").replace(`"extra"`, `"extra","ignores_punctuation":false`)
+  expect not job.tolerance.ignores_punctuation
+  expect json.encode(job) == saved_job.replace("\n", "").replace(`,"spacing":"extra"`, "")
   commit(edit job, job.draft + "ng")
   job.finish()
   expect job.is_complete()
