@@ -151,22 +151,30 @@ length. One skipped line inside a paragraph brings no question.
   places, may line up with nothing, unless it agrees from end to end.
 
 ## What's proved
-The proofs are about calls that return, so they don't rule out a crash.
+Here "he" is the first typist and "she" the second. A commit cuts a paragraph into pieces, and each
+piece has two readings, his and hers. A stop is a piece that she has to rule on. To uncover some of
+the first typing is to stop hiding it from her.
+
+The proofs are about calls that return, so they don't rule out a crash. They're also about the job as
+one editor holds it, so they don't rule out its file being overwritten. Keeping a second editor out
+is only tested, and fails if the job's folder is replaced while the first is open.
 
 **Comparing**
-- Whatever is being ignored, two readings agree only if they have the same digits (0 to 9), each with
-  the same unbroken run of digits, signs (`+ - − ±`), points and commas before it. They also have the
-  same letters, and all else that isn't punctuation or white space, apart from case if that's ignored.
+- Whatever is being ignored, two readings agree only if they have the same digits (0 to 9), with the
+  same signs (`+ - − ±`), points and commas joined to the front of each or between them. So `-1.5`
+  never agrees with `1.5` or `-15`.
+- Readings that agree can differ only in white space, in punctuation, and in case if that's ignored.
 - While punctuation counts, they have all the same signs, points and commas, in the same runs, and
   unless case is ignored, they differ only in white space.
 - Identical readings agree. A paragraph is cut into readings only between words.
 - A commit takes her draft up to its first blank line, and leaves her the rest. The paragraph holds
   all of that and all that it uncovers of the first typing, once blank lines and control characters
   have been tidied. Finishing uncovers all the rest. No operation on a job takes a commit back.
-- A commit is judged by what she has chosen to ignore, and none of it starts out settled. If it
-  agrees with his next paragraph, has no `[?]`, doesn't repeat the last one and isn't committed
-  alone, it has no stop. Where it agrees only without its punctuation, that holds unless her last two
-  paragraphs show that she's out of step with him.
+- A commit is judged by what she has chosen to ignore, and none of it starts out settled.
+- A paragraph that agrees with his next one, punctuation included, has no stop, unless it has `[?]`,
+  repeats the last paragraph or is committed alone. If it agrees only because punctuation is ignored,
+  that also takes the program's guess that she's in step with him. The guess is only tested, and
+  remarks that recur can make it wrong when neither of them has missed anything.
 
 **Settling**
 - A piece of a paragraph has verified text exactly when its readings agree and have no `[?]`, or
@@ -197,19 +205,19 @@ The proofs are about calls that return, so they don't rule out a crash.
   each with the line that its mark is on, and the typists' uncertain readings are all still there.
   While the record is empty, both reports are the typists' own.
 - `text`, `uncertain` and `changes` print those reports, and the record, of the job that they loaded.
-  Unless they fail, they exit with 0 exactly when it's finished.
+  Unless they fail, they exit with 0 exactly when it's finished. The last step, which writes out the
+  amended lines, the list and the record as text, is only tested. So it isn't proved that the printed
+  list has every uncertain reading, or the printed record every entry.
 
 **What stays hidden**
-- The compiler checks that the hidden typing is read only to give the hints, to ask the question
-  before a commit or before finishing, to commit or finish, and to save or load. No screen can ask the
-  job for any of those except through the editor's state. Hints and questions can't hold text.
-- Until a commit or a finish is saved, asking for it changes nothing that's drawn but the hints, the
-  question and the reason why the save failed. This says nothing of timing, of how much a hint gives
-  away, or of a screen that made a second editor's state to try a guess in. That two hidden typings
-  really give the same screens is only tested.
-- Either of the two rules above leads to her being told that nothing lines up, and if she commits
-  anyway, nothing is uncovered. The first rule is about the closest match that was found. Where
-  every number in it faces a number, those are exactly the pairs that are counted.
+- The hidden typing is read only to give the hints, to ask the question before a commit or before
+  finishing, to commit or finish, and to save or load. Hints and questions can't hold any of its text.
+- Until a commit or a finish is saved, asking for it changes only the hints, the question and the
+  reason why the save failed. That the screens show nothing more of the hidden typing is only tested,
+  and nothing is proved about how much she can work out from a hint or from timing.
+- If either rule under "A missed or repeated paragraph" applies, she's told that nothing lines up,
+  and if she commits anyway, nothing is uncovered. The first rule is about the closest match that was
+  found. Where every number in it faces a number, those are exactly the pairs that are counted.
 - A paragraph that she commits alone has none of the first typing, and all that was hidden still is.
   Neither that commit nor F4's question reads the hidden typing, except to save it.
 - If a commit would uncover a whole paragraph of his with nothing of hers set against it, asking for
@@ -217,9 +225,9 @@ The proofs are about calls that return, so they don't rule out a crash.
 
 ## What's only tested
 Lining the typings up is only tested, and so is how much a commit uncovers. It's a best guess. A
-wrong guess makes extra stops and may uncover text early, but can't verify anything. In the two
-rules, it's only tested how numbers pair up when some face none, that "word for word" ignores case
-and spacing, and that a repeat is let through when the hidden typing has it next.
+wrong guess makes extra stops and may uncover text early, but can't verify anything. In the two rules
+for a missed or repeated paragraph, it's only tested how numbers pair up when some face none, that
+"word for word" ignores case and spacing, and that a repeat is let through when he has it next.
 
 It's only tested that she's asked about a skipped paragraph that's set against stray words of hers,
 that one skipped line inside a paragraph brings no question, and that each line of a paragraph that's
@@ -233,6 +241,7 @@ marks, the wording and note of a query in the list, how the record is printed, w
 
 While punctuation is ignored, it's only tested that a word that's nothing but punctuation counts, and
 that a mark counts in `12:30`, in `2-`, or with a gap before its digit, as in `12. 5` and `- 2`.
+A hyphen at the end of a line is known to be missed if she skips the next line, which has its digit.
 
 Also only tested are that each chosen difference really is ignored, which letters differ only in
 case, other kinds of figure such as `½`, the tidying, what the screens draw and which key does what,
