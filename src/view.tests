@@ -242,3 +242,28 @@ test "F4 commits one paragraph, even if it agrees with his, and leaves her the r
   expect screen.contains("Disagreement 1 of 1: did the first typist skip this line?")
   expect Store.saved == desk.app.job and desk.app.editor.text() == "Wind rose\n\n"
 }
+
+const take_his = down + enter
+const take_hers = down + down + enter
+
+// Presses the keys, and returns the text, in which " / " separates lines.
+fn text_after(edit desk: Desk, keys: Str) -> Text {
+  _ = desk.press(keys)
+  desk.app.job.report().text.trim().replace("\n", " / ")
+}
+
+const heading = "Haul 1 depth 54 fm"
+
+test "a heading that he missed is one stop, and the word below it is another" {
+  (his, hers, rest) = each(("120", "126", "kg cod kept"), ("cod", "cad", "120"))
+  below = "{rest} / 85 kg hake kept"
+  var desk = committed("{his} {below}", "", "{heading} / {hers} {below}")
+  expect stops(desk) == [" | {heading}", "{his} | {hers}"]
+  expect text_after(edit desk, take_hers + take_his) == "{heading} / {his} {below}"
+}
+
+test "a word that only she has stays below a heading that she missed" {
+  var desk = committed("{heading} / 48 61 55", "", "52 48 61 55")
+  expect stops(desk) == ["{heading} | ", " | 52"]
+  expect text_after(edit desk, take_his + take_hers) == "{heading} / 52 48 61 55"
+}
