@@ -357,3 +357,58 @@ test "words that either typist runs together line up, however little else there 
 
   expect stops(first, second, Tolerance { spacing: :loose }) == [("120 ", "126 ")]
 }
+
+type Typist = he | she
+type WordSlip = first_mistyped | first_missed | second_mistyped | last_mistyped_above
+type Width = Int where 2 <= it <= 6
+
+// Returns the lines that come of taking, at each stop, whichever reading has words of the paper.
+fn settled_truly(edit job: Job, paper: Str) -> List<Text> {
+  while job.first_open() is some(place) {
+    his = copy job.piece(place).first
+    is_his = not his.is_empty() and his.words().all(word => paper.words().has(word))
+    job.settle(place, if is_his { :first } else { :second })
+  }
+
+  job.report().text.lines().map(line => copy line.trim())
+}
+
+test "a missed line and a slip in a word next to it are two stops, which give back the paper" (
+  missed_width: Width,
+  other_width: Width,
+) {
+  (misses_line, slips, slip) = (each(Typist.all), each(Typist.all), each(WordSlip.all))
+  missed = if slip is :last_mistyped_above { 1 } else { each(0, 1) }
+  lines = List.filled_by(missed + 4, row => {
+    List.filled_by(if row == missed { missed_width } else { other_width }, at => "w{row}{at}")
+  })
+
+  var copies = [copy lines, copy lines]
+  edit slipped = copies[Int(slips)]
+  match slip {
+    :first_mistyped => slipped[missed + 1][0].add("x")
+    :first_missed => _ = slipped[missed + 1].remove(0)
+    :second_mistyped => slipped[missed + 1][1].add("x")
+    :last_mistyped_above => slipped[0][other_width - 1].add("x")
+  }
+
+  _ = copies[Int(misses_line)].remove(missed)
+  typed = copies.map(rows => rows.map(row => row.join(" ")).join("\n"))
+  paper = lines.map(row => row.join(" "))
+  var job = handed_over("{typed[0]}\n\nWind rose by dusk")
+  commit(edit job, typed[1])
+  expect job.disagreements().size == 2 and job.hidden.text() == "Wind rose by dusk\n\n"
+  expect settled_truly(edit job, paper.join(" ")) == paper
+}
+
+test "a line that he missed is told from a look-alike with a slip, even if it's the first" {
+  above = each("", "Haul 1 depth 54 fm\n")
+  (his, hers): (Text, Text) = each(("hake ", "hoke "), ("85 ", "86 "))
+  below = "hake 85 kg kept\nling 7 kg kept"
+  expect stops(above + below, "{above}cod 120 kg kept\n{below.replace(his, hers)}", Tolerance {})
+    == [("", "cod 120 kg kept\n"), (his, hers)]
+}
+
+test "a paragraph that he missed uncovers nothing for having a later line a little like his next" {
+  expect handed_over("cod 98 kg").caution("No birds seen\nhake 12 kg") == :no_match
+}
