@@ -76,6 +76,8 @@
   a sign or a point is different.
 - Rule 5 has two limits. A slip can cost more than one stop if the lines next to it, or in the next
   paragraph, are the same as others. And it holds for up to 20 words of one line typed as one.
+- A difference next to a missed line is a stop of its own, and stays on its own line. But if the
+  missed line faces words of the other typist's one for one, they're taken for a mistyping of it.
 - A commit is questioned first if nothing lines up with it, if it skips two or more lines or a whole
   paragraph, or if the first typist's paragraph goes on. She's told the first of those that applies.
 - A paragraph of his counts as skipped if nothing of hers is set against it, or only words that it

@@ -59,18 +59,27 @@ pub fn steps(
   }
 
   var found = List<Step>()
-  for stride in path {
-    first_end = end_of(first_words, stride.first_end)
-    second_end = end_of(second_words, stride.second_end)
-    match stride.move {
-      :skip(_) =>
-        found.append(skipped_steps(first_words, stride.first_start, stride.first_end, second_end))
-      :add_line => {
-        kind: Kind = if repeats.has(stride.second_start) { :second_repeat } else { :extra_line }
-        found.push(Step { kind, first_end, second_end })
+  for run in path.chunks_by(stride => stride.is_match(first_words, second_words)) {
+    invariant splits_no_word(found, first.bytes, second.bytes)
+
+    if is_committed and missed_lines(first_words, second_words, run) is some((his, hers)) {
+      found.append(steps_around(first_words, second_words, his, hers, repeats))
+      continue
+    }
+
+    for stride in run {
+      invariant splits_no_word(found, first.bytes, second.bytes)
+
+      first_end = end_of(first_words, stride.first_end)
+      second_end = end_of(second_words, stride.second_end)
+      match stride.move {
+        :skip(_) =>
+          found.append(skipped_steps(first_words, stride.first_start, stride.first_end, second_end))
+        :add_line =>
+          found.push(Step { kind: added_kind(stride.second_start, repeats), first_end, second_end })
+        :pair | :join_first(_) | :join_second(_) | :add =>
+          found.push(Step { kind: :words, first_end, second_end })
       }
-      :pair | :join_first(_) | :join_second(_) | :add =>
-        found.push(Step { kind: :words, first_end, second_end })
     }
   }
 
@@ -86,11 +95,87 @@ pub fn steps(
 const min_words_to_tell = 3
 
 fn has_nothing_in_common(first: [Word], second: [Word], path: [Stride]) -> Bool {
-  second.size >= min_words_to_tell and path.all(stride => match stride.move {
-    :pair => first[stride.first_start].key != second[stride.second_start].key
-    :join_first(_) | :join_second(_) => false
-    :add | :add_line | :skip(_) => true
-  })
+  second.size >= min_words_to_tell and not path.any(stride => stride.is_match(first, second))
+}
+
+fn added_kind(line_start: Size, repeats: Set<Size>) -> Kind {
+  if repeats.has(line_start) { :second_repeat } else { :extra_line }
+}
+
+// Some of a typist's words: the end of a line, then whole lines, and then the start of a line. Any
+// of the three may be empty.
+data Span { start: Size, lines_start: Size, lines_end: Size, end: Size }
+
+// Returns none if the words are all in the middle of one line.
+fn span(text: [Word], start: Size, end: Size) -> Span? {
+  var lines_start = start, lines_end = end
+  while opening_at(text, lines_start) is :nothing {
+    if lines_start == end { return none }
+    lines_start += 1
+  }
+
+  while opening_at(text, lines_end) is :nothing { lines_end -= 1 }
+  Span { start, lines_start, lines_end, end }
+}
+
+fn Span.has_lines(self) -> Bool { @lines_start < @lines_end }
+
+// Where the typings differ next to a missed line, the search may put a word on the wrong side of
+// that line, or set the line against the word. Returns his words and hers, if it has done so here.
+fn missed_lines(first: [Word], second: [Word], run: [Stride]) -> (Span, Span)? {
+  // One pair of words is a mistyping, and several may be all that tells one haul from the next.
+  pairs = run.count(stride => stride.move is :pair)
+  if run[0].is_match(first, second) or run.size == 1 or pairs > 1 { return none }
+
+  last = run[run.size - 1]
+  his = try span(first, run[0].first_start, last.first_end)
+  hers = try span(second, run[0].second_start, last.second_end)
+  cuts = [(his.start, hers.start)] + run.map(stride => (stride.first_end, stride.second_end))
+  are_apart =
+    cuts.has((his.lines_start, hers.lines_start)) and cuts.has((his.lines_end, hers.lines_end))
+  if his.has_lines() == hers.has_lines() or are_apart { none } else { (his, hers) }
+}
+
+// Returns a step for each whole line, and one for the words on each side of them.
+fn steps_around(
+  first: [Word],
+  second: [Word],
+  his: Span,
+  hers: Span,
+  repeats: Set<Size>,
+) -> List<Step> {
+  claim every step in result {
+    ends_word(first, step.first_end) and ends_word(second, step.second_end)
+  }
+
+  var found = List<Step>()
+  (first_end, second_end) = (end_of(first, his.lines_start), end_of(second, hers.lines_start))
+  if his.start < his.lines_start or hers.start < hers.lines_start {
+    found.push(Step { kind: :words, first_end, second_end })
+  }
+
+  found.append(skipped_steps(first, his.lines_start, his.lines_end, second_end))
+  var start = hers.lines_start
+  while start < hers.lines_end {
+    end = line_end(second, start)
+    found.push(Step {
+      kind: added_kind(start, repeats),
+      first_end,
+      second_end: end_of(second, end),
+    })
+
+    start = end
+  }
+
+  if his.lines_end < his.end or hers.lines_end < hers.end {
+    found.push(Step {
+      kind: :words,
+      first_end: end_of(first, his.end),
+      second_end: end_of(second, hers.end),
+    })
+  }
+
+  found
 }
 
 // Returns steps for a first typing that the second typist has nothing for.
@@ -101,6 +186,10 @@ pub fn all_skipped(first: Str, tolerance: Tolerance) -> List<Step> {
   var keys = Keys.new(tolerance.ignores_punctuation)
   first_words = words.split(first, edit keys)
   skipped_steps(first_words, 0, first_words.size, 0)
+}
+
+spec fn ends_word(text: [Word], at: Size) -> Bool {
+  at == 0 or any word in text { at == word.end }
 }
 
 // Returns where the first `count` words end, in bytes.

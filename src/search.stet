@@ -63,11 +63,13 @@ fn AddedLine.fills_gap(self, first: [Word], at: Size) -> Bool {
   @above is not none and @is_new_ending and next is :paragraph
 }
 
-// The cost of pairing words that open different things. Running on into the first typist's next
-// paragraph is dear, since that would uncover it.
+// Running on into the first typist's next paragraph is dear, since that would uncover it.
+const running_on_cost = 6
+
+// The cost of pairing words that open different things.
 table opening_cost(first: Opening, second: Opening) -> Int {
   :paragraph | :paragraph => 0
-  :paragraph | _          => 6
+  :paragraph | _          => running_on_cost
   :nothing   | :nothing   => 0
   :nothing   | _          => 1
   :line      | :nothing   => 1
@@ -76,14 +78,25 @@ table opening_cost(first: Opening, second: Opening) -> Int {
 
 // What it costs to start a pairing at these words, apart from their spelling.
 fn placing_cost(his: Word, hers: Word) -> Int {
-  if his.opens is :nothing or hers.opens is :nothing { return opening_cost(his.opens, hers.opens) }
+  opens: Opening = if starts_late(his, hers) { :line } else { his.opens }
+  if opens is :nothing or hers.opens is :nothing { return opening_cost(opens, hers.opens) }
 
   has_other_signs = his.line.digits == hers.line.digits and his.line.figures != hers.line.figures
-
-  // If his first line is a later one of hers, he has missed a start, and she isn't running on.
-  starts_late = his.start == 0 and hers.opens is :line and his.line.key == hers.line.key
-  opens: Opening = if starts_late { :line } else { his.opens }
   opening_cost(opens, hers.opens) + if has_other_signs { signs_cost } else { 0 }
+}
+
+// If his first line is a later one of hers, he has missed a start, and she isn't running on.
+fn starts_late(his: Word, hers: Word) -> Bool { his.start == 0 and not hers.is_on_first_line }
+
+// If his first line is only like a later one of hers, he may have missed her whole paragraph. This
+// is weighed against uncovering nothing, and has no say in which of her lines goes with his.
+fn late_start_cost(first: [Word], second: [Word], path: [Stride]) -> Int {
+  stride = path.first_where(stride => stride.first_end > 0) else return 0
+  if stride.move is :skip(_) { return 0 }
+
+  (his, hers) = (first[0], second[stride.second_start])
+  if not starts_late(his, hers) or his.line.key == hers.line.key { return 0 }
+  if stride.is_match(first, second) { running_on_cost } else { word_cost }
 }
 
 // The cost of ending a committed paragraph just before this opening in the first typing.
@@ -111,6 +124,15 @@ pub data Stride {
   first_end: Size,
   second_start: Size,
   second_end: Size,
+}
+
+// Returns true if both typists have these words, apart from case, punctuation and spaces.
+pub fn Stride.is_match(self, first: [Word], second: [Word]) -> Bool {
+  match @move {
+    :pair => first[@first_start].key == second[@second_start].key
+    :join_first(_) | :join_second(_) => true
+    :add | :add_line | :skip(_) => false
+  }
 }
 
 // The cheapest ways to reach some positions in the first typing, with a certain number of the
@@ -183,7 +205,10 @@ pub fn cheapest_path(
     }
   }
 
-  trace_back(moves, second, last.cheapest())
+  end = last.cheapest()
+  path = trace_back(moves, second, end)
+  is_worth_uncovering = last.cost_at(end) + late_start_cost(first, second, path) < last.cost_at(0)
+  if is_worth_uncovering { path } else { trace_back(moves, second, 0) }
 }
 
 fn fill_row(

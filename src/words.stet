@@ -23,6 +23,7 @@ pub data Word {
   start: Size,
   end: Size,
   opens: Opening,
+  is_on_first_line: Bool,
   // Words have the same key if they have the same letters and digits, in any case. Keys only find
   // which words belong together. They never decide that two words agree.
   key: Int,
@@ -49,7 +50,7 @@ pub fn split(text: Str, edit keys: Keys) -> List<Word> {
     word.end <= text.size and is_between_words(text.bytes, word.end)
   }
 
-  var words = List<Word>(), opens = Opening.paragraph
+  var words = List<Word>(), opens = Opening.paragraph, is_on_first_line = true
   var start = 0, ink_start = text.skip(0, gaps), line = Line.new("", edit keys)
   while ink_start < text.size {
     ink_end = ink_start + (text[ink_start..].find_in(gaps) else text.size - ink_start)
@@ -60,7 +61,7 @@ pub fn split(text: Str, edit keys: Keys) -> List<Word> {
     spelling = bare_spelling(text[ink_start..ink_end])
     if opens is not :nothing { line = Line.new(text[ink_start..].cut('\n').0, edit keys) }
     (key, ending) = (keys.number(spelling), spelling.bytes.last())
-    words.push(Word { start, end, opens, key, spelling, ending, line })
+    words.push(Word { start, end, opens, is_on_first_line, key, spelling, ending, line })
 
     opens = match gap.count("\n") {
       0 => :nothing
@@ -68,6 +69,7 @@ pub fn split(text: Str, edit keys: Keys) -> List<Word> {
       else => :paragraph
     }
 
+    if opens is not :nothing { is_on_first_line = false }
     (start, ink_start) = (end, next_ink)
   }
 
