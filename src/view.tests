@@ -267,3 +267,16 @@ test "a word that only she has stays below a heading that she missed" {
   expect stops(desk) == ["{heading} | ", " | 52"]
   expect text_after(edit desk, take_his + take_hers) == "{heading} / 52 48 61 55"
 }
+
+test "a mark for feet, inches or minutes is a stop after F5, and other quotation marks aren't" {
+  shark = "Shark about 6' long"
+  (first, second, expected): (Str, Str, List<Text>) = each(
+    (shark, `Shark about 6" long`, [`6' | 6"`]),
+    (shark, "Shark about 6 long", ["6' | 6"]),
+    (shark, "Shark, about 6' long.", []),
+    ("at 41°55.6'N", "at 41°55.6N", ["41°55.6'N | 41°55.6N"]),
+    (`Capt's log says "no damage"`, "Capts log says no damage", []),
+    (`log says "lost 2"`, "log says lost 2", [`2" | 2`]),
+  )
+  expect stops(committed(first, f5, second)) == expected
+}
