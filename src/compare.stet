@@ -30,6 +30,11 @@ pub fn agree(first: Str, second: Str, tolerance: Tolerance) -> Bool {
   // Whatever is tolerated, each digit has the same signs, points and digits before it.
   claim if result { amounts(first.char_list()) == amounts(second.char_list()) }
 
+  // No mark for feet, inches or minutes is ignored. Only the space before one can be.
+  claim if result and tolerance.spacing is not :loose {
+    units(first.char_list()) == units(second.char_list())
+  }
+
   // They have the same letters, and all else that's neither punctuation nor white space.
   claim if result and not tolerance.ignores_case {
     substance(first.char_list()) == substance(second.char_list())
@@ -164,6 +169,14 @@ pub spec fn amounts(chars: [Char]) -> [Char] {
   last = chars.last() else return []
   amounts(chars[..chars.size - 1])
     + if last is '0'..='9' { [' '] + number_at_end(chars) } else { [] }
+}
+
+// Each digit that has an apostrophe or a quotation mark directly after it, with that mark.
+pub spec fn units(chars: [Char]) -> [Char] {
+  last = chars.last() else return []
+  before = chars[..chars.size - 1]
+  is_unit = last is '\'' | '"' | '\u{2018}'..='\u{201f}' and before.last() is some('0'..='9')
+  units(before) + if is_unit { chars[chars.size - 2..] } else { [] }
 }
 
 // Full stops, commas, colons, semicolons, exclamation marks, hyphens, round brackets, apostrophes

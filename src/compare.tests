@@ -85,6 +85,19 @@ test "a difference in a number is never ignored" {
   expect spacings(first, second, ignores_case: true, ignores_punctuation: each(false, true)) == []
 }
 
+test "no apostrophe or quotation mark is ignored directly after a digit or a fraction" {
+  (number, rest) = (each("6", "55.6", "6½", "¾", "٦"), each("", "N", " long", ")", ".", "\n2"))
+  units: List<Text> = ["", "'", `"`, "‘", "’", "“", "”", "''"]
+  for at, his in units {
+    for hers in units[..at] {
+      expect spacings("{number}{his}{rest}", "{number}{hers}{rest}", true, true) == []
+    }
+
+    expect spacings("Shark, {number}{his}{rest}", "Shark {number}{his}{rest}", true, true)
+      == [:exact, :extra, :loose]
+  }
+}
+
 test "a gap next to a digit counts for every figure in the notes, and for nothing else" {
   for figure in "/:'<>~–—‐·±½".chars { expect spacings("1 {figure}", "1{figure}") == [] }
   for other in "a(%°".chars { expect spacings("1 {other}", "1{other}") == [:loose] }
