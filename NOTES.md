@@ -1,11 +1,8 @@
 # Notes
 
 ## Open questions
-- F5 ignores full stops, commas and hyphens, but rule 2 says that a sign or a decimal point always
-  counts, and it wins. So they still count wherever they could be one, even with a space after them:
-  `12. 5` against `12 5` is a stop, and so is `41, 42` against `41 42`. Is that too careful for a list?
-- F5 ignores an apostrophe or a quotation mark after a number, as the ticket says, unless more of the
-  number follows. So `6'`, `6"` and `6` agree. Should marks for feet, inches and minutes count?
+- With F5, a mark counts if it directly follows a digit. Inches are also typed as two apostrophes, so
+  the second of those counts too, and `6''` against `6'` is a stop. Is that wanted?
 
 ## Rules that must always hold
 1. I don't see the first typing until I've committed my own paragraph, and I can't take a commit
@@ -60,8 +57,11 @@
   - A full stop, a comma or a hyphen counts if the next letter or digit in its word is a digit, as in
     `.5`, `-2` and `No.5`. Other marks count there if they follow a figure, as in `12:30` and `5'6`.
   - With a space or a line break before that digit, a hyphen still counts, as in `air- 2`. So does a
-    full stop or a comma between two numbers on one line. Such a stop shows the words on both sides.
+    full stop or a comma between two numbers on one line, as in `41, 42`. Such a stop shows the words
+    on both sides.
   - A hyphen that follows a digit counts unless a letter comes next, so in `2-` but not in `3-inch`.
+  - An apostrophe or a quotation mark counts if it directly follows a digit or a fraction, even where
+    it closes a quotation. A straight one then differs from a curly one.
 - Dashes, an ellipsis typed as one character, and angled quotation marks aren't punctuation for F5.
 - F5 never stops two readings from agreeing. So if all spaces are ignored, a word that's nothing but
   punctuation still agrees with the same marks joined to a word, as `cod - end` does with `cod-end`.

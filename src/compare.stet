@@ -60,12 +60,26 @@ pub fn agree(first: Str, second: Str, tolerance: Tolerance) -> Bool {
   tolerance.ignores_punctuation and agree_without_punctuation(his, hers, tolerance)
 }
 
+// Earlier builds ignored a mark for feet, inches or minutes along with other punctuation. This is
+// only for reading what they saved.
+pub fn agreed_without_units(first: Str, second: Str, tolerance: Tolerance) -> Bool {
+  claim if result { amounts(first.char_list()) == amounts(second.char_list()) }
+
+  tolerance.ignores_punctuation
+    and agree_without_punctuation(first.char_list(), second.char_list(), tolerance, false)
+}
+
 // A word that's nothing but punctuation counts. But if all spaces are ignored, the other typist may
 // have joined it to a word, so then those are compared by themselves.
-fn agree_without_punctuation(first: [Char], second: [Char], tolerance: Tolerance) -> Bool {
+fn agree_without_punctuation(
+  first: [Char],
+  second: [Char],
+  tolerance: Tolerance,
+  keeps_units: Bool = true,
+) -> Bool {
   keeps_lone_marks = tolerance.spacing is not :loose
-  normal_form(punctuation.strip(first, keeps_lone_marks), tolerance)
-      == normal_form(punctuation.strip(second, keeps_lone_marks), tolerance)
+  normal_form(punctuation.strip(first, keeps_lone_marks, keeps_units), tolerance)
+      == normal_form(punctuation.strip(second, keeps_lone_marks, keeps_units), tolerance)
     and (keeps_lone_marks or punctuation.have_same_lone_marks(first, second))
 }
 
@@ -73,6 +87,7 @@ fn agree_without_punctuation(first: [Char], second: [Char], tolerance: Tolerance
 fn normal_form(chars: [Char], tolerance: Tolerance) -> List<Char> {
   claim numbers(result) == numbers(chars)
   claim amounts(result) == amounts(chars)
+  claim if tolerance.spacing is not :loose { units(result) == units(chars) }
   claim if not tolerance.ignores_case { ink(result) == ink(chars) }
   claim substance(result)
     == if tolerance.ignores_case { substance(chars).map(without_case) } else { substance(chars) }
@@ -83,6 +98,10 @@ fn normal_form(chars: [Char], tolerance: Tolerance) -> List<Char> {
     invariant ends_in_number(form) == ends_in_number(chars[..at])
     invariant amounts(form) == amounts(chars[..at])
     invariant number_at_end(form) == number_at_end(chars[..at])
+    invariant if tolerance.spacing is not :loose {
+      units(form) == units(chars[..at]) and last_digit(form) == last_digit(chars[..at])
+    }
+
     invariant if not tolerance.ignores_case { ink(form) == ink(chars[..at]) }
     invariant substance(form)
       == if tolerance.ignores_case {
@@ -175,8 +194,13 @@ pub spec fn amounts(chars: [Char]) -> [Char] {
 pub spec fn units(chars: [Char]) -> [Char] {
   last = chars.last() else return []
   before = chars[..chars.size - 1]
-  is_unit = last is '\'' | '"' | '\u{2018}'..='\u{201f}' and before.last() is some('0'..='9')
-  units(before) + if is_unit { chars[chars.size - 2..] } else { [] }
+  is_quote = last is '\'' | '"' | '\u{2018}'..='\u{201f}'
+  units(before) + if is_quote and last_digit(before) is some(digit) { [digit, last] } else { [] }
+}
+
+// Returns none unless the text ends with a digit.
+pub spec fn last_digit(chars: [Char]) -> Char? {
+  if chars.last() is some('0'..='9') { chars.last() } else { none }
 }
 
 // Full stops, commas, colons, semicolons, exclamation marks, hyphens, round brackets, apostrophes

@@ -110,6 +110,7 @@ table Symbol | text: Str {
   point      | "."
   hyphen     | "-"
   bracket    | "("
+  quote      | "\""
   space      | " "
   line_feed  | "\n"
 }
@@ -143,11 +144,12 @@ fn model_without_marks(text: Str, keeps_lone_marks: Bool) -> Text {
     (before, after) = (text[..at], text[at + 1..])
     word = before.split_in(gaps).last()?.trim() else ""
     is_lone = "{word}{after.split_in(gaps).first() else ""}".trim_chars(marks) == ""
-    follows_digit = kept.ends_with("1")
-    counts = if not marks.has(byte) or (is_lone and keeps_lone_marks) {
+    is_unit = byte == '"' and before.ends_with("1")
+    follows_digit = kept.ends_with("1") or kept.ends_with("1\"")
+    counts = if not marks.has(byte) or is_unit or (is_lone and keeps_lone_marks) {
       true
     } else if after.trim_start_chars(marks).starts_with("1") {
-      byte != '(' or kept.bytes.last() is some('1' | '.' | '-')
+      byte is '.' | '-' or kept.bytes.last() is some('1' | '.' | '-')
     } else if after.trim_start_chars(marks_and_space).starts_with("1") {
       byte == '-' or (byte == '.' and follows_digit)
     } else if after.trim_start_chars(marks_and_gaps).starts_with("1") {
@@ -163,9 +165,9 @@ fn model_without_marks(text: Str, keeps_lone_marks: Bool) -> Text {
 }
 
 const gaps = ascii_set(" \n")
-const marks = ascii_set(".-(")
-const marks_and_space = ascii_set(".-( ")
-const marks_and_gaps = ascii_set(".-( \n")
+const marks = ascii_set(".-(\"")
+const marks_and_space = ascii_set(".-(\" ")
+const marks_and_gaps = ascii_set(".-(\" \n")
 
 fn model_agrees(first: Str, second: Str, tolerance: Tolerance) -> Bool {
   if model(first, tolerance) == model(second, tolerance) { return true }

@@ -21,7 +21,7 @@ pub data Piece { kind: Kind, first: Text, second: Text, status: Status }
 pub type Paragraph { pub readonly tolerance: Tolerance, pub readonly pieces: List<Piece> }
   // This is also tested when a job is read, so editing its file can't make two readings agree.
   claim every piece in @pieces {
-    if piece.status is :agreed { is_agreed(piece.first, piece.second, @tolerance) }
+    if piece.status is :agreed { piece.could_have_agreed(@tolerance) }
   }
 
   // No word or number is split between two pieces, where each half might agree by itself.
@@ -81,6 +81,14 @@ pub fn Piece.allows(self, ruling: Ruling) -> Bool {
 
 pub fn is_agreed(first: Str, second: Str, tolerance: Tolerance) -> Bool {
   compare.agree(first, second, tolerance) and not has_doubt(first) and not has_doubt(second)
+}
+
+// A piece that an earlier build committed stays agreed. `is_fresh` holds a new one to today's rule.
+fn Piece.could_have_agreed(self, tolerance: Tolerance) -> Bool {
+  is_agreed(@first, @second, tolerance)
+    or (compare.agreed_without_units(@first, @second, tolerance)
+      and not has_doubt(@first)
+      and not has_doubt(@second))
 }
 
 pub spec fn first_typing(pieces: [Piece]) -> [u8] { pieces.flat_map(piece => piece.first.bytes) }

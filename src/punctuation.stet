@@ -1,39 +1,69 @@
 // Says which punctuation the second typist can choose to ignore. A mark that could be part of a
 // number is never among it.
 import unicode
-import ./compare { amounts, is_figure, number_at_end, substance }
+import ./compare { amounts, is_figure, last_digit, number_at_end, substance, units }
 
 // A question mark isn't one of these, since observers write it when they're unsure.
 pub fn is_mark(char: Char) -> Bool {
-  is_sign_or_point(char) or char is ':' | ';' | '!' | '(' | ')' | '\'' | '"' | '‘'..='\u{201f}'
+  is_sign_or_point(char) or is_quote(char) or char is ':' | ';' | '!' | '(' | ')'
 }
+
+fn is_quote(char: Char) -> Bool { char is '\'' | '"' | '‘'..='\u{201f}' }
 
 fn is_sign_or_point(char: Char) -> Bool { char is '.' | ',' or is_hyphen(char) }
 
 fn is_hyphen(char: Char) -> Bool { char is '-' | '\u{2010}' | '\u{2011}' }
 
 // Returns the text without the marks that can be ignored. A word that's nothing but marks stays
-// whole if `keeps_lone_marks` is true.
-pub fn strip(chars: [Char], keeps_lone_marks: Bool) -> List<Char> {
+// whole if `keeps_lone_marks` is true. `keeps_units` is false only for what an earlier build saved.
+pub fn strip(chars: [Char], keeps_lone_marks: Bool, keeps_units: Bool = true) -> List<Char> {
   claim amounts(result) == amounts(chars) and substance(result) == substance(chars)
+  claim if keeps_units { units(result) == units(chars) }
 
   ahead = digits_ahead(chars)
   var kept = List<Char>(), is_whole = false
+
+  // The last character that was kept, other than a unit, so that the hyphen counts in 6'- as in 6-.
+  var before: Char? = none
   for at, char in chars {
     invariant amounts(kept) == amounts(chars[..at]) and substance(kept) == substance(chars[..at])
     invariant if ahead[at] is :digit { number_at_end(kept) == number_at_end(chars[..at]) }
+    invariant kept.last() == before or (kept.last() is some(last) and is_quote(last))
+    invariant if keeps_units { units(kept) == units(chars[..at]) }
+    invariant last_digit(kept) == last_digit(chars[..at])
+      or (at > 0
+        and is_mark(chars[at - 1])
+        and not is_whole
+        and ahead[at] is not :digit
+        and not (keeps_units and ends_in_unit(chars[..at])))
 
     if at == 0 or chars[at - 1] is ' ' | '\n' {
       is_whole = keeps_lone_marks and starts_with_lone_marks(chars[at..])
     }
 
-    if is_whole or not is_mark(char) or is_in_number(kept.last(), char, ahead[at + 1]) {
+    if is_whole or not is_mark(char) or is_in_number(before, char, ahead[at + 1]) {
+      kept.push(char)
+      before = char
+    } else if keeps_units and ends_in_unit(chars[..at + 1]) {
       kept.push(char)
     }
   }
 
   kept
 }
+
+// Returns true if the last character may stand for feet, inches or minutes. Inches are also typed
+// as two apostrophes.
+fn ends_in_unit(chars: [Char]) -> Bool {
+  [before, mark] = chars.last_items(2) else return false
+  if is_numeral(before) { return is_quote(mark) }
+  chars.size > 2
+    and is_numeral(chars[chars.size - 3])
+    and is_apostrophe(before)
+    and is_apostrophe(mark)
+}
+
+fn is_apostrophe(char: Char) -> Bool { char is '\'' | '‘' | '’' }
 
 fn starts_with_lone_marks(chars: [Char]) -> Bool {
   chars.first_where(char => not is_mark(char)) is none | some(' ' | '\n')
@@ -150,5 +180,6 @@ fn is_in_number(before: Char?, mark: Char, ahead: Ahead) -> Bool {
 
 // Returns true for a digit of any script, and for a figure such as ½.
 fn is_numeral(char: Char) -> Bool {
+  if is_mark(char) { return false }  // This keeps the claims from resting on Unicode's tables.
   char is '0'..='9' or unicode.category(char) is :decimal_number | :letter_number | :other_number
 }
