@@ -280,3 +280,14 @@ test "a mark for feet, inches or minutes is a stop after F5, and other quotation
   )
   expect stops(committed(first, f5, second)) == expected
 }
+
+test "a minus sign at the end of a line is a stop, even if she skips or repeats a line there" {
+  first = "Calm, air temp- / 2 C at dawn / wind west"
+  (second, slip) = each(
+    ("Calm air temp / wind west", "2 C at dawn | "),
+    ("Calm air temp / Calm air temp / 2 C at dawn / wind west", " | Calm air temp"),
+  )
+  var desk = committed(first, f5, second)
+  expect stops(desk).sorted() == [slip, "temp- | temp"]
+  expect text_after(edit desk, take_his.repeat(2)) == "Calm air temp- / 2 C at dawn / wind west"
+}
