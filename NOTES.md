@@ -59,6 +59,8 @@
   - With a space or a line break before that digit, a hyphen still counts, as in `air- 2`. So does a
     full stop or a comma between two numbers on one line, as in `41, 42`. Such a stop shows the words
     on both sides.
+  - A hyphen also counts if only the other typist has that digit next, if a line that may be left out
+    comes between, or if the digit is in the hidden rest of his paragraph. It's then a stop by itself.
   - A hyphen that follows a digit counts unless a letter comes next, so in `2-` but not in `3-inch`.
   - An apostrophe or a quotation mark counts if it directly follows a digit or a fraction, even where
     it closes a quotation. A straight one then differs from a curly one.

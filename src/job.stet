@@ -11,6 +11,7 @@ import ./compare { Tolerance }
 import ./hints { Caution, Hint }
 import ./lookalike { closest_steps, comes_next, has_other_numbers, is_repeat }
 import ./paragraph { Paragraph, Piece, Ruling, Status, first_typing, second_typing }
+import ./punctuation
 import ./record { Effect, Entry, Phrase }
 import ./report { Report }
 import ./reruling
@@ -142,9 +143,7 @@ pub fn Job.caution(self, draft: Str) -> Caution? {
 
   typed = typing.first_paragraph(draft)
   steps = @commit_steps(typed)
-  covered = @covered_by(steps)
-  pieces = Paragraph.new(covered, typed, steps, @tolerance).pieces
-  hints.caution(covered, pieces, @is_at_his_paragraph())
+  hints.caution(@covered_by(steps), @compared(typed, steps).pieces, @is_at_his_paragraph())
 }
 
 // Returns true if the hidden typing begins where one of his paragraphs does.
@@ -261,9 +260,21 @@ fn Job.uncover(edit self, second: Str, steps: [Step]) {
   proved require @stage is :second_typing and ends_in_gap(second.bytes)
   proved require align.splits_no_word(steps, @hidden.contents(), second.bytes)
 
-  first = copy @covered_by(steps)
-  @paragraphs.push(Paragraph.new(first, second, steps, @tolerance))
-  @hidden = Veiled(@hidden.text()[first.size..])
+  @paragraphs.push(@compared(second, steps))
+  @hidden = Veiled(@hidden.text()[@covered_by(steps).size..])
+}
+
+// Returns the paragraph that a commit with these steps would add.
+fn Job.compared(self, second: Str, steps: [Step]) -> Paragraph {
+  proved require ends_in_gap(second.bytes)
+  proved require align.splits_no_word(steps, @hidden.contents(), second.bytes)
+
+  // If she stops short of the end of his paragraph, the digit of a sign may still be hidden.
+  first = @covered_by(steps)
+  rest = typing.next_paragraph(@hidden.text()[first.size..])
+  goes_on = not first.ends_with("\n\n") and not rest.is_empty()
+  is_before_digit = goes_on and punctuation.leads_to_digit(rest) == true
+  Paragraph.new(first, second, steps, @tolerance, is_before_digit)
 }
 
 fn Job.covered_by(self, steps: [Step]) -> Str { @hidden.text()[..steps.last()?.first_end else 0] }

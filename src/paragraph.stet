@@ -3,7 +3,7 @@ import json { Json }
 import unicode
 import ./align { Kind, Step }
 import ./compare { Tolerance, amounts, numbers }
-import ./punctuation { depends_on_rest }
+import ./punctuation { depends_on_rest, leads_to_digit }
 import ./white_space { ends_in_gap, is_padded }
 
 // A typist puts "[?]" in a word that she can't read. That also keeps typed text from passing for
@@ -116,20 +116,29 @@ pub spec fn is_skipped_so_far(pieces: [Piece], end: Int, starts_paragraph: Bool)
   }
 }
 
-// Only a real disagreement or a marked doubt is left to settle, and nothing is settled yet.
+// Only a real disagreement, a marked doubt or what may be a sign or a point is left to settle, and
+// nothing is settled yet.
 pub spec fn is_fresh(paragraph: Paragraph, tolerance: Tolerance) -> Bool {
   paragraph.tolerance == tolerance and every piece in paragraph.pieces {
-    piece.status == if is_agreed(piece.first, piece.second, tolerance) { :agreed } else { :open }
+    piece.status == (if is_agreed(piece.first, piece.second, tolerance) { :agreed } else { :open })
+      or (piece.status is :open and differ_before_digit(piece.first, piece.second, tolerance))
   }
 }
 
 // The steps only say where to cut. The claims hold wherever that is, so long as it's between words.
-pub fn Paragraph.new(first: Str, second: Str, steps: [Step], tolerance: Tolerance) -> Paragraph {
+// `is_before_digit` says that his paragraph goes on after `first`, with a digit.
+pub fn Paragraph.new(
+  first: Str,
+  second: Str,
+  steps: [Step],
+  tolerance: Tolerance,
+  is_before_digit: Bool = false,
+) -> Paragraph {
   proved require ends_in_gap(first.bytes) and ends_in_gap(second.bytes)
   proved require align.splits_no_word(steps, first.bytes, second.bytes)
   claim first_typing(result.pieces) == first.bytes and second_typing(result.pieces) == second.bytes
   claim is_fresh(result, tolerance)
-  claim if steps.size == 1 and is_agreed(first, second, tolerance) {
+  claim if steps.size == 1 and is_agreed(first, second, tolerance) and not is_before_digit {
     every piece in result.pieces { piece.status is :agreed }
   }
 
@@ -148,7 +157,52 @@ pub fn Paragraph.new(first: Str, second: Str, steps: [Step], tolerance: Toleranc
 
   last_kind = stretches.last()?.kind else :words
   pieces.push(Piece.new(last_kind, first[first_at..], second[second_at..], tolerance))
+  spec was = pieces
+  stop_at_signs(edit pieces, tolerance, is_before_digit)
+  proof flat_map_same(was, piece => piece.first.bytes, pieces, piece => piece.first.bytes)
+  proof flat_map_same(was, piece => piece.second.bytes, pieces, piece => piece.second.bytes)
   Paragraph { tolerance, pieces }
+}
+
+// A mark at the end of a piece counts if the verified text could have a digit next. That may come
+// from either typist, and from beyond a line that she'll leave out.
+fn stop_at_signs(edit pieces: List<Piece>, tolerance: Tolerance, ends_before_digit: Bool) {
+  claim pieces.size == old pieces.size
+    and every at, piece in pieces { is_same_or_stopped((old pieces)[at], piece, tolerance) }
+
+  claim if pieces.size == 1 and not ends_before_digit { pieces == old pieces }
+
+  var is_before_digit = ends_before_digit
+  for at in reverse 0..pieces.size {
+    invariant pieces.size == old pieces.size and pieces[..at] == (old pieces)[..at]
+    invariant every other, piece in pieces {
+      is_same_or_stopped((old pieces)[other], piece, tolerance)
+    }
+
+    invariant if at == pieces.size { is_before_digit == ends_before_digit }
+    invariant if pieces.size == 1 and not ends_before_digit { pieces == old pieces }
+
+    edit piece = pieces[at]
+    if is_before_digit and differ_before_digit(piece.first, piece.second, tolerance) {
+      piece.status = :open
+    }
+
+    is_before_digit = (leads_to_digit(piece.first) else is_before_digit)
+      or (leads_to_digit(piece.second) else is_before_digit)
+  }
+}
+
+spec fn is_same_or_stopped(was: Piece, now: Piece, tolerance: Tolerance) -> Bool {
+  now == was
+    or (now == Piece { ..was, status: :open }
+      and differ_before_digit(was.first, was.second, tolerance))
+}
+
+// Returns true if the readings agree, but would differ in a sign or a point if a digit came next.
+// In the middle of both lines only a sign does, since `tie` has seen to any point of a number.
+fn differ_before_digit(first: Str, second: Str, tolerance: Tolerance) -> Bool {
+  digit = if first.ends_with(" ") and second.ends_with(" ") { "\n0" } else { "0" }
+  is_excused(first, second, tolerance) and not is_agreed(first + digit, second + digit, tolerance)
 }
 
 fn Piece.new(kind: Kind, first: Str, second: Str, tolerance: Tolerance) -> Piece {

@@ -89,6 +89,24 @@ test "a sign or a point is a stop even if a space parts it from its digit" {
   expect stops("Dawn, {his}C.\n", "Dawn {hers}C\n", tolerance) == [(his, hers)]
 }
 
+test "a sign is a stop if only the other typist has its digit, but a comma before a word isn't" {
+  expect stops("air- C\n", "air 2 C\n", unpunctuated()) == [("air- ", "air "), ("", "2 ")]
+  expect stops("Haul 3, cod 120\n", "Haul 3 120\n", unpunctuated()) == [("cod ", "")]
+}
+
+test "a point is a stop even if the other typist has a line of her own before its digit" {
+  expect stops("cod 12. 5 kg kept\n", "cod 12\nno birds seen\n5 kg kept\n", unpunctuated(:loose))
+    == [("12. ", "12\n"), ("", "no birds seen\n")]
+}
+
+test "a hyphen that no digit follows is no stop next to a skipped line" {
+  expect stops(
+    "seal near cod-\nend alive\nwind west\n",
+    "seal near cod\nwind west\n",
+    unpunctuated(),
+  ) == [("end alive\n", "")]
+}
+
 test "a lone mark that the other typist joined to a word is settled with that word" {
   (first, second) = ("Haul 2, bycatch: ling, ray\n", "Haul 2 bycatch : ling ray\n")
   expect stops(first, second, unpunctuated()) == [("bycatch: ling, ", "bycatch : ling ")]

@@ -74,10 +74,16 @@ fn starts_with_lone_marks(chars: [Char]) -> Bool {
 pub fn depends_on_rest(reading: Str, rest: Str) -> Bool {
   if not reading.ends_with("\n") and is_lone(rest.words().first() else "") { return true }
 
-  next =
-    rest.chars.first_where(char => is_numeral(char) or unicode.is_letter(char)) else return false
+  next = first_letter_or_digit(rest) else return false
   chars = reading.char_list()
   strip(chars + [next], true) != strip(chars, true) + [next]
+}
+
+// Returns true if a digit comes before any letter, or none if the text has neither.
+pub fn leads_to_digit(text: Str) -> Bool? { first_letter_or_digit(text).map(is_numeral) }
+
+fn first_letter_or_digit(text: Str) -> Char? {
+  text.chars.first_where(char => is_numeral(char) or unicode.is_letter(char))
 }
 
 // Returns false if cutting each text at its position, which is between words, may part a lone mark
