@@ -465,3 +465,21 @@ test "ignored punctuation doesn't hide that she's ahead of him" {
   commit(edit typed, "Net worn.")
   expect typed.caution("Net worn") == :skipped_paragraph
 }
+
+test "a faultless trip stays in step with F5, though its remarks recur" {
+  paper: List<Text> = each(
+    [
+      "Haul 1 depth 54 fm\ncod 120 kg kept",
+      "No birds seen.",
+      "Catch not sampled.",
+      "Haul 2 depth 61 fm\ncod 98 kg kept",
+      "No birds seen",
+      "Catch not sampled",
+    ],
+    ["No catch, net empty", "No catch, net empty"],
+  )
+  hers = paper.map(typed => typed.replace(".", "").replace(",", ""))
+  var desk = Desk.new(ignoring_punctuation(paper.join("\n\n")))
+  expect_agreement(edit desk, hers)
+  expect verified_text(desk) == hers.join("\n\n") + "\n"
+}
