@@ -178,8 +178,14 @@ pub fn Job.commit(edit self) {
     == (old @hidden).contents()
 
   // If she has typed his next paragraph, apart from what she chose to ignore, there's no stop.
-  claim if (old self).is_matched_by(typed) {
+  spec his_next = typing.next_paragraph((old @hidden).text())
+  claim if paragraph.is_agreed(his_next, typed, @tolerance) {
     every piece in @paragraphs[old @paragraphs.size].pieces { piece.status is :agreed }
+  }
+
+  // That paragraph is all that's uncovered, even if it has a doubt in it.
+  claim if compare.agree(his_next, typed, @tolerance) {
+    first_typing(@paragraphs[old @paragraphs.size].pieces) == his_next.bytes
   }
 
   // If she was told that nothing lines up, nothing is uncovered.
@@ -223,12 +229,6 @@ pub fn Job.commit_alone(edit self) {
   steps = align.steps("", second, @earlier(), is_committed: true, @tolerance)
   @paragraphs.push(Paragraph.new("", second, steps, @tolerance))
   @draft = typing.tidy(@draft)[second.size..]
-}
-
-// A repeat is left out, since that's for the second of the look-alike rules to decide.
-spec fn Job.is_matched_by(self, second: Str) -> Bool {
-  lookalike.matches_next(@hidden.text(), second, @earlier(), @tolerance)
-    and not is_repeat(second, @earlier())
 }
 
 pub fn Job.has_hidden_text(self) -> Bool { not @hidden.text().is_empty() }

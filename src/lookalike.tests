@@ -483,3 +483,42 @@ test "a faultless trip stays in step with F5, though its remarks recur" {
   expect_agreement(edit desk, hers)
   expect verified_text(desk) == hers.join("\n\n") + "\n"
 }
+
+// With so few to draw from, a trip has the same paragraph twice, and the same two in a row.
+table Note | text: Str {
+  birds    | "No birds seen"
+  sample   | "Catch not sampled"
+  haul     | "Haul 1 depth 54 fm\ncod 120 kg kept"
+  doubtful | "One skate[?] aboard"
+}
+
+type Habit = plain | full_stop | capitals | spaced
+type Notes = List<(Note, Habit, Habit)> where it.size <= 10
+
+fn typed_with(note: Note, habit: Habit, tolerance: Tolerance) -> Text {
+  match habit {
+    :full_stop if tolerance.ignores_punctuation => "{note.text}."
+    :capitals if tolerance.ignores_case => note.text.upper_ascii()
+    :spaced if tolerance.spacing is :loose => note.text.replace(" ", "\n")
+    else => note.text
+  }
+}
+
+test "if each paragraph agrees with his, she's never questioned, or shown one early" (
+  notes: Notes,
+  tolerance: Tolerance,
+) {
+  his = notes.map(((note, habit, _)) => typed_with(note, habit, tolerance))
+  var job = handed_over(his.join("\n\n"))
+  job.set_tolerance(tolerance)
+  for at, (note, _, habit) in notes {
+    draft = typed_with(note, habit, tolerance)
+    expect job.caution(draft) is none
+
+    commit(edit job, draft)
+    stops = job.paragraphs[at].pieces.filter(piece => piece.status is :open)
+    expect job.paragraphs[at].first_text().trim() == his[at]
+    expect stops.size == (if note is :doubtful { 1 } else { 0 })
+      and stops.all(piece => piece.first.contains("[?]"))
+  }
+}
