@@ -7,7 +7,8 @@
 ## Rules that must always hold
 1. I don't see the first typing until I've committed my own paragraph, and I can't take a commit
    back once I've seen it.
-2. A difference in a digit, a sign or a decimal point always stops me, whatever I chose to ignore.
+2. A difference in a digit, a sign or a decimal point always stops me, whatever I chose to ignore,
+   and even next to a skipped or repeated line.
 3. Nothing is in the verified text unless we both typed it, or someone settled or amended it on
    purpose. Every other reading is in the list of uncertain ones.
 4. Nothing that either of us typed is dropped from the comparison.
@@ -30,6 +31,7 @@
     line is refused until that line is restored.
 17. Until I press F5, punctuation counts. F5 never makes two readings agree if their letters differ,
     and never takes punctuation out of what either of us typed.
+18. If each of my paragraphs agrees with his, I'm never questioned, and never shown one early.
 
 ## Other rules
 - Hints are about whole lines only: skipped, repeated or unmatched. A live "this word differs" would
@@ -88,6 +90,8 @@
   one that says that nothing lines up doesn't offer that, since it would be no different.
 - F4 asks first, with "Keep typing" highlighted. That question tells her nothing about the first
   typing, so no hint is drawn behind it. With nothing typed, F4 does nothing.
+- A paragraph that agrees with his next, under what she has chosen to ignore, is set against that one,
+  even if both have `[?]`. The rules for missed or repeated paragraphs apply only if it doesn't.
 - "Word for word" ignores case, spaces and line breaks, whatever she has chosen to ignore. It never
   ignores punctuation, even after F5, or any difference in a number. The same text is "next" even if
   his paragraph goes on.

@@ -52,6 +52,7 @@ fn add_skipped_line(edit hints: List<Hint>, line: Size) {
 // `starts_paragraph` says whether it begins where one of his paragraphs does.
 pub fn caution(uncovered: Str, pieces: [Piece], starts_paragraph: Bool) -> Caution? {
   claim if skips_paragraph(pieces, starts_paragraph) { result is not none }
+  claim if is_one_agreed_piece(pieces) and uncovered.ends_with("\n\n") { result is none }
 
   skipped = pieces.count(piece => piece.kind is :skipped_line | :first_repeat)
   if uncovered.is_empty() { return :no_match }
@@ -62,10 +63,15 @@ pub fn caution(uncovered: Str, pieces: [Piece], starts_paragraph: Bool) -> Cauti
   if uncovered.ends_with("\n\n") { none } else { :goes_on }
 }
 
+spec fn is_one_agreed_piece(pieces: [Piece]) -> Bool {
+  pieces.size == 1 and pieces[0].status is :agreed and not pieces[0].second.is_empty()
+}
+
 // The search may set a stray word of hers against a paragraph that she skipped, so it takes a word
 // in common to have typed one. But if his is the only one, she may have mistyped it throughout.
 fn has_untyped_paragraph(pieces: [Piece], starts_paragraph: Bool, is_one_paragraph: Bool) -> Bool {
   claim if skips_paragraph(pieces, starts_paragraph) { result }
+  claim if is_one_agreed_piece(pieces) { not result }
 
   var is_untyped = starts_paragraph
   for at, piece in pieces {

@@ -132,14 +132,26 @@ pub fn Job.hints(self, lines: Str) -> List<Hint> {
 
 // Returns a reason not to commit this draft's first paragraph yet.
 pub fn Job.caution(self, draft: Str) -> Caution? {
-  // Either of the rules for look-alike paragraphs leads to her being told that nothing lines up.
+  // She's never questioned about a paragraph that agrees with his next.
   spec first = @hidden.text()
   spec second = typing.first_paragraph(draft)
-  claim if has_other_numbers(first, second, closest_steps(first, second, @earlier(), @tolerance)) {
+  spec his_next = typing.next_paragraph(first)
+  claim if paragraph.is_agreed(his_next, second, @tolerance)
+      and his_next.ends_with("\n\n")
+      and not second.is_empty() {
+    result is none
+  }
+
+  // Otherwise, either rule for look-alike paragraphs leads to her being told that nothing lines up.
+  spec differs = not lookalike.matches_next(first, second, @tolerance)
+  claim if differs
+      and has_other_numbers(first, second, closest_steps(first, second, @earlier(), @tolerance)) {
     result == :no_match
   }
 
-  claim if is_repeat(second, @earlier()) and not comes_next(first, second) { result == :no_match }
+  claim if differs and is_repeat(second, @earlier()) and not comes_next(first, second) {
+    result == :no_match
+  }
 
   typed = typing.first_paragraph(draft)
   steps = @commit_steps(typed)

@@ -5,7 +5,7 @@
 import unicode
 import ./align { Earlier, Step }
 import ./compare { Tolerance, numbers }
-import ./paragraph { is_agreed, is_excused }
+import ./paragraph { is_agreed }
 import ./search
 import ./typing { next_paragraph }
 import ./white_space { is_between_words }
@@ -17,24 +17,32 @@ const min_number_pairs = 3
 // `first`.
 pub fn commit_steps(first: Str, second: Str, earlier: Earlier, tolerance: Tolerance) -> List<Step> {
   claim align.splits_no_word(result, first.bytes, second.bytes)
-  claim if has_other_numbers(first, second, closest_steps(first, second, earlier, tolerance)) {
+
+  // His next paragraph is taken whole if it agrees with hers. That comes before both rules.
+  spec agrees = matches_next(first, second, tolerance)
+  claim if agrees { result.last()?.first_end == next_paragraph(first).size }
+  claim if is_agreed(next_paragraph(first), second, tolerance) { result.size == 1 }
+
+  claim if not agrees
+      and has_other_numbers(first, second, closest_steps(first, second, earlier, tolerance)) {
     covers_nothing(result)
   }
 
-  claim if is_repeat(second, earlier) and not comes_next(first, second) { covers_nothing(result) }
-
-  // Whatever she commits, she's never shown text in which most of the numbers aren't hers.
-  claim covers_nothing(result) or not has_other_numbers(first, second, result)
-
-  // His next paragraph is taken whole if it agrees with hers.
-  claim if matches_next(first, second, earlier, tolerance) and not is_repeat(second, earlier) {
-    result.size == 1 and result[0].first_end == next_paragraph(first).size
+  claim if not agrees and is_repeat(second, earlier) and not comes_next(first, second) {
+    covers_nothing(result)
   }
 
-  // Nothing but those two rules sets the closest steps aside.
-  claim result == closest_steps(first, second, earlier, tolerance)
+  // Whatever she commits, she's never shown text in which most of the numbers aren't hers.
+  claim agrees or covers_nothing(result) or not has_other_numbers(first, second, result)
+
+  // Nothing but those rules sets the closest steps aside.
+  claim agrees
+    or result == closest_steps(first, second, earlier, tolerance)
     or has_other_numbers(first, second, closest_steps(first, second, earlier, tolerance))
     or is_repeat(second, earlier) and not starts_with_words(first, second)
+
+  next = next_paragraph(first)
+  if compare.agree(next, second, tolerance) { return agreeing_steps(next, second, tolerance) }
 
   is_typed_again = same_words(second, earlier.second) or same_words(second, earlier.first)
   if not is_typed_again or starts_with_words(first, second) {
@@ -45,13 +53,26 @@ pub fn commit_steps(first: Str, second: Str, earlier: Earlier, tolerance: Tolera
   align.steps("", second, earlier, is_committed: true, tolerance)
 }
 
-// Her paragraph agrees with his next. If that takes ignoring punctuation, her last two paragraphs
-// also don't show that she's behind him or ahead of him.
-pub spec fn matches_next(first: Str, second: Str, earlier: Earlier, tolerance: Tolerance) -> Bool {
-  is_agreed(next_paragraph(first), second, tolerance.counting_punctuation())
-    or (is_agreed(next_paragraph(first), second, tolerance)
-      and not is_behind(second, earlier)
-      and passed_over(first, second, earlier) == 0)
+// Returns steps that cover all of two paragraphs that agree. The search goes by words and lines, so
+// it can miss that they differ only in their spacing. It's used only to keep a doubt's stop short.
+fn agreeing_steps(first: Str, second: Str, tolerance: Tolerance) -> List<Step> {
+  claim align.splits_no_word(result, first.bytes, second.bytes)
+  claim every step in result { step.first_end <= first.size }
+
+  var steps = List<Step>()
+  if not is_agreed(first, second, tolerance) {
+    steps = align.steps(first, second, Earlier {}, is_committed: true, tolerance)
+      .map(step => Step { ..step, kind: :words })
+  }
+
+  whole = Step { kind: :words, first_end: first.size, second_end: second.size }
+  if steps.last() != whole { steps.push(whole) }
+  steps
+}
+
+// Her paragraph agrees with his next, though both may have a doubt in them.
+pub spec fn matches_next(first: Str, second: Str, tolerance: Tolerance) -> Bool {
+  compare.agree(next_paragraph(first), second, tolerance)
 }
 
 pub spec fn covers_nothing(steps: [Step]) -> Bool {
@@ -77,7 +98,7 @@ pub spec fn comes_next(first: Str, second: Str) -> Bool {
   }
 }
 
-// Returns the steps that a commit would have, if it weren't for the two rules.
+// Returns the steps for a paragraph that isn't his next, if it weren't for the two rules.
 pub fn closest_steps(
   first: Str,
   second: Str,
@@ -86,20 +107,12 @@ pub fn closest_steps(
 ) -> List<Step> {
   claim align.splits_no_word(result, first.bytes, second.bytes)
 
-  // The search goes by words and lines, so it can miss that the two differ only in their spacing.
-  next = next_paragraph(first)
-  whole = Step { kind: :words, first_end: next.size, second_end: second.size }
-  if is_agreed(next, second, tolerance.counting_punctuation()) { return [whole] }
-
   is_next = starts_with_words(first, second)
   if not is_next and is_behind(second, earlier) {
     return align.steps("", second, earlier, is_committed: true, tolerance)
   }
 
   start = if is_next { 0 } else { passed_over(first, second, earlier) }
-
-  // Ignored punctuation makes no difference until here, so it can't hide that she's out of step.
-  if start == 0 and is_excused(next, second, tolerance) { return [whole] }
   align.all_skipped(first[..start], tolerance)
     + align.steps(first[start..], second, earlier, is_committed: true, tolerance)
       .map(step => Step { ..step, first_end: start + step.first_end })

@@ -444,7 +444,8 @@ fn ignoring_punctuation(first: Str) -> job.Job {
 test "word for word still means with the same punctuation, even if she ignores that" {
   (draft, next, expected): (Str, Str, hints.Caution?) = each(
     ("No birds seen.", "No birds seen.", none),
-    ("No birds seen.", "No birds seen", :no_match),
+    ("No birds seen.", "No birds seen", none),
+    ("No birds seen.", "No birds seen\nWind rose", :no_match),
     ("No birds seen", "No seals seen", none),
   )
   var typed = ignoring_punctuation("No birds seen.\n\n{next}")
@@ -452,18 +453,22 @@ test "word for word still means with the same punctuation, even if she ignores t
   expect typed.caution(draft) == expected
 }
 
-test "ignored punctuation doesn't hide that she's behind him" {
+test "she's found to be behind him, unless she agrees with his next paragraph" {
+  (next, expected): (Text, hints.Caution?) =
+    each(("{trip[1]}.", none), ("{trip[1]}. Wind rose", :no_match))
   remark = "No birds or mammals seen during the haul"
-  var typed = ignoring_punctuation([trip[0], trip[1], remark, "{trip[1]}."].join("\n\n"))
+  var typed = ignoring_punctuation([trip[0], trip[1], remark, next].join("\n\n"))
   commit(edit typed, "{remark}\n\n{trip[0]}")
   expect typed.paragraphs[0].first_text().contains(trip[1])
-  expect typed.caution(trip[1]) == :no_match
+  expect typed.caution(trip[1]) == expected
 }
 
-test "ignored punctuation doesn't hide that she's ahead of him" {
-  var typed = ignoring_punctuation("Net torn\n\nNet worn.\n\nNet worn\n\nWind rose")
+test "she's found to be ahead of him, unless she agrees with his next paragraph" {
+  (draft, expected): (Text, hints.Caution?) =
+    each(("Net worn", none), ("Net warn", :skipped_paragraph))
+  var typed = ignoring_punctuation("Net torn\n\nNet worn.\n\n{draft}\n\nWind rose")
   commit(edit typed, "Net worn.")
-  expect typed.caution("Net worn") == :skipped_paragraph
+  expect typed.caution(draft) == expected
 }
 
 test "a faultless trip stays in step with F5, though its remarks recur" {

@@ -139,7 +139,7 @@ pub fn Paragraph.new(
   claim first_typing(result.pieces) == first.bytes and second_typing(result.pieces) == second.bytes
   claim is_fresh(result, tolerance)
   claim if steps.size == 1 and is_agreed(first, second, tolerance) and not is_before_digit {
-    every piece in result.pieces { piece.status is :agreed }
+    result.pieces.size == 1 and result.pieces[0].status is :agreed
   }
 
   var pieces = List<Piece>(), first_at = 0, second_at = 0
@@ -225,7 +225,7 @@ fn grouped(first: Str, second: Str, steps: [Step], tolerance: Tolerance) -> List
 }
 
 // Returns true if the readings agree, but wouldn't if their punctuation counted.
-pub fn is_excused(first: Str, second: Str, tolerance: Tolerance) -> Bool {
+fn is_excused(first: Str, second: Str, tolerance: Tolerance) -> Bool {
   tolerance.ignores_punctuation
     and not is_agreed(first, second, tolerance.counting_punctuation())
     and is_agreed(first, second, tolerance)
