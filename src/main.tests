@@ -1,12 +1,12 @@
 // These tests run the real main on a simulated machine.
 import extra/tui
 import server/scenarios {
-  CommandResult, DiskFault, HostProcess, becomes_true, move_clock, power_loss, read_file,
+  CommandResult, DiskFault, HostProcess, becomes_true, main_host, move_clock, power_loss, read_file,
   run_command, set_disk_fault, start_command, wait, write_file,
 }
 import ./desk {
-  commit, ctrl_d, ctrl_r, ctrl_u, down, enter, f5, five_past_two, handed_over, make, two_hauls,
-  two_hauls_job, up,
+  commit, ctrl_d, ctrl_r, ctrl_u, down, enter, f5, finished, five_past_two, handed_over, make,
+  two_hauls, two_hauls_job, up,
 }
 
 const ctrl_q = "\x11"
@@ -384,5 +384,51 @@ test "whatever fails, the text and the record agree, and have each change that s
     count = changes.stdout.count("reason:")
     expect seen_count <= count <= min(seen_count + 1, 2)
     expect text.stdout == if count == 1 { as_corrected } else { as_left }
+  })
+}
+
+// Moves the job's folder away, and with it the lock of any editor that has it open.
+fn move_away(to: Str = "moved") { main_host().run_function(() => io.rename("trip", "./{to}")) }
+
+// Puts a copy of the job's folder in its place, as restoring a backup does.
+fn restore(backup: Str = "backup") {
+  saved = read_file("trip/job.json") else panic("there's a job")
+  move_away(backup)
+  write_file("trip/job.json", saved)
+}
+
+const strike_out = "{enter}{down}{down}{enter}not on the paper{enter}"
+const query = "{enter}{up}{up}{enter}smudged{enter}"
+const has_changed = "Not saved: the job has changed on the disk"
+
+test "a checker who was left open doesn't erase another's entry in a restored job" with scenarios {
+  on_machine(() => {
+    save_job(finished("cod 120 kg\nhake 85 kg", "cod 120 kg\nhake 85 kg"))
+    left_open = open("check trip QC1", "checking")
+    restore()
+    other = open("check trip QC2", "checking")
+    press(other, strike_out, "struck out")
+    quit(other)
+
+    press(left_open, down + query, has_changed)
+    quit(left_open)
+    record = run_command("changes trip").stdout
+    expect record.count("reason:") == 1 and record.contains("QC2 struck out line 1")
+    expect run_command("text trip").stdout == "hake 85 kg\n"
+  })
+}
+
+test "a typist who was left open doesn't overwrite a new trip" with scenarios {
+  on_machine(() => {
+    hand_over("cod 120 kg")
+    left_open = open("second trip", "Type paragraph 1")
+    move_away()
+    hand_over("Two porpoises")
+    new_trip = read_file("trip/job.json")
+
+    press(left_open, "cod 126", has_changed)
+    left_open.type_text(ctrl_q)
+    expect left_open.wait_for_exit(5s) == 1 and screen(left_open).contains("cod 126")
+    expect read_file("trip/job.json") == new_trip
   })
 }
