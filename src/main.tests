@@ -5,8 +5,8 @@ import server/scenarios {
   run_command, set_disk_fault, start_command, wait, write_file,
 }
 import ./desk {
-  commit, ctrl_d, ctrl_r, ctrl_u, down, enter, f5, finished, five_past_two, handed_over, make,
-  two_hauls, two_hauls_job, up,
+  commit, ctrl_d, ctrl_r, ctrl_u, down, enter, escape, f5, finished, five_past_two, handed_over,
+  make, two_hauls, two_hauls_job, up,
 }
 
 const ctrl_q = "\x11"
@@ -430,5 +430,58 @@ test "a typist who was left open doesn't overwrite a new trip" with scenarios {
     left_open.type_text(ctrl_q)
     expect left_open.wait_for_exit(5s) == 1 and screen(left_open).contains("cod 126")
     expect read_file("trip/job.json") == new_trip
+  })
+}
+
+type Checker = Int where 0 <= it <= 2
+type Turns = List<Checker> where it.size <= 6
+
+// Returns checkers who all have the job open, since it was restored after each had opened it.
+fn checkers_of_one_job(count: Size) -> List<HostProcess> {
+  lines = List.filled_by(8, at => "cod {at} kg").join("\n")
+  save_job(finished(lines, lines))
+  List.filled_by(count, at => {
+    checker = open("check trip QC{at}", "checking")
+    restore("backup{at}")
+    checker
+  })
+}
+
+test "whoever has the job open, the record has just the changes that were shown as saved" (
+  turns: Turns,
+) with scenarios {
+  on_machine(() => {
+    checkers = checkers_of_one_job(3)
+    for at, turn in turns {
+      before = read_file("trip/job.json")
+      checkers[turn].type_text(down + query)
+      wait(500ms)
+
+      // Only the one who saved first is still up to date.
+      is_refused = turn != turns[0]
+      expect screen(checkers[turn]).contains(has_changed) == is_refused
+      expect (read_file("trip/job.json") == before) == is_refused
+      expect run_command("changes trip").stdout.count("queried")
+        == turns[..at + 1].count(earlier => earlier == turns[0])
+      if is_refused { press(checkers[turn], escape, "review rulings") }
+    }
+  })
+}
+
+test "of two checkers who save at the same moment, one is refused" with scenarios {
+  on_machine(() => {
+    checkers = checkers_of_one_job(2)
+    for checker in checkers { press(checker, query.trim_end(), "smudged") }
+    set_disk_fault(:slow(20ms), optional: true)
+    simulate(only: [], () => {
+      for checker in checkers { checker.type_text(enter) }
+      wait(2s)
+    })
+
+    record = run_command("changes trip").stdout
+    expect record.count("queried") == 1
+    for at, checker in checkers {
+      expect screen(checker).contains("Not saved") == not record.contains("QC{at}")
+    }
   })
 }
