@@ -32,6 +32,8 @@
 17. Until I press F5, punctuation counts. F5 never makes two readings agree if their letters differ,
     and never takes punctuation out of what either of us typed.
 18. If each of my paragraphs agrees with his, I'm never questioned, and never shown one early.
+19. What the screen says is saved is saved, what it says isn't saved isn't, and my save never erases
+    someone else's work. README.md gives the limit where a failed save can't be taken back.
 
 ## Other rules
 - Hints are about whole lines only: skipped, repeated or unmatched. A live "this word differs" would
@@ -109,7 +111,10 @@
   second, and is printed on leaving if it can't be.
 - Tabs and other kinds of space become plain spaces, and every kind of line break a plain one. Other
   control characters are dropped.
-- Only one editor can have a job open. The reports can be printed at any time.
+- Only one editor can have a job open, unless its folder is replaced meanwhile. The reports can be
+  printed at any time.
+- An editor saves only over the job that it last read or saved, or an exact copy of it. If that has
+  changed, is damaged or has gone, each save fails and says so, until the editor is opened again.
 - A checker's menu always has its four rows. One that can't apply to the line is refused, and says why.
 - A change that's refused, or that would change nothing, says so before a reason is asked for.
 - A correction keeps its indentation, and loses any spaces at the ends of its lines.

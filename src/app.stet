@@ -381,8 +381,9 @@ fn App.adopt(edit self, take next: Job) -> Bool {
   proved require if @checker is not none { next.stage is :typed_twice and next.is_all_ruled() }
   claim if result { @job == old next } else { @job == old @job }
   claim if result { Store.save(job: old next) returned :saved }
+  claim before Store.save(_, last) { last == old @job }
 
-  @save_failure = match Store.save(next) {
+  @save_failure = match Store.save(next, @job) {
     :saved => none
     :failed(reason) => reason
     :timed_out | :canceled | :malformed => "the save was interrupted"

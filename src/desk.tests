@@ -30,7 +30,7 @@ pub const f5 = "\x1b[15~"
 pub shared type FakeStore { pub saved: Job? = none, pub is_full: Bool = false }
 
 pub FakeStore is Store {
-  fn save(edit self, job: Job) -> Store.save {
+  fn save(edit self, job: Job, _last: Job) -> Store.save {
     if @is_full { return :failed("the disk is full") }
     @saved = job
     :saved

@@ -433,6 +433,32 @@ test "a typist who was left open doesn't overwrite a new trip" with scenarios {
   })
 }
 
+test "an editor saves into a restored job that's the same, however its file is spelled"
+    with scenarios {
+  on_machine(() => {
+    job = finished("cod 120 kg", "cod 120 kg")
+    save_job(job)
+    checker = open("check trip QC1", "checking")
+    move_away()
+    write_file("trip/job.json", json.encode(job) + "\n")
+    press(checker, strike_out, "struck out")
+    expect becomes_true(2s, () => run_command("changes trip").stdout.contains("QC1 struck out"))
+  })
+}
+
+test "an editor leaves alone a folder that no longer has a job that it can read" with scenarios {
+  name = each("job.json", "notes.txt")
+  on_machine(() => {
+    hand_over("cod 120 kg")
+    left_open = open("second trip", "Type paragraph 1")
+    move_away()
+    write_file("trip/{name}", "shopping list")
+    press(left_open, "cod 126", has_changed)
+    expect read_file("trip/{name}") == "shopping list"
+    expect main_host().run_function(() => io.list_names("trip")) == [name]
+  })
+}
+
 type Checker = Int where 0 <= it <= 2
 type Turns = List<Checker> where it.size <= 6
 
