@@ -511,3 +511,53 @@ test "of two checkers who save at the same moment, one is refused" with scenario
     }
   })
 }
+
+// Presses the keys while the disk fails at one of a save's syncs. The last is the folder's, which
+// comes after the new file is in place.
+fn press_and_fail(process: HostProcess, keys: Str, good_syncs: Int) {
+  wait(2s)  // The draft is saved first.
+  set_disk_fault(:error_after(good_syncs))
+  press(process, keys, "Not saved")
+  set_disk_fault(:ok)
+}
+
+test "a ruling whose save fails is taken back" with scenarios {
+  good_syncs = each(1..=3)
+  on_machine(() => {
+    var job = finished("cod 120 kg", "cod 126 kg")
+    job.settle(job.disagreements()[0], :first)
+    save_job(job)
+    second = open("second trip", "Verified text")
+    press_and_fail(second, ctrl_r + down + down + enter, good_syncs)
+    press(second, escape, "cod 120 kg")
+    quit(second)
+    expect run_command("text trip") == CommandResult { stdout: "cod 120 kg\n" }
+  })
+}
+
+test "a commit whose save fails is taken back" with scenarios {
+  good_syncs = each(1..=3)
+  on_machine(() => {
+    hand_over("cod 120 kg")
+    second = open("second trip", "Type paragraph 1")
+    press(second, "cod 126 kg", "cod 126 kg")
+    press_and_fail(second, ctrl_d, good_syncs)
+    expect screen(second).contains("1  cod 126 kg")
+    for report in ["text trip", "uncertain trip"] {
+      expect run_command(report) == CommandResult { exit_code: 3, stderr: unfinished }
+    }
+
+    press(second, ctrl_d, "the numbers differ")
+  })
+}
+
+test "a hand-over whose save fails is taken back" with scenarios {
+  good_syncs = each(1..=3)
+  on_machine(() => {
+    typist = open("first trip", "first typing")
+    press(typist, "cod 120 kg", "cod 120 kg")
+    press_and_fail(typist, ctrl_d + down + enter, good_syncs)
+    quit(typist)
+    quit(open("first trip", "cod 120 kg"))
+  })
+}
