@@ -126,5 +126,5 @@
 - Enter on a line with several of the typists' marks opens the first.
 - In `check`, Tab stops only at numbered marks, and wraps round to the top.
 - Tidying a name or a reason turns each run of white space into one space.
-- While a checker's change is being saved, the job's folder also has job.json.old. One that a failure
-  or a crash leaves behind is never read.
+- While a job is being saved, its folder also has job.json.during-save. One that a failure or a crash
+  leaves behind is never read, and doesn't show a typing that has been handed over.

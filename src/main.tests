@@ -561,3 +561,19 @@ test "a hand-over whose save fails is taken back" with scenarios {
     quit(open("first trip", "cod 120 kg"))
   })
 }
+
+test "a terminal that's closed during a save doesn't lose the draft" with scenarios {
+  delay = Duration.from_ms(each(0..8) * 100)
+  on_machine(() => {
+    typist = open("first trip", "first typing")
+    press(typist, "cod", "cod")
+    wait(2s)
+    set_disk_fault(:slow(100ms))
+    typist.type_text(" 12{ctrl_d}{down}{enter}")
+    wait(delay + 50ms)
+    typist.signal(:hup)
+    wait(5s)
+    expect not typist.terminal_output().contains("can't save")
+    expect json.decode_saved<Job>(read_file("trip/job.json") else "") == handed_over("cod 12")
+  })
+}

@@ -11,9 +11,14 @@ pub port Store {
 
 pub data JobFolder { path: Path }
 
+fn JobFolder.file(self) -> Path { "{@path}/job.json" }
+
+// It's removed at every save, so it has a name that nobody would give a backup.
+fn JobFolder.spare(self) -> Path { "{@path}/job.json.during-save" }
+
 // Returns none if no job has been saved here.
 pub fn JobFolder.load(self) -> Job? {
-  saved = io.read("{@path}/job.json") catch io.Error { reason: :missing, .. } { return none }
+  saved = io.read(@file()) catch io.Error { reason: :missing, .. } { return none }
   json.decode_saved<Job>(saved)
 }
 
@@ -30,20 +35,21 @@ pub JobFolder is Store {
     // The folder's lock can't see to this, since it goes with the folder if that's moved away.
     claim before Snapshot.replace_if_unchanged(seen, _, _, _) { is_copy_of(seen, last) }
 
-    contents = json.encode(job)
-    {
-      seen = file_changes.snapshot("{@path}/job.json")
+    // A signal mustn't stop a save between putting the file in place and taking it back.
+    as_cleanup(() => {
+      seen = file_changes.snapshot(@file())
       if not is_copy_of(seen, last) { return :failed(has_changed) }
-      if job.record().is_empty() {
-        seen.replace_if_unchanged("{@path}/job.json", contents)
-      } else {
-        @save_or_undo(seen, contents)
-      }
-    } catch e {
-      return :failed(if e.reason is :changed { has_changed } else { "{e.unquoted()}" })
-    }
 
-    :saved
+      if seen.bytes is not none {
+        @make_spare(last, is_hiding: last.stage is :first_typing and job.stage is not :first_typing)
+      }
+
+      outcome = @replace_or_undo(seen, json.encode(job))
+      io.remove(@spare(), durable: false) catch _ {}  // The outcome is the same if this fails.
+      outcome
+    }) catch e {
+      :failed("{e.unquoted()}")
+    }
   }
 }
 
@@ -53,24 +59,49 @@ fn is_copy_of(file: Snapshot, job: Job) -> Bool {
   saved == json.encode(job).bytes or ((json.decode_saved<Job>(saved) == job) catch _ { false })
 }
 
+// The old file is copied first, since a disk that has begun to fail may manage no more than a
+// rename.
+fn JobFolder.make_spare(self, last: Job, is_hiding: Bool) {
+  io.remove(@spare(), durable: false)  // A crash may have left one that's someone else's.
+  io.copy_file(@file(), @spare())      // This gives it the job's permissions.
+
+  // A crash may leave this one too, so it mustn't show a typing that has been handed over.
+  if is_hiding { io.save(@spare(), with_draft_unreadable(last)) }
+}
+
+// Returns JSON that reads back as the same job, with each character of the draft as its number.
+fn with_draft_unreadable(job: Job) -> Text {
+  escaped = job.draft.chars
+    .map(char => if Int(char) <= 0xffff { "\\u{Int(char).hex(4)}" } else { "{char}" })
+    .join("")
+  json.encode(job).replace("\"draft\":{json.encode(job.draft)}", "\"draft\":\"{escaped}\"")
+}
+
 // A save can fail after the new file is in place, when its folder is synced. The reports would then
-// have a change that the checker was told wasn't made, and her next one would erase its entry. The
-// old file is copied first, since a disk that has begun to fail may manage no more than a rename.
-fn JobFolder.save_or_undo(self, seen: Snapshot, contents: Str) {
-  file: Path = "{@path}/job.json"
-  spare: Path = "{@path}/job.json.old"
-  io.remove(spare, durable: false)  // A crash may have left one that's someone else's.
-  io.copy_file(file, spare)
-  seen.replace_if_unchanged(file, contents) catch e {
-    may_be_in_place =
-      e.reason is not :changed and ((io.read_text(file) == contents) catch _ { true })
+// have a change that she was told wasn't made.
+fn JobFolder.replace_or_undo(self, seen: Snapshot, contents: Str) -> Store.save {
+  seen.replace_if_unchanged(@file(), contents) catch e {
+    if e.reason is :changed { return :failed(has_changed) }
+
+    may_be_in_place = (io.read_text(@file()) == contents) catch _ { true }
     if may_be_in_place {
-      io.rename(spare, file, durable: false)
-      io.sync_parent(file)
+      @put_back(seen) catch _ {
+        return :failed("{e.unquoted()}. The job may have it all the same.")
+      }
     }
 
-    fail e
+    return :failed("{e.unquoted()}")
   }
 
-  io.remove(spare, durable: false) catch _ {}  // The change is saved, whether or not this works.
+  :saved
+}
+
+fn JobFolder.put_back(self, seen: Snapshot) {
+  if seen.bytes is none {
+    io.remove(@file(), durable: false)
+  } else {
+    io.rename(@spare(), @file(), durable: false)
+  }
+
+  io.sync_parent(@file()) catch _ {}  // It has been taken back, unless the power goes too.
 }

@@ -78,3 +78,26 @@ test "no crash leaves the first typing readable once it's handed over" {
     expect not Fs.files.any((_, contents) => contents.contains("porpoises"))
   }
 }
+
+test "a spare that hides the draft reads back as the same job" (draft: Text) {
+  var typed = Job.new()
+  typed.set_draft(draft)
+  expect json.decode_saved<Job>(with_draft_unreadable(typed)) == typed
+}
+
+test "a save leaves a backup alone, and nothing else behind" {
+  (last, next) = jobs(each(Change.all))
+  folder = folder_with(last)
+  io.save("trip/job.json.old", "a backup")
+  expect folder.save(next, last) is :saved
+  expect io.list_names("trip") == ["job.json", "job.json.old"]
+}
+
+test "she's told if a failed save can't be taken back either" {
+  (last, next) = jobs(:commit)
+  folder = folder_with(last)
+  Fs.failing_changes = [each(0..30)] + List.filled(9, 0)
+  outcome = folder.save(next, last)
+  Fs.failing_changes = []
+  if outcome is :failed(reason) and folder.load() == next { expect reason.contains("may have it") }
+}
