@@ -291,3 +291,9 @@ test "a minus sign at the end of a line is a stop, even if she skips or repeats 
   expect stops(desk).sorted() == [slip, "temp- | temp"]
   expect text_after(edit desk, take_his.repeat(2)) == "Calm air temp- / 2 C at dawn / wind west"
 }
+
+test "the line that she's typing shows in a small window" {
+  var desk = Desk.new(handed_over("cod 1 kg\n\nhake 2 kg"))
+  desk.session = ui.Session.new(each((80, 10), (40, 12)))
+  expect desk.press("cod 1 kg{ctrl_d}hake").contains("1  hake")
+}
