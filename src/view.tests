@@ -297,3 +297,30 @@ test "the line that she's typing shows in a small window" {
   desk.session = ui.Session.new(each((80, 10), (40, 12)))
   expect desk.press("cod 1 kg{ctrl_d}hake").contains("1  hake")
 }
+
+type Input = first_typing | first_paragraph | next_paragraph | correction | note
+
+// Returns a job, and the keys that lead to the input.
+fn way_to(input: Input) -> (Job, Text) {
+  job = handed_over("cod 1 kg\n\nhake 2 kg")
+  match input {
+    :first_typing => (Job.new(), "")
+    :first_paragraph => (job, f3)
+    :next_paragraph => (job, "cod 1 kg{ctrl_d}{f2}{f3}{f5}")
+    :correction => (job, "cod 7 kg{ctrl_d}{up}{up}{enter}")
+    :note => (job, "cod 7 kg{ctrl_d}{up}{enter}")
+  }
+}
+
+test "whatever a typist is typing shows in any window from 80 by 10 or 40 by 12 up" {
+  (job, keys) = way_to(each(Input.all))
+  columns = each(40, 47, 60, 80, 120)
+  var desk = Desk.new(job)
+  desk.session = ui.Session.new((columns, each(0..6) + if columns < 80 { 12 } else { 10 }))
+  expect desk.press("{keys}ling").contains("ling")
+
+  // The reason why a save failed takes a row too.
+  Store.is_full = true
+  _ = desk.press(" ray")
+  expect desk.wait(1s).contains("ling ray")
+}
