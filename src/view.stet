@@ -3,6 +3,7 @@ import extra/term_ui as ui
 import extra/tui { Style }
 import ./app { App, Question }
 import ./checking
+import ./compare { Tolerance }
 import ./job { Stage }
 import ./paragraph { Paragraph }
 import ./readings
@@ -10,7 +11,7 @@ import ./settling
 import ./sheet
 import ./summary
 import ./typing
-import ./widgets { key_bar, menu, title_bar }
+import ./widgets { key_bar, key_bar_rows, menu, title_bar }
 
 const autosave_interval = 1s
 
@@ -58,36 +59,45 @@ fn first_typing(edit app: App) {
   key_bar([("Ctrl-D", "hand over to the second typist"), ("Ctrl-Q", "save and quit")])
 }
 
+// A panel's border takes a row above its text and one below.
+const border_rows = 2
+const min_draft_rows = border_rows + 1
+const max_context_rows = 2
+
+// In a small window the line that she's typing comes first, then the keys, and then the end of her
+// last paragraph.
 fn second_typing(edit app: App) {
-  if app.job.paragraphs.last() is some(last) {
-    ui.panel("Paragraph {app.job.paragraphs.size}: {outcome(last)}", () => {
-      ui.canvas(height: :fixed(2), (edit frame) => readings.draw_end(edit frame, last))
-    })
-  }
+  bars = key_bars(app.job.tolerance, has_draft: not typing.is_blank(app.editor.text()))
+  ui.with_size((columns, rows) => {
+    spare_rows = rows - min_draft_rows - bars.sum(keys => key_bar_rows(keys, columns))
+    context_rows = min(spare_rows - border_rows, max_context_rows)
+    if context_rows > 0 and app.job.paragraphs.last() is some(last) {
+      ui.panel("Paragraph {app.job.paragraphs.size}: {outcome(last)}", () => {
+        ui.canvas(height: :fixed(context_rows), (edit frame) => readings.draw_end(edit frame, last))
+      })
+    }
 
-  draft_panel(edit app, "Type paragraph {app.job.paragraphs.size + 1}, line for line")
-  tolerance = app.job.tolerance
-  key_bar([
-    ("F2", if tolerance.ignores_case { "case ignored" } else { "case counts" }),
-    ("F3", tolerance.spacing.description),
-    (
-      "F5",
-      if tolerance.ignores_punctuation { "punctuation ignored" } else { "punctuation counts" },
-    ),
-  ])
-  ending = if typing.is_blank(app.editor.text()) {
-    "the paper has no more"
-  } else {
-    "or a blank line: commit"
-  }
+    height: ui.Length = if spare_rows < 0 { :fixed(min_draft_rows) } else { :fill }
+    draft_panel(edit app, "Type paragraph {app.job.paragraphs.size + 1}, line for line", height)
+    for keys in bars { key_bar(keys) }
+  })
 
-  key_bar([("Ctrl-D", ending), ("F4", "commit alone")])
-  key_bar([("Ctrl-R", "review rulings"), ("Ctrl-Q", "quit")])
   if ui.is_pressed(:char('r'), mods: :ctrl) { app.review() }
   if ui.is_pressed(:function(2)) { app.toggle_case() }
   if ui.is_pressed(:function(3)) { app.cycle_spacing() }
   if ui.is_pressed(:function(4)) { app.offer_alone() }
   if ui.is_pressed(:function(5)) { app.toggle_punctuation() }
+}
+
+fn key_bars(tolerance: Tolerance, has_draft: Bool) -> List<List<(Str, Str)>> {
+  case = if tolerance.ignores_case { "case ignored" } else { "case counts" }
+  marks = if tolerance.ignores_punctuation { "punctuation ignored" } else { "punctuation counts" }
+  ending = if has_draft { "or a blank line: commit" } else { "the paper has no more" }
+  [
+    [("F2", case), ("F3", tolerance.spacing.description), ("F5", marks)],
+    [("Ctrl-D", ending), ("F4", "commit alone")],
+    [("Ctrl-R", "review rulings"), ("Ctrl-Q", "quit")],
+  ]
 }
 
 fn outcome(done: Paragraph) -> Text {
@@ -100,9 +110,9 @@ fn outcome(done: Paragraph) -> Text {
   }
 }
 
-fn draft_panel(edit app: App, title: Str) {
+fn draft_panel(edit app: App, title: Str, height: ui.Length = :fill) {
   if ui.is_pressed(:char('d'), mods: :ctrl) { app.end_draft() }
-  ui.panel(title, height: :fill, () => ui.with_size((columns, _) => {
+  ui.panel(title, height: height, () => ui.with_size((columns, _) => {
     ui.on_event(event => app.edit_draft(event, sheet.text_columns(columns)))
 
     // The question about committing alone says nothing of the first typing, even behind it.

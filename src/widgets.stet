@@ -10,14 +10,21 @@ pub fn title_bar(job_name: Str, stage: Str) {
   })
 }
 
-pub fn key_bar(keys: [(Str, Str)]) {
+pub fn key_bar(keys: [(Str, Str)]) { ui.styled_text(key_runs(keys)) }
+
+// Returns how many rows a key bar takes in a window of this width.
+pub fn key_bar_rows(keys: [(Str, Str)], columns: Size) -> Size {
+  tui.wrap(key_runs(keys), max(columns, 1)).size
+}
+
+fn key_runs(keys: [(Str, Str)]) -> List<Run> {
   var runs = List<Run>()
   for (key, action) in keys {
     runs.push(Run { text: " {key} ", style: Style { color: :cyan, bold: true } })
     runs.push(Run { text: "{action} " })
   }
 
-  ui.styled_text(runs)
+  runs
 }
 
 // Returns the row that's chosen, at Enter. Only the arrows move the highlight, and no letter or
