@@ -37,19 +37,19 @@ pub JobFolder is Store {
 
     // A signal mustn't stop a save between putting the file in place and taking it back.
     as_cleanup(() => {
-      seen = file_changes.snapshot(@file())
+      seen = file_changes.snapshot(@file()) catch e { return :failed("{e.unquoted()}") }
       if not is_copy_of(seen, last) { return :failed(has_changed) }
 
-      if seen.bytes is not none {
-        @make_spare(last, is_hiding: last.stage is :first_typing and job.stage is not :first_typing)
+      outcome: Store.save = {
+        if seen.bytes is not none { @make_spare(last, job) }
+        @replace_or_undo(seen, json.encode(job))
+      } catch e {
+        :failed("{e.unquoted()}")
       }
 
-      outcome = @replace_or_undo(seen, json.encode(job))
       io.remove(@spare(), durable: false) catch _ {}  // The outcome is the same if this fails.
       outcome
-    }) catch e {
-      :failed("{e.unquoted()}")
-    }
+    })
   }
 }
 
@@ -61,12 +61,13 @@ fn is_copy_of(file: Snapshot, job: Job) -> Bool {
 
 // The old file is copied first, since a disk that has begun to fail may manage no more than a
 // rename.
-fn JobFolder.make_spare(self, last: Job, is_hiding: Bool) {
+fn JobFolder.make_spare(self, last: Job, next: Job) {
   io.remove(@spare(), durable: false)  // A crash may have left one that's someone else's.
   io.copy_file(@file(), @spare())      // This gives it the job's permissions.
 
   // A crash may leave this one too, so it mustn't show a typing that has been handed over.
-  if is_hiding { io.save(@spare(), with_draft_unreadable(last)) }
+  is_hand_over = last.stage is :first_typing and next.stage is not :first_typing
+  if is_hand_over { io.save(@spare(), with_draft_unreadable(last)) }
 }
 
 // Returns JSON that reads back as the same job, with each character of the draft as its number.

@@ -61,6 +61,7 @@ test "whichever call of a save fails, the job is what the editor is told that it
   if fault is :one_call(store.max_calls) { expect not Fs.failing_calls.is_empty() }
   (Fs.failing_calls, Fs.syncs_before_failure) = ([], none)
   expect (folder.load() else Job.new()) == if is_saved { next } else { last }
+  if not is_saved { expect not io.exists("trip/job.json.during-save") }
 
   // She can try again once the disk works.
   expect is_saved or (folder.save(next, last) is :saved and folder.load() == next)
