@@ -107,6 +107,8 @@
   for word and in a row, the new one lines up with nothing. It still lines up if the hidden typing
   has it next, or if she has typed the same two in a row before.
 - A skip of more than 1,000 words isn't recognized. Her paragraph then lines up with nothing.
+- In a small window, the line that she's typing keeps its row. The end of her last paragraph shrinks
+  or goes first, and then the key bar is cut short.
 - A hand-over, a commit or a ruling that can't be saved doesn't happen. A draft is saved every
   second, and is printed on leaving if it can't be.
 - Tabs and other kinds of space become plain spaces, and every kind of line break a plain one. Other

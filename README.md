@@ -42,9 +42,9 @@ A choice is saved with the job, and applies to the paragraphs that are committed
 Punctuation is `. , : ; ! - ( )`, apostrophes and quotation marks, straight or curly. It isn't a
 space, so `cod-end` agrees with `codend`, but with `cod end` only if all spaces are ignored too. A
 question mark always counts. So does a word that's nothing but punctuation, such as a ditto mark,
-and a mark that could be part of a number, as in `.5`, `10-12`, `12:30` or `12. 5`. Where the
-typists agree, the text has the second's punctuation. That includes a mark after a number, so leave
-punctuation counting where `6'` has to be told from `6"`. A build that has no F5 can't open a job
+and a mark that could be part of a number, as in `.5`, `10-12`, `12:30`, `12. 5`, `6'` or `6½"`.
+Where the typists agree, the text has the second's punctuation. In a paragraph that an earlier build
+committed, `6'` may have agreed with `6"`, and that stands. A build that has no F5 can't open a job
 that's ignoring punctuation, or has a paragraph that was committed that way.
 
 The verified text has a mark such as `[?1]` in place of each uncertain reading, and the list gives
@@ -93,12 +93,26 @@ The line number is where that text began at the time, or where it came in if it 
 ruling, `was` and `now` give the reading. What would change nothing makes no entry. Once there is an
 entry, `second` refuses the job, so that no ruling is changed off the record.
 
-A change whose save fails is taken back. If the disk fails so badly that even that can't be done, or
-the power goes before it's written, the job may have the change after all, and then has its entry too.
 Don't open a checked job with a build that has no `check`. It would print the text without its
 amendments, and drop them and the record if it saved the job.
 
+## When a save fails
+The screen says `Not saved`, and why. The hand-over, commit, ruling or checker's change is taken
+back. A typist keeps the draft, which is printed on leaving if it still can't be saved.
+
+There's a limit. If the disk fails so badly that the change can't be taken back, the job may have it
+after all, and the screen says so. That editor then saves no more, so quit and open the job again.
+The job may also have the change if the power goes before taking it back has reached the disk. Either
+way it has all of the change, and a checker's comes with its entry.
+
+An editor saves only over the job that it last read or saved. If the folder has another by now, as
+after a backup is restored, it leaves that alone, and the save fails. It can't see a job that's put
+there in the instant between its last look and its save.
+
 ## A missed or repeated paragraph
+A paragraph that agrees with his next one, under what she has chosen to ignore, is always set against
+that one, with no question. The rest of this section is about one that doesn't.
+
 Hauls are written to a pattern, so the closest match for one that the first typist missed is the
 next. Two rules keep that one hidden. A number here is a word with a digit in it.
 
@@ -146,6 +160,8 @@ length. One skipped line inside a paragraph brings no question.
   paragraph or he repeated one, the trip stays out of step when that's over 1,000 words, or when the
   hauls are look-alikes with a difference in every one. The second brings no question.
 - Among lines that are the same as each other, one slip can cost more than one stop.
+- A missed line of a word or two can share its stop with as many words that the other typist missed
+  next to it. If both are on the paper, she types them as a correction.
 - The search goes by words, and finds up to 20 on a line that are typed as one. With all spaces
   ignored, a paragraph whose words are mostly run together across lines, or split in different
   places, may line up with nothing, unless it agrees from end to end.
@@ -156,13 +172,15 @@ piece has two readings, his and hers. A stop is a piece that she has to rule on.
 the first typing is to stop hiding it from her.
 
 The proofs are about calls that return, so they don't rule out a crash. They're also about the job as
-one editor holds it, so they don't rule out its file being overwritten. Keeping a second editor out
-is only tested, and fails if the job's folder is replaced while the first is open.
+one editor holds it. That two editors can't erase each other's work is checked at each save, and
+tested.
 
 **Comparing**
 - Whatever is being ignored, two readings agree only if they have the same digits (0 to 9), with the
   same signs (`+ - − ±`), points and commas joined to the front of each or between them. So `-1.5`
   never agrees with `1.5` or `-15`.
+- Unless all spaces are ignored, they have the same apostrophes and quotation marks directly after
+  their digits, in the same order. So `6'` agrees with neither `6"` nor `6`.
 - Readings that agree can differ only in white space, in punctuation, and in case if that's ignored.
 - While punctuation counts, they have all the same signs, points and commas, in the same runs, and
   unless case is ignored, they differ only in white space.
@@ -171,15 +189,16 @@ is only tested, and fails if the job's folder is replaced while the first is ope
   all of that and all that it uncovers of the first typing, once blank lines and control characters
   have been tidied. Finishing uncovers all the rest. No operation on a job takes a commit back.
 - A commit is judged by what she has chosen to ignore, and none of it starts out settled.
-- A paragraph that agrees with his next one, punctuation included, has no stop, unless it has `[?]`,
-  repeats the last paragraph or is committed alone. If it agrees only because punctuation is ignored,
-  that also takes the program's guess that she's in step with him. The guess is only tested, and
-  remarks that recur can make it wrong when neither of them has missed anything.
+- A paragraph that agrees with his next one, under what she has chosen to ignore, uncovers just that
+  one, unless it's committed alone. If it has no `[?]` it has no stop, and no reason is found to
+  question it, given that his ends with the blank line that tidying puts there.
 
 **Settling**
-- A piece of a paragraph has verified text exactly when its readings agree and have no `[?]`, or
-  someone has settled it. A ruling is recorded on its piece, and changes nothing else. A correction
-  comes out as it was recorded, and no ruling verifies a reading that has `[?` in it.
+- A piece that's committed is agreed only if its readings agree and have no `[?]`. If they do, it's
+  agreed, unless they'd differ with a digit after them, as `temp-` and `temp` would.
+- A piece has verified text exactly when it's agreed, or someone has settled it. A ruling is recorded
+  on its piece, and changes nothing else. A correction comes out as it was recorded, and no ruling
+  verifies a reading that has `[?` in it.
 - The stops are exactly the pieces that aren't agreed, in order. While one is open, she can't get
   back to typing or on to the summary. A job is finished exactly when both typings are done and none
   is open, and then nothing is still hidden.
@@ -215,9 +234,10 @@ is only tested, and fails if the job's folder is replaced while the first is ope
 - Until a commit or a finish is saved, asking for it changes only the hints, the question and the
   reason why the save failed. That the screens show nothing more of the hidden typing is only tested,
   and nothing is proved about how much she can work out from a hint or from timing.
-- If either rule under "A missed or repeated paragraph" applies, she's told that nothing lines up,
-  and if she commits anyway, nothing is uncovered. The first rule is about the closest match that was
-  found. Where every number in it faces a number, those are exactly the pairs that are counted.
+- If her paragraph doesn't agree with his next, and either rule under "A missed or repeated
+  paragraph" applies, she's told that nothing lines up, and if she commits anyway, nothing is
+  uncovered. The first rule is about the closest match that was found. Where every number in it
+  faces a number, those are exactly the pairs that are counted.
 - A paragraph that she commits alone has none of the first typing, and all that was hidden still is.
   Neither that commit nor F4's question reads the hidden typing, except to save it.
 - If a commit would uncover a whole paragraph of his with nothing of hers set against it, asking for
@@ -230,30 +250,33 @@ for a missed or repeated paragraph, it's only tested how numbers pair up when so
 "word for word" ignores case and spacing, and that a repeat is let through when he has it next.
 
 It's only tested that she's asked about a skipped paragraph that's set against stray words of hers,
-that one skipped line inside a paragraph brings no question, and that each line of a paragraph that's
-committed alone is one stop.
+that one skipped line inside a paragraph brings no question, that a word next to a missed line stays
+on its own line, that a paragraph which agrees but has `[?]` brings no question, and that each line of
+a paragraph that's committed alone is one stop.
 
 In checking, it's only tested that an amendment stays with its line through a ruling, which rulings
 are refused, and what a ruling's entry says. So are that the amendment is the one that she asked for,
 what counts as no change, the blank lines of the amended text, the lines given for the typists'
-marks, the wording and note of a query in the list, how the record is printed, which jobs `check` and
-`second` refuse, and that a failed save is taken back.
+marks, the wording and note of a query in the list, how the record is printed, and which jobs `check`
+and `second` refuse.
 
 While punctuation is ignored, it's only tested that a word that's nothing but punctuation counts, and
 that a mark counts in `12:30`, in `2-`, or with a gap before its digit, as in `12. 5` and `- 2`.
-A hyphen at the end of a line is known to be missed if she skips the next line, which has its digit.
+So is that such a sign is a stop next to a skipped or repeated line, and that a mark for feet or
+inches counts after a fraction, when it's two apostrophes, or with all spaces ignored.
 
 Also only tested are that each chosen difference really is ignored, which letters differ only in
 case, other kinds of figure such as `½`, the tidying, what the screens draw and which key does what,
 the text that a correction starts from, how the two reports are laid out (line breaks, paragraphs,
-line numbers and the wording of the list), and that what's saved reads back, even after a crash or a
-power cut.
+line numbers and the wording of the list), that a failed save is taken back, and that what's saved
+reads back, even after a crash or a power cut.
 
 ## What's checked as it runs
-A saved job is refused when it's read if its agreed readings don't agree, a word is split between two
-pieces, a guess is verified, or it counts as typed twice with text still hidden. That a commit has
-some text and comes from the typing screen, and that a ruling is on a disagreement, are checked on
-every call.
+A saved job is refused when it's read if its agreed readings agree neither by today's rule nor by the
+earlier one for `6'` and `6"`, a word is split between two pieces, a guess is verified, or it counts
+as typed twice with text still hidden. That a commit has some text and comes from the typing screen,
+and that a ruling is on a disagreement, are checked on every call. So is that the file which a save
+replaces has the job that the editor last read or saved.
 
 A saved job is also refused if it has amendments but no record, a record before it's typed twice, an
 entry with a blank name or reason, or a correction that's empty or has `[?`. That a checker's change
