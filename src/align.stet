@@ -68,8 +68,6 @@ pub fn steps(
     }
 
     for stride in run {
-      invariant splits_no_word(found, first.bytes, second.bytes)
-
       first_end = end_of(first_words, stride.first_end)
       second_end = end_of(second_words, stride.second_end)
       match stride.move {

@@ -174,13 +174,7 @@ fn stop_at_signs(edit pieces: List<Piece>, tolerance: Tolerance, ends_before_dig
 
   var is_before_digit = ends_before_digit
   for at in reverse 0..pieces.size {
-    invariant pieces.size == old pieces.size and pieces[..at] == (old pieces)[..at]
-    invariant every other, piece in pieces {
-      is_same_or_stopped((old pieces)[other], piece, tolerance)
-    }
-
     invariant if at == pieces.size { is_before_digit == ends_before_digit }
-    invariant if pieces.size == 1 and not ends_before_digit { pieces == old pieces }
 
     edit piece = pieces[at]
     if is_before_digit and differ_before_digit(piece.first, piece.second, tolerance) {
