@@ -115,6 +115,8 @@ fn normal_form(chars: [Char], tolerance: Tolerance) -> List<Char> {
       continue
     }
 
+    spec form_before = form
+
     // A gap between figures always stays, since "1 2" isn't "12" and "- 5" may not be "-5".
     if tolerance.spacing is :loose and form.last() == ' ' {
       if not (is_figure(char) and form.size >= 2 and is_figure(form[form.size - 2])) {
@@ -122,6 +124,8 @@ fn normal_form(chars: [Char], tolerance: Tolerance) -> List<Char> {
       }
     }
 
+    // Taking out a gap left all but the white space as it was.
+    prove substance(form) == substance(form_before) and ink(form) == ink(form_before)
     form.push(if tolerance.ignores_case { without_case(char) } else { char })
   }
 
