@@ -501,7 +501,9 @@ test "of two checkers who save at the same moment, one is refused" with scenario
     set_disk_fault(:slow(20ms), optional: true)
     simulate(only: [], () => {
       for checker in checkers { checker.type_text(enter) }
-      wait(2s)
+      expect becomes_true(1m, () => checkers.all(checker => {
+        screen(checker).contains("Not saved") or screen(checker).contains("[?1]")
+      }))
     })
 
     record = run_command("changes trip").stdout
