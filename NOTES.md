@@ -1,39 +1,32 @@
 # Notes
 
-## Open questions
-- With F5, a mark counts if it directly follows a digit. Inches are also typed as two apostrophes, so
-  the second of those counts too, and `6''` against `6'` is a stop. Is that wanted?
-
 ## Rules that must always hold
 1. I don't see the first typing until I've committed my own paragraph, and I can't take a commit
    back once I've seen it.
 2. A difference in a digit, a sign or a decimal point always stops me, whatever I chose to ignore,
    and even next to a skipped or repeated line.
 3. Nothing is in the verified text unless we both typed it, or someone settled or amended it on
-   purpose. Every other reading is in the list of uncertain ones.
-4. Nothing that either of us typed is dropped from the comparison.
-5. I'm not stopped for a difference that I chose to ignore, and a skipped or repeated line costs me
-   one stop, not the rest of the page.
-6. What I've committed or settled is still there after a crash.
-7. One missed or repeated paragraph doesn't put the rest of the trip out of step. Where the typings
-   can't show that I'm behind him, F4 gets me back. README.md gives the limits that remain.
-8. A paragraph that lines up with nothing shows me none of the first typing.
+   purpose. Every other reading is a mark, which is in the list of uncertain ones with its right line.
+4. Nothing that either of us typed is dropped from the comparison, and neither typing is ever changed.
+   F5 takes no punctuation out of them, and never makes two readings agree if their letters differ.
+5. I'm not stopped for a difference that I chose to ignore. If each of my paragraphs agrees with his,
+   I'm never questioned, and never shown one early.
+6. A skipped or repeated line costs me one stop, not the rest of the page, and one missed or repeated
+   paragraph doesn't put the rest of the trip out of step. Where the typings can't show that I'm
+   behind him, F4 gets me back. README.md gives the limits.
+7. A paragraph that lines up with nothing, or that I commit alone, shows me none of the first typing,
+   and loses none of it.
+8. No whole paragraph of his that I skipped is uncovered without my being asked first. This goes by
+   the lining up, which may take mine for a mistyping of the one that I skipped.
 9. Taking a reading never splits my paragraph.
-10. A paragraph that I commit alone shows me none of the first typing, and loses none of it.
-11. No whole paragraph of his that I skipped is uncovered without my being asked first. This
-    goes by the lining up, which may take mine for a mistyping of the one that I skipped.
-12. The text differs from what the typists left only by changes that are in the record, each with a
+10. What the screen says is saved is still there after a crash, and what it says isn't saved isn't. A
+    checker's change and its entry are saved together before either is shown. No save erases someone
+    else's work, and no entry is ever lost or altered. README.md gives the limit where a failed save
+    can't be taken back.
+11. The text differs from what the typists left only by changes that are in the record, each with a
     name and a reason.
-13. No entry of the record is ever lost or altered, even by a crash, and neither typing is changed.
-14. Every mark in the text is in the list of uncertain readings, with its right line.
-15. A change and its entry are saved together before either is shown, or neither happens.
-16. An amendment stays with its own line. A ruling that would alter, split, join or remove an amended
+12. An amendment stays with its own line. A ruling that would alter, split, join or remove an amended
     line is refused until that line is restored.
-17. Until I press F5, punctuation counts. F5 never makes two readings agree if their letters differ,
-    and never takes punctuation out of what either of us typed.
-18. If each of my paragraphs agrees with his, I'm never questioned, and never shown one early.
-19. What the screen says is saved is saved, what it says isn't saved isn't, and my save never erases
-    someone else's work. README.md gives the limit where a failed save can't be taken back.
 
 ## Other rules
 - Hints are about whole lines only: skipped, repeated or unmatched. A live "this word differs" would
@@ -67,7 +60,8 @@
     comes between, or if the digit is in the hidden rest of his paragraph. It's then a stop by itself.
   - A hyphen that follows a digit counts unless a letter comes next, so in `2-` but not in `3-inch`.
   - An apostrophe or a quotation mark counts if it directly follows a digit or a fraction, even where
-    it closes a quotation. A straight one then differs from a curly one.
+    it closes a quotation. A straight one then differs from a curly one. The second of two
+    apostrophes counts there too, which makes `6''` against `6'` a stop.
 - Dashes, an ellipsis typed as one character, and angled quotation marks aren't punctuation for F5.
 - F5 never stops two readings from agreeing. So if all spaces are ignored, a word that's nothing but
   punctuation still agrees with the same marks joined to a word, as `cod - end` does with `cod-end`.
@@ -78,9 +72,10 @@
 - No letter or digit settles anything, and no ruling is highlighted at first, so that typing on
   without looking can't settle a disagreement.
 - She can't type the next paragraph until each disagreement is settled or left uncertain.
-- Each skipped, repeated or extra line is a stop of its own. A line isn't called a repeat if a digit,
-  a sign or a point is different.
-- Rule 5 has two limits. A slip can cost more than one stop if the lines next to it, or in the next
+- Each skipped, repeated or extra line is a stop of its own. A line isn't called a repeat if a letter
+  or a digit is different, or if it has a digit and differs in a sign or a point. Other symbols, and
+  signs on a line with no digit, don't tell two lines apart.
+- Rules 5 and 6 have two limits. A slip can cost more than one stop if the lines next to it, or in the next
   paragraph, are the same as others. And it holds for up to 20 words of one line typed as one.
 - A difference next to a missed line is a stop of its own, and stays on its own line. But if the
   missed line faces words of the other typist's one for one, they're taken for a mistyping of it.
