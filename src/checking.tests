@@ -1,6 +1,7 @@
 import ./desk {
-  Desk, FakeStore, ctrl_r, ctrl_u, down, end, enter, entries, escape, finished, home, make,
-  page_down, page_up, right, tab, two_hauls_job, up,
+  Desk, FakeStore, cannot_tell, correct, ctrl_r, ctrl_u, down, end, enter, entries, escape,
+  finished, home, make, neither, page_down, page_up, query, restore, right, strike_out, tab,
+  take_hers, take_his, two_hauls_job, up,
 }
 import ./store { Store }
 
@@ -57,12 +58,6 @@ test "paging through a long text passes over no line" {
     expect current(desk.press("")).contains(if key == page_down { "haul59x" } else { "haul0x" })
   }
 }
-
-// The keys that open a line's menu and choose one of its rows.
-const correct = enter + down + enter
-const strike_out = enter + down + down + enter
-const query = enter + up + up + enter
-const restore = enter + up + enter
 
 test "a line is corrected from its wording, and changes only once there's a reason" {
   var desk = Desk.checking(two_hauls_job())
@@ -142,27 +137,21 @@ test "a change that can't be saved isn't made, and can be made again" {
   expect desk.app.job.record().size == 1
 }
 
-// The keys that choose a row of a disagreement's menu.
-const first_typing = down + enter
-const second_typing = down + down + enter
-const neither = up + up + enter
-const cannot_tell = up + enter
-
 test "a mark opens its disagreement, and a ruling needs a reason and an unamended line" {
   var desk = Desk.checking(two_hauls_job())
   expect desk.press("{down}{query}scale suspect{enter}{tab}{enter}").contains("cod »93« kg kept")
-  expect desk.press(first_typing + enter).contains("The reason can't be blank")
+  expect desk.press(take_his + enter).contains("The reason can't be blank")
   screen = desk.press("clear under a lamp{enter}")
   expect current(screen) == "8 cod 98 kg kept" and rows(screen).has("2 [?1] queried")
   expect entries(desk.app.job)[1] == "ruled on line 8: (uncertain) > 98"
 
   _ = desk.press("{correct}{ctrl_u}cod 88 kg kept{enter}misread{enter}")
-  expect desk.press(ctrl_r + second_typing).contains("would change line 8, which is amended")
+  expect desk.press(ctrl_r + take_hers).contains("would change line 8, which is amended")
   expect desk.app.job.record().size == 3
 
   _ = desk.press("{escape}")
   _ = desk.press("{restore}no{enter}{home}")
-  expect current(desk.press("{ctrl_r}{second_typing}it's a 3{enter}")) == "8 cod 93 kg kept"
+  expect current(desk.press("{ctrl_r}{take_hers}it's a 3{enter}")) == "8 cod 93 kg kept"
   expect entries(desk.app.job)[4] == "ruled on line 8: 98 > 93" and Store.saved == desk.app.job
 }
 
@@ -206,8 +195,8 @@ test "Enter opens the line's own first mark, whatever its number" {
 
 test "a text whose only line is ruled out can have it ruled back in" {
   var desk = Desk.checking(finished("Net torn", ""))
-  expect rows(desk.press("{enter}{second_typing}stray{enter}{enter}{tab}{end}")).is_empty()
-  expect current(desk.press("{ctrl_r}{first_typing}it's there{enter}")) == "1 Net torn"
+  expect rows(desk.press("{enter}{take_hers}stray{enter}{enter}{tab}{end}")).is_empty()
+  expect current(desk.press("{ctrl_r}{take_his}it's there{enter}")) == "1 Net torn"
   expect entries(desk.app.job)[1] == "ruled on line 1: (nothing) > Net torn"
 }
 

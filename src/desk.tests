@@ -27,6 +27,22 @@ pub const f3 = "\x1b[13~"
 pub const f4 = "\x1bOS"
 pub const f5 = "\x1b[15~"
 
+// The keys that choose a row of a disagreement's menu.
+pub const take_his = down + enter
+pub const take_hers = down + down + enter
+pub const neither = up + up + enter
+pub const cannot_tell = up + enter
+
+// The keys that answer a question with something other than "Keep typing".
+pub const go_ahead = down + enter
+pub const commit_alone = down + down + enter
+
+// The keys that open a checker's menu for a line, and choose one of its rows.
+pub const correct = enter + down + enter
+pub const strike_out = enter + down + down + enter
+pub const query = enter + up + up + enter
+pub const restore = enter + up + enter
+
 pub shared type FakeStore { pub saved: Job? = none, pub is_full: Bool = false }
 
 pub FakeStore is Store {

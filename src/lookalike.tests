@@ -1,6 +1,9 @@
 import random
 import ./compare { Tolerance }
-import ./desk { Desk, FakeStore, commit, ctrl_d, down, enter, f4, handed_over }
+import ./desk {
+  Desk, FakeStore, commit, commit_alone, ctrl_d, enter, f4, go_ahead, handed_over, take_hers,
+  take_his,
+}
 import ./hints
 import ./report { Report }
 import ./store { Store }
@@ -17,9 +20,6 @@ const trip: List<Text> = [
 ]
 
 const nothing_lines_up = "Nothing in the first typing lines up"
-const commit_anyway = down + enter
-const take_his = down + enter
-const take_hers = down + down + enter
 
 // Types a paragraph and asks to commit it. Returns what's then on the screen.
 fn type_in(edit desk: Desk, paragraph: Str) -> Text {
@@ -41,7 +41,7 @@ test "a haul that he missed uncovers nothing, and the rest agree" {
   var shown = type_in(edit desk, trip[1])
   expect shown.contains(nothing_lines_up)
 
-  shown.add(desk.press(commit_anyway))
+  shown.add(desk.press(go_ahead))
   expect shown.contains("Disagreement 1 of 3")
   shown.add(verified_text(desk) + Report.new(desk.app.job.paragraphs).uncertain_list())
   for _ in 0..3 { shown.add(desk.press(take_hers)) }
@@ -55,7 +55,7 @@ test "a haul that she types twice uncovers nothing, and the rest agree" {
   var desk = Desk.new(handed_over(trip.join("\n\n")))
   expect_agreement(edit desk, trip[..1])
   expect type_in(edit desk, trip[0]).contains(nothing_lines_up)
-  expect desk.press(commit_anyway).contains("1 of 3: did the second typist repeat this line?")
+  expect desk.press(go_ahead).contains("1 of 3: did the second typist repeat this line?")
   expect desk.app.job.paragraphs[1].first_text() == ""
 
   _ = desk.press(take_his.repeat(3))
@@ -91,7 +91,7 @@ test "a missed haul that shares most of its numbers uncovers the next one, and n
 
   _ = desk.press(take_hers.repeat(2))
   expect type_in(edit desk, paper[2]).contains(nothing_lines_up)
-  _ = desk.press(commit_anyway + take_hers.repeat(4))
+  _ = desk.press(go_ahead + take_hers.repeat(4))
   expect desk.app.job.paragraphs[2].first_text() == ""
   expect_agreement(edit desk, paper[3..])
 }
@@ -224,7 +224,7 @@ test "after she misses a haul that's much like the next, the trip gets back in s
   _ = desk.press(take_his.repeat(2))
 
   expect type_in(edit desk, paper[3]).contains("The first typing has 4 lines that you don't")
-  _ = desk.press(commit_anyway + take_his.repeat(4))
+  _ = desk.press(go_ahead + take_his.repeat(4))
   expect_agreement(edit desk, paper[4..])
   expect verified_text(desk) == paper.join("\n\n") + "\n"
 }
@@ -299,7 +299,6 @@ test "one slip of a paragraph doesn't put the rest out of step, even if remarks 
 }
 
 const no_birds = "No birds seen"
-const commit_alone = down + down + enter
 
 // Says that each line that she's stopped at is on the paper as she typed it.
 fn keep_hers(edit desk: Desk) -> Text {
@@ -339,7 +338,7 @@ test "whichever remark he misses, she can keep all that follows it hidden" (
   var desk = Desk.new(handed_over((paper[..missed] + paper[missed + 1..]).join("\n\n")))
   expect_agreement(edit desk, paper[..missed])
   question = type_in(edit desk, paper[missed])
-  _ = desk.press(if question.contains(nothing_lines_up) { commit_anyway } else { commit_alone })
+  _ = desk.press(if question.contains(nothing_lines_up) { go_ahead } else { commit_alone })
   expect desk.app.job.paragraphs.get(missed)?.first_text() == ""
 
   _ = keep_hers(edit desk)
@@ -349,7 +348,7 @@ test "whichever remark he misses, she can keep all that follows it hidden" (
 
 test "she's asked before a paragraph of one line is uncovered, and either answer is one stop" {
   (answer, stop): (Text, (Text, Text)) =
-    each((commit_alone, ("", "No birds seen\n\n")), (commit_anyway, ("Haul 2 hake 98 kg\n\n", "")))
+    each((commit_alone, ("", "No birds seen\n\n")), (go_ahead, ("Haul 2 hake 98 kg\n\n", "")))
   paper: List<Text> = ["Haul 1 cod 120 kg", no_birds, "Haul 2 hake 98 kg", no_birds]
   var desk = Desk.new(handed_over((paper[..1] + paper[2..]).join("\n\n")))
   expect_agreement(edit desk, paper[..1])
@@ -374,7 +373,7 @@ test "she gets back in step among look-alike hauls by committing one alone" {
   hers = paper.map(haul => haul.replace("doors", "door"))
   var desk = Desk.new(handed_over((paper[..1] + paper[2..]).join("\n\n")))
   for at, stops in [1, 3, 4, 1, 1] {
-    keys = hers[at].replace("\n", enter) + if at == 2 { f4 + down + enter } else { ctrl_d }
+    keys = hers[at].replace("\n", enter) + if at == 2 { f4 + go_ahead } else { ctrl_d }
     expect desk.press(keys).contains("Disagreement 1 of {stops}")
     _ = keep_hers(edit desk)
   }
@@ -397,7 +396,7 @@ test "whichever haul he misses, she can get back in step, though every haul has 
     // She commits a haul alone if she has been shown his typing of it already.
     is_seen = desk.app.job.paragraphs.any(done => done.first_text().contains(haul))
     if desk.press(if is_seen { f4 } else { ctrl_d }).contains("Keep typing") {
-      _ = desk.press(down + enter)
+      _ = desk.press(go_ahead)
     }
 
     _ = keep_hers(edit desk)
@@ -411,12 +410,11 @@ test "whichever haul he misses, she can get back in step, though every haul has 
 test "a haul that she commits alone by mistake comes up with her next, and can be left out" {
   var desk = Desk.new(handed_over(trip[..3].join("\n\n")))
   expect_agreement(edit desk, trip[..1])
-  expect desk.press(trip[1].replace("\n", enter) + f4 + down + enter)
-    .contains("Disagreement 1 of 3")
+  expect desk.press(trip[1].replace("\n", enter) + f4 + go_ahead).contains("Disagreement 1 of 3")
   _ = keep_hers(edit desk)
 
   expect type_in(edit desk, trip[2]).contains("The first typing has 3 lines that you don't")
-  screen = desk.press(commit_anyway)
+  screen = desk.press(go_ahead)
   expect screen.contains("Disagreement 1 of 3")
     and screen.contains("The second typing is right: leave it out")
   _ = keep_hers(edit desk)

@@ -5,8 +5,9 @@ import server/scenarios {
   run_command, set_disk_fault, start_command, wait, write_file,
 }
 import ./desk {
-  commit, ctrl_d, ctrl_r, ctrl_u, down, enter, escape, f5, finished, five_past_two, handed_over,
-  make, two_hauls, two_hauls_job, up,
+  cannot_tell, commit, correct, ctrl_d, ctrl_r, ctrl_u, down, enter, escape, f5, finished,
+  five_past_two, go_ahead, handed_over, make, query, restore, strike_out, take_hers, take_his,
+  two_hauls, two_hauls_job,
 }
 
 const ctrl_q = "\x11"
@@ -45,7 +46,7 @@ fn quit(process: HostProcess) {
 
 fn hand_over(notes: Str) {
   typist = open("first trip", "first typing")
-  typist.type_text(notes + ctrl_d + down + enter)
+  typist.type_text(notes + ctrl_d + go_ahead)
   expect typist.wait_for_exit(5s) == 0 and screen(typist).contains("twice second trip")
 }
 
@@ -156,8 +157,8 @@ test "two typings become a verified text and a list" with scenarios {
     hand_over("Cod 12.5 kg at -2 C\r\rTwo porpoises")
     second = open("second trip", "Type paragraph 1")
     press(second, "Cod 125 kg at 2 C{ctrl_d}", "Disagreement 1 of 2")
-    press(second, "{down}{enter}{up}{enter}smudged{enter}", "Type paragraph 2")
-    press(second, "Two porpoises{ctrl_d}{ctrl_d}{down}{enter}", "1 uncertain reading")
+    press(second, "{take_his}{cannot_tell}smudged{enter}", "Type paragraph 2")
+    press(second, "Two porpoises{ctrl_d}{ctrl_d}{go_ahead}", "1 uncertain reading")
     quit(second)
     expect screen(second).contains("twice text trip")
 
@@ -174,7 +175,7 @@ test "F5 is saved with the job, and applies to the paragraphs after it" with sce
     hand_over("No birds seen.\r\rCatch not sampled.")
     before = open("second trip", "punctuation counts")
     press(before, "No birds seen{ctrl_d}", "Disagreement 1 of 1")
-    press(before, down + enter + f5, "punctuation ignored")
+    press(before, take_his + f5, "punctuation ignored")
     quit(before)
 
     after = open("second trip", "punctuation ignored")
@@ -191,7 +192,7 @@ test "a power cut takes back neither a commit that she has seen, nor a ruling" w
     hand_over("Cod 12.5 kg at -2 C")
     press(open("second trip", "Type paragraph 1"), "Cod 125 kg at 2 C{ctrl_d}", "12.5")
     power_loss()
-    press(open("second trip", "Disagreement 1 of 2"), down + enter, "Disagreement 2 of 2")
+    press(open("second trip", "Disagreement 1 of 2"), take_his, "Disagreement 2 of 2")
     power_loss()
     quit(open("second trip", "Disagreement 2 of 2"))
   })
@@ -202,7 +203,7 @@ test "whatever fails, a commit or a ruling that she has seen is there afterward"
     hand_over("Cod 12.5 kg at -2 C")
     second = open("second trip", "Type paragraph 1")
     simulate(() => {
-      for keys in ["Cod 125 kg at 2 C{ctrl_d}", down + enter] {
+      for keys in ["Cod 125 kg at 2 C{ctrl_d}", take_his] {
         second.type_text(keys)
         wait(500ms)
       }
@@ -297,7 +298,7 @@ test "a checker needs a name, and the job to herself" with scenarios {
   })
 }
 
-const correct_hake = "{down}{down}{enter}{down}{enter}{ctrl_u}hake 35 kg kept{enter}both misread"
+const correct_hake = "{down}{down}{correct}{ctrl_u}hake 35 kg kept{enter}both misread"
 const as_left = two_hauls.replace("98", "[?1]")
 const as_corrected = as_left.replace("85", "35")
 
@@ -334,11 +335,7 @@ test "a correction that's been shown is in the text and the record, even after a
     expect run_command("second trip").stderr.contains("twice check")
 
     // The next checker adds to the record.
-    press(
-      open("check trip 'Ann  Lee'", "corrected"),
-      "{down}{down}{enter}{up}{enter}no{enter}",
-      "hake 85",
-    )
+    press(open("check trip 'Ann  Lee'", "corrected"), "{down}{down}{restore}no{enter}", "hake 85")
     record = run_command("changes trip").stdout.lines().map(line => copy line)
     expect record[0].ends_with("QC1 corrected line 3")
       and record[4].ends_with("Ann Lee restored line 3")
@@ -367,10 +364,7 @@ test "whatever fails, the text and the record agree, and have each change that s
     var seen_count = 0
     simulate(() => {
       // She corrects the line, and restores it once she has seen that.
-      for (keys, row) in [
-        ("{enter}", "3  hake 35"),
-        ("{enter}{up}{enter}no{enter}", "3  hake 85"),
-      ] {
+      for (keys, row) in [("{enter}", "3  hake 35"), ("{restore}no{enter}", "3  hake 85")] {
         checker.type_text(keys)
         wait(500ms)
         if not last_editor_screen(checker).contains(row) { break }
@@ -391,26 +385,26 @@ test "whatever fails, the text and the record agree, and have each change that s
 fn move_away(to: Str = "moved") { main_host().run_function(() => io.rename("trip", "./{to}")) }
 
 // Puts a copy of the job's folder in its place, as restoring a backup does.
-fn restore(backup: Str = "backup") {
+fn restore_backup(backup: Str = "backup") {
   saved = read_file("trip/job.json") else panic("there's a job")
   move_away(backup)
   write_file("trip/job.json", saved)
 }
 
-const strike_out = "{enter}{down}{down}{enter}not on the paper{enter}"
-const query = "{enter}{up}{up}{enter}smudged{enter}"
+const strike_out_line = "{strike_out}not on the paper{enter}"
+const query_line = "{query}smudged{enter}"
 const has_changed = "Not saved: the job has changed on the disk"
 
 test "a checker who was left open doesn't erase another's entry in a restored job" with scenarios {
   on_machine(() => {
     save_job(finished("cod 120 kg\nhake 85 kg", "cod 120 kg\nhake 85 kg"))
     left_open = open("check trip QC1", "checking")
-    restore()
+    restore_backup()
     other = open("check trip QC2", "checking")
-    press(other, strike_out, "struck out")
+    press(other, strike_out_line, "struck out")
     quit(other)
 
-    press(left_open, down + query, has_changed)
+    press(left_open, down + query_line, has_changed)
     quit(left_open)
     record = run_command("changes trip").stdout
     expect record.count("reason:") == 1 and record.contains("QC2 struck out line 1")
@@ -441,7 +435,7 @@ test "an editor saves into a restored job that's the same, however its file is s
     checker = open("check trip QC1", "checking")
     move_away()
     write_file("trip/job.json", json.encode(job) + "\n")
-    press(checker, strike_out, "struck out")
+    press(checker, strike_out_line, "struck out")
     expect becomes_true(2s, () => run_command("changes trip").stdout.contains("QC1 struck out"))
   })
 }
@@ -468,7 +462,7 @@ fn checkers_of_one_job(count: Size) -> List<HostProcess> {
   save_job(finished(lines, lines))
   List.filled_by(count, at => {
     checker = open("check trip QC{at}", "checking")
-    restore("backup{at}")
+    restore_backup("backup{at}")
     checker
   })
 }
@@ -480,7 +474,7 @@ test "whoever has the job open, the record has just the changes that were shown 
     checkers = checkers_of_one_job(3)
     for at, turn in turns {
       before = read_file("trip/job.json")
-      checkers[turn].type_text(down + query)
+      checkers[turn].type_text(down + query_line)
       wait(500ms)
 
       // Only the one who saved first is still up to date.
@@ -497,7 +491,7 @@ test "whoever has the job open, the record has just the changes that were shown 
 test "of two checkers who save at the same moment, one is refused" with scenarios {
   on_machine(() => {
     checkers = checkers_of_one_job(2)
-    for checker in checkers { press(checker, query.trim_end(), "smudged") }
+    for checker in checkers { press(checker, query_line.trim_end(), "smudged") }
     set_disk_fault(:slow(20ms), optional: true)
     simulate(only: [], () => {
       for checker in checkers { checker.type_text(enter) }
@@ -530,7 +524,7 @@ test "a ruling whose save fails is taken back" with scenarios {
     job.settle(job.disagreements()[0], :first)
     save_job(job)
     second = open("second trip", "Verified text")
-    press_and_fail(second, ctrl_r + down + down + enter, good_syncs)
+    press_and_fail(second, ctrl_r + take_hers, good_syncs)
     press(second, escape, "cod 120 kg")
     quit(second)
     expect run_command("text trip") == CommandResult { stdout: "cod 120 kg\n" }
@@ -558,7 +552,7 @@ test "a hand-over whose save fails is taken back" with scenarios {
   on_machine(() => {
     typist = open("first trip", "first typing")
     press(typist, "cod 120 kg", "cod 120 kg")
-    press_and_fail(typist, ctrl_d + down + enter, good_syncs)
+    press_and_fail(typist, ctrl_d + go_ahead, good_syncs)
     quit(typist)
     quit(open("first trip", "cod 120 kg"))
   })
@@ -571,7 +565,7 @@ test "a terminal that's closed during a save doesn't lose the draft" with scenar
     press(typist, "cod", "cod")
     wait(2s)
     set_disk_fault(:slow(100ms))
-    typist.type_text(" 12{ctrl_d}{down}{enter}")
+    typist.type_text(" 12{ctrl_d}{go_ahead}")
     wait(delay + 50ms)
     typist.signal(:hup)
     wait(5s)

@@ -1,5 +1,6 @@
 import ./desk {
-  Desk, FakeStore, ctrl_d, ctrl_r, ctrl_u, down, enter, escape, f2, handed_over, left, right, up,
+  Desk, FakeStore, cannot_tell, ctrl_d, ctrl_r, ctrl_u, enter, escape, f2, go_ahead, handed_over,
+  left, neither, right, take_hers, take_his, up,
 }
 import ./job { Job }
 import ./report { Report }
@@ -27,7 +28,7 @@ test "a wrong number is shown only after the commit, and is settled by a choice"
     and screen.contains("Cod »125« kg")
   expect screen.contains("First typing   12.5") and screen.contains("Second typing  125")
 
-  settled = desk.press(down + enter)
+  settled = desk.press(take_his)
   expect settled.contains("1 settled, 0 uncertain") and settled.contains("Cod 12.5 kg")
 }
 
@@ -35,8 +36,8 @@ test "a skipped or repeated line is one stop" {
   var desk = Desk.new(handed_over(notes))
   screen = desk.press("Left port at 0415\rCod 12.5 kg\rCod 12.5 kg{ctrl_d}")
   expect screen.contains("1 of 2: did the second typist skip this line?")
-  expect desk.press(down + enter).contains("2 of 2: did the second typist repeat this line?")
-  expect desk.press(down + enter).contains("2 settled")
+  expect desk.press(take_his).contains("2 of 2: did the second typist repeat this line?")
+  expect desk.press(take_his).contains("2 settled")
 }
 
 test "typing on without looking settles nothing" (typed: List<u8>) {
@@ -55,7 +56,7 @@ test "an early commit is questioned, and the rest stays hidden either way" {
   expect question.contains("paragraph goes on after yours") and not question.contains("Gear")
   expect desk.press(enter).contains("Type paragraph 1")
 
-  screen = desk.press(ctrl_d + down + enter)
+  screen = desk.press(ctrl_d + go_ahead)
   expect screen.contains("Type paragraph 2") and not screen.contains("Gear")
 }
 
@@ -72,7 +73,7 @@ test "a ruling that can't be saved is asked for again" {
   var desk = Desk.new(handed_over(notes))
   _ = desk.press(with_wrong_weight + ctrl_d)
   Store.is_full = true
-  screen = desk.press(down + enter)
+  screen = desk.press(take_his)
   expect screen.contains("Not saved") and screen.contains("Disagreement 1 of 1")
 }
 
@@ -83,16 +84,16 @@ fn statuses(desk: Desk) -> List<paragraph.Status> {
 test "she can type what the paper says, starting from her own reading" {
   var desk = Desk.new(handed_over(notes))
   _ = desk.press(with_wrong_weight + ctrl_d)
-  expect desk.press(up + up + enter).contains("What does the paper say?")
+  expect desk.press(neither).contains("What does the paper say?")
   expect desk.press(".7{enter}").contains("Cod 125.7 kg")
 }
 
 test "she can leave a reading uncertain, with a note" {
   var desk = Desk.new(handed_over(notes))
-  _ = desk.press(with_wrong_weight + ctrl_d + up + enter + "oops")
+  _ = desk.press(with_wrong_weight + ctrl_d + cannot_tell + "oops")
   expect desk.press(escape).contains("Can't tell") and statuses(desk) == [:open]
 
-  screen = desk.press("{up}{enter}water stain{enter}")
+  screen = desk.press("{cannot_tell}water stain{enter}")
   expect screen.contains("0 settled, 1 uncertain") and screen.contains("Cod [?] kg")
   expect statuses(desk) == [:ruled(:uncertain("water stain"))]
 }
@@ -100,8 +101,8 @@ test "she can leave a reading uncertain, with a note" {
 test "a guess is verified only once its mark is off" {
   var desk = Desk.new(handed_over("one skate[?] and 1[?]5 cod"))
   expect desk.press("one skate[?] and 1[?]5 cod{ctrl_d}").contains("marked as hard to read")
-  expect desk.press(down + enter).contains("What does the paper say?")
-  _ = desk.press("{enter}{down}{enter}{ctrl_u}1[?]5{enter}")
+  expect desk.press(take_his).contains("What does the paper say?")
+  _ = desk.press("{enter}{take_his}{ctrl_u}1[?]5{enter}")
   expect statuses(desk) == [:ruled(:written("skate")), :ruled(:uncertain("1[?]5"))]
 }
 
@@ -113,12 +114,12 @@ test "there's no way back to typing past an open disagreement" {
 
 test "an earlier ruling can be changed, and the draft is kept meanwhile" {
   var desk = Desk.new(handed_over("cod 12 kg\n\nhake 7 kg\n\nling"))
-  _ = desk.press("cod 13 kg{ctrl_d}{down}{enter}hake 8 kg{ctrl_d}{down}{enter}lin")
+  _ = desk.press("cod 13 kg{ctrl_d}{take_his}hake 8 kg{ctrl_d}{take_his}lin")
   expect desk.press(ctrl_r + right).contains("hake »8« kg")
   screen = desk.press(left + left)
   expect screen.contains("cod »13« kg") and screen.contains("The first typing is right ✓")
 
-  expect desk.press(down + down + enter + "g").contains("1  ling")
+  expect desk.press(take_hers + "g").contains("1  ling")
   expect statuses(desk) == [:ruled(:second), :ruled(:first)]
 }
 
@@ -126,12 +127,12 @@ test "a line that she takes is shown with the rest of its paragraph" {
   var desk = Desk.new(handed_over("Cod lengths, cm\n41\n42\n42\n\nNo birds seen"))
   rows = desk.press("Cod lengths, cm\r41\r42{ctrl_d}").lines().map(row => copy row)
   expect rows[4].contains("42") and rows[5].contains("»42«")
-  expect desk.press(down + enter).count("42") == 2
+  expect desk.press(take_his).count("42") == 2
 }
 
 test "his guess, once it's confirmed, doesn't bring his blank line with it" {
   var desk = Desk.new(handed_over("one big cod and a skate[?]\n\nray[?] on deck at dawn today"))
-  _ = desk.press("one big cod and a skate ray on deck at dawn today{ctrl_d}{down}{enter}{enter}")
+  _ = desk.press("one big cod and a skate ray on deck at dawn today{ctrl_d}{take_his}{enter}")
   expect statuses(desk) == [:ruled(:written("skate\nray"))]
 }
 
@@ -145,9 +146,9 @@ test "a commit whose save may not have finished shows nothing, and can be made a
 
 test "a correction is shown when she comes back to it, and she can mend it" {
   var desk = Desk.new(handed_over(notes))
-  _ = desk.press(with_wrong_weight + ctrl_d + up + up + enter + ".7" + enter)
+  _ = desk.press(with_wrong_weight + ctrl_d + neither + ".7" + enter)
   expect desk.press(ctrl_r).contains("Neither ✓ 125.7")
-  _ = desk.press(up + up + enter + "5" + enter)
+  _ = desk.press(neither + "5" + enter)
   expect statuses(desk) == [:ruled(:written("125.75"))]
 }
 
@@ -162,14 +163,14 @@ test "a draft is committed a paragraph at a time, and the rest stays hidden mean
   var desk = Desk.new(handed_over("Cod 12 kg\n\nTwo porpoises"))
   _ = desk.press("\x1b[200~Cod 13 kg\r\rTwo dolphins\x1b[201~{ctrl_d}")
   expect Store.saved?.draft == "Two dolphins\n\n"
-  screen = desk.press(down + enter)
+  screen = desk.press(take_his)
   expect screen.contains("1  Two dolphins") and not screen.contains("porpoises")
   expect desk.press(enter).contains("porpoises")
 }
 
 test "Tab in a correction types a space, so that two numbers don't run together" {
   var desk = Desk.new(handed_over(notes))
-  _ = desk.press(with_wrong_weight + ctrl_d + up + up + enter + ctrl_u + "12\t5" + enter)
+  _ = desk.press(with_wrong_weight + ctrl_d + neither + ctrl_u + "12\t5" + enter)
   expect statuses(desk) == [:ruled(:written("12 5"))]
 }
 
@@ -188,23 +189,23 @@ test "keys type the same in a correction as in a draft" (strokes: List<Keystroke
   keys = strokes.map(stroke => stroke.keys).join("")
   var drafting = Desk.new(Job.new()), desk = Desk.new(handed_over(notes))
   _ = drafting.press(keys)
-  _ = desk.press(with_wrong_weight + ctrl_d + up + up + enter + ctrl_u + keys + enter)
+  _ = desk.press(with_wrong_weight + ctrl_d + neither + ctrl_u + keys + enter)
   expect statuses(desk) == [:ruled(:written(typing.tidy(drafting.app.editor.text()).trim()))]
 }
 
 test "a word that neither could read stays uncertain if she only confirms it" {
   var desk = Desk.new(handed_over("cod [?] kg"))
-  _ = desk.press("cod [?] kg{ctrl_d}{down}{enter}{enter}")
+  _ = desk.press("cod [?] kg{ctrl_d}{take_his}{enter}")
   expect Report.new(desk.app.job.paragraphs).text == "cod [?1] kg\n"
 }
 
 test "a mark that stands for something unread is never dropped by confirming alone" {
   before = each("", "1", "1.", "-", "(")
   after = each("", "5", ".5", "kg", ",")
-  choice = each(down, down + down, up + up)
+  choice = each(take_his, take_hers, neither)
   reading = "cod {before}[?]{after} at dawn"
   var desk = Desk.new(handed_over(reading))
-  _ = desk.press(reading + ctrl_d + choice + enter + enter)
+  _ = desk.press(reading + ctrl_d + choice + enter)
 
   // Only a mark that comes after a whole word says that the word is a guess.
   is_guess = before == "1" and after is "" | ","
@@ -213,10 +214,10 @@ test "a mark that stands for something unread is never dropped by confirming alo
 }
 
 table Verdict | keys: Text {
-  his         | down + enter + enter
-  hers        | down + down + enter + enter
-  corrected   | up + up + enter + ctrl_u + "ray" + enter
-  unsure      | up + enter + ctrl_u + "wet" + enter
+  his         | take_his + enter
+  hers        | take_hers + enter
+  corrected   | neither + ctrl_u + "ray" + enter
+  unsure      | cannot_tell + ctrl_u + "wet" + enter
 }
 
 test "a ruling comes out the same, whichever one it replaces" {
@@ -230,15 +231,15 @@ test "a ruling comes out the same, whichever one it replaces" {
 
 test "if she goes back and takes a guess, she's offered that guess" {
   var desk = Desk.new(handed_over("one skate[?] aboard"))
-  _ = desk.press("one shark aboard{ctrl_d}{up}{up}{enter}{ctrl_u}ray{enter}")
-  _ = desk.press(ctrl_r + down + enter + enter)
+  _ = desk.press("one shark aboard{ctrl_d}{neither}{ctrl_u}ray{enter}")
+  _ = desk.press(ctrl_r + take_his + enter)
   expect statuses(desk) == [:ruled(:written("skate"))]
 }
 
 test "a note is still in the list after she confirms her ruling again" {
   var desk = Desk.new(handed_over("cod 120 kg"))
-  _ = desk.press("cod 126 kg{ctrl_d}{up}{enter}ink smudged{enter}")
-  expect desk.press(ctrl_r + up + enter).contains("A note for the list")
+  _ = desk.press("cod 126 kg{ctrl_d}{cannot_tell}ink smudged{enter}")
+  expect desk.press(ctrl_r + cannot_tell).contains("A note for the list")
   expect desk.press(enter).contains("Type paragraph 2")
   expect Report.new(desk.app.job.paragraphs).uncertain_list()
     == "[?1] line 1\n  first typing:  120\n  second typing: 126\n  note:          ink smudged\n"

@@ -1,17 +1,18 @@
 import ./desk {
-  Desk, FakeStore, ctrl_d, ctrl_r, down, enter, escape, handed_over, left, right, up, f2, f3, f4,
+  Desk, FakeStore, cannot_tell, ctrl_d, ctrl_r, enter, escape, f2, f3, f4, go_ahead, handed_over,
+  left, right, take_his,
 }
 import ./store { Store }
 
 with Store = FakeStore {}
 
-const finish = ctrl_d + down + enter
+const finish = ctrl_d + go_ahead
 
 test "the job ends only when she says that the paper does" {
   var desk = Desk.new(handed_over("Cod 12 kg"))
   expect desk.press("Cod 12 kg{ctrl_d}").contains("Type paragraph 2")
   expect desk.press(ctrl_d).contains("The first typing ends here too")
-  screen = desk.press(down + enter)
+  screen = desk.press(go_ahead)
   expect screen.contains("Verified text") and screen.contains("Cod 12 kg")
   expect screen.contains("No reading is uncertain")
 }
@@ -20,16 +21,16 @@ test "finishing early is questioned, and leaves the rest to settle" {
   var desk = Desk.new(handed_over("Cod 12 kg\n\nTwo porpoises"))
   question = desk.press("Cod 12 kg{ctrl_d}{ctrl_d}")
   expect question.contains("The first typing goes on") and not question.contains("porpoises")
-  expect desk.press(down + enter).contains("did the second typist skip this line?")
-  expect desk.press(down + enter).contains("Verified text")
+  expect desk.press(go_ahead).contains("did the second typist skip this line?")
+  expect desk.press(take_his).contains("Verified text")
 }
 
 test "an uncertain reading can be settled after the job is finished" {
   var desk = Desk.new(handed_over("Cod 12 kg at 40 fm"))
-  screen = desk.press("Cod 13 kg at 48 fm{ctrl_d}{down}{enter}{up}{enter}{enter}{finish}")
+  screen = desk.press("Cod 13 kg at 48 fm{ctrl_d}{take_his}{cannot_tell}{enter}{finish}")
   expect screen.contains("Cod 12 kg at [?1] fm") and screen.contains("1 uncertain reading")
   expect desk.press(ctrl_r).contains("»48«")
-  expect desk.press(down + enter).contains("Cod 12 kg at 40 fm")
+  expect desk.press(take_his).contains("Cod 12 kg at 40 fm")
 }
 
 table Stroke | keys: Text {
@@ -37,8 +38,8 @@ table Stroke | keys: Text {
   wrong_line | "Cod 13 kg at dawn\r"
   new_line   | "\r"
   commit     | ctrl_d
-  accept     | down + enter
-  give_up    | up + enter
+  accept     | take_his  // These keys also answer a question.
+  give_up    | cannot_tell
   review     | ctrl_r
   back       | escape
   earlier    | left

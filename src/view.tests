@@ -1,4 +1,7 @@
-import ./desk { Desk, FakeStore, ctrl_d, down, enter, f2, f3, f4, f5, handed_over, up }
+import ./desk {
+  Desk, FakeStore, cannot_tell, commit_alone, ctrl_d, down, enter, f2, f3, f4, f5, go_ahead,
+  handed_over, neither, take_hers, take_his, up,
+}
 import ./job { Job }
 import ./store { Store }
 
@@ -45,14 +48,14 @@ test "handing over asks first, and then ends the first typist's session" {
   expect desk.press("cod 12{ctrl_d}").contains("Hand over?")
   expect desk.press("xyz{enter}5").contains("1  cod 125")
 
-  expect not desk.press(ctrl_d + down + enter).contains("cod")
+  expect not desk.press(ctrl_d + go_ahead).contains("cod")
   expect desk.session.has_quit() and Store.saved?.stage == :second_typing
 }
 
 test "a hand-over that can't be saved doesn't happen" {
   var desk = Desk.new(Job.new())
   Store.is_full = true
-  screen = desk.press("cod 12" + ctrl_d + down + enter)
+  screen = desk.press("cod 12" + ctrl_d + go_ahead)
   expect screen.contains("Not saved") and screen.contains("cod 12") and not desk.session.has_quit()
 }
 
@@ -150,11 +153,11 @@ test "a stop, a ruling and the list keep the punctuation that was typed" {
   second = "Net torn mended on dock / Seas rough no sample"
   var desk = committed(first, f5, second)
   expect stops(desk) == ["deck. | dock"] and desk.press("").contains("First typing   deck.")
-  _ = desk.press(down + enter)
+  _ = desk.press(take_his)
   expect desk.app.job.report().text == "Net torn mended on deck.\nSeas rough no sample\n"
 
   desk = committed(first, f5, second)
-  _ = desk.press(up + enter + enter)
+  _ = desk.press(cannot_tell + enter)
   expect desk.app.job.report().uncertain_list()
     == "[?1] line 1\n  first typing:  deck.\n  second typing: dock\n"
 }
@@ -208,7 +211,7 @@ test "the question about a skipped paragraph doesn't show it, and offers to comm
 test "a paragraph that can't be saved isn't committed alone" {
   var desk = Desk.new(handed_over(notes))
   Store.is_full = true
-  screen = desk.press("Left port at 0415" + ctrl_d + down + down + enter)
+  screen = desk.press("Left port at 0415" + ctrl_d + commit_alone)
   expect screen.contains("Not saved") and screen.contains("1  Left port at 0415")
   expect desk.app.job == handed_over(notes)
 }
@@ -238,13 +241,10 @@ test "F4 does nothing if nothing is typed, or in the first typing" {
 
 test "F4 commits one paragraph, even if it agrees with his, and leaves her the rest" {
   var desk = Desk.new(handed_over("Cod 12 kg\n\nWind rose"))
-  screen = desk.press("\x1b[200~Cod 12 kg\r\rWind rose\x1b[201~" + f4 + down + enter)
+  screen = desk.press("\x1b[200~Cod 12 kg\r\rWind rose\x1b[201~" + f4 + go_ahead)
   expect screen.contains("Disagreement 1 of 1: did the first typist skip this line?")
   expect Store.saved == desk.app.job and desk.app.editor.text() == "Wind rose\n\n"
 }
-
-const take_his = down + enter
-const take_hers = down + down + enter
 
 // Presses the keys, and returns the text, in which " / " separates lines.
 fn text_after(edit desk: Desk, keys: Str) -> Text {
@@ -307,8 +307,8 @@ fn way_to(input: Input) -> (Job, Text) {
     :first_typing => (Job.new(), "")
     :first_paragraph => (job, f3)
     :next_paragraph => (job, "cod 1 kg{ctrl_d}{f2}{f3}{f5}")
-    :correction => (job, "cod 7 kg{ctrl_d}{up}{up}{enter}")
-    :note => (job, "cod 7 kg{ctrl_d}{up}{enter}")
+    :correction => (job, "cod 7 kg{ctrl_d}{neither}")
+    :note => (job, "cod 7 kg{ctrl_d}{cannot_tell}")
   }
 }
 
