@@ -1,4 +1,5 @@
 import random
+import ./slips { Slip }
 
 // Returns each step that isn't plain words, with its text, and then what's left of the first.
 fn outline(first: Str, second: Str, earlier: Earlier = Earlier {}) -> List<Text> {
@@ -63,23 +64,13 @@ test "after a paragraph was paired with a look-alike, the next gets back in step
     == ["extra_line: {haul_2.trim()}", "left: {haul_3.trim()}"]
 }
 
-type Slip = skips | repeats | first_skips | first_repeats
-
-// Returns what `outline` should say of the slip.
-fn make_slip(slip: Slip, at: Size, edit first: List<Text>, edit second: List<Text>) -> Text {
-  (his, hers) = (copy first[at], copy second[at])
+// Returns what `outline` should say of a slip that's about to be made.
+fn slip_outline(slip: Slip, at: Size, first: [Text], second: [Text]) -> Text {
   match slip {
-    :skips => _ = second.remove(at)
-    :repeats => second.insert(at, hers)
-    :first_skips => _ = first.remove(at)
-    :first_repeats => first.insert(at, his)
-  }
-
-  match slip {
-    :skips => "skipped_line: {his.trim()}"
-    :repeats => "second_repeat: {hers.trim()}"
-    :first_skips => "extra_line: {hers.trim()}"
-    :first_repeats => "first_repeat: {his.trim()}"
+    :she_skips => "skipped_line: {first[at].trim()}"
+    :she_repeats => "second_repeat: {second[at].trim()}"
+    :he_skips => "extra_line: {second[at].trim()}"
+    :he_repeats => "first_repeat: {first[at].trim()}"
   }
 }
 
@@ -95,7 +86,8 @@ test "one slip of a line is found among typos, in a table of look-alike lines" (
     if row != at and rng.below(4) == 0 { second[row] = lines[row].replace("cod", "cdo") }
   }
 
-  expected = make_slip(slip, at, edit first, edit second)
+  expected = slip_outline(slip, at, first, second)
+  slip.apply(at, edit first, edit second)
   next = "Haul 12 cod 112 kg at 62 fm"
   expect outline("{first.join("")}\n{next}\n", second.join("")) == [expected, "left: {next}"]
 }
@@ -112,7 +104,8 @@ test "one slip of a line is found among lines that differ only in signs and poin
   at = 1 + rng.below(lines.size - 2)
   var first = copy lines
   var second = lines.map(line => if joins_units { line.replace(" C", "C") } else { copy line })
-  expected = make_slip(slip, at, edit first, edit second)
+  expected = slip_outline(slip, at, first, second)
+  slip.apply(at, edit first, edit second)
   expect outline(first.join(""), second.join("")) == [expected]
 }
 

@@ -1,6 +1,7 @@
 import random
 import ./desk { commit, handed_over }
 import ./report { Report }
+import ./slips { Slip, Typist }
 
 const two_paragraphs = "Left port at 0415\nCod 12.5 kg\n\nTwo porpoises off the bow"
 
@@ -280,8 +281,6 @@ test "a long line that he missed doesn't uncover his next paragraph" {
   expect job.hidden.text() == "{rows[4]}{rows[5]}\n" and job.disagreements().size == 1
 }
 
-type LineSlip = he_skips | she_skips | he_repeats | she_repeats
-
 table Row | before: Str      | after: Str {
   bare    | ""               | ""
   short   | "cod "           | " kg"
@@ -291,7 +290,7 @@ table Row | before: Str      | after: Str {
 test "a skipped or repeated line is one stop, wherever it is in its paragraph" (
   seed: u32,
   row: Row,
-  slip: LineSlip,
+  slip: Slip,
   ignores_punctuation: Bool,
 ) {
   var rng = random.new(seed)
@@ -302,12 +301,7 @@ test "a skipped or repeated line is one stop, wherever it is in its paragraph" (
   var his = copy paper, hers = copy paper
   list = rng.below(3)
   at = rng.below(paper[list].size)
-  match slip {
-    :he_skips => _ = his[list].remove(at)
-    :she_skips => _ = hers[list].remove(at)
-    :he_repeats => his[list].insert(at, paper[list][at])
-    :she_repeats => hers[list].insert(at, paper[list][at])
-  }
+  slip.apply(at, edit his[list], edit hers[list])
 
   // If she ignores punctuation, each of them ends each line however they like.
   endings = ["", ".", ",", ":"][..if ignores_punctuation { 4 } else { 1 }]
@@ -375,7 +369,6 @@ test "words that either typist runs together line up, however little else there 
   expect stops(first, second, Tolerance { spacing: :loose }) == [("120 ", "126 ")]
 }
 
-type Typist = he | she
 type WordSlip = first_mistyped | first_missed | second_mistyped | last_mistyped_above
 type Width = Int where 2 <= it <= 6
 
@@ -432,7 +425,7 @@ test "a paragraph that he missed uncovers nothing for having a later line a litt
 
 // The paper has a sign at the end of its second line, and that sign's digit on its third.
 test "a sign that one typist left out is a stop, whichever lines either skips or repeats" (
-  slips: List<(LineSlip, u8)>,
+  slips: List<(Slip, u8)>,
   drops_sign: Typist,
   has_last_line: Bool,
   spacing: compare.Spacing,
@@ -442,12 +435,10 @@ test "a sign that one typist left out is a stop, whichever lines either skips or
   var copies = [copy paper, copy paper]
   copies[Int(drops_sign)][1] = "Calm air temp"
   for (slip, place) in slips.first_items(2) {
-    edit lines = copies[Int(if slip is :he_skips | :he_repeats { Typist.he } else { :she })]
+    lines = copies[Int(slip.typist)]
     at = Int(place) % lines.size
-    if slip is :he_repeats | :she_repeats {
-      lines.insert(at, lines[at])
-    } else if not lines[at].contains("temp") {
-      _ = lines.remove(at)
+    if slip.is_repeat or not lines[at].contains("temp") {
+      slip.apply(at, edit copies[0], edit copies[1])
     }
   }
 

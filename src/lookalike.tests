@@ -6,6 +6,7 @@ import ./desk {
 }
 import ./hints
 import ./report { Report }
+import ./slips { Slip }
 import ./store { Store }
 import ./job
 
@@ -123,8 +124,6 @@ fn drawn_trip(pattern: Pattern, edit rng: random.Rng) -> List<Text> {
   })
 }
 
-type Slip = he_misses | she_repeats | she_misses | he_repeats
-
 test "one slip of a paragraph doesn't put the rest of any trip out of step" (
   seed: u32,
   pattern: Pattern,
@@ -136,12 +135,7 @@ test "one slip of a paragraph doesn't put the rest of any trip out of step" (
   slipped = rng.below(4)
   var his = paper.map(haul => if is_in_capitals { haul.upper_ascii() } else { copy haul })
   var hers = copy paper
-  match slip {
-    :he_misses => _ = his.remove(slipped)
-    :she_repeats => hers.insert(slipped, paper[slipped])
-    :she_misses => _ = hers.remove(slipped)
-    :he_repeats => his.insert(slipped, his[slipped])
-  }
+  slip.apply(slipped, edit his, edit hers)
 
   // She comes to his second copy only after she has typed the first.
   met_at = if slip is :he_repeats { slipped + 1 } else { slipped }
@@ -166,7 +160,7 @@ test "one slip of a paragraph doesn't put the rest of any trip out of step" (
 
   changing = 1 + pattern.weights
   is_distinct = changing > pattern.fixed_numbers and changing + pattern.fixed_numbers >= 3
-  expect seen_early <= if slip is :he_misses and not is_distinct { 1 } else { 0 }
+  expect seen_early <= if slip is :he_skips and not is_distinct { 1 } else { 0 }
   expect not job.has_hidden_text()
 }
 
@@ -282,12 +276,7 @@ test "one slip of a paragraph doesn't put the rest out of step, even if remarks 
 
   slipped = rng.below(4)
   var his = copy paper, hers = copy paper
-  match slip {
-    :he_misses => _ = his.remove(slipped)
-    :she_repeats => hers.insert(slipped, paper[slipped])
-    :she_misses => _ = hers.remove(slipped)
-    :he_repeats => his.insert(slipped, paper[slipped])
-  }
+  slip.apply(slipped, edit his, edit hers)
 
   var job = handed_over(his.join("\n\n"))
   for draft in hers { commit(edit job, draft) }
