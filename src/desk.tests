@@ -4,6 +4,7 @@ import extra/term_ui as ui
 import extra/tui { Frame, Run }
 import ./app { App }
 import ./job { Change, Job }
+import ./paragraph { Paragraph }
 import ./record
 import ./store { Store }
 import ./view
@@ -83,6 +84,11 @@ pub fn Desk.wait(edit self, time: Duration) -> Text {
   @press("")
 }
 
+// The paragraph that she last committed.
+pub fn Desk.paragraph(self) -> Paragraph {
+  @app.job.paragraphs.last() else panic("she has committed one")
+}
+
 // Returns a job that's ready for the second typist.
 pub fn handed_over(first: Str) -> Job {
   var job = Job.new()
@@ -95,6 +101,11 @@ pub fn handed_over(first: Str) -> Job {
 pub fn commit(edit job: Job, second: Str) {
   job.set_draft(second)
   while job.draft != "" { job.commit() }
+}
+
+// Returns his reading and hers, for each stop of the paragraph.
+pub fn stops(done: Paragraph) -> List<(Text, Text)> {
+  done.pieces.filter(piece => piece.status is not :agreed).map(piece => (piece.first, piece.second))
 }
 
 // Returns a finished job in which she has left every disagreement uncertain.

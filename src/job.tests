@@ -1,5 +1,5 @@
 import random
-import ./desk { commit, handed_over }
+import ./desk { commit, handed_over, stops }
 import ./report { Report }
 import ./slips { Slip, Typist }
 
@@ -163,7 +163,7 @@ test "ignored line breaks cost no stop and no question, even next to a real diff
     ("Haul" + "(kept)".repeat(8), "Haul" + " \n(kept)".repeat(8)),
   )
   loose = Tolerance { spacing: :loose }
-  expect stops("{first}\nair at -7 C", "{second}\nair at 7 C", loose) == [("-7 ", "7 ")]
+  expect stops(lined_up("{first}\nair at -7 C", "{second}\nair at 7 C", loose)) == [("-7 ", "7 ")]
 }
 
 // How one typist's copy may differ from the paper at a word, and still be the same reading.
@@ -225,13 +225,14 @@ fn quirky_copies(quirks: Quirks, tolerance: Tolerance) -> (Text, Text) {
   (first, second)
 }
 
-// Commits her paragraph, which has to line up with his, and returns both readings of each stop.
-fn stops(first: Str, second: Str, tolerance: Tolerance) -> List<(Text, Text)> {
+// Commits her paragraph, which has to line up with his, and returns it.
+fn lined_up(first: Str, second: Str, tolerance: Tolerance = Tolerance {}) -> Paragraph {
   var job = handed_over("{first}\n\nWind rose by dusk")
   job.set_tolerance(tolerance)
   expect job.caution(second) is none
   commit(edit job, second)
-  job.disagreements().map(place => (copy job.piece(place).first, copy job.piece(place).second))
+  expect job.paragraphs.size == 1
+  job.paragraphs[0]
 }
 
 test "she's never stopped for differences that she chose to ignore" (
@@ -239,7 +240,7 @@ test "she's never stopped for differences that she chose to ignore" (
   tolerance: Tolerance,
 ) {
   (first, second) = quirky_copies(quirks, tolerance)
-  expect stops(first, second, tolerance) == []
+  expect stops(lined_up(first, second, tolerance)) == []
 }
 
 test "a wrong number among ignored differences is the only stop" (
@@ -251,7 +252,8 @@ test "a wrong number among ignored differences is the only stop" (
   // This line has as many numbers as can be run together above it, so the paragraphs always line
   // up.
   last = List.filled_by(42, length => "{100 + length}").join(" ")
-  expect stops("{first}\n{last} -7 C", "{second}\n{last} 7 C", tolerance) == [("-7 ", "7 ")]
+  expect stops(lined_up("{first}\n{last} -7 C", "{second}\n{last} 7 C", tolerance))
+    == [("-7 ", "7 ")]
 }
 
 // This is a limit, which README.md gives. The search goes by words.
@@ -266,12 +268,12 @@ test "a line that differs from its neighbor by a sign isn't a repeat, and is one
   (above, below) = ("Dawn watch\nair 2.5 C\n", "air -2.5 C\nWind rose\n")
   expect handed_over("{above}Wind rose").hints(above + below)
     == [Hint { line: 2, slip: :unmatched }]
-  expect stops(above + below, "Dawn watch\nair 2.5 C\nWind rose", Tolerance {})
+  expect stops(lined_up(above + below, "Dawn watch\nair 2.5 C\nWind rose"))
     == [("air -2.5 C\n", "")]
 }
 
 test "the first line of a list is one stop if he missed it" {
-  expect stops("42\n43\n44", "41\n42\n43\n44", Tolerance {}) == [("", "41\n")]
+  expect stops(lined_up("42\n43\n44", "41\n42\n43\n44")) == [("", "41\n")]
 }
 
 test "a long line that he missed doesn't uncover his next paragraph" {
@@ -334,14 +336,14 @@ test "a line that she types again with other punctuation is a repeat, if she ign
 test "positions that she types without spaces cost no stop, next to a real difference" {
   first = "shot 54° 31' N 2° 11' W\ncod 120 kg\nhauled 54° 32' N 2° 12' W"
   second = "shot 54°31'N 2°11'W\ncod 126 kg\nhauled 54°32'N 2°12'W"
-  expect stops(first, second, Tolerance { spacing: :loose }) == [("120 ", "126 ")]
+  expect stops(lined_up(first, second, Tolerance { spacing: :loose })) == [("120 ", "126 ")]
 }
 
 test "twenty words of a line can be typed as one, by either typist" {
   apart = "a b c d e f g h i j k l m n o p q r s t"
   joined = apart.replace(" ", "")
   (first, second): (Text, Text) = each((apart, joined), (joined, apart))
-  expect stops("{first} 120 kg", "{second} 126 kg", Tolerance { spacing: :loose })
+  expect stops(lined_up("{first} 120 kg", "{second} 126 kg", Tolerance { spacing: :loose }))
     == [("120 ", "126 ")]
 }
 
@@ -366,7 +368,7 @@ test "words that either typist runs together line up, however little else there 
     ("{first}cod 120 kg", "{second}cod 126 kg")
   }
 
-  expect stops(first, second, Tolerance { spacing: :loose }) == [("120 ", "126 ")]
+  expect stops(lined_up(first, second, Tolerance { spacing: :loose })) == [("120 ", "126 ")]
 }
 
 type WordSlip = first_mistyped | first_missed | second_mistyped | last_mistyped_above
@@ -415,7 +417,7 @@ test "a line that he missed is told from a look-alike with a slip, even if it's 
   above = each("", "Haul 1 depth 54 fm\n")
   (his, hers): (Text, Text) = each(("hake ", "hoke "), ("85 ", "86 "))
   below = "hake 85 kg kept\nling 7 kg kept"
-  expect stops(above + below, "{above}cod 120 kg kept\n{below.replace(his, hers)}", Tolerance {})
+  expect stops(lined_up(above + below, "{above}cod 120 kg kept\n{below.replace(his, hers)}"))
     == [("", "cod 120 kg kept\n"), (his, hers)]
 }
 

@@ -1,7 +1,7 @@
 import random
 import ./compare { Tolerance }
 import ./desk {
-  Desk, FakeStore, commit, commit_alone, ctrl_d, enter, f4, go_ahead, handed_over, take_hers,
+  Desk, FakeStore, commit, commit_alone, ctrl_d, enter, f4, go_ahead, handed_over, stops, take_hers,
   take_his,
 }
 import ./hints
@@ -345,11 +345,7 @@ test "she's asked before a paragraph of one line is uncovered, and either answer
   expect desk.app.screen is :asking(_) and not question.contains("hake")
 
   _ = desk.press(answer)
-  job = copy desk.app.job
-  expect job.disagreements()
-      .map(place => job.piece(place))
-      .map(piece => (piece.first, piece.second))
-    == [stop]
+  expect desk.app.job.paragraphs.flat_map(stops) == [stop]
   if answer == commit_alone {
     _ = keep_hers(edit desk)
     expect_agreement(edit desk, paper[2..])
@@ -361,9 +357,9 @@ test "she gets back in step among look-alike hauls by committing one alone" {
   paper = List.filled_by(5, at => gear_haul(at + 1, [120, 98, 210, 75, 33][at]))
   hers = paper.map(haul => haul.replace("doors", "door"))
   var desk = Desk.new(handed_over((paper[..1] + paper[2..]).join("\n\n")))
-  for at, stops in [1, 3, 4, 1, 1] {
+  for at, count in [1, 3, 4, 1, 1] {
     keys = hers[at].replace("\n", enter) + if at == 2 { f4 + go_ahead } else { ctrl_d }
-    expect desk.press(keys).contains("Disagreement 1 of {stops}")
+    expect desk.press(keys).contains("Disagreement 1 of {count}")
     _ = keep_hers(edit desk)
   }
 
@@ -415,11 +411,7 @@ test "a paragraph still lines up if she has typed the same two in a row before" 
   var desk = Desk.new(handed_over((paper + ["No bird seen"]).join("\n\n")))
   expect_agreement(edit desk, paper)
   expect type_in(edit desk, no_birds).contains("Disagreement 1 of 1")
-
-  job = copy desk.app.job
-  expect job.disagreements()
-      .map(place => (copy job.piece(place).first, copy job.piece(place).second))
-    == [("bird ", "birds ")]
+  expect desk.app.job.paragraphs.flat_map(stops) == [("bird ", "birds ")]
 }
 
 fn ignoring_punctuation(first: Str) -> job.Job {
@@ -508,9 +500,9 @@ test "if each paragraph agrees with his, she's never questioned, or shown one ea
     expect job.caution(draft) is none
 
     commit(edit job, draft)
-    stops = job.paragraphs[at].pieces.filter(piece => piece.status is :open)
+    found = stops(job.paragraphs[at])
     expect job.paragraphs[at].first_text().trim() == his[at]
-    expect stops.size == (if note is :doubtful { 1 } else { 0 })
-      and stops.all(piece => piece.first.contains("[?]"))
+    expect found.size == (if note is :doubtful { 1 } else { 0 })
+      and found.all(((reading, _)) => reading.contains("[?]"))
   }
 }

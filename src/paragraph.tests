@@ -1,11 +1,7 @@
+import ./desk { stops }
+
 fn compared(first: Str, second: Str, tolerance: Tolerance = Tolerance {}) -> Paragraph {
   Paragraph.new(first, second, align.steps(first, second, align.Earlier {}, true), tolerance)
-}
-
-fn stops(first: Str, second: Str, tolerance: Tolerance = Tolerance {}) -> List<(Text, Text)> {
-  compared(first, second, tolerance).pieces
-    .filter(piece => piece.status is :open)
-    .map(piece => (piece.first, piece.second))
 }
 
 // Returns the paragraph's text, with every disagreement given the same ruling.
@@ -22,26 +18,30 @@ fn ruled(first: Str, second: Str, ruling: Ruling, tolerance: Tolerance = Toleran
 const lenient = Tolerance { ignores_case: true, spacing: :loose }
 
 test "only the words that differ are stops" {
-  expect stops("cod 12.5 kg at -2 C\n", "cod 125 kg at 2 C\n") == [("12.5 ", "125 "), ("-2 ", "2 ")]
-  expect stops("one big cod\n", "one cod\n") == [("big ", "")]
-  expect stops("a cod 1\n2 hake b\n", "a cod 7\n8 hake b\n") == [("1\n", "7\n"), ("2 ", "8 ")]
+  expect stops(compared("cod 12.5 kg at -2 C\n", "cod 125 kg at 2 C\n"))
+    == [("12.5 ", "125 "), ("-2 ", "2 ")]
+  expect stops(compared("one big cod\n", "one cod\n")) == [("big ", "")]
+  expect stops(compared("a cod 1\n2 hake b\n", "a cod 7\n8 hake b\n"))
+    == [("1\n", "7\n"), ("2 ", "8 ")]
 }
 
 test "a tolerated difference isn't a stop" {
   (first, second) = ("Bycatch: 12 kg\nof  ling\n", "by catch : 12kg of ling\n")
-  expect stops(first, second, lenient) == []
-  expect stops(first, second) == [("Bycatch: 12 kg\n", "by catch : 12kg ")]
-  expect stops("of  ling\n", "of ling\n") == []
-  expect stops("of  ling\n", "of ling\n", Tolerance { spacing: :exact }) == [("of  ", "of ")]
+  expect stops(compared(first, second, lenient)) == []
+  expect stops(compared(first, second)) == [("Bycatch: 12 kg\n", "by catch : 12kg ")]
+  expect stops(compared("of  ling\n", "of ling\n")) == []
+  expect stops(compared("of  ling\n", "of ling\n", Tolerance { spacing: :exact }))
+    == [("of  ", "of ")]
 }
 
 test "a number that's split in two is a stop, whatever is tolerated" {
-  expect stops("cod 12 5 kg\n", "cod 125 kg\n", lenient) == [("12 5 ", "125 ")]
-  expect stops("at - 2 C\n", "at -2 C\n", lenient) == [("- 2 ", "-2 ")]
+  expect stops(compared("cod 12 5 kg\n", "cod 125 kg\n", lenient)) == [("12 5 ", "125 ")]
+  expect stops(compared("at - 2 C\n", "at -2 C\n", lenient)) == [("- 2 ", "-2 ")]
 }
 
 test "a word that both typists doubt is a stop" {
-  expect stops("one skate[?] aboard\n", "one skate[?] aboard\n") == [("skate[?] ", "skate[?] ")]
+  expect stops(compared("one skate[?] aboard\n", "one skate[?] aboard\n"))
+    == [("skate[?] ", "skate[?] ")]
 }
 
 test "each ruling gives its own text" {
@@ -71,7 +71,7 @@ fn unpunctuated(spacing: compare.Spacing = :extra) -> Tolerance {
 test "ignored punctuation is no part of a stop next to it, and stays as she typed it" {
   (first, second) = ("Net torn, deck. (wet), 12.\n", "Net torn; dock wet 12\n")
   tolerance = unpunctuated(each(compare.Spacing.all))
-  expect stops(first, second, tolerance) == [("deck. ", "dock ")]
+  expect stops(compared(first, second, tolerance)) == [("deck. ", "dock ")]
   expect ruled(first, second, :first, tolerance) == "Net torn; deck. wet 12\n"
 }
 
@@ -86,31 +86,30 @@ test "a sign or a point is a stop even if a space parts it from its digit" {
     ("air-\n2 ", "air\n2 "),
   )
   tolerance = unpunctuated(each(compare.Spacing.all))
-  expect stops("Dawn, {his}C.\n", "Dawn {hers}C\n", tolerance) == [(his, hers)]
+  expect stops(compared("Dawn, {his}C.\n", "Dawn {hers}C\n", tolerance)) == [(his, hers)]
 }
 
 test "a sign is a stop if only the other typist has its digit, but a comma before a word isn't" {
-  expect stops("air- C\n", "air 2 C\n", unpunctuated()) == [("air- ", "air "), ("", "2 ")]
-  expect stops("Haul 3, cod 120\n", "Haul 3 120\n", unpunctuated()) == [("cod ", "")]
+  expect stops(compared("air- C\n", "air 2 C\n", unpunctuated())) == [("air- ", "air "), ("", "2 ")]
+  expect stops(compared("Haul 3, cod 120\n", "Haul 3 120\n", unpunctuated())) == [("cod ", "")]
 }
 
 test "a point is a stop even if the other typist has a line of her own before its digit" {
-  expect stops("cod 12. 5 kg kept\n", "cod 12\nno birds seen\n5 kg kept\n", unpunctuated(:loose))
-    == [("12. ", "12\n"), ("", "no birds seen\n")]
+  expect stops(
+    compared("cod 12. 5 kg kept\n", "cod 12\nno birds seen\n5 kg kept\n", unpunctuated(:loose))
+  ) == [("12. ", "12\n"), ("", "no birds seen\n")]
 }
 
 test "a hyphen that no digit follows is no stop next to a skipped line" {
   expect stops(
-    "seal near cod-\nend alive\nwind west\n",
-    "seal near cod\nwind west\n",
-    unpunctuated(),
+    compared("seal near cod-\nend alive\nwind west\n", "seal near cod\nwind west\n", unpunctuated())
   ) == [("end alive\n", "")]
 }
 
 test "a lone mark that the other typist joined to a word is settled with that word" {
   (first, second) = ("Haul 2, bycatch: ling, ray\n", "Haul 2 bycatch : ling ray\n")
-  expect stops(first, second, unpunctuated()) == [("bycatch: ling, ", "bycatch : ling ")]
-  expect stops(first, second, unpunctuated(:loose)) == []
+  expect stops(compared(first, second, unpunctuated())) == [("bycatch: ling, ", "bycatch : ling ")]
+  expect stops(compared(first, second, unpunctuated(:loose))) == []
 }
 
 test "ignored punctuation and ignored line breaks cost no stop together" {
@@ -125,6 +124,6 @@ test "ignored punctuation and ignored line breaks cost no stop together" {
     ("Haul\n-  -\ncod;\n", "Haul   -  -cod\n"),
     ("iced,\n\" disc\n", "iced\n\"disc\n"),
   )
-  expect stops("{first}air at -7 C\n", "{second}air at 7 C\n", unpunctuated(:loose))
+  expect stops(compared("{first}air at -7 C\n", "{second}air at 7 C\n", unpunctuated(:loose)))
     == [("-7 ", "7 ")]
 }
