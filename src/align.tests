@@ -1,5 +1,9 @@
 import random
+import ./desk { FakeStore, committed, stops, take_hers, take_his }
 import ./slips { Slip }
+import ./store { Store }
+
+with Store = FakeStore {}
 
 // Returns each step that isn't plain words, with its text, and then what's left of the first.
 fn outline(first: Str, second: Str, earlier: Earlier = Earlier {}) -> List<Text> {
@@ -126,4 +130,20 @@ test "the steps cover the second typing, whatever the two hold" (
     first.map(piece => piece.text).join(""),
     "{second.map(piece => piece.text).join("")}x\n",
   )
+}
+
+const heading = "Haul 1 depth 54 fm"
+
+test "a heading that he missed is one stop, and the word below it is another" {
+  (his, hers, rest) = each(("120", "126", "kg cod kept"), ("cod", "cad", "120"))
+  below = "{rest} / 85 kg hake kept"
+  var desk = committed("{his} {below}", "", "{heading} / {hers} {below}")
+  expect stops(desk.paragraph()) == [("", "{heading}\n"), ("{his} ", "{hers} ")]
+  expect desk.text_after(take_hers + take_his) == "{heading} / {his} {below}"
+}
+
+test "a word that only she has stays below a heading that she missed" {
+  var desk = committed("{heading} / 48 61 55", "", "52 48 61 55")
+  expect stops(desk.paragraph()) == [("{heading}\n", ""), ("", "52 ")]
+  expect desk.text_after(take_his + take_hers) == "{heading} / 52 48 61 55"
 }

@@ -84,6 +84,20 @@ pub fn Desk.wait(edit self, time: Duration) -> Text {
   @press("")
 }
 
+// Presses the keys, and then commits her paragraph. In each typing, " / " separates lines.
+pub fn committed(first: Str, keys: Str, second: Str) -> Desk {
+  var desk = Desk.new(handed_over(first.replace(" / ", "\n")))
+  _ = desk.press(keys + second.replace(" / ", enter) + ctrl_d)
+  expect desk.app.job.paragraphs.size == 1
+  desk
+}
+
+// Presses the keys, and returns the verified text, in which " / " separates lines.
+pub fn Desk.text_after(edit self, keys: Str) -> Text {
+  _ = @press(keys)
+  @app.job.report().text.trim().replace("\n", " / ")
+}
+
 // The paragraph that she last committed.
 pub fn Desk.paragraph(self) -> Paragraph {
   @app.job.paragraphs.last() else panic("she has committed one")

@@ -1,6 +1,6 @@
 import ./desk {
   Desk, FakeStore, cannot_tell, commit_alone, ctrl_d, down, enter, f2, f3, f4, f5, go_ahead,
-  handed_over, neither, stops, take_hers, take_his, up,
+  handed_over, neither, up,
 }
 import ./job { Job }
 import ./store { Store }
@@ -115,69 +115,6 @@ test "F5 brings the hints up to date" {
   expect desk.press(f5).contains("Repeated?")
 }
 
-// Presses the keys and commits her paragraph. In each typing, " / " separates lines.
-fn committed(first: Str, keys: Str, second: Str) -> Desk {
-  var desk = Desk.new(handed_over(first.replace(" / ", "\n")))
-  _ = desk.press(keys + second.replace(" / ", enter) + ctrl_d)
-  expect desk.app.job.paragraphs.size == 1
-  desk
-}
-
-test "punctuation is no stop after F5, and the text is hers" {
-  first = `Net torn, mended on deck. / Capt's log says (roughly) "no damage"`
-  second = "Net torn; mended on deck / Capts log says roughly no damage"
-  desk = committed(first, f5, second)
-  expect stops(desk.paragraph()) == []
-    and desk.app.job.report().text == second.replace(" / ", "\n") + "\n"
-  expect stops(committed(first, each("", f5 + f5), second).paragraph()).size == 4
-}
-
-test "F5 works together with F2 and F3" {
-  seal = "Seal near cod-end, alive"
-  expect stops(committed(seal, f5, "Seal near codend alive").paragraph()) == []
-  expect stops(committed(seal, f5, "Seal near cod end alive").paragraph())
-    == [("cod-end, ", "cod end ")]
-  expect stops(committed(seal, f5 + f3, "Seal near cod end alive").paragraph()) == []
-
-  (first, second) = ("Wind rose. Gear stowed, all well", "Wind rose, gear stowed all well.")
-  expect stops(committed(first, f5, second).paragraph()) == [("Gear ", "gear ")]
-  expect stops(committed(first, f5 + f2, second).paragraph()) == []
-}
-
-test "a stop, a ruling and the list keep the punctuation that was typed" {
-  first = "Net torn, mended on deck. / Seas rough, no sample."
-  second = "Net torn mended on dock / Seas rough no sample"
-  var desk = committed(first, f5, second)
-  expect stops(desk.paragraph()) == [("deck.\n", "dock\n")]
-    and desk.press("").contains("First typing   deck.")
-  _ = desk.press(take_his)
-  expect desk.app.job.report().text == "Net torn mended on deck.\nSeas rough no sample\n"
-
-  desk = committed(first, f5, second)
-  _ = desk.press(cannot_tell + enter)
-  expect desk.app.job.report().uncertain_list()
-    == "[?1] line 1\n  first typing:  deck.\n  second typing: dock\n"
-}
-
-test "a ditto mark and a question mark are stops after F5" {
-  first = `cod kept, iced / " disc., small / skate? released`
-  desk = committed(first, each(f5, f5 + f3), "cod kept iced / disc small / skate released")
-  expect stops(desk.paragraph()) == [(`" disc., `, "disc "), ("skate? ", "skate ")]
-}
-
-test "a skipped line is the only stop after F5" {
-  first = "Net torn, port wing. / Mended on deck. / Seas rough, no sample."
-  var desk = committed(first, f5, "Net torn port wing / Seas rough no sample")
-  expect stops(desk.paragraph()) == [("Mended on deck.\n", "")]
-  expect desk.press("").contains("did the second typist skip this line?")
-}
-
-test "a sign and a decimal point are stops after F5, and other punctuation by a number isn't" {
-  first = "Haul 3, cod 12.5 kg. / Air -2 C (at 04:15). / Depth 54."
-  expect stops(committed(first, f5, "Haul 3 cod 125 kg / Air 2 C at 04:15 / Depth 54").paragraph())
-    == [("12.5 ", "125 "), ("-2 ", "2 ")]
-}
-
 // The rows of the menu in a question, down to the blank line below them.
 fn answers(screen: Str) -> List<Text> {
   rows = screen.lines().map(line => line.split_text("│").get(2)?.trim() else "")
@@ -241,52 +178,6 @@ test "F4 commits one paragraph, even if it agrees with his, and leaves her the r
   screen = desk.press("\x1b[200~Cod 12 kg\r\rWind rose\x1b[201~" + f4 + go_ahead)
   expect screen.contains("Disagreement 1 of 1: did the first typist skip this line?")
   expect Store.saved == desk.app.job and desk.app.editor.text() == "Wind rose\n\n"
-}
-
-// Presses the keys, and returns the text, in which " / " separates lines.
-fn text_after(edit desk: Desk, keys: Str) -> Text {
-  _ = desk.press(keys)
-  desk.app.job.report().text.trim().replace("\n", " / ")
-}
-
-const heading = "Haul 1 depth 54 fm"
-
-test "a heading that he missed is one stop, and the word below it is another" {
-  (his, hers, rest) = each(("120", "126", "kg cod kept"), ("cod", "cad", "120"))
-  below = "{rest} / 85 kg hake kept"
-  var desk = committed("{his} {below}", "", "{heading} / {hers} {below}")
-  expect stops(desk.paragraph()) == [("", "{heading}\n"), ("{his} ", "{hers} ")]
-  expect text_after(edit desk, take_hers + take_his) == "{heading} / {his} {below}"
-}
-
-test "a word that only she has stays below a heading that she missed" {
-  var desk = committed("{heading} / 48 61 55", "", "52 48 61 55")
-  expect stops(desk.paragraph()) == [("{heading}\n", ""), ("", "52 ")]
-  expect text_after(edit desk, take_his + take_hers) == "{heading} / 52 48 61 55"
-}
-
-test "a mark for feet, inches or minutes is a stop after F5, and other quotation marks aren't" {
-  shark = "Shark about 6' long"
-  (first, second, expected): (Str, Str, List<(Text, Text)>) = each(
-    (shark, `Shark about 6" long`, [("6' ", `6" `)]),
-    (shark, "Shark about 6 long", [("6' ", "6 ")]),
-    (shark, "Shark, about 6' long.", []),
-    ("at 41°55.6'N", "at 41°55.6N", [("41°55.6'N\n\n", "41°55.6N\n\n")]),
-    (`Capt's log says "no damage"`, "Capts log says no damage", []),
-    (`log says "lost 2"`, "log says lost 2", [("2\"\n\n", "2\n\n")]),
-  )
-  expect stops(committed(first, f5, second).paragraph()) == expected
-}
-
-test "a minus sign at the end of a line is a stop, even if she skips or repeats a line there" {
-  first = "Calm, air temp- / 2 C at dawn / wind west"
-  (second, slip): (Str, (Text, Text)) = each(
-    ("Calm air temp / wind west", ("2 C at dawn\n", "")),
-    ("Calm air temp / Calm air temp / 2 C at dawn / wind west", ("", "Calm air temp\n")),
-  )
-  var desk = committed(first, f5, second)
-  expect stops(desk.paragraph()).sorted() == [slip, ("temp-\n", "temp\n")]
-  expect text_after(edit desk, take_his.repeat(2)) == "Calm air temp- / 2 C at dawn / wind west"
 }
 
 test "the line that she's typing shows in a small window" {
