@@ -200,6 +200,35 @@ test "a text whose only line is ruled out can have it ruled back in" {
   expect entries(desk.app.job)[1] == "ruled on line 1: (nothing) > Net torn"
 }
 
+test "the record keeps a reading's indentation, and the list leaves it out" {
+  var desk = Desk.checking(finished("Catch\n  cod 120 kg", "Catch\n  cad 120 kg"))
+  expect desk.app.job.report().uncertain_list()
+    == "[?1] line 2\n  first typing:  cod\n  second typing: cad\n"
+
+  _ = desk.press("{tab}{enter}{take_his}clear{enter}{query}torn{enter}")
+  expect entries(desk.app.job)
+    == ["ruled on line 2: (uncertain) >   cod", "queried line 2:   cod 120 kg > (uncertain)"]
+  expect desk.app.job.report().uncertain_list()
+    == "[?1] line 2\n  queried:       cod 120 kg\n  note:          torn\n"
+}
+
+test "a line that's corrected back to the typists' wording is amended until it's restored" {
+  var desk = Desk.checking(finished("cod 120 kg", "cod 120 kg"))
+  _ = desk.press("{correct}{ctrl_u}cod 126 kg{enter}misread{enter}")
+  expect current(desk.press("{correct}{ctrl_u}cod 120 kg{enter}no{enter}"))
+    == "1 cod 120 kg corrected"
+  expect current(desk.press("{restore}no{enter}")) == "1 cod 120 kg"
+  expect entries(desk.app.job)[2..] == ["restored line 1: cod 120 kg > cod 120 kg"]
+}
+
+test "a corrected line that's struck out is shown in the typists' wording, and restored to it" {
+  var desk = Desk.checking(finished("hake 85 kg", "hake 85 kg"))
+  _ = desk.press("{correct}{ctrl_u}hake 35 kg{enter}misread{enter}")
+  expect current(desk.press("{strike_out}stray{enter}")) == "hake 85 kg struck out"
+  expect entries(desk.app.job)[1] == "struck out line 1: hake 35 kg > (nothing)"
+  expect desk.text_after("{restore}no{enter}") == "hake 85 kg"
+}
+
 table Stroke | keys: Text {
   next       | down
   last       | end

@@ -531,6 +531,36 @@ test "a ruling whose save fails is taken back" with scenarios {
   })
 }
 
+test "a ruling that can't be taken back may be in the job, and that editor saves no more"
+    with scenarios {
+  on_machine(() => {
+    save_job(finished("cod 120 kg", "cod 126 kg"))
+    second = open("second trip", "Verified text")
+    before = main_host().edit_disk(disk => disk.changes_tried)
+    press(second, ctrl_r + take_his, "cod 120 kg")
+
+    // A save ends by syncing the folder and removing the spare. That sync fails now, and so does
+    // the next change, which puts the old file back.
+    main_host().edit_disk(disk => { disk.failing_changes = [disk.changes_tried - before - 2, 0] })
+    press(second, ctrl_r + take_hers, "Not saved")
+    expect screen(second).words().list().join(" ").contains("The job may have it all the same")
+    expect run_command("text trip") == CommandResult { stdout: "cod 126 kg\n" }
+    press(second, enter, has_changed)
+  })
+}
+
+test "a spare copy that was left behind is never read, and goes at the next save" with scenarios {
+  on_machine(() => {
+    save_job(finished("cod 120 kg", "cod 126 kg"))
+    write_file("trip/job.json.during-save", "shopping list")
+    expect run_command("text trip") == CommandResult { stdout: "cod [?1] kg\n" }
+
+    press(open("second trip", "Verified text"), ctrl_r + take_his, "cod 120 kg")
+    expect run_command("text trip") == CommandResult { stdout: "cod 120 kg\n" }
+    expect main_host().run_function(() => io.list_names("trip")) == ["job.json"]
+  })
+}
+
 test "a commit whose save fails is taken back" with scenarios {
   good_syncs = each(1..=3)
   on_machine(() => {

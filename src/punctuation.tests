@@ -1,4 +1,7 @@
-import ./desk { FakeStore, cannot_tell, committed, enter, f2, f3, f5, stops, take_his }
+import ./desk {
+  Desk, FakeStore, cannot_tell, committed, ctrl_d, enter, f2, f3, f5, go_ahead, handed_over, stops,
+  take_his,
+}
 import ./store { Store }
 
 with Store = FakeStore {}
@@ -123,4 +126,13 @@ test "a minus sign at the end of a line is a stop, even if she skips or repeats 
   var desk = committed(first, f5, second)
   expect stops(desk.paragraph()).sorted() == [slip, ("temp-\n", "temp\n")]
   expect desk.text_after(take_his.repeat(2)) == "Calm air temp- / 2 C at dawn / wind west"
+}
+
+test "a hyphen where she stops short is a stop only if his hidden line starts with a digit" {
+  (hidden, expected): (Str, List<(Text, Text)>) =
+    each(("2 C at dawn", [("temp-\n", "temp\n\n")]), ("cold at dawn", []))
+  var desk = Desk.new(handed_over("Calm, air temp-\n{hidden}"))
+  expect desk.press("{f5}Calm air temp{ctrl_d}").contains("paragraph goes on after yours")
+  expect not desk.press(go_ahead).contains("dawn") and desk.app.job.has_hidden_text()
+  expect stops(desk.paragraph()) == expected
 }

@@ -33,6 +33,17 @@ test "an uncertain reading can be settled after the job is finished" {
   expect desk.press(take_his).contains("Cod 12 kg at 40 fm")
 }
 
+test "a finished job is reviewed from its first uncertain reading, or else its first ruling" {
+  var desk = Desk.new(handed_over("cod 120 kg\n\nhake 85 kg\n\nling 7 kg"))
+  for typed in ["cod 126 kg", "hake 35 kg", "ling 1 kg"] {
+    _ = desk.press(typed + ctrl_d + take_his)
+  }
+
+  expect desk.press(finish + ctrl_r).contains("»126«")
+  expect desk.press(right + cannot_tell + enter).contains("1 uncertain reading")
+  expect desk.press(ctrl_r).contains("»35«")
+}
+
 table Stroke | keys: Text {
   right_line | "Cod 12 kg at dawn\r"
   wrong_line | "Cod 13 kg at dawn\r"

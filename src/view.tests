@@ -186,6 +186,21 @@ test "the line that she's typing shows in a small window" {
   expect desk.press("cod 1 kg{ctrl_d}hake").contains("1  hake")
 }
 
+test "as the window shrinks, her last paragraph goes first, and then the end of the key bar" {
+  (rows, context, last_keys): (Size, List<Str>, Str) = each(
+    (11, ["cod 1 kg", "ling 3 kg"], "Ctrl-R review rulings Ctrl-Q quit"),
+    (10, ["ling 3 kg"], "Ctrl-R review rulings Ctrl-Q quit"),
+    (9, [], "Ctrl-R review rulings Ctrl-Q quit"),
+    (6, [], "Ctrl-D or a blank line: commit F4 commit alone …"),
+  )
+  var desk = Desk.new(handed_over("cod 1 kg\nling 3 kg\n\nhake 2 kg"))
+  desk.session = ui.Session.new((80, rows))
+  screen = desk.press("cod 1 kg{enter}ling 3 kg{ctrl_d}hake")
+  for line in ["cod 1 kg", "ling 3 kg"] { expect screen.contains(line) == context.has(line) }
+  expect screen.contains("1  hake") and screen.contains("F2 case counts")
+  expect screen.contains("F4 commit alone") and screen.words().list().join(" ").ends_with(last_keys)
+}
+
 type Input = first_typing | first_paragraph | next_paragraph | correction | note
 
 // Returns a job, and the keys that lead to the input.
