@@ -1,6 +1,6 @@
 // Decides whether a checker may amend a line, and what that would do.
 import ./amended { Amendment, Line, Wording }
-import ./paragraph { has_doubt }
+import ./doubt { has_doubt }
 import ./record { Action, Effect, Standing }
 import ./report { Report }
 import ./typing

@@ -5,6 +5,7 @@ import extra/tui { Editor, Event }
 import ./amended { Amended, Line }
 import ./amending { Refusal, Request }
 import ./compare { Spacing, Tolerance }
+import ./doubt { as_guessed, has_doubt }
 import ./hints { Caution, Hint }
 import ./job { Change, Job, Place }
 import ./paragraph { Ruling, first_typing, second_typing }
@@ -303,8 +304,8 @@ pub fn App.choose(edit self, place: Place, ruling: Ruling) {
 
   piece = @job.piece(place)
   reading = if ruling is :first { copy piece.first } else { copy piece.second }
-  if paragraph.has_doubt(reading) {
-    @begin_reply(place, :correction, paragraph.as_guessed(reading))
+  if has_doubt(reading) {
+    @begin_reply(place, :correction, as_guessed(reading))
   } else {
     @settle(place, ruling)
   }
@@ -315,7 +316,7 @@ pub fn App.begin_correction(edit self, place: Place) {
   piece = @job.piece(place)
   text: Text = match piece.status {
     :ruled(:written(earlier)) => earlier
-    else => paragraph.as_guessed(piece.layout())
+    else => as_guessed(piece.layout())
   }
 
   @begin_reply(place, :correction, text)
@@ -334,7 +335,7 @@ fn App.begin_reply(edit self, place: Place, reply: Reply, text: Str) {
 // A correction that still has a doubt in it is only a note on an uncertain reading.
 pub fn App.send_reply(edit self, place: Place, reply: Reply) {
   text = typing.tidy(@reply.text()).trim()
-  is_certain = reply is :correction and not paragraph.has_doubt(text)
+  is_certain = reply is :correction and not has_doubt(text)
   @settle(place, if is_certain { :written(text) } else { :uncertain(text.replace("\n", " ")) })
 }
 

@@ -1,6 +1,7 @@
 // Decides whether two readings of the same words agree.
 import json { Json }
 import unicode
+import ./doubt { has_doubt }
 import ./punctuation
 
 pub table Spacing | description: Str {
@@ -58,6 +59,18 @@ pub fn agree(first: Str, second: Str, tolerance: Tolerance) -> Bool {
   (his, hers) = (first.char_list(), second.char_list())
   if normal_form(his, tolerance) == normal_form(hers, tolerance) { return true }
   tolerance.ignores_punctuation and agree_without_punctuation(his, hers, tolerance)
+}
+
+// Returns true if the readings agree, and neither is marked as a guess.
+pub fn is_agreed(first: Str, second: Str, tolerance: Tolerance) -> Bool {
+  agree(first, second, tolerance) and not has_doubt(first) and not has_doubt(second)
+}
+
+// Returns true if the readings agree, but wouldn't if their punctuation counted.
+pub fn is_excused(first: Str, second: Str, tolerance: Tolerance) -> Bool {
+  tolerance.ignores_punctuation
+    and not is_agreed(first, second, tolerance.counting_punctuation())
+    and is_agreed(first, second, tolerance)
 }
 
 // Earlier builds ignored a mark for feet, inches or minutes along with other punctuation. This is

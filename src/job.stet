@@ -136,7 +136,7 @@ pub fn Job.caution(self, draft: Str) -> Caution? {
   spec first = @hidden.text()
   spec second = typing.first_paragraph(draft)
   spec his_next = typing.next_paragraph(first)
-  claim if paragraph.is_agreed(his_next, second, @tolerance)
+  claim if compare.is_agreed(his_next, second, @tolerance)
       and his_next.ends_with("\n\n")
       and not second.is_empty() {
     result is none
@@ -191,7 +191,7 @@ pub fn Job.commit(edit self) {
 
   // If she has typed his next paragraph, apart from what she chose to ignore, there's no stop.
   spec his_next = typing.next_paragraph((old @hidden).text())
-  claim if paragraph.is_agreed(his_next, typed, @tolerance) {
+  claim if compare.is_agreed(his_next, typed, @tolerance) {
     every piece in @paragraphs[old @paragraphs.size].pieces { piece.status is :agreed }
   }
 

@@ -4,8 +4,7 @@
 // Hints don't come through here, since they would then tell her when her numbers are wrong.
 import unicode
 import ./align { Earlier, Step }
-import ./compare { Tolerance, numbers }
-import ./paragraph { is_agreed }
+import ./compare { Tolerance, is_agreed, numbers }
 import ./search
 import ./typing { next_paragraph }
 import ./white_space { is_between_words }

@@ -1,14 +1,10 @@
 // A committed paragraph: both typings of it, cut into pieces that agree and pieces to settle.
 import json { Json }
-import unicode
 import ./align { Kind, Step }
-import ./compare { Tolerance, amounts, numbers }
+import ./compare { Tolerance, amounts, is_agreed, is_excused, numbers }
+import ./doubt { has_doubt }
 import ./punctuation { depends_on_rest, leads_to_digit }
 import ./white_space { ends_in_gap, is_padded }
-
-// A typist puts "[?]" in a word that she can't read. That also keeps typed text from passing for
-// one of the report's numbered marks.
-const doubt_mark = "[?"
 
 // What someone decided after looking at the paper.
 pub type Ruling = first | second | written(Text) | uncertain(note: Text)
@@ -39,26 +35,6 @@ pub type Paragraph { pub readonly tolerance: Tolerance, pub readonly pieces: Lis
 
 pub Paragraph is Json
 
-pub fn has_doubt(reading: Str) -> Bool { reading.contains(doubt_mark) }
-
-// Returns a reading for her to confirm or correct. The mark comes off each word that ends with it,
-// as in "skate[?]". Anywhere else it stands for something unread, as in "1[?]5", and so it stays.
-pub fn as_guessed(reading: Str) -> Text {
-  parts = reading.trim().replace("\n\n", "\n").split_text("[?]")
-  var text: Text = parts[0]
-  for at in 1..parts.size {
-    rest_of_word = parts[at].cut(' ').0.cut('\n').0
-    ends_word = parts[at - 1].char_list().last() is some(last)
-      and is_spelling(last)
-      and not rest_of_word.chars.any(is_spelling)
-    text.add(if ends_word { parts[at] } else { "[?]{parts[at]}" })
-  }
-
-  text
-}
-
-fn is_spelling(char: Char) -> Bool { unicode.is_letter(char) or unicode.is_digit(char) }
-
 pub spec fn Piece.keeps_doubt(self, ruling: Ruling) -> Bool {
   match ruling {
     :first => @first.contains("[?")
@@ -77,10 +53,6 @@ pub fn Piece.allows(self, ruling: Ruling) -> Bool {
     :written(text) => not has_doubt(text)
     :uncertain(_) => true
   }
-}
-
-pub fn is_agreed(first: Str, second: Str, tolerance: Tolerance) -> Bool {
-  compare.agree(first, second, tolerance) and not has_doubt(first) and not has_doubt(second)
 }
 
 // A piece that an earlier build committed stays agreed. `is_fresh` holds a new one to today's rule.
@@ -216,13 +188,6 @@ fn grouped(first: Str, second: Str, steps: [Step], tolerance: Tolerance) -> List
   // What agrees with its punctuation is found first, so that ignoring that can't hide it.
   joined = rejoin(first, second, merged, tolerance.counting_punctuation())
   if tolerance.ignores_punctuation { rejoin(first, second, joined, tolerance) } else { joined }
-}
-
-// Returns true if the readings agree, but wouldn't if their punctuation counted.
-fn is_excused(first: Str, second: Str, tolerance: Tolerance) -> Bool {
-  tolerance.ignores_punctuation
-    and not is_agreed(first, second, tolerance.counting_punctuation())
-    and is_agreed(first, second, tolerance)
 }
 
 // Joins a word to the next if that may make its punctuation count, as in "12. 5" against "12 5".

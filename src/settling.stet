@@ -3,6 +3,7 @@ import extra/term_ui as ui
 import extra/tui { Run, Style }
 import ./app { App, Reply }
 import ./compare
+import ./doubt { has_doubt }
 import ./job { Job, Place }
 import ./paragraph { Piece }
 import ./readings
@@ -63,7 +64,7 @@ fn description(piece: Piece) -> Str {
     :extra_line => "did the first typist skip this line?"
     :first_repeat => "did the first typist repeat this line?"
     :second_repeat => "did the second typist repeat this line?"
-    :words if paragraph.has_doubt(piece.first + piece.second) => "marked as hard to read"
+    :words if has_doubt(piece.first + piece.second) => "marked as hard to read"
     :words if figures(piece.first) != figures(piece.second) => "the numbers differ"
     :words => "the typings differ"
   }
