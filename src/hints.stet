@@ -1,7 +1,7 @@
 // All that the second typist is told about the first typing before she commits. It's about whole
 // lines, and holds no text, since "this word differs" would let her guess until she matched.
 import ./align { Step }
-import ./paragraph { Piece, skips_paragraph }
+import ./paragraph { Piece }
 import ./typing { next_paragraph }
 import ./words
 
@@ -63,6 +63,27 @@ pub fn caution(uncovered: Str, pieces: [Piece], starts_paragraph: Bool) -> Cauti
   if uncovered.ends_with("\n\n") { none } else { :goes_on }
 }
 
+// The pieces have one of his paragraphs from start to end, with nothing of hers set against it.
+// `starts_paragraph` says whether they begin where one of his does.
+pub spec fn skips_paragraph(pieces: [Piece], starts_paragraph: Bool) -> Bool {
+  any last in 0..pieces.size { ends_skipped_paragraph(pieces, last, starts_paragraph) }
+}
+
+spec fn ends_skipped_paragraph(pieces: [Piece], at: Int, starts_paragraph: Bool) -> Bool {
+  0 <= at < pieces.size
+    and pieces[at].first.ends_with("\n\n")
+    and pieces[at].second.is_empty()
+    and is_skipped_so_far(pieces, at, starts_paragraph)
+}
+
+// One of his paragraphs starts by this position, and nothing of hers is set against it until then.
+spec fn is_skipped_so_far(pieces: [Piece], end: Int, starts_paragraph: Bool) -> Bool {
+  end <= pieces.size and any start in 0..=end {
+    (if start == 0 { starts_paragraph } else { pieces[start - 1].first.ends_with("\n\n") })
+      and every at in start..end { pieces[at].first.is_empty() or pieces[at].second.is_empty() }
+  }
+}
+
 spec fn is_one_agreed_piece(pieces: [Piece]) -> Bool {
   pieces.size == 1 and pieces[0].status is :agreed and not pieces[0].second.is_empty()
 }
@@ -75,7 +96,7 @@ fn has_untyped_paragraph(pieces: [Piece], starts_paragraph: Bool, is_one_paragra
 
   var is_untyped = starts_paragraph
   for at, piece in pieces {
-    invariant if paragraph.is_skipped_so_far(pieces, at, starts_paragraph) { is_untyped }
+    invariant if is_skipped_so_far(pieces, at, starts_paragraph) { is_untyped }
 
     spec was_untyped = is_untyped
     var end = 0

@@ -208,7 +208,7 @@ pub fn Job.commit(edit self) {
   // She's given a reason not to commit before any whole paragraph that she skipped is uncovered.
   spec seen = uncovered(old @paragraphs)
   claim if (old self).caution(old @draft) returns none {
-    not paragraph.skips_paragraph(
+    not hints.skips_paragraph(
       @paragraphs[old @paragraphs.size].pieces,
       seen.is_empty() or seen.ends_with("\n\n"),
     )

@@ -1,4 +1,6 @@
 // A committed paragraph: both typings of it, cut into pieces that agree and pieces to settle.
+part paragraph_rulings
+
 import json { Json }
 import ./align { Kind, Step }
 import ./compare { Tolerance, amounts, is_agreed, is_excused, numbers }
@@ -6,9 +8,6 @@ import ./cutting
 import ./doubt { has_doubt }
 import ./punctuation { leads_to_digit }
 import ./white_space { ends_in_gap, is_padded }
-
-// What someone decided after looking at the paper.
-pub type Ruling = first | second | written(Text) | uncertain(note: Text)
 
 pub type Status = agreed | open | ruled(Ruling)
 
@@ -36,26 +35,6 @@ pub type Paragraph { pub readonly tolerance: Tolerance, pub readonly pieces: Lis
 
 pub Paragraph is Json
 
-pub spec fn Piece.keeps_doubt(self, ruling: Ruling) -> Bool {
-  match ruling {
-    :first => @first.contains("[?")
-    :second => @second.contains("[?")
-    :written(text) => text.contains("[?")
-    :uncertain(_) => false
-  }
-}
-
-pub fn Piece.allows(self, ruling: Ruling) -> Bool {
-  claim result == not @keeps_doubt(ruling)
-
-  match ruling {
-    :first => not has_doubt(@first)
-    :second => not has_doubt(@second)
-    :written(text) => not has_doubt(text)
-    :uncertain(_) => true
-  }
-}
-
 // A piece that an earlier build committed stays agreed. `is_fresh` holds a new one to today's rule.
 fn Piece.could_have_agreed(self, tolerance: Tolerance) -> Bool {
   is_agreed(@first, @second, tolerance)
@@ -67,27 +46,6 @@ fn Piece.could_have_agreed(self, tolerance: Tolerance) -> Bool {
 pub spec fn first_typing(pieces: [Piece]) -> [u8] { pieces.flat_map(piece => piece.first.bytes) }
 
 pub spec fn second_typing(pieces: [Piece]) -> [u8] { pieces.flat_map(piece => piece.second.bytes) }
-
-// The pieces have one of his paragraphs from start to end, with nothing of hers set against it.
-// `starts_paragraph` says whether they begin where one of his does.
-pub spec fn skips_paragraph(pieces: [Piece], starts_paragraph: Bool) -> Bool {
-  any last in 0..pieces.size { ends_skipped_paragraph(pieces, last, starts_paragraph) }
-}
-
-spec fn ends_skipped_paragraph(pieces: [Piece], at: Int, starts_paragraph: Bool) -> Bool {
-  0 <= at < pieces.size
-    and pieces[at].first.ends_with("\n\n")
-    and pieces[at].second.is_empty()
-    and is_skipped_so_far(pieces, at, starts_paragraph)
-}
-
-// One of his paragraphs starts by this position, and nothing of hers is set against it until then.
-pub spec fn is_skipped_so_far(pieces: [Piece], end: Int, starts_paragraph: Bool) -> Bool {
-  end <= pieces.size and any start in 0..=end {
-    (if start == 0 { starts_paragraph } else { pieces[start - 1].first.ends_with("\n\n") })
-      and every at in start..end { pieces[at].first.is_empty() or pieces[at].second.is_empty() }
-  }
-}
 
 // Only a real disagreement, a marked doubt or what may be a sign or a point is left to settle, and
 // nothing is settled yet.
@@ -202,72 +160,6 @@ proof fn joining(pieces: [Piece]) {
   if pieces.size > 0 { joining(pieces[..pieces.size - 1]) }
 }
 
-// Records a ruling on one disagreement, in place of any earlier one.
-pub fn Paragraph.settle(edit self, at: Size, take ruling: Ruling) {
-  require at < @pieces.size and @pieces[at].status is not :agreed
-  proved require if at < @pieces.size { not @pieces[at].keeps_doubt(ruling) }
-  claim @pieces.size == old @pieces.size and @tolerance == old @tolerance
-  claim @pieces[at] == Piece { ..(old @pieces)[at], status: :ruled(old ruling) }
-  claim every other in 0..@pieces.size {
-    if other != at { @pieces[other] == (old @pieces)[other] }
-  }
-
-  @pieces[at].status = :ruled(ruling)
-}
-
-// Returns the verified text of a piece, or none if it has none. Where the typists agree, it's
-// spelled and spaced as the second one had it.
-pub fn Paragraph.verified(self, at: Size) -> Text? {
-  require at < @pieces.size
-  claim (result is none) == (@pieces[at].status is :open | :ruled(:uncertain(_)))
-  claim if @pieces[at].status is :ruled(:first) { result == @pieces[at].first }
-  claim if @pieces[at].status is :agreed | :ruled(:second) { result == @pieces[at].second }
-
-  // A correction comes out exactly as it was typed, with nothing but white space around it.
-  claim if @pieces[at].status is :ruled(:written(typed)) {
-    result is some(text) and is_padded(text.bytes, typed.bytes)
-  }
-
-  claim if result is some(text) { ends_in_gap(text.bytes) }
-
-  // No number is verified unless both typists typed it or someone ruled on it.
-  claim if result is some(text) and @pieces[at].status is not :ruled(_) {
-    amounts(text.char_list()) == amounts(@pieces[at].first.char_list())
-      and amounts(text.char_list()) == amounts(@pieces[at].second.char_list())
-  }
-
-  claim if result is some(text)
-      and @pieces[at].status is not :ruled(_)
-      and not @tolerance.ignores_punctuation {
-    numbers(text.char_list()) == numbers(@pieces[at].first.char_list())
-      and numbers(text.char_list()) == numbers(@pieces[at].second.char_list())
-  }
-
-  piece = @pieces[at]
-  match piece.status {
-    :agreed | :ruled(:second) => piece.second
-    :ruled(:first) => piece.first
-    :ruled(:written(text)) => @in_place(at, text)
-    :open | :ruled(:uncertain(_)) => none
-  }
-}
-
-// Returns `text` with the white space that it needs to stand in for a piece.
-pub fn Paragraph.in_place(self, at: Size, text: Str) -> Text {
-  claim is_padded(result.bytes, text.bytes)
-  claim if @pieces[at].status is not :agreed { ends_in_gap(result.bytes) }
-
-  reading = @pieces[at].layout()
-  indent = reading[..reading.size - reading.trim_start().size]
-  gap = reading[reading.trim_end().size..]
-  proof white_space.padding(indent.bytes, text.bytes, gap.bytes)
-  if not text.is_empty() { return "{indent}{text}{gap}" }
-
-  // Taking out the end of a line leaves its line break.
-  starts_line = at == 0 or @pieces[at - 1].layout().ends_with("\n")
-  if gap.contains("\n") and not starts_line { gap } else { "" }
-}
-
 // The reading that stands for a piece until it's settled.
 pub fn Piece.layout(self) -> Str {
   if @second.is_empty() { @first } else { @second }
@@ -288,18 +180,4 @@ pub fn Paragraph.own_start(self) -> Size {
   start
 }
 
-// Returns true if it has a mark in the text.
-pub fn Piece.is_unverified(self) -> Bool { @status is :open | :ruled(:uncertain(_)) }
-
 pub fn Piece.ends_his_paragraph(self) -> Bool { @first.ends_with("\n\n") }
-
-// Returns the text that stands for this piece, as it goes inside a paragraph. A reading has a blank
-// line wherever its typist ended one. Only a blank line that she typed in a correction stays.
-pub fn Piece.unbroken(self, text: Str) -> Text {
-  claim result.bytes.word_list() == text.bytes.word_list()
-  claim if ends_in_gap(text.bytes) { ends_in_gap(result.bytes) }
-
-  proof white_space.words_without_blank_lines(text.bytes)
-  if @status is not :ruled(:written(_)) { return text.replace("\n\n", "\n") }
-  if text.ends_with("\n\n") { text[..text.size - 1] } else { text }
-}
