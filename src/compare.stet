@@ -33,7 +33,7 @@ pub fn agree(first: Str, second: Str, tolerance: Tolerance) -> Bool {
 
   // No mark for feet, inches or minutes is ignored. Only the space before one can be.
   claim if result and tolerance.spacing is not :loose {
-    units(first.char_list()) == units(second.char_list())
+    feet_and_inches(first.char_list()) == feet_and_inches(second.char_list())
   }
 
   // They have the same letters, and all else that's neither punctuation nor white space.
@@ -73,34 +73,20 @@ pub fn is_excused(first: Str, second: Str, tolerance: Tolerance) -> Bool {
     and is_agreed(first, second, tolerance)
 }
 
-// Earlier builds ignored a mark for feet, inches or minutes along with other punctuation. This is
-// only for reading what they saved.
-pub fn agreed_without_units(first: Str, second: Str, tolerance: Tolerance) -> Bool {
-  claim if result { amounts(first.char_list()) == amounts(second.char_list()) }
-
-  tolerance.ignores_punctuation
-    and agree_without_punctuation(first.char_list(), second.char_list(), tolerance, false)
-}
-
 // A word that's nothing but punctuation counts. But if all spaces are ignored, the other typist may
 // have joined it to a word, so then those are compared by themselves.
-fn agree_without_punctuation(
-  first: [Char],
-  second: [Char],
-  tolerance: Tolerance,
-  keeps_units: Bool = true,
-) -> Bool {
+fn agree_without_punctuation(first: [Char], second: [Char], tolerance: Tolerance) -> Bool {
   keeps_lone_marks = tolerance.spacing is not :loose
-  normal_form(punctuation.strip(first, keeps_lone_marks, keeps_units), tolerance)
-      == normal_form(punctuation.strip(second, keeps_lone_marks, keeps_units), tolerance)
+  normal_form(punctuation.strip(first, keeps_lone_marks), tolerance)
+      == normal_form(punctuation.strip(second, keeps_lone_marks), tolerance)
     and (keeps_lone_marks or punctuation.have_same_lone_marks(first, second))
 }
 
 // Returns the text with each tolerated difference of case or spacing taken out.
-fn normal_form(chars: [Char], tolerance: Tolerance) -> List<Char> {
+pub fn normal_form(chars: [Char], tolerance: Tolerance) -> List<Char> {
   claim numbers(result) == numbers(chars)
   claim amounts(result) == amounts(chars)
-  claim if tolerance.spacing is not :loose { units(result) == units(chars) }
+  claim if tolerance.spacing is not :loose { feet_and_inches(result) == feet_and_inches(chars) }
   claim if not tolerance.ignores_case { ink(result) == ink(chars) }
   claim substance(result)
     == if tolerance.ignores_case { substance(chars).map(without_case) } else { substance(chars) }
@@ -112,7 +98,8 @@ fn normal_form(chars: [Char], tolerance: Tolerance) -> List<Char> {
     invariant amounts(form) == amounts(chars[..at])
     invariant number_at_end(form) == number_at_end(chars[..at])
     invariant if tolerance.spacing is not :loose {
-      units(form) == units(chars[..at]) and last_digit(form) == last_digit(chars[..at])
+      feet_and_inches(form) == feet_and_inches(chars[..at])
+        and last_digit(form) == last_digit(chars[..at])
     }
 
     invariant if not tolerance.ignores_case { ink(form) == ink(chars[..at]) }
@@ -208,11 +195,12 @@ pub spec fn amounts(chars: [Char]) -> [Char] {
 }
 
 // Each digit that has an apostrophe or a quotation mark directly after it, with that mark.
-pub spec fn units(chars: [Char]) -> [Char] {
+pub spec fn feet_and_inches(chars: [Char]) -> [Char] {
   last = chars.last() else return []
   before = chars[..chars.size - 1]
   is_quote = last is '\'' | '"' | '\u{2018}'..='\u{201f}'
-  units(before) + if is_quote and last_digit(before) is some(digit) { [digit, last] } else { [] }
+  feet_and_inches(before)
+    + if is_quote and last_digit(before) is some(digit) { [digit, last] } else { [] }
 }
 
 // Returns none unless the text ends with a digit.

@@ -87,13 +87,15 @@ test "a difference in a number is never ignored" {
 
 test "no apostrophe or quotation mark is ignored directly after a digit or a fraction" {
   (number, rest) = (each("6", "55.6", "6½", "¾", "٦"), each("", "N", " long", ")", ".", "\n2"))
-  units: List<Text> = ["", "'", `"`, "‘", "’", "“", "”", "''"]
-  for at, his in units {
-    for hers in units[..at] {
-      expect spacings("{number}{his}{rest}", "{number}{hers}{rest}", true, true) == []
+  suffixes: List<Text> = ["", "'", `"`, "‘", "’", "“", "”", "''"]
+  for at, his in suffixes {
+    for hers in suffixes[..at] {
+      (first, second) = ("{number}{his}{rest}", "{number}{hers}{rest}")
+      expect spacings(first, second, ignores_case: true, ignores_punctuation: true) == []
     }
 
-    expect spacings("Shark, {number}{his}{rest}", "Shark {number}{his}{rest}", true, true)
+    (first, second) = ("Shark, {number}{his}{rest}", "Shark {number}{his}{rest}")
+    expect spacings(first, second, ignores_case: true, ignores_punctuation: true)
       == [:exact, :extra, :loose]
   }
 }
@@ -144,9 +146,9 @@ fn model_without_marks(text: Str, keeps_lone_marks: Bool) -> Text {
     (before, after) = (text[..at], text[at + 1..])
     word = before.split_in(gaps).last()?.trim() else ""
     is_lone = "{word}{after.split_in(gaps).first() else ""}".trim_chars(marks) == ""
-    is_unit = byte == '"' and before.ends_with("1")
+    is_inches = byte == '"' and before.ends_with("1")
     follows_digit = kept.ends_with("1") or kept.ends_with("1\"")
-    counts = if not marks.has(byte) or is_unit or (is_lone and keeps_lone_marks) {
+    counts = if not marks.has(byte) or is_inches or (is_lone and keeps_lone_marks) {
       true
     } else if after.trim_start_chars(marks).starts_with("1") {
       byte is '.' | '-' or kept.bytes.last() is some('1' | '.' | '-')

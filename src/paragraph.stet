@@ -6,6 +6,7 @@ import ./align { Kind, Step }
 import ./compare { Tolerance, amounts, is_agreed, is_excused, numbers }
 import ./cutting
 import ./doubt { has_doubt }
+import ./old_jobs
 import ./punctuation { leads_to_digit }
 import ./white_space { ends_in_gap, is_padded }
 
@@ -37,10 +38,7 @@ pub Paragraph is Json
 
 // A piece that an earlier build committed stays agreed. `is_fresh` holds a new one to today's rule.
 fn Piece.could_have_agreed(self, tolerance: Tolerance) -> Bool {
-  is_agreed(@first, @second, tolerance)
-    or (compare.agreed_without_units(@first, @second, tolerance)
-      and not has_doubt(@first)
-      and not has_doubt(@second))
+  is_agreed(@first, @second, tolerance) or old_jobs.was_excused(@first, @second, tolerance)
 }
 
 pub spec fn first_typing(pieces: [Piece]) -> [u8] { pieces.flat_map(piece => piece.first.bytes) }

@@ -1,7 +1,12 @@
 import ./desk { stops }
 
 fn compared(first: Str, second: Str, tolerance: Tolerance = Tolerance {}) -> Paragraph {
-  Paragraph.new(first, second, align.steps(first, second, align.Earlier {}, true), tolerance)
+  Paragraph.new(
+    first,
+    second,
+    align.steps(first, second, align.Earlier {}, is_committed: true),
+    tolerance,
+  )
 }
 
 // Returns the paragraph's text, with every disagreement given the same ruling.

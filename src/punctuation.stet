@@ -1,7 +1,7 @@
 // Says which punctuation the second typist can choose to ignore. A mark that could be part of a
 // number is never among it.
 import unicode
-import ./compare { amounts, is_figure, last_digit, number_at_end, substance, units }
+import ./compare { amounts, feet_and_inches, is_figure, last_digit, number_at_end, substance }
 
 // A question mark isn't one of these, since observers write it when they're unsure.
 pub fn is_mark(char: Char) -> Bool {
@@ -15,46 +15,60 @@ fn is_sign_or_point(char: Char) -> Bool { char is '.' | ',' or is_hyphen(char) }
 fn is_hyphen(char: Char) -> Bool { char is '-' | '\u{2010}' | '\u{2011}' }
 
 // Returns the text without the marks that can be ignored. A word that's nothing but marks stays
-// whole if `keeps_lone_marks` is true. `keeps_units` is false only for what an earlier build saved.
-pub fn strip(chars: [Char], keeps_lone_marks: Bool, keeps_units: Bool = true) -> List<Char> {
+// whole if `keeps_lone_marks` is true.
+pub fn strip(chars: [Char], keeps_lone_marks: Bool) -> List<Char> {
   claim amounts(result) == amounts(chars) and substance(result) == substance(chars)
-  claim if keeps_units { units(result) == units(chars) }
+  claim feet_and_inches(result) == feet_and_inches(chars)
 
-  ahead = digits_ahead(chars)
-  var kept = List<Char>(), is_whole = false
-
-  // The last character that was kept, other than a unit, so that the hyphen counts in 6'- as in 6-.
-  var before: Char? = none
+  var kept = List<Char>(), sieve = Sieve.new(chars, keeps_lone_marks)
   for at, char in chars {
     invariant amounts(kept) == amounts(chars[..at]) and substance(kept) == substance(chars[..at])
-    invariant if ahead[at] is :digit { number_at_end(kept) == number_at_end(chars[..at]) }
-    invariant kept.last() == before or (kept.last() is some(last) and is_quote(last))
-    invariant if keeps_units { units(kept) == units(chars[..at]) }
+    invariant if sieve.ahead[at] is :digit { number_at_end(kept) == number_at_end(chars[..at]) }
+    invariant kept.last() == sieve.before or (kept.last() is some(last) and is_quote(last))
+    invariant feet_and_inches(kept) == feet_and_inches(chars[..at])
     invariant last_digit(kept) == last_digit(chars[..at])
       or (at > 0
         and is_mark(chars[at - 1])
-        and not is_whole
-        and ahead[at] is not :digit
-        and not (keeps_units and ends_in_unit(chars[..at])))
+        and not sieve.is_whole
+        and sieve.ahead[at] is not :digit
+        and not ends_in_feet_or_inches(chars[..at]))
 
-    if at == 0 or chars[at - 1] is ' ' | '\n' {
-      is_whole = keeps_lone_marks and starts_with_lone_marks(chars[at..])
-    }
-
-    if is_whole or not is_mark(char) or is_in_number(before, char, ahead[at + 1]) {
-      kept.push(char)
-      before = char
-    } else if keeps_units and ends_in_unit(chars[..at + 1]) {
-      kept.push(char)
-    }
+    // The sieve doesn't hold a mark for feet or inches, so the hyphen counts in 6'- as in 6-.
+    if sieve.holds(chars, at) or ends_in_feet_or_inches(chars[..at + 1]) { kept.push(char) }
   }
 
   kept
 }
 
+// Goes through a text, and picks out all but the punctuation that's no part of a number.
+pub type Sieve {
+  keeps_lone_marks: Bool,
+  pub readonly ahead: List<Ahead>,
+  // The current word is nothing but marks, and is being kept.
+  pub readonly is_whole: Bool = false,
+  // The last character that it held.
+  pub readonly before: Char? = none,
+}
+
+pub fn Sieve.new(chars: [Char], keeps_lone_marks: Bool) -> Sieve {
+  Sieve { keeps_lone_marks, ahead: digits_ahead(chars) }
+}
+
+// Returns true if the character at this position counts. Each position has to be asked in turn.
+pub fn Sieve.holds(edit self, chars: [Char], at: Size) -> Bool {
+  if at == 0 or chars[at - 1] is ' ' | '\n' {
+    @is_whole = @keeps_lone_marks and starts_with_lone_marks(chars[at..])
+  }
+
+  char = chars[at]
+  counts = @is_whole or not is_mark(char) or is_in_number(@before, char, @ahead[at + 1])
+  if counts { @before = char }
+  counts
+}
+
 // Returns true if the last character may stand for feet, inches or minutes. Inches are also typed
 // as two apostrophes.
-fn ends_in_unit(chars: [Char]) -> Bool {
+fn ends_in_feet_or_inches(chars: [Char]) -> Bool {
   [before, mark] = chars.last_items(2) else return false
   if is_numeral(before) { return is_quote(mark) }
   chars.size > 2
@@ -76,7 +90,7 @@ pub fn depends_on_rest(reading: Str, rest: Str) -> Bool {
 
   next = first_letter_or_digit(rest) else return false
   chars = reading.char_list()
-  strip(chars + [next], true) != strip(chars, true) + [next]
+  strip(chars + [next], keeps_lone_marks: true) != strip(chars, keeps_lone_marks: true) + [next]
 }
 
 // Returns true if a digit comes before any letter, or none if the text has neither.
@@ -144,7 +158,7 @@ fn seams(chars: [Char]) -> List<Seam> {
 }
 
 // What comes next, if all but letters and digits are passed over.
-type Ahead =
+pub type Ahead =
   | digit         // a digit in the same word
   | spaced_digit  // one further along the line
   | digit_below   // one on a later line
