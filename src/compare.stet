@@ -2,7 +2,7 @@
 import json { Json }
 import unicode
 import ./doubt { has_doubt }
-import ./punctuation
+import ./punctuation { Ahead }
 
 pub table Spacing | description: Str {
   exact           | "every space counts"
@@ -76,10 +76,14 @@ pub fn is_excused(first: Str, second: Str, tolerance: Tolerance) -> Bool {
 // A word that's nothing but punctuation counts. But if all spaces are ignored, the other typist may
 // have joined it to a word, so then those are compared by themselves.
 fn agree_without_punctuation(first: [Char], second: [Char], tolerance: Tolerance) -> Bool {
+  bare_form(first, tolerance) == bare_form(second, tolerance)
+    and (tolerance.spacing is not :loose or punctuation.have_same_lone_marks(first, second))
+}
+
+// Returns the normal form of the text without its punctuation. `next` is what comes after the text.
+pub fn bare_form(chars: [Char], tolerance: Tolerance, next: Ahead = :other) -> List<Char> {
   keeps_lone_marks = tolerance.spacing is not :loose
-  normal_form(punctuation.strip(first, keeps_lone_marks), tolerance)
-      == normal_form(punctuation.strip(second, keeps_lone_marks), tolerance)
-    and (keeps_lone_marks or punctuation.have_same_lone_marks(first, second))
+  normal_form(punctuation.strip(chars, keeps_lone_marks, next), tolerance)
 }
 
 // Returns the text with each tolerated difference of case or spacing taken out.

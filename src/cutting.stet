@@ -1,11 +1,48 @@
 // Decides where a commit is cut into pieces. Lining up gives a step for each word, and the passes
 // here join those into what she reads as one agreement or one stop.
-import ./align { Step }
+import ./align { Kind, Step }
 import ./compare { Tolerance, is_agreed, is_excused }
-import ./punctuation { depends_on_rest }
+import ./punctuation
+import ./signs
+import ./white_space { ends_in_gap }
+
+// Both readings of one piece, before it's judged.
+pub data Cut { kind: Kind, first: Str, second: Str }
+
+// The steps only say where to cut. The claims hold wherever that is, so long as it's between words.
+pub fn cut_up(first: Str, second: Str, steps: [Step], tolerance: Tolerance) -> List<Cut> {
+  proved require ends_in_gap(first.bytes) and ends_in_gap(second.bytes)
+  proved require align.splits_no_word(steps, first.bytes, second.bytes)
+  claim result.flat_map(cut => cut.first.bytes) == first.bytes
+    and result.flat_map(cut => cut.second.bytes) == second.bytes
+  claim every cut in result {
+    ends_in_gap(cut.first.bytes) and ends_in_gap(cut.second.bytes)
+  }
+
+  claim if steps.size == 1 {
+    result.size == 1 and result[0].first == first and result[0].second == second
+  }
+
+  var cuts = List<Cut>(), first_at = 0, second_at = 0
+  stretches = grouped(first, second, steps, tolerance)
+  for at, stretch in stretches {
+    invariant cuts.flat_map(cut => cut.first.bytes) == first.bytes[..first_at]
+    invariant cuts.flat_map(cut => cut.second.bytes) == second.bytes[..second_at]
+    invariant if stretches.size <= 1 { cuts.is_empty() and first_at == 0 and second_at == 0 }
+
+    if at == stretches.size - 1 { break }
+    (his, hers) = (first[first_at..stretch.first_end], second[second_at..stretch.second_end])
+    cuts.push(Cut { kind: stretch.kind, first: his, second: hers })
+    (first_at, second_at) = (stretch.first_end, stretch.second_end)
+  }
+
+  last_kind = stretches.last()?.kind else :words
+  cuts.push(Cut { kind: last_kind, first: first[first_at..], second: second[second_at..] })
+  cuts
+}
 
 // Returns a step for each piece.
-pub fn grouped(first: Str, second: Str, steps: [Step], tolerance: Tolerance) -> List<Step> {
+fn grouped(first: Str, second: Str, steps: [Step], tolerance: Tolerance) -> List<Step> {
   merged = merge(first, second, tie(first, second, steps, tolerance), tolerance)
   if tolerance.spacing is not :loose { return merged }
 
@@ -22,10 +59,8 @@ fn tie(first: Str, second: Str, steps: [Step], tolerance: Tolerance) -> List<Ste
   for step in steps {
     if tied.last() is some(last) and last.kind is :words and step.kind is :words {
       (his, hers) = readings_of(last, tied.get(tied.size - 2), first, second)
-      is_tied = is_excused(his, hers, tolerance)
-        and (depends_on_rest(his, first[last.first_end..])
-          or depends_on_rest(hers, second[last.second_end..]))
-      if is_tied { _ = tied.pop() }
+      (his_rest, her_rest) = (first[last.first_end..], second[last.second_end..])
+      if signs.needs_next_word(his, his_rest, hers, her_rest, tolerance) { _ = tied.pop() }
     }
 
     tied.push(step)

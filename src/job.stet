@@ -11,7 +11,6 @@ import ./compare { Tolerance }
 import ./hints { Caution, Hint }
 import ./lookalike { closest_steps, comes_next, has_other_numbers, is_repeat }
 import ./paragraph { Paragraph, Piece, Ruling, Status, first_typing, second_typing }
-import ./punctuation
 import ./record { Effect, Entry, Phrase }
 import ./report { Report }
 import ./reruling
@@ -281,12 +280,9 @@ fn Job.compared(self, second: Str, steps: [Step]) -> Paragraph {
   proved require ends_in_gap(second.bytes)
   proved require align.splits_no_word(steps, @hidden.contents(), second.bytes)
 
-  // If she stops short of the end of his paragraph, the digit of a sign may still be hidden.
   first = @covered_by(steps)
-  rest = typing.next_paragraph(@hidden.text()[first.size..])
-  goes_on = not first.ends_with("\n\n") and not rest.is_empty()
-  is_before_digit = goes_on and punctuation.leads_to_digit(rest) == true
-  Paragraph.new(first, second, steps, @tolerance, is_before_digit)
+  hidden_rest = typing.rest_of_paragraph(@hidden.text(), first.size)
+  Paragraph.new(first, second, steps, @tolerance, hidden_rest)
 }
 
 fn Job.covered_by(self, steps: [Step]) -> Str { @hidden.text()[..steps.last()?.first_end else 0] }

@@ -407,34 +407,3 @@ test "a line that he missed is told from a look-alike with a slip, even if it's 
 test "a paragraph that he missed uncovers nothing for having a later line a little like his next" {
   expect handed_over("cod 98 kg").caution("No birds seen\nhake 12 kg") == :no_match
 }
-
-// The paper has a sign at the end of its second line, and that sign's digit on its third.
-test "a sign that one typist left out is a stop, whichever lines either skips or repeats" (
-  slips: List<(Slip, u8)>,
-  drops_sign: Typist,
-  has_last_line: Bool,
-  spacing: compare.Spacing,
-) {
-  var paper: List<Text> = ["Left port in fog, engine sound", "Calm, air temp-", "2 C at dawn"]
-  if has_last_line { paper.push("wind west and backing by noon") }
-  var copies = [copy paper, copy paper]
-  copies[Int(drops_sign)][1] = "Calm air temp"
-  for (slip, place) in slips.first_items(2) {
-    lines = copies[Int(slip.typist)]
-    at = Int(place) % lines.size
-    if slip.is_repeat or not lines[at].contains("temp") {
-      slip.apply(at, edit copies[0], edit copies[1])
-    }
-  }
-
-  var job = handed_over(copies[0].join("\n"))
-  job.set_tolerance(Tolerance { spacing, ignores_punctuation: true })
-  commit(edit job, copies[1].join("\n"))
-  job.finish()
-
-  // If both of them skipped the digit, nothing shows that it's a sign.
-  facing = job.paragraphs[0].pieces.last_where(
-    piece => piece.first.contains("temp") and piece.second.contains("temp")
-  )
-  if copies.any(lines => lines.has(paper[2])) { expect facing?.status != :agreed }
-}

@@ -3,11 +3,11 @@ part paragraph_rulings
 
 import json { Json }
 import ./align { Kind, Step }
-import ./compare { Tolerance, amounts, is_agreed, is_excused, numbers }
-import ./cutting
+import ./compare { Tolerance, amounts, is_agreed, numbers }
+import ./cutting { Cut }
 import ./doubt { has_doubt }
 import ./old_jobs
-import ./punctuation { leads_to_digit }
+import ./signs { differ_before_digit }
 import ./white_space { ends_in_gap, is_padded }
 
 pub type Status = agreed | open | ruled(Ruling)
@@ -54,86 +54,39 @@ pub spec fn is_fresh(paragraph: Paragraph, tolerance: Tolerance) -> Bool {
   }
 }
 
-// The steps only say where to cut. The claims hold wherever that is, so long as it's between words.
-// `is_before_digit` says that his paragraph goes on after `first`, with a digit.
+// `hidden_rest` is what's left of his paragraph after `first`. None of it goes in the pieces.
 pub fn Paragraph.new(
   first: Str,
   second: Str,
   steps: [Step],
   tolerance: Tolerance,
-  is_before_digit: Bool = false,
+  hidden_rest: Str = "",
 ) -> Paragraph {
   proved require ends_in_gap(first.bytes) and ends_in_gap(second.bytes)
   proved require align.splits_no_word(steps, first.bytes, second.bytes)
   claim first_typing(result.pieces) == first.bytes and second_typing(result.pieces) == second.bytes
   claim is_fresh(result, tolerance)
-  claim if steps.size == 1 and is_agreed(first, second, tolerance) and not is_before_digit {
+  claim if steps.size == 1
+      and is_agreed(first, second, tolerance)
+      and signs.leads_to_digit(hidden_rest) != true {
     result.pieces.size == 1 and result.pieces[0].status is :agreed
   }
 
-  var pieces = List<Piece>(), first_at = 0, second_at = 0
-  stretches = cutting.grouped(first, second, steps, tolerance)
-  for at, stretch in stretches {
-    invariant first_typing(pieces) == first.bytes[..first_at]
-    invariant second_typing(pieces) == second.bytes[..second_at]
-    invariant if stretches.size <= 1 { pieces.is_empty() and first_at == 0 and second_at == 0 }
-
-    if at == stretches.size - 1 { break }
-    (his, hers) = (first[first_at..stretch.first_end], second[second_at..stretch.second_end])
-    pieces.push(Piece.new(stretch.kind, his, hers, tolerance))
-    (first_at, second_at) = (stretch.first_end, stretch.second_end)
-  }
-
-  last_kind = stretches.last()?.kind else :words
-  pieces.push(Piece.new(last_kind, first[first_at..], second[second_at..], tolerance))
-  spec was = pieces
-  stop_at_signs(edit pieces, tolerance, is_before_digit)
-  proof flat_map_same(was, piece => piece.first.bytes, pieces, piece => piece.first.bytes)
-  proof flat_map_same(was, piece => piece.second.bytes, pieces, piece => piece.second.bytes)
+  cuts = cutting.cut_up(first, second, steps, tolerance)
+  is_sign_stop = signs.find_stops(cuts, hidden_rest, tolerance)
+  pieces = List.filled_by(cuts.size, at => Piece.new(cuts[at], is_sign_stop[at], tolerance))
+  proof flat_map_same(cuts, cut => cut.first.bytes, pieces, piece => piece.first.bytes)
+  proof flat_map_same(cuts, cut => cut.second.bytes, pieces, piece => piece.second.bytes)
   Paragraph { tolerance, pieces }
 }
 
-// A mark at the end of a piece counts if the verified text could have a digit next. That may come
-// from either typist, and from beyond a line that she'll leave out.
-fn stop_at_signs(edit pieces: List<Piece>, tolerance: Tolerance, ends_before_digit: Bool) {
-  claim pieces.size == old pieces.size
-    and every at, piece in pieces { is_same_or_stopped((old pieces)[at], piece, tolerance) }
-
-  claim if pieces.size == 1 and not ends_before_digit { pieces == old pieces }
-
-  var is_before_digit = ends_before_digit
-  for at in reverse 0..pieces.size {
-    invariant if at == pieces.size { is_before_digit == ends_before_digit }
-
-    edit piece = pieces[at]
-    if is_before_digit and differ_before_digit(piece.first, piece.second, tolerance) {
-      piece.status = :open
-    }
-
-    is_before_digit = (leads_to_digit(piece.first) else is_before_digit)
-      or (leads_to_digit(piece.second) else is_before_digit)
-  }
-}
-
-spec fn is_same_or_stopped(was: Piece, now: Piece, tolerance: Tolerance) -> Bool {
-  now == was
-    or (now == Piece { ..was, status: :open }
-      and differ_before_digit(was.first, was.second, tolerance))
-}
-
-// Returns true if the readings agree, but would differ in a sign or a point if a digit came next.
-// In the middle of both lines only a sign does, since `cutting` has seen to any point of a number.
-fn differ_before_digit(first: Str, second: Str, tolerance: Tolerance) -> Bool {
-  digit = if first.ends_with(" ") and second.ends_with(" ") { "\n0" } else { "0" }
-  is_excused(first, second, tolerance) and not is_agreed(first + digit, second + digit, tolerance)
-}
-
-fn Piece.new(kind: Kind, first: Str, second: Str, tolerance: Tolerance) -> Piece {
+fn Piece.new(cut: Cut, is_sign_stop: Bool, tolerance: Tolerance) -> Piece {
+  is_stop = is_sign_stop or not is_agreed(cut.first, cut.second, tolerance)
   Piece {
-    kind,
-    first,
-    second,
-    status: if is_agreed(first, second, tolerance) { :agreed } else { :open },
+    kind: cut.kind,
+    first: cut.first,
+    second: cut.second,
+    status: if is_stop { :open } else { :agreed },
   }
 }
 

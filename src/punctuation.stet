@@ -15,12 +15,12 @@ fn is_sign_or_point(char: Char) -> Bool { char is '.' | ',' or is_hyphen(char) }
 fn is_hyphen(char: Char) -> Bool { char is '-' | '\u{2010}' | '\u{2011}' }
 
 // Returns the text without the marks that can be ignored. A word that's nothing but marks stays
-// whole if `keeps_lone_marks` is true.
-pub fn strip(chars: [Char], keeps_lone_marks: Bool) -> List<Char> {
+// whole if `keeps_lone_marks` is true. `next` is what comes after the text.
+pub fn strip(chars: [Char], keeps_lone_marks: Bool, next: Ahead = :other) -> List<Char> {
   claim amounts(result) == amounts(chars) and substance(result) == substance(chars)
   claim feet_and_inches(result) == feet_and_inches(chars)
 
-  var kept = List<Char>(), sieve = Sieve.new(chars, keeps_lone_marks)
+  var kept = List<Char>(), sieve = Sieve.new(chars, keeps_lone_marks, next)
   for at, char in chars {
     invariant amounts(kept) == amounts(chars[..at]) and substance(kept) == substance(chars[..at])
     invariant if sieve.ahead[at] is :digit { number_at_end(kept) == number_at_end(chars[..at]) }
@@ -50,8 +50,8 @@ pub type Sieve {
   pub readonly before: Char? = none,
 }
 
-pub fn Sieve.new(chars: [Char], keeps_lone_marks: Bool) -> Sieve {
-  Sieve { keeps_lone_marks, ahead: digits_ahead(chars) }
+pub fn Sieve.new(chars: [Char], keeps_lone_marks: Bool, next: Ahead = :other) -> Sieve {
+  Sieve { keeps_lone_marks, ahead: digits_ahead(chars, next) }
 }
 
 // Returns true if the character at this position counts. Each position has to be asked in turn.
@@ -83,23 +83,6 @@ fn starts_with_lone_marks(chars: [Char]) -> Bool {
   chars.first_where(char => not is_mark(char)) is none | some(' ' | '\n')
 }
 
-// Returns true if the marks at the end of a reading can't be judged without what follows it. They
-// may be part of a number there, or the other typist may have joined a lone mark there to a word.
-pub fn depends_on_rest(reading: Str, rest: Str) -> Bool {
-  if not reading.ends_with("\n") and is_lone(rest.words().first() else "") { return true }
-
-  next = first_letter_or_digit(rest) else return false
-  chars = reading.char_list()
-  strip(chars + [next], keeps_lone_marks: true) != strip(chars, keeps_lone_marks: true) + [next]
-}
-
-// Returns true if a digit comes before any letter, or none if the text has neither.
-pub fn leads_to_digit(text: Str) -> Bool? { first_letter_or_digit(text).map(is_numeral) }
-
-fn first_letter_or_digit(text: Str) -> Char? {
-  text.chars.first_where(char => is_numeral(char) or unicode.is_letter(char))
-}
-
 // Returns false if cutting each text at its position, which is between words, may part a lone mark
 // from the same mark in the other.
 pub fn are_level(first: Str, first_at: Size, second: Str, second_at: Size) -> Bool {
@@ -122,7 +105,7 @@ fn touches_lone_mark(text: Str, at: Size) -> Bool {
   is_lone(text[at..].words().first() else "") or is_lone(last_word)
 }
 
-fn is_lone(word: Str) -> Bool { not word.is_empty() and word.chars.all(is_mark) }
+pub fn is_lone(word: Str) -> Bool { not word.is_empty() and word.chars.all(is_mark) }
 
 // The marks between two of a text's other characters, and those of them that are words by
 // themselves.
@@ -161,16 +144,16 @@ fn seams(chars: [Char]) -> List<Seam> {
 pub type Ahead =
   | digit         // a digit in the same word
   | spaced_digit  // one further along the line
-  | digit_below   // one on a later line
+  | far_digit     // one on a later line, or beyond words that may be left out
   | letter        // a letter, with nothing passed over
   | other
 
 // Returns what's ahead at each position, including the end.
-fn digits_ahead(chars: [Char]) -> List<Ahead> {
+fn digits_ahead(chars: [Char], at_end: Ahead) -> List<Ahead> {
   claim result.size == chars.size + 1
   claim every at, char in chars { result[at] == ahead_from(char, result[at + 1]) }
 
-  var ahead = List.filled(chars.size + 1, Ahead.other)
+  var ahead = List.filled(chars.size + 1, at_end)
   for at in reverse 0..chars.size { ahead[at] = ahead_from(chars[at], ahead[at + 1]) }
   ahead
 }
@@ -180,7 +163,7 @@ fn ahead_from(char: Char, next: Ahead) -> Ahead {
   if not is_mark(char) and not is_figure(char) and unicode.is_letter(char) { return :letter }
   match (char, next) {
     (_, :letter | :other) => :other
-    ('\n', _) => :digit_below
+    ('\n', _) => :far_digit
     (' ', :digit) => :spaced_digit
     else => next
   }
@@ -192,14 +175,14 @@ fn is_in_number(before: Char?, mark: Char, ahead: Ahead) -> Bool {
   match ahead {
     :digit => is_sign_or_point(mark) or (before is some(char) and is_figure(char))
     :spaced_digit => is_hyphen(mark) or (is_sign_or_point(mark) and follows_digit)
-    :digit_below => is_hyphen(mark)
+    :far_digit => is_hyphen(mark)
     :letter => false
     :other => is_hyphen(mark) and follows_digit
   }
 }
 
 // Returns true for a digit of any script, and for a figure such as ½.
-fn is_numeral(char: Char) -> Bool {
+pub fn is_numeral(char: Char) -> Bool {
   if is_mark(char) { return false }  // This keeps the claims from resting on Unicode's tables.
   char is '0'..='9' or unicode.category(char) is :decimal_number | :letter_number | :other_number
 }

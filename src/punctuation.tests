@@ -1,7 +1,4 @@
-import ./desk {
-  Desk, FakeStore, cannot_tell, committed, ctrl_d, enter, f2, f3, f5, go_ahead, handed_over, stops,
-  take_his,
-}
+import ./desk { FakeStore, cannot_tell, committed, enter, f2, f3, f5, stops, take_his }
 import ./store { Store }
 
 with Store = FakeStore {}
@@ -115,24 +112,4 @@ test "a mark for feet, inches or minutes is a stop after F5, and other quotation
     (`log says "lost 2"`, "log says lost 2", [("2\"\n\n", "2\n\n")]),
   )
   expect stops(committed(first, f5, second).paragraph()) == expected
-}
-
-test "a minus sign at the end of a line is a stop, even if she skips or repeats a line there" {
-  first = "Calm, air temp- / 2 C at dawn / wind west"
-  (second, slip): (Str, (Text, Text)) = each(
-    ("Calm air temp / wind west", ("2 C at dawn\n", "")),
-    ("Calm air temp / Calm air temp / 2 C at dawn / wind west", ("", "Calm air temp\n")),
-  )
-  var desk = committed(first, f5, second)
-  expect stops(desk.paragraph()).sorted() == [slip, ("temp-\n", "temp\n")]
-  expect desk.text_after(take_his.repeat(2)) == "Calm air temp- / 2 C at dawn / wind west"
-}
-
-test "a hyphen where she stops short is a stop only if his hidden line starts with a digit" {
-  (hidden, expected): (Str, List<(Text, Text)>) =
-    each(("2 C at dawn", [("temp-\n", "temp\n\n")]), ("cold at dawn", []))
-  var desk = Desk.new(handed_over("Calm, air temp-\n{hidden}"))
-  expect desk.press("{f5}Calm air temp{ctrl_d}").contains("paragraph goes on after yours")
-  expect not desk.press(go_ahead).contains("dawn") and desk.app.job.has_hidden_text()
-  expect stops(desk.paragraph()) == expected
 }

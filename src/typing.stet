@@ -49,6 +49,11 @@ pub fn next_paragraph(text: Str) -> Str {
   text[..text.size - (rest else "").size]
 }
 
+// Returns what's left of a paragraph from this byte on, which is nothing if one has just ended.
+pub fn rest_of_paragraph(text: Str, at: Size) -> Str {
+  if text[..at].ends_with("\n\n") { "" } else { next_paragraph(text[at..]) }
+}
+
 // Returns the first paragraph of a draft, tidied.
 pub fn first_paragraph(draft: Str) -> Text {
   claim ends_in_gap(result.bytes) and tidy(draft).starts_with(result)
