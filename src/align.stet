@@ -25,6 +25,11 @@ pub data Earlier {
   all_second: Text = "",
 }
 
+// Returns true if what's still hidden begins where one of his paragraphs does.
+pub fn Earlier.ends_his_paragraph(self) -> Bool {
+  @all_first.is_empty() or @all_first.ends_with("\n\n")
+}
+
 pub spec fn splits_no_word(steps: [Step], first: [u8], second: [u8]) -> Bool {
   every step in steps {
     is_between_words(first, step.first_end) and is_between_words(second, step.second_end)
@@ -174,6 +179,14 @@ fn steps_around(
   }
 
   found
+}
+
+// Returns the steps of a paragraph of hers that lines up with nothing. Each of her lines is one.
+pub fn with_nothing(second: Str, earlier: Earlier, tolerance: Tolerance) -> List<Step> {
+  claim splits_no_word(result, [], second.bytes)
+  claim every step in result { step.first_end == 0 }
+
+  steps("", second, earlier, is_committed: true, tolerance)
 }
 
 // Returns steps for a first typing that the second typist has nothing for.

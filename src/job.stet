@@ -152,23 +152,9 @@ pub fn Job.caution(self, draft: Str) -> Caution? {
     result == :no_match
   }
 
-  typed = typing.first_paragraph(draft)
-  steps = @commit_steps(typed)
-  hints.caution(@covered_by(steps), @compared(typed, steps).pieces, @is_at_his_paragraph())
-}
-
-// Returns true if the hidden typing begins where one of his paragraphs does.
-fn Job.is_at_his_paragraph(self) -> Bool {
-  claim result == (uncovered(@paragraphs).is_empty() or uncovered(@paragraphs).ends_with("\n\n"))
-
-  var seen = ""
-  for at, done in @paragraphs {
-    invariant seen.bytes == uncovered(@paragraphs[..at])
-
-    seen.add(done.first_text())
-  }
-
-  seen.is_empty() or seen.ends_with("\n\n")
+  (typed, earlier) = (typing.first_paragraph(draft), @earlier())
+  steps = lookalike.commit_steps(@hidden.text(), typed, earlier, @tolerance)
+  hints.caution(@covered_by(steps), @compared(typed, steps).pieces, earlier.ends_his_paragraph())
 }
 
 // Commits the draft's first paragraph, and uncovers the part of the first typing that goes with it.
@@ -213,9 +199,8 @@ pub fn Job.commit(edit self) {
     )
   }
 
-  second = typing.first_paragraph(@draft)
-  @uncover(second, @commit_steps(second))
-  @draft = typing.tidy(@draft)[second.size..]
+  second = @take_paragraph()
+  @uncover(second, lookalike.commit_steps(@hidden.text(), second, @earlier(), @tolerance))
 }
 
 // Commits the draft's first paragraph as one that lines up with nothing. This isn't among the
@@ -236,10 +221,9 @@ pub fn Job.commit_alone(edit self) {
   claim first_typing(@paragraphs[old @paragraphs.size].pieces).is_empty()
   claim @hidden.contents() == (old @hidden).contents()
 
-  second = typing.first_paragraph(@draft)
-  steps = align.steps("", second, @earlier(), is_committed: true, @tolerance)
+  second = @take_paragraph()
+  steps = align.with_nothing(second, @earlier(), @tolerance)
   @paragraphs.push(Paragraph.new("", second, steps, @tolerance))
-  @draft = typing.tidy(@draft)[second.size..]
 }
 
 pub fn Job.has_hidden_text(self) -> Bool { not @hidden.text().is_empty() }
@@ -267,6 +251,16 @@ pub fn Job.finish(edit self) {
   @stage = :typed_twice
 }
 
+// Takes the first paragraph out of her draft, tidied, and leaves her the rest.
+fn Job.take_paragraph(edit self) -> Text {
+  claim result == typing.first_paragraph(old @draft)
+  claim result.bytes + @draft.bytes == typing.tidy(old @draft).bytes
+
+  taken = typing.first_paragraph(@draft)
+  @draft = typing.tidy(@draft)[taken.size..]
+  taken
+}
+
 fn Job.uncover(edit self, second: Str, steps: [Step]) {
   proved require @stage is :second_typing and ends_in_gap(second.bytes)
   proved require align.splits_no_word(steps, @hidden.contents(), second.bytes)
@@ -287,10 +281,6 @@ fn Job.compared(self, second: Str, steps: [Step]) -> Paragraph {
 
 fn Job.covered_by(self, steps: [Step]) -> Str { @hidden.text()[..steps.last()?.first_end else 0] }
 
-fn Job.commit_steps(self, second: Str) -> List<Step> {
-  lookalike.commit_steps(@hidden.text(), second, @earlier(), @tolerance)
-}
-
 fn Job.earlier(self) -> Earlier {
   claim if @paragraphs.last() is some(last) {
     result.first.bytes == first_typing(last.pieces)
@@ -299,13 +289,18 @@ fn Job.earlier(self) -> Earlier {
     result.first.is_empty() and result.second.is_empty()
   }
 
+  claim result.all_first.bytes == uncovered(@paragraphs)
+
   last = @paragraphs.last() else return Earlier {}
-  Earlier {
-    first: last.first_text(),
-    second: last.second_text(),
-    all_first: @paragraphs.map(done => done.first_text()).join(""),
-    all_second: @paragraphs.map(done => done.second_text()).join(""),
+  var earlier = Earlier { first: last.first_text(), second: last.second_text() }
+  for at, done in @paragraphs {
+    invariant earlier.all_first.bytes == uncovered(@paragraphs[..at])
+
+    earlier.all_first.add(done.first_text())
+    earlier.all_second.add(done.second_text())
   }
+
+  earlier
 }
 
 // Records a typist's ruling on one disagreement, in place of any earlier one.

@@ -49,7 +49,7 @@ pub fn commit_steps(first: Str, second: Str, earlier: Earlier, tolerance: Tolera
     if not mostly_differ(number_pairs(first, second, steps)) { return steps }
   }
 
-  align.steps("", second, earlier, is_committed: true, tolerance)
+  align.with_nothing(second, earlier, tolerance)
 }
 
 // Returns steps that cover all of two paragraphs that agree. The search goes by words and lines, so
@@ -108,7 +108,7 @@ pub fn closest_steps(
 
   is_next = starts_with_words(first, second)
   if not is_next and is_behind(second, earlier) {
-    return align.steps("", second, earlier, is_committed: true, tolerance)
+    return align.with_nothing(second, earlier, tolerance)
   }
 
   start = if is_next { 0 } else { passed_over(first, second, earlier) }
