@@ -50,48 +50,55 @@ pub fn steps(
   var keys = Keys.new(tolerance.ignores_punctuation)
   first_words = words.split(first, edit keys)
   second_words = words.split(second, edit keys)
-  repeats = repeated_lines(second_words, words.split(earlier.second, edit keys))
+  typed_before = repeated_lines(second_words, words.split(earlier.second, edit keys))
 
   // If the last paragraph was paired with a look-alike that came after it, she's now typing lines
   // that it has used up. Passing over those cheaply gets the typings back in step.
   used_up = repeated_lines(second_words, words.split(earlier.first, edit keys))
-  repeated = repeats.union(used_up)
-  var path = search.cheapest_path(first_words, second_words, is_committed, at => repeated.has(at))
-
-  // Short lines are cheaper to pair with anything than to leave unmatched.
-  if is_committed and has_nothing_in_common(first_words, second_words, path) {
-    path = search.cheapest_path([], second_words, is_committed, at => repeated.has(at))
+  path = best_path(first_words, second_words, is_committed, typed_before.union(used_up))
+  stretches = if is_committed {
+    committed_stretches(first_words, second_words, path)
+  } else {
+    path.map(stretch_of)
   }
 
-  var found = List<Step>()
-  for run in path.chunks_by(stride => stride.is_match(first_words, second_words)) {
+  var found = List<Step>(), first_at = 0, second_at = 0
+  for stretch in stretches {
     invariant splits_no_word(found, first.bytes, second.bytes)
 
-    if is_committed and missed_lines(first_words, second_words, run) is some((his, hers)) {
-      found.append(steps_around(first_words, second_words, his, hers, repeats))
-      continue
-    }
-
-    for stride in run {
-      first_end = end_of(first_words, stride.first_end)
-      second_end = end_of(second_words, stride.second_end)
-      match stride.move {
-        :skip(_) =>
-          found.append(skipped_steps(first_words, stride.first_start, stride.first_end, second_end))
-        :add_line =>
-          found.push(Step { kind: added_kind(stride.second_start, repeats), first_end, second_end })
-        :pair | :join_first(_) | :join_second(_) | :add =>
-          found.push(Step { kind: :words, first_end, second_end })
+    first_end = end_of(first_words, stretch.first_end)
+    second_end = end_of(second_words, stretch.second_end)
+    match stretch.content {
+      :words => found.push(Step { kind: :words, first_end, second_end })
+      :his_words =>
+        found.append(skipped_steps(first_words, first_at, stretch.first_end, second_end))
+      :her_line => {
+        kind: Kind = if typed_before.has(second_at) { :second_repeat } else { :extra_line }
+        found.push(Step { kind, first_end, second_end })
       }
     }
-  }
 
-  if is_committed and path.last() is some(last) {
-    end = end_of_repeats(first_words, last.first_end)
-    found.append(skipped_steps(first_words, last.first_end, end, second.size))
+    (first_at, second_at) = (stretch.first_end, stretch.second_end)
   }
 
   found
+}
+
+// `cheap_lines` has the start of each line of hers that costs little to leave unmatched.
+fn best_path(
+  first: [Word],
+  second: [Word],
+  is_committed: Bool,
+  cheap_lines: Set<Size>,
+) -> List<Stride> {
+  path = search.cheapest_path(first, second, is_committed, at => cheap_lines.has(at))
+
+  // Short lines are cheaper to pair with anything than to leave unmatched.
+  if is_committed and has_nothing_in_common(first, second, path) {
+    return search.cheapest_path([], second, is_committed, at => cheap_lines.has(at))
+  }
+
+  path
 }
 
 // A paragraph of fewer words than this may be mistyped throughout, and still be the same one.
@@ -101,8 +108,42 @@ fn has_nothing_in_common(first: [Word], second: [Word], path: [Stride]) -> Bool 
   second.size >= min_words_to_tell and not path.any(stride => stride.is_match(first, second))
 }
 
-fn added_kind(line_start: Size, repeats: Set<Size>) -> Kind {
-  if repeats.has(line_start) { :second_repeat } else { :extra_line }
+type Content =
+  | words      // words within a line, from either typist or both
+  | his_words  // what only he has, which may be any number of lines
+  | her_line   // a line that only she has
+
+// Every step is made from a stretch. It counts in words, and starts where the last one ended.
+data Stretch { content: Content, first_end: Size, second_end: Size }
+
+fn stretch_of(stride: Stride) -> Stretch {
+  content: Content = match stride.move {
+    :skip(_) => :his_words
+    :add_line => :her_line
+    :pair | :join_first(_) | :join_second(_) | :add => :words
+  }
+
+  Stretch { content, first_end: stride.first_end, second_end: stride.second_end }
+}
+
+// A commit follows the path, except around a missed line, and takes in his repeats of its last
+// line.
+fn committed_stretches(first: [Word], second: [Word], path: [Stride]) -> List<Stretch> {
+  var found = List<Stretch>()
+  for run in path.chunks_by(stride => stride.is_match(first, second)) {
+    if missed_lines(first, second, run) is some((his, hers)) {
+      found.append(stretches_around(second, his, hers))
+    } else {
+      for stride in run { found.push(stretch_of(stride)) }
+    }
+  }
+
+  if path.last() is some(last) {
+    first_end = end_of_repeats(first, last.first_end)
+    found.push(Stretch { content: :his_words, first_end, second_end: second.size })
+  }
+
+  found
 }
 
 // Some of a typist's words: the end of a line, then whole lines, and then the start of a line. Any
@@ -139,43 +180,26 @@ fn missed_lines(first: [Word], second: [Word], run: [Stride]) -> (Span, Span)? {
   if his.has_lines() == hers.has_lines() or are_apart { none } else { (his, hers) }
 }
 
-// Returns a step for each whole line, and one for the words on each side of them.
-fn steps_around(
-  first: [Word],
-  second: [Word],
-  his: Span,
-  hers: Span,
-  repeats: Set<Size>,
-) -> List<Step> {
-  claim every step in result {
-    ends_word(first, step.first_end) and ends_word(second, step.second_end)
-  }
-
-  var found = List<Step>()
-  (first_end, second_end) = (end_of(first, his.lines_start), end_of(second, hers.lines_start))
+// Returns the whole lines that one typist missed, with the words on each side of them kept apart.
+fn stretches_around(second: [Word], his: Span, hers: Span) -> List<Stretch> {
+  var found = List<Stretch>()
   if his.start < his.lines_start or hers.start < hers.lines_start {
-    found.push(Step { kind: :words, first_end, second_end })
+    found.push(Stretch {
+      content: :words,
+      first_end: his.lines_start,
+      second_end: hers.lines_start,
+    })
   }
 
-  found.append(skipped_steps(first, his.lines_start, his.lines_end, second_end))
-  var start = hers.lines_start
-  while start < hers.lines_end {
-    end = line_end(second, start)
-    found.push(Step {
-      kind: added_kind(start, repeats),
-      first_end,
-      second_end: end_of(second, end),
-    })
-
-    start = end
+  var second_end = hers.lines_start
+  found.push(Stretch { content: :his_words, first_end: his.lines_end, second_end })
+  while second_end < hers.lines_end {
+    second_end = line_end(second, second_end)
+    found.push(Stretch { content: :her_line, first_end: his.lines_end, second_end })
   }
 
   if his.lines_end < his.end or hers.lines_end < hers.end {
-    found.push(Step {
-      kind: :words,
-      first_end: end_of(first, his.end),
-      second_end: end_of(second, hers.end),
-    })
+    found.push(Stretch { content: :words, first_end: his.end, second_end: hers.end })
   }
 
   found
@@ -197,10 +221,6 @@ pub fn all_skipped(first: Str, tolerance: Tolerance) -> List<Step> {
   var keys = Keys.new(tolerance.ignores_punctuation)
   first_words = words.split(first, edit keys)
   skipped_steps(first_words, 0, first_words.size, 0)
-}
-
-spec fn ends_word(text: [Word], at: Size) -> Bool {
-  at == 0 or any word in text { at == word.end }
 }
 
 // Returns where the first `count` words end, in bytes.
