@@ -1,5 +1,6 @@
 // The mark that a typist puts in a word that's hard to read.
 import unicode
+import ./typing { closed_up }
 
 // It's typed as "[?]". Going by its start also keeps typed text from passing for one of the
 // report's numbered marks.
@@ -10,7 +11,7 @@ pub fn has_doubt(reading: Str) -> Bool { reading.contains(doubt_mark) }
 // Returns a reading for her to confirm or correct. The mark comes off each word that ends with it,
 // as in "skate[?]". Anywhere else it stands for something unread, as in "1[?]5", and so it stays.
 pub fn as_guessed(reading: Str) -> Text {
-  parts = reading.trim().replace("\n\n", "\n").split_text("[?]")
+  parts = closed_up(reading.trim()).split_text("[?]")
   var text: Text = parts[0]
   for at in 1..parts.size {
     rest_of_word = parts[at].cut(' ').0.cut('\n').0

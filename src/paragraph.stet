@@ -8,6 +8,7 @@ import ./cutting { Cut }
 import ./doubt { has_doubt }
 import ./old_jobs
 import ./signs { differ_before_digit }
+import ./typing { closed_up }
 import ./white_space { ends_in_gap, is_padded }
 
 pub type Status = agreed | open | ruled(Ruling)

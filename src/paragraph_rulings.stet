@@ -99,7 +99,6 @@ pub fn Piece.unbroken(self, text: Str) -> Text {
   claim result.bytes.word_list() == text.bytes.word_list()
   claim if ends_in_gap(text.bytes) { ends_in_gap(result.bytes) }
 
-  proof white_space.words_without_blank_lines(text.bytes)
-  if @status is not :ruled(:written(_)) { return text.replace("\n\n", "\n") }
+  if @status is not :ruled(:written(_)) { return closed_up(text) }
   if text.ends_with("\n\n") { text[..text.size - 1] } else { text }
 }

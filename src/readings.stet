@@ -3,7 +3,8 @@ import diff
 import extra/tui { Frame, Run, Style }
 import ./paragraph { Paragraph }
 import ./sheet
-import ./typing { visible }
+import ./showing { on_one_line, visible }
+import ./typing { closed_up }
 
 const differing = Style { color: :yellow, bold: true, reverse: true }
 
@@ -11,8 +12,8 @@ const differing = Style { color: :yellow, bold: true, reverse: true }
 pub fn side_by_side(first: Str, second: Str) -> (List<Run>, List<Run>) {
   if first.is_empty() or second.is_empty() { return (alone(first), alone(second)) }
 
-  his = first.replace("\n\n", "\n").char_list()
-  hers = second.replace("\n\n", "\n").char_list()
+  his = closed_up(first).char_list()
+  hers = closed_up(second).char_list()
   var first_runs = List<Run>(), second_runs = List<Run>()
   for change in diff.items(his, hers) {
     match change {
@@ -29,17 +30,8 @@ pub fn side_by_side(first: Str, second: Str) -> (List<Run>, List<Run>) {
 }
 
 fn alone(reading: Str) -> List<Run> {
-  if reading.is_empty() {
-    return [Run { text: "(nothing)", style: Style { dim: true, italic: true } }]
-  }
-
-  [
-    Run {
-      text: reading.trim_end().chars
-        .map(char => if char is ' ' { " " } else { visible(char) })
-        .join(""),
-    },
-  ]
+  style = if reading.is_empty() { Style { dim: true, italic: true } } else { Style {} }
+  [Run { text: on_one_line(reading, :kept), style }]
 }
 
 fn without_final_gap(take runs: List<Run>) -> List<Run> {

@@ -1,7 +1,8 @@
 // The record of what checkers have changed, and how it's printed.
 import json { Json }
 import time
-import ./typing { spelled_out, visible }
+import ./showing { on_one_line }
+import ./typing
 
 // A name or a reason.
 pub type Phrase = Text where not it.is_blank() and not it.has('\n')
@@ -33,8 +34,8 @@ pub fn listing(entries: [Entry]) -> Text {
     effect = entry.effect
     list.add("{at + 1}. {to_the_minute(entry.time)} UTC, ")
     list.add("{entry.name} {effect.action.description} line {effect.line}\n")
-    list.add("  was:    {on_one_line(effect.was, effect.now)}\n")
-    list.add("  now:    {on_one_line(effect.now, effect.was)}\n")
+    list.add("  was:    {effect.was.shown(beside: effect.now)}\n")
+    list.add("  now:    {effect.now.shown(beside: effect.was)}\n")
     list.add("  reason: {entry.reason}\n")
   }
 
@@ -46,13 +47,11 @@ fn to_the_minute(moment: Moment) -> Text {
   "{time.date(moment)} {clock.hour.zero_pad(2)}:{clock.minute.zero_pad(2)}"
 }
 
-// Its spaces are spelled out too, if they're all that it differs in from the other.
-fn on_one_line(standing: Standing, other: Standing) -> Text {
-  match (standing, other) {
-    (:nothing, _) => "(nothing)"
+fn Standing.shown(self, beside: Standing) -> Text {
+  match (self, beside) {
+    (:nothing, _) => showing.nothing
     (:uncertain, _) => "(uncertain)"
-    (:text(own), :text(others)) if own != others and own.trim() == others.trim() =>
-      own.chars.map(visible).join("")
-    (:text(own), _) => spelled_out(own.trim_end())
+    (:text(own), :text(other)) => on_one_line(own, :kept, beside: other)
+    (:text(own), _) => on_one_line(own, :kept)
   }
 }

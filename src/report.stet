@@ -1,7 +1,8 @@
 // What a job produces: the verified text, and the list of readings that remain uncertain.
 import ./amended { Amended, Amendment, Query, mark }
 import ./paragraph { Paragraph, Piece }
-import ./typing { spelled_out, visible }
+import ./showing { on_one_line }
+import ./typing { closed_up }
 import ./white_space { ends_in_gap }
 import ./wording { Part, in_turn, is_arrangement, unverified, words_of }
 
@@ -223,8 +224,9 @@ pub fn Report.uncertain_list(self) -> Text {
     list.add(
       "{mark(at + 1)} line {entry.line}{if piece.status is :open { ", not looked at yet" } else { "" }}\n"
     )
-    list.add("  first typing:  {on_one_line(piece.first, piece.second)}\n")
-    list.add("  second typing: {on_one_line(piece.second, piece.first)}\n")
+    (his, hers) = (closed_up(piece.first), closed_up(piece.second))
+    list.add("  first typing:  {on_one_line(his, :dropped, beside: hers)}\n")
+    list.add("  second typing: {on_one_line(hers, :dropped, beside: his)}\n")
     if piece.status is :ruled(:uncertain(note)) and not note.is_empty() {
       list.add("  note:          {note}\n")
     }
@@ -232,18 +234,9 @@ pub fn Report.uncertain_list(self) -> Text {
 
   for at, query in @queries {
     list.add("{mark(@uncertain.size + at + 1)} line {query.line}\n")
-    list.add("  queried:       {spelled_out(query.wording.trim())}\n")
+    list.add("  queried:       {on_one_line(query.wording, :dropped)}\n")
     list.add("  note:          {query.note}\n")
   }
 
   list
-}
-
-// Its spaces are spelled out too, if they're all that it differs in from the other reading.
-fn on_one_line(reading: Str, other: Str) -> Text {
-  if reading.is_empty() { return "(nothing)" }
-
-  (own, others) = (reading.replace("\n\n", "\n"), other.replace("\n\n", "\n"))
-  if own != others and own.trim() == others.trim() { return own.chars.map(visible).join("") }
-  spelled_out(own.trim())
 }

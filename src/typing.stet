@@ -61,18 +61,11 @@ pub fn first_paragraph(draft: Str) -> Text {
   next_paragraph(tidy(draft))
 }
 
-// Shows a character that can't be seen. A middle dot won't do for a space, since it could be taken
-// for a decimal point.
-pub fn visible(char: Char) -> Text {
-  match char {
-    ' ' => "␣"
-    '\n' => "↵"
-    _ if unicode.is_default_ignorable(char) => "<U+{Int(char).hex(4)}>"
-    else => "{char}"
-  }
-}
+// Takes out the blank line that ends each paragraph of the text.
+pub fn closed_up(text: Str) -> Text {
+  claim result.bytes.word_list() == text.bytes.word_list()
+  claim if ends_in_gap(text.bytes) { ends_in_gap(result.bytes) }
 
-// Puts the text on one line, and shows each character that can't be seen, apart from spaces.
-pub fn spelled_out(text: Str) -> Text {
-  text.chars.map(char => if char is ' ' { " " } else { visible(char) }).join("")
+  proof white_space.words_without_blank_lines(text.bytes)
+  text.replace("\n\n", "\n")
 }
