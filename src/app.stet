@@ -43,10 +43,6 @@ pub type App {
   pub readonly save_failure: Text? = none,
   // This is none for a typist.
   pub readonly checker: Checker? = none,
-  // The position of the line that a checker is on.
-  pub line: Size = 0,
-  // Why a checker's last key was refused.
-  pub refusal: Refusal? = none,
 }
   // The screens draw this job, so nothing that's uncovered or settled is shown until it's saved.
   claim every pub method { @job == old @job or Store.save(job: @job) returned :saved }

@@ -1,8 +1,15 @@
 // What a checker can do to a finished job.
 part of app
 
-// `text` is the job's, as it was last saved.
-pub data Checker { name: Phrase, text: Frozen<Amended> }
+pub data Checker {
+  name: Phrase,
+  // This is the job's, as it was last saved.
+  text: Frozen<Amended>,
+  // The position of the line that she's on.
+  line: Size = 0,
+  // Why her last key was refused.
+  refusal: Refusal? = none,
+}
 
 // How far she has got with a change. `explaining` is the reason, which comes last.
 pub type CheckStep = reading | choosing | correcting | explaining(Change, Effect)
@@ -16,19 +23,31 @@ pub fn App.for_checker(take job: Job, name: Phrase) -> App {
   app
 }
 
+// Only a checker's screens lead here.
+fn App.own_checker(self) -> read Checker { @checker else panic("a typist isn't checking") }
+
+pub fn App.move_to(edit self, line: Size) {
+  if edit @checker is some(checker) { checker.line = line }
+}
+
+// Says why her key was refused, or with none, stops saying so.
+pub fn App.set_refusal(edit self, refusal: Refusal?) {
+  if edit @checker is some(checker) { checker.refusal = refusal }
+}
+
 // Moves to the next line that has a numbered mark, and from the last one to the first.
 pub fn App.next_mark(edit self, lines: [Line]) {
-  below = lines[min(@line + 1, lines.size)..].find_where(Line.has_mark).map(at => @line + 1 + at)
-  @line = below else lines.find_where(Line.has_mark) else @line
+  line = @own_checker().line
+  below = lines[min(line + 1, lines.size)..].find_where(Line.has_mark).map(at => line + 1 + at)
+  @move_to(below else lines.find_where(Line.has_mark) else line)
 }
 
 // A line with a typists' mark can't be amended, so its disagreement is opened instead.
 pub fn App.open_line(edit self) {
   require @checker is not none
 
-  @go_to(
-    if @job.first_mark_on(@line) is some(place) { :settling(place) } else { :checking(:choosing) }
-  )
+  marked = @job.first_mark_on(@own_checker().line)
+  @go_to(if marked is some(place) { :settling(place) } else { :checking(:choosing) })
 }
 
 // A correction starts from the line's latest wording.
@@ -36,8 +55,7 @@ pub fn App.begin_correcting(edit self, line: Line) {
   require @checker is not none
 
   wording = amending.latest_wording(line)
-  @refusal = amending.refusal(line, :correct(wording))
-  if @refusal is not none { return }
+  if amending.refusal(line, :correct(wording)) is some(refusal) { return @set_refusal(refusal) }
 
   @reply = Editor.with_text(wording, [])
   @go_to(:checking(:correcting))
@@ -46,15 +64,12 @@ pub fn App.begin_correcting(edit self, line: Line) {
 pub fn App.request(edit self, request: Request) {
   require @checker is not none
 
-  @ask_reason(:amend(@line, request))
+  @ask_reason(:amend(@own_checker().line, request))
 }
 
 // If the change is refused, she stays where she is, with what she has typed.
 fn App.ask_reason(edit self, change: Change) {
-  effect = @job.preview(change) catch refusal {
-    @refusal = refusal
-    return
-  }
+  effect = @job.preview(change) catch refusal { return @set_refusal(refusal) }
 
   @reply = Editor.new([])
   @go_to(:checking(:explaining(change, effect)))
@@ -62,23 +77,21 @@ fn App.ask_reason(edit self, change: Change) {
 
 // Makes the change, with the reason that she has typed.
 pub fn App.send_reason(edit self, change: Change, effect: Effect) {
-  name = copy (@checker else panic("only a checker is asked for a reason")).name
-  var next = copy @job
+  var checker = copy @own_checker(), next = copy @job
 
   // allow(slow-guard): it's one pass over the job, which is about to be saved anyway.
-  next.make(change, name, @reply.text(), Clock.now()) catch refusal {
-    @refusal = refusal
-    return
+  next.make(change, checker.name, @reply.text(), Clock.now()) catch refusal {
+    return @set_refusal(refusal)
   }
 
   if not @adopt(next) { return }
-  text = @job.amended()
+  checker.text = Frozen.of(@job.amended())
 
   // A ruling may be far from the line that she was on, and may add or remove lines above it.
   if change is :rule(_, _) {
-    @line = text.lines.find_last_where(line => line.number <= effect.line) else 0
+    checker.line = checker.text.lines.find_last_where(line => line.number <= effect.line) else 0
   }
 
-  @checker = Checker { name, text: Frozen.of(text) }
+  @checker = checker
   @resume()
 }

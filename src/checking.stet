@@ -3,19 +3,23 @@ import extra/term_ui as ui
 import extra/tui { Style }
 import ./amended { Line }
 import ./amending { Refusal }
-import ./app { App, CheckStep }
+import ./app { App, CheckStep, Checker }
 import ./job { Change }
 import ./record { Effect }
 import ./settling
 import ./widgets { key_bar, menu }
 
-pub fn show(edit app: App, lines: [Line], step: CheckStep) {
+pub fn show(edit app: App, checker: Checker, step: CheckStep) {
+  lines = checker.text.lines
+  var selected = checker.line
   ui.panel("Verified text", height: :fill, () => {
-    app.line = ui.list("lines", lines.size, app.line, at => {
+    selected = ui.list("lines", lines.size, checker.line, at => {
       if at > 0 and lines[at].typed_number > lines[at - 1].typed_number + 1 { ui.label("") }
 
-      draw_line(lines[at], at == app.line)
+      draw_line(lines[at], is_current: at == checker.line)
     })
+
+    app.move_to(selected)
   })
 
   match step {
@@ -31,8 +35,8 @@ pub fn show(edit app: App, lines: [Line], step: CheckStep) {
       if ui.is_pressed(:tab) { app.next_mark(lines) }
       if not lines.is_empty() and ui.is_pressed(:enter) { app.open_line() }
     }
-    :choosing => amendment_menu(edit app, lines[app.line])
-    :correcting => correction_input(edit app, lines[app.line])
+    :choosing => amendment_menu(edit app, lines[selected])
+    :correcting => correction_input(edit app, lines[selected])
     :explaining(change, effect) => reason_input(edit app, change, effect)
   }
 }
@@ -72,7 +76,12 @@ fn amendment_menu(edit app: App, line: Line) {
   keys: List<(Str, Str)> = [("↑↓", "choose"), ("Enter", "confirm")]
   dialog(edit app, "Amend line {line.number}", keys, (edit inner) => {
     // A long line scrolls, so that the menu below it is always on the screen.
-    ui.scroll("line", takes_focus: false, height: :at_most(8), () => draw_line(line, false))
+    ui.scroll(
+      "line",
+      takes_focus: false,
+      height: :at_most(8),
+      () => draw_line(line, is_current: false),
+    )
     ui.separator()
     row = menu(Choice.all.map(choice => copy choice.label), edit inner.choice) else return
     match Choice.all[row] {

@@ -18,7 +18,7 @@ const autosave_interval = 1s
 // This runs again after every key or timer, so the state changes only inside a handler.
 pub fn show(edit app: App, job_name: Str) {
   ui.intercept_keys(event => {
-    app.refusal = none
+    app.set_refusal(none)
     if event is :key(:char('q'), :ctrl) { ui.quit() }
     event is :key(:char('q'), :ctrl)
   })
@@ -28,7 +28,7 @@ pub fn show(edit app: App, job_name: Str) {
     ui.text(" Not saved: {reason}", style: Style { color: :red, bold: true })
   }
 
-  if app.refusal is some(refusal) {
+  if app.checker is some(checker) and checker.refusal is some(refusal) {
     ui.text(" {checking.explanation(refusal)}", style: Style { color: :red, bold: true })
   }
 
@@ -39,7 +39,7 @@ pub fn show(edit app: App, job_name: Str) {
     :replying(place, reply) => settling.show(edit app, place, reply)
     :summary(report) => summary.show(edit app, report.value)
     :checking(step) => if copy app.checker is some(checker) {
-      checking.show(edit app, checker.text.lines, step)
+      checking.show(edit app, checker, step)
     }
   }
 
