@@ -1,11 +1,12 @@
 // The typists' text with a checker's amendments in place.
 import json { Json }
 
-// This has to stay true of a saved job, or a line could vanish or pass for a mark.
-pub type Wording = Text where not it.is_empty() and not it.contains("[?")
+// What a checker typed for a line. This has to stay true of a saved job, or a line could vanish or
+// pass for a mark.
+pub type Correction = Text where not it.is_empty() and not it.contains("[?")
 
 // A correction or a queried wording may have several lines.
-pub type Amendment = corrected(Wording) | struck_out | queried(wording: Text, note: Text)
+pub type Amendment = corrected(Correction) | struck_out | queried(wording: Text, note: Text)
 
 pub Amendment is Json
 

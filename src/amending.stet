@@ -1,5 +1,5 @@
 // Decides whether a checker may amend a line, and what that would do.
-import ./amended { Amendment, Line, Wording }
+import ./amended { Amendment, Correction, Line }
 import ./doubt { has_doubt }
 import ./record { Action, Effect, Standing }
 import ./report { Report }
@@ -86,12 +86,12 @@ pub fn latest_wording(line: Line) -> Str {
   }
 }
 
-fn correction(line: Line, typed: Str) -> Wording {
+fn correction(line: Line, typed: Str) -> Correction {
   rows =
     typing.tidy(typed).lines().filter(row => not row.is_blank()).map(row => copy row.trim_end())
   if rows.is_empty() { fail Refusal.blank_correction }
 
-  wording = Wording.of(rows.join("\n")) else fail Refusal.doubt_in_correction
+  wording = Correction.of(rows.join("\n")) else fail Refusal.doubt_in_correction
   if wording == latest_wording(line).trim_end() and line.amendment is not some(:queried(_, _)) {
     fail Refusal.changes_nothing
   }

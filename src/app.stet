@@ -157,8 +157,8 @@ fn edit_text(edit editor: Editor, event: Event, columns: Size) -> Bool {
   match event {
     :key(:enter, :plain) => editor.handle_event(:paste("\n"))
     :key(:tab, :plain) => editor.handle_event(:key(:char(' '), :plain))
-    :key(:up, :plain) => editor.move_by_row(false, columns)
-    :key(:down, :plain) => editor.move_by_row(true, columns)
+    :key(:up, :plain) => editor.move_by_row(is_down: false, columns)
+    :key(:down, :plain) => editor.move_by_row(is_down: true, columns)
     :paste(text) => editor.handle_event(:paste(typing.clean(text)))
     else => editor.handle_event(event)
   }

@@ -154,7 +154,8 @@ fn add_gap(edit form: List<Char>, gap: Char, spacing: Spacing) {
   }
 }
 
-// The tests keep the claims about numbers and punctuation from resting on Unicode's case tables.
+// Marks, figures and gaps are left alone, so that the claims about numbers and punctuation don't
+// rest on Unicode's case tables.
 fn without_case(char: Char) -> Char {
   folded = unicode.fold_char(char)
   if punctuation.is_mark(char) or punctuation.is_mark(folded) { return char }

@@ -217,7 +217,7 @@ test "agreement matches a slow model" (
   expect agree(first, second, tolerance) == model_agrees(first, second, tolerance)
 }
 
-test "no punctuation has another case, so the tests for it in without_case change nothing" {
+test "no punctuation has another case, so without_case loses nothing by leaving it alone" {
   for code in 0..=0x10ffff {
     char = Char.of(u32(code)) else continue
     folded = unicode.fold_char(char)

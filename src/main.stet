@@ -64,7 +64,7 @@ fn load_existing(folder: JobFolder) -> Job {
   load(folder) else fail Failure { message: "there's no job in that folder" }
 }
 
-// Keeps a second editor out of the job, since each would save over the other's work.
+// Keeps a second editor out of the job. Once either had saved, the other's saves would be refused.
 fn lock(folder: JobFolder) -> io.Lock {
   io.lock("{folder.path}/", 0s) catch e {
     if e.reason is :busy { fail Failure { message: "someone else has this job open" } }

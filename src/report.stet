@@ -1,10 +1,10 @@
 // What a job produces: the verified text, and the list of readings that remain uncertain.
 import ./amended { Amended, Amendment, Query, mark }
 import ./paragraph { Paragraph, Piece }
+import ./report_spec { Part, in_turn, is_arrangement, unverified, words_of }
 import ./showing { on_one_line }
 import ./typing { closed_up }
 import ./white_space { ends_in_gap }
-import ./wording { Part, in_turn, is_arrangement, unverified, words_of }
 
 // `line` is where its mark is in the verified text, counting from 1.
 pub data Uncertain { line: Int, piece: Piece }
@@ -19,7 +19,7 @@ pub fn Report.new(paragraphs: [Paragraph]) -> Report {
     == paragraphs.flat_map(done => unverified(done.pieces))
 
   // The text has each verified piece and each mark once, and nothing else but white space.
-  claim wording.is_made_of(result.text.bytes, paragraphs.flat_map(done => done.pieces))
+  claim report_spec.is_made_of(result.text.bytes, paragraphs.flat_map(done => done.pieces))
 
   var layout = Layout {}, uncertain = List<Uncertain>()
   for at, done in paragraphs {
@@ -36,7 +36,7 @@ pub fn Report.new(paragraphs: [Paragraph]) -> Report {
 
 proof fn made_of_blocks(text: [u8], layout: Layout) {
   require text.word_list() == layout.blocks.flat_map(block => block.bytes.word_list())
-  claim wording.is_made_of(text, layout.pieces)
+  claim report_spec.is_made_of(text, layout.pieces)
 
   flat_map_same(
     layout.blocks,
@@ -44,7 +44,7 @@ proof fn made_of_blocks(text: [u8], layout: Layout) {
     layout.parts,
     parts => words_of(parts),
   )
-  wording.words_in_turn(layout.parts)
+  report_spec.words_in_turn(layout.parts)
 }
 
 // Returns the blocks with a blank line between them, and how many lines are above each.
@@ -92,7 +92,7 @@ type Layout {
   claim every at, block in @blocks {
     ends_in_gap(block.bytes) and block.bytes.word_list() == words_of(@parts[at])
   }
-  claim is_arrangement(in_turn(@parts), wording.parts(@pieces))
+  claim is_arrangement(in_turn(@parts), report_spec.parts(@pieces))
 
   // The rest of his paragraph can't end up above anything that he typed before it.
   claim if @unfinished is some(block) {
@@ -100,7 +100,7 @@ type Layout {
   }
 
 spec fn has_none_of_his(blocks: [List<Part>], from: Int) -> Bool {
-  every at in max(from, 0)..blocks.size { wording.his(blocks[at]).is_empty() }
+  every at in max(from, 0)..blocks.size { report_spec.his(blocks[at]).is_empty() }
 }
 
 // Each entry's line is counted from the start of its block.
@@ -163,7 +163,7 @@ fn Layout.open_blocks(edit self, count: Size) {
 
 // Puts the text that stands for a piece at the end of a block.
 fn Layout.put(edit self, home: Size, piece: Piece, text: Str) {
-  spec part = wording.part(piece, unverified(old @pieces + [piece]).size)
+  spec part = report_spec.part(piece, unverified(old @pieces + [piece]).size)
   proved require home < @blocks.size
     and ends_in_gap(text.bytes)
     and text.bytes.word_list() == part.words
@@ -174,11 +174,11 @@ fn Layout.put(edit self, home: Size, piece: Piece, text: Str) {
     or not piece.first.is_empty() and (@unfinished is none or @unfinished == home)
   claim every at in 0..@parts.size {
     if at != home or piece.first.is_empty() {
-      wording.his(@parts[at]) == wording.his((old @parts)[at])
+      report_spec.his(@parts[at]) == report_spec.his((old @parts)[at])
     }
   }
 
-  proof wording.adding_to_block(@parts, home, wording.parts(@pieces), part)
+  proof report_spec.adding_to_block(@parts, home, report_spec.parts(@pieces), part)
   @parts = proof_only(@parts.with_item_at(home, @parts[home] + [part]))
   @pieces = proof_only(@pieces + [piece])
   if not piece.first.is_empty() {

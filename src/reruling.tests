@@ -1,5 +1,5 @@
 import random
-import ./amended { Wording }
+import ./amended { Correction }
 import ./amending { Request }
 import ./compare { Spacing, Tolerance }
 import ./desk { commit, entries, finished, handed_over, make, two_hauls_job }
@@ -120,8 +120,8 @@ test "the record shows a ruling on a line break" {
   expect entries(job)[1] == "ruled on line 1: kg↵ > kg␣"
 }
 
-// The ticket's rules, for a job in which no two lines read the same. `typists` gets the rulings
-// alone, and each amended line is known by its wording there.
+// README.md's rules for checking, for a job in which no two lines read the same. `typists` gets the
+// rulings alone, and each amended line is known by its wording there.
 data Model { typists: Job, amendments: Map<Text, Amendment> = Map() }
 
 fn Model.typed_lines(self) -> List<Text> {
@@ -166,7 +166,8 @@ fn Model.make(edit self, change: Change, reason: Str) -> Bool {
       had = copy @amendments.get(line)
       if line.contains("[?") or (had == :struck_out and request is not :restore) { return false }
       match request {
-        :correct(wording) => @amendments[line] = :corrected(Wording.of(wording) else return false)
+        :correct(wording) =>
+          @amendments[line] = :corrected(Correction.of(wording) else return false)
         :strike_out => @amendments[line] = :struck_out
         :query => @amendments[line] = :queried("", reason)
         :restore => return @amendments.swap_remove(line) is not none

@@ -122,16 +122,16 @@ fn draft_panel(edit app: App, title: Str, height: ui.Length = :fill) {
 }
 
 // `alone` is the answer that commits her paragraph alone, if that's offered as well.
-data Wording { title: Text, explanation: Text, go_on: Text, alone: Text? = none }
+data Dialog { title: Text, explanation: Text, go_on: Text, alone: Text? = none }
 
-fn wording(question: Question) -> Wording {
+fn dialog_for(question: Question) -> Dialog {
   match question {
-    :hand_over => Wording {
+    :hand_over => Dialog {
       title: "Hand over?",
       explanation: "Your typing will be hidden, and you won't be able to change it.",
       go_on: "Hand it over",
     }
-    :commit(caution) => Wording {
+    :commit(caution) => Dialog {
       title: "Look at the paper before you commit",
       explanation: match caution {
         :no_match =>
@@ -147,12 +147,12 @@ fn wording(question: Question) -> Wording {
         :goes_on => "Commit it alone, if the first typist missed it"
       },
     }
-    :commit_alone => Wording {
+    :commit_alone => Dialog {
       title: "Commit this paragraph alone?",
       explanation: "Do this if the first typist missed it, or if you've already been shown their typing of it. Nothing is uncovered, and you'll settle each of your lines against the paper.",
       go_on: "Commit it alone",
     }
-    :finish(has_more) => Wording {
+    :finish(has_more) => Dialog {
       title: "Is that the end of the paper?",
       explanation: if has_more {
         "The first typing goes on. If the paper does too, type the rest. If you finish now, you'll settle what's left line by line."
@@ -165,12 +165,12 @@ fn wording(question: Question) -> Wording {
 }
 
 fn ask(edit app: App, question: Question) {
-  words = wording(question)
-  var answers: List<Text> = ["Keep typing", words.go_on]
-  if words.alone is some(answer) { answers.push(answer) }
+  dialog = dialog_for(question)
+  var answers: List<Text> = ["Keep typing", dialog.go_on]
+  if dialog.alone is some(answer) { answers.push(answer) }
 
-  ui.dialog("question", words.title, width: :fixed(64), () => {
-    ui.text(words.explanation)
+  ui.dialog("question", dialog.title, width: :fixed(64), () => {
+    ui.text(dialog.explanation)
     ui.label("")
     if menu(answers, edit app.choice) is some(row) {
       match row {
