@@ -43,9 +43,7 @@ Punctuation is `. , : ; ! - ( )`, apostrophes and quotation marks, straight or c
 space, so `cod-end` agrees with `codend`, but with `cod end` only if all spaces are ignored too. A
 question mark always counts. So does a word that's nothing but punctuation, such as a ditto mark,
 and a mark that could be part of a number, as in `.5`, `10-12`, `12:30`, `12. 5`, `6'` or `6½"`.
-Where the typists agree, the text has the second's punctuation. In a paragraph that an earlier build
-committed, `6'` may have agreed with `6"`, and that stands. A build that has no F5 can't open a job
-that's ignoring punctuation, or has a paragraph that was committed that way.
+Where the typists agree, the text has the second's punctuation.
 
 The verified text has a mark such as `[?1]` in place of each uncertain reading, and the list gives
 its line, both typings and your note. For a job that isn't finished, the reports print what's been
@@ -93,21 +91,12 @@ The line number is where that text began at the time, or where it came in if it 
 ruling, `was` and `now` give the reading. What would change nothing makes no entry. Once there is an
 entry, `second` refuses the job, so that no ruling is changed off the record.
 
-Don't open a checked job with a build that has no `check`. It would print the text without its
-amendments, and drop them and the record if it saved the job.
-
 ## When a save fails
 The screen says `Not saved`, and why. The hand-over, commit, ruling or checker's change is taken
 back. A typist keeps the draft, which is printed on leaving if it still can't be saved.
 
-There's a limit. If the disk fails so badly that the change can't be taken back, the job may have it
-after all, and the screen says so. That editor then saves no more, so quit and open the job again.
-The job may also have the change if the power goes before taking it back has reached the disk. Either
-way it has all of the change, and a checker's comes with its entry.
-
 An editor saves only over the job that it last read or saved. If the folder has another by now, as
-after a backup is restored, it leaves that alone, and the save fails. It can't see a job that's put
-there in the instant between its last look and its save.
+after a backup is restored, it leaves that alone, and the save fails.
 
 ## A missed or repeated paragraph
 A paragraph that agrees with his next one, under what she has chosen to ignore, is always set against
@@ -125,10 +114,6 @@ next. Two rules keep that one hidden. A number here is a word with a digit in it
 
 She's asked before she commits a paragraph that lines up with nothing. If she does, nothing is
 uncovered, and each of her lines is one stop.
-
-The rules have a limit: a missed paragraph that shares most of its numbers with the next can still
-uncover that one early. So can one that has fewer than three pairs to count. A line that's so unlike
-his that it's a stop of its own has no pairs.
 
 ## When to commit alone
 The typings can't always show who missed what, but she has the paper. A paragraph that she commits
@@ -148,23 +133,61 @@ commit. She then commits it as it is, and leaves each of them out.
 She's asked before a commit uncovers two or more lines that she skipped, or a whole paragraph of any
 length. One skipped line inside a paragraph brings no question.
 
-## Other limits
-- Hints go by whole lines, but numbers count in matching the lines. So a typist who types a line
-  twice, with two guesses at a number, is told which line is the odd one out. The question before a
-  commit can be used to test a guess too.
-- If either of them misses a paragraph that's much like the next, hers can be set against the wrong
-  one, which is then uncovered with no question. So can a paragraph of one or two words. A paragraph
-  that she skipped also passes for typed if it's set against words of hers, and has one of them.
-- After a missed paragraph, it can take two in a row that both typed word for word to find the place
-  again, within 1,000 words. F4 helps only if she's behind him. If she's ahead, because she missed a
-  paragraph or he repeated one, the trip stays out of step when that's over 1,000 words, or when the
-  hauls are look-alikes with a difference in every one. The second brings no question.
+## Limits
+**Differences that bring no stop**
+- With F5, a mark beside an unread or mistyped digit is ignored. So `12.?` agrees with `12?`, and
+  `-O.5`, typed with a letter O, agrees with `O.5`.
+- With F5 and all spaces ignored, a ditto mark can agree with a quotation mark, as `12 " kept` does
+  with `12 "kept"`.
+- A number in the wrong column of a table agrees, unless every space counts.
+
+**Stops that can mislead**
+- Lines that differ only by a symbol, or by a sign with no digit, are taken for repeats, as
+  `otoliths +` and `otoliths -` are. She may then be asked whether a line that's on the paper is a
+  repeat, and leaving it out would drop it.
+- Taking a reading that has `[?]` can lose its line break.
 - Among lines that are the same as each other, one slip can cost more than one stop.
 - A missed line of a word or two can share its stop with as many words that the other typist missed
   next to it. If both are on the paper, she types them as a correction.
-- The search goes by words, and finds up to 20 on a line that are typed as one. With all spaces
+- Lining up goes by words, and finds up to 20 on a line that are typed as one. With all spaces
   ignored, a paragraph whose words are mostly run together across lines, or split in different
   places, may line up with nothing, unless it agrees from end to end.
+
+**Seeing his typing early**
+- If he misses a closing remark that the next haul also ends with, that haul can be uncovered with no
+  question. It gets into the text twice if she says that it's on the paper, and later types it.
+- A paragraph that he missed can uncover the next one if it shares most of its numbers with that one,
+  or has fewer than three pairs to count. A line that's so unlike his that it's a stop of its own has
+  no pairs.
+- If either of them misses a paragraph that's much like the next, hers can be set against the wrong
+  one, which is then uncovered with no question. So can a paragraph of one or two words. A paragraph
+  that she skipped also passes for typed if it's set against words of hers, and has one of them.
+- Hints go by whole lines, but numbers count in matching the lines. So a typist who types a line
+  twice, with two guesses at a number, is told which line is the odd one out. The question before a
+  commit can be used to test a guess too.
+
+**Getting back in step**
+- After a missed paragraph, it can take two in a row that both typed word for word to find the place
+  again, within 1,000 words. Punctuation counts for that, so a full stop that F5 ignores can keep
+  look-alike hauls out of step.
+- F4 helps only if she's behind him. She may be ahead, because she missed a paragraph or he repeated
+  one. The trip then stays out of step if that's over 1,000 words, or if the hauls are look-alikes
+  with a difference in every one. The look-alikes bring no question.
+
+**The record and the saved job**
+- A note that a checker replaces is kept nowhere.
+- If the disk fails so badly that a change can't be taken back, the job may have it after all, and the
+  screen says so. That editor then saves no more, so quit and open the job again. The job may also
+  have the change if the power goes before taking it back has reached the disk. Either way it has all
+  of the change, and a checker's comes with its entry.
+- An editor can't see a job that's put in its folder in the instant between its last look and its save.
+
+**Earlier builds**
+- In a paragraph that an earlier build committed, `6'` may have agreed with `6"`, and that stands.
+- A build that has no F5 can't open a job that's ignoring punctuation, or that has a paragraph which
+  was committed that way.
+- Don't open a checked job with a build that has no `check`. It may print the text without its
+  amendments, and drop them and the record if it saves the job.
 
 ## What's proved
 Here "he" is the first typist and "she" the second. A commit cuts a paragraph into pieces, and each
