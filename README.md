@@ -1,22 +1,53 @@
 # Type It Twice
 
-A terminal editor for copying handwritten notes accurately. One person types them. A second types
-them again without seeing the first version, and after each paragraph settles the disagreements
-against the paper. The result is a verified text, and a list of the readings that remain uncertain.
+Type It Twice is a terminal editor for copying handwritten notes accurately, such as a fisheries
+observer's notes of a trip. One person types them. A second types them again without seeing the first
+version, and settles each disagreement against the paper. The result is a verified text, and a list of
+the readings that remain uncertain.
 
-Build it with `stet build`, and put tmp/main on your PATH as `twice`. A job is a folder.
+This page calls the first typist **he** and the second **she**. When she has typed a paragraph, she
+**commits** it, which can't be taken back. That **uncovers** the part of his typing that goes with it,
+and the two are compared. A **reading** is what one typist has at some place. A **stop** is a place
+where she has to look at the paper before she goes on, and her **ruling** is what she decides there.
 
-    twice first trip14                        # type the notes, then Ctrl-D to hand over
-    twice second trip14                       # type them again, and settle the disagreements
-    twice check trip14 QC1                    # amend the finished text, if it needs it
-    twice text trip14 > verified.txt
-    twice uncertain trip14 > uncertain.txt
-    twice changes trip14 > changes.txt
+## An example
+Run `stet build`, and put tmp/main on your PATH as `twice`. Each set of notes is a **job**, which is
+kept in a folder. This one is called `trip`.
 
+1. He runs `twice first trip`, and types these two paragraphs:
+
+       Cod 12.5 kg at -2 C
+
+       Two porpoises
+
+   He presses Ctrl-D, ↓ and Enter to hand over. His typing is now hidden.
+2. She runs `twice second trip`, types `Cod 125 kg at 2 C`, and presses Ctrl-D to commit it.
+3. The first stop is `12.5` against `125`. He was right, so she presses ↓ and Enter to take his reading.
+4. The second is `-2` against `2`, and she can't tell. She presses ↑ and Enter to leave it uncertain,
+   types the note `smudged`, and presses Enter.
+5. She types `Two porpoises`, and presses Ctrl-D. The typings agree, so there's no stop.
+6. The paper has no more, so she presses Ctrl-D, ↓ and Enter to finish, and Ctrl-Q to leave.
+
+The two reports are then:
+
+    $ twice text trip
+    Cod 12.5 kg at [?1] C
+
+    Two porpoises
+    $ twice uncertain trip
+    [?1] line 1
+      first typing:  -2
+      second typing: 2
+      note:          smudged
+
+The text has a numbered mark in place of each uncertain reading, and the list says what each typist had
+there. For a job that isn't finished, the reports print what's been committed so far, and exit with 3.
+
+## Typing
 Both typists copy line for line, with a blank line between paragraphs, and put `[?]` in a word that
 they can't make out. Ctrl-Q leaves at any point, and the same command carries on from there.
 
-## The second typing
+As she types, hints point out a line that she may have skipped or repeated. They show none of his text.
 
     ╭ Type paragraph 1, line for line ────────────────────────────╮
     │   1  Haul 1 cod 120 kg at 54 fm                             │
@@ -25,33 +56,68 @@ they can't make out. Ctrl-Q leaves at any point, and the same command carries on
     │   3  Haul 3 hake 80 kg at 51 fm                             │
     │      ↑ Repeated? You've typed this line before.             │
 
-| Key | What it does |
+| Her key | What it does |
 |-|-|
-| Ctrl-D, or Enter on a blank last line | Commits the paragraph. If the typings agree, you go straight on |
-| ↑ ↓, then Enter | Settles a disagreement: take either reading, type another, or leave it uncertain |
+| Ctrl-D, or Enter on a blank last line | Commits the paragraph. If the typings agree, she goes straight on |
+| ↑ ↓, then Enter | Rules on a stop. She takes either reading, types a correction, or leaves it uncertain |
 | Ctrl-R, then ← → | Goes back to earlier rulings, even after the job is finished, until a checker changes it |
 | F2 | Ignores case, or stops ignoring it |
-| F3 | Chooses whether to ignore extra spaces (the default), all spaces and line breaks, or no spaces |
-| F4 | Commits the paragraph alone, after asking, so that none of the first typing is uncovered |
+| F3 | Chooses whether to ignore extra spaces, all spaces and line breaks, or no spaces |
+| F4 | Commits the paragraph alone, after asking, so that none of his typing is uncovered |
 | F5 | Ignores punctuation, or stops ignoring it |
 | Ctrl-D with nothing typed | Says that the paper has no more, and finishes the job |
 
+### What she can ignore
+At first, only extra spaces are ignored. Her choices are saved with the job, and apply to the
+paragraphs that she commits afterward. Where the typists agree, the text is as she typed it.
+
 Whatever is ignored, `12.5` never agrees with `125`, `12,5` or `12. 5`, nor `-2` with `2` or `- 2`.
-A choice is saved with the job, and applies to the paragraphs that are committed after it.
 
-Punctuation is `. , : ; ! - ( )`, apostrophes and quotation marks, straight or curly. It isn't a
-space, so `cod-end` agrees with `codend`, but with `cod end` only if all spaces are ignored too. A
-question mark always counts. So does a word that's nothing but punctuation, such as a ditto mark,
+Punctuation is `. , : ; ! - ( )`, apostrophes and quotation marks, straight or curly, and nothing else.
+It isn't a space, so `cod-end` agrees with `codend`, but with `cod end` only if all spaces are ignored
+too. A question mark always counts. So does a word that's nothing but punctuation, such as a ditto mark,
 and a mark that could be part of a number, as in `.5`, `10-12`, `12:30`, `12. 5`, `6'` or `6½"`.
-Where the typists agree, the text has the second's punctuation.
 
-The verified text has a mark such as `[?1]` in place of each uncertain reading, and the list gives
-its line, both typings and your note. For a job that isn't finished, the reports print what's been
-committed so far, and exit with 3.
+### A missed or repeated paragraph
+A commit **lines up** her paragraph with his typing, to find what to set each of her words against.
+A paragraph that agrees with his next one, under what she has chosen to ignore, is always set against
+that one, with no question. The rest of this section is about one that doesn't.
+
+The notes on each haul of the net follow a pattern, so the closest match for one that he missed is
+the next. Two rules keep that one hidden. A number here is a word with a digit in it.
+
+- If a commit would set three or more of her numbers against numbers of his, and more than half of
+  those pairs have different digits, her paragraph lines up with nothing. For this count alone, only
+  the digits are compared, so `12,5` against `12.5` isn't different. It's still a stop.
+- If her paragraph is word for word the one that she last committed, or the text that her last
+  commit uncovered, it lines up with nothing, unless the hidden typing has that same text next.
+  Punctuation counts here, even after F5.
+
+She's asked before she commits a paragraph that lines up with nothing. If she does, nothing is
+uncovered, and each of her lines is one stop.
+
+### When to commit alone
+The typings can't always show who missed what, but she has the paper. A paragraph that she commits
+alone is like one that lines up with nothing: nothing is uncovered, and each of her lines is one
+stop. Whatever he has there stays hidden for a later commit or the finish.
+
+- **She's told that he has lines or a paragraph that she doesn't, and she has skipped nothing.** He
+  may have missed a remark that comes up again, and what's between is still to come on the paper.
+  Committing alone is the last answer to that question, and to the one that says that his paragraph
+  goes on.
+- **She has already been shown his typing of the paragraph that she's on.** He missed one, and hers
+  are each being set against his next. Committing this one alone, by F4, gets her back in step.
+
+If he did have the paragraph, or had typed one twice, she's asked about those lines at her next
+commit. She then commits it as it is, and leaves each of them out.
+
+She's asked before a commit uncovers two or more lines that she skipped, or a whole paragraph of any
+length. One skipped line inside a paragraph brings no question.
 
 ## Checking
 Both typists can misread a figure, or skip a line. `twice check JOB NAME` opens a finished job, so
-that a checker can amend its text. Every change asks for a reason, and goes on the record.
+that a third person, the **checker**, can amend its text. Every change asks for a reason, and goes on
+the **record**.
 
     ╭ Verified text ──────────────────────────────────────────────╮
     │     1  Haul 1 depth 54 fm                                   │
@@ -80,7 +146,7 @@ that a checker can amend its text. Every change asks for a reason, and goes on t
 An amendment stays with its own line when a ruling adds or removes others. A ruling that would alter,
 split, join or remove an amended line is refused until that line is restored.
 
-`text` and `uncertain` give the amended text and its line numbers. `changes` prints the record:
+The two reports give the amended text and its line numbers. `twice changes JOB` prints the record:
 
     1. 2027-01-09 14:05 UTC, QC1 corrected line 3
       was:    hake 85 kg kept
@@ -97,41 +163,6 @@ back. A typist keeps the draft, which is printed on leaving if it still can't be
 
 An editor saves only over the job that it last read or saved. If the folder has another by now, as
 after a backup is restored, it leaves that alone, and the save fails.
-
-## A missed or repeated paragraph
-A paragraph that agrees with his next one, under what she has chosen to ignore, is always set against
-that one, with no question. The rest of this section is about one that doesn't.
-
-Hauls are written to a pattern, so the closest match for one that the first typist missed is the
-next. Two rules keep that one hidden. A number here is a word with a digit in it.
-
-- If a commit would set three or more of her numbers against numbers of his, and more than half of
-  those pairs have different digits, her paragraph lines up with nothing. For this count alone, only
-  the digits are compared, so `12,5` against `12.5` isn't different. It's still a stop.
-- If her paragraph is word for word the one that she last committed, or the text that her last
-  commit uncovered, it lines up with nothing, unless the hidden typing has that same text next.
-  Punctuation counts here, even after F5.
-
-She's asked before she commits a paragraph that lines up with nothing. If she does, nothing is
-uncovered, and each of her lines is one stop.
-
-## When to commit alone
-The typings can't always show who missed what, but she has the paper. A paragraph that she commits
-alone is like one that lines up with nothing: nothing is uncovered, and each of her lines is one
-stop. Whatever he has there stays hidden for a later commit or the finish.
-
-- **She's told that he has lines or a paragraph that she doesn't, and she has skipped nothing.** He
-  may have missed a remark that comes up again, and what's between is still to come on the paper.
-  Committing alone is the last answer to that question, and to the one that says that his paragraph
-  goes on.
-- **She has already been shown his typing of the paragraph that she's on.** He missed one, and hers
-  are each being set against his next. Committing this one alone, by F4, gets her back in step.
-
-If he did have the paragraph, or had typed one twice, she's asked about those lines at her next
-commit. She then commits it as it is, and leaves each of them out.
-
-She's asked before a commit uncovers two or more lines that she skipped, or a whole paragraph of any
-length. One skipped line inside a paragraph brings no question.
 
 ## Limits
 **Differences that bring no stop**

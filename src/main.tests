@@ -152,6 +152,7 @@ test "the report of a job under way has only what's committed" with scenarios {
   })
 }
 
+// This is the example in README.md.
 test "two typings become a verified text and a list" with scenarios {
   on_machine(() => {
     hand_over("Cod 12.5 kg at -2 C\r\rTwo porpoises")
