@@ -1,14 +1,15 @@
 # Type It Twice
 
 Type It Twice is a terminal editor for copying handwritten notes accurately, such as a fisheries
-observer's notes of a trip. One person types them. A second types them again without seeing the first
-version, and settles each disagreement against the paper. The result is a verified text, and a list of
-the readings that remain uncertain.
+observer's notes of a trip. One person types them. A second types them again without seeing the
+first version, and settles each disagreement against the paper. The result is a verified text, and a
+list of the readings that remain uncertain.
 
 This page calls the first typist **he** and the second **she**. When she has typed a paragraph, she
-**commits** it, which can't be taken back. That **uncovers** the part of his typing that goes with it,
-and the two are compared. A **reading** is what one typist has at some place. A **stop** is a place
-where she has to look at the paper before she goes on, and her **ruling** is what she decides there.
+**commits** it, which can't be taken back. That **uncovers** the part of his typing that goes with
+it, and the two are compared. A **reading** is what one typist has at some place. A **stop** is a
+place where she has to look at the paper before she goes on, and her **ruling** is what she decides
+there.
 
 ## An example
 Run `stet build`, and put tmp/main on your PATH as `twice`. Each set of notes is a **job**, which is
@@ -22,9 +23,10 @@ kept in a folder. This one is called `trip`.
 
    He presses Ctrl-D, ↓ and Enter to hand over. His typing is now hidden.
 2. She runs `twice second trip`, types `Cod 125 kg at 2 C`, and presses Ctrl-D to commit it.
-3. The first stop is `12.5` against `125`. He was right, so she presses ↓ and Enter to take his reading.
-4. The second is `-2` against `2`, and she can't tell. She presses ↑ and Enter to leave it uncertain,
-   types the note `smudged`, and presses Enter.
+3. The first stop is `12.5` against `125`. He was right, so she presses ↓ and Enter to take his
+   reading.
+4. The second is `-2` against `2`, and she can't tell. She presses ↑ and Enter to leave it
+   uncertain, types the note `smudged`, and presses Enter.
 5. She types `Two porpoises`, and presses Ctrl-D. The typings agree, so there's no stop.
 6. The paper has no more, so she presses Ctrl-D, ↓ and Enter to finish, and Ctrl-Q to leave.
 
@@ -40,14 +42,16 @@ The two reports are then:
       second typing: 2
       note:          smudged
 
-The text has a numbered mark in place of each uncertain reading, and the list says what each typist had
-there. For a job that isn't finished, the reports print what's been committed so far, and exit with 3.
+The text has a numbered mark in place of each uncertain reading, and the list says what each typist
+had there. For a job that isn't finished, the reports print what's been committed so far, and exit
+with 3.
 
 ## Typing
 Both typists copy line for line, with a blank line between paragraphs, and put `[?]` in a word that
 they can't make out. Ctrl-Q leaves at any point, and the same command carries on from there.
 
-As she types, hints point out a line that she may have skipped or repeated. They show none of his text.
+As she types, hints point out a line that she may have skipped or repeated. They show none of his
+text.
 
     ╭ Type paragraph 1, line for line ────────────────────────────╮
     │   1  Haul 1 cod 120 kg at 54 fm                             │
@@ -73,15 +77,16 @@ paragraphs that she commits afterward. Where the typists agree, the text is as s
 
 Whatever is ignored, `12.5` never agrees with `125`, `12,5` or `12. 5`, nor `-2` with `2` or `- 2`.
 
-Punctuation is `. , : ; ! - ( )`, apostrophes and quotation marks, straight or curly, and nothing else.
-It isn't a space, so `cod-end` agrees with `codend`, but with `cod end` only if all spaces are ignored
-too. A question mark always counts. So does a word that's nothing but punctuation, such as a ditto mark,
+Punctuation is `. , : ; ! - ( )`, apostrophes and quotation marks, straight or curly. Dashes, an
+ellipsis typed as one character and angled quotation marks aren't included. Punctuation isn't a
+space, so `cod-end` agrees with `codend`, but with `cod end` only if all spaces are ignored too. A
+question mark always counts. So does a word that's nothing but punctuation, such as a ditto mark,
 and a mark that could be part of a number, as in `.5`, `10-12`, `12:30`, `12. 5`, `6'` or `6½"`.
 
 ### A missed or repeated paragraph
 A commit **lines up** her paragraph with his typing, to find what to set each of her words against.
-A paragraph that agrees with his next one, under what she has chosen to ignore, is always set against
-that one, with no question. The rest of this section is about one that doesn't.
+A paragraph that agrees with his next one, under what she has chosen to ignore, is always set
+against that one, with no question. The rest of this section is about one that doesn't.
 
 The notes on each haul of the net follow a pattern, so the closest match for one that he missed is
 the next. Two rules keep that one hidden. A number here is a word with a digit in it.
@@ -116,8 +121,8 @@ length. One skipped line inside a paragraph brings no question.
 
 ## Checking
 Both typists can misread a figure, or skip a line. `twice check JOB NAME` opens a finished job, so
-that a third person, the **checker**, can amend its text. Every change asks for a reason, and goes on
-the **record**.
+that a third person, the **checker**, can amend its text. Every change asks for a reason, and goes
+on the **record**.
 
     ╭ Verified text ──────────────────────────────────────────────╮
     │     1  Haul 1 depth 54 fm                                   │
@@ -139,12 +144,12 @@ the **record**.
 - **Correct** edits the line's latest wording. Ctrl-J starts another line, and they're amended as
   one from then on. Blank lines are dropped. A correction can't be blank or have `[?` in it.
 - **Strike out** takes the line out of the text. It stays on this screen, and can only be restored.
-- **Query** replaces the line with a mark, and lists its latest wording as uncertain, with the reason
-  as its note. These marks are numbered after the typists', from the top down.
+- **Query** replaces the line with a mark, and lists its latest wording as uncertain, with the
+  reason as its note. These marks are numbered after the typists', from the top down.
 - **Restore** removes the line's amendment. A line has one at most, and a later one replaces it.
 
-An amendment stays with its own line when a ruling adds or removes others. A ruling that would alter,
-split, join or remove an amended line is refused until that line is restored.
+An amendment stays with its own line when a ruling adds or removes others. A ruling that would
+alter, split, join or remove an amended line is refused until that line is restored.
 
 The two reports give the amended text and its line numbers. `twice changes JOB` prints the record:
 
@@ -177,7 +182,8 @@ after a backup is restored, it leaves that alone, and the save fails.
   `otoliths +` and `otoliths -` are. She may then be asked whether a line that's on the paper is a
   repeat, and leaving it out would drop it.
 - Taking a reading that has `[?]` can lose its line break.
-- Among lines that are the same as each other, one slip can cost more than one stop.
+- One slip can cost more than one stop if the lines next to it, or in the next paragraph, are the
+  same as others.
 - A missed line of a word or two can share its stop with as many words that the other typist missed
   next to it. If both are on the paper, she types them as a correction.
 - Lining up goes by words, and finds up to 20 on a line that are typed as one. With all spaces
@@ -185,11 +191,11 @@ after a backup is restored, it leaves that alone, and the save fails.
   places, may line up with nothing, unless it agrees from end to end.
 
 **Seeing his typing early**
-- If he misses a closing remark that the next haul also ends with, that haul can be uncovered with no
-  question. It gets into the text twice if she says that it's on the paper, and later types it.
-- A paragraph that he missed can uncover the next one if it shares most of its numbers with that one,
-  or has fewer than three pairs to count. A line that's so unlike his that it's a stop of its own has
-  no pairs.
+- If he misses a closing remark that the next haul also ends with, that haul can be uncovered with
+  no question. It gets into the text twice if she says that it's on the paper, and later types it.
+- A paragraph that he missed can uncover the next one if it shares most of its numbers with that
+  one, or has fewer than three pairs to count. A line that's so unlike his that it's a stop of its
+  own has no pairs.
 - If either of them misses a paragraph that's much like the next, hers can be set against the wrong
   one, which is then uncovered with no question. So can a paragraph of one or two words. A paragraph
   that she skipped also passes for typed if it's set against words of hers, and has one of them.
@@ -207,11 +213,12 @@ after a backup is restored, it leaves that alone, and the save fails.
 
 **The record and the saved job**
 - A note that a checker replaces is kept nowhere.
-- If the disk fails so badly that a change can't be taken back, the job may have it after all, and the
-  screen says so. That editor then saves no more, so quit and open the job again. The job may also
-  have the change if the power goes before taking it back has reached the disk. Either way it has all
-  of the change, and a checker's comes with its entry.
-- An editor can't see a job that's put in its folder in the instant between its last look and its save.
+- If the disk fails so badly that a change can't be taken back, the job may have it after all, and
+  the screen says so. That editor then saves no more, so quit and open the job again. The job may
+  also have the change if the power goes before taking it back has reached the disk. Either way it
+  has all of the change, and a checker's comes with its entry.
+- An editor can't see a job that's put in its folder in the instant between its last look and its
+  save.
 
 **Earlier builds**
 - In a paragraph that an earlier build committed, `6'` may have agreed with `6"`, and that stands.
@@ -220,118 +227,101 @@ after a backup is restored, it leaves that alone, and the save fails.
 - Don't open a checked job with a build that has no `check`. It may print the text without its
   amendments, and drop them and the record if it saves the job.
 
-## What's proved
-Here "he" is the first typist and "she" the second. A commit cuts a paragraph into pieces, and each
-piece has two readings, his and hers. A stop is a piece that she has to rule on. To uncover some of
-the first typing is to stop hiding it from her.
+## What's proved, and what's only tested
+It's proved that text is verified only where the typists agree or someone has settled it. Lining the
+typings up is a best guess, and is only tested, as is how much a commit uncovers. A wrong guess
+makes extra stops and may uncover text early, but it can't verify anything. What the screens draw
+and which key does what are only tested too.
 
-The proofs are about calls that return, so they don't rule out a crash. They're also about the job as
-one editor holds it. That two editors can't erase each other's work is checked at each save, and
-tested.
+The proofs don't rule out a crash, and they're about the job as one editor holds it. Below, a
+**piece** is a part of a committed paragraph, with his reading and hers. Each piece is either agreed
+or a stop. `stet prove --list-claims` gives the exact claims.
 
-**Comparing**
-- Whatever is being ignored, two readings agree only if they have the same digits (0 to 9), with the
-  same signs (`+ - − ±`), points and commas joined to the front of each or between them. So `-1.5`
-  never agrees with `1.5` or `-15`.
-- Unless all spaces are ignored, they have the same apostrophes and quotation marks directly after
-  their digits, in the same order. So `6'` agrees with neither `6"` nor `6`.
-- Readings that agree can differ only in white space, in punctuation, and in case if that's ignored.
-- While punctuation counts, they have all the same signs, points and commas, in the same runs, and
-  unless case is ignored, they differ only in white space.
-- Identical readings agree. A paragraph is cut into readings only between words.
-- A commit takes her draft up to its first blank line, and leaves her the rest. The paragraph holds
-  all of that and all that it uncovers of the first typing, once blank lines and control characters
-  have been tidied. Finishing uncovers all the rest. No operation on a job takes a commit back.
-- A commit is judged by what she has chosen to ignore, and none of it starts out settled.
-- A paragraph that agrees with his next one, under what she has chosen to ignore, uncovers just that
-  one, unless it's committed alone. If it has no `[?]` it has no stop, and no reason is found to
-  question it, given that his ends with the blank line that tidying puts there.
+### Comparing
+These are proved:
+- Readings agree only if they have the same digits (0 to 9), with the same signs, points and commas
+  joined to the front of each or between them. So `-1.5` never agrees with `1.5` or `-15`.
+- Unless all spaces are ignored, `6'` agrees with neither `6"` nor `6`, and so for any digit.
+- Readings that agree differ only in white space, in punctuation, and in case if that's ignored.
+  While case and punctuation both count, they differ only in white space. Identical readings always
+  agree.
+- A new piece is agreed only if its readings agree and have no `[?]`. Readings like that are never a
+  stop, unless they agree only because punctuation is ignored.
 
-**Settling**
-- A piece that's committed is agreed only if its readings agree and have no `[?]`. If they do, it's
-  agreed, unless they'd differ with a digit after them, as `temp-` and `temp` would.
-- A piece has verified text exactly when it's agreed, or someone has settled it. A ruling is recorded
-  on its piece, and changes nothing else. A correction comes out as it was recorded, and no ruling
-  verifies a reading that has `[?` in it.
-- The stops are exactly the pieces that aren't agreed, in order. While one is open, she can't get
-  back to typing or on to the summary. A job is finished exactly when both typings are done and none
-  is open, and then nothing is still hidden.
-- The editor takes up a changed job only once a save of it has succeeded.
+It's only tested that each chosen difference really is ignored, and which letters differ only in
+case. So are figures such as `½`, and the other marks that count in spite of F5, such as a ditto
+mark, the colon in `12:30`, two apostrophes for inches, and a sign or a point that's parted from its
+digit.
 
-**Checking**
-- No operation on a job removes or alters an entry of the record, or changes either typing.
-- In a checker's editor, no ruling or amendment changes without exactly one new entry in her name.
-  Once the record has an entry, no operation on a job changes one without adding an entry. The
-  change and its entry are in the one job that's saved. A change that's refused changes nothing.
-- An entry has the time and the reason that it was given. For an amendment, it has the line's number,
-  and what stood for the line before and after.
-- Amending a line changes no ruling and no other line's amendment, and is refused if the line has one
-  of the typists' marks.
+### Committing and settling
+These are proved:
+- A commit holds her whole paragraph and all that it uncovers, cut only between words. It's judged
+  by what she has chosen to ignore, and none of it starts out settled.
+- Nothing takes a commit back, and finishing uncovers all that's left.
+- A paragraph that agrees with his next uncovers just that one, unless she commits it alone. If it
+  has no `[?]`, it brings no stop. Nor is it questioned, given the blank line that tidying puts
+  after his.
+- A piece has verified text exactly when it's agreed or settled, and no ruling verifies a `[?`.
+- A ruling changes only its own piece, and a correction comes out as it was recorded.
+- She can't type on while a stop is open. A job is finished exactly when both typings are done and
+  no stop is open.
 
-**The reports**
-- Before it's amended, the verified text has the words of each verified piece, and the numbered mark
-  of each other piece, once each, with nothing else but white space. No word is split or runs into
-  the next. What each typist typed stays in that typist's order.
+It's only tested that blank lines and control characters are tidied as they should be, that a word
+next to a missed line stays on its own line, and that each line of a paragraph committed alone is
+one stop.
+
+### What stays hidden
+These are proved:
+- His hidden typing is read only for hints and questions, to commit or finish, and to save or load.
+  Hints and questions can't hold any of its text.
+- Nothing is uncovered until the commit or the finish has been saved.
+- If either rule for a missed or repeated paragraph applies to the closest match that was found,
+  she's told that nothing lines up, and committing anyway uncovers nothing.
+- A paragraph that she commits alone uncovers nothing, and loses none of his typing.
+- She's asked before a commit uncovers a whole paragraph of his with nothing of hers set against it.
+
+It's only tested that the screens show nothing more, and when the other questions are asked. So are
+how numbers pair up when some face none, what "word for word" ignores, and that a repeat is let
+through if he has it next. Nothing is proved about how much she can work out from a hint or from
+timing.
+
+### Checking
+These are proved:
+- No entry of the record is ever removed or altered, and neither typing is changed.
+- A checker changes no ruling or amendment without exactly one new entry in her name, which is saved
+  with it. A change that's refused changes nothing.
+- An entry has the time and the reason that it was given. For an amendment, it also has the line's
+  number, and what stood there before and after.
+- Amending a line changes no ruling and no other amendment, and is refused if the line has a
+  typists' mark.
+
+It's only tested that the amendment is the one that she asked for, and that it stays with its line
+through a ruling. So are which rulings are refused, what a ruling's entry says, what counts as no
+change, and which jobs `check` and `second` refuse.
+
+### The reports
+These are proved:
+- Before it's amended, the text has the words of each verified piece and a numbered mark for each
+  other piece, once each. Each typist's words stay in that typist's order.
 - The uncertain readings are exactly those other pieces, in the order of their marks' numbers.
-- The lines of the amended text are the typists' lines in order, each as it was or as its amendment
-  has it, with nothing else but blank lines. There are as many queries in the list as queried lines,
-  each with the line that its mark is on, and the typists' uncertain readings are all still there.
-  While the record is empty, both reports are the typists' own.
-- `text`, `uncertain` and `changes` print those reports, and the record, of the job that they loaded.
-  Unless they fail, they exit with 0 exactly when it's finished. The last step, which writes out the
-  amended lines, the list and the record as text, is only tested. So it isn't proved that the printed
-  list has every uncertain reading, or the printed record every entry.
+- The amended text has the typists' lines in order, each as it was or as it was amended. There's a
+  query for each queried line, with the line that its mark is on.
+- `text`, `uncertain` and `changes` print their reports of the job that they loaded. Unless they
+  fail, they exit with 0 exactly when it's finished.
 
-**What stays hidden**
-- The hidden typing is read only to give the hints, to ask the question before a commit or before
-  finishing, to commit or finish, and to save or load. Hints and questions can't hold any of its text.
-- Until a commit or a finish is saved, asking for it changes only the hints, the question and the
-  reason why the save failed. That the screens show nothing more of the hidden typing is only tested,
-  and nothing is proved about how much she can work out from a hint or from timing.
-- If her paragraph doesn't agree with his next, and either rule under "A missed or repeated
-  paragraph" applies, she's told that nothing lines up, and if she commits anyway, nothing is
-  uncovered. The first rule is about the closest match that was found. Where every number in it
-  faces a number, those are exactly the pairs that are counted.
-- A paragraph that she commits alone has none of the first typing, and all that was hidden still is.
-  Neither that commit nor F4's question reads the hidden typing, except to save it.
-- If a commit would uncover a whole paragraph of his with nothing of hers set against it, asking for
-  that commit brings a question, and commits nothing yet.
+The layout is only tested, which includes line breaks, paragraphs and the lines given for the
+typists' marks. So is the last step, which writes out the amended lines, the list and the record. It
+therefore isn't proved that the printed list has every uncertain reading, or the printed record
+every entry.
 
-## What's only tested
-Lining the typings up is only tested, and so is how much a commit uncovers. It's a best guess. A
-wrong guess makes extra stops and may uncover text early, but can't verify anything. In the two rules
-for a missed or repeated paragraph, it's only tested how numbers pair up when some face none, that
-"word for word" ignores case and spacing, and that a repeat is let through when he has it next.
+### Saving
+It's proved that the editor takes up a changed job only once it has been saved. It's only tested
+that a failed save is taken back, and that what's saved reads back, even after a crash or a power
+cut.
 
-It's only tested that she's asked about a skipped paragraph that's set against stray words of hers,
-that one skipped line inside a paragraph brings no question, that a word next to a missed line stays
-on its own line, that a paragraph which agrees but has `[?]` brings no question, and that each line of
-a paragraph that's committed alone is one stop.
-
-In checking, it's only tested that an amendment stays with its line through a ruling, which rulings
-are refused, and what a ruling's entry says. So are that the amendment is the one that she asked for,
-what counts as no change, the blank lines of the amended text, the lines given for the typists'
-marks, the wording and note of a query in the list, how the record is printed, and which jobs `check`
-and `second` refuse.
-
-While punctuation is ignored, it's only tested that a word that's nothing but punctuation counts, and
-that a mark counts in `12:30`, in `2-`, or with a gap before its digit, as in `12. 5` and `- 2`.
-So is that such a sign is a stop next to a skipped or repeated line, and that a mark for feet or
-inches counts after a fraction, when it's two apostrophes, or with all spaces ignored.
-
-Also only tested are that each chosen difference really is ignored, which letters differ only in
-case, other kinds of figure such as `½`, the tidying, what the screens draw and which key does what,
-the text that a correction starts from, how the two reports are laid out (line breaks, paragraphs,
-line numbers and the wording of the list), that a failed save is taken back, and that what's saved
-reads back, even after a crash or a power cut.
-
-## What's checked as it runs
-A saved job is refused when it's read if its agreed readings agree neither by today's rule nor by the
-earlier one for `6'` and `6"`, a word is split between two pieces, a guess is verified, or it counts
-as typed twice with text still hidden. That a commit has some text and comes from the typing screen,
-and that a ruling is on a disagreement, are checked on every call. So is that the file which a save
-replaces has the job that the editor last read or saved.
-
-A saved job is also refused if it has amendments but no record, a record before it's typed twice, an
-entry with a blank name or reason, or a correction that's empty or has `[?`. That a checker's change
-is to a finished job, and that no typist's ruling follows an entry, are checked on every call.
+Some rules are checked as the program runs:
+- Each save checks that the file still has the job that this editor last read or saved.
+- A saved job is refused if it breaks a rule, as when it has a verified guess, an entry with no
+  name, or agreed readings that agree by neither today's rule nor the earlier one.
+- Each call checks that a commit has some text, that a ruling is on a stop, that a checker's change
+  is to a finished job, and that no typist's ruling follows an entry.
