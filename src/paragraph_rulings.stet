@@ -100,5 +100,8 @@ pub fn Piece.unbroken(self, text: Str) -> Text {
   claim if ends_in_gap(text.bytes) { ends_in_gap(result.bytes) }
 
   if @status is not :ruled(:written(_)) { return closed_up(text) }
-  if text.ends_with("\n\n") { text[..text.size - 1] } else { text }
+  if not text.ends_with("\n\n") { return text }
+
+  proof white_space.words_before_space(text.bytes, text.size - 1)
+  text[..text.size - 1]
 }
