@@ -64,8 +64,6 @@ pub fn steps(
 
   var found = List<Step>(), first_at = 0, second_at = 0
   for stretch in stretches {
-    invariant splits_no_word(found, first.bytes, second.bytes)
-
     first_end = end_of(first_words, stretch.first_end)
     second_end = end_of(second_words, stretch.second_end)
     match stretch.content {

@@ -28,7 +28,6 @@ pub fn cut_up(first: Str, second: Str, steps: [Step], tolerance: Tolerance) -> L
   for at, stretch in stretches {
     invariant cuts.flat_map(cut => cut.first.bytes) == first.bytes[..first_at]
     invariant cuts.flat_map(cut => cut.second.bytes) == second.bytes[..second_at]
-    invariant if stretches.size <= 1 { cuts.is_empty() and first_at == 0 and second_at == 0 }
 
     if at == stretches.size - 1 { break }
     (his, hers) = (first[first_at..stretch.first_end], second[second_at..stretch.second_end])

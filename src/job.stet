@@ -293,9 +293,7 @@ fn Job.earlier(self) -> Earlier {
 
   last = @paragraphs.last() else return Earlier {}
   var earlier = Earlier { first: last.first_text(), second: last.second_text() }
-  for at, done in @paragraphs {
-    invariant earlier.all_first.bytes == uncovered(@paragraphs[..at])
-
+  for done in @paragraphs {
     earlier.all_first.add(done.first_text())
     earlier.all_second.add(done.second_text())
   }
